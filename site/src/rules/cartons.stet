@@ -1,0 +1,107 @@
+// Cartons, and the one way to fill them from a stock of pairs. A list of pairs always has one
+// number for each of the order's sizes, and a size is known by its position in that list.
+
+// The assortment or the size that a carton is for, by its position in the order.
+pub type Kind = assorted(Size) | single(Size)
+
+pub data Carton { kind: Kind, pairs: List<Size> }
+
+// Some cartons that are all alike.
+pub data Lot { carton: Carton, count: Size }
+
+pub fn Carton.pairs_of(self, size: Int) -> Size { @pairs.get(size) else 0 }
+
+pub fn Carton.total(self) -> Int { @pairs.sum() }
+
+pub fn Lot.pairs_of(self, size: Int) -> Int { Int(@count) * @carton.pairs_of(size) }
+
+pub fn Lot.total(self) -> Int { @count * @carton.total() }
+
+// What the claims mean by the pairs of one size that some lots hold.
+pub spec fn packed(lots: [Lot], size: Int) -> Int {
+  lots.sum(lot => lot.count * lot.carton.pairs_of(size))
+}
+
+pub fn pairs_in(lots: [Lot], size: Int) -> Int {
+  claim result == packed(lots, size)
+
+  lots.sum(lot => lot.pairs_of(size))
+}
+
+pub fn cartons_in(lots: [Lot]) -> Int { lots.sum(lot => lot.count) }
+
+// How many of this carton the stock can fill, up to `wanted`.
+pub fn Carton.room_in(self, stock: [Size], wanted: Size) -> Size {
+  claim result <= wanted
+  claim every size in 0..stock.size { result * @pairs_of(size) <= stock[size] }
+  claim result == wanted
+    or any size in 0..stock.size { (result + 1) * @pairs_of(size) > stock[size] }
+
+  var room = wanted
+  for size, pairs in stock {
+    needed = @pairs_of(size)
+    if needed > 0 { room = min(room, pairs / needed) }
+  }
+
+  room
+}
+
+// One color's pairs, divided between full cartons and what's left over.
+pub type Packing {
+  pub readonly available: List<Size>,
+  pub readonly lots: List<Lot>,
+  pub readonly leftover: List<Size>,
+}
+  claim @leftover.size == @available.size
+  // No pair is lost, invented or packed twice.
+  claim every size in 0..@available.size {
+    packed(@lots, size) + @leftover[size] == @available[size]
+  }
+
+// Fills the wanted lots in turn, each as far as the pairs allow. A search may want anything, since
+// it's this function that decides what is packed.
+pub fn pack(available: [Size], wanted: [Lot]) -> Packing {
+  claim result.available == available
+  claim result.lots.size == wanted.size
+  claim every at, lot in result.lots {
+    lot.carton == wanted[at].carton and lot.count <= wanted[at].count
+  }
+
+  // A lot is only cut short if what's left can't fill another of its cartons.
+  claim every at, lot in result.lots {
+    lot.count == wanted[at].count or lacks_pairs(result.leftover, lot.carton)
+  }
+
+  var lots = List<Lot>(), leftover: List<Size> = available
+  for done, lot in wanted {
+    invariant leftover.size == available.size and lots.size == done
+    invariant every size in 0..available.size {
+      packed(lots, size) + leftover[size] == available[size]
+    }
+
+    invariant every at in 0..done {
+      lots[at].carton == wanted[at].carton and lots[at].count <= wanted[at].count
+    }
+
+    invariant every at in 0..done {
+      lots[at].count == wanted[at].count or lacks_pairs(leftover, lots[at].carton)
+    }
+
+    filled = Lot { carton: lot.carton, count: lot.carton.room_in(leftover, lot.count) }
+    leftover = without(leftover, filled)
+    lots.push(filled)
+  }
+
+  Packing { available, lots, leftover }
+}
+
+pub spec fn lacks_pairs(stock: [Size], carton: Carton) -> Bool {
+  any size in 0..stock.size { stock[size] < carton.pairs_of(size) }
+}
+
+// What remains of the stock once the lot has been filled from it.
+pub fn without(stock: [Size], lot: Lot) -> List<Size> {
+  require every size in 0..stock.size { lot.count * lot.carton.pairs_of(size) <= stock[size] }
+
+  List.filled_by(stock.size, size => Size(stock[size] - lot.pairs_of(size)))
+}
