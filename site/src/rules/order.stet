@@ -1,0 +1,82 @@
+// What the planner enters: the pairs ordered and finished, and how the buyer wants them packed.
+import json { Json }
+import ./cartons { Carton }
+
+pub const max_pairs = 999_999
+
+pub type Pairs = Int where 0 <= it <= max_pairs
+pub type PairsPerCarton = Int where 1 <= it <= 999
+pub type CartonNumber = Int where 1 <= it <= 999_999
+pub type Tenths = Decimal(1)
+pub type Percent = Tenths where 0 <= it <= 100
+
+// `barred` has the ids of the assortments that this color may not be packed in.
+pub data Color { name: Text, ordered: List<Pairs>, finished: List<Pairs>, barred: List<Int> = [] }
+
+pub data Assortment { id: Int, name: Text, mix: List<Pairs> }
+
+pub data Terms {
+  single_size_pairs: PairsPerCarton = 12,
+  overage: Percent = 0,
+  first_carton: CartonNumber = 1,
+}
+
+pub data Heading { number: Text = "", buyer: Text = "", style: Text = "" }
+
+pub data Order {
+  heading: Heading = Heading {},
+  sizes: List<Text> = [],
+  colors: List<Color> = [],
+  assortments: List<Assortment> = [],
+  terms: Terms = Terms {},
+}
+  where colors.all(color => color.ordered.size == sizes.size and color.finished.size == sizes.size)
+      and assortments.all(assortment => assortment.mix.size == sizes.size),
+    "must have one number for each size in every row"
+
+pub Order is Json
+
+// The most pairs of one color and size that may be shipped. A part of a pair doesn't count.
+pub fn Terms.allowed(self, ordered: Pairs) -> Size {
+  claim result >= ordered
+  claim (result - ordered) * 1000 <= ordered * @overage.units < (result + 1 - ordered) * 1000
+
+  ordered + ordered * @overage.units / 1000
+}
+
+// A carton is approved if it holds exactly one of the color's assortments, or is a full carton of
+// one size and nothing else.
+pub spec fn Order.approves(self, color: Color, carton: Carton) -> Bool {
+  carton.pairs.size == @sizes.size and match carton.kind {
+    :assorted(at) => at < @assortments.size
+      and not color.barred.has(@assortments[at].id)
+      and every size in 0..@sizes.size { carton.pairs[size] == @assortments[at].mix[size] }
+    :single(only) => only < @sizes.size and every size in 0..@sizes.size {
+      carton.pairs[size] == if size == only { @terms.single_size_pairs } else { 0 }
+    }
+  }
+}
+
+// The cartons that a color may be packed in, with the assorted ones first. An assortment that has
+// no pairs yet isn't among them.
+pub fn Order.cartons_for(self, color: Color) -> List<Carton> {
+  claim every carton in result { @approves(color, carton) }
+
+  var found = List<Carton>()
+  for at, assortment in @assortments {
+    if color.barred.has(assortment.id) or assortment.mix.sum() == 0 { continue }
+    found.push(Carton { kind: :assorted(at), pairs: as_stock(assortment.mix) })
+  }
+
+  for only in 0..@sizes.size {
+    pairs = List.filled_by(
+      @sizes.size,
+      size => Size(if size == only { @terms.single_size_pairs } else { 0 }),
+    )
+    found.push(Carton { kind: :single(only), pairs })
+  }
+
+  found
+}
+
+pub fn as_stock(pairs: [Pairs]) -> List<Size> { pairs.map(count => Size(count)) }
