@@ -15,6 +15,8 @@ pub fn Carton.total(self) -> Int { @pairs.sum() }
 
 pub fn Lot.pairs_of(self, size: Int) -> Int { Int(@count) * @carton.pairs_of(size) }
 
+pub fn Lot.with_count(self, count: Size) -> Lot { Lot { carton: @carton, count } }
+
 pub fn Lot.total(self) -> Int { @count * @carton.total() }
 
 // What the claims mean by the pairs of one size that some lots hold.
@@ -87,7 +89,7 @@ pub fn pack(available: [Size], wanted: [Lot]) -> Packing {
       lots[at].count == wanted[at].count or lacks_pairs(leftover, lots[at].carton)
     }
 
-    filled = Lot { carton: lot.carton, count: lot.carton.room_in(leftover, lot.count) }
+    filled = lot.with_count(lot.carton.room_in(leftover, lot.count))
     leftover = without(leftover, filled)
     lots.push(filled)
   }
@@ -100,7 +102,7 @@ pub spec fn lacks_pairs(stock: [Size], carton: Carton) -> Bool {
 }
 
 // What remains of the stock once the lot has been filled from it.
-pub fn without(stock: [Size], lot: Lot) -> List<Size> {
+fn without(stock: [Size], lot: Lot) -> List<Size> {
   require every size in 0..stock.size { lot.count * lot.carton.pairs_of(size) <= stock[size] }
 
   List.filled_by(stock.size, size => Size(stock[size] - lot.pairs_of(size)))

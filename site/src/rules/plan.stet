@@ -36,9 +36,9 @@ fn with_least_remainder(stock: [Size], lots: [Lot], per_carton: Int) -> List<Lot
   var best: List<Lot> = lots
   loop {
     least = remainder(stock, best, per_carton) else return best
-    better =
-      trades(best).first_where(traded => (remainder(stock, traded, per_carton) else least) < least)
-    best = better else return best
+    options = trades(best)
+    at = options.find_where(traded => (remainder(stock, traded, per_carton) else least) < least)
+    best = options[at else return best]
   }
 }
 

@@ -1,6 +1,6 @@
 // Looks for the best whole number of each carton, by branch and bound. Nothing here is trusted:
 // its answer only says what `cartons.pack` is asked for.
-import ./cartons { Carton, Lot, pack, without }
+import ./cartons { Carton, Lot, pack }
 import ./simplex { Constraint }
 
 // The search gives up after this many branches, so that a hard order can't freeze the page.
