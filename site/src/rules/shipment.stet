@@ -20,6 +20,8 @@ pub data Shipment {
 // The brief's rules, for one color.
 pub spec fn Shipment.keeps_rules(self, order: Order) -> Bool {
   @leftover.size == order.sizes.size
+    and @plan.packing.available == as_stock(@color.ordered)
+    and (every lot in @plan.packing.lots { order.approves(@color, lot.carton) })
     and (every lot in @ready + @extra { order.approves(@color, lot.carton) })
     and every size in 0..order.sizes.size {
       shipped = packed(@ready, size) + packed(@extra, size)
@@ -31,7 +33,6 @@ pub spec fn Shipment.keeps_rules(self, order: Order) -> Bool {
 pub fn ship_color(order: Order, color: Color) -> Shipment {
   require color.ordered.size == order.sizes.size and color.finished.size == order.sizes.size
   claim result.color == color and result.keeps_rules(order)
-  claim result.plan.packing.available == as_stock(color.ordered)
   spec planned = result.plan.packing.lots
   claim result.ready.size == planned.size and result.held.size == planned.size
   claim every at, lot in planned {

@@ -1,0 +1,45 @@
+// Works out an order from end to end. The page shows this one value, so the brief's rules are
+// claimed here of the packing lists themselves. That carton numbers have no gaps or repeats is a
+// claim of the type PackingList.
+import ./order { Order }
+import ./packing_list { PackingList, listed, number_cartons }
+import ./shipment { Shipment, ship }
+
+// There's a shipment for each of the order's colors.
+pub data Outcome { shipments: List<Shipment>, ready_now: PackingList, whole_order: PackingList }
+
+pub fn work_out(order: Order) -> Outcome {
+  claim result.shipments.size == order.colors.size
+  claim result.ready_now.first == order.terms.first_carton
+    and result.whole_order.first == order.terms.first_carton
+
+  // For every color and size, packed and leftover pairs add up exactly to what's available.
+  claim every at, color in order.colors {
+    every size in 0..order.sizes.size {
+      listed(result.ready_now.lines, at, size) + result.shipments[at].leftover[size]
+          == color.finished[size]
+        and listed(result.whole_order.lines, at, size)
+            + result.shipments[at].plan.packing.leftover[size]
+          == color.ordered[size]
+    }
+  }
+
+  // Each carton is an approved mix, or a full carton of one size.
+  claim every line in result.ready_now.lines + result.whole_order.lines {
+    0 <= line.color < order.colors.size
+      and order.approves(order.colors[line.color], line.lot.carton)
+  }
+
+  // A shipment never exceeds the allowed overage in any color and size.
+  claim every at, color in order.colors {
+    every size in 0..order.sizes.size {
+      listed(result.ready_now.lines, at, size) * 1000
+        <= color.ordered[size] * (1000 + order.terms.overage.units)
+    }
+  }
+
+  shipments = ship(order)
+  ready_now = number_cartons(order, shipments, :ready_now)
+  whole_order = number_cartons(order, shipments, :whole_order)
+  Outcome { shipments, ready_now, whole_order }
+}
