@@ -17,6 +17,8 @@ pub fn Lot.pairs_of(self, size: Int) -> Int { Int(@count) * @carton.pairs_of(siz
 
 pub fn Lot.with_count(self, count: Size) -> Lot { Lot { carton: @carton, count } }
 
+pub fn Lot.is_assorted(self) -> Bool { @carton.kind is :assorted(_) }
+
 pub fn Lot.total(self) -> Int { @count * @carton.total() }
 
 // What the claims mean by the pairs of one size that some lots hold.
@@ -29,6 +31,8 @@ pub fn pairs_in(lots: [Lot], size: Int) -> Int {
 
   lots.sum(lot => lot.pairs_of(size))
 }
+
+pub fn total_pairs(lots: [Lot]) -> Int { lots.sum(lot => lot.total()) }
 
 pub fn cartons_in(lots: [Lot]) -> Int { lots.sum(lot => lot.count) }
 

@@ -17,8 +17,7 @@ pub fn plan_color(order: Order, color: Color) -> Plan {
 
   stock = as_stock(color.ordered)
   unlimited = order.cartons_for(color).map(carton => Lot { carton, count: max_pairs })
-  proposal =
-    search.propose(stock, unlimited.filter(lot => lot.carton.kind is :assorted(_)), :most_pairs)
+  proposal = search.propose(stock, unlimited.filter(lot => lot.is_assorted()), :most_pairs)
   assorted = with_least_remainder(stock, proposal.lots, order.terms.single_size_pairs)
 
   // The single-size cartons come last, and take all that they can.

@@ -1,0 +1,138 @@
+// Shows how the order fits into cartons.
+import messages
+import ../desk
+import ../rules/cartons { Lot, cartons_in, pairs_in, total_pairs }
+import ../rules/order { Order }
+import ../rules/shipment { Shipment }
+import ./carton_wall { CartonWall, Shelf, Stack }
+import ./figures { Figure, Figures }
+import ./sheet { Cell, Row, Sheet }
+
+table Say                         | text: Literal? {
+  ordered                         | `Pairs ordered`
+  spread(colors: Int, sizes: Int) | `{colors, plural, one {# color} other {# colors}}, {sizes, plural, one {# size} other {# sizes}}`
+  assorted                        | `Assorted cartons`
+  single_cartons                  | `Single-size cartons`
+  remainder                       | `Remainder`
+  holding(pairs: Int)             | `{pairs, plural, one {# pair} other {# pairs}}`
+  in_no_carton                    | `pairs that fill no carton`
+  plan                            | `Carton plan`
+  plan_hint                       | `As many pairs as possible go in assorted cartons.`
+  shelf(cartons: Int, over: Int)  | `{cartons, plural, one {# carton} other {# cartons}}, {over, plural, one {# pair} other {# pairs}} left over`
+  single_size                     | `Single size`
+  unsure                          | `The search for this plan stopped early. It keeps every rule, but a few more pairs might fit in assorted cartons.`
+  breakdown                       | `Where each pair goes`
+  breakdown_hint                  | `In every size, the lines under a color add up to what was ordered.`
+  color                           | `Color`
+  cartons                         | `Cartons`
+  pairs                           | `Pairs`
+}
+
+Say is translated
+
+pub view PlanFigures() {
+  lots = desk.outcome.shipments.flat_map(shipment => shipment.plan.packing.lots)
+  assorted = lots.filter(lot => lot.is_assorted())
+  single = lots.filter(lot => not lot.is_assorted())
+  ordered = desk.order.colors.sum(color => color.ordered.sum())
+  remainder = desk.outcome.shipments.sum(shipment => shipment.plan.packing.leftover.sum())
+
+  <Figures
+    figures={[
+      Figure {
+        label: say(:ordered),
+        count: ordered,
+        detail: say(:spread(desk.order.colors.size, desk.order.sizes.size)),
+      },
+      Figure {
+        label: say(:assorted),
+        count: cartons_in(assorted),
+        detail: say(:holding(total_pairs(assorted))),
+      },
+      Figure {
+        label: say(:single_cartons),
+        count: cartons_in(single),
+        detail: say(:holding(total_pairs(single))),
+      },
+      Figure {
+        label: say(:remainder),
+        count: remainder,
+        detail: say(:in_no_carton),
+        tone: :warning,
+      },
+    ]}
+  />
+}
+
+pub view PlanWall() {
+  <section class="panel">
+    <header><hgroup><h2>{say(:plan)}</h2><p>{say(:plan_hint)}</p></hgroup></header>
+    <CartonWall shelves={desk.outcome.shipments.map(shipment => shelf(desk.order, shipment))}/>
+    if desk.outcome.shipments.any(shipment => not shipment.plan.is_best) {
+      <p class="alert warning">{say(:unsure)}</p>
+    }
+  </section>
+}
+
+fn shelf(order: Order, shipment: Shipment) -> Shelf {
+  packing = shipment.plan.packing
+  var stacks = List<Stack>()
+  for at, assortment in order.assortments {
+    count = cartons_in(packing.lots.filter(lot => lot.carton.kind == :assorted(at)))
+    stacks.push(Stack { look: :mix(at), label: assortment.name, count })
+  }
+
+  singles = cartons_in(packing.lots.filter(lot => not lot.is_assorted()))
+  stacks.push(Stack { look: :single, label: say(:single_size), count: singles })
+  Shelf {
+    name: shipment.color.name,
+    summary: say(:shelf(cartons_in(packing.lots), packing.leftover.sum())),
+    stacks,
+  }
+}
+
+pub view Breakdown() {
+  live headings =
+    [sheet.words(say(:color))] + sheet.figures(desk.order.sizes + [say(:pairs), say(:cartons)])
+  live rows = desk.outcome.shipments.flat_map(shipment => breakdown_rows(desk.order, shipment))
+
+  <section class="panel">
+    <header><hgroup><h2>{say(:breakdown)}</h2><p>{say(:breakdown_hint)}</p></hgroup></header>
+    <Sheet label={say(:breakdown)} headings={@headings} rows={@rows}/>
+  </section>
+}
+
+fn breakdown_rows(order: Order, shipment: Shipment) -> List<Row> {
+  packing = shipment.plan.packing
+  ordered = sheet.numbers(packing.available.map(pairs => Int(pairs)))
+  var rows: List<Row> = [
+    Row {
+      cells: [Cell { text: shipment.color.name }]
+        + ordered
+        + [sheet.number(cartons_in(packing.lots))],
+      role: :opens,
+    },
+  ]
+
+  for lot in packing.lots {
+    if lot.count > 0 and lot.carton.kind is :assorted(at) {
+      rows.push(
+        lots_row(Cell { text: order.assortments[at].name, look: :mix(at) }, [lot], order.sizes.size)
+      )
+    }
+  }
+
+  singles = packing.lots.filter(lot => lot.count > 0 and not lot.is_assorted())
+  if not singles.is_empty() {
+    rows.push(lots_row(Cell { text: say(:single_size), look: :single }, singles, order.sizes.size))
+  }
+
+  remainder = sheet.numbers(packing.leftover.map(pairs => Int(pairs)), :warning)
+  rows + [Row { cells: [Cell { text: say(:remainder), look: :loose }] + remainder }]
+}
+
+// A row of the pairs that some lots hold in each size, and then how many cartons they are.
+pub fn lots_row(name: Cell, lots: [Lot], sizes: Size) -> Row {
+  pairs = List.filled_by(sizes, size => pairs_in(lots, size))
+  Row { cells: [name] + sheet.numbers(pairs) + [sheet.number(cartons_in(lots))] }
+}
