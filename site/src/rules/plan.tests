@@ -1,3 +1,4 @@
+import ./example { example_order }
 import ./order { Assortment, Pairs }
 import ./samples { small_order }
 
@@ -16,6 +17,13 @@ test "assorted cartons come first, then single sizes, then the remainder" {
 test "of two fits with as many assorted pairs, the one with the smaller remainder wins" {
   // Two of A would leave 4 + 0 + 8 pairs, and fill just one single-size carton.
   expect planned(small_order([6, 4, 10], [0, 0, 0])) == ([0, 2, 1, 0, 1], [0, 0, 0])
+}
+
+// Trying every count of the three assortments gives these.
+test "the least remainder is found when it takes a trade among three assortments" {
+  order = example_order()
+  remainders = order.colors.map(color => plan_color(order, color).packing.leftover.sum())
+  expect remainders == [16, 28, 26, 22]
 }
 
 test "without assortments, everything goes by size" {

@@ -8,19 +8,19 @@ test "the figures add up the example's plan" {
   expect open_tab("/").texts(css(".figures > div")) == [
     "Pairs ordered 3,824 4 colors, 9 sizes",
     "Assorted cartons 303 3,636 pairs",
-    "Single-size cartons 6 72 pairs",
-    "Remainder 116 pairs that fill no carton",
+    "Single-size cartons 8 96 pairs",
+    "Remainder 92 pairs that fill no carton",
   ]
 }
 
 test "the wall has a box for each carton" {
   tab = open_tab("/")
-  expect tab.texts(css(".shelf p"))[0] == "Black 116 cartons, 28 pairs left over"
-  expect tab.count(css(".shelf:first-child .mix-0")) == 54
-  expect tab.count(css(".shelf:first-child .mix-1")) == 50
-  expect tab.count(css(".shelf:first-child .mix-2")) == 8
-  expect tab.count(css(".shelf:first-child .single")) == 4
-  expect tab.texts(css(".legend li")) == ["A 161", "B 115", "C 27", "Single size 6"]
+  expect tab.texts(css(".shelf p"))[0] == "Black 117 cartons, 16 pairs left over"
+  expect tab.count(css(".shelf:first-child .mix-0")) == 53
+  expect tab.count(css(".shelf:first-child .mix-1")) == 49
+  expect tab.count(css(".shelf:first-child .mix-2")) == 10
+  expect tab.count(css(".shelf:first-child .single")) == 5
+  expect tab.texts(css(".legend li")) == ["A 157", "B 111", "C 35", "Single size 8"]
 }
 
 test "a box stands for several cartons in a large order" {
@@ -33,11 +33,11 @@ test "a box stands for several cartons in a large order" {
 test "the breakdown accounts for each size" {
   rows = open_tab("/").texts(css(`[aria-label="Where each pair goes"] tr`))
   expect rows[1..7] == [
-    "Black 60 120 180 240 260 220 180 110 50 1,420 116",
-    "A 54 108 162 162 108 54 – – – 648 54",
-    "B – – – 50 100 150 150 100 50 600 50",
-    "C – 8 16 16 24 16 16 – – 96 8",
-    "Single size – – – 12 24 – 12 – – 48 4",
-    "Remainder 6 4 2 – 4 – 2 10 – 28",
+    "Black 60 120 180 240 260 220 180 110 50 1,420 117",
+    "A 53 106 159 159 106 53 – – – 636 53",
+    "B – – – 49 98 147 147 98 49 588 49",
+    "C – 10 20 20 30 20 20 – – 120 10",
+    "Single size – – – 12 24 – 12 12 – 60 5",
+    "Remainder 7 4 1 – 2 – 1 – 1 16",
   ]
 }
