@@ -128,3 +128,10 @@ body { background: var(--desk) }
 .tone-warning { color: var(--warning); font-weight: 650 }
 .tone-danger { color: var(--destructive); font-weight: 650 }
 .tone-success { color: var(--success) }
+
+.sheet input.name { min-width: 6rem; max-width: 14rem; box-shadow: none; font-weight: 600 }
+.with-icon { display: flex; align-items: center; padding-inline-start: 0.55rem }
+.with-icon .carton { margin: 0 }
+.with-icon input.name { min-width: 4rem }
+.controls { display: flex; justify-content: space-between; align-items: center }
+.sheet td:has(button) { width: 1%; padding: 0 }

@@ -6,4 +6,4 @@ import ./rules/outcome { work_out }
 pub var order = example_order()
 pub live outcome = work_out(@order)
 
-pub fn change(make_change: pure fn(edit Order)) { make_change(edit @order) }
+pub fn change<E>(make_change: fn(edit Order) fails E) fails E { make_change(edit @order) }

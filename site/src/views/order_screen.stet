@@ -1,13 +1,20 @@
 // The first step: what the buyer ordered, and how it may be packed.
+import icons { Icon }
 import messages
 import ../desk
+import ../rules/editing
+import ./assortments { Assortments }
+import ./name_field { NameField }
 import ./pairs_grid { Entry, PairsGrid, PairsRow }
 import ./plan_panels { Breakdown, PlanFigures, PlanWall }
 
-table Say       | text: Literal? {
-  ordered_pairs | `Ordered pairs`
-  ordered       | `Ordered`
-  color         | `Color`
+table Say              | text: Literal? {
+  ordered_pairs        | `Ordered pairs`
+  ordered              | `Ordered`
+  color                | `Color`
+  add_color            | `Add a color`
+  name_of(color: Text) | `Name of the color {color}`
+  remove(color: Text)  | `Remove the color {color}`
 }
 
 Say is translated
@@ -15,7 +22,7 @@ Say is translated
 pub view OrderScreen() {
   <PlanFigures/>
   <div class="beside">
-    <div class="panels"><OrderedPairs/></div>
+    <div class="panels"><OrderedPairs/><Assortments/></div>
     <div class="panels"><PlanWall/></div>
   </div>
   <Breakdown/>
@@ -30,15 +37,39 @@ view OrderedPairs() {
     })
   }
 
+  fn add_color() {
+    desk.change(order => editing.add_color(edit order, say(:color)))
+    Window.focus("color-{desk.order.colors.size - 1}")
+  }
+
   <section class="panel">
-    <header><h2>{say(:ordered_pairs)}</h2></header>
+    <header>
+      <h2>{say(:ordered_pairs)}</h2>
+      <button class="ghost" on.click={add_color()}>
+        <Icon name={icons.plus}/>{say(:add_color)}
+      </button>
+    </header>
     <PairsGrid
       id="ordered"
       label={say(:ordered)}
       corner={say(:color)}
       sizes={desk.order.sizes}
       rows={@rows}
+      tail_heading=""
       on.enter={enter(value)}
-    />
+    >
+      view lead(at, name) {
+        <NameField id="color-{at}" aria-label={say(:name_of(name))} name={name} named={:color(at)}/>
+      }
+      view tail(at, name) {
+        <button
+          class="ghost icon small"
+          aria-label={say(:remove(name))}
+          on.click={desk.change(order => _ = order.colors.remove(at))}
+        >
+          <Icon name={icons.x}/>
+        </button>
+      }
+    </PairsGrid>
   </section>
 }

@@ -12,7 +12,7 @@ test "a number that's typed changes its row's and its column's totals" {
   tab.press("enter")
   expect tab.value(black_36) == "1060" and tab.is_focused("Ordered: White, size 36")
   rows = tab.texts(css("[aria-label=Ordered] tr"))
-  expect rows[1] == "Black 2,420" and rows[5] == "Total 1,178 376 560 670 670 570 420 260 120 4,824"
+  expect rows[1] == "2,420" and rows[5] == "Total 1,178 376 560 670 670 570 420 260 120 4,824"
 }
 
 test "what isn't a number of pairs is turned down" {
@@ -27,7 +27,7 @@ test "Enter keeps a number in the last row too" {
   tab = open_tab("/")
   tab.type("Ordered: Coral, size 44", "10")
   tab.press("enter")
-  expect tab.texts(css("[aria-label=Ordered] tr"))[4] == "Coral 524"
+  expect tab.texts(css("[aria-label=Ordered] tr"))[4] == "524"
 }
 
 test "the arrows move among the cells, and stop at the edge" {
@@ -52,4 +52,15 @@ test "a block that's too large, or has a mistake, changes nothing" {
   tab = open_tab("/")
   tab.paste("Ordered: Navy, size 43", each("1\t2\t3", "1\n2\n3", "1\tx"))
   expect tab.value("Ordered: Navy, size 43") == "90" and tab.count(css(".toast")) == 1
+}
+
+test "colors are added, renamed and removed" {
+  tab = open_tab("/")
+  tab.click("Add a color")
+  expect tab.is_focused("Name of the color Color 5")
+  tab.type("Name of the color Color 5", "Sand")
+  tab.press("enter")
+  tab.click("Remove the color White")
+  expect tab.texts(css(".shelf b")) == ["Black", "Navy", "Coral", "Sand"]
+  expect tab.value("Ordered: Navy, size 36") == "20" and tab.value("Ordered: Sand, size 36") == ""
 }

@@ -102,7 +102,7 @@ pub view PairsGrid(
 fn refuse(reason: Str) { toasts.show(reason, kind: :error) }
 
 // As in a spreadsheet, typing replaces what's in a cell.
-fn select_all(handle: EventHandle) {
+pub fn select_all(handle: EventHandle) {
   if browser.event_of(handle)?.target?.as<HTMLInputElement>() is some(field) { field.select() }
 }
 

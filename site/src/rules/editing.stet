@@ -1,0 +1,78 @@
+// Adds, renames and removes an order's colors and assortments.
+import unicode
+import ./order { Assortment, Color, Order, Pairs }
+
+pub type BadName = blank | taken(Text)
+
+// Names are the same if they differ only in case, or in how an accent was typed.
+pub fn find_name(names: [Text], name: Str) -> Size? {
+  key = unicode.name_key(name)
+  names.find_where(other => unicode.name_key(other) == key)
+}
+
+// `own` is the position of the thing that's being renamed.
+fn checked_name(typed: Str, names: [Text], own: Size?) -> Text {
+  name = unicode.trim(typed)
+  if name.is_empty() { fail BadName.blank }
+  if find_name(names, name) is some(at) and own != at { fail BadName.taken(names[at]) }
+  name
+}
+
+pub fn color_names(order: Order) -> List<Text> { order.colors.map(color => color.name) }
+
+fn assortment_names(order: Order) -> List<Text> { order.assortments.map(it => it.name) }
+
+fn no_pairs(order: Order) -> List<Pairs> { List.filled(order.sizes.size, Pairs(0)) }
+
+// An assortment that's only for some colors hasn't been approved for a new one.
+pub fn new_color(order: Order, name: Str) -> Color {
+  limited = order.assortments.filter(it => order.colors.any(color => color.barred.has(it.id)))
+  Color {
+    name,
+    ordered: no_pairs(order),
+    finished: no_pairs(order),
+    barred: limited.map(it => it.id),
+  }
+}
+
+// Its name is the prefix and the first number that's free, as in "Color 3".
+pub fn add_color(edit order: Order, prefix: Str) {
+  var number = order.colors.size + 1
+  while find_name(color_names(order), "{prefix} {number}") is not none { number += 1 }
+
+  color = new_color(order, "{prefix} {number}")
+  order.colors.push(color)
+}
+
+pub fn rename_color(edit order: Order, at: Size, typed: Str) {
+  order.colors[at].name = checked_name(typed, color_names(order), at)
+}
+
+// Its name is the first letter that's free. After Z come A2, B2 and so on.
+pub fn add_assortment(edit order: Order) {
+  var number = 0
+  while find_name(assortment_names(order), letter(number)) is not none { number += 1 }
+
+  id = (order.assortments.map(it => it.id).max() else 0) + 1
+  mix = no_pairs(order)
+  order.assortments.push(Assortment { id, name: letter(number), mix })
+}
+
+fn letter(number: Int) -> Text {
+  "{Char(u8('A' + number % 26))}{if number < 26 { "" } else { "{number / 26 + 1}" }}"
+}
+
+pub fn rename_assortment(edit order: Order, at: Size, typed: Str) {
+  order.assortments[at].name = checked_name(typed, assortment_names(order), at)
+}
+
+// Its id may be given out again, so no color goes on barring it.
+pub fn remove_assortment(edit order: Order, id: Int) {
+  order.assortments.retain(it => it.id != id)
+  for color in 0..order.colors.size { allow(edit order, color, id, true) }
+}
+
+pub fn allow(edit order: Order, color: Size, id: Int, is_allowed: Bool) {
+  order.colors[color].barred.retain(other => other != id)
+  if not is_allowed { order.colors[color].barred.push(id) }
+}

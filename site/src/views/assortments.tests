@@ -1,0 +1,41 @@
+import test_tabs { BrowserTab, css, open_tab, role }
+
+with test_tabs
+
+fn shelf(tab: BrowserTab, number: Int) -> Text? {
+  tab.attribute(css(".shelf:nth-child({number}) .boxes"), "aria-label")
+}
+
+test "a color that's barred from an assortment is packed without it" {
+  tab = open_tab("/")
+  expect shelf(tab, 4) == "Coral: A 40, Single size 1"
+  tab.click("Colors for A")
+  tab.click(role(:menuitemcheckbox, "Coral"))
+  expect shelf(tab, 4) == "Coral: Single size 41"
+  expect tab.texts("Colors for A") == ["3 of 4"]
+  expect shelf(tab, 3) == "Navy: A 20, B 38, C 18, Single size 1"
+  tab.click(role(:menuitemcheckbox, "Coral"))
+  expect shelf(tab, 4) == "Coral: A 40, Single size 1"
+}
+
+test "an assortment is typed in, and used as soon as it has pairs" {
+  tab = open_tab("/")
+  for name in ["A", "B", "C"] { tab.click("Remove the assortment {name}") }
+
+  expect tab.is_visible("There are no assortments yet, so every carton is of a single size.")
+  tab.click("Add an assortment")
+  expect tab.is_focused("Assortment: A, size 36") and shelf(tab, 4) == "Coral: Single size 41"
+  tab.paste("Assortment: A, size 36", "4\t8")
+  expect shelf(tab, 4) == "Coral: A 12, Single size 29"
+}
+
+test "an assortment can be renamed, but not to another's name" {
+  tab = open_tab("/")
+  tab.type("Name of the assortment A", "b")
+  tab.press("enter")
+  expect tab.is_visible("There's already one called B.")
+  expect tab.value("Name of the assortment A") == "A"
+  tab.type("Name of the assortment A", "W12")
+  tab.press("enter")
+  expect shelf(tab, 4) == "Coral: W12 40, Single size 1"
+}

@@ -1,0 +1,42 @@
+// The field at the start of a grid's row, which renames its color or its assortment.
+import messages
+import widgets/toasts
+import ../desk
+import ../rules/editing { BadName }
+import ./pairs_grid { select_all }
+
+table Say           | text: Literal? {
+  blank             | `A name can't be blank.`
+  taken(name: Text) | `There's already one called {name}.`
+}
+
+Say is translated
+
+pub type Named = color(Size) | assortment(Size)
+
+pub view NameField(named: Named, name: Str, ...input) {
+  <input
+    class="name"
+    autocomplete="off"
+    value={name}
+    on.focus={select_all(event.handle)}
+    on.change={rename(named, value)}
+    ...
+  />
+}
+
+fn rename(named: Named, typed: Str) {
+  desk.change(order => match named {
+    :color(at) => editing.rename_color(edit order, at, typed)
+    :assortment(at) => editing.rename_assortment(edit order, at, typed)
+  }) catch problem {
+    toasts.show(explain(problem), kind: :error)
+  }
+}
+
+fn explain(problem: BadName) -> Text {
+  match problem {
+    :blank => say(:blank)
+    :taken(name) => say(:taken(name))
+  }
+}
