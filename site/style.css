@@ -5,11 +5,33 @@
 :root {
   --radius: 8px;
   --font-size: 15px;
+  --margin: clamp(0.6rem, 2.5vw, 2rem);
   --desk: light-dark(#f4efe6, #171614);
   --kraft: light-dark(#c99a5b, #b98a4e);
 }
 
 body { background: var(--desk) }
+
+.top-bar {
+  display: flex;
+  align-items: center;
+  gap: 0.35rem;
+  padding: 0.55rem max(var(--margin), (100% - 88rem) / 2 + var(--margin));
+  background: #12312f;
+  color: #f6f1e7;
+}
+
+.top-bar h1 { display: flex; flex: none; align-items: center; gap: 0.55rem; margin: 0 0.6rem 0 0; font-size: 1.2rem }
+.top-bar h1 svg { width: 1.6rem; height: 1.6rem; color: #e2b577 }
+.top-bar > .end { margin-inline-start: auto }
+.top-bar > :is(button, a) { color: inherit }
+.top-bar > :is(button, a):is(:hover:not(:disabled), [aria-expanded="true"]) { background: #fff2 }
+.top-bar > :focus-visible { outline-color: #e2b577 }
+.order-menu { flex: 0 1 auto; min-width: 0 }
+.order-menu span { overflow: hidden; text-overflow: ellipsis; white-space: nowrap }
+
+.fields { display: grid; grid-template-columns: repeat(auto-fit, minmax(9.5rem, 1fr)); gap: 0.75rem 1rem; align-items: end }
+.fields label { margin: 0; font-size: 0.85rem }
 
 .desk {
   display: grid;
@@ -17,7 +39,7 @@ body { background: var(--desk) }
   gap: 1rem;
   max-width: 88rem;
   margin-inline: auto;
-  padding: 1.25rem clamp(0.75rem, 2.5vw, 2rem) 4rem;
+  padding: 1rem var(--margin) 4rem;
 }
 
 .panel {
@@ -99,10 +121,11 @@ body { background: var(--desk) }
 
 /* Tables */
 
-.sheet { font-variant-numeric: tabular-nums }
+.sheet { --row-background: var(--card); font-variant-numeric: tabular-nums }
 .sheet table { width: 100%; min-width: 0; table-layout: auto }
 .sheet th, .sheet td { height: 2.25rem; padding: 0 0.55rem; white-space: nowrap }
-.sheet th { font-weight: 650; color: var(--foreground) }
+.sheet tr > * { box-shadow: none }
+.sheet th { background: var(--card); font-weight: 650; color: var(--foreground) }
 .sheet tr:has(.role-total), .sheet tr:has(.role-opens) { --row-background: var(--muted); font-weight: 650 }
 .sheet td:has(input) { position: relative; padding: 0 }
 

@@ -7,6 +7,7 @@ import ./assortments { Assortments }
 import ./name_field { NameField }
 import ./pairs_grid { Entry, PairsGrid, PairsRow }
 import ./plan_panels { Breakdown, PlanFigures, PlanWall }
+import ./terms { OrderDetails }
 
 table Say              | text: Literal? {
   ordered_pairs        | `Ordered pairs`
@@ -23,7 +24,7 @@ pub view OrderScreen() {
   <PlanFigures/>
   <div class="beside">
     <div class="panels"><OrderedPairs/><Assortments/></div>
-    <div class="panels"><PlanWall/></div>
+    <div class="panels"><PlanWall/><OrderDetails/></div>
   </div>
   <Breakdown/>
 }

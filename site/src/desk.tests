@@ -1,0 +1,86 @@
+import test_tabs { BrowserTab, css, open_tab, role }
+
+with test_tabs
+
+const black_36 = "Ordered: Black, size 36"
+
+fn enter(tab: BrowserTab, field: Str, text: Str) {
+  tab.type(field, text)
+  tab.press("enter")
+}
+
+fn pick(tab: BrowserTab, item: Str) {
+  tab.click(css(".order-menu"))
+  tab.click(css("[role^=menuitem]", text: item))
+}
+
+test "a change is saved, and can be undone and redone" {
+  tab = open_tab("/")
+  expect tab.is_disabled("Undo")
+  enter(tab, black_36, "72")
+  tab.click("Undo")
+  expect tab.value(black_36) == "60" and tab.is_disabled("Undo")
+  tab.click("Redo")
+  tab.reload()
+  expect tab.value(black_36) == "72"
+}
+
+test "a change that's refused, or changes nothing, isn't a step" {
+  tab = open_tab("/")
+  enter(tab, "Name of the color Black", "navy")
+  enter(tab, black_36, "060")
+  expect tab.is_disabled("Undo")
+}
+
+test "each order keeps its own numbers, and the open one stays open" {
+  tab = open_tab("/")
+  pick(tab, "New order")
+  enter(tab, "Order number", "PO 9")
+  tab.reload()
+  expect tab.texts(css(".order-menu")) == ["PO 9"] and tab.texts(css(".count"))[0] == "0"
+  pick(tab, "Example 4471 · Trail runner TR-20")
+  expect tab.texts(css(".count"))[0] == "3,824"
+}
+
+test "deleting the only order leaves a blank one, and Undo brings it back" {
+  tab = open_tab("/")
+  pick(tab, "Delete this order")
+  expect tab.texts(css(".order-menu")) == ["Untitled order"]
+  tab.click("Undo")
+  expect tab.value(black_36) == "60"
+}
+
+test "two tabs work on two orders, and neither undoes the other's work" {
+  first = open_tab("/")
+  second = open_tab("/")
+  enter(first, black_36, "72")
+  pick(second, "New order")
+  enter(second, "Order number", "PO 9")
+  expect first.value(black_36) == "72" and first.is_disabled("Undo")
+  enter(first, black_36, "84")
+  expect second.value("Order number") == "PO 9" and second.is_disabled("Undo")
+}
+
+test "saved text that breaks an order's rules isn't used, or thrown away" {
+  tab = open_tab("/")
+  damaged = `{"next_id":2,"orders":[{"id":1,"order":{"sizes":["36"],"colors":[{"name":"Red","ordered":[],"finished":[]}]}}]}`
+  tab.store(:local, "size-run.orders", damaged)
+  tab.reload()
+  expect tab.has_text(role(:alert), "couldn't be read")
+  enter(tab, black_36, "72")
+  expect tab.stored(:local, "size-run.orders.unread") == damaged
+}
+
+test "the terms take what's valid, and turn down the rest" {
+  tab = open_tab("/")
+  enter(tab, "Allowed overage, %", "2,5%")
+  for typed in ["101", "-1", "2.55", ""] { enter(tab, "Allowed overage, %", typed) }
+  expect tab.value("Allowed overage, %") == "2.5"
+    and tab.is_visible("The overage is from 0 to 100, with at most one decimal.")
+  enter(tab, "Pairs in a single-size carton", "0")
+  enter(tab, "First carton number", "0")
+  expect tab.value("Pairs in a single-size carton") == "12"
+    and tab.value("First carton number") == "1"
+  enter(tab, "Pairs in a single-size carton", "1")
+  expect tab.texts(css(".count")) == ["3,824", "303", "188", "0"]
+}

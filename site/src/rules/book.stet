@@ -1,0 +1,37 @@
+// All the orders that the planner has in hand, with the newest first.
+import json { Json }
+import ./example { example_order }
+import ./order { Order }
+
+pub data Filed { id: Int, order: Order }
+
+pub data Book { orders: List<Filed>, next_id: Int } where orders.size > 0
+
+pub Book is Json
+
+pub fn first_book() -> Book {
+  Book { orders: [Filed { id: 1, order: example_order() }], next_id: 2 }
+}
+
+pub fn blank_order() -> Order { Order { sizes: List.filled_by(9, at => "{36 + at}") } }
+
+// Returns the newest order if this one is gone, as it is once another tab has deleted it.
+pub fn Book.find(self, id: Int) -> Filed {
+  @orders[@orders.find_where(filed => filed.id == id) else 0]
+}
+
+pub fn Book.add(edit self, take order: Order) -> Int {
+  @orders.insert(0, Filed { id: @next_id, order })
+  @next_id += 1
+  @next_id - 1
+}
+
+pub fn Book.put(edit self, id: Int, order: Order) {
+  if @orders.find_where(filed => filed.id == id) is some(at) { @orders[at].order = order }
+}
+
+// A blank order takes the place of the last one, so that there's always one to show.
+pub fn Book.delete(edit self, id: Int) {
+  if @orders.all(filed => filed.id == id) { _ = @add(blank_order()) }
+  @orders = @orders.filter(filed => filed.id != id)
+}

@@ -1,0 +1,100 @@
+// The order's heading, and the buyer's terms for packing it.
+import locale
+import messages
+import widgets/toasts
+import ../desk
+import ../rules/order { CartonNumber, PairsPerCarton, Percent, Tenths }
+import ../rules/quantity { read_pairs }
+
+table Say          | text: Literal? {
+  title            | `Order details`
+  number           | `Order number`
+  buyer            | `Buyer`
+  style            | `Style`
+  single_size      | `Pairs in a single-size carton`
+  bad_single_size  | `A carton holds from 1 to 999 pairs.`
+  overage          | `Allowed overage, %`
+  bad_overage      | `The overage is from 0 to 100, with at most one decimal.`
+  first_carton     | `First carton number`
+  bad_first_carton | `The first carton number is from 1 to 999,999.`
+}
+
+Say is translated
+
+pub view OrderDetails() {
+  live heading = desk.order.heading
+  live terms = desk.order.terms
+
+  <section class="panel">
+    <header><h2>{say(:title)}</h2></header>
+    <div class="fields">
+      <label>
+        {say(:number)}
+        <input
+          value={@heading.number}
+          on.change={desk.change(order => order.heading.number = value.trim())}
+        />
+      </label>
+      <label>
+        {say(:buyer)}
+        <input
+          value={@heading.buyer}
+          on.change={desk.change(order => order.heading.buyer = value.trim())}
+        />
+      </label>
+      <label>
+        {say(:style)}
+        <input
+          value={@heading.style}
+          on.change={desk.change(order => order.heading.style = value.trim())}
+        />
+      </label>
+      <label>
+        {say(:single_size)}
+        <input
+          inputmode="numeric"
+          value="{@terms.single_size_pairs}"
+          on.change={set_single_size(value)}
+        />
+      </label>
+      <label>
+        {say(:overage)}
+        <input
+          inputmode="decimal"
+          value={percent_text(@terms.overage)}
+          on.change={set_overage(value)}
+        />
+      </label>
+      <label>
+        {say(:first_carton)}
+        <input
+          inputmode="numeric"
+          value="{@terms.first_carton}"
+          on.change={set_first_carton(value)}
+        />
+      </label>
+    </div>
+  </section>
+}
+
+pub fn percent_text(percent: Percent) -> Text { locale.number(percent) }
+
+fn set_single_size(typed: Str) {
+  pairs = PairsPerCarton.of(read_pairs(typed) else 0) else return refuse(:bad_single_size)
+  desk.change(order => order.terms.single_size_pairs = pairs)
+}
+
+// The decimal mark is a comma in Vietnamese.
+fn set_overage(typed: Str) {
+  number =
+    Tenths.read(typed.replace(",", ".").replace("%", "").trim()) else return refuse(:bad_overage)
+  overage = Percent.of(number) else return refuse(:bad_overage)
+  desk.change(order => order.terms.overage = overage)
+}
+
+fn set_first_carton(typed: Str) {
+  number = CartonNumber.of(read_pairs(typed) else 0) else return refuse(:bad_first_carton)
+  desk.change(order => order.terms.first_carton = number)
+}
+
+fn refuse(reason: Say) { toasts.show(say(reason), kind: :error) }

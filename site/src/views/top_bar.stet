@@ -1,0 +1,74 @@
+// The bar along the top, for choosing an order and for Undo.
+import icons { Icon }
+import messages
+import widgets/menus
+import widgets/toasts
+import ../desk
+import ../rules/book { blank_order }
+import ../rules/example { example_order }
+import ../rules/order { Order }
+
+table Say              | text: Literal? {
+  orders               | `Orders`
+  untitled             | `Untitled order`
+  new_order            | `New order`
+  example              | `Add the example order`
+  delete               | `Delete this order`
+  deleted(title: Text) | `{title} was deleted. Undo brings it back.`
+  undo                 | `Undo`
+  redo                 | `Redo`
+}
+
+Say is translated
+
+pub view TopBar() {
+  <header class="top-bar">
+    <h1><Icon name={icons.package_open}/><span class="wide-only">"Size Run"</span></h1>
+    <OrderMenu/>
+    <button
+      class="ghost icon end"
+      aria-label={say(:undo)}
+      data-tip={say(:undo)}
+      disabled={not desk.can_undo}
+      on.click={desk.undo_change()}
+    >
+      <Icon name={icons.undo_2}/>
+    </button>
+    <button
+      class="ghost icon"
+      aria-label={say(:redo)}
+      data-tip={say(:redo)}
+      disabled={not desk.can_redo}
+      on.click={desk.redo_change()}
+    >
+      <Icon name={icons.redo_2}/>
+    </button>
+  </header>
+}
+
+view OrderMenu() {
+  fn delete() {
+    toasts.show(say(:deleted(title_of(desk.order))))
+    desk.delete()
+  }
+
+  <menus.Menu class="ghost order-menu" aria-label="{say(:orders)}: {title_of(desk.order)}">
+    view label() {
+      <span>{title_of(desk.order)}</span><Icon name={icons.chevron_down}/>
+    }
+    for filed in desk.orders key filed.id {
+      <menus.RadioItem checked={filed.id == desk.open_id} on.click={desk.open(filed.id)}>
+        {title_of(filed.order)}
+      </menus.RadioItem>
+    }
+    <hr/>
+    <menus.MenuItem on.click={desk.add(blank_order())}>{say(:new_order)}</menus.MenuItem>
+    <menus.MenuItem on.click={desk.add(example_order())}>{say(:example)}</menus.MenuItem>
+    <menus.MenuItem class="danger" on.click={delete()}>{say(:delete)}</menus.MenuItem>
+  </menus.Menu>
+}
+
+fn title_of(order: Order) -> Text {
+  parts = [order.heading.number, order.heading.style].filter(part => not part.is_blank())
+  if parts.is_empty() { say(:untitled) } else { parts.join(" · ") }
+}
