@@ -1,0 +1,140 @@
+// Reads a grid that was copied from a spreadsheet or typed out: a line of sizes, and then a line
+// for each color. It refuses whatever it would have to guess at.
+import csv
+import text_search
+import unicode
+import extra/data_table/clipboard_text
+import ./editing { find_name }
+import ./order { Pairs }
+import ./quantity { read_pairs }
+
+// In English, and in Vietnamese without its accents.
+const total_words: List<Text> = [
+  "total", "totals", "grand total", "ttl", "sum", "tong", "tong cong", "tong so", "cong",
+]
+
+pub data PastedColor { name: Text, pairs: List<Pairs> }
+
+pub data PastedGrid { sizes: List<Text>, colors: List<PastedColor> }
+
+pub type Mistake =
+  | no_grid
+  | no_size
+  | no_color
+  | repeated(Text)
+  | uneven(Text)
+  | not_pairs(color: Text, typed: Text)
+  | wrong_total(name: Text, stated: Int, sum: Int)
+
+pub fn read_grid(text: Str) -> PastedGrid {
+  rows = split_cells(text).filter(row => row.any(cell => not cell.is_empty()))
+  if rows.size < 2 { fail Mistake.no_grid }
+  body = rows[1..]
+
+  // The corner above the colors' names may have been left out.
+  lacks_corner = starts_with_digit(rows[0][0]) and body.all(row => row.size == rows[0].size + 1)
+  header = if lacks_corner { rows[0][..] } else { rows[0][1..] }
+  if body.first_where(row => row.size != header.size + 1) is some(row) {
+    fail Mistake.uneven(row[0])
+  }
+
+  columns = size_columns(header, body)
+  sizes = checked_sizes(columns.map(column => header[column]))
+  colors = body.filter(row => not is_total(row[0])).map(row => read_color(row, columns, header))
+  if colors.is_empty() { fail Mistake.no_grid }
+  refuse_repeats(colors.map(color => color.name))
+
+  for row in body.filter(row => is_total(row[0])) {
+    for size, column in columns {
+      check_total(sizes[size], row[column + 1], colors.sum(color => color.pairs[size]))
+    }
+  }
+
+  PastedGrid { sizes, colors }
+}
+
+// Reads a line such as "36 37 38" or "6, 6.5, 7".
+pub fn read_sizes(typed: Str) -> List<Text> {
+  words = typed.replace(";", " ").replace(", ", " ").words().list()
+  var sizes = List<Text>()
+  for word in words {
+    if is_half_size(word) {
+      sizes.push(word)
+    } else {
+      for part in word.split(',') { sizes.push(part) }
+    }
+  }
+
+  checked_sizes(sizes.filter(size => not size.is_empty()))
+}
+
+fn starts_with_digit(text: Str) -> Bool { not text.is_empty() and text[0].is_digit() }
+
+fn is_half_size(word: Str) -> Bool { word.ends_with(",5") and word.find(',') == word.size - 2 }
+
+// A half size is the same size whether it's written 7,5 or 7.5.
+fn checked_sizes(labels: [Text]) -> List<Text> {
+  sizes = labels.map(label => label.replace(",", "."))
+  if sizes.is_empty() or sizes.has("") { fail Mistake.no_size }
+  refuse_repeats(sizes)
+  sizes
+}
+
+fn refuse_repeats(names: [Text]) {
+  for at, name in names {
+    if find_name(names[..at], name) is not none { fail Mistake.repeated(name) }
+  }
+}
+
+// Leaves out a column of totals, and any that's wholly blank.
+fn size_columns(header: [Text], body: [List<Text>]) -> List<Size> {
+  List.filled_by(header.size, column => Size(column)).filter(column => {
+    is_blank = header[column].is_empty() and body.all(row => row[column + 1].is_empty())
+    not is_blank and not is_total(header[column])
+  })
+}
+
+fn read_color(row: [Text], columns: [Size], header: [Text]) -> PastedColor {
+  name = row[0]
+  if name.is_empty() { fail Mistake.no_color }
+  pairs = columns.map(
+    column => read_pairs(row[column + 1]) else fail Mistake.not_pairs(name, row[column + 1])
+  )
+  if header.find_where(is_total) is some(column) { check_total(name, row[column + 1], pairs.sum()) }
+  PastedColor { name, pairs }
+}
+
+fn is_total(name: Str) -> Bool {
+  total_words.has(text_search.fold(name.strip_suffix(":") else name))
+}
+
+// A total that disagrees usually means that a row or a column was missed.
+fn check_total(name: Str, typed: Str, sum: Int) {
+  if not typed.is_empty() and read_pairs(typed) is some(stated) and stated != sum {
+    fail Mistake.wrong_total(name, stated, sum)
+  }
+}
+
+fn split_cells(text: Str) -> List<List<Text>> {
+  lines = text.lines().filter(line => not line.is_blank())
+  rows = if text.has('\t') {
+    clipboard_text.read(text)
+  } else if lines.all(line => line.has(';')) {
+    csv.rows(text, ';') catch _ { fail Mistake.no_grid }
+  } else if lines.all(line => line.has(',')) {
+    csv.rows(text, ',') catch _ { fail Mistake.no_grid }
+  } else {
+    lines.map(line => split_words(line, line == lines[0]))
+  }
+
+  rows.map(row => row.map(cell => Text(unicode.trim(cell))))
+}
+
+// Between spaces, a name may be several words, and runs up to the first number.
+fn split_words(line: Str, is_header: Bool) -> List<Text> {
+  words = line.words().list().map(word => Text(word))
+  start =
+    words.find_where(word => starts_with_digit(word) or (not is_header and read_pairs(word) == 0))
+  at = start else return words
+  [words[..at].join(" ")] + words[at..]
+}

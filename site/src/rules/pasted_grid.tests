@@ -1,0 +1,67 @@
+fn expected() -> PastedGrid {
+  PastedGrid {
+    sizes: ["7", "7.5"],
+    colors: [
+      PastedColor { name: "Xanh lá", pairs: [1200, 0] },
+      PastedColor { name: "Đen", pairs: [0, 30] },
+    ],
+  }
+}
+
+test "the same grid is read however it was written" {
+  text = each(
+    "Color\t7\t7.5\r\nXanh lá\t1,200\t\r\nĐen\t-\t30\r\n",
+    "\t7\t\t7,5\n\nXanh lá \t1.200\t\t0\n\t\t\t\nĐen\t\t\t30",
+    "7\t7.5\nXanh lá\t1200\t0\nĐen\t0\t30",
+    "4471\t7\t7.5\nXanh lá\t1200\t0\nĐen\t0\t30",
+    "Màu;7;7,5\nXanh lá;1.200;\nĐen;;30",
+    "Color,7,7.5\nXanh lá,\"1,200\",\nĐen, 0, 30",
+    "Màu sắc  7  7,5\nXanh lá  1200  -\nĐen  -  30",
+    "7 7.5\nXanh lá 1200 0\nĐen 0 30",
+    "Màu\t7\t7.5\tTổng\nXanh lá\t1200\t\t1.200\nĐen\t\t30\t30\nTỔNG CỘNG:\t1200\t30\t1230",
+  )
+  expect read_grid(text) == expected()
+}
+
+test "a total that doesn't add up is a mistake" {
+  expect read_grid("\t7\t8\tTotal\nRed\t1\t2\t4") fails Mistake.wrong_total("Red", 4, 3)
+  expect read_grid("\t7\t8\nRed\t1\t2\nTotal\t1\t5") fails Mistake.wrong_total("8", 5, 2)
+}
+
+test "what would need a guess is refused" {
+  expect read_grid(each("", "\n\n", "36 37", "\t7\nTotal\t0", "a,\"b\nc,d")) fails Mistake.no_grid
+  expect read_grid("\t7\t\nRed\t1\t2") fails Mistake.no_size
+  expect read_grid("\t7\t8\n\t1\t2") fails Mistake.no_color
+  expect read_grid("\t7,5\t7.5\nRed\t1\t2") fails Mistake.repeated("7.5")
+  expect read_grid("7 8\nRed 1 2\nRED 3 4") fails Mistake.repeated("RED")
+  expect read_grid(
+    each("7 8\nRed 1", "7 8\nRed 1 2 3", "Color 7 8\nRed 1 2 3")
+  ) fails Mistake.uneven("Red")
+  expect read_grid("7 8\nRed 1 2.5") fails Mistake.not_pairs("Red", "2.5")
+}
+
+test "sizes are typed on one line" {
+  expect read_sizes(each("6 6.5 7", "6, 6.5, 7,", "6 6,5 7", "6,6.5,7", "6;6,5;7"))
+    == ["6", "6.5", "7"]
+  expect read_sizes(" ") fails Mistake.no_size
+  expect read_sizes("6 7 6") fails Mistake.repeated("6")
+}
+
+test "any grid reads back" (first: [Pairs; 3], second: [Pairs; 3]) {
+  separator = each("\t", ";", ",", " ")
+  lines = [
+    ["Color", "36", "37", "38"],
+    ["Dark red"] + first.map(it => "{it}"),
+    ["Sand"] + second.map(it => "{it}"),
+  ]
+  grid = read_grid(lines.map(line => line.join(separator)).join("\n"))
+  expect grid.colors.map(color => color.pairs) == [first, second]
+}
+
+test "no text causes a panic" (pieces: List<u8>) {
+  alphabet = ["\t", "\n", ",", ";", " ", "\"", "1", "-", "Red", "Total", "é"]
+  text = pieces.map(piece => alphabet[Int(piece) % alphabet.size]).join("")
+  _ = read_sizes(text) catch _ {}
+  grid = read_grid(text) catch _ { return }
+  expect grid.colors.all(color => color.pairs.size == grid.sizes.size)
+}
