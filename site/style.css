@@ -158,3 +158,10 @@ body { background: var(--desk) }
 .with-icon input.name { min-width: 4rem }
 .controls { display: flex; justify-content: space-between; align-items: center }
 .sheet td:has(button) { width: 1%; padding: 0 }
+
+/* Pasting */
+
+dialog.paste { width: min(54rem, 100vw - 1.5rem); max-width: none }
+.paste form { display: grid; grid-template-columns: minmax(0, 1fr); max-width: none }
+.paste textarea { width: 100%; min-height: 8rem; max-height: 14rem; font-family: ui-monospace, monospace; font-size: 0.85rem }
+.paste .sheet { max-height: 16rem }

@@ -36,6 +36,8 @@ pub data Order {
 
 pub Order is Json
 
+pub fn Order.finished_pairs(self) -> Int { @colors.sum(color => color.finished.sum()) }
+
 // The most pairs of one color and size that may be shipped. A part of a pair doesn't count.
 pub fn Terms.allowed(self, ordered: Pairs) -> Size {
   claim result >= ordered

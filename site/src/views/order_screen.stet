@@ -6,11 +6,16 @@ import ../rules/editing
 import ./assortments { Assortments }
 import ./name_field { NameField }
 import ./pairs_grid { Entry, PairsGrid, PairsRow }
+import ./paste_dialog { PasteDialog, Pasting }
 import ./plan_panels { Breakdown, PlanFigures, PlanWall }
 import ./terms { OrderDetails }
 
 table Say              | text: Literal? {
   ordered_pairs        | `Ordered pairs`
+  hint                 | `Paste the buyer's order, or type over any number.`
+  empty                | `Paste the buyer's order to begin, or add a color and type it in.`
+  paste                | `Paste order`
+  sizes                | `Sizes`
   ordered              | `Ordered`
   color                | `Color`
   add_color            | `Add a color`
@@ -30,6 +35,7 @@ pub view OrderScreen() {
 }
 
 view OrderedPairs() {
+  var pasting: Pasting? = none
   live rows = desk.order.colors.map(color => PairsRow { name: color.name, pairs: color.ordered })
 
   fn enter(entries: [Entry]) {
@@ -45,32 +51,48 @@ view OrderedPairs() {
 
   <section class="panel">
     <header>
-      <h2>{say(:ordered_pairs)}</h2>
+      <hgroup><h2>{say(:ordered_pairs)}</h2><p>{say(:hint)}</p></hgroup>
+      <button class="ghost" on.click={@pasting = :sizes}>
+        <Icon name={icons.ruler}/>{say(:sizes)}
+      </button>
       <button class="ghost" on.click={add_color()}>
         <Icon name={icons.plus}/>{say(:add_color)}
       </button>
+      <button class="primary" on.click={@pasting = :ordered}>
+        <Icon name={icons.clipboard_paste}/>{say(:paste)}
+      </button>
     </header>
-    <PairsGrid
-      id="ordered"
-      label={say(:ordered)}
-      corner={say(:color)}
-      sizes={desk.order.sizes}
-      rows={@rows}
-      tail_heading=""
-      on.enter={enter(value)}
-    >
-      view lead(at, name) {
-        <NameField id="color-{at}" aria-label={say(:name_of(name))} name={name} named={:color(at)}/>
-      }
-      view tail(at, name) {
-        <button
-          class="ghost icon small"
-          aria-label={say(:remove(name))}
-          on.click={desk.change(order => _ = order.colors.remove(at))}
-        >
-          <Icon name={icons.x}/>
-        </button>
-      }
-    </PairsGrid>
+    if @rows.is_empty() {
+      <p class="empty">{say(:empty)}</p>
+    } else {
+      <PairsGrid
+        id="ordered"
+        label={say(:ordered)}
+        corner={say(:color)}
+        sizes={desk.order.sizes}
+        rows={@rows}
+        tail_heading=""
+        on.enter={enter(value)}
+      >
+        view lead(at, name) {
+          <NameField
+            id="color-{at}"
+            aria-label={say(:name_of(name))}
+            name={name}
+            named={:color(at)}
+          />
+        }
+        view tail(at, name) {
+          <button
+            class="ghost icon small"
+            aria-label={say(:remove(name))}
+            on.click={desk.change(order => _ = order.colors.remove(at))}
+          >
+            <Icon name={icons.x}/>
+          </button>
+        }
+      </PairsGrid>
+    }
+    if @pasting is some(what) { <PasteDialog pasting={what} on.close={@pasting = none}/> }
   </section>
 }

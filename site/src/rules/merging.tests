@@ -1,0 +1,47 @@
+import ./pasted_grid { read_grid }
+import ./samples { small_order }
+
+fn sample() -> Order { small_order([10, 20, 30], [1, 2, 3]) }
+
+test "numbers follow their sizes into a new order of columns" {
+  order = with_sizes(sample(), ["41", "40", "39", "38"])
+  expect order.colors[0].ordered == [0, 30, 20, 10] and order.colors[0].finished == [0, 3, 2, 1]
+  expect order.assortments.map(it => it.mix) == [[0, 1, 2, 1], [0, 2, 2, 0]]
+  expect losses(sample(), order) == Losses { assortments: [], finished_pairs: 0 }
+}
+
+test "an assortment that needs a missing size is dropped, and never altered" {
+  order = with_sizes(sample(), ["39", "40"])
+  expect order.assortments == [Assortment { id: 2, name: "B", mix: [2, 2] }]
+  expect losses(sample(), order) == Losses { assortments: ["A"], finished_pairs: 1 }
+}
+
+test "a revised order keeps the finished pairs of the colors that stay" {
+  order = with_ordered(sample(), read_grid("38 39 40\nRed 4 5 6\nBLACK 7 8 9"))
+  expect order.colors == [
+    Color { name: "Red", ordered: [4, 5, 6], finished: [0, 0, 0] },
+    Color { name: "BLACK", ordered: [7, 8, 9], finished: [1, 2, 3] },
+  ]
+  expect losses(sample(), with_ordered(sample(), read_grid("38 39 40\nRed 4 5 6"))).finished_pairs
+    == 6
+}
+
+test "finished pairs replace the count so far, or add to it" {
+  grid = read_grid("40 38\nblack 7 5")
+  expect with_finished(sample(), grid, :so_far).colors[0].finished == [5, 2, 7]
+  expect with_finished(sample(), grid, :since_last).colors[0].finished == [6, 2, 10]
+}
+
+test "finished pairs that the order has no place for are refused" {
+  expect with_finished(sample(), read_grid("41\nBlack 1"), :so_far) fails Mismatch.unknown_size(
+    "41"
+  )
+  expect with_finished(sample(), read_grid("40\nRed 1"), :so_far) fails Mismatch.unknown_color(
+    "Red"
+  )
+  expect with_finished(
+    sample(),
+    read_grid("40\nBlack 999999"),
+    :since_last,
+  ) fails Mismatch.too_many("Black")
+}

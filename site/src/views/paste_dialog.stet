@@ -1,0 +1,178 @@
+// Takes a pasted grid, or a new list of sizes, and shows what it would do before it's used.
+import locale
+import messages
+import widgets/dialog
+import ../desk
+import ../rules/merging { Count, Mismatch }
+import ../rules/order { Order }
+import ../rules/pasted_grid { Mistake, read_grid, read_sizes }
+import ./sheet { Cell, Row, Sheet }
+
+table Say                             | text: Literal? {
+  ordered_title                       | `Paste the order`
+  finished_title                      | `Paste finished pairs`
+  sizes_title                         | `Sizes`
+  grid_hint                           | `Copy the block from your spreadsheet, with its row of sizes and its column of colors.`
+  sizes_hint                          | `Type the sizes in order, with spaces between them.`
+  so_far                              | `These are all the pairs finished so far`
+  since_last                          | `Add these to the pairs already entered`
+  preview                             | `How it will read`
+  color                               | `Color`
+  total                               | `Total`
+  cancel                              | `Cancel`
+  apply                               | `Use these numbers`
+  apply_sizes                         | `Use these sizes`
+  drops_assortments(names: Text)      | `These assortments need a size that's missing, and will be removed: {names}.`
+  drops_finished(pairs: Int)          | `{pairs, plural, one {# finished pair is} other {# finished pairs are}} in a color or a size that's missing, and will be removed.`
+  no_grid                             | `That needs a line of sizes, and then a line for each color.`
+  no_size                             | `Each column needs a size.`
+  no_color                            | `Each line needs a color's name at its start.`
+  repeated(name: Text)                | `{name} is there twice.`
+  uneven(color: Text)                 | `The line “{color}” doesn't have one number for each size.`
+  not_pairs(color: Text, typed: Text) | `“{typed}”, in {color}, isn't a whole number of pairs from 0 to 999,999.`
+  wrong_total(name: Text, stated: Int, sum: Int) | `The total for {name} says {stated, number}, but its numbers add up to {sum, number}.`
+  unknown_color(name: Text)           | `The order has no color called {name}.`
+  unknown_size(name: Text)            | `The order has no size {name}.`
+  too_many(name: Text)                | `{name} would have more than 999,999 pairs of one size.`
+}
+
+Say is translated
+
+pub type Pasting = ordered | finished | sizes
+
+type Reading = nothing | good(Order) | bad(Text)
+
+const sample_grid = "\t36\t37\t38\t39\nBlack\t60\t120\t180\t240\nWhite\t50\t100\t150\t170"
+
+pub view PasteDialog(pasting: Pasting, on.close) {
+  var text = if pasting is :sizes { desk.order.sizes.join(" ") } else { "" }
+  var count = Count.so_far
+  live reading = read(desk.order, pasting, @text, @count)
+
+  fn apply() {
+    :good(changed) = @reading else return
+    desk.change(order => order = copy changed)
+    on.close()
+  }
+
+  <dialog.Dialog class="paste" aria-label={say(title_of(pasting))} on.close={on.close()}>
+    <form on.submit={apply()}>
+      <h2>{say(title_of(pasting))}</h2>
+      if pasting is :sizes {
+        <label>{say(:sizes_hint)}<input autofocus value={edit @text}/></label>
+      } else {
+        <label>
+          {say(:grid_hint)}
+          <textarea
+            autofocus
+            wrap="off"
+            spellcheck="false"
+            placeholder={sample_grid}
+            value={edit @text}
+          ></textarea>
+        </label>
+      }
+      if pasting is :finished {
+        <div>
+          <label>
+            <input
+              type="radio"
+              name="count"
+              checked={@count is :so_far}
+              on.change={@count = :so_far}
+            />
+            {say(:so_far)}
+          </label>
+          <label>
+            <input
+              type="radio"
+              name="count"
+              checked={@count is :since_last}
+              on.change={@count = :since_last}
+            />
+            {say(:since_last)}
+          </label>
+        </div>
+      }
+      match @reading {
+        :nothing => {}
+        :bad(reason) => <p class="alert danger" role="alert">{reason}</p>
+        :good(changed) => <Preview changed={changed} pasting={pasting}/>
+      }
+      <footer>
+        <button type="button" on.click={on.close()}>{say(:cancel)}</button>
+        <button class="primary" disabled={@reading is not :good(_)}>
+          {say(if pasting is :sizes { :apply_sizes } else { :apply })}
+        </button>
+      </footer>
+    </form>
+  </dialog.Dialog>
+}
+
+view Preview(changed: Order, pasting: Pasting) {
+  live losses = merging.losses(desk.order, changed)
+  live rows = changed.colors.map(color => {
+    pairs = if pasting is :finished { color.finished } else { color.ordered }
+    Row { cells: [Cell { text: color.name }] + sheet.numbers(pairs.map(count => Int(count))) }
+  })
+
+  if not @rows.is_empty() {
+    <Sheet
+      label={say(:preview)}
+      headings={[sheet.words(say(:color))] + sheet.figures(changed.sizes + [say(:total)])}
+      rows={@rows}
+    />
+  }
+  if not @losses.assortments.is_empty() {
+    <p class="alert warning">{say(:drops_assortments(locale.list(@losses.assortments)))}</p>
+  }
+  if pasting is not :finished and @losses.finished_pairs > 0 {
+    <p class="alert warning">{say(:drops_finished(@losses.finished_pairs))}</p>
+  }
+}
+
+table title_of(pasting: Pasting) -> Say {
+  :ordered  => :ordered_title
+  :finished => :finished_title
+  :sizes    => :sizes_title
+}
+
+fn read(order: Order, pasting: Pasting, text: Str, count: Count) -> Reading {
+  if text.is_blank() { return :nothing }
+  changed = change(order, pasting, text, count) catch problem {
+    return :bad(say(match problem {
+      Mistake(mistake) => explain_mistake(mistake)
+      Mismatch(mismatch) => explain_mismatch(mismatch)
+    }))
+  }
+
+  :good(changed)
+}
+
+fn change(order: Order, pasting: Pasting, text: Str, count: Count) -> Order {
+  match pasting {
+    :ordered => merging.with_ordered(order, read_grid(text))
+    :finished => merging.with_finished(order, read_grid(text), count)
+    :sizes => merging.with_sizes(order, read_sizes(text))
+  }
+}
+
+fn explain_mistake(mistake: Mistake) -> Say {
+  match mistake {
+    :no_grid => :no_grid
+    :no_size => :no_size
+    :no_color => :no_color
+    :repeated(name) => :repeated(name)
+    :uneven(color) => :uneven(color)
+    :not_pairs(color, typed) => :not_pairs(color, typed)
+    :wrong_total(name, stated, sum) => :wrong_total(name, stated, sum)
+  }
+}
+
+fn explain_mismatch(mismatch: Mismatch) -> Say {
+  match mismatch {
+    :unknown_color(name) => :unknown_color(name)
+    :unknown_size(name) => :unknown_size(name)
+    :too_many(name) => :too_many(name)
+  }
+}
