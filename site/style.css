@@ -30,6 +30,37 @@ body { background: var(--desk) }
 .order-menu { flex: 0 1 auto; min-width: 0 }
 .order-menu span { overflow: hidden; text-overflow: ellipsis; white-space: nowrap }
 
+.steps { counter-reset: step; gap: 0.4rem; border: 0; box-shadow: none }
+
+.steps [role="tab"] {
+  gap: 0.5rem;
+  height: auto;
+  margin: 0;
+  padding: 0.45rem 1rem 0.45rem 0.5rem;
+  border: 1px solid transparent;
+  border-radius: 2rem;
+  box-shadow: none;
+  font-size: 1rem;
+  font-weight: 600;
+}
+
+.steps [role="tab"]::before {
+  content: counter(step) / "";
+  counter-increment: step;
+  display: grid;
+  place-items: center;
+  width: 1.6rem;
+  height: 1.6rem;
+  border-radius: 50%;
+  background: var(--accent);
+  font-size: 0.85rem;
+}
+
+.steps [role="tab"]::after { display: none }
+.steps [aria-selected="true"] { border-color: var(--border); background: var(--card) }
+.steps [role="tab"][aria-selected="true"]::before { background: var(--primary); color: var(--primary-foreground) }
+.desk > [role="tabpanel"] { margin: 0; padding: 0 }
+
 .fields { display: grid; grid-template-columns: repeat(auto-fit, minmax(9.5rem, 1fr)); gap: 0.75rem 1rem; align-items: end }
 .fields label { margin: 0; font-size: 0.85rem }
 
@@ -108,6 +139,9 @@ body { background: var(--desk) }
 .mix-6 { --box: #8659c9 }
 .mix-7 { --box: #6b7480 }
 .single { --box: var(--kraft) }
+.ready { --box: #2f9160 }
+.extra { --box: #4a64c4 }
+.held { border: 1.5px solid var(--destructive); background: var(--destructive-soft) }
 .loose { border: 1.5px dotted var(--warning-mark); border-radius: 50%; background: none; width: 12px; margin-inline-start: 2px }
 
 .wall { display: grid; gap: 0.7rem }
@@ -124,7 +158,7 @@ body { background: var(--desk) }
 .sheet { --row-background: var(--card); font-variant-numeric: tabular-nums }
 .sheet table { width: 100%; min-width: 0; table-layout: auto }
 .sheet th, .sheet td { height: 2.25rem; padding: 0 0.55rem; white-space: nowrap }
-.sheet tr > * { box-shadow: none }
+.sheet td { box-shadow: none }
 .sheet th { background: var(--card); font-weight: 650; color: var(--foreground) }
 .sheet tr:has(.role-total), .sheet tr:has(.role-opens) { --row-background: var(--muted); font-weight: 650 }
 .sheet td:has(input) { position: relative; padding: 0 }
@@ -145,6 +179,12 @@ body { background: var(--desk) }
 
 .sheet input:hover { background: var(--selected) }
 .sheet input:focus { outline: 2px solid var(--ring); outline-offset: -2px }
+
+.sheet input:has(+ small) { height: 3rem; padding-bottom: 1rem; min-width: 4rem }
+.sheet input + small { position: absolute; inset: auto 0.55rem 0.3rem auto; font-size: 0.72rem; font-weight: 400; pointer-events: none }
+.sheet td:has(.tone-danger input) { background: var(--destructive-soft) }
+.sheet td:has(.tone-warning input) { background: var(--warning-soft) }
+.sheet :is(.tone-danger, .tone-warning) :is(input, small) { color: inherit }
 
 .tone-faint, .sheet input::placeholder { color: var(--input); font-weight: 400 }
 .tone-strong { font-weight: 650 }

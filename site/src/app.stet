@@ -1,29 +1,63 @@
 import messages
 import site
+import widgets/tabs
 import widgets/toasts
 import widgets/tooltips
 import ./desk
 import ./views/order_screen { OrderScreen }
+import ./views/production_screen { ProductionScreen }
 import ./views/top_bar { TopBar }
 
 const config = site.Config { base: "./" }
 
-table Say    | text: Literal? {
-  unreadable | `The orders that were saved in this browser couldn't be read, so the example is shown instead.`
+table Say     | text: Literal? {
+  steps       | `Steps`
+  order       | `Order`
+  production  | `Production`
+  no_colors   | `This order has no colors yet.`
+  go_to_order | `Enter the order`
+  unreadable  | `The orders that were saved in this browser couldn't be read, so the example is shown instead.`
 }
 
 Say is translated
 
+table Step   | title: Say {
+  order      | :order
+  production | :production
+}
+
+var step = Step.order
+
 view Page() {
   <TopBar/>
-
-  // The key drops what's half typed in one order when another is opened.
-  <main class="desk" key={desk.open_id}>
+  <main class="desk">
     if desk.is_unreadable {
       <p class="alert danger" role="alert">{say(:unreadable)}</p>
     }
-    <OrderScreen/>
+    <tabs.Tabs
+      id="steps"
+      class="steps"
+      aria-label={say(:steps)}
+      items={Step.all}
+      selected={@step}
+      on.select={@step = value}
+    >
+      view label(item) { {say(item.title)} }
+    </tabs.Tabs>
+    // The key drops what's half typed in one order when another is opened.
+    <tabs.Panel id="steps" class="panels" key={desk.open_id}><Screen/></tabs.Panel>
   </main>
   <toasts.ToastList/>
   <tooltips.Tooltips/>
+}
+
+view Screen() {
+  match @step {
+    :order => <OrderScreen/>
+    _ if desk.order.colors.is_empty() => <div class="panel empty">
+      <p>{say(:no_colors)}</p>
+      <button class="primary" on.click={@step = :order}>{say(:go_to_order)}</button>
+    </div>
+    :production => <ProductionScreen/>
+  }
 }

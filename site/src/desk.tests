@@ -1,18 +1,9 @@
-import test_tabs { BrowserTab, css, open_tab, role }
+import test_tabs { css, open_tab, role }
+import ./views/steps { enter, pick }
 
 with test_tabs
 
 const black_36 = "Ordered: Black, size 36"
-
-fn enter(tab: BrowserTab, field: Str, text: Str) {
-  tab.type(field, text)
-  tab.press("enter")
-}
-
-fn pick(tab: BrowserTab, item: Str) {
-  tab.click(css(".order-menu"))
-  tab.click(css("[role^=menuitem]", text: item))
-}
 
 test "a change is saved, and can be undone and redone" {
   tab = open_tab("/")

@@ -115,3 +115,14 @@ pub fn Shipment.lots(self) -> List<Lot> { @ready + @extra }
 pub fn Shipment.short(self, size: Size) -> Size {
   max(0, pairs_in(@plan.packing.lots, size) - @color.finished[size])
 }
+
+pub fn Shipment.total_short(self) -> Int {
+  List.filled_by(@leftover.size, size => @short(size)).sum()
+}
+
+// The sizes that the leftover pairs have too few of to fill this lot.
+pub fn Shipment.awaited(self, lot: Lot) -> List<Size> {
+  List
+    .filled_by(@leftover.size, size => Size(size))
+    .filter(size => lot.pairs_of(size) > @leftover[size])
+}

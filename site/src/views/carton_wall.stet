@@ -13,7 +13,7 @@ Say is translated
 const max_boxes = 600
 
 // An assortment's color goes by its position in the order. `loose` is for pairs in no carton.
-pub type Look = mix(Size) | single | loose
+pub type Look = mix(Size) | single | loose | ready | held | extra
 
 pub fn look_of(kind: Kind) -> Look {
   match kind {
@@ -27,6 +27,9 @@ pub view CartonIcon(look: Look) {
     :mix(at) => <i class="carton mix-{at % 8}"></i>
     :single => <i class="carton single"></i>
     :loose => <i class="carton loose"></i>
+    :ready => <i class="carton ready"></i>
+    :held => <i class="carton held"></i>
+    :extra => <i class="carton extra"></i>
   }
 }
 

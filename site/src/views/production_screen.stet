@@ -1,0 +1,155 @@
+// The second step: what's finished, and what can ship because of it.
+import icons { Icon }
+import messages
+import ../desk
+import ../rules/cartons { cartons_in, total_pairs }
+import ../rules/order { Order }
+import ../rules/shipment { Shipment }
+import ./carton_wall { CartonWall, Shelf, Stack }
+import ./figures { Figure, Figures }
+import ./pairs_grid { Entry, PairsGrid, PairsRow }
+import ./paste_dialog { PasteDialog }
+import ./sheet { Cell }
+import ./shipment_tables { Balance, HeldCartons }
+
+table Say                         | text: Literal? {
+  can_ship                        | `Cartons that can ship now`
+  holding(pairs: Int, extra: Int) | `{pairs, plural, one {# pair} other {# pairs}}{extra, plural, =0 {} one {, with # extra carton} other {, with # extra cartons}}`
+  held_up                         | `Cartons held up`
+  of_planned(cartons: Int)        | `of {cartons, number} planned`
+  pairs_short                     | `Pairs short`
+  to_fill                         | `to fill every planned carton`
+  leftover                        | `Leftover pairs`
+  of_finished(pairs: Int)         | `of {pairs, number} finished`
+  finished_pairs                  | `Finished pairs`
+  hint                            | `Enter what has come off the line. A size is red if planned cartons are waiting for it.`
+  finished                        | `Finished`
+  color                           | `Color`
+  paste                           | `Paste finished pairs`
+  short(pairs: Int)               | `{pairs, number} short`
+  too_many(pairs: Int)            | `{pairs, number} too many`
+  of_ordered(pairs: Int)          | `of {pairs, number}`
+  wall                            | `What can ship`
+  shelf(ready: Int, planned: Int) | `{ready, number} of {planned, number} ready`
+  ready                           | `Ready`
+  extra                           | `Extra, within the overage`
+  held                            | `Held up`
+  unsure                          | `The search for these cartons stopped early. They keep every rule, but a few more might be possible.`
+}
+
+Say is translated
+
+pub view ProductionScreen() {
+  <ProductionFigures/>
+  <div class="beside">
+    <div class="panels"><FinishedPairs/><HeldCartons/></div>
+    <div class="panels"><ShippingWall/></div>
+  </div>
+  <Balance/>
+}
+
+view ProductionFigures() {
+  shipments = desk.outcome.shipments
+  leaving = shipments.flat_map(shipment => shipment.lots())
+  planned = shipments.sum(shipment => cartons_in(shipment.plan.packing.lots))
+  held = shipments.sum(shipment => cartons_in(shipment.held))
+  extra = shipments.sum(shipment => cartons_in(shipment.extra))
+  short = shipments.sum(shipment => shipment.total_short())
+  leftover = shipments.sum(shipment => shipment.leftover.sum())
+
+  <Figures
+    figures={[
+      Figure {
+        label: say(:can_ship),
+        count: cartons_in(leaving),
+        detail: say(:holding(total_pairs(leaving), extra)),
+        tone: :success,
+      },
+      Figure {
+        label: say(:held_up),
+        count: held,
+        detail: say(:of_planned(planned)),
+        tone: :danger,
+      },
+      Figure { label: say(:pairs_short), count: short, detail: say(:to_fill) },
+      Figure {
+        label: say(:leftover),
+        count: leftover,
+        detail: say(:of_finished(desk.order.finished_pairs())),
+      },
+    ]}
+  />
+}
+
+view FinishedPairs() {
+  var is_pasting = false
+  live rows = desk.outcome.shipments.map(shipment => PairsRow {
+    name: shipment.color.name,
+    pairs: shipment.color.finished,
+    marks: List.filled_by(shipment.leftover.size, size => mark(desk.order, shipment, size)),
+  })
+
+  fn enter(entries: [Entry]) {
+    desk.change(order => {
+      for entry in entries { order.colors[entry.row].finished[entry.size] = entry.pairs }
+    })
+  }
+
+  <section class="panel">
+    <header>
+      <hgroup><h2>{say(:finished_pairs)}</h2><p>{say(:hint)}</p></hgroup>
+      <button class="primary" on.click={@is_pasting = true}>
+        <Icon name={icons.clipboard_paste}/>{say(:paste)}
+      </button>
+    </header>
+    <PairsGrid
+      id="finished"
+      label={say(:finished)}
+      corner={say(:color)}
+      sizes={desk.order.sizes}
+      rows={@rows}
+      on.enter={enter(value)}
+    />
+    if @is_pasting {
+      <PasteDialog pasting={:finished} on.close={@is_pasting = false}/>
+    }
+  </section>
+}
+
+fn mark(order: Order, shipment: Shipment, size: Size) -> Cell {
+  ordered = shipment.color.ordered[size]
+  short = shipment.short(size)
+  too_many = Int(shipment.color.finished[size]) - order.terms.allowed(ordered)
+  if short > 0 {
+    return Cell { text: "", tone: :danger, note: say(:short(short)) }
+  }
+
+  if too_many > 0 {
+    return Cell { text: "", tone: :warning, note: say(:too_many(too_many)) }
+  }
+
+  Cell { text: "", note: if ordered == 0 { "" } else { say(:of_ordered(ordered)) } }
+}
+
+view ShippingWall() {
+  <section class="panel">
+    <header><h2>{say(:wall)}</h2></header>
+    <CartonWall shelves={desk.outcome.shipments.map(shelf)}/>
+    if desk.outcome.shipments.any(shipment => not shipment.is_best) {
+      <p class="alert warning">{say(:unsure)}</p>
+    }
+  </section>
+}
+
+fn shelf(shipment: Shipment) -> Shelf {
+  (ready, held) = (cartons_in(shipment.ready), cartons_in(shipment.held))
+  Shelf {
+    name: shipment.color.name,
+    summary: say(:shelf(ready, ready + held)),
+    stacks: [
+      Stack { look: :ready, label: say(:ready), count: ready },
+      Stack { look: :held, label: say(:held), count: held },
+      Stack { look: :extra, label: say(:extra), count: cartons_in(shipment.extra) },
+    ],
+  }
+}

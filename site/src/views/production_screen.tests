@@ -1,0 +1,73 @@
+// Trying every count gives 97, 76, 66 and 30 cartons ready in the example's four colors. White
+// also has 5 spare pairs of size 39 and 3 of size 41, which allow an extra A and an extra C.
+import test_tabs { css, role }
+import ./steps { enter, open_step, pick, rows_of }
+
+with test_tabs
+
+test "the figures and the wall say what can ship" {
+  tab = open_step("Production")
+  expect tab.texts(css(".figures > div")) == [
+    "Cartons that can ship now 271 3,252 pairs, with 2 extra cartons",
+    "Cartons held up 42 of 311 planned",
+    "Pairs short 154 to fill every planned carton",
+    "Leftover pairs 435 of 3,687 finished",
+  ]
+  expect tab.texts(css(".shelf p")) == [
+    "Black 97 of 117 ready",
+    "White 76 of 76 ready",
+    "Navy 66 of 77 ready",
+    "Coral 30 of 41 ready",
+  ]
+  expect tab.count(css(".boxes .ready")) == 269
+}
+
+test "a size is marked when it's short, or beyond the overage" {
+  tab = open_step("Production")
+  expect tab.texts(css("[aria-label=Finished] .tone-danger"))
+    == ["68 short", "32 short", "19 short", "31 short", "4 short"]
+  enter(tab, "Finished: White, size 36", "60")
+  expect tab.texts(css("[aria-label=Finished] .tone-warning")) == ["9 too many"]
+}
+
+test "the held cartons and the leftover pairs are listed" {
+  tab = open_step("Production")
+
+  // Coral's 61 pairs of size 37 fill 30 of A, at two each.
+  expect rows_of(tab, "Cartons that can't be filled yet").filter(row => row.starts_with("Coral"))
+    == ["Coral Assortment A 37, 41 40 30 10", "Coral Size 37 only 37 1 – 1"]
+  expect rows_of(tab, "Where each finished pair goes")[9..] == [
+    "Coral 48 61 130 120 80 36 – – – 475",
+    "Packed 30 60 90 90 60 30 – – – 360 30",
+    "Leftover 18 1 40 30 20 6 – – – 115",
+  ]
+}
+
+test "a day's output is added, and frees cartons" {
+  tab = open_step("Production")
+  tab.click("Paste finished pairs")
+  tab.type(css("textarea"), "37 41\ncoral 31 4")
+  tab.click("Add these to the pairs already entered")
+  tab.click("Use these numbers")
+  expect tab.value("Finished: Coral, size 37") == "92"
+  expect tab.texts(css(".shelf p"))[3] == "Coral 41 of 41 ready"
+}
+
+test "extra cartons ship only once the overage allows them" {
+  tab = open_step("Production")
+
+  // The plan takes 120 of Coral's size 38. Another carton makes 132, and 3% over 130 is 133.
+  enter(tab, "Finished: Coral, size 38", "500")
+  expect tab.count(css(".boxes .extra")) == 3 and tab.texts(css(".count"))[0] == "272"
+  tab.click(role(:tab, "Order"))
+  enter(tab, "Allowed overage, %", "1.5")
+  tab.click(role(:tab, "Production"))
+  expect tab.count(css(".boxes .extra")) == 0 and tab.texts(css(".count"))[0] == "269"
+}
+
+test "an order with no colors leads back to the first step" {
+  tab = open_step("Production")
+  pick(tab, "New order")
+  tab.click("Enter the order")
+  expect tab.is_visible("Paste order")
+}
