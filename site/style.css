@@ -85,7 +85,7 @@ body { background: var(--desk) }
 }
 
 .panel > header { display: flex; flex-wrap: wrap; align-items: start; gap: 0.5rem }
-.panel > header > :first-child { flex: 1 1 16rem }
+.panel > header > :first-child { flex: 1 1 12rem }
 .panel h2 { margin: 0; font-size: 1.1rem }
 .panel hgroup p { margin: 0.15rem 0 0; font-size: 0.875rem }
 
@@ -140,6 +140,7 @@ body { background: var(--desk) }
 .mix-7 { --box: #6b7480 }
 .single { --box: var(--kraft) }
 .ready { --box: #2f9160 }
+.next { --box: #e9a23b }
 .extra { --box: #4a64c4 }
 .held { border: 1.5px solid var(--destructive); background: var(--destructive-soft) }
 .loose { border: 1.5px dotted var(--warning-mark); border-radius: 50%; background: none; width: 12px; margin-inline-start: 2px }
@@ -205,3 +206,24 @@ dialog.paste { width: min(54rem, 100vw - 1.5rem); max-width: none }
 .paste form { display: grid; grid-template-columns: minmax(0, 1fr); max-width: none }
 .paste textarea { width: 100%; min-height: 8rem; max-height: 14rem; font-family: ui-monospace, monospace; font-size: 0.85rem }
 .paste .sheet { max-height: 16rem }
+
+/* The shortage */
+
+.scarce, .jobs { margin: 0; padding: 0; list-style: none; font-variant-numeric: tabular-nums }
+.scarce { display: grid; grid-template-columns: auto minmax(2rem, 1fr) auto auto; gap: 0.55rem 1rem }
+.scarce li { display: grid; grid-column: 1 / -1; grid-template-columns: subgrid; align-items: center; margin: 0 }
+.scarce li > :nth-child(n + 3) { text-align: end }
+.scarce li > :first-child { font-weight: 500 }
+.bar div { min-width: 3px; height: 1rem; border-radius: 0 4px 4px 0; background: light-dark(#d9534a, #e0736b); print-color-adjust: exact }
+
+.capacity { display: grid; grid-template-columns: 1fr 5.5rem; gap: 0.4rem 1rem; align-items: center }
+.capacity label { font-size: 0.875rem }
+.capacity #capacity { width: 100%; text-align: end }
+.capacity [type="range"] { grid-column: 1 / -1; width: 100% }
+
+.jobs { counter-reset: job }
+.jobs:empty { display: none }
+.jobs li { display: flex; gap: 0.6rem; margin: 0; padding: 0.45rem 0; border-top: 1px solid var(--border) }
+.jobs li::before { content: counter(job); counter-increment: job; min-width: 1rem; color: var(--muted-foreground) }
+.jobs b { margin-inline-start: auto; white-space: nowrap }
+.payoff { margin: 0; padding: 0.6rem 0.8rem; border-inline-start: 4px solid #e9a23b; border-radius: 4px; background: var(--warning-soft); font-weight: 600 }

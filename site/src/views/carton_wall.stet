@@ -13,7 +13,7 @@ Say is translated
 const max_boxes = 600
 
 // An assortment's color goes by its position in the order. `loose` is for pairs in no carton.
-pub type Look = mix(Size) | single | loose | ready | held | extra
+pub type Look = mix(Size) | single | loose | ready | next | held | extra
 
 pub fn look_of(kind: Kind) -> Look {
   match kind {
@@ -28,6 +28,7 @@ pub view CartonIcon(look: Look) {
     :single => <i class="carton single"></i>
     :loose => <i class="carton loose"></i>
     :ready => <i class="carton ready"></i>
+    :next => <i class="carton next"></i>
     :held => <i class="carton held"></i>
     :extra => <i class="carton extra"></i>
   }

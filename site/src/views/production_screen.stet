@@ -11,6 +11,7 @@ import ./pairs_grid { Entry, PairsGrid, PairsRow }
 import ./paste_dialog { PasteDialog }
 import ./sheet { Cell }
 import ./shipment_tables { Balance, HeldCartons }
+import ./shortage_panels { MakeFirst, ScarceSizes }
 
 table Say                         | text: Literal? {
   can_ship                        | `Cartons that can ship now`
@@ -33,7 +34,8 @@ table Say                         | text: Literal? {
   shelf(ready: Int, planned: Int) | `{ready, number} of {planned, number} ready`
   ready                           | `Ready`
   extra                           | `Extra, within the overage`
-  held                            | `Held up`
+  next                            | `Freed by the next run`
+  held                            | `Still held after it`
   unsure                          | `The search for these cartons stopped early. They keep every rule, but a few more might be possible.`
 }
 
@@ -42,8 +44,8 @@ Say is translated
 pub view ProductionScreen() {
   <ProductionFigures/>
   <div class="beside">
-    <div class="panels"><FinishedPairs/><HeldCartons/></div>
-    <div class="panels"><ShippingWall/></div>
+    <div class="panels"><FinishedPairs/><ScarceSizes/><HeldCartons/></div>
+    <div class="panels"><ShippingWall/><MakeFirst/></div>
   </div>
   <Balance/>
 }
@@ -132,23 +134,28 @@ fn mark(order: Order, shipment: Shipment, size: Size) -> Cell {
 }
 
 view ShippingWall() {
+  live shipments = desk.outcome.shipments
+  live shelves =
+    List.filled_by(@shipments.size, at => shelf(@shipments[at], shortage_panels.run.freed[at]))
+
   <section class="panel">
     <header><h2>{say(:wall)}</h2></header>
-    <CartonWall shelves={desk.outcome.shipments.map(shelf)}/>
-    if desk.outcome.shipments.any(shipment => not shipment.is_best) {
+    <CartonWall shelves={@shelves}/>
+    if @shipments.any(shipment => not shipment.is_best) {
       <p class="alert warning">{say(:unsure)}</p>
     }
   </section>
 }
 
-fn shelf(shipment: Shipment) -> Shelf {
+fn shelf(shipment: Shipment, freed: Int) -> Shelf {
   (ready, held) = (cartons_in(shipment.ready), cartons_in(shipment.held))
   Shelf {
     name: shipment.color.name,
     summary: say(:shelf(ready, ready + held)),
     stacks: [
       Stack { look: :ready, label: say(:ready), count: ready },
-      Stack { look: :held, label: say(:held), count: held },
+      Stack { look: :next, label: say(:next), count: freed },
+      Stack { look: :held, label: say(:held), count: held - freed },
       Stack { look: :extra, label: say(:extra), count: cartons_in(shipment.extra) },
     ],
   }
