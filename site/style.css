@@ -162,7 +162,8 @@ body { background: var(--desk) }
 .sheet td { box-shadow: none }
 .sheet th { background: var(--card); font-weight: 650; color: var(--foreground) }
 .sheet tr:has(.role-total), .sheet tr:has(.role-opens) { --row-background: var(--muted); font-weight: 650 }
-.sheet td:has(input) { position: relative; padding: 0 }
+.sheet td:has(input) { padding: 0 }
+.sheet td + td:has(input) { position: relative; box-shadow: inset -1px 0 var(--border) }
 
 .sheet input {
   width: 100%;
@@ -172,7 +173,7 @@ body { background: var(--desk) }
   border: 0;
   border-radius: 0;
   background: none;
-  box-shadow: inset 1px 0 var(--border);
+  box-shadow: none;
   font: inherit;
   text-align: inherit;
   field-sizing: content;
@@ -193,7 +194,7 @@ body { background: var(--desk) }
 .tone-danger { color: var(--destructive); font-weight: 650 }
 .tone-success { color: var(--success) }
 
-.sheet input.name { min-width: 6rem; max-width: 14rem; box-shadow: none; font-weight: 600 }
+.sheet input.name { min-width: 6rem; max-width: 14rem; font-weight: 600 }
 .with-icon { display: flex; align-items: center; padding-inline-start: 0.55rem }
 .with-icon .carton { margin: 0 }
 .with-icon input.name { min-width: 4rem }
@@ -227,3 +228,24 @@ dialog.paste { width: min(54rem, 100vw - 1.5rem); max-width: none }
 .jobs li::before { content: counter(job); counter-increment: job; min-width: 1rem; color: var(--muted-foreground) }
 .jobs b { margin-inline-start: auto; white-space: nowrap }
 .payoff { margin: 0; padding: 0.6rem 0.8rem; border-inline-start: 4px solid #e9a23b; border-radius: 4px; background: var(--warning-soft); font-weight: 600 }
+
+/* The packing list */
+
+.paper { padding: clamp(1rem, 3vw, 2.5rem); border-top: 6px solid var(--kraft); border-radius: 4px; box-shadow: 0 6px 24px #0000000f }
+.paper h2 { font-size: 1.6rem }
+.paper h3 { margin: 1rem 0 0 }
+.facts { display: flex; flex-wrap: wrap; gap: 0.5rem 3rem; margin: 0 0 0.5rem }
+.facts dt { font-size: 0.8rem }
+.facts dd { margin: 0; font-weight: 600 }
+
+@page { size: A4 landscape; margin: 12mm }
+
+@media print {
+  body { background: none }
+  .top-bar, .steps, .tools, .panel button, .capacity { display: none }
+  .desk, .panels { display: block; max-width: none; padding: 0 }
+  .paper { display: block; padding: 0; border: 0; box-shadow: none }
+  .paper h3 { break-after: avoid }
+  .sheet th, .sheet td { height: 1.5rem; padding: 0 0.25rem; font-size: 9pt }
+  .sheet td { white-space: normal }
+}

@@ -4,6 +4,7 @@ import widgets/tabs
 import widgets/toasts
 import widgets/tooltips
 import ./desk
+import ./views/list_screen { ListScreen }
 import ./views/order_screen { OrderScreen }
 import ./views/production_screen { ProductionScreen }
 import ./views/top_bar { TopBar }
@@ -14,6 +15,7 @@ table Say     | text: Literal? {
   steps       | `Steps`
   order       | `Order`
   production  | `Production`
+  list        | `Packing list`
   no_colors   | `This order has no colors yet.`
   go_to_order | `Enter the order`
   unreadable  | `The orders that were saved in this browser couldn't be read, so the example is shown instead.`
@@ -24,6 +26,7 @@ Say is translated
 table Step   | title: Say {
   order      | :order
   production | :production
+  list       | :list
 }
 
 var step = Step.order
@@ -59,5 +62,6 @@ view Screen() {
       <button class="primary" on.click={@step = :order}>{say(:go_to_order)}</button>
     </div>
     :production => <ProductionScreen/>
+    :list => <ListScreen/>
   }
 }

@@ -1,0 +1,76 @@
+import test_tabs { BrowserTab, css, open_tab, role }
+import ./steps { enter, open_step, pick, rows_of }
+
+with test_tabs
+
+// Red is planned as ten of A and a carton of size 37, and Sand as three cartons of size 36.
+fn small_order() -> BrowserTab {
+  tab = open_tab("/")
+  pick(tab, "New order")
+  tab.click("Paste order")
+  tab.type(css("textarea"), "36 37\nRed 20 55\nSand 40 0")
+  tab.click("Use these numbers")
+  tab.click("Add an assortment")
+  tab.paste("Assortment: A, size 36", "2\t4")
+  enter(tab, "Allowed overage, %", "20")
+  enter(tab, "First carton number", "999")
+  tab
+}
+
+test "an order goes from a paste to a numbered list" {
+  tab = small_order()
+  tab.click(role(:tab, "Production"))
+  tab.paste("Finished: Red, size 36", "13\t55\n60\t0")
+  tab.click(role(:tab, "Packing list"))
+  expect rows_of(tab, "Cartons") == [
+    "999 1004 Red Assortment A 2 4 6 6 36",
+    "1005 1005 Red Single size – 12 12 1 12",
+    "1006 1008 Sand Single size 12 – 12 3 36",
+    "1009 1009 Sand Single size, extra 12 – 12 1 12",
+    "Total 60 36 11 96",
+  ]
+  expect rows_of(tab, "Summary") == [
+    "Red Ordered 20 55 75",
+    "On this list 12 36 48",
+    "Over or short −8 −19 −27",
+    "Sand Ordered 40 – 40",
+    "On this list 48 – 48",
+    "Over or short +8 – +8",
+  ]
+  expect tab.texts(css(".facts div")) == ["Carton numbers 999 to 1009"]
+}
+
+test "with nothing finished, only the whole order can be listed" {
+  tab = small_order()
+  tab.click(role(:tab, "Packing list"))
+  expect tab.is_visible("No carton can ship yet. Enter the finished pairs under Production.")
+  expect tab.is_disabled("Print") and tab.is_disabled("Download CSV")
+  tab.click("Whole order, as planned")
+  expect rows_of(tab, "Cartons") == [
+    "999 1008 Red Assortment A 2 4 6 10 60",
+    "1009 1009 Red Single size – 12 12 1 12",
+    "1010 1012 Sand Single size 12 – 12 3 36",
+    "Total 56 52 14 108",
+  ]
+}
+
+test "what's downloaded or copied is the list that's shown" {
+  tab = open_step("Packing list")
+  tab.click("Download CSV")
+  file = tab.downloads()[0]
+  expect file.name == "Packing list Example 4471.csv" and file.text().contains(",271,3252\r\n")
+  tab.click("Whole order, as planned")
+  tab.click("Copy for Excel")
+  expect (tab.copied() else "").contains("\t311\t3732")
+}
+
+test "a long list has all of its lines" {
+  tab = open_tab("/")
+  tab.click("Paste order")
+  tab.type(css("textarea"), "1 2 3 4\n" + List.filled_by(30, at => "C{at} 12 12 12 12").join("\n"))
+  tab.click("Use these numbers")
+  tab.click(role(:tab, "Packing list"))
+  tab.click("Whole order, as planned")
+  expect rows_of(tab, "Cartons")[119..]
+    == ["120 120 C29 Single size – – – 12 12 1 12", "Total 360 360 360 360 120 1,440"]
+}
