@@ -21,7 +21,7 @@ table Say                                  | text: Literal? {
   pairs(pairs: Int)                        | `{pairs, plural, one {# pair} other {# pairs}}`
   frees(pairs: Int, freed: Int, held: Int) | `Making {pairs, plural, one {# pair} other {# pairs}} frees {freed, number} of {held, plural, one {# held carton} other {# held cartons}}.`
   too_few                                  | `That's too few pairs to complete any carton.`
-  complete                                 | `Every planned carton can be filled, so there's nothing more to make.`
+  complete                                 | `Every planned carton can be filled, so none is waiting for more pairs.`
   copy_list                                | `Copy`
 }
 

@@ -61,6 +61,6 @@ test "once nothing is short, there's nothing to make" {
     "37 39 41 42\nBlack 120 240 220 180\nNavy 60 140 180 150\nCoral 96 120 40 0",
   )
   tab.click("Use these numbers")
-  expect tab.is_visible("Every planned carton can be filled, so there's nothing more to make.")
+  expect tab.is_visible("Every planned carton can be filled, so none is waiting for more pairs.")
   expect tab.count(css(".scarce")) == 0 and tab.texts(css(".count"))[1] == "0"
 }

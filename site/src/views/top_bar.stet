@@ -1,5 +1,6 @@
-// The bar along the top, for choosing an order and for Undo.
+// The bar along the top, for Undo and for choosing an order or a language.
 import icons { Icon }
+import locale
 import messages
 import widgets/menus
 import widgets/toasts
@@ -43,7 +44,17 @@ pub view TopBar() {
     >
       <Icon name={icons.redo_2}/>
     </button>
+    <LanguageLink/>
   </header>
+}
+
+// A plain host goes by the file in these links, and `stet run` by the query.
+view LanguageLink() {
+  if locale.language() == "vi" {
+    <a class="button ghost" href="index.html?lang=en" lang="en">"English"</a>
+  } else {
+    <a class="button ghost" href="index.vi.html?lang=vi" lang="vi">"Tiếng Việt"</a>
+  }
 }
 
 view OrderMenu() {

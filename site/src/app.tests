@@ -1,0 +1,16 @@
+import test_tabs { css, open_tab, role }
+import ./views/steps { enter, rows_of }
+
+with test_tabs
+
+test "the same orders are there in Vietnamese, and the packing list stays in English" {
+  tab = open_tab("/")
+  enter(tab, "Allowed overage, %", "3.5")
+  tab.click("Tiếng Việt")
+  expect tab.texts(css(".figures > div"))[0] == "Số đôi đặt hàng 3.824 4 màu, 9 size"
+  expect tab.value("Dung sai giao thừa, %") == "3,5"
+  tab.click(role(:tab, "Phiếu đóng gói"))
+  expect rows_of(tab, "Summary")[0] == "Black Ordered 60 120 180 240 260 220 180 110 50 1,420"
+  tab.click("English")
+  expect tab.is_visible("Paste order")
+}
