@@ -94,7 +94,7 @@ pub fn pack(available: [Size], wanted: [Lot]) -> Packing {
     }
 
     filled = lot.with_count(lot.carton.room_in(leftover, lot.count))
-    leftover = without(leftover, filled)
+    if filled.count > 0 { leftover = without(leftover, filled) }
     lots.push(filled)
   }
 

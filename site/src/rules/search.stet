@@ -1,6 +1,6 @@
 // Looks for the best whole number of each carton, by branch and bound. Nothing here is trusted:
 // its answer only says what `cartons.pack` is asked for.
-import ./cartons { Carton, Lot, pack }
+import ./cartons { Carton, Lot, pack, pairs_in }
 import ./simplex { Constraint }
 
 // The search gives up after this many branches, so that a hard order can't freeze the page.
@@ -92,21 +92,36 @@ fn Search.relaxed(self, branch: Branch) -> List<F64>? {
   required = pack(@stock, @lots_of(branch.least))
   if required.lots.map(lot => lot.count) != branch.least { return none }
 
-  var constraints = List<Constraint>()
-  for size, pairs in required.leftover {
-    weights = @cartons.map(carton => F64(carton.pairs_of(size)))
-    constraints.push(Constraint { weights, limit: F64(pairs) })
-  }
+  // A lot whose count is already settled would only make the linear program larger.
+  free =
+    List.filled_by(@cartons.size, at => Size(at)).filter(at => branch.least[at] < branch.most[at])
+  spans = free.map(at => Lot { carton: @cartons[at], count: branch.most[at] - branch.least[at] })
+  added = simplex.maximize(free.map(at => F64(@worth[at])), constraints(required.leftover, spans))
 
-  for at, most in branch.most {
-    weights = List.filled_by(@cartons.size, other => if other == at { 1.0 } else { 0.0 })
-    constraints.push(Constraint { weights, limit: F64(most - branch.least[at]) })
-  }
-
-  var amounts = simplex.maximize(@worth.map(worth => F64(worth)), constraints)
-  for at, least in branch.least { amounts[at] += F64(least) }
+  var amounts = branch.least.map(least => F64(least))
+  for place, at in free { amounts[at] += added[place] }
 
   amounts
+}
+
+// Each lot is limited by its count, and each size that could run out by its stock.
+fn constraints(stock: [Size], lots: [Lot]) -> List<Constraint> {
+  var found = List<Constraint>()
+  for size, pairs in stock {
+    if pairs_in(lots, size) <= pairs { continue }
+    found.push(Constraint {
+      weights: lots.map(lot => F64(lot.carton.pairs_of(size))),
+      limit: F64(pairs),
+    })
+  }
+
+  for at, lot in lots {
+    var weights = List.filled(lots.size, 0.0)
+    weights[at] = 1.0
+    found.push(Constraint { weights, limit: F64(lot.count) })
+  }
+
+  found
 }
 
 // Divides the branch at its first fraction, into the counts above it and those below it.

@@ -11,15 +11,16 @@ type Tableau { rows: List<List<F64>>, row_labels: List<Int>, column_labels: List
 
 // Returns the amounts, none of them negative, that are worth the most within the constraints. Every
 // amount has to be limited by some constraint.
-pub fn maximize(worth: [F64], constraints: [Constraint]) -> List<F64> {
+pub fn maximize(worth: [F64], take constraints: List<Constraint>) -> List<F64> {
   var tableau = Tableau {
-    rows: constraints.map(constraint => constraint.weights + [constraint.limit]),
+    rows: [],
     row_labels: List.filled_by(constraints.size, row => worth.size + row),
     column_labels: List.filled_by(worth.size, column => Int(column)),
   }
 
-  tableau.rows.push(worth.map(each_worth => -each_worth) + [0.0])
+  for constraint in take constraints { tableau.add_row(take constraint.weights, constraint.limit) }
 
+  tableau.add_row(worth.map(each_worth => -each_worth), 0.0)
   while tableau.entering_column() is some(column) {
     row = tableau.leaving_row(column) else panic("every amount has a limit")
     tableau.pivot(row, column)
@@ -31,6 +32,11 @@ pub fn maximize(worth: [F64], constraints: [Constraint]) -> List<F64> {
   }
 
   amounts
+}
+
+fn Tableau.add_row(edit self, take weights: List<F64>, limit: F64) {
+  weights.push(limit)
+  @rows.push(weights)
 }
 
 // This and `leaving_row` settle ties by the lowest label. That's Bland's rule, which can't cycle.
@@ -66,9 +72,11 @@ fn Tableau.leaving_row(self, column: Int) -> Int? {
 fn Tableau.pivot(edit self, row: Int, column: Int) {
   pivot = @rows[row][column]
   @rows[row][column] = 1.0
-  scaled = @rows[row].map(entry => entry / pivot)
+  var scaled = replace(edit @rows[row], [])
+  for edit entry in scaled { entry /= pivot }
 
-  for edit other in @rows {
+  for at_row, edit other in @rows {
+    if at_row == row { continue }
     factor = other[column]
     if factor == 0.0 { continue }
     other[column] = 0.0
