@@ -9,6 +9,8 @@ pub data Carton { kind: Kind, pairs: List<Size> }
 // Some cartons that are all alike.
 pub data Lot { carton: Carton, count: Size }
 
+pub fn positions(count: Size) -> List<Size> { List.filled_by(count, at => Size(at)) }
+
 pub fn Carton.pairs_of(self, size: Int) -> Size { @pairs.get(size) else 0 }
 
 pub fn Carton.total(self) -> Int { @pairs.sum() }

@@ -4,6 +4,7 @@ import csv
 import text_search
 import unicode
 import extra/data_table/clipboard_text
+import ./cartons { positions }
 import ./editing { find_name }
 import ./order { Pairs }
 import ./quantity { read_pairs }
@@ -88,7 +89,7 @@ fn refuse_repeats(names: [Text]) {
 
 // Leaves out a column of totals, and any that's wholly blank.
 fn size_columns(header: [Text], body: [List<Text>]) -> List<Size> {
-  List.filled_by(header.size, column => Size(column)).filter(column => {
+  positions(header.size).filter(column => {
     is_blank = header[column].is_empty() and body.all(row => row[column + 1].is_empty())
     not is_blank and not is_total(header[column])
   })

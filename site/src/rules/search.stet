@@ -1,6 +1,6 @@
 // Looks for the best whole number of each carton, by branch and bound. Nothing here is trusted:
 // its answer only says what `cartons.pack` is asked for.
-import ./cartons { Carton, Lot, pack, pairs_in }
+import ./cartons { Carton, Lot, pack, pairs_in, positions }
 import ./simplex { Constraint }
 
 // The search gives up after this many branches, so that a hard order can't freeze the page.
@@ -93,8 +93,7 @@ fn Search.relaxed(self, branch: Branch) -> List<F64>? {
   if required.lots.map(lot => lot.count) != branch.least { return none }
 
   // A lot whose count is already settled would only make the linear program larger.
-  free =
-    List.filled_by(@cartons.size, at => Size(at)).filter(at => branch.least[at] < branch.most[at])
+  free = positions(@cartons.size).filter(at => branch.least[at] < branch.most[at])
   spans = free.map(at => Lot { carton: @cartons[at], count: branch.most[at] - branch.least[at] })
   added = simplex.maximize(free.map(at => F64(@worth[at])), constraints(required.leftover, spans))
 
@@ -126,7 +125,11 @@ fn constraints(stock: [Size], lots: [Lot]) -> List<Constraint> {
 
 // Divides the branch at its first fraction, into the counts above it and those below it.
 fn Branch.split(self, amounts: [F64]) -> List<Branch> {
-  at = amounts.find_where(amount => amount - F64(whole_part(amount)) > tolerance) else return []
+  at = positions(amounts.size).first_where(at => {
+    whole = whole_part(amounts[at])
+    amounts[at] - F64(whole) > tolerance and @least[at] <= whole < @most[at]
+  }) else return []
+
   var above = copy self, below = copy self
   below.most[at] = whole_part(amounts[at])
   above.least[at] = below.most[at] + 1

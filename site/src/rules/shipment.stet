@@ -1,5 +1,5 @@
 // Works out which of the planned cartons the finished pairs can fill.
-import ./cartons { Lot, Packing, pack, packed, pairs_in }
+import ./cartons { Lot, Packing, pack, packed, pairs_in, positions }
 import ./order { Color, Order, Terms, as_stock, max_pairs }
 import ./plan { Plan, plan_color }
 import ./search
@@ -116,13 +116,9 @@ pub fn Shipment.short(self, size: Size) -> Size {
   max(0, pairs_in(@plan.packing.lots, size) - @color.finished[size])
 }
 
-pub fn Shipment.total_short(self) -> Int {
-  List.filled_by(@leftover.size, size => @short(size)).sum()
-}
+pub fn Shipment.total_short(self) -> Int { positions(@leftover.size).sum(size => @short(size)) }
 
 // The sizes that the leftover pairs have too few of to fill this lot.
 pub fn Shipment.awaited(self, lot: Lot) -> List<Size> {
-  List
-    .filled_by(@leftover.size, size => Size(size))
-    .filter(size => lot.pairs_of(size) > @leftover[size])
+  positions(@leftover.size).filter(size => lot.pairs_of(size) > @leftover[size])
 }
