@@ -6,7 +6,7 @@
   --radius: 8px;
   --font-size: 15px;
   --margin: clamp(0.6rem, 2.5vw, 2rem);
-  --desk: light-dark(#f4efe6, #171614);
+  --desk: light-dark(#f4efe6, #0f0e0d);
   --kraft: light-dark(#c99a5b, #b98a4e);
 }
 
@@ -30,6 +30,8 @@ body { background: var(--desk) }
 .order-menu { flex: 0 1 auto; min-width: 0 }
 .order-menu span { overflow: hidden; text-overflow: ellipsis; white-space: nowrap }
 
+.step-bar { display: flex; justify-content: space-between; align-items: center; gap: 1rem }
+.step-bar p { margin: 0 }
 .steps { counter-reset: step; gap: 0.4rem; border: 0; box-shadow: none }
 
 .steps [role="tab"] {
@@ -92,8 +94,13 @@ body { background: var(--desk) }
 .panels { display: grid; grid-template-columns: minmax(0, 1fr); gap: 1rem; align-content: start }
 .beside { display: grid; grid-template-columns: minmax(0, 1fr) minmax(0, 25rem); gap: 1rem }
 
+/* A lone column, or a grid with more than eleven sizes, takes the whole width. */
+.beside:has(> :only-child),
+.beside:has(td:nth-child(13) input) { grid-template-columns: minmax(0, 1fr) }
+
 @media (width < 68rem) {
   .beside { grid-template-columns: minmax(0, 1fr) }
+  .step-bar p { display: none }
 }
 
 .figures {
@@ -116,6 +123,11 @@ body { background: var(--desk) }
 @media (width < 44rem) {
   .figures { grid-template-columns: 1fr 1fr }
   .figures > div, .panel { padding: 0.8rem }
+  .panel > header > hgroup:first-child { flex-basis: 100% }
+  .tools > button.end { margin-inline-start: 0 }
+  .panel > header button, .tools > button { padding-inline: 0.55rem }
+  .steps [role="tab"] { padding: 0.5rem 0.8rem; font-size: 0.95rem }
+  .steps [role="tab"]::before { display: none }
 }
 
 /* Cartons. Each is a box with a strip of tape over its top edge. */
@@ -163,9 +175,10 @@ body { background: var(--desk) }
 .sheet th { background: var(--card); font-weight: 650; color: var(--foreground) }
 .sheet tr:has(.role-total), .sheet tr:has(.role-opens) { --row-background: var(--muted); font-weight: 650 }
 .sheet td:has(input) { padding: 0 }
-.sheet td + td:has(input) { position: relative; box-shadow: inset -1px 0 var(--border) }
+.sheet td + td:has(input) { box-shadow: inset -1px 0 var(--border) }
 
 .sheet input {
+  display: block;
   width: 100%;
   min-width: 3.5rem;
   height: 2.25rem;
@@ -182,8 +195,8 @@ body { background: var(--desk) }
 .sheet input:hover { background: var(--selected) }
 .sheet input:focus { outline: 2px solid var(--ring); outline-offset: -2px }
 
-.sheet input:has(+ small) { height: 3rem; padding-bottom: 1rem; min-width: 4rem }
-.sheet input + small { position: absolute; inset: auto 0.55rem 0.3rem auto; font-size: 0.72rem; font-weight: 400; pointer-events: none }
+.sheet input:has(+ small) { height: 3rem; margin-bottom: -1.3rem; padding-bottom: 1rem }
+.sheet input + small { display: block; height: 1.3rem; padding: 0 0.55rem 0 0.35rem; font-size: 0.72rem; font-weight: 400; pointer-events: none }
 .sheet td:has(.tone-danger input) { background: var(--destructive-soft) }
 .sheet td:has(.tone-warning input) { background: var(--warning-soft) }
 .sheet :is(.tone-danger, .tone-warning) :is(input, small) { color: inherit }
@@ -206,6 +219,7 @@ body { background: var(--desk) }
 dialog.paste { width: min(54rem, 100vw - 1.5rem); max-width: none }
 .paste form { display: grid; grid-template-columns: minmax(0, 1fr); max-width: none }
 .paste textarea { width: 100%; min-height: 8rem; max-height: 14rem; font-family: ui-monospace, monospace; font-size: 0.85rem }
+.paste label:has([type="radio"]) { padding-block: 0.2rem }
 .paste .sheet { max-height: 16rem }
 
 /* The shortage */
@@ -242,10 +256,12 @@ dialog.paste { width: min(54rem, 100vw - 1.5rem); max-width: none }
 
 @media print {
   body { background: none }
-  .top-bar, .steps, .tools, .panel button, .capacity { display: none }
+  .top-bar, .step-bar, .tools, .panel button, .capacity { display: none }
   .desk, .panels { display: block; max-width: none; padding: 0 }
   .paper { display: block; padding: 0; border: 0; box-shadow: none }
   .paper h3 { break-after: avoid }
-  .sheet th, .sheet td { height: 1.5rem; padding: 0 0.25rem; font-size: 9pt }
-  .sheet td { white-space: normal }
+
+  /* The type shrinks with the number of sizes, so that no column runs off the sheet. */
+  .paper .sheet :is(th, td) { height: 2em; padding: 0 0.35em; font-size: min(9.5pt, 170pt / var(--columns)) }
+  .paper .sheet td { white-space: normal }
 }

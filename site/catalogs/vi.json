@@ -30,6 +30,7 @@
   "order: Order": "Đơn hàng",
   "production: Production": "Sản xuất",
   "list: Packing list": "Phiếu đóng gói",
+  "purpose: Fit a shoe order into cartons, and see what can ship.": "Chia đơn hàng giày vào thùng, và xem xuất được bao nhiêu.",
   "no_colors: This order has no colors yet.": "Đơn hàng này chưa có màu nào.",
   "go_to_order: Enter the order": "Nhập đơn hàng",
   "unreadable: The orders that were saved in this browser couldn't be read, so the example is shown instead.": "Không đọc được các đơn hàng đã lưu trong trình duyệt này, nên trang đang hiện đơn hàng mẫu.",

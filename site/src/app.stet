@@ -16,6 +16,7 @@ table Say     | text: Literal? {
   order       | `Order`
   production  | `Production`
   list        | `Packing list`
+  purpose     | `Fit a shoe order into cartons, and see what can ship.`
   no_colors   | `This order has no colors yet.`
   go_to_order | `Enter the order`
   unreadable  | `The orders that were saved in this browser couldn't be read, so the example is shown instead.`
@@ -37,16 +38,19 @@ view Page() {
     if desk.is_unreadable {
       <p class="alert danger" role="alert">{say(:unreadable)}</p>
     }
-    <tabs.Tabs
-      id="steps"
-      class="steps"
-      aria-label={say(:steps)}
-      items={Step.all}
-      selected={@step}
-      on.select={@step = value}
-    >
-      view label(item) { {say(item.title)} }
-    </tabs.Tabs>
+    <div class="step-bar">
+      <tabs.Tabs
+        id="steps"
+        class="steps"
+        aria-label={say(:steps)}
+        items={Step.all}
+        selected={@step}
+        on.select={@step = value}
+      >
+        view label(item) { {say(item.title)} }
+      </tabs.Tabs>
+      <p class="muted">{say(:purpose)}</p>
+    </div>
     // The key drops what's half typed in one order when another is opened.
     <tabs.Panel id="steps" class="panels" key={desk.open_id}><Screen/></tabs.Panel>
   </main>

@@ -14,3 +14,17 @@ test "the same orders are there in Vietnamese, and the packing list stays in Eng
   tab.click("English")
   expect tab.is_visible("Paste order")
 }
+
+test "every step fits a phone" {
+  tab = open_tab("/")
+  tab.resize(360, 740)
+  for step in ["Order", "Production", "Packing list"] {
+    tab.click(role(:tab, step))
+    expect not tab.overflows_horizontally(css("html"))
+  }
+}
+
+test "nothing that's clicked or typed at random breaks the page" {
+  set_time_limit(240s)
+  open_tab("/").run_random_steps(80)
+}

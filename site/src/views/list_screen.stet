@@ -69,7 +69,7 @@ pub view ListScreen() {
 view Paper(paper: Document) {
   last = paper.cartons.rows.size - 1
 
-  <article class="panel paper" lang="en">
+  <article class="panel paper" lang="en" style.--columns={paper.cartons.headings.size}>
     <h2>{paper.title}</h2>
     <dl class="facts">
       for (name, fact) in paper.facts key name { <div><dt>{name}</dt><dd>{fact}</dd></div> }

@@ -74,3 +74,20 @@ test "a long list has all of its lines" {
   expect rows_of(tab, "Cartons")[119..]
     == ["120 120 C29 Single size – – – 12 12 1 12", "Total 360 360 360 360 120 1,440"]
 }
+
+test "a list of 24 sizes fits the width of a printed sheet" {
+  tab = open_tab("/")
+  tab.click("Paste order")
+  sizes = List.filled_by(24, at => "{at + 1}.5")
+  tab.type(css("textarea"), "{sizes.join(" ")}\nDark olive{" 12000".repeat(24)}")
+  tab.click("Use these numbers")
+  tab.click(role(:tab, "Packing list"))
+  tab.click("Whole order, as planned")
+
+  // This is A4 on its side, less the margins.
+  tab.resize(1032, 700)
+  tab.set_printing(true)
+  expect tab.bounding_boxes(css(".paper table")).map(box => box.x + box.width <= 1032.5)
+    == [true, true]
+  expect not tab.is_visible("Print")
+}

@@ -26,12 +26,15 @@ table Say              | text: Literal? {
 Say is translated
 
 pub view OrderScreen() {
+  has_colors = not desk.order.colors.is_empty()
+
   <PlanFigures/>
   <div class="beside">
     <div class="panels"><OrderedPairs/><Assortments/></div>
-    <div class="panels"><PlanWall/><OrderDetails/></div>
+    if has_colors { <div class="panels"><PlanWall/></div> }
   </div>
-  <Breakdown/>
+  <OrderDetails/>
+  if has_colors { <Breakdown/> }
 }
 
 view OrderedPairs() {

@@ -4,7 +4,7 @@ import messages
 import widgets/dialog
 import ../desk
 import ../rules/merging { Count, Mismatch }
-import ../rules/order { Order }
+import ../rules/order { Color, Order }
 import ../rules/pasted_grid { Mistake, read_grid, read_sizes }
 import ./sheet { Cell, Row, Sheet }
 
@@ -111,10 +111,7 @@ pub view PasteDialog(pasting: Pasting, on.close) {
 
 view Preview(changed: Order, pasting: Pasting) {
   live losses = merging.losses(desk.order, changed)
-  live rows = changed.colors.map(color => {
-    pairs = if pasting is :finished { color.finished } else { color.ordered }
-    Row { cells: [Cell { text: color.name }] + sheet.numbers(pairs.map(count => Int(count))) }
-  })
+  live rows = changed.colors.map(color => preview_row(desk.order, color, pasting))
 
   if not @rows.is_empty() {
     <Sheet
@@ -129,6 +126,19 @@ view Preview(changed: Order, pasting: Pasting) {
   if pasting is not :finished and @losses.finished_pairs > 0 {
     <p class="alert warning">{say(:drops_finished(@losses.finished_pairs))}</p>
   }
+}
+
+// Finished pairs that would change stand out, since a paste may cover only a few of them.
+fn preview_row(before: Order, color: Color, pasting: Pasting) -> Row {
+  pairs = if pasting is :finished { color.finished } else { color.ordered }
+  var cells = sheet.numbers(pairs.map(count => Int(count)))
+  if pasting is :finished and before.colors.first_where(it => it.name == color.name) is some(was) {
+    for size, count in pairs {
+      if was.finished.get(size) != count { cells[size].tone = :warning }
+    }
+  }
+
+  Row { cells: [Cell { text: color.name }] + cells }
 }
 
 table title_of(pasting: Pasting) -> Say {

@@ -48,6 +48,7 @@ test "a day's output is added, and frees cartons" {
   tab.click("Paste finished pairs")
   tab.type(css("textarea"), "37 41\ncoral 31 4")
   tab.click("Add these to the pairs already entered")
+  expect tab.texts(css("dialog .tone-warning")) == ["92", "40"]
   tab.click("Use these numbers")
   expect tab.value("Finished: Coral, size 37") == "92"
   expect tab.texts(css(".shelf p"))[3] == "Coral 41 of 41 ready"

@@ -27,7 +27,7 @@ table Say                                  | text: Literal? {
 
 Say is translated
 
-// How many of the scarce sizes are shown at first.
+// How many lines of each list are shown at first.
 const short_list = 6
 
 var capacity: Size = 60
@@ -63,6 +63,7 @@ pub view ScarceSizes() {
 }
 
 pub view MakeFirst() {
+  var shows_all = false
   live short = desk.outcome.shipments.sum(shipment => shipment.total_short())
   live held = desk.outcome.shipments.sum(shipment => cartons_in(shipment.held))
   live summary = say(:frees(@run.jobs.sum(job => job.pairs), @run.freed.sum(), @held))
@@ -87,12 +88,15 @@ pub view MakeFirst() {
     } else {
       <Capacity most={@short}/>
       <ol class="jobs">
-        for at, job in @run.jobs key at {
+        for at, job in @run.jobs if @shows_all or at < short_list key at {
           <li>
             <span>{name_of(desk.order, job.color, job.size)}</span><b>{say(:pairs(job.pairs))}</b>
           </li>
         }
       </ol>
+      if not @shows_all and @run.jobs.size > short_list {
+        <button class="ghost" on.click={@shows_all = true}>{say(:show_all(@run.jobs.size))}</button>
+      }
       <p class="payoff" role="status">
         {if @run.jobs.is_empty() { say(:too_few) } else { @summary }}
       </p>

@@ -44,6 +44,17 @@ test "making the listed pairs frees the cartons that were promised" {
   expect tab.texts(css(".count"))[..2] == ["279", "34"]
 }
 
+test "a long run starts as a short list too, but is copied whole" {
+  tab = open_step("Production")
+  tab.paste("Finished: White, size 36", "0\t0\t0")
+  enter(tab, capacity_field, "9999")
+  expect tab.count(css(".jobs li")) == 6
+  tab.click("Copy")
+  expect (tab.copied() else "").lines().size == 10
+  tab.click(css(".jobs + button"))
+  expect tab.count(css(".jobs li")) == 8
+}
+
 test "the slider runs from nothing to the whole shortage" {
   tab = open_step("Production")
   tab.type("Size of the next run", "154")
