@@ -82,6 +82,8 @@
   "sizes_title: Sizes": "Dải size",
   "grid_hint: Copy the block from your spreadsheet, with its row of sizes and its column of colors.": "Chép vùng số liệu từ bảng tính, gồm cả dòng size và cột màu.",
   "sizes_hint: Type the sizes in order, with spaces between them.": "Gõ các size theo thứ tự, cách nhau bằng dấu cách.",
+  "revise: Revise the order that's open": "Cập nhật đơn hàng đang mở",
+  "start_new: Start a new order": "Tạo đơn hàng mới",
   "so_far: These are all the pairs finished so far": "Đây là tổng số đôi đã hoàn thành đến nay",
   "since_last: Add these to the pairs already entered": "Cộng thêm vào số đôi đã nhập",
   "preview: How it will read": "Xem trước",

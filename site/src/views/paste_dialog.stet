@@ -3,6 +3,8 @@ import locale
 import messages
 import widgets/dialog
 import ../desk
+import ../rules/book { blank_order }
+import ../rules/example { example_order }
 import ../rules/merging { Count, Mismatch }
 import ../rules/order { Color, Order }
 import ../rules/pasted_grid { Mistake, read_grid, read_sizes }
@@ -14,6 +16,8 @@ table Say                             | text: Literal? {
   sizes_title                         | `Sizes`
   grid_hint                           | `Copy the block from your spreadsheet, with its row of sizes and its column of colors.`
   sizes_hint                          | `Type the sizes in order, with spaces between them.`
+  revise                              | `Revise the order that's open`
+  start_new                           | `Start a new order`
   so_far                              | `These are all the pairs finished so far`
   since_last                          | `Add these to the pairs already entered`
   preview                             | `How it will read`
@@ -46,13 +50,18 @@ const sample_grid = "\t36\t37\t38\t39\nBlack\t60\t120\t180\t240\nWhite\t50\t100\
 
 pub view PasteDialog(pasting: Pasting, on.close) {
   var text = if pasting is :sizes { desk.order.sizes.join(" ") } else { "" }
-  var count = Count.so_far
-  live reading = read(desk.order, pasting, @text, @count)
+  var is_added = false
+
+  // A first paste mustn't inherit the example's made-up assortments and finished pairs.
+  var is_new = pasting is :ordered and desk.order == example_order()
+
+  live before = if @is_new { blank_order() } else { desk.order }
+  live reading = read(@before, pasting, @text, if @is_added { :since_last } else { :so_far })
 
   fn apply() {
     :good(changed) = @reading else return
-    desk.change(order => order = copy changed)
     on.close()
+    if @is_new { desk.add(changed) } else { desk.change(order => order = copy changed) }
   }
 
   <dialog.Dialog class="paste" aria-label={say(title_of(pasting))} on.close={on.close()}>
@@ -73,31 +82,14 @@ pub view PasteDialog(pasting: Pasting, on.close) {
         </label>
       }
       if pasting is :finished {
-        <div>
-          <label>
-            <input
-              type="radio"
-              name="count"
-              checked={@count is :so_far}
-              on.change={@count = :so_far}
-            />
-            {say(:so_far)}
-          </label>
-          <label>
-            <input
-              type="radio"
-              name="count"
-              checked={@count is :since_last}
-              on.change={@count = :since_last}
-            />
-            {say(:since_last)}
-          </label>
-        </div>
+        <Either no={say(:so_far)} yes={say(:since_last)} is_yes={edit @is_added}/>
+      } else if pasting is :ordered and not desk.order.colors.is_empty() {
+        <Either no={say(:revise)} yes={say(:start_new)} is_yes={edit @is_new}/>
       }
       match @reading {
         :nothing => {}
         :bad(reason) => <p class="alert danger" role="alert">{reason}</p>
-        :good(changed) => <Preview changed={changed} pasting={pasting}/>
+        :good(changed) => <Preview before={@before} changed={changed} pasting={pasting}/>
       }
       <footer>
         <button type="button" on.click={on.close()}>{say(:cancel)}</button>
@@ -109,9 +101,20 @@ pub view PasteDialog(pasting: Pasting, on.close) {
   </dialog.Dialog>
 }
 
-view Preview(changed: Order, pasting: Pasting) {
-  live losses = merging.losses(desk.order, changed)
-  live rows = changed.colors.map(color => preview_row(desk.order, color, pasting))
+view Either(no: Str, yes: Str, edit is_yes: Bool) {
+  <div>
+    <label>
+      <input type="radio" name="either" checked={not @is_yes} on.change={@is_yes = false}/>{no}
+    </label>
+    <label>
+      <input type="radio" name="either" checked={@is_yes} on.change={@is_yes = true}/>{yes}
+    </label>
+  </div>
+}
+
+view Preview(before: Order, changed: Order, pasting: Pasting) {
+  live losses = merging.losses(before, changed)
+  live rows = changed.colors.map(color => preview_row(before, color, pasting))
 
   if not @rows.is_empty() {
     <Sheet

@@ -9,6 +9,7 @@ test "an order is previewed with what it would remove, and then used" {
   tab.click("Paste order")
   expect tab.is_disabled("Use these numbers")
   tab.type(css("textarea"), revised)
+  tab.click("Revise the order that's open")
   expect tab.texts(css("dialog tr"))
     == ["Color 36 37 38 39 40 41 Total", "Coral 10 20 30 30 20 23 133"]
   expect tab.texts(css("dialog .alert")) == [
@@ -20,6 +21,20 @@ test "an order is previewed with what it would remove, and then used" {
   expect tab.texts(css(".count")) == ["133", "10", "1", "1"]
   tab.click("Undo")
   expect tab.texts(css(".count"))[0] == "3,824"
+}
+
+test "a first paste takes nothing from the example, and the next one revises it" {
+  tab = open_tab("/")
+  tab.click("Paste order")
+  tab.type(css("textarea"), revised)
+  expect tab.count(css("dialog .alert")) == 0
+  tab.click("Use these numbers")
+  expect tab.texts(css(".count")) == ["133", "0", "7", "49"]
+  tab.click("Paste order")
+  expect tab.is_checked("Revise the order that's open")
+  tab.click("Cancel")
+  tab.click(role(:tab, "Production"))
+  expect tab.value("Finished: Coral, size 36") == ""
 }
 
 test "a mistake is explained, and can't be used" {
