@@ -41,3 +41,18 @@ test "the breakdown accounts for each size" {
     "Remainder 7 4 1 – 2 – 1 – 1 16",
   ]
 }
+
+// Fractions of A and B could always take the odd pair, so the search has a thousand ways to rule
+// out.
+test "a search that stops early says so" {
+  tab = open_tab("/")
+  expect tab.count(css(".alert")) == 0
+  tab.click("Paste order")
+  tab.type(css("textarea"), "36 37\nRed 4001 5")
+  tab.click("Use these numbers")
+  for _ in 0..3 { tab.click("Add an assortment") }
+
+  tab.paste("Assortment: A, size 36", "2\t0\n4\t0\n0\t1")
+  expect tab.has_text(css(".alert"), "The search for this plan stopped early.")
+  expect tab.texts(css(".count"))[2..] == ["0", "1"]
+}
