@@ -40,6 +40,17 @@ test "an order goes from a paste to a numbered list" {
   expect tab.texts(css(".facts div")) == ["Carton numbers 999 to 1009"]
 }
 
+test "the order's details head the list" {
+  tab = open_tab("/")
+  for (field, text) in [("Order number", "PO 9"), ("Buyer", "Hà & Co"), ("Style", "S1")] {
+    enter(tab, field, text)
+  }
+
+  tab.click(role(:tab, "Packing list"))
+  expect tab.texts(css(".facts div"))
+    == ["Order PO 9", "Buyer Hà & Co", "Style S1", "Carton numbers 1 to 271"]
+}
+
 test "with nothing finished, only the whole order can be listed" {
   tab = small_order()
   tab.click(role(:tab, "Packing list"))

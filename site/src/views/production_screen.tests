@@ -26,6 +26,7 @@ test "a size is marked when it's short, or beyond the overage" {
   tab = open_step("Production")
   expect tab.texts(css("[aria-label=Finished] .tone-danger"))
     == ["68 short", "32 short", "19 short", "31 short", "4 short"]
+  expect tab.texts(css("[aria-label=Finished] small"))[2] == "of 180"
   enter(tab, "Finished: White, size 36", "60")
   expect tab.texts(css("[aria-label=Finished] .tone-warning")) == ["9 too many"]
 }
@@ -41,6 +42,11 @@ test "the held cartons and the leftover pairs are listed" {
     "Packed 30 60 90 90 60 30 – – – 360 30",
     "Leftover 18 1 40 30 20 6 – – – 115",
   ]
+}
+
+test "extra cartons count as packed" {
+  rows = rows_of(open_step("Production"), "Where each finished pair goes")
+  expect rows[4] == "Packed 45 98 151 175 162 133 88 60 24 936 78"
 }
 
 test "a day's output is added, and frees cartons" {
