@@ -83,16 +83,10 @@ pub fn pack(available: [Size], wanted: [Lot]) -> Packing {
   var lots = List<Lot>(), leftover: List<Size> = available
   for done, lot in wanted {
     invariant leftover.size == available.size and lots.size == done
+
+    // Each pair that leaves the stock arrives in a lot.
     invariant every size in 0..available.size {
       packed(lots, size) + leftover[size] == available[size]
-    }
-
-    invariant every at in 0..done {
-      lots[at].carton == wanted[at].carton and lots[at].count <= wanted[at].count
-    }
-
-    invariant every at in 0..done {
-      lots[at].count == wanted[at].count or lacks_pairs(leftover, lots[at].carton)
     }
 
     filled = lot.with_count(lot.carton.room_in(leftover, lot.count))

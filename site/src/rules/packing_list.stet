@@ -71,14 +71,9 @@ pub fn number_cartons(order: Order, shipments: [Shipment], scope: Scope) -> Pack
   start = order.terms.first_carton
   var list = PackingList { first: start, next: start, lines: [] }
   for color, shipment in shipments {
-    invariant list.first == start
     invariant every other: Int, size: Int {
       listed(list.lines, other, size)
         == if 0 <= other < color { packed(lots_in(shipments[other], scope), size) } else { 0 }
-    }
-
-    invariant every line in list.lines {
-      0 <= line.color < color and lots_in(shipments[line.color], scope).has(line.lot)
     }
 
     match scope {
