@@ -10,8 +10,10 @@ import ./order { Pairs }
 import ./quantity { read_pairs }
 
 // In English, and in Vietnamese without its accents.
-const total_words: List<Text> = [
-  "total", "totals", "grand total", "ttl", "sum", "tong", "tong cong", "tong so", "cong",
+const total_words: List<Text> = ["total", "totals", "subtotal", "ttl", "sum", "tong", "cong"]
+
+const companion_words: List<Text> = [
+  "grand", "sub", "qty", "q'ty", "quantity", "pair", "pairs", "prs", "so", "luong", "doi", "sl",
 ]
 
 pub data PastedColor { name: Text, pairs: List<Pairs> }
@@ -41,11 +43,11 @@ pub fn read_grid(text: Str) -> PastedGrid {
 
   columns = size_columns(header, body)
   sizes = checked_sizes(columns.map(column => header[column]))
-  colors = body.filter(row => not is_total(row[0])).map(row => read_color(row, columns, header))
+  colors = body.filter(row => not is_total_row(row[0])).map(row => read_color(row, columns, header))
   if colors.is_empty() { fail Mistake.no_grid }
   refuse_repeats(colors.map(color => color.name))
 
-  for row in body.filter(row => is_total(row[0])) {
+  for row in body.filter(row => is_total_row(row[0])) {
     for size, column in columns {
       check_total(sizes[size], row[column + 1], colors.sum(color => color.pairs[size]))
     }
@@ -91,7 +93,7 @@ fn refuse_repeats(names: [Text]) {
 fn size_columns(header: [Text], body: [List<Text>]) -> List<Size> {
   positions(header.size).filter(column => {
     is_blank = header[column].is_empty() and body.all(row => row[column + 1].is_empty())
-    not is_blank and not is_total(header[column])
+    not is_blank and not is_total_column(header[column])
   })
 }
 
@@ -101,12 +103,32 @@ fn read_color(row: [Text], columns: [Size], header: [Text]) -> PastedColor {
   pairs = columns.map(
     column => read_pairs(row[column + 1]) else fail Mistake.not_pairs(name, row[column + 1])
   )
-  if header.find_where(is_total) is some(column) { check_total(name, row[column + 1], pairs.sum()) }
+  if header.find_where(is_total_column) is some(column) {
+    check_total(name, row[column + 1], pairs.sum())
+  }
+
   PastedColor { name, pairs }
 }
 
-fn is_total(name: Str) -> Bool {
-  total_words.has(text_search.fold(name.strip_suffix(":") else name))
+fn is_total_column(heading: Str) -> Bool {
+  words = label_words(heading)
+  not words.is_empty() and words.all(word => total_words.has(word) or companion_words.has(word))
+}
+
+// A sheet with one color may call its only row "Qty", so a row needs a total word too.
+fn is_total_row(label: Str) -> Bool {
+  is_total_column(label) and label_words(label).any(word => total_words.has(word))
+}
+
+fn label_words(label: Str) -> List<Text> {
+  folded = text_search.fold(label)
+  parts = unicode.split_where(folded, counts_as_space)
+  parts.filter(part => not part.is_empty()).map(part => Text(part))
+}
+
+fn counts_as_space(c: Char) -> Bool {
+  is_bracket = unicode.category(c) is :open_punctuation | :close_punctuation or c is '<' | '>'
+  c.is_space() or is_bracket or c is '.' | ':' | '-'
 }
 
 // A total that disagrees usually means that a row or a column was missed.

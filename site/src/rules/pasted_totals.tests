@@ -43,7 +43,7 @@ fn draw_label(needed: [Text], others: [Text] = totals + companions) -> Text {
   var words = List.filled_by(Sim.below(3), _ => draw_word(others))
   words.insert(Sim.below(words.size + 1), draw_word(needed))
   label = words.join(sim.one_of(gaps))
-  sim.one_of([label, "({label})", "{label}:", "{label}."])
+  sim.one_of([label, "({label})", "<{label}>", "【{label}】", "{label}:", "{label}."])
 }
 
 // A row or a column of a sheet, which adds up the grid's colors or sizes at these positions.
