@@ -28,6 +28,39 @@ test "a total that doesn't add up is a mistake" {
   expect read_grid("\t7\t8\nRed\t1\t2\nTotal\t1\t5") fails Mistake.wrong_total("8", 5, 2)
 }
 
+test "a second column of totals is checked too" {
+  expect read_grid("\t7\t8\tQty\tTotal\nRed\t1\t2\t3\t4") fails Mistake.wrong_total("Red", 4, 3)
+}
+
+test "the total of the totals is checked" {
+  grid = "\t7\tTotal\nRed\t1\t1\nBlue\t2\t2\nSum\t3\t4"
+  expect read_grid(grid) fails Mistake.wrong_total("Sum", 4, 3)
+}
+
+test "a total of a million or more is checked" {
+  grid = "\t7\t8\tTotal\nRed\t600,000\t600,000\t"
+  expect read_grid(grid + "1,200,000").sizes == ["7", "8"]
+  expect read_grid(grid + "1,300,000") fails Mistake.wrong_total("Red", 1_300_000, 1_200_000)
+}
+
+test "a total is checked whatever follows its number" {
+  grid = "\t7\tTotal\nRed\t96\t"
+  rest = each(" prs", ".00", ",0 đôi", " (8 cartons)")
+  expect read_grid("{grid}96{rest}").sizes == ["7"]
+  expect read_grid("{grid}98{rest}") fails Mistake.wrong_total("Red", 98, 96)
+}
+
+test "a total that no pairs could add up to is refused" {
+  typed = each("96.5", "-96", "99999999999999999999999")
+  expect read_grid("\t7\tTotal\nRed\t96\t{typed}") fails Mistake.not_pairs("Red", typed)
+}
+
+test "a total that states no number is left out, but a dash is no pairs" {
+  grid = "\t7\tTotal\nRed\t96\t"
+  expect read_grid(grid + each("", "n/a", "#REF!", "--", "=SUM(B2:B2)")).sizes == ["7"]
+  expect read_grid(grid + each("-", "–")) fails Mistake.wrong_total("Red", 0, 96)
+}
+
 test "what would need a guess is refused" {
   expect read_grid(each("", "\n\n", "36 37", "\t7\nTotal\t0", "a,\"b\nc,d")) fails Mistake.no_grid
   expect read_grid("\t7\t\nRed\t1\t2") fails Mistake.no_size
