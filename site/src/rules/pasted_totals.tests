@@ -84,18 +84,48 @@ fn Sheet.sum(self, row: Line, column: Line) -> Int {
   row.positions.sum(color => column.positions.sum(size => @grid.colors[color].pairs[size]))
 }
 
+fn draw_total(number: Int) -> Text {
+  grouped = number.with_commas()
+  figure = sim.one_of(["{number}", grouped, grouped.replace(",", "."), "{grouped}.00"])
+  figure + sim.one_of(["", " prs", " đôi"])
+}
+
+fn Sheet.draw_cell(self, row: Line, column: Line) -> Text {
+  sum = @sum(row, column)
+  if row.is_total or column.is_total { draw_total(sum) } else { "{sum}" }
+}
+
 fn Sheet.cells(self) -> List<List<Text>> {
   [[Text("Color")] + @columns.map(column => column.label)]
-    + @rows.map(row => [row.label] + @columns.map(column => "{@sum(row, column)}"))
+    + @rows.map(row => [row.label] + @columns.map(column => @draw_cell(row, column)))
 }
 
 fn pasted(cells: [List<Text>], separator: Str) -> Text {
-  cells.map(row => row.join(separator)).join("\n")
+  quoted =
+    cells.map(row => row.map(cell => if cell.contains(separator) { "\"{cell}\"" } else { cell }))
+  quoted.map(row => row.join(separator)).join("\n")
 }
 
 test "correct totals never change what's read" (pairs: [[Pairs; 3]; 2]) {
   sheet = draw_sheet(pairs)
   expect read_grid(pasted(sheet.cells(), each("\t", ";", ","))) == sheet.grid
+}
+
+test "any total that disagrees is refused, with both numbers" (
+  pairs: [[Pairs; 3]; 2],
+  stated: u32,
+) {
+  sheet = draw_sheet(pairs)
+  for down, row in sheet.rows {
+    for across, column in sheet.columns {
+      sum = sheet.sum(row, column)
+      if not (row.is_total or column.is_total) or stated == sum { continue }
+      var cells = sheet.cells()
+      cells[down + 1][across + 1] = draw_total(stated)
+      name = if column.is_total { row.label } else { column.label }
+      expect read_grid(pasted(cells, "\t")) fails Mistake.wrong_total(name, stated, sum)
+    }
+  }
 }
 
 test "a label with any other word, or with none, is a size or a color" (pairs: Pairs) {
