@@ -7,7 +7,7 @@ import extra/data_table/clipboard_text
 import ./cartons { positions }
 import ./editing { find_name }
 import ./order { Pairs }
-import ./quantity { read_pairs }
+import ./quantity { is_dash, read_pairs, read_total }
 
 // In English, and in Vietnamese without its accents.
 const total_words: List<Text> = ["total", "totals", "subtotal", "ttl", "sum", "tong", "cong"]
@@ -42,8 +42,9 @@ pub fn read_grid(text: Str) -> PastedGrid {
   }
 
   columns = size_columns(header, body)
+  totals = positions(header.size).filter(column => is_total_column(header[column]))
   sizes = checked_sizes(columns.map(column => header[column]))
-  colors = body.filter(row => not is_total_row(row[0])).map(row => read_color(row, columns, header))
+  colors = body.filter(row => not is_total_row(row[0])).map(row => read_color(row, columns, totals))
   if colors.is_empty() { fail Mistake.no_grid }
   refuse_repeats(colors.map(color => color.name))
 
@@ -51,6 +52,9 @@ pub fn read_grid(text: Str) -> PastedGrid {
     for size, column in columns {
       check_total(sizes[size], row[column + 1], colors.sum(color => color.pairs[size]))
     }
+
+    all_pairs = colors.sum(color => color.pairs.sum())
+    for column in totals { check_total(row[0], row[column + 1], all_pairs) }
   }
 
   PastedGrid { sizes, colors }
@@ -97,15 +101,13 @@ fn size_columns(header: [Text], body: [List<Text>]) -> List<Size> {
   })
 }
 
-fn read_color(row: [Text], columns: [Size], header: [Text]) -> PastedColor {
+fn read_color(row: [Text], columns: [Size], totals: [Size]) -> PastedColor {
   name = row[0]
   if name.is_empty() { fail Mistake.no_color }
   pairs = columns.map(
     column => read_pairs(row[column + 1]) else fail Mistake.not_pairs(name, row[column + 1])
   )
-  if header.find_where(is_total_column) is some(column) {
-    check_total(name, row[column + 1], pairs.sum())
-  }
+  for column in totals { check_total(name, row[column + 1], pairs.sum()) }
 
   PastedColor { name, pairs }
 }
@@ -131,11 +133,13 @@ fn counts_as_space(c: Char) -> Bool {
   c.is_space() or is_bracket or c is '.' | ':' | '-'
 }
 
-// A total that disagrees usually means that a row or a column was missed.
+// A total that disagrees usually means that a row or a column was missed. A blank, or text such as
+// "n/a", states nothing to check.
 fn check_total(name: Str, typed: Str, sum: Int) {
-  if not typed.is_empty() and read_pairs(typed) is some(stated) and stated != sum {
-    fail Mistake.wrong_total(name, stated, sum)
-  }
+  is_number = starts_with_digit(typed.strip_prefix("-") else typed)
+  if not is_number and not is_dash(typed) { return }
+  stated = read_total(typed) else fail Mistake.not_pairs(name, typed)
+  if stated != sum { fail Mistake.wrong_total(name, stated, sum) }
 }
 
 fn split_cells(text: Str) -> List<List<Text>> {
