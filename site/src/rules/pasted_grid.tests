@@ -23,6 +23,21 @@ test "the same grid is read however it was written" {
   expect read_grid(text) == expected()
 }
 
+test "totals may come before the first size, with no corner or between spaces" {
+  text = each(
+    "Total pairs\t7\t7.5\nXanh lá\t1200\t1200\t0\nĐen\t30\t0\t30",
+    "Qty 7 7.5\nXanh lá 1200 1200 0\nĐen 30 0 30",
+    "Màu sắc Tổng 7 7.5\nXanh lá 1200 1200 0\nĐen 30 0 30",
+  )
+  expect read_grid(text) == expected()
+}
+
+test "a row of totals may add up a blank column" {
+  grid = "\t7\t\t7.5\nXanh lá\t1200\t\t0\nĐen\t0\t\t30\nTotal\t1200\t"
+  expect read_grid("{grid}{each("0", "-")}\t30") == expected()
+  expect read_grid("{grid}5\t30") fails Mistake.no_size
+}
+
 test "a total that doesn't add up is a mistake" {
   expect read_grid("\t7\t8\tTotal\nRed\t1\t2\t4") fails Mistake.wrong_total("Red", 4, 3)
   expect read_grid("\t7\t8\nRed\t1\t2\nTotal\t1\t5") fails Mistake.wrong_total("8", 5, 2)
