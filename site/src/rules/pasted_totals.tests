@@ -62,9 +62,11 @@ fn draw_lines(names: [Text], needed: [Text]) -> List<Line> {
   lines
 }
 
+type Quantities = [[Pairs; 3]; 2]
+
 data Sheet { grid: PastedGrid, rows: List<Line>, columns: List<Line> }
 
-fn draw_sheet(pairs: [[Pairs; 3]; 2]) -> Sheet {
+fn draw_sheet(pairs: Quantities) -> Sheet {
   grid = PastedGrid {
     sizes: ["36", "37", "38"],
     colors: [
@@ -92,7 +94,8 @@ fn draw_total(number: Int) -> Text {
 
 fn Sheet.draw_cell(self, row: Line, column: Line) -> Text {
   sum = @sum(row, column)
-  if row.is_total or column.is_total { draw_total(sum) } else { "{sum}" }
+  if row.is_total or column.is_total { return draw_total(sum) }
+  if column.positions.is_empty() { "" } else { "{sum}" }
 }
 
 fn Sheet.cells(self) -> List<List<Text>> {
@@ -106,15 +109,47 @@ fn pasted(cells: [List<Text>], separator: Str) -> Text {
   quoted.map(row => row.join(separator)).join("\n")
 }
 
-test "correct totals never change what's read" (pairs: [[Pairs; 3]; 2]) {
+test "correct totals never change what's read" (pairs: Quantities) {
   sheet = draw_sheet(pairs)
   expect read_grid(pasted(sheet.cells(), each("\t", ";", ","))) == sheet.grid
 }
 
-test "any total that disagrees is refused, with both numbers" (
-  pairs: [[Pairs; 3]; 2],
-  stated: u32,
-) {
+test "correct totals change nothing in a grid with no corner" (pairs: Quantities) {
+  sheet = draw_sheet(pairs)
+  var cells = sheet.cells()
+  cells[0].remove(0)
+  expect read_grid(pasted(cells, "\t")) == sheet.grid
+}
+
+test "correct totals change nothing in a grid with a blank column" (pairs: Quantities) {
+  var sheet = draw_sheet(pairs)
+  blank = Line { label: "", positions: [], is_total: false }
+  at = Sim.below(sheet.columns.size + 1)
+  sheet.columns.insert(at, blank)
+  expect read_grid(pasted(sheet.cells(), "\t")) == sheet.grid
+}
+
+test "correct totals with one-word headings change nothing between spaces" (pairs: Quantities) {
+  var sheet = draw_sheet(pairs)
+  for edit row in sheet.rows {
+    if row.is_total { row.label = "{draw_word(companions)} {draw_word(totals)}:" }
+  }
+
+  for edit column in sheet.columns {
+    if column.is_total { column.label = draw_word(totals + companions) }
+  }
+
+  corner = each("", "Color", "Màu sắc", "Size Qty")
+  var text = "{corner} {sheet.columns.map(column => column.label).join(" ")}"
+  for row in sheet.rows {
+    text.add("\n{row.label}")
+    for column in sheet.columns { text.add(" {sheet.sum(row, column)}") }
+  }
+
+  expect read_grid(text) == sheet.grid
+}
+
+test "any total that disagrees is refused, with both numbers" (pairs: Quantities, stated: u32) {
   sheet = draw_sheet(pairs)
   for down, row in sheet.rows {
     for across, column in sheet.columns {
