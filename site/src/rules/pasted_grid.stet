@@ -35,7 +35,8 @@ pub fn read_grid(text: Str) -> PastedGrid {
   body = rows[1..]
 
   // The corner above the colors' names may have been left out.
-  lacks_corner = starts_with_digit(rows[0][0]) and body.all(row => row.size == rows[0].size + 1)
+  starts_with_heading = starts_with_digit(rows[0][0]) or is_total_column(rows[0][0])
+  lacks_corner = starts_with_heading and body.all(row => row.size == rows[0].size + 1)
   header = if lacks_corner { rows[0][..] } else { rows[0][1..] }
   if body.first_where(row => row.size != header.size + 1) is some(row) {
     fail Mistake.uneven(row[0])
@@ -93,10 +94,14 @@ fn refuse_repeats(names: [Text]) {
   }
 }
 
-// Leaves out a column of totals, and any that's wholly blank.
+// Leaves out the columns of totals, and any that's blank but for a total of 0.
 fn size_columns(header: [Text], body: [List<Text>]) -> List<Size> {
   positions(header.size).filter(column => {
-    is_blank = header[column].is_empty() and body.all(row => row[column + 1].is_empty())
+    is_blank = header[column].is_empty() and body.all(row => {
+      cell = row[column + 1]
+      cell.is_empty() or (is_total_row(row[0]) and read_total(cell) == 0)
+    })
+
     not is_blank and not is_total_column(header[column])
   })
 }
@@ -151,7 +156,7 @@ fn split_cells(text: Str) -> List<List<Text>> {
   } else if lines.all(line => line.has(',')) {
     csv.rows(text, ',') catch _ { fail Mistake.no_grid }
   } else {
-    lines.map(line => split_words(line, line == lines[0]))
+    with_totals_out_of_corner(lines.map(line => split_words(line, line == lines[0])))
   }
 
   rows.map(row => row.map(cell => Text(unicode.trim(cell))))
@@ -164,4 +169,17 @@ fn split_words(line: Str, is_header: Bool) -> List<Text> {
     words.find_where(word => starts_with_digit(word) or (not is_header and read_pairs(word) == 0))
   at = start else return words
   [words[..at].join(" ")] + words[at..]
+}
+
+// A total's heading that comes before the first size has been joined to the corner's words. The
+// numbers below show how many headings are missing.
+fn with_totals_out_of_corner(take rows: List<List<Text>>) -> List<List<Text>> {
+  if rows.size < 2 { return rows }
+  words = rows[0][0].words().list().map(word => Text(word))
+  at = words.size - (rows[1].size - rows[0].size)
+  if 0 <= at < words.size and words[at..].all(is_total_column) {
+    rows[0] = [words[..at].join(" ")] + words[at..] + rows[0][1..]
+  }
+
+  rows
 }
