@@ -108,7 +108,8 @@ test "any grid reads back" (first: [Pairs; 3], second: [Pairs; 3]) {
 
 test "no text causes a panic" (pieces: List<u8>) {
   alphabet = ["\t", "\n", ",", ";", " ", "\"", "1", "-", "Red", "Total", "é"]
-  text = pieces.map(piece => alphabet[Int(piece) % alphabet.size]).join("")
+  start = each("", "\t7\tQty\nRed\t1\t", "Color Qty 7\nRed 1 1")
+  text = start + pieces.map(piece => alphabet[Int(piece) % alphabet.size]).join("")
   _ = read_sizes(text) catch _ {}
   grid = read_grid(text) catch _ { return }
   expect grid.colors.all(color => color.pairs.size == grid.sizes.size)
