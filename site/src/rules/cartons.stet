@@ -11,7 +11,11 @@ pub data Lot { carton: Carton, count: Size }
 
 pub fn positions(count: Size) -> List<Size> { List.filled_by(count, at => Size(at)) }
 
-pub fn Carton.pairs_of(self, size: Int) -> Size { @pairs.get(size) else 0 }
+pub fn Carton.pairs_of(self, size: Int) -> Size {
+  claim result == if 0 <= size < @pairs.size { @pairs[size] } else { 0 }
+
+  @pairs.get(size) else 0
+}
 
 pub fn Carton.total(self) -> Int { @pairs.sum() }
 
@@ -92,6 +96,39 @@ pub fn pack(available: [Size], wanted: [Lot]) -> Packing {
     filled = lot.with_count(lot.carton.room_in(leftover, lot.count))
     if filled.count > 0 { leftover = without(leftover, filled) }
     lots.push(filled)
+  }
+
+  Packing { available, lots, leftover }
+}
+
+// Fills the proposed count of each lot, and then any more cartons that the limits and the rest of
+// the pairs allow. So however poor the proposal, no carton that could be filled is left empty.
+pub fn pack_most(available: [Size], limits: [Lot], proposed: [Size]) -> Packing {
+  require proposed.size == limits.size
+  claim result.available == available and result.lots.size == limits.size
+  claim every at, lot in result.lots {
+    lot.carton == limits[at].carton and lot.count <= limits[at].count
+  }
+
+  claim every at, lot in result.lots {
+    lot.count == limits[at].count or lacks_pairs(result.leftover, lot.carton)
+  }
+
+  start = pack(
+    available,
+    List.filled_by(limits.size, at => limits[at].with_count(min(limits[at].count, proposed[at]))),
+  )
+
+  var lots = copy start.lots, leftover = copy start.leftover
+  for at, limit in limits {
+    invariant leftover.size == available.size and lots.size == limits.size
+    invariant every size in 0..available.size {
+      packed(lots, size) + leftover[size] == available[size]
+    }
+
+    added = limit.with_count(limit.carton.room_in(leftover, limit.count - lots[at].count))
+    if added.count > 0 { leftover = without(leftover, added) }
+    lots[at].count += added.count
   }
 
   Packing { available, lots, leftover }

@@ -18,3 +18,10 @@ test "the scarcest size cuts a lot short, and a later lot gets what remains" {
 test "with no pairs, nothing is packed" {
   expect cartons_in(pack([0, 0, 0], [Lot { carton: run, count: 5 }]).lots) == 0
 }
+
+test "a proposal is packed first, within its limits, and then whatever else fits" {
+  limits = [Lot { carton: run, count: 5 }, Lot { carton: middle, count: 2 }]
+  expect pack_most([9, 17, 9], limits, [0, 0]).lots.map(lot => lot.count) == [5, 1]
+  expect pack_most([9, 17, 9], limits, [0, 2]).lots.map(lot => lot.count) == [2, 2]
+  expect pack_most([99, 99, 99], limits, [9, 9]).lots == limits
+}

@@ -81,4 +81,8 @@ pub fn Order.cartons_for(self, color: Color) -> List<Carton> {
   found
 }
 
-pub fn as_stock(pairs: [Pairs]) -> List<Size> { pairs.map(count => Size(count)) }
+pub fn as_stock(pairs: [Pairs]) -> List<Size> {
+  claim result.size == pairs.size and every size, count in pairs { result[size] == count }
+
+  pairs.map(count => Size(count))
+}

@@ -1,6 +1,6 @@
 // Looks for the best whole number of each carton, by branch and bound. Nothing here is trusted:
-// its answer only says what `cartons.pack` is asked for.
-import ./cartons { Carton, Lot, pack, pairs_in, positions }
+// its answer only says what `cartons.pack_most` is asked for.
+import ./cartons { Carton, Lot, pack, pack_most, pairs_in, positions }
 import ./simplex { Constraint }
 
 // The search gives up after this many branches, so that a hard order can't freeze the page.
@@ -80,10 +80,7 @@ fn Search.bound(self, amounts: [F64]) -> Int {
 
 // Packs these counts, and then any more cartons that the rest of the stock can fill.
 fn Search.topped_up(self, counts: [Size], most: [Size]) -> List<Size> {
-  start = pack(@stock, @lots_of(counts))
-  missing = List.filled_by(most.size, at => Size(most[at] - start.lots[at].count))
-  added = pack(start.leftover, @lots_of(missing))
-  List.filled_by(most.size, at => start.lots[at].count + added.lots[at].count)
+  pack_most(@stock, @lots_of(most), counts).lots.map(lot => lot.count)
 }
 
 // The best counts in the branch if cartons could be cut into fractions, or none if the stock can't

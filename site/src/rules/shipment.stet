@@ -1,5 +1,5 @@
 // Works out which of the planned cartons the finished pairs can fill.
-import ./cartons { Lot, Packing, pack, packed, pairs_in, positions }
+import ./cartons { Lot, Packing, lacks_pairs, pack_most, packed, pairs_in, positions }
 import ./order { Color, Order, Terms, as_stock, max_pairs }
 import ./plan { Plan, plan_color }
 import ./search
@@ -91,12 +91,12 @@ fn most_cartons(stock: [Size], limits: [Lot]) -> (Packing, Bool) {
     lot.carton == limits[at].carton and lot.count <= limits[at].count
   }
 
+  claim every at, lot in result.0.lots {
+    lot.count == limits[at].count or lacks_pairs(result.0.leftover, lot.carton)
+  }
+
   proposal = search.propose(stock, limits, :most_cartons)
-  wanted = List.filled_by(
-    limits.size,
-    at => limits[at].with_count(min(limits[at].count, proposal.lots[at].count)),
-  )
-  (pack(stock, wanted), proposal.is_best)
+  (pack_most(stock, limits, proposal.lots.map(lot => lot.count)), proposal.is_best)
 }
 
 pub fn ship(order: Order) -> List<Shipment> {
