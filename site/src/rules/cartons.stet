@@ -32,6 +32,30 @@ pub spec fn packed(lots: [Lot], size: Int) -> Int {
   lots.sum(lot => lot.count * lot.carton.pairs_of(size))
 }
 
+pub proof fn packed_has_each(lots: [Lot], size: Int) {
+  claim packed(lots, size) >= 0
+  claim every lot in lots { lot.count * lot.carton.pairs_of(size) <= packed(lots, size) }
+}
+
+// Whether each of the `whole` lots is shared out between a lot of `part` and a lot of `rest`.
+pub spec fn divides(whole: [Lot], part: [Lot], rest: [Lot]) -> Bool {
+  part.size == whole.size and rest.size == whole.size and every at, lot in whole {
+    part[at].carton == lot.carton
+      and rest[at].carton == lot.carton
+      and part[at].count + rest[at].count == lot.count
+  }
+}
+
+pub proof fn packed_in_parts(whole: [Lot], part: [Lot], rest: [Lot], size: Int) {
+  require divides(whole, part, rest)
+  claim packed(part, size) + packed(rest, size) == packed(whole, size)
+
+  last = whole.size - 1
+  if last >= 0 {
+    packed_in_parts(whole[..last], part[..last], rest[..last], size)
+  }
+}
+
 pub fn pairs_in(lots: [Lot], size: Int) -> Int {
   claim result == packed(lots, size)
 
@@ -136,6 +160,25 @@ pub fn pack_most(available: [Size], limits: [Lot], proposed: [Size]) -> Packing 
 
 pub spec fn lacks_pairs(stock: [Size], carton: Carton) -> Bool {
   any size in 0..stock.size { stock[size] < carton.pairs_of(size) }
+}
+
+pub spec fn Carton.has_pairs(self) -> Bool {
+  any pairs in @pairs { pairs > 0 }
+}
+
+// A limit that's as large as any stock can only be reached by using up a size.
+pub proof fn high_limit_is_no_limit(packing: Packing, lot: Lot, limit: Int) {
+  require packing.lots.has(lot) and lot.carton.pairs.size == packing.available.size
+  require every pairs in packing.available { pairs <= limit }
+  claim if lot.count == limit and lot.carton.has_pairs() {
+    lacks_pairs(packing.leftover, lot.carton)
+  }
+
+  prove every size in 0..packing.available.size {
+    if lot.count == limit and lot.carton.pairs[size] > 0 { packing.leftover[size] == 0 }
+  } by {
+    packed_has_each(packing.lots, size)
+  }
 }
 
 // What remains of the stock once the lot has been filled from it.

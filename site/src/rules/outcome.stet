@@ -1,9 +1,10 @@
 // Works out an order from end to end. The page shows this one value, so the brief's rules are
 // claimed here of the packing lists themselves. That carton numbers have no gaps or repeats is a
 // claim of the type PackingList.
+import ./cartons { divides }
 import ./order { Order }
-import ./packing_list { PackingList, listed, number_cartons }
-import ./shipment { Shipment, ship }
+import ./packing_list { PackingList, is_listed, listed, number_cartons }
+import ./shipment { Shipment, is_finished, ship }
 
 // There's a shipment for each of the order's colors.
 pub data Outcome { shipments: List<Shipment>, ready_now: PackingList, whole_order: PackingList }
@@ -36,6 +37,22 @@ pub fn work_out(order: Order) -> Outcome {
       listed(result.ready_now.lines, at, size) * 1000
         <= color.ordered[size] * (1000 + order.terms.overage.units)
     }
+  }
+
+  // Once a color is finished, each of its planned cartons is on the list that can ship.
+  claim every line in result.whole_order.lines {
+    if is_finished(order.colors[line.color]) {
+      is_listed(result.ready_now.lines, line.color, line.lot, false)
+    }
+  }
+
+  // Until then, a planned carton is either on that list, or can't be filled from what's left over.
+  claim every at, shipment in result.shipments {
+    divides(shipment.plan.packing.lots, shipment.ready, shipment.held)
+      and (every lot in shipment.ready {
+        lot.count == 0 or is_listed(result.ready_now.lines, at, lot, false)
+      })
+      and shipment.holds_only_unfillable()
   }
 
   shipments = ship(order)

@@ -3,6 +3,7 @@
 import random
 import ./cartons { cartons_in, positions }
 import ./order { Assortment, Color, Pairs, PairsPerCarton, Percent, Terms }
+import ./samples { Drawn }
 import ./shortage { next_run, scarce_sizes }
 
 type InMix = Int where 0 <= it <= 4
@@ -70,4 +71,11 @@ test "nor when large and small numbers are mixed" {
 test "an order with no sizes or no colors has no cartons" {
   expect work_out(Order {}).whole_order.lines.is_empty()
   expect work_out(order_of([], [], [[]], Terms {})).ready_now.lines.is_empty()
+}
+
+test "an order that's finished exactly has the same two lists, at any overage" (drawn: Drawn) {
+  var order = drawn.order()
+  order.colors = order.colors.map(color => Color { ..color, finished: color.ordered })
+  outcome = work_out(order)
+  expect outcome.ready_now.lines == outcome.whole_order.lines
 }

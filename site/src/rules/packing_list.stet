@@ -24,6 +24,11 @@ pub type PackingList {
   claim every number: Int {
     @lines.count(line => line.has(number)) == if @first <= number < @next { 1 } else { 0 }
   }
+  // The lines are in order, each starting where the one above it ended.
+  claim every at, line in @lines {
+    line.first == if at == 0 { @first } else { @lines[at - 1].first + @lines[at - 1].lot.count }
+  }
+  claim if @lines.last() is some(line) { line.first + line.lot.count == @next }
 
 // The pairs of one color and size that are on the list.
 pub spec fn listed(lines: [Line], color: Int, size: Int) -> Int {
@@ -34,6 +39,12 @@ pub spec fn listed(lines: [Line], color: Int, size: Int) -> Int {
   })
 }
 
+pub spec fn is_listed(lines: [Line], color: Int, lot: Lot, is_extra: Bool) -> Bool {
+  any line in lines {
+    line.color == color and line.lot == lot and line.is_extra == is_extra
+  }
+}
+
 fn PackingList.add(edit self, color: Int, lots: [Lot], is_extra: Bool = false) {
   claim @first == old @first
   claim every other: Int, size: Int {
@@ -42,8 +53,12 @@ fn PackingList.add(edit self, color: Int, lots: [Lot], is_extra: Bool = false) {
   }
 
   claim every line in @lines {
-    (old @lines).has(line) or (line.color == color and lots.has(line.lot))
+    (old @lines).has(line)
+      or (line.color == color and lots.has(line.lot) and line.is_extra == is_extra)
   }
+
+  claim every line in old @lines { @lines.has(line) }
+  claim every lot in lots { lot.count == 0 or is_listed(@lines, color, lot, is_extra) }
 
   for lot in lots {
     if lot.count == 0 { continue }
@@ -56,6 +71,10 @@ spec fn lots_in(shipment: Shipment, scope: Scope) -> [Lot] {
   if scope is :ready_now { shipment.ready + shipment.extra } else { shipment.plan.packing.lots }
 }
 
+spec fn planned_lots_in(shipment: Shipment, scope: Scope) -> [Lot] {
+  if scope is :ready_now { shipment.ready } else { shipment.plan.packing.lots }
+}
+
 pub fn number_cartons(order: Order, shipments: [Shipment], scope: Scope) -> PackingList {
   claim result.first == order.terms.first_carton
   claim every color in 0..shipments.size {
@@ -66,6 +85,21 @@ pub fn number_cartons(order: Order, shipments: [Shipment], scope: Scope) -> Pack
 
   claim every line in result.lines {
     0 <= line.color < shipments.size and lots_in(shipments[line.color], scope).has(line.lot)
+  }
+
+  // A line is marked as extra only if it's beyond the plan, and no planned lot is left off.
+  claim every line in result.lines {
+    if line.is_extra {
+      scope is :ready_now and shipments[line.color].extra.has(line.lot)
+    } else {
+      planned_lots_in(shipments[line.color], scope).has(line.lot)
+    }
+  }
+
+  claim every color, shipment in shipments {
+    every lot in planned_lots_in(shipment, scope) {
+      lot.count == 0 or is_listed(result.lines, color, lot, false)
+    }
   }
 
   start = order.terms.first_carton

@@ -1,5 +1,5 @@
 // Works out which of the planned cartons the finished pairs can fill.
-import ./cartons { Lot, Packing, lacks_pairs, pack_most, packed, pairs_in, positions }
+import ./cartons { Lot, Packing, divides, lacks_pairs, pack_most, packed, pairs_in, positions }
 import ./order { Color, Order, Terms, as_stock, max_pairs }
 import ./plan { Plan, plan_color }
 import ./search
@@ -30,16 +30,30 @@ pub spec fn Shipment.keeps_rules(self, order: Order) -> Bool {
     }
 }
 
+// A planned carton is only held if the leftover pairs can't fill it, in a size that has fewer pairs
+// finished than the plan needs.
+pub spec fn Shipment.holds_only_unfillable(self) -> Bool {
+  every lot in @held {
+    lot.count == 0 or any size in 0..@leftover.size {
+      @leftover[size] < lot.carton.pairs_of(size)
+        and size < @color.finished.size
+        and @color.finished[size] < packed(@plan.packing.lots, size)
+    }
+  }
+}
+
+pub spec fn is_finished(color: Color) -> Bool {
+  color.finished.size == color.ordered.size
+    and every size, pairs in color.ordered { color.finished[size] >= pairs }
+}
+
 pub fn ship_color(order: Order, color: Color) -> Shipment {
   require color.ordered.size == order.sizes.size and color.finished.size == order.sizes.size
   claim result.color == color and result.keeps_rules(order)
   spec planned = result.plan.packing.lots
-  claim result.ready.size == planned.size and result.held.size == planned.size
-  claim every at, lot in planned {
-    result.ready[at].carton == lot.carton
-      and result.held[at].carton == lot.carton
-      and result.ready[at].count + result.held[at].count == lot.count
-  }
+  claim divides(planned, result.ready, result.held)
+  claim result.holds_only_unfillable()
+  claim if is_finished(color) { result.ready == planned }
 
   // Extra cartons never take a pair that a held carton is waiting with, and never use up the
   // allowance that it will need when it follows them.
@@ -47,6 +61,16 @@ pub fn ship_color(order: Order, color: Color) -> Shipment {
     spec whole = packed(planned, size) + packed(result.extra, size)
     (packed(result.extra, size) == 0 or whole <= color.finished[size])
       and whole * 1000 <= color.ordered[size] * (1000 + order.terms.overage.units)
+  }
+
+  // One more extra carton of any kind would need pairs that aren't finished, or exceed the overage.
+  claim every lot in planned {
+    not lot.carton.has_pairs() or any size in 0..order.sizes.size {
+      spec whole = packed(planned, size) + packed(result.extra, size) + lot.carton.pairs_of(size)
+      lot.carton.pairs_of(size) > 0
+        and (whole > color.finished[size]
+          or whole * 1000 > color.ordered[size] * (1000 + order.terms.overage.units))
+    }
   }
 
   plan = plan_color(order, color)
@@ -61,6 +85,48 @@ pub fn ship_color(order: Order, color: Color) -> Shipment {
     sizes,
     size => Size(color.finished[size] - pairs_in(ready.lots, size) - pairs_in(extra.lots, size)),
   )
+
+  prove divides(lots, ready.lots, held)
+  prove every size in 0..sizes {
+    packed(ready.lots, size) + packed(held, size) == needed[size]
+  } by {
+    cartons.packed_in_parts(lots, ready.lots, held, size)
+  }
+
+  prove every size in 0..sizes { needed[size] <= color.ordered[size] }
+  prove every size in 0..sizes { for_plan[size] == min(color.finished[size], needed[size]) }
+  prove every size in 0..sizes {
+    ready.leftover[size] >= packed(held, size)
+      or (color.finished[size] < needed[size] and leftover[size] == ready.leftover[size])
+  } by {
+    cartons.packed_has_each(extra.lots, size)
+  }
+
+  prove every size in 0..sizes {
+    every lot in held {
+      lot.count == 0 or lot.carton.pairs_of(size) <= packed(held, size)
+    }
+  } by {
+    cartons.packed_has_each(held, size)
+  }
+
+  prove every lot in held { lot.count == 0 or lacks_pairs(ready.leftover, lot.carton) }
+  prove if is_finished(color) {
+    every lot in held { lot.count == 0 }
+  }
+
+  prove every lot in extra.lots {
+    not lot.carton.has_pairs() or lacks_pairs(extra.leftover, lot.carton)
+  } by {
+    cartons.high_limit_is_no_limit(extra, lot, max_pairs)
+  }
+
+  prove every at, lot in lots { lot.carton == extra.lots[at].carton }
+  prove every size in 0..sizes {
+    spec most = needed[size] + packed(extra.lots, size) + extra.leftover[size] + 1
+    most > color.finished[size]
+      or most * 1000 > color.ordered[size] * (1000 + order.terms.overage.units)
+  }
 
   Shipment {
     color,
@@ -103,6 +169,15 @@ pub fn ship(order: Order) -> List<Shipment> {
   claim result.size == order.colors.size
   claim every at, shipment in result {
     shipment.color == order.colors[at] and shipment.keeps_rules(order)
+  }
+
+  claim every shipment in result {
+    divides(shipment.plan.packing.lots, shipment.ready, shipment.held)
+      and shipment.holds_only_unfillable()
+  }
+
+  claim every shipment in result {
+    if is_finished(shipment.color) { shipment.ready == shipment.plan.packing.lots }
   }
 
   order.colors.map(color => ship_color(order, color))
