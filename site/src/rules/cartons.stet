@@ -158,6 +158,15 @@ pub fn pack_most(available: [Size], limits: [Lot], proposed: [Size]) -> Packing 
   Packing { available, lots, leftover }
 }
 
+// Joins a packing to the one that was made from its leftover pairs.
+pub fn Packing.followed_by(self, rest: Packing) -> Packing {
+  require rest.available == @leftover
+  claim result.available == @available and result.leftover == rest.leftover
+  claim result.lots == @lots + rest.lots
+
+  Packing { available: @available, lots: @lots + rest.lots, leftover: rest.leftover }
+}
+
 pub spec fn lacks_pairs(stock: [Size], carton: Carton) -> Bool {
   any size in 0..stock.size { stock[size] < carton.pairs_of(size) }
 }

@@ -59,26 +59,48 @@ pub spec fn Order.approves(self, color: Color, carton: Carton) -> Bool {
   }
 }
 
-// The cartons that a color may be packed in, with the assorted ones first. An assortment that has
-// no pairs yet isn't among them.
-pub fn Order.cartons_for(self, color: Color) -> List<Carton> {
-  claim every carton in result { @approves(color, carton) }
+// The assorted cartons that a color may be packed in. An assortment that has no pairs yet isn't
+// among them.
+pub fn Order.assorted_cartons(self, color: Color) -> List<Carton> {
+  claim every carton in result { @approves(color, carton) and carton.kind is :assorted(_) }
+  claim every carton in result { carton.has_pairs() }
+  claim every assortment in @assortments {
+    if can_use(color, assortment) {
+      any carton in result { carton.pairs == as_stock(assortment.mix) }
+    }
+  }
 
   var found = List<Carton>()
   for at, assortment in @assortments {
-    if color.barred.has(assortment.id) or assortment.mix.sum() == 0 { continue }
+    if color.barred.has(assortment.id) or assortment.mix.all(pairs => pairs == 0) { continue }
     found.push(Carton { kind: :assorted(at), pairs: as_stock(assortment.mix) })
   }
 
-  for only in 0..@sizes.size {
-    pairs = List.filled_by(
-      @sizes.size,
-      size => Size(if size == only { @terms.single_size_pairs } else { 0 }),
-    )
-    found.push(Carton { kind: :single(only), pairs })
+  found
+}
+
+pub spec fn can_use(color: Color, assortment: Assortment) -> Bool {
+  not color.barred.has(assortment.id) and any pairs in assortment.mix { pairs > 0 }
+}
+
+// A full carton of each size.
+pub fn Order.single_cartons(self) -> List<Carton> {
+  claim result.size == @sizes.size
+  claim every only, carton in result {
+    carton.kind == :single(only)
+      and carton.pairs.size == @sizes.size
+      and every size, pairs in carton.pairs {
+        pairs == if size == only { @terms.single_size_pairs } else { 0 }
+      }
   }
 
-  found
+  List.filled_by(@sizes.size, only => Carton {
+    kind: :single(only),
+    pairs: List.filled_by(
+      @sizes.size,
+      size => Size(if size == only { @terms.single_size_pairs } else { 0 }),
+    ),
+  })
 }
 
 pub fn as_stock(pairs: [Pairs]) -> List<Size> {

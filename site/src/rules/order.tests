@@ -1,5 +1,9 @@
 import ./samples { small_order }
 
+fn all_cartons(order: Order) -> List<Carton> {
+  order.assorted_cartons(order.colors[0]) + order.single_cartons()
+}
+
 test "the allowance is rounded down to a whole pair" {
   expect Terms { overage: 3 }.allowed(100) == 103
   expect Terms { overage: 3 }.allowed(99) == 101
@@ -10,7 +14,7 @@ test "the allowance is rounded down to a whole pair" {
 
 test "a color has each assortment, and a carton for each size" {
   order = small_order([0, 0, 0], [0, 0, 0])
-  found = order.cartons_for(order.colors[0]).map(carton => carton.pairs)
+  found = all_cartons(order).map(carton => carton.pairs)
   expect found == [[1, 2, 1], [0, 2, 2], [6, 0, 0], [0, 6, 0], [0, 0, 6]]
 }
 
@@ -18,6 +22,6 @@ test "a barred assortment and an empty one are left out" {
   var order = small_order([0, 0, 0], [0, 0, 0])
   order.colors[0].barred = [1]
   order.assortments.push(Assortment { id: 3, name: "C", mix: [0, 0, 0] })
-  kinds = order.cartons_for(order.colors[0]).map(carton => carton.kind)
+  kinds = all_cartons(order).map(carton => carton.kind)
   expect kinds == [:assorted(1), :single(0), :single(1), :single(2)]
 }

@@ -39,6 +39,9 @@ pub fn work_out(order: Order) -> Outcome {
     }
   }
 
+  // The plan leaves no carton unfilled, and assorted cartons come before single-size ones.
+  claim every at, color in order.colors { result.shipments[at].plan.is_full(order, color) }
+
   // Once a color is finished, each of its planned cartons is on the list that can ship.
   claim every line in result.whole_order.lines {
     if is_finished(order.colors[line.color]) {

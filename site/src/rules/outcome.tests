@@ -21,7 +21,7 @@ fn order_of(ordered: [Pairs], finished: [Pairs], mixes: [List<Pairs>], terms: Te
 fn expect_nothing_left_unpacked(order: Order) {
   outcome = work_out(order)
   shipment = outcome.shipments[0]
-  for carton in order.cartons_for(order.colors[0]) {
+  for carton in order.assorted_cartons(order.colors[0]) + order.single_cartons() {
     expect carton.room_in(shipment.plan.packing.leftover, 1) == 0
   }
 

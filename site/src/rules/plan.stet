@@ -1,28 +1,86 @@
 // Fits what was ordered into assorted cartons, then single-size cartons, and a remainder.
-import ./cartons { Lot, Packing, pack }
-import ./order { Color, Order, as_stock, max_pairs }
+import ./cartons { Carton, Lot, Packing, lacks_pairs, pack, pack_most, packed }
+import ./order { Color, Order, as_stock, can_use, max_pairs }
 import ./remainder { with_least_remainder }
 import ./search
 
 // One color's cartons. `is_best` is false if some other fit might have more assorted pairs.
 pub data Plan { packing: Packing, is_best: Bool }
 
+// The remainder is less than a single-size carton in each size. And the pairs that aren't in
+// assorted cartons couldn't fill one more of any assortment that the color may use.
+pub spec fn Plan.is_full(self, order: Order, color: Color) -> Bool {
+  assorted = @packing.lots.filter(lot => lot.carton.kind is :assorted(_))
+  (every pairs in @packing.leftover { pairs < order.terms.single_size_pairs })
+    and every assortment in order.assortments {
+      not can_use(color, assortment) or any size, pairs in assortment.mix {
+        size < color.ordered.size and packed(assorted, size) + pairs > color.ordered[size]
+      }
+    }
+}
+
 // Puts as many pairs as possible in assorted cartons. The result has a lot, which may be empty, for
 // every carton that the color may be packed in.
 pub fn plan_color(order: Order, color: Color) -> Plan {
+  require color.ordered.size == order.sizes.size
   claim result.packing.available == as_stock(color.ordered)
   claim every lot in result.packing.lots { order.approves(color, lot.carton) }
+  claim result.is_full(order, color)
+
+  (assorted, is_best) = pack_assorted(order, color)
+  singles = pack_singles(order, assorted)
+  packing = assorted.followed_by(singles)
+  prove packing.lots.filter(lot => lot.carton.kind is :assorted(_)) == assorted.lots
+  Plan { packing, is_best }
+}
+
+// Also returns whether the search was sure that no other fit has more pairs.
+fn pack_assorted(order: Order, color: Color) -> (Packing, Bool) {
+  require color.ordered.size == order.sizes.size
+  claim result.0.available == as_stock(color.ordered)
+  claim every lot in result.0.lots {
+    order.approves(color, lot.carton) and lot.carton.kind is :assorted(_)
+  }
+
+  claim every assortment in order.assortments {
+    not can_use(color, assortment) or any size, pairs in assortment.mix {
+      size < color.ordered.size and result.0.leftover[size] < pairs
+    }
+  }
 
   stock = as_stock(color.ordered)
-  unlimited = order.cartons_for(color).map(carton => Lot { carton, count: max_pairs })
-  proposal = search.propose(stock, unlimited.filter(lot => lot.is_assorted()), :most_pairs)
-  assorted = with_least_remainder(stock, proposal.lots, order.terms.single_size_pairs)
+  kinds = order.assorted_cartons(color)
+  limits = unlimited(kinds)
+  proposal = search.propose(stock, limits, :most_pairs)
+  traded = with_least_remainder(stock, proposal.lots, order.terms.single_size_pairs)
+  packing = pack_most(stock, limits, traded.map(lot => lot.count))
+  prove every at, carton in kinds { lacks_pairs(packing.leftover, carton) } by {
+    cartons.high_limit_is_no_limit(packing, packing.lots[at], max_pairs)
+  }
 
-  // The single-size cartons come last, and take all that they can.
-  wanted = List.filled_by(unlimited.size, at => Lot {
-    carton: unlimited[at].carton,
-    count: assorted.get(at)?.count else max_pairs,
-  })
-
-  Plan { packing: pack(stock, wanted), is_best: proposal.is_best }
+  (packing, proposal.is_best)
 }
+
+// The single-size cartons take all that they can of what the assorted ones have left.
+fn pack_singles(order: Order, assorted: Packing) -> Packing {
+  proved require assorted.available.size == order.sizes.size
+  proved require every pairs in assorted.available { pairs <= max_pairs }
+  claim result.available == assorted.leftover
+  claim result.lots.map(lot => lot.carton) == order.single_cartons()
+  claim every pairs in result.leftover { pairs < order.terms.single_size_pairs }
+
+  packing = pack(assorted.leftover, unlimited(order.single_cartons()))
+  prove every size, pairs in assorted.leftover { pairs <= max_pairs } by {
+    cartons.packed_has_each(assorted.lots, size)
+  }
+
+  prove every size, lot in packing.lots { lot.carton.pairs[size] > 0 and lot.carton.has_pairs() }
+  prove every lot in packing.lots { lacks_pairs(packing.leftover, lot.carton) } by {
+    cartons.high_limit_is_no_limit(packing, lot, max_pairs)
+  }
+
+  prove every size, lot in packing.lots { packing.leftover[size] < lot.carton.pairs[size] }
+  packing
+}
+
+fn unlimited(kinds: [Carton]) -> List<Lot> { kinds.map(carton => Lot { carton, count: max_pairs }) }

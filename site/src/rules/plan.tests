@@ -1,6 +1,6 @@
 import ./example { example_order }
 import ./order { Assortment, Pairs }
-import ./samples { small_order }
+import ./samples { Drawn, small_order }
 
 type Ordered = Int where 0 <= it <= 60
 
@@ -49,5 +49,35 @@ test "no fit has more assorted pairs, or as many and a smaller remainder" (order
       expect a + b <= counts[0] + counts[1]
       if a + b == counts[0] + counts[1] { expect left.sum(pairs => pairs % 6) >= leftover.sum() }
     }
+  }
+}
+
+test "it's pairs that are counted, and not cartons" {
+  var order = small_order([2, 10, 0], [0, 0, 0])
+  order.assortments[0].mix = [1, 1, 0]
+  order.assortments[1].mix = [2, 10, 0]
+  expect planned(order).0 == [0, 1, 0, 0, 0]
+}
+
+// Tries every count of every mix.
+fn most_pairs(stock: [Int], mixes: [List<Pairs>]) -> Int {
+  mix = mixes.first() else return 0
+  var best = 0
+  for count in 0..=if mix.sum() == 0 { 0 } else { 60 } {
+    left = List.filled_by(stock.size, size => stock[size] - count * mix[size])
+    if left.any(pairs => pairs < 0) { break }
+    best = max(best, count * mix.sum() + most_pairs(left, mixes[1..]))
+  }
+
+  best
+}
+
+test "each color gets the most assorted pairs that its own assortments allow" (drawn: Drawn) {
+  order = drawn.order()
+  for color in order.colors {
+    mixes = order.assortments.filter(it => not color.barred.has(it.id)).map(it => it.mix)
+    lots = plan_color(order, color).packing.lots.filter(lot => lot.is_assorted())
+    expect lots.sum(lot => lot.count * lot.carton.pairs.sum())
+      == most_pairs(color.ordered.map(pairs => Int(pairs)), mixes)
   }
 }

@@ -52,6 +52,7 @@ pub fn ship_color(order: Order, color: Color) -> Shipment {
   claim result.color == color and result.keeps_rules(order)
   spec planned = result.plan.packing.lots
   claim divides(planned, result.ready, result.held)
+  claim result.plan.is_full(order, color)
   claim result.holds_only_unfillable()
   claim if is_finished(color) { result.ready == planned }
 
@@ -171,6 +172,7 @@ pub fn ship(order: Order) -> List<Shipment> {
     shipment.color == order.colors[at] and shipment.keeps_rules(order)
   }
 
+  claim every at, shipment in result { shipment.plan.is_full(order, order.colors[at]) }
   claim every shipment in result {
     divides(shipment.plan.packing.lots, shipment.ready, shipment.held)
       and shipment.holds_only_unfillable()
