@@ -62,7 +62,11 @@ pub fn pairs_in(lots: [Lot], size: Int) -> Int {
   lots.sum(lot => lot.pairs_of(size))
 }
 
-pub fn total_pairs(lots: [Lot]) -> Int { lots.sum(lot => lot.total()) }
+pub fn total_pairs(lots: [Lot]) -> Int {
+  claim result == lots.sum(lot => lot.count * lot.carton.pairs.sum())
+
+  lots.sum(lot => lot.total())
+}
 
 pub fn cartons_in(lots: [Lot]) -> Int { lots.sum(lot => lot.count) }
 

@@ -1,5 +1,6 @@
+import ./order { Pairs }
 import ./outcome { work_out }
-import ./samples { small_order }
+import ./samples { Drawn, small_order }
 
 test "a spreadsheet gets every line, its totals and the summary" {
   var order = small_order([23, 20, 10], [99, 7, 10], overage: 25)
@@ -23,4 +24,58 @@ test "a spreadsheet gets every line, its totals and the summary" {
     "|On this list|21|6|3|30",
     "|Over or short|-2|-14|-7|-23",
   ]
+}
+
+test "a plan says that it's one, and a list of nothing has no carton numbers" {
+  order = small_order([23, 20, 10], [0, 0, 0])
+  outcome = work_out(order)
+  expect document(order, outcome.whole_order, :whole_order).cells()[..2]
+    == [["Packing plan for the whole order"], ["Carton numbers", "1 to 12"]]
+  expect document(order, outcome.ready_now, :ready_now).facts.is_empty()
+}
+
+fn downloaded(order: Order, scope: Scope) -> List<List<Text>> {
+  csv.rows(document(order, work_out(order).list(scope), scope).csv(), ',')
+}
+
+fn number(cell: Str) -> Int { cell.to_int() else panic("{cell} isn't a number") }
+
+// The proofs stop at the cells. This reads the file as the buyer would, with only the order to
+// hand.
+test "the buyer can check the downloaded file against the order" (drawn: Drawn, scope: Scope) {
+  order = drawn.order()
+  rows = downloaded(order, scope)
+  top = rows.find_where(row => row[0] == "From") else panic("there are no headings")
+  total = rows.find_where(row => row[0] == "Total") else panic("there are no totals")
+  var next: Int = order.terms.first_carton, sent = Map<(Text, Int), Int>()
+  for row in rows[top + 1..total] {
+    color = order.colors.first_where(it => it.name == row[2]) else panic("the color is unknown")
+    (mix, count) = (row[4..8].map(cell => Pairs(number(cell))), number(row[9]))
+    expect number(row[0]) == next and number(row[1]) == next + count - 1 and count > 0
+    expect number(row[8]) == mix.sum() and number(row[10]) == count * mix.sum()
+    if order.assortments.first_where(it => row[3].starts_with("Assortment {it.name}")) is some(it) {
+      expect mix == it.mix and not color.barred.has(it.id)
+    } else {
+      expect mix.sorted() == [0, 0, 0, order.terms.single_size_pairs]
+    }
+
+    next += count
+    for size, pairs in mix { sent.get_or_insert((color.name, size), 0) += count * pairs }
+  }
+
+  expect number(rows[total][9]) == next - order.terms.first_carton
+  expect number(rows[total][10]) == sent.values().sum()
+  for at, color in order.colors {
+    on_list = rows[total + 4 + 3 * at][2..].map(cell => number(cell))
+    expect on_list[..4] == List.filled_by(4, size => sent.get((color.name, size)) else 0)
+    expect on_list[4] == on_list[..4].sum()
+  }
+}
+
+test "any name comes back from the file in its own cell" (name: Text) {
+  var order = small_order([6, 0, 0], [6, 0, 0])
+  order.colors[0].name = name + each("", ",\"x\"\r\n=1")
+  row = downloaded(order, :ready_now)[4]
+  expect csv.unescape_formula(row[2]) == order.colors[0].name
+  expect row[3..] == ["Single size", "6", "0", "0", "6", "1", "6"]
 }

@@ -3,11 +3,15 @@
 // claim of the type PackingList.
 import ./cartons { divides }
 import ./order { Order }
-import ./packing_list { PackingList, is_listed, listed, number_cartons }
+import ./packing_list { PackingList, Scope, is_listed, listed, number_cartons }
 import ./shipment { Shipment, is_finished, ship }
 
 // There's a shipment for each of the order's colors.
 pub data Outcome { shipments: List<Shipment>, ready_now: PackingList, whole_order: PackingList }
+
+pub fn Outcome.list(self, scope: Scope) -> read PackingList {
+  if scope is :ready_now { @ready_now } else { @whole_order }
+}
 
 pub fn work_out(order: Order) -> Outcome {
   claim result.shipments.size == order.colors.size

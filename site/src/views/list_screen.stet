@@ -25,7 +25,7 @@ Say is translated
 var scope = Scope.ready_now
 
 pub view ListScreen() {
-  live list = if @scope is :ready_now { desk.outcome.ready_now } else { desk.outcome.whole_order }
+  live list = desk.outcome.list(@scope)
   live paper = document(desk.order, @list, @scope)
   live is_empty = @list.lines.is_empty()
 
