@@ -7,14 +7,34 @@ import ./search
 // All that's known about one color. `ready` and `held` divide up the plan, lot for lot. `extra` has
 // the cartons beyond the plan that the overage allows, and `leftover` the finished pairs that are
 // in no carton.
-pub data Shipment {
-  color: Color,
-  plan: Plan,
-  ready: List<Lot>,
-  held: List<Lot>,
-  extra: List<Lot>,
-  leftover: List<Size>,
-  is_best: Bool,
+pub type Shipment {
+  pub readonly color: Color,
+  pub readonly plan: Plan,
+  pub readonly ready: List<Lot>,
+  pub readonly held: List<Lot>,
+  pub readonly extra: List<Lot>,
+  pub readonly leftover: List<Size>,
+  pub readonly is_best: Bool,
+}
+  claim @color.finished.size == @leftover.size and @color.ordered.size == @leftover.size
+  claim every lot in @held { lot.carton.pairs.size == @leftover.size }
+  claim every size, ordered in @color.ordered { packed(@plan.packing.lots, size) <= ordered }
+  // What the held cartons lack is just what the plan is short of.
+  claim every size, pairs in @leftover {
+    max(0, packed(@held, size) - pairs) == shortfall(@plan, @color, size)
+  }
+
+// How many more pairs of this size the planned cartons need than are finished.
+pub spec fn shortfall(plan: Plan, color: Color, size: Int) -> Int {
+  if color.finished.get(size) is some(finished) {
+    max(0, packed(plan.packing.lots, size) - finished)
+  } else {
+    0
+  }
+}
+
+pub spec fn short_in(shipments: [Shipment], color: Int, size: Int) -> Int {
+  if shipments.get(color) is some(it) { shortfall(it.plan, it.color, size) } else { 0 }
 }
 
 // The brief's rules, for one color.
@@ -188,8 +208,9 @@ pub fn ship(order: Order) -> List<Shipment> {
 // The cartons that can leave now.
 pub fn Shipment.lots(self) -> List<Lot> { @ready + @extra }
 
-// How many more pairs of this size the planned cartons need.
 pub fn Shipment.short(self, size: Size) -> Size {
+  claim result == shortfall(@plan, @color, size)
+
   max(0, pairs_in(@plan.packing.lots, size) - @color.finished[size])
 }
 

@@ -1,13 +1,27 @@
 // What a shortage costs, and which pairs to make first.
-import ./cartons { Carton, Lot, cartons_in }
+import ./batches { Job, exceeds, has_no_repeats, jobs_for, makes, sorted_batches }
+import ./cartons { Lot, cartons_in }
 import ./order { Order, Pairs }
-import ./shipment { Shipment, ship_color }
+import ./shipment { Shipment, ship_color, short_in }
 
 // `holds_up` is how many planned cartons couldn't ship even if every other size were complete.
 pub data Scarcity { color: Size, size: Size, short: Size, holds_up: Int }
 
 // Each size that the planned cartons are short of, with the one that holds up the most first.
 pub fn scarce_sizes(shipments: [Shipment]) -> List<Scarcity> {
+  claim every it in result {
+    it.short > 0 and it.short == short_in(shipments, it.color, it.size)
+  }
+
+  claim every color, shipment in shipments {
+    every size in 0..shipment.leftover.size {
+      short_in(shipments, color, size) == 0
+        or any it in result { it.color == color and it.size == size }
+    }
+  }
+
+  claim every at in 1..result.size { result[at - 1].holds_up >= result[at].holds_up }
+
   var found = List<Scarcity>()
   for color, shipment in shipments {
     for size in 0..shipment.leftover.size {
@@ -34,72 +48,38 @@ fn fewest_to_hold(lots: [Lot], size: Size, short: Size) -> Int {
   held
 }
 
-pub data Job { color: Size, size: Size, pairs: Size }
-
 // The jobs are in the order in which they're first needed. `freed` has, for each color, how many
 // more cartons can ship once they're all done.
 pub data Run { jobs: List<Job>, freed: List<Int> }
 
-// Some held cartons, each of which lacks the same pairs.
-data Batch { color: Size, lacks: List<Size>, count: Size }
-
 // Spends at most `capacity` pairs on the held cartons, starting with those that lack the fewest.
 pub fn next_run(order: Order, shipments: [Shipment], capacity: Size) -> Run {
-  var batches = List<Batch>()
-  for color, shipment in shipments { batches.append(batches_of(color, shipment)) }
+  spec unspent = capacity - result.jobs.sum(job => job.pairs)
+  claim unspent >= 0
+  claim has_no_repeats(result.jobs) and result.freed.size == shipments.size
+  claim every job in result.jobs { 0 < job.pairs <= short_in(shipments, job.color, job.size) }
 
-  var to_make = Map<(Size, Size), Size>(), unspent: Int = capacity
-  for batch in batches.sorted_by(batch => batch.lacks.sum()) {
-    count = min(batch.count, unspent / batch.lacks.sum())
-    if count == 0 { break }
-    unspent -= count * batch.lacks.sum()
-    for size, pairs in batch.lacks {
-      if pairs > 0 {
-        to_make.get_or_insert((batch.color, size), 0) += count * pairs
-      }
-    }
+  // It never has the factory make a pair that wasn't ordered.
+  claim every job in result.jobs {
+    spec color = shipments[job.color].color
+    job.size < color.ordered.size
+      and color.finished[job.size] + job.pairs <= color.ordered[job.size]
   }
 
-  jobs = to_make.map(((color, size), pairs) => Job { color, size, pairs })
+  // It makes all that's short, unless the capacity that's left is less than some held carton.
+  claim (any shipment in shipments { exceeds(shipment.held, unspent) })
+    or every color, shipment in shipments {
+      every size in 0..shipment.leftover.size {
+        makes(result.jobs, color, size, short_in(shipments, color, size))
+      }
+    }
+
+  jobs = jobs_for(sorted_batches(shipments), capacity)
   freed = List.filled_by(shipments.size, color => {
     cartons_freed(order, shipments[color], jobs.filter(job => job.color == color))
   })
 
   Run { jobs, freed }
-}
-
-// Goes through one color's held cartons, always taking the one that lacks the fewest pairs. The
-// leftover pairs only dwindle, so no batch lacks fewer than the one before it.
-fn batches_of(color: Size, shipment: Shipment) -> List<Batch> {
-  var held = shipment.held.filter(lot => lot.count > 0)
-  var stock = copy shipment.leftover, batches = List<Batch>()
-  while not held.is_empty() {
-    held.sort_by(lot => lacking(stock, lot.carton).sum())
-    carton = held[0].carton
-    count = count_alike(stock, held[0])
-    batches.push(Batch { color, lacks: lacking(stock, carton), count })
-    stock =
-      List.filled_by(stock.size, size => Size(max(0, stock[size] - count * carton.pairs_of(size))))
-    held[0].count -= count
-    held.retain(lot => lot.count > 0)
-  }
-
-  batches
-}
-
-fn lacking(stock: [Size], carton: Carton) -> List<Size> {
-  List.filled_by(stock.size, size => Size(max(0, carton.pairs_of(size) - stock[size])))
-}
-
-// How many of the lot's cartons lack the same pairs as its first, which is until a size runs out.
-fn count_alike(stock: [Size], lot: Lot) -> Size {
-  var count = lot.count
-  for size, pairs in stock {
-    needed = lot.carton.pairs_of(size)
-    if needed > 0 and pairs > 0 { count = min(count, max(1, pairs / needed)) }
-  }
-
-  count
 }
 
 // Ships the color afresh, so that this is just what the page will show once the pairs are entered.

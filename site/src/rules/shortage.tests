@@ -1,5 +1,5 @@
 import ./order { Color }
-import ./samples { small_order }
+import ./samples { Drawn, small_order }
 import ./shipment { ship }
 
 type Some = Int where 0 <= it <= 40
@@ -63,5 +63,85 @@ test "a size holds up as many cartons as wait when it alone is short" (
     var others_complete = copy pairs
     others_complete[scarcity.size] = finished[scarcity.size]
     expect cartons_in(ship(small_order(pairs, others_complete))[0].held) == scarcity.holds_up
+  }
+}
+
+type Capacity = Int where 0 <= it <= 200
+
+fn after_making(order: Order, jobs: [Job]) -> Order {
+  var colors = copy order.colors
+  for job in jobs { colors[job.color].finished[job.size] += job.pairs }
+
+  Order { ..order, colors }
+}
+
+test "in any color, a run frees what it promised" (drawn: Drawn, capacity: Capacity) {
+  order = drawn.order()
+  (before, run) = (ship(order), run_of(order, Size(capacity)))
+  for color, after in ship(after_making(order, run.jobs)) {
+    expect run.freed[color] == cartons_in(before[color].held) - cartons_in(after.held)
+    expect (run.freed[color] > 0) == run.jobs.any(job => job.color == color)
+  }
+}
+
+test "a run that's as large as the shortage ends it in every color" (drawn: Drawn) {
+  order = drawn.order()
+  short = ship(order).sum(shipment => shipment.total_short())
+  jobs = run_of(order, Size(short)).jobs
+  expect jobs.sum(job => job.pairs) == short
+  expect ship(after_making(order, jobs)).all(shipment => cartons_in(shipment.held) == 0)
+}
+
+// Completes one carton at a time, always one that lacks the fewest pairs. It has no answer if two
+// different cartons of one color tie for that, since either may then be taken.
+fn plain_run(shipments: [Shipment], capacity: Int) -> Map<(Size, Size), Int>? {
+  var stock = shipments.map(shipment => shipment.leftover.map(pairs => Int(pairs)))
+  var waiting = List<(Size, List<Size>)>(), made = Map<(Size, Size), Int>()
+  for color, shipment in shipments {
+    for lot in shipment.held {
+      waiting.append(List.filled(lot.count, (color, lot.carton.pairs)))
+    }
+  }
+
+  while not waiting.is_empty() {
+    waiting.sort_by(((color, mix)) => (missing(stock[color], mix).sum(), color))
+    (color, mix) = waiting.remove(0)
+    lacks = missing(stock[color], mix)
+    if made.values().sum() + lacks.sum() > capacity { break }
+    for (its_color, other) in waiting {
+      is_rival = its_color == color and other != mix
+      if is_rival and missing(stock[color], other).sum() == lacks.sum() { return none }
+    }
+
+    for size, pairs in lacks {
+      if pairs > 0 { made.get_or_insert((color, size), 0) += pairs }
+      stock[color][size] += pairs - mix[size]
+    }
+  }
+
+  made
+}
+
+fn missing(stock: [Int], mix: [Size]) -> List<Int> {
+  List.filled_by(mix.size, size => max(0, mix[size] - stock[size]))
+}
+
+test "a run makes the same pairs as completing one carton at a time" (
+  drawn: Drawn,
+  capacity: Capacity,
+) {
+  order = drawn.order()
+  made = plain_run(ship(order), capacity) else return
+  expect run_of(order, Size(capacity)).jobs.map(job => ((job.color, job.size), Int(job.pairs)))
+    == made.map((place, pairs) => (place, pairs))
+}
+
+test "in any color and mix, a size holds up what it alone would" (drawn: Drawn) {
+  order = drawn.order()
+  for it in scarce_sizes(ship(order)) {
+    color = order.colors[it.color]
+    var finished = copy color.ordered
+    finished[it.size] = color.finished[it.size]
+    expect cartons_in(ship_color(order, Color { ..color, finished }).held) == it.holds_up
   }
 }
