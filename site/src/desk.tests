@@ -75,3 +75,14 @@ test "the terms take what's valid, and turn down the rest" {
   enter(tab, "Pairs in a single-size carton", "1")
   expect tab.texts(css(".count")) == ["3,824", "303", "188", "0"]
 }
+
+test "an order that was saved with only its colors' bars is still read, and still limited" {
+  tab = open_tab("/")
+  colors = `[{"name":"Red","ordered":[12],"finished":[0]},{"name":"Sand","ordered":[12],"finished":[0],"barred":[1]}]`
+  earlier = `{"sizes":["36"],"assortments":[{"id":1,"name":"A","mix":[4]}],"colors":` + colors + "}"
+  tab.store(:local, "size-run.orders", `{"next_id":2,"orders":[{"id":1,"order":` + earlier + "}]}")
+  tab.reload()
+  tab.click("Remove the color Sand")
+  tab.click("Add a color")
+  expect tab.texts("Colors for A") == ["1 of 2"]
+}

@@ -26,7 +26,7 @@ fn no_pairs(order: Order) -> List<Pairs> { List.filled(order.sizes.size, Pairs(0
 
 // An assortment that's only for some colors hasn't been approved for a new one.
 pub fn new_color(order: Order, name: Str) -> Color {
-  limited = order.assortments.filter(it => order.colors.any(color => color.barred.has(it.id)))
+  limited = order.assortments.filter(it => order.is_limited(it))
   Color {
     name,
     ordered: no_pairs(order),
@@ -44,6 +44,16 @@ pub fn add_color(edit order: Order, prefix: Str) {
   order.colors.push(color)
 }
 
+pub fn remove_color(edit order: Order, at: Size) {
+  order.assortments = with_limits_kept(order)
+  _ = order.colors.remove(at)
+}
+
+// The order's assortments, made to stay limited whichever of its colors go.
+pub fn with_limits_kept(order: Order) -> List<Assortment> {
+  order.assortments.map(it => Assortment { ..it, stays_limited: order.is_limited(it) })
+}
+
 pub fn rename_color(edit order: Order, at: Size, typed: Str) {
   order.colors[at].name = checked_name(typed, color_names(order), at)
 }
@@ -56,6 +66,9 @@ pub fn add_assortment(edit order: Order) {
   id = (order.assortments.map(it => it.id).max() else 0) + 1
   mix = no_pairs(order)
   order.assortments.push(Assortment { id, name: letter(number), mix })
+
+  // A color may still bar this id, from an assortment that went with one of its sizes.
+  for color in 0..order.colors.size { allow(edit order, color, id, true) }
 }
 
 fn letter(number: Int) -> Text {
@@ -72,7 +85,11 @@ pub fn remove_assortment(edit order: Order, id: Int) {
   for color in 0..order.colors.size { allow(edit order, color, id, true) }
 }
 
+// An assortment is for all colors again once the last one that barred it has been allowed.
 pub fn allow(edit order: Order, color: Size, id: Int, is_allowed: Bool) {
   order.colors[color].barred.retain(other => other != id)
   if not is_allowed { order.colors[color].barred.push(id) }
+  for at in 0..order.assortments.size {
+    if order.assortments[at].id == id { order.assortments[at].stays_limited = false }
+  }
 }

@@ -1,5 +1,5 @@
 // Brings a pasted grid into an order. Colors and sizes are matched by name, never by position.
-import ./editing { color_names, find_name, new_color }
+import ./editing { color_names, find_name, new_color, with_limits_kept }
 import ./order { Assortment, Color, Order, Pairs }
 import ./pasted_grid { PastedGrid }
 
@@ -33,7 +33,7 @@ pub fn with_ordered(order: Order, grid: PastedGrid) -> Order {
     Color { ..known else new_color(resized, pasted.name), name: pasted.name, ordered: pasted.pairs }
   })
 
-  Order { ..resized, colors }
+  Order { ..resized, colors, assortments: with_limits_kept(resized) }
 }
 
 // What the planner is warned of before a change of sizes or colors.

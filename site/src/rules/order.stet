@@ -13,7 +13,8 @@ pub type Percent = Tenths where 0 <= it <= 100
 // `barred` has the ids of the assortments that this color may not be packed in.
 pub data Color { name: Text, ordered: List<Pairs>, finished: List<Pairs>, barred: List<Int> = [] }
 
-pub data Assortment { id: Int, name: Text, mix: List<Pairs> }
+// `stays_limited` remembers that it's only for some colors, after those that barred it have gone.
+pub data Assortment { id: Int, name: Text, mix: List<Pairs>, stays_limited: Bool = false }
 
 pub data Terms {
   single_size_pairs: PairsPerCarton = 12,
@@ -37,6 +38,11 @@ pub data Order {
 pub Order is Json
 
 pub fn Order.finished_pairs(self) -> Int { @colors.sum(color => color.finished.sum()) }
+
+// Whether the buyer approved this assortment for only some colors.
+pub fn Order.is_limited(self, assortment: Assortment) -> Bool {
+  assortment.stays_limited or @colors.any(color => color.barred.has(assortment.id))
+}
 
 // The most pairs of one color and size that may be shipped. A part of a pair doesn't count.
 pub fn Terms.allowed(self, ordered: Pairs) -> Size {

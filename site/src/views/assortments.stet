@@ -76,11 +76,12 @@ pub view Assortments() {
 view Controls(assortment: Assortment) {
   live colors = desk.order.colors
   live allowed = @colors.count(color => not color.barred.has(assortment.id))
+  live is_limited = desk.order.is_limited(assortment)
 
   <div class="controls">
     <menus.Menu class="ghost small" aria-label={say(:colors_for(assortment.name))}>
       view label() {
-        {if @allowed == @colors.size { say(:all) } else { say(:some_of(@allowed, @colors.size)) }}
+        {if @is_limited { say(:some_of(@allowed, @colors.size)) } else { say(:all) }}
         <Icon name={icons.chevron_down}/>
       }
       for at, color in @colors key at {

@@ -39,3 +39,18 @@ test "an assortment can be renamed, but not to another's name" {
   tab.press("enter")
   expect shelf(tab, 4) == "Coral: W12 40, Single size 1"
 }
+
+test "an assortment stays limited once the colors that were barred from it are gone" {
+  tab = open_tab("/")
+  tab.click("Colors for A")
+  tab.click(role(:menuitemcheckbox, "Coral"))
+  tab.press("escape")
+  tab.click("Remove the color Coral")
+  tab.reload()
+  expect tab.texts("Colors for A") == ["3 of 3"] and tab.texts("Colors for B") == ["All"]
+  tab.click("Add a color")
+  expect tab.texts("Colors for A") == ["3 of 4"] and tab.texts("Colors for B") == ["All"]
+  tab.click("Colors for A")
+  tab.click(role(:menuitemcheckbox, "Color 4"))
+  expect tab.texts("Colors for A") == ["All"]
+}

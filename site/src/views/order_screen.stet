@@ -89,7 +89,7 @@ view OrderedPairs() {
           <button
             class="ghost icon small"
             aria-label={say(:remove(name))}
-            on.click={desk.change(order => _ = order.colors.remove(at))}
+            on.click={desk.change(order => editing.remove_color(edit order, at))}
           >
             <Icon name={icons.x}/>
           </button>
