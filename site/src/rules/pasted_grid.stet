@@ -61,8 +61,27 @@ pub fn read_grid(text: Str) -> PastedGrid {
   PastedGrid { sizes, colors }
 }
 
-// Reads a line such as "36 37 38" or "6, 6.5, 7".
-pub fn read_sizes(typed: Str) -> List<Text> {
+// Reads a line such as "36 37 38" or "6, 6.5, 7". A pasted size may be several words, as "US 7" is,
+// so those that are `known` already are kept whole.
+pub fn read_sizes(typed: Str, known: [Text] = []) -> List<Text> {
+  words = size_words(typed)
+  var sizes = List<Text>(), at = 0
+  while at < words.size {
+    matches = known.filter(size => is_spelled_first(words[at..], size))
+    size = matches.max_by(it => size_words(it).size) else words[at]
+    sizes.push(size)
+    at += max(1, size_words(size).size)
+  }
+
+  checked_sizes(sizes)
+}
+
+fn is_spelled_first(words: [Text], size: Str) -> Bool {
+  count = size_words(size).size
+  1 < count <= words.size and words[..count] == size_words(size)
+}
+
+fn size_words(typed: Str) -> List<Text> {
   words = typed.replace(";", " ").replace(", ", " ").words().list()
   var sizes = List<Text>()
   for word in words {
@@ -73,7 +92,7 @@ pub fn read_sizes(typed: Str) -> List<Text> {
     }
   }
 
-  checked_sizes(sizes.filter(size => not size.is_empty()))
+  sizes.filter(size => not size.is_empty())
 }
 
 fn starts_with_digit(text: Str) -> Bool { not text.is_empty() and text[0].is_digit() }

@@ -166,7 +166,7 @@ fn change(order: Order, pasting: Pasting, text: Str, count: Count) -> Order {
   match pasting {
     :ordered => merging.with_ordered(order, read_grid(text))
     :finished => merging.with_finished(order, read_grid(text), count)
-    :sizes => merging.with_sizes(order, read_sizes(text))
+    :sizes => merging.with_sizes(order, read_sizes(text, known: order.sizes))
   }
 }
 

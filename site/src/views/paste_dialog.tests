@@ -66,6 +66,16 @@ test "a size is added without moving any number" {
   expect tab.texts(css(".count")) == ["3,824", "303", "8", "92"]
 }
 
+test "a size is added beside pasted ones whose names have spaces" {
+  tab = open_tab("/")
+  tab.click("Paste order")
+  tab.type(css("textarea"), "\t7 W\t8 M\nRed\t12\t24")
+  tab.click("Use these numbers")
+  tab.click("Sizes")
+  tab.type(css("dialog input"), "{tab.value(css("dialog input"))} 9")
+  expect tab.texts(css("dialog tr")) == ["Color 7 W 8 M 9 Total", "Red 12 24 – 36"]
+}
+
 // `grid` has commas between its cells and slashes between its rows, and is pasted with tabs.
 fn paste(tab: BrowserTab, button: Str, grid: Str) {
   tab.click(button)
