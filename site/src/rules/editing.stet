@@ -5,7 +5,44 @@ import ./order { Assortment, Color, Order, Pairs }
 pub type BadName = blank | taken(Text)
 
 // Names are the same if they differ only in case, or in how an accent was typed.
+pub spec fn same_name(a: Str, b: Str) -> Bool { unicode.name_key(a) == unicode.name_key(b) }
+
+pub spec fn are_distinct(names: [Text]) -> Bool {
+  every at, name in names {
+    every other in 0..at { not same_name(names[other], name) }
+  }
+}
+
+// No two sizes have the same name, nor two colors, and no two assortments have the same id.
+pub spec fn is_unambiguous(order: Order) -> Bool {
+  are_distinct(order.sizes)
+    and are_distinct(order.colors.map(color => color.name))
+    and have_own_ids(order.assortments)
+}
+
+pub spec fn have_own_ids(assortments: [Assortment]) -> Bool {
+  every at, it in assortments {
+    every other in 0..at { assortments[other].id != it.id }
+  }
+}
+
+pub spec fn limited(order: Order, assortment: Assortment) -> Bool {
+  assortment.stays_limited or any color in order.colors { color.barred.has(assortment.id) }
+}
+
+// The color has nothing finished, and is barred from the limited assortments.
+pub spec fn is_new_to(order: Order, color: Color) -> Bool {
+  (every pairs in color.finished { pairs == 0 })
+    and every it in order.assortments { not limited(order, it) or color.barred.has(it.id) }
+}
+
 pub fn find_name(names: [Text], name: Str) -> Size? {
+  claim if result is some(at) {
+    at < names.size and same_name(names[at], name)
+  } else {
+    every other in names { not same_name(other, name) }
+  }
+
   key = unicode.name_key(name)
   names.find_where(other => unicode.name_key(other) == key)
 }
@@ -26,12 +63,18 @@ fn no_pairs(order: Order) -> List<Pairs> { List.filled(order.sizes.size, Pairs(0
 
 // An assortment that's only for some colors hasn't been approved for a new one.
 pub fn new_color(order: Order, name: Str) -> Color {
-  limited = order.assortments.filter(it => order.is_limited(it))
+  claim result.name == name and is_new_to(order, result)
+  claim result.ordered.size == order.sizes.size and result.finished.size == order.sizes.size
+  claim every id in result.barred {
+    any it in order.assortments { it.id == id and limited(order, it) }
+  }
+
+  closed = order.assortments.filter(it => order.is_limited(it))
   Color {
     name,
     ordered: no_pairs(order),
     finished: no_pairs(order),
-    barred: limited.map(it => it.id),
+    barred: closed.map(it => it.id),
   }
 }
 
@@ -51,6 +94,10 @@ pub fn remove_color(edit order: Order, at: Size) {
 
 // The order's assortments, made to stay limited whichever of its colors go.
 pub fn with_limits_kept(order: Order) -> List<Assortment> {
+  claim result.size == order.assortments.size and every at, it in order.assortments {
+    result[at] == Assortment { ..it, stays_limited: limited(order, it) }
+  }
+
   order.assortments.map(it => Assortment { ..it, stays_limited: order.is_limited(it) })
 }
 

@@ -1,11 +1,30 @@
 // Brings a pasted grid into an order. Colors and sizes are matched by name, never by position.
-import ./editing { color_names, find_name, new_color, with_limits_kept }
+import ./editing {
+  are_distinct, color_names, find_name, have_own_ids, is_new_to, is_unambiguous, limited, new_color,
+  same_name, with_limits_kept,
+}
+import ./merging_spec { follows, keeps_color, keeps_mixes, still_fits }
 import ./order { Assortment, Color, Order, Pairs }
-import ./pasted_grid { PastedGrid }
+import ./pasted_grid { PastedColor, PastedGrid }
 
 // The order with these sizes. An assortment that needs a size that's gone goes too, since without
 // those pairs it would be a mix that the buyer never approved.
 pub fn with_sizes(order: Order, sizes: [Text]) -> Order {
+  proved require are_distinct(sizes)
+  claim result.sizes == sizes and result.heading == order.heading and result.terms == order.terms
+  claim result.colors.size == order.colors.size and every at, was in order.colors {
+    result.colors[at].name == was.name and result.colors[at].barred == was.barred
+  }
+
+  claim if is_unambiguous(order) { is_unambiguous(result) }
+  claim if are_distinct(order.sizes) { keeps_mixes(order, result) }
+  claim if are_distinct(order.sizes) {
+    every at, was in order.colors {
+      follows(order.sizes, was.ordered, sizes, result.colors[at].ordered)
+        and follows(order.sizes, was.finished, sizes, result.colors[at].finished)
+    }
+  }
+
   colors = order.colors.map(color => Color {
     ..color,
     ordered: realigned(color.ordered, order.sizes, sizes),
@@ -14,26 +33,92 @@ pub fn with_sizes(order: Order, sizes: [Text]) -> Order {
 
   var assortments = List<Assortment>()
   for assortment in order.assortments {
-    mix = realigned(assortment.mix, order.sizes, sizes)
-    if mix.sum() == assortment.mix.sum() { assortments.push(Assortment { ..assortment, mix }) }
+    if fits(assortment.mix, order.sizes, sizes) {
+      assortments.push(Assortment {
+        ..assortment,
+        mix: realigned(assortment.mix, order.sizes, sizes),
+      })
+    }
   }
 
   Order { ..order, sizes, colors, assortments }
 }
 
+fn fits(mix: [Pairs], from: [Text], to: [Text]) -> Bool {
+  require mix.size == from.size
+  claim result == still_fits(from, mix, to)
+
+  for at, size in from {
+    if mix[at] > 0 and find_name(to, size) is none { return false }
+  }
+
+  true
+}
+
 fn realigned(pairs: [Pairs], from: [Text], to: [Text]) -> List<Pairs> {
+  require pairs.size == from.size
+  claim result.size == to.size
+  claim if are_distinct(from) { follows(from, pairs, to, result) }
+
   to.map(size => if find_name(from, size) is some(at) { pairs[at] } else { Pairs(0) })
 }
 
 // The order with just the grid's colors and sizes. A color that stays keeps its finished pairs.
 pub fn with_ordered(order: Order, grid: PastedGrid) -> Order {
-  resized = with_sizes(order, grid.sizes)
-  colors = grid.colors.map(pasted => {
-    known = find_name(color_names(resized), pasted.name).map(at => resized.colors[at])
-    Color { ..known else new_color(resized, pasted.name), name: pasted.name, ordered: pasted.pairs }
-  })
+  proved require grid.is_unambiguous()
+  claim result.sizes == grid.sizes
+    and result.heading == order.heading
+    and result.terms == order.terms
+  claim result.colors.size == grid.colors.size and every at, pasted in grid.colors {
+    result.colors[at].name == pasted.name and result.colors[at].ordered == pasted.pairs
+  }
 
-  Order { ..resized, colors, assortments: with_limits_kept(resized) }
+  claim if is_unambiguous(order) { is_unambiguous(result) }
+  claim if is_unambiguous(order) { keeps_mixes(order, result) }
+  claim if is_unambiguous(order) {
+    every color in result.colors { keeps_color(order, result, color) }
+  }
+
+  with_colors(with_sizes(order, grid.sizes), grid.colors)
+}
+
+fn with_colors(order: Order, pasted: [PastedColor]) -> Order {
+  proved require every color in pasted { color.pairs.size == order.sizes.size }
+  claim result.sizes == order.sizes
+    and result.heading == order.heading
+    and result.terms == order.terms
+  claim result.colors.size == pasted.size and every at, color in result.colors {
+    color.name == pasted[at].name and color.ordered == pasted[at].pairs
+  }
+
+  claim result.assortments.size == order.assortments.size and every at, was in order.assortments {
+    spec kept = result.assortments[at]
+    kept.id == was.id and kept.name == was.name and kept.mix == was.mix
+  }
+
+  claim if have_own_ids(order.assortments) {
+    every at, was in order.assortments {
+      limited(result, result.assortments[at]) == limited(order, was)
+    }
+  }
+
+  claim every color in result.colors {
+    (any was in order.colors {
+      same_name(was.name, color.name)
+        and color.barred == was.barred
+        and color.finished == was.finished
+    })
+      or ((every was in order.colors { not same_name(was.name, color.name) })
+        and is_new_to(order, color))
+  }
+
+  colors = pasted.map(color => revised_color(order, color))
+  Order { ..order, colors, assortments: with_limits_kept(order) }
+}
+
+fn revised_color(order: Order, pasted: PastedColor) -> Color {
+  known = find_name(color_names(order), pasted.name).map(at => order.colors[at])
+  Color { ..known else new_color(order, pasted.name), name: pasted.name, ordered: pasted.pairs }
 }
 
 // What the planner is warned of before a change of sizes or colors.

@@ -16,6 +16,14 @@ test "an assortment that needs a missing size is dropped, and never altered" {
   expect losses(sample(), order) == Losses { assortments: ["A"], finished_pairs: 1 }
 }
 
+test "a size is the same one in another case, and one with no pairs in a mix may go" {
+  var order = sample()
+  order.sizes = ["s", "m", "l"]
+  resized = with_sizes(order, ["L", "M"])
+  expect resized.assortments == [Assortment { id: 2, name: "B", mix: [2, 2] }]
+  expect resized.colors[0].finished == [3, 2]
+}
+
 test "a revised order keeps the finished pairs of the colors that stay" {
   order = with_ordered(sample(), read_grid("38 39 40\nRed 4 5 6\nBLACK 7 8 9"))
   expect order.colors == [

@@ -5,7 +5,7 @@ import text_search
 import unicode
 import extra/data_table/clipboard_text
 import ./cartons { positions }
-import ./editing { find_name }
+import ./editing { are_distinct, find_name }
 import ./order { Pairs }
 import ./quantity { is_dash, read_pairs, read_total }
 
@@ -20,6 +20,12 @@ pub data PastedColor { name: Text, pairs: List<Pairs> }
 
 pub data PastedGrid { sizes: List<Text>, colors: List<PastedColor> }
 
+pub spec fn PastedGrid.is_unambiguous(self) -> Bool {
+  are_distinct(@sizes)
+    and are_distinct(@colors.map(color => color.name))
+    and every color in @colors { color.pairs.size == @sizes.size }
+}
+
 pub type Mistake =
   | no_grid
   | no_size
@@ -30,6 +36,8 @@ pub type Mistake =
   | wrong_total(name: Text, stated: Int, sum: Int)
 
 pub fn read_grid(text: Str) -> PastedGrid {
+  claim if succeeds { result.is_unambiguous() }
+
   rows = split_cells(text).filter(row => row.any(cell => not cell.is_empty()))
   if rows.size < 2 { fail Mistake.no_grid }
   body = rows[1..]
@@ -64,6 +72,8 @@ pub fn read_grid(text: Str) -> PastedGrid {
 // Reads a line such as "36 37 38" or "6, 6.5, 7". A pasted size may be several words, as "US 7" is,
 // so those that are `known` already are kept whole.
 pub fn read_sizes(typed: Str, known: [Text] = []) -> List<Text> {
+  claim if succeeds { are_distinct(result) }
+
   words = size_words(typed)
   var sizes = List<Text>(), at = 0
   while at < words.size {
@@ -101,6 +111,8 @@ fn is_half_size(word: Str) -> Bool { word.ends_with(",5") and word.find(',') == 
 
 // A half size is the same size whether it's written 7,5 or 7.5.
 fn checked_sizes(labels: [Text]) -> List<Text> {
+  claim if succeeds { are_distinct(result) and result.size == labels.size }
+
   sizes = labels.map(label => label.replace(",", "."))
   if sizes.is_empty() or sizes.has("") { fail Mistake.no_size }
   refuse_repeats(sizes)
@@ -108,6 +120,8 @@ fn checked_sizes(labels: [Text]) -> List<Text> {
 }
 
 fn refuse_repeats(names: [Text]) {
+  claim succeeds == are_distinct(names)
+
   for at, name in names {
     if find_name(names[..at], name) is not none { fail Mistake.repeated(name) }
   }
@@ -126,6 +140,8 @@ fn size_columns(header: [Text], body: [List<Text>]) -> List<Size> {
 }
 
 fn read_color(row: [Text], columns: [Size], totals: [Size]) -> PastedColor {
+  claim if succeeds { result.pairs.size == columns.size }
+
   name = row[0]
   if name.is_empty() { fail Mistake.no_color }
   pairs = columns.map(
