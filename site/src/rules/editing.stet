@@ -36,12 +36,16 @@ pub spec fn is_new_to(order: Order, color: Color) -> Bool {
     and every it in order.assortments { not limited(order, it) or color.barred.has(it.id) }
 }
 
-pub fn find_name(names: [Text], name: Str) -> Size? {
-  claim if result is some(at) {
+pub spec fn is_place_of(place: Size?, names: [Text], name: Str) -> Bool {
+  if place is some(at) {
     at < names.size and same_name(names[at], name)
   } else {
     every other in names { not same_name(other, name) }
   }
+}
+
+pub fn find_name(names: [Text], name: Str) -> Size? {
+  claim is_place_of(result, names, name)
 
   key = unicode.name_key(name)
   names.find_where(other => unicode.name_key(other) == key)

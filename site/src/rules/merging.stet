@@ -1,9 +1,10 @@
 // Brings a pasted grid into an order. Colors and sizes are matched by name, never by position.
+import ./cartons { positions }
 import ./editing {
-  are_distinct, color_names, find_name, have_own_ids, is_new_to, is_unambiguous, limited, new_color,
-  same_name, with_limits_kept,
+  are_distinct, color_names, find_name, have_own_ids, is_new_to, is_place_of, is_unambiguous,
+  limited, new_color, same_name, with_limits_kept,
 }
-import ./merging_spec { follows, keeps_color, keeps_mixes, still_fits }
+import ./merging_spec { follows, has_places, keeps_color, keeps_mixes, still_fits, takes_count }
 import ./order { Assortment, Color, Order, Pairs }
 import ./pasted_grid { PastedColor, PastedGrid }
 
@@ -125,6 +126,10 @@ fn revised_color(order: Order, pasted: PastedColor) -> Color {
 pub data Losses { assortments: List<Text>, finished_pairs: Int }
 
 pub fn losses(before: Order, after: Order) -> Losses {
+  claim every was in before.assortments {
+    result.assortments.has(was.name) or any kept in after.assortments { kept.id == was.id }
+  }
+
   gone = before.assortments.filter(it => not after.assortments.any(kept => kept.id == it.id))
   Losses {
     assortments: gone.map(it => it.name),
@@ -139,16 +144,67 @@ pub type Mismatch = unknown_color(Text) | unknown_size(Text) | too_many(Text)
 
 // Colors and sizes that the grid doesn't mention keep their numbers.
 pub fn with_finished(order: Order, grid: PastedGrid, count: Count) -> Order {
-  sizes = grid.sizes.map(size => find_name(order.sizes, size) else fail Mismatch.unknown_size(size))
-  var colors = copy order.colors
-  for pasted in grid.colors {
-    at = find_name(color_names(order), pasted.name) else fail Mismatch.unknown_color(pasted.name)
-    for column, size in sizes {
-      earlier = if count is :since_last { colors[at].finished[size] } else { 0 }
-      colors[at].finished[size] =
-        Pairs.of(earlier + pasted.pairs[column]) else fail Mismatch.too_many(pasted.name)
+  proved require grid.is_unambiguous()
+  claim if succeeds {
+    has_places(order, grid)
+  } else {
+    count is :since_last or not has_places(order, grid)
+  }
+
+  claim if succeeds {
+    result.sizes == order.sizes
+      and result.assortments == order.assortments
+      and result.heading == order.heading
+      and result.terms == order.terms
+      and result.colors.size == order.colors.size
+  }
+
+  claim if succeeds {
+    every at, was in order.colors {
+      spec now = result.colors[at]
+      now == Color { ..was, finished: now.finished }
+        and takes_count(order.sizes, was, now.finished, grid, count)
     }
   }
 
+  for size in grid.sizes {
+    if find_name(order.sizes, size) is none { fail Mismatch.unknown_size(size) }
+  }
+
+  for pasted in grid.colors {
+    if find_name(color_names(order), pasted.name) is none {
+      fail Mismatch.unknown_color(pasted.name)
+    }
+  }
+
+  columns = order.sizes.map(size => find_name(grid.sizes, size))
+  colors = order.colors.map(color => Color {
+    ..color,
+    finished: recounted(order.sizes, columns, color, grid, count),
+  })
+
   Order { ..order, colors }
+}
+
+// `columns` says where each size is in the grid.
+fn recounted(
+  sizes: [Text],
+  columns: [Size?],
+  color: Color,
+  grid: PastedGrid,
+  count: Count,
+) -> List<Pairs> {
+  require color.finished.size == sizes.size
+  proved require grid.is_unambiguous()
+  proved require columns.size == sizes.size
+    and every at, size in sizes { is_place_of(columns[at], grid.sizes, size) }
+  claim if succeeds { takes_count(sizes, color, result, grid, count) } else { count is :since_last }
+
+  row = find_name(grid.colors.map(pasted => pasted.name), color.name) else return color.finished
+  pasted = grid.colors[row]
+  positions(sizes.size).map(size => {
+    column = columns[size] else return color.finished[size]
+    earlier = if count is :since_last { color.finished[size] } else { 0 }
+    Pairs.of(earlier + pasted.pairs[column]) else fail Mismatch.too_many(pasted.name)
+  })
 }

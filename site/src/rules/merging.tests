@@ -40,6 +40,13 @@ test "finished pairs replace the count so far, or add to it" {
   expect with_finished(sample(), grid, :since_last).colors[0].finished == [6, 2, 10]
 }
 
+test "finished pairs go by color, and leave the other colors alone" {
+  order = with_ordered(sample(), read_grid("38 39 40\nRed 4 5 6\nBlack 7 8 9\nSand 1 1 1"))
+  counted =
+    with_finished(order, read_grid("40 39\nsand 7 5\nred 2 0"), each(Count.so_far, :since_last))
+  expect counted.colors.map(color => color.finished) == [[0, 0, 2], [1, 2, 3], [0, 5, 7]]
+}
+
 test "finished pairs that the order has no place for are refused" {
   expect with_finished(sample(), read_grid("41\nBlack 1"), :so_far) fails Mismatch.unknown_size(
     "41"

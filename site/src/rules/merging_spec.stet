@@ -1,7 +1,9 @@
 // What it means for an order to keep its numbers and approvals through a change of sizes or colors,
 // for the claims in merging.stet. It uses none of the code that makes those changes.
 import ./editing { is_new_to, limited, same_name }
+import ./merging { Count }
 import ./order { Color, Order, Pairs }
+import ./pasted_grid { PastedGrid }
 
 // Each size has the pairs that it had under the same name, and a new size has none.
 pub spec fn follows(from: [Text], was: [Pairs], to: [Text], now: [Pairs]) -> Bool {
@@ -44,4 +46,37 @@ pub spec fn keeps_color(before: Order, after: Order, color: Color) -> Bool {
       or (color.barred == was.barred
         and follows(before.sizes, was.finished, after.sizes, color.finished))
   }) and ((any was in before.colors { same_name(was.name, color.name) }) or is_new_to(after, color))
+}
+
+// A color and a size that the grid names get its number, alone or added to what they had. The
+// others keep theirs.
+pub spec fn takes_count(
+  sizes: [Text],
+  was: Color,
+  now: [Pairs],
+  grid: PastedGrid,
+  count: Count,
+) -> Bool {
+  was.finished.size == sizes.size and now.size == sizes.size and every at, size in sizes {
+    earlier = if count is :since_last { was.finished[at] } else { 0 }
+    (every pasted in grid.colors {
+      every column, heading in grid.sizes {
+        not (same_name(was.name, pasted.name) and same_name(size, heading))
+          or (column < pasted.pairs.size and now[at] == earlier + pasted.pairs[column])
+      }
+    })
+      and (now[at] == was.finished[at]
+        or ((any pasted in grid.colors { same_name(was.name, pasted.name) })
+          and any heading in grid.sizes { same_name(size, heading) }))
+  }
+}
+
+// Whether the order has each color and size that the grid names.
+pub spec fn has_places(order: Order, grid: PastedGrid) -> Bool {
+  (every heading in grid.sizes {
+    any size in order.sizes { same_name(size, heading) }
+  })
+    and every pasted in grid.colors {
+      any color in order.colors { same_name(color.name, pasted.name) }
+    }
 }
