@@ -17,21 +17,33 @@ pub fn blank_order() -> Order { Order { sizes: List.filled_by(9, at => "{36 + at
 
 // Returns the newest order if this one is gone, as it is once another tab has deleted it.
 pub fn Book.find(self, id: Int) -> Filed {
+  claim @orders.has(result) and (result.id == id or every filed in @orders { filed.id != id })
+
   @orders[@orders.find_where(filed => filed.id == id) else 0]
 }
 
 pub fn Book.add(edit self, take order: Order) -> Int {
+  claim @orders == [Filed { id: result, order: old order }] + old @orders
+  claim result == old @next_id and @next_id == result + 1
+
   @orders.insert(0, Filed { id: @next_id, order })
   @next_id += 1
   @next_id - 1
 }
 
 pub fn Book.put(edit self, id: Int, order: Order) {
+  // A change to one order never touches another.
+  claim @orders.size == (old @orders).size
+    and every at, was in old @orders { was.id == id or @orders[at] == was }
+  claim if any was in old @orders { was.id == id } { @find(id).order == order }
+
   if @orders.find_where(filed => filed.id == id) is some(at) { @orders[at].order = order }
 }
 
 // A blank order takes the place of the last one, so that there's always one to show.
 pub fn Book.delete(edit self, id: Int) {
+  claim every filed in old @orders { @orders.has(filed) == (filed.id != id) }
+
   if @orders.all(filed => filed.id == id) { _ = @add(blank_order()) }
   @orders = @orders.filter(filed => filed.id != id)
 }

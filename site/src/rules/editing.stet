@@ -53,6 +53,10 @@ pub fn find_name(names: [Text], name: Str) -> Size? {
 
 // `own` is the position of the thing that's being renamed.
 fn checked_name(typed: Str, names: [Text], own: Size?) -> Text {
+  claim if succeeds and are_distinct(names) {
+    every at, other in names { own == at or not same_name(other, result) }
+  }
+
   name = unicode.trim(typed)
   if name.is_empty() { fail BadName.blank }
   if find_name(names, name) is some(at) and own != at { fail BadName.taken(names[at]) }
@@ -84,6 +88,13 @@ pub fn new_color(order: Order, name: Str) -> Color {
 
 // Its name is the prefix and the first number that's free, as in "Color 3".
 pub fn add_color(edit order: Order, prefix: Str) {
+  spec before = old order
+  claim order == Order { ..before, colors: order.colors }
+  claim order.colors.size == before.colors.size + 1
+    and order.colors[..before.colors.size] == before.colors
+  claim is_new_to(before, order.colors[before.colors.size])
+  claim if is_unambiguous(before) { is_unambiguous(order) }
+
   var number = order.colors.size + 1
   while find_name(color_names(order), "{prefix} {number}") is not none { number += 1 }
 
@@ -92,6 +103,18 @@ pub fn add_color(edit order: Order, prefix: Str) {
 }
 
 pub fn remove_color(edit order: Order, at: Size) {
+  require at < order.colors.size
+  spec before = old order
+  claim order.sizes == before.sizes
+    and order.colors == before.colors[..at] + before.colors[at + 1..]
+  claim order.assortments.size == before.assortments.size
+    and every place, was in before.assortments {
+      spec kept = order.assortments[place]
+      kept.id == was.id and kept.mix == was.mix and limited(order, kept) == limited(before, was)
+    }
+
+  claim if is_unambiguous(before) { is_unambiguous(order) }
+
   order.assortments = with_limits_kept(order)
   _ = order.colors.remove(at)
 }
@@ -106,11 +129,17 @@ pub fn with_limits_kept(order: Order) -> List<Assortment> {
 }
 
 pub fn rename_color(edit order: Order, at: Size, typed: Str) {
+  claim if is_unambiguous(old order) { is_unambiguous(order) }
+
   order.colors[at].name = checked_name(typed, color_names(order), at)
 }
 
 // Its name is the first letter that's free. After Z come A2, B2 and so on.
 pub fn add_assortment(edit order: Order) {
+  spec count = (old order).assortments.size
+  claim order.assortments.size == count + 1 and not limited(order, order.assortments[count])
+  claim if is_unambiguous(old order) { is_unambiguous(order) }
+
   var number = 0
   while find_name(assortment_names(order), letter(number)) is not none { number += 1 }
 
@@ -127,17 +156,37 @@ fn letter(number: Int) -> Text {
 }
 
 pub fn rename_assortment(edit order: Order, at: Size, typed: Str) {
+  claim if is_unambiguous(old order) { is_unambiguous(order) }
+
   order.assortments[at].name = checked_name(typed, assortment_names(order), at)
 }
 
 // Its id may be given out again, so no color goes on barring it.
 pub fn remove_assortment(edit order: Order, id: Int) {
+  claim order.assortments == (old order).assortments.filter(it => it.id != id)
+  claim if is_unambiguous(old order) { is_unambiguous(order) }
+
   order.assortments.retain(it => it.id != id)
   for color in 0..order.colors.size { allow(edit order, color, id, true) }
 }
 
 // An assortment is for all colors again once the last one that barred it has been allowed.
 pub fn allow(edit order: Order, color: Size, id: Int, is_allowed: Bool) {
+  spec before = old order
+  claim order.colors.size == before.colors.size and every at, was in before.colors {
+    order.colors[at] == Color { ..was, barred: order.colors[at].barred } and every other: Int {
+      order.colors[at].barred.has(other)
+        == if at == color and other == id { not is_allowed } else { was.barred.has(other) }
+    }
+  }
+
+  claim order.assortments == before.assortments.map(it => Assortment {
+    ..it,
+    stays_limited: it.stays_limited and it.id != id,
+  })
+
+  claim if is_unambiguous(before) { is_unambiguous(order) }
+
   order.colors[color].barred.retain(other => other != id)
   if not is_allowed { order.colors[color].barred.push(id) }
   for at in 0..order.assortments.size {
