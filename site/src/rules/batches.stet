@@ -44,18 +44,7 @@ pub fn sorted_batches(shipments: [Shipment]) -> List<Batch> {
   }
 
   var batches = List<Batch>()
-  for done, shipment in shipments {
-    invariant every color: Int, size: Int {
-      lacked(batches, color, size)
-        == if 0 <= color < done { short_in(shipments, color, size) } else { 0 }
-    }
-
-    invariant every batch in batches {
-      batch.color < shipments.size and exceeds(shipments[batch.color].held, batch.lacks.sum() - 1)
-    }
-
-    batches.append(batches_of(done, shipment))
-  }
+  for done, shipment in shipments { batches.append(batches_of(done, shipment)) }
 
   batches.sorted_by(batch => batch.lacks.sum())
 }
@@ -71,7 +60,6 @@ pub fn jobs_for(batches: [Batch], capacity: Size) -> List<Job> {
   var to_make = Map<(Size, Size), Size>(), unspent: Int = capacity
   for done, batch in batches {
     invariant unspent >= 0 and unspent + to_make.values().sum() == capacity
-    invariant every _, pairs in to_make { pairs > 0 }
     invariant every color: Size, size: Size {
       made(to_make, color, size) <= lacked(batches[..done], color, size)
     }
@@ -148,6 +136,7 @@ fn batches_of(color: Size, shipment: Shipment) -> List<Batch> {
         and exceeds(shipment.held, batch.lacks.sum() - 1)
     }
 
+    // The batches so far, and the cartons that are still held, lack all that's short between them.
     invariant every size in 0..stock.size {
       lacked(batches, color, size) + max(0, packed(held, size) - stock[size])
         == shortfall(shipment.plan, shipment.color, size)

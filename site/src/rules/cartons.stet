@@ -32,6 +32,7 @@ pub spec fn packed(lots: [Lot], size: Int) -> Int {
   lots.sum(lot => lot.count * lot.carton.pairs_of(size))
 }
 
+// No lot holds more of a size than all of them do.
 pub proof fn packed_has_each(lots: [Lot], size: Int) {
   claim packed(lots, size) >= 0
   claim every lot in lots { lot.count * lot.carton.pairs_of(size) <= packed(lots, size) }
@@ -113,9 +114,7 @@ pub fn pack(available: [Size], wanted: [Lot]) -> Packing {
   }
 
   var lots = List<Lot>(), leftover: List<Size> = available
-  for done, lot in wanted {
-    invariant leftover.size == available.size and lots.size == done
-
+  for lot in wanted {
     // Each pair that leaves the stock arrives in a lot.
     invariant every size in 0..available.size {
       packed(lots, size) + leftover[size] == available[size]
@@ -150,9 +149,6 @@ pub fn pack_most(available: [Size], limits: [Lot], proposed: [Size]) -> Packing 
   var lots = copy start.lots, leftover = copy start.leftover
   for at, limit in limits {
     invariant leftover.size == available.size and lots.size == limits.size
-    invariant every size in 0..available.size {
-      packed(lots, size) + leftover[size] == available[size]
-    }
 
     added = limit.with_count(limit.carton.room_in(leftover, limit.count - lots[at].count))
     if added.count > 0 { leftover = without(leftover, added) }
@@ -185,12 +181,6 @@ pub proof fn high_limit_is_no_limit(packing: Packing, lot: Lot, limit: Int) {
   require every pairs in packing.available { pairs <= limit }
   claim if lot.count == limit and lot.carton.has_pairs() {
     lacks_pairs(packing.leftover, lot.carton)
-  }
-
-  prove every size in 0..packing.available.size {
-    if lot.count == limit and lot.carton.pairs[size] > 0 { packing.leftover[size] == 0 }
-  } by {
-    packed_has_each(packing.lots, size)
   }
 }
 

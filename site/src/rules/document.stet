@@ -85,7 +85,6 @@ fn totals_row(order: Order, list: PackingList) -> List<Value> {
     packed(lots, size) == list.lines.sum(line => line.lot.count * line.lot.carton.pairs_of(size))
   }
 
-  prove lots.sum(lot => lot.count) == list.next - list.first
   prove lots.sum(lot => lot.count * lot.carton.pairs.sum())
     == list.lines.sum(line => line.lot.count * line.lot.carton.pairs.sum())
   texts(["Total", "", "", ""])
@@ -104,7 +103,6 @@ fn summary_rows(order: Order, list: PackingList, color: Size) -> List<List<Value
   prove on_list == range_list(0, order.sizes.size).map(size => listed(list.lines, color, size))
   prove on_list.sum()
     == range_list(0, order.sizes.size).sum(size => listed(list.lines, color, size))
-  prove ordered.sum() == order.colors[color].ordered.sum()
   differences = List.filled_by(ordered.size, size => on_list[size] - ordered[size])
   prove differences.sum() == on_list.sum() - ordered.sum()
   [

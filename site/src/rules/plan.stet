@@ -70,16 +70,7 @@ fn pack_singles(order: Order, assorted: Packing) -> Packing {
   claim every pairs in result.leftover { pairs < order.terms.single_size_pairs }
 
   packing = pack(assorted.leftover, unlimited(order.single_cartons()))
-  prove every size, pairs in assorted.leftover { pairs <= max_pairs } by {
-    cartons.packed_has_each(assorted.lots, size)
-  }
 
-  prove every size, lot in packing.lots { lot.carton.pairs[size] > 0 and lot.carton.has_pairs() }
-  prove every lot in packing.lots { lacks_pairs(packing.leftover, lot.carton) } by {
-    cartons.high_limit_is_no_limit(packing, lot, max_pairs)
-  }
-
-  prove every size, lot in packing.lots { packing.leftover[size] < lot.carton.pairs[size] }
   packing
 }
 

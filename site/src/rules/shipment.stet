@@ -107,6 +107,7 @@ pub fn ship_color(order: Order, color: Color) -> Shipment {
     size => Size(color.finished[size] - pairs_in(ready.lots, size) - pairs_in(extra.lots, size)),
   )
 
+  // The held cartons need whatever the ready ones leave of the plan.
   prove divides(lots, ready.lots, held)
   prove every size in 0..sizes {
     packed(ready.lots, size) + packed(held, size) == needed[size]
@@ -114,6 +115,7 @@ pub fn ship_color(order: Order, color: Color) -> Shipment {
     cartons.packed_in_parts(lots, ready.lots, held, size)
   }
 
+  // So a size that a held carton lacks is short, and extra cartons have taken none of it.
   prove every size in 0..sizes { needed[size] <= color.ordered[size] }
   prove every size in 0..sizes { for_plan[size] == min(color.finished[size], needed[size]) }
   prove every size in 0..sizes {
@@ -136,6 +138,7 @@ pub fn ship_color(order: Order, color: Color) -> Shipment {
     every lot in held { lot.count == 0 }
   }
 
+  // The extra cartons stopped where the spare pairs ran out.
   prove every lot in extra.lots {
     not lot.carton.has_pairs() or lacks_pairs(extra.leftover, lot.carton)
   } by {
