@@ -19,13 +19,27 @@ pub spec fn Plan.is_full(self, order: Order, color: Color) -> Bool {
     }
 }
 
-// Puts as many pairs as possible in assorted cartons. The result has a lot, which may be empty, for
-// every carton that the color may be packed in.
+// There's a lot, which may be empty, for every carton that the color may be packed in. Extra
+// cartons are chosen from these.
+pub spec fn Plan.has_every_kind(self, order: Order, color: Color) -> Bool {
+  (every size in 0..order.sizes.size {
+    any lot in @packing.lots { lot.carton.kind is :single(only) and only == size }
+  }) and has_every_mix(@packing.lots, order, color)
+}
+
+spec fn has_every_mix(lots: [Lot], order: Order, color: Color) -> Bool {
+  every assortment in order.assortments {
+    not can_use(color, assortment)
+      or any lot in lots { lot.carton.pairs == as_stock(assortment.mix) }
+  }
+}
+
+// Puts as many pairs as possible in assorted cartons.
 pub fn plan_color(order: Order, color: Color) -> Plan {
   require color.ordered.size == order.sizes.size
   claim result.packing.available == as_stock(color.ordered)
   claim every lot in result.packing.lots { order.approves(color, lot.carton) }
-  claim result.is_full(order, color)
+  claim result.is_full(order, color) and result.has_every_kind(order, color)
 
   (assorted, is_best) = pack_assorted(order, color)
   singles = pack_singles(order, assorted)
@@ -37,7 +51,7 @@ pub fn plan_color(order: Order, color: Color) -> Plan {
 // Also returns whether the search was sure that no other fit has more pairs.
 fn pack_assorted(order: Order, color: Color) -> (Packing, Bool) {
   require color.ordered.size == order.sizes.size
-  claim result.0.available == as_stock(color.ordered)
+  claim result.0.available == as_stock(color.ordered) and has_every_mix(result.0.lots, order, color)
   claim every lot in result.0.lots {
     order.approves(color, lot.carton) and lot.carton.kind is :assorted(_)
   }

@@ -72,7 +72,7 @@ pub fn ship_color(order: Order, color: Color) -> Shipment {
   claim result.color == color and result.keeps_rules(order)
   spec planned = result.plan.packing.lots
   claim divides(planned, result.ready, result.held)
-  claim result.plan.is_full(order, color)
+  claim result.plan.is_full(order, color) and result.plan.has_every_kind(order, color)
   claim result.holds_only_unfillable()
   claim if is_finished(color) { result.ready == planned }
 
