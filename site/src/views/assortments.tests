@@ -54,3 +54,15 @@ test "an assortment stays limited once the colors that were barred from it are g
   tab.click(role(:menuitemcheckbox, "Color 4"))
   expect tab.texts("Colors for A") == ["All"]
 }
+
+test "a tick and a new name go to their own assortment" {
+  tab = open_tab("/")
+  tab.type("Name of the assortment C", "W12")
+  tab.press("enter")
+  expect shelf(tab, 3) == "Navy: A 20, B 38, W12 18, Single size 1"
+  tab.click("Colors for B")
+  tab.click(role(:menuitemcheckbox, "Navy"))
+  expect ["A", "B", "W12"].flat_map(name => tab.texts("Colors for {name}"))
+    == ["All", "3 of 4", "All"]
+  expect not (shelf(tab, 3) else "B ").contains("B ")
+}

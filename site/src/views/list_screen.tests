@@ -1,3 +1,4 @@
+import csv
 import test_tabs { BrowserTab, css, open_tab, role }
 import ./steps { enter, open_step, pick, rows_of }
 
@@ -73,6 +74,40 @@ test "what's downloaded or copied is the list that's shown" {
   tab.click("Whole order, as planned")
   tab.click("Copy for Excel")
   expect (tab.copied() else "").contains("\t311\t3732")
+}
+
+test "each size's heading is above its figures" {
+  tab = small_order()
+  tab.click(role(:tab, "Packing list"))
+  tab.click("Whole order, as planned")
+  expect tab.texts(css(".paper thead tr"))
+    == ["From To Color Packing 36 37 Per carton Cartons Pairs", "Color Pairs 36 37 Total"]
+}
+
+test "either list is downloaded and copied whole, under its own title" {
+  (choice, title, numbers) = each(
+    ("Ready to ship now", "Packing list", "1 to 271"),
+    ("Whole order, as planned", "Packing plan for the whole order", "1 to 311"),
+  )
+  tab = open_step("Packing list")
+  tab.click(choice)
+  tab.click("Download CSV")
+  tab.click("Copy for Excel")
+  expect tab.texts(css(".paper h2")) == [title]
+  file = csv.rows(tab.downloads()[0].text(), ',')
+  expect file[0] == [title] and file[4] == ["Carton numbers", numbers]
+  expect filled(clipboard_text.read(tab.copied() else "")) == filled(file)
+
+  // On the page a zero is a dash, and a figure has commas and a sign.
+  shown = tab.texts(css(".paper tr")).map(row => {
+    row.replace("–", "0").replace("−", "-").replace("+", "").replace(",", "")
+  })
+
+  expect filled(file[5..]).map(row => row.join(" ").replace(",", "")) == shown
+}
+
+fn filled(rows: [List<Text>]) -> List<List<Text>> {
+  rows.map(row => row.filter(cell => not cell.is_empty())).filter(row => not row.is_empty())
 }
 
 test "a long list has all of its lines" {

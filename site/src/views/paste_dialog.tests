@@ -47,6 +47,24 @@ test "a mistake is explained, and can't be used" {
   expect tab.is_disabled("Use these numbers")
 }
 
+test "each refusal has its own reason" {
+  (text, reason) = each(
+    ("36\nTeal 1", "The order has no color called Teal."),
+    ("35\nBlack 1", "The order has no size 35."),
+    ("36\nBlack 999999", "Black would have more than 999,999 pairs of one size."),
+    ("36\nBlack 1\nblack 2", "black is there twice."),
+    ("\t36\t\nBlack\t1\t2", "Each column needs a size."),
+    ("\t36\n\t1", "Each line needs a color's name at its start."),
+    ("\t36\t37\nBlack\t1", "The line “Black” doesn't have one number for each size."),
+    ("36 37", "That needs a line of sizes, and then a line for each color."),
+  )
+  tab = steps.open_step("Production")
+  tab.click("Paste finished pairs")
+  tab.click("Add these to the pairs already entered")
+  tab.type(css("textarea"), text)
+  expect tab.texts(role(:alert)) == [reason] and tab.is_disabled("Use these numbers")
+}
+
 test "Cancel changes nothing, and the dialog starts afresh" {
   tab = open_tab("/")
   tab.click("Paste order")

@@ -1,6 +1,6 @@
 // Trying every count gives 97, 76, 66 and 30 cartons ready in the example's four colors. White
 // also has 5 spare pairs of size 39 and 3 of size 41, which allow an extra A and an extra C.
-import test_tabs { css, role }
+import test_tabs { css, open_tab, role }
 import ./steps { enter, open_step, pick, rows_of }
 
 with test_tabs
@@ -77,4 +77,26 @@ test "an order with no colors leads back to the first step" {
   pick(tab, "New order")
   tab.click("Enter the order")
   expect tab.is_visible("Paste order")
+}
+
+// Sizes 36 and 37 have an odd pair that fractions of two assortments could take, so the search has
+// a thousand ways to rule out. It meets them in the planned cartons, or else in the extra ones.
+test "a search for what can ship says so if it stops early" {
+  (mixes, finished, ready) = each(
+    ("2 0 1 0\n2 0 0 0\n0 2 0 1\n0 2 0 0", "2001 2001 1000 1000", "2,000"),
+    ("2 0 0\n2 0 0\n0 2 0\n0 2 0", "6001 6001 0", "6,000"),
+  )
+  tab = open_tab("/")
+  tab.click("Paste order")
+  tab.type(css("textarea"), "36 37 38 39\nRed 4000 4000 1000 1000")
+  tab.click("Use these numbers")
+  for _ in 0..4 { tab.click("Add an assortment") }
+
+  tab.paste("Assortment: A, size 36", mixes.replace(" ", "\t"))
+  enter(tab, "Allowed overage, %", "100")
+  tab.click(role(:tab, "Production"))
+  expect tab.count(css(".alert.warning")) == 0
+  tab.paste("Finished: Red, size 36", finished.replace(" ", "\t"))
+  expect tab.has_text(css(".alert.warning"), "The search for these cartons stopped early.")
+  expect tab.texts(css(".count"))[0] == ready
 }
