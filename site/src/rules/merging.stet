@@ -4,7 +4,9 @@ import ./editing {
   are_distinct, color_names, find_name, have_own_ids, is_new_to, is_place_of, is_unambiguous,
   limited, new_color, same_name, with_limits_kept,
 }
-import ./merging_spec { follows, has_places, keeps_color, keeps_mixes, still_fits, takes_count }
+import ./merging_spec {
+  follows, has_places, keeps_color, keeps_mixes, overflows, still_fits, takes_count,
+}
 import ./order { Assortment, Color, Order, Pairs }
 import ./pasted_grid { PastedColor, PastedGrid }
 
@@ -148,7 +150,9 @@ pub fn with_finished(order: Order, grid: PastedGrid, count: Count) -> Order {
   claim if succeeds {
     has_places(order, grid)
   } else {
-    count is :since_last or not has_places(order, grid)
+    not has_places(order, grid)
+      or (count is :since_last
+        and any color in order.colors { overflows(order.sizes, color, grid) })
   }
 
   claim if succeeds {
@@ -198,7 +202,11 @@ fn recounted(
   proved require grid.is_unambiguous()
   proved require columns.size == sizes.size
     and every at, size in sizes { is_place_of(columns[at], grid.sizes, size) }
-  claim if succeeds { takes_count(sizes, color, result, grid, count) } else { count is :since_last }
+  claim if succeeds {
+    takes_count(sizes, color, result, grid, count)
+  } else {
+    count is :since_last and overflows(sizes, color, grid)
+  }
 
   row = find_name(grid.colors.map(pasted => pasted.name), color.name) else return color.finished
   pasted = grid.colors[row]

@@ -2,7 +2,7 @@
 // for the claims in merging.stet. It uses none of the code that makes those changes.
 import ./editing { is_new_to, limited, same_name }
 import ./merging { Count }
-import ./order { Color, Order, Pairs }
+import ./order { Color, Order, Pairs, max_pairs }
 import ./pasted_grid { PastedGrid }
 
 // Each size has the pairs that it had under the same name, and a new size has none.
@@ -79,4 +79,17 @@ pub spec fn has_places(order: Order, grid: PastedGrid) -> Bool {
     and every pasted in grid.colors {
       any color in order.colors { same_name(color.name, pasted.name) }
     }
+}
+
+// Whether adding the grid's pairs would give the color too many in some size.
+pub spec fn overflows(sizes: [Text], color: Color, grid: PastedGrid) -> Bool {
+  color.finished.size == sizes.size and any pasted in grid.colors {
+    same_name(color.name, pasted.name) and any at, size in sizes {
+      any column, heading in grid.sizes {
+        same_name(size, heading)
+          and column < pasted.pairs.size
+          and color.finished[at] + pasted.pairs[column] > max_pairs
+      }
+    }
+  }
 }
