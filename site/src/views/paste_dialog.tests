@@ -1,5 +1,5 @@
 import test_tabs { BrowserTab, css, open_tab, role }
-import ./steps { rows_of }
+import ./steps { enter, rows_of }
 
 with test_tabs
 
@@ -36,6 +36,18 @@ test "a first paste takes nothing from the example, and the next one revises it"
   tab.click("Cancel")
   tab.click(role(:tab, "Production"))
   expect tab.value("Finished: Coral, size 36") == ""
+}
+
+test "an order whose number was typed first takes nothing from the example" {
+  tab = open_tab("/")
+  enter(tab, "Order number", "PO 9")
+  tab.click("Paste order")
+  tab.type(css("textarea"), "36 37 38 39 40 41\nBlack 120 240 360 360 240 120")
+  tab.click("Use these numbers")
+  tab.click(role(:tab, "Packing list"))
+  expect rows_of(tab, "Cartons").is_empty()
+  tab.click("Whole order, as planned")
+  expect rows_of(tab, "Cartons")[0] == "1 10 Black Single size 12 – – – – – 12 10 120"
 }
 
 test "a mistake is explained, and can't be used" {
