@@ -50,6 +50,44 @@ test "an order whose number was typed first takes nothing from the example" {
   expect rows_of(tab, "Cartons")[0] == "1 10 Black Single size 12 – – – – – 12 10 120"
 }
 
+type Tryout = headings | overage | ordered | finished | mix | new_color | lost_color | new_size
+
+fn try_out(tab: BrowserTab, tryout: Tryout) {
+  match tryout {
+    :headings => for field in ["Order number", "Buyer", "Style"] { enter(tab, field, "Ours") }
+    :overage => enter(tab, "Allowed overage, %", "5")
+    :ordered => enter(tab, "Ordered: Black, size 36", "72")
+    :mix => enter(tab, "Assortment: A, size 36", "2")
+    :new_color => tab.click("Add a color")
+    :lost_color => tab.click("Remove the color White")
+    :finished => {
+      tab.click(role(:tab, "Production"))
+      enter(tab, "Finished: Black, size 36", "72")
+      tab.click(role(:tab, "Order"))
+    }
+    :new_size => {
+      tab.click("Sizes")
+      enter(tab, css("dialog input"), "35 {tab.value(css("dialog input"))}")
+    }
+  }
+}
+
+test "however the example was tried out, a pasted order has only what was pasted" {
+  set_time_limit(120s)
+  (first, second) = (each(0..Tryout.all.size), each(0..Tryout.all.size))
+  if second < first { return }
+  tab = open_tab("/")
+  try_out(tab, Tryout.all[first])
+  if second > first { try_out(tab, Tryout.all[second]) }
+  tab.click("Paste order")
+  tab.paste(css("textarea"), revised)
+  tab.click("Use these numbers")
+  expect tab.texts(css(".count")) == ["133", "0", "7", "49"]
+  expect tab.value("Allowed overage, %") == "0"
+  tab.click(role(:tab, "Production"))
+  expect tab.texts(css(".figures > div"))[3] == "Leftover pairs 0 of 0 finished"
+}
+
 test "a mistake is explained, and can't be used" {
   tab = open_tab("/")
   tab.click("Paste order")
