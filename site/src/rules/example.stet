@@ -1,5 +1,5 @@
 // The made-up order that a first visit shows, part way through production.
-import ./order { Assortment, Color, Heading, Order, Terms }
+import ./order { Assortment, Color, Heading, Order, Pairs, Terms }
 
 pub fn example_order() -> Order {
   Order {
@@ -39,3 +39,16 @@ pub fn example_order() -> Order {
     terms: Terms { overage: 3 },
   }
 }
+
+// Whether the order still has some of the example's heading, or one of its rows of finished pairs.
+// Its mixes are no sign, since real buyers use them too.
+pub fn has_made_up_parts(order: Order) -> Bool {
+  example = example_order()
+  made_up = example.colors.map(color => without_zeros(color.finished))
+  order.heading.number == example.heading.number
+    or order.heading.buyer == example.heading.buyer
+    or order.heading.style == example.heading.style
+    or order.colors.any(color => made_up.has(without_zeros(color.finished)))
+}
+
+fn without_zeros(row: [Pairs]) -> List<Pairs> { row.filter(pairs => pairs > 0) }

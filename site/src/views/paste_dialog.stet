@@ -4,7 +4,7 @@ import messages
 import widgets/dialog
 import ../desk
 import ../rules/book { blank_order }
-import ../rules/example { example_order }
+import ../rules/example { has_made_up_parts }
 import ../rules/merging { Count, Mismatch }
 import ../rules/order { Color, Order }
 import ../rules/pasted_grid { Mistake, read_grid, read_sizes }
@@ -52,9 +52,10 @@ pub view PasteDialog(pasting: Pasting, on.close) {
   var text = if pasting is :sizes { desk.order.sizes.join(" ") } else { "" }
   var is_added = false
 
-  // A first paste mustn't inherit the example's made-up assortments and finished pairs.
-  var is_new = pasting is :ordered and desk.order == example_order()
+  // A real order mustn't inherit the example's made-up assortments and finished pairs.
+  var is_new = pasting is :ordered and has_made_up_parts(desk.order)
 
+  live has_choice = not desk.order.colors.is_empty() or has_made_up_parts(desk.order)
   live before = if @is_new { blank_order() } else { desk.order }
   live reading = read(@before, pasting, @text, if @is_added { :since_last } else { :so_far })
 
@@ -83,7 +84,7 @@ pub view PasteDialog(pasting: Pasting, on.close) {
       }
       if pasting is :finished {
         <Either no={say(:so_far)} yes={say(:since_last)} is_yes={edit @is_added}/>
-      } else if pasting is :ordered and not desk.order.colors.is_empty() {
+      } else if pasting is :ordered and @has_choice {
         <Either no={say(:revise)} yes={say(:start_new)} is_yes={edit @is_new}/>
       }
       match @reading {

@@ -50,11 +50,10 @@ test "an order whose number was typed first takes nothing from the example" {
   expect rows_of(tab, "Cartons")[0] == "1 10 Black Single size 12 – – – – – 12 10 120"
 }
 
-type Tryout = headings | overage | ordered | finished | mix | new_color | lost_color | new_size
+type Tryout = overage | ordered | finished | mix | new_color | lost_color | new_size
 
 fn try_out(tab: BrowserTab, tryout: Tryout) {
   match tryout {
-    :headings => for field in ["Order number", "Buyer", "Style"] { enter(tab, field, "Ours") }
     :overage => enter(tab, "Allowed overage, %", "5")
     :ordered => enter(tab, "Ordered: Black, size 36", "72")
     :mix => enter(tab, "Assortment: A, size 36", "2")
@@ -74,11 +73,12 @@ fn try_out(tab: BrowserTab, tryout: Tryout) {
 
 test "however the example was tried out, a pasted order has only what was pasted" {
   set_time_limit(120s)
-  (first, second) = (each(0..Tryout.all.size), each(0..Tryout.all.size))
-  if second < first { return }
   tab = open_tab("/")
-  try_out(tab, Tryout.all[first])
-  if second > first { try_out(tab, Tryout.all[second]) }
+  if each(false, true) {
+    for field in ["Order number", "Buyer", "Style"] { enter(tab, field, "X") }
+  }
+
+  try_out(tab, Tryout.all[each(0..Tryout.all.size)])
   tab.click("Paste order")
   tab.paste(css("textarea"), revised)
   tab.click("Use these numbers")
@@ -86,6 +86,14 @@ test "however the example was tried out, a pasted order has only what was pasted
   expect tab.value("Allowed overage, %") == "0"
   tab.click(role(:tab, "Production"))
   expect tab.texts(css(".figures > div"))[3] == "Leftover pairs 0 of 0 finished"
+}
+
+test "an example with no colors left isn't revised unless the planner asks" {
+  tab = open_tab("/")
+  for color in ["Black", "White", "Navy", "Coral"] { tab.click("Remove the color {color}") }
+
+  tab.click("Paste order")
+  expect tab.is_checked("Start a new order") and tab.is_visible("Revise the order that's open")
 }
 
 test "a mistake is explained, and can't be used" {
