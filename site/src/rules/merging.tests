@@ -79,3 +79,10 @@ test "a new assortment isn't barred because one that went with its size was" {
   editing.add_assortment(edit order)
   expect order.colors.all(color => color.barred.is_empty())
 }
+
+test "a barred color that comes back is still barred, though another was ticked meanwhile" {
+  var order = with_ordered(black_and_white(), read_grid("38 39 40\nBlack 4 5 6\nSand 1 2 3"))
+  editing.allow(edit order, 1, 2, true)
+  revised = with_ordered(order, read_grid("38 39 40\nBlack 4 5 6\nSand 1 2 3\nWhite 7 8 9"))
+  expect revised.colors.map(color => color.barred) == [[], [], [2]]
+}
