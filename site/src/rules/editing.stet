@@ -185,6 +185,11 @@ pub fn allow(edit order: Order, color: Size, id: Int, is_allowed: Bool) {
     stays_limited: it.stays_limited and it.id != id,
   })
 
+  // A tick is for one color, so it never approves an assortment for those that are added later.
+  claim every at, was in before.assortments {
+    not limited(before, was) or limited(order, order.assortments[at])
+  }
+
   claim if is_unambiguous(before) { is_unambiguous(order) }
 
   order.colors[color].barred.retain(other => other != id)
