@@ -51,6 +51,7 @@
   "colors: Colors": "Màu",
   "colors_for: Colors for {name}": "Các màu dùng tỷ lệ {name}",
   "all: All": "Tất cả",
+  "allow_all: Allow every color, even new ones": "Dùng cho mọi màu, kể cả màu thêm sau",
   "some_of: {allowed} of {colors}": "{allowed}/{colors}",
   "scale: Each box stands for up to {cartons, number} cartons.": "Mỗi ô ứng với tối đa {cartons, number} thùng.",
   "scope: Cartons to list": "Các thùng cần liệt kê",

@@ -148,7 +148,7 @@ pub fn add_assortment(edit order: Order) {
   order.assortments.push(Assortment { id, name: letter(number), mix })
 
   // A color may still bar this id, from an assortment that went with one of its sizes.
-  for color in 0..order.colors.size { allow(edit order, color, id, true) }
+  allow_all(edit order, id)
 }
 
 fn letter(number: Int) -> Text {
@@ -167,10 +167,9 @@ pub fn remove_assortment(edit order: Order, id: Int) {
   claim if is_unambiguous(old order) { is_unambiguous(order) }
 
   order.assortments.retain(it => it.id != id)
-  for color in 0..order.colors.size { allow(edit order, color, id, true) }
+  allow_all(edit order, id)
 }
 
-// An assortment is for all colors again once the last one that barred it has been allowed.
 pub fn allow(edit order: Order, color: Size, id: Int, is_allowed: Bool) {
   spec before = old order
   claim order.colors.size == before.colors.size and every at, was in before.colors {
@@ -180,10 +179,9 @@ pub fn allow(edit order: Order, color: Size, id: Int, is_allowed: Bool) {
     }
   }
 
-  claim order.assortments == before.assortments.map(it => Assortment {
-    ..it,
-    stays_limited: it.stays_limited and it.id != id,
-  })
+  claim order.assortments.size == before.assortments.size and every at, was in before.assortments {
+    order.assortments[at] == Assortment { ..was, stays_limited: limited(before, was) }
+  }
 
   // A tick is for one color, so it never approves an assortment for those that are added later.
   claim every at, was in before.assortments {
@@ -192,8 +190,29 @@ pub fn allow(edit order: Order, color: Size, id: Int, is_allowed: Bool) {
 
   claim if is_unambiguous(before) { is_unambiguous(order) }
 
+  order.assortments = with_limits_kept(order)
   order.colors[color].barred.retain(other => other != id)
   if not is_allowed { order.colors[color].barred.push(id) }
+}
+
+// Approves the assortment for every color, including any that's added later.
+pub fn allow_all(edit order: Order, id: Int) {
+  spec before = old order
+  claim order.colors.size == before.colors.size and every at, was in before.colors {
+    order.colors[at] == Color { ..was, barred: order.colors[at].barred } and every other: Int {
+      order.colors[at].barred.has(other) == (other != id and was.barred.has(other))
+    }
+  }
+
+  claim order.assortments == before.assortments.map(it => Assortment {
+    ..it,
+    stays_limited: it.stays_limited and it.id != id,
+  })
+
+  claim if is_unambiguous(before) { is_unambiguous(order) }
+
+  for at in 0..order.colors.size { order.colors[at].barred.retain(other => other != id) }
+
   for at in 0..order.assortments.size {
     if order.assortments[at].id == id { order.assortments[at].stays_limited = false }
   }

@@ -20,6 +20,7 @@ type Step =
   | add_assortment([Few; 3])
   | remove_assortment(Few)
   | tick(Few, Few, Bool)
+  | allow_all(Few)
 
 // `only` is none if it's approved for all colors.
 data Approval { mix: Map<Shoe, Int>, only: Set<Shade>? = none }
@@ -113,7 +114,13 @@ fn take_step(edit order: Order, edit model: Model, step: Step) {
         if shade == model.shades[color] { is_allowed } else { model.approvals[at].allows(shade) }
       })
 
-      model.approvals[at].only = if ticked == model.shades { none } else { Set.of(ticked) }
+      if not is_allowed or model.approvals[at].only is not none {
+        model.approvals[at].only = Set.of(ticked)
+      }
+    }
+    :allow_all(at) => if at < model.approvals.size {
+      editing.allow_all(edit order, order.assortments[at].id)
+      model.approvals[at].only = none
     }
   }
 }

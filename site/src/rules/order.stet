@@ -13,7 +13,7 @@ pub type Percent = Tenths where 0 <= it <= 100
 // `barred` has the ids of the assortments that this color may not be packed in.
 pub data Color { name: Text, ordered: List<Pairs>, finished: List<Pairs>, barred: List<Int> = [] }
 
-// `stays_limited` remembers that it's only for some colors, after those that barred it have gone.
+// `stays_limited` remembers that it's only for some colors, even if none of the order's bars it.
 pub data Assortment { id: Int, name: Text, mix: List<Pairs>, stays_limited: Bool = false }
 
 pub data Terms {

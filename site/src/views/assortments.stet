@@ -20,6 +20,7 @@ table Say                            | text: Literal? {
   colors                             | `Colors`
   colors_for(name: Text)             | `Colors for {name}`
   all                                | `All`
+  allow_all                          | `Allow every color, even new ones`
   some_of(allowed: Int, colors: Int) | `{allowed} of {colors}`
 }
 
@@ -92,6 +93,14 @@ view Controls(assortment: Assortment) {
         >
           {color.name}
         </menus.CheckboxItem>
+      }
+      if @is_limited {
+        <hr/>
+        <menus.MenuItem
+          on.click={desk.change(order => editing.allow_all(edit order, assortment.id))}
+        >
+          {say(:allow_all)}
+        </menus.MenuItem>
       }
     </menus.Menu>
     <button

@@ -52,6 +52,9 @@ test "an assortment stays limited once the colors that were barred from it are g
   expect tab.texts("Colors for A") == ["3 of 4"] and tab.texts("Colors for B") == ["All"]
   tab.click("Colors for A")
   tab.click(role(:menuitemcheckbox, "Color 4"))
+  expect tab.texts("Colors for A") == ["4 of 4"]
+  tab.click("Allow every color, even new ones")
+  tab.click("Add a color")
   expect tab.texts("Colors for A") == ["All"]
 }
 
