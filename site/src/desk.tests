@@ -52,6 +52,15 @@ test "two tabs work on two orders, and neither undoes the other's work" {
   expect second.value("Order number") == "PO 9" and second.is_disabled("Undo")
 }
 
+test "a new tab stays on its order when another tab starts one" {
+  first = open_tab("/")
+  pick(first, "Delete this order")
+  enter(first, "Order number", "PO 1")
+  second = open_tab("/")
+  pick(first, "New order")
+  expect second.value("Order number") == "PO 1"
+}
+
 test "saved text that breaks an order's rules isn't used, or thrown away" {
   tab = open_tab("/")
   damaged = `{"next_id":2,"orders":[{"id":1,"order":{"sizes":["36"],"colors":[{"name":"Red","ordered":[],"finished":[]}]}}]}`
