@@ -61,6 +61,36 @@ test "a new tab stays on its order when another tab starts one" {
   expect second.value("Order number") == "PO 1"
 }
 
+// Each of these leaves the tab showing an order that it didn't choose from the menu.
+test "however a tab came by its order, it keeps it while others come and go" {
+  set_time_limit(120s)
+  first = open_tab("/")
+  second = open_tab("/")
+  match each(0..4) {
+    0 => pick(first, "Delete this order")
+    1 => pick(second, "Delete this order")
+    2 => {
+      pick(first, "New order")
+      pick(second, "Untitled order")
+      first.click("Undo")
+    }
+    else => {
+      pick(second, "New order")
+      pick(first, "Untitled order")
+      pick(first, "Delete this order")
+    }
+  }
+
+  enter(second, "Order number", "Mine")
+  for item in ["New order", "Add the example order", "Delete this order"] {
+    pick(first, item)
+    expect second.value("Order number") == "Mine"
+  }
+
+  second.reload()
+  expect second.value("Order number") == "Mine"
+}
+
 test "saved text that breaks an order's rules isn't used, or thrown away" {
   tab = open_tab("/")
   damaged = `{"next_id":2,"orders":[{"id":1,"order":{"sizes":["36"],"colors":[{"name":"Red","ordered":[],"finished":[]}]}}]}`
