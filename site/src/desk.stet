@@ -26,6 +26,13 @@ pub live is_unreadable = @saved.is_unreadable
 pub live can_undo = @history.can_undo()
 pub live can_redo = @history.can_redo()
 
+// A tab whose order is gone shows the newest, and has to stay on it when a newer one is added.
+task hold_open_order {
+  restart on @open_id, @chosen.value
+
+  if @chosen.value != @open_id { open(@open_id) }
+}
+
 // Changes the open order, as one step that can be undone. A change that fails leaves it as it was.
 pub fn change<E>(make_change: fn(edit Order) fails E) fails E {
   var changed = copy @order
@@ -47,7 +54,6 @@ pub fn delete() {
   id = @open_id
   @history.record(current_step())
   @saved.change(book => book.delete(id))
-  open(@open_id)
 }
 
 pub fn undo_change() {
