@@ -1,4 +1,4 @@
-import test_tabs { css, open_tab, role }
+import test_tabs { BrowserTab, css, open_tab, role }
 import ./views/steps { enter, pick }
 
 with test_tabs
@@ -89,6 +89,20 @@ test "however a tab came by its order, it keeps it while others come and go" {
 
   second.reload()
   expect second.value("Order number") == "Mine"
+}
+
+// Another tab changes the buyer while this one is frozen, and so doesn't hear of it.
+fn miss_a_save(tab: BrowserTab) {
+  text = tab.stored(:local, "size-run.orders") else panic("nothing has been saved")
+  tab.store(:local, "size-run.orders", text.replace("Northwind", "Southwind"), is_heard: false)
+}
+
+test "an edit doesn't erase a save that the tab had missed" {
+  tab = open_tab("/")
+  enter(tab, black_36, "72")
+  miss_a_save(tab)
+  enter(tab, black_36, "84")
+  expect tab.value("Buyer") == "Southwind Outdoor"
 }
 
 test "saved text that breaks an order's rules isn't used, or thrown away" {
