@@ -105,6 +105,29 @@ test "an edit doesn't erase a save that the tab had missed" {
   expect tab.value("Buyer") == "Southwind Outdoor"
 }
 
+test "nothing that saves erases a save that the tab had missed" {
+  set_time_limit(120s)
+  tab = open_tab("/")
+  for pairs in ["72", "84"] { enter(tab, black_36, pairs) }
+
+  tab.click("Undo")
+  miss_a_save(tab)
+  match each(0..6) {
+    0 => tab.click("Undo")
+    1 => tab.click("Redo")
+    2 => tab.click("Remove the color Navy")
+    3 => {
+      tab.click("Sizes")
+      enter(tab, css("dialog input"), "36")
+    }
+    4 => pick(tab, "New order")
+    else => pick(tab, "Delete this order")
+  }
+
+  if tab.is_enabled("Undo") { tab.click("Undo") }
+  expect (tab.stored(:local, "size-run.orders") else "").contains("Southwind")
+}
+
 test "saved text that breaks an order's rules isn't used, or thrown away" {
   tab = open_tab("/")
   damaged = `{"next_id":2,"orders":[{"id":1,"order":{"sizes":["36"],"colors":[{"name":"Red","ordered":[],"finished":[]}]}}]}`
