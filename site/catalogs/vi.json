@@ -34,6 +34,7 @@
   "no_colors: This order has no colors yet.": "Đơn hàng này chưa có màu nào.",
   "go_to_order: Enter the order": "Nhập đơn hàng",
   "unreadable: The orders that were saved in this browser couldn't be read, so the example is shown instead.": "Không đọc được các đơn hàng đã lưu trong trình duyệt này, nên trang đang hiện đơn hàng mẫu.",
+  "missed_save: Another tab had changed the orders, so that wasn't saved. Check them, and try again.": "Đơn hàng đã được sửa ở một thẻ khác, nên thay đổi này chưa được lưu. Hãy kiểm tra rồi thử lại.",
   "title: Assortments": "Tỷ lệ phối size",
   "title: Order details": "Thông tin đơn hàng",
   "hint: The pairs of each size in one assorted carton, as the buyer approved them.": "Số đôi của từng size trong một thùng phối, theo tỷ lệ khách đã duyệt.",

@@ -1,9 +1,17 @@
 // The page's state: the saved orders, the one that's open, and all that follows from it.
+import messages
 import storage
 import extra/undo
+import widgets/toasts
 import ./rules/book { Book, first_book }
 import ./rules/order { Order }
 import ./rules/outcome { work_out }
+
+table Say     | text: Literal? {
+  missed_save | `Another tab had changed the orders, so that wasn't saved. Check them, and try again.`
+}
+
+Say is translated
 
 // Undo also goes back to the order that was changed, so that the planner sees it happen.
 data Step { book: Book, open_id: Int }
@@ -39,21 +47,20 @@ pub fn change<E>(make_change: fn(edit Order) fails E) fails E {
   make_change(edit changed)
   if changed == @order { return }
   id = @open_id
-  @history.record(current_step())
-  @saved.change(book => book.put(id, changed))
+  _ = take_step(book => book.put(id, changed))
 }
 
 pub fn open(id: Int) { @chosen.set(id) }
 
 pub fn add(added: Order) {
-  @history.record(current_step())
-  open(@saved.change(book => book.add(added)))
+  id = @saved.value.next_id
+  if take_step(book => _ = book.add(added)) { open(id) }
 }
 
-pub fn delete() {
+// Returns false if it wasn't deleted.
+pub fn delete() -> Bool {
   id = @open_id
-  @history.record(current_step())
-  @saved.change(book => book.delete(id))
+  take_step(book => book.delete(id))
 }
 
 pub fn undo_change() {
@@ -68,7 +75,28 @@ pub fn redo_change() {
 
 fn current_step() -> Step { Step { book: @saved.value, open_id: @open_id } }
 
+fn take_step(make_change: fn(edit Book)) -> Bool {
+  before = current_step()
+  var book = copy before.book
+  make_change(edit book)
+  is_saved = save(book)
+  if is_saved { @history.record(before) }
+  is_saved
+}
+
 fn go_to(step: Step) {
-  @saved.set(step.book)
-  open(step.open_id)
+  if save(step.book) { open(step.open_id) }
+}
+
+// A frozen tab can miss another's save. It then catches up and returns false, rather than erase it.
+fn save(changed: Book) -> Bool {
+  seen = copy @saved.value
+  is_saved = @saved.change(book => {
+    if book != seen { return false }
+    book = copy changed
+    true
+  })
+
+  if not is_saved { toasts.show(say(:missed_save), kind: :error) }
+  is_saved
 }

@@ -102,7 +102,10 @@ test "an edit doesn't erase a save that the tab had missed" {
   enter(tab, black_36, "72")
   miss_a_save(tab)
   enter(tab, black_36, "84")
-  expect tab.value("Buyer") == "Southwind Outdoor"
+  expect tab.value("Buyer") == "Southwind Outdoor" and tab.value(black_36) == "72"
+  expect tab.has_text(css(".toast"), "that wasn't saved") and tab.is_disabled("Undo")
+  enter(tab, black_36, "84")
+  expect tab.value("Buyer") == "Southwind Outdoor" and tab.value(black_36) == "84"
 }
 
 test "nothing that saves erases a save that the tab had missed" {
@@ -126,6 +129,19 @@ test "nothing that saves erases a save that the tab had missed" {
 
   if tab.is_enabled("Undo") { tab.click("Undo") }
   expect (tab.stored(:local, "size-run.orders") else "").contains("Southwind")
+}
+
+test "while the storage is full, edits go on, and are saved once there's room" {
+  tab = open_tab("/")
+  enter(tab, black_36, "1")
+  tab.set_storage_full(true)
+  enter(tab, black_36, "2")
+  enter(tab, "Buyer", "Hà")
+  expect tab.has_text(css("body"), "couldn't be saved")
+  tab.set_storage_full(false)
+  enter(tab, "Style", "S1")
+  tab.reload()
+  expect [black_36, "Buyer", "Style"].map(field => tab.value(field)) == ["2", "Hà", "S1"]
 }
 
 test "saved text that breaks an order's rules isn't used, or thrown away" {

@@ -59,8 +59,8 @@ view LanguageLink() {
 
 view OrderMenu() {
   fn delete() {
-    toasts.show(say(:deleted(title_of(desk.order))))
-    desk.delete()
+    title = title_of(desk.order)
+    if desk.delete() { toasts.show(say(:deleted(title))) }
   }
 
   <menus.Menu class="ghost order-menu" aria-label="{say(:orders)}: {title_of(desk.order)}">
