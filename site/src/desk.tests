@@ -16,6 +16,13 @@ test "a change is saved, and can be undone and redone" {
   expect tab.value(black_36) == "72"
 }
 
+// A test can't kill its browser, so this only looks at where the orders are.
+test "orders are kept in the storage that outlasts a crash" {
+  tab = open_tab("/")
+  enter(tab, "Buyer", "Southwind")
+  expect (tab.stored(:unsent, "size-run.orders") else "").contains("Southwind")
+}
+
 test "a change that's refused, or changes nothing, isn't a step" {
   tab = open_tab("/")
   enter(tab, "Name of the color Black", "navy")
