@@ -18,8 +18,17 @@ data Step { book: Book, open_id: Int }
 
 var history = undo.History<Step>.new(max_steps: 200)
 
-// Undo would erase what another tab has saved, so its history ends there.
-live saved = storage.slot("size-run.orders", first_book(), on.outside_change: @history.clear())
+// Earlier versions kept the orders here. They're only read, and stand in until the first save.
+live saved_earlier = storage.slot("size-run.orders", first_book())
+
+// Only this area outlasts a crash. Undo would erase what another tab has saved, so its history ends
+// there.
+live saved = storage.slot(
+  "size-run.orders",
+  @saved_earlier.value,
+  area: :unsent,
+  on.outside_change: @history.clear(),
+)
 
 // Each tab has its own open order.
 live chosen = storage.slot("size-run.open", 1, area: :session)
@@ -30,7 +39,10 @@ pub live orders = @saved.value.orders
 pub live open_id = @filed.id
 pub live order = @filed.order
 pub live outcome = work_out(@order)
-pub live is_unreadable = @saved.is_unreadable
+
+pub live is_unreadable =
+  @saved.is_unreadable or (@saved.found is none and @saved_earlier.is_unreadable)
+
 pub live can_undo = @history.can_undo()
 pub live can_redo = @history.can_redo()
 

@@ -100,8 +100,8 @@ test "however a tab came by its order, it keeps it while others come and go" {
 
 // Another tab changes the buyer while this one is frozen, and so doesn't hear of it.
 fn miss_a_save(tab: BrowserTab) {
-  text = tab.stored(:local, "size-run.orders") else panic("nothing has been saved")
-  tab.store(:local, "size-run.orders", text.replace("Northwind", "Southwind"), is_heard: false)
+  text = tab.stored(:unsent, "size-run.orders") else panic("nothing has been saved")
+  tab.store(:unsent, "size-run.orders", text.replace("Northwind", "Southwind"), is_heard: false)
 }
 
 test "an edit doesn't erase a save that the tab had missed" {
@@ -135,7 +135,7 @@ test "nothing that saves erases a save that the tab had missed" {
   }
 
   if tab.is_enabled("Undo") { tab.click("Undo") }
-  expect (tab.stored(:local, "size-run.orders") else "").contains("Southwind")
+  expect (tab.stored(:unsent, "size-run.orders") else "").contains("Southwind")
 }
 
 test "while the storage is full, edits go on, and are saved once there's room" {
@@ -154,11 +154,33 @@ test "while the storage is full, edits go on, and are saved once there's room" {
 test "saved text that breaks an order's rules isn't used, or thrown away" {
   tab = open_tab("/")
   damaged = `{"next_id":2,"orders":[{"id":1,"order":{"sizes":["36"],"colors":[{"name":"Red","ordered":[],"finished":[]}]}}]}`
-  tab.store(:local, "size-run.orders", damaged)
+  tab.store(:unsent, "size-run.orders", damaged)
   tab.reload()
   expect tab.has_text(role(:alert), "couldn't be read")
   enter(tab, black_36, "72")
-  expect tab.stored(:local, "size-run.orders.unread") == damaged
+  expect tab.stored(:unsent, "size-run.orders.unread") == damaged
+}
+
+test "an earlier version's orders are taken over, and left where they were" {
+  tab = open_tab("/")
+  text =
+    `{"next_id":9,"orders":[{"id":8,"order":{"heading":{"number":"PO 8"}}},{"id":7,"order":{}}]}`
+  tab.store(:local, "size-run.orders", text)
+  tab.reload()
+  enter(tab, "Buyer", "Hà")
+  tab.reload()
+  expect tab.value("Order number") == "PO 8" and tab.value("Buyer") == "Hà"
+  pick(tab, "Untitled order")
+  expect tab.stored(:local, "size-run.orders") == text
+}
+
+test "an earlier version's text that can't be read isn't used, or thrown away" {
+  tab = open_tab("/")
+  tab.store(:local, "size-run.orders", "damaged")
+  tab.reload()
+  expect tab.has_text(role(:alert), "couldn't be read")
+  enter(tab, black_36, "72")
+  expect tab.count(role(:alert)) == 0 and tab.stored(:local, "size-run.orders") == "damaged"
 }
 
 test "the terms take what's valid, and turn down the rest" {
