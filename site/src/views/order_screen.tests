@@ -48,6 +48,14 @@ test "a block from a spreadsheet goes in from the cell that it's pasted on" {
   expect tab.value("Ordered: Coral, size 43") == "3" and tab.value("Ordered: Coral, size 44") == ""
 }
 
+test "a block that's pasted on a cell replaces what was being typed there" {
+  tab = open_tab("/")
+  tab.type(black_36, "5")
+  tab.paste(black_36, "61\t7")
+  tab.press("tab")
+  expect tab.value(black_36) == "61" and tab.value("Ordered: Black, size 37") == "7"
+}
+
 test "a block that's too large, or has a mistake, changes nothing" {
   tab = open_tab("/")
   tab.paste("Ordered: Navy, size 43", each("1\t2\t3", "1\n2\n3", "1\tx"))
