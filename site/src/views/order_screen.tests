@@ -56,6 +56,20 @@ test "a block that's pasted on a cell replaces what was being typed there" {
   expect tab.value(black_36) == "61" and tab.value("Ordered: Black, size 37") == "7"
 }
 
+test "whatever was being typed, a cell ends up with what's pasted, or else with what it had" {
+  set_time_limit(120s)
+  tab = open_tab("/")
+  for typed in ["", "5", "x"] {
+    for (block, pairs) in [("60\t7", "60"), ("-\t7", ""), ("1.200\n", "1200"), ("1\tx", "1200")] {
+      tab.type(black_36, typed)
+      tab.paste(black_36, block)
+      expect tab.value(black_36) == pairs
+      tab.press("tab")
+      expect tab.value(black_36) == pairs
+    }
+  }
+}
+
 test "a block that's too large, or has a mistake, changes nothing" {
   tab = open_tab("/")
   tab.paste("Ordered: Navy, size 43", each("1\t2\t3", "1\n2\n3", "1\tx"))
