@@ -70,6 +70,14 @@ test "whatever was being typed, a cell ends up with what's pasted, or else with 
   }
 }
 
+test "a paste over what was being typed is one step to undo" {
+  tab = open_tab("/")
+  tab.type(black_36, "5")
+  tab.paste(black_36, "61\t7")
+  tab.click("Undo")
+  expect tab.value(black_36) == "60" and tab.is_disabled("Undo")
+}
+
 test "a block that's too large, or has a mistake, changes nothing" {
   tab = open_tab("/")
   tab.paste("Ordered: Navy, size 43", each("1\t2\t3", "1\n2\n3", "1\tx"))

@@ -40,7 +40,8 @@ pub view PairsGrid(
     + if tail_heading is some(text) { [sheet.words(text)] } else { [] }
   live sheet_rows = rows.map(sheet_row) + if has_totals { [totals(rows, sizes.size)] } else { [] }
 
-  fn enter(from: cells.Cell, block: [List<Text>]) {
+  // Returns the pairs that went in the cell itself, or none if the block was refused.
+  fn enter(from: cells.Cell, block: [List<Text>]) -> Pairs? {
     below = List.filled_by(rows.size - from.line, at => Size(from.line + at))
     pasted =
       cells.paste(block, below, sizes.size - from.column, 1, 1) else return refuse(say(:too_large))
@@ -53,6 +54,7 @@ pub view PairsGrid(
     }
 
     on.enter(entries)
+    entries.first()?.pairs
   }
 
   fn press(from: cells.Cell, event: KeyEvent, typed: Str) {
@@ -82,12 +84,15 @@ pub view PairsGrid(
           placeholder="–"
           value={content.text}
           on.focus={select_all(event.handle)}
-          on.change={enter(at, [[value]])}
+          on.change={_ = enter(at, [[value]])}
           on.keydown={press(at, event, value)}
           on.paste={
             if event.text.has('\t') or event.text.has('\n') {
               event.prevent_default()
-              enter(at, clipboard_text.read(event.text))
+              text = enter(at, clipboard_text.read(event.text)).map(field_text) else content.text
+
+              // A field keeps what's being typed, and would save that over the paste.
+              if field_of(event.handle) is some(field) { field.value = text }
             }
           }
         />
@@ -99,11 +104,20 @@ pub view PairsGrid(
   </Sheet>
 }
 
-fn refuse(reason: Str) { toasts.show(reason, kind: :error) }
+fn refuse(reason: Str) -> Pairs? {
+  toasts.show(reason, kind: :error)
+  none
+}
+
+fn field_text(pairs: Pairs) -> Text { if pairs == 0 { "" } else { "{pairs}" } }
 
 // As in a spreadsheet, typing replaces what's in a cell.
 pub fn select_all(handle: EventHandle) {
-  if browser.event_of(handle)?.target?.as<HTMLInputElement>() is some(field) { field.select() }
+  if field_of(handle) is some(field) { field.select() }
+}
+
+fn field_of(handle: EventHandle) -> HTMLInputElement? {
+  browser.event_of(handle)?.target?.as<HTMLInputElement>()
 }
 
 // Left and Right move the caret through the digits before they leave the cell.
@@ -121,7 +135,7 @@ fn move_for(event: KeyEvent, typed: Str) -> cells.Move? {
 fn sheet_row(row: PairsRow) -> Row {
   fields = List.filled_by(row.pairs.size, size => {
     mark = row.marks.get(size) else Cell { text: "" }
-    Cell { ..mark, text: if row.pairs[size] == 0 { "" } else { "{row.pairs[size]}" } }
+    Cell { ..mark, text: field_text(row.pairs[size]) }
   })
 
   Row {
