@@ -47,3 +47,24 @@ test "a number that's still being typed goes to its own color, whatever another 
   expect first.value("Ordered: White, size 36") == "777"
   expect first.value("Ordered: Navy, size 36") == "20"
 }
+
+test "whichever field is being typed in, it's saved when the page is left or hidden" {
+  set_time_limit(120s)
+  tab = open_tab("/")
+  way = each("reload", "hide", "close")
+  field = each(
+    "Ordered: Black, size 36",
+    "Assortment: A, size 36",
+    "Name of the color Black",
+    "Buyer",
+    "First carton number",
+  )
+  tab.type(field, "77")
+  match way {
+    "reload" => tab.reload()
+    "hide" => tab.hide()
+    else => tab.close()
+  }
+
+  expect open_tab("/").value(field.replace("color Black", "color 77")) == "77"
+}
