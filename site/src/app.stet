@@ -1,3 +1,4 @@
+import browser
 import messages
 import site
 import widgets/tabs
@@ -31,6 +32,17 @@ table Step   | title: Say {
 }
 
 var step = Step.order
+
+// A field is saved when the focus leaves it, which a reload or a closed tab doesn't bring about.
+task save_typing {
+  loop {
+    await Window.wait_for(["beforeunload", "pagehide", "visibilitychange"])
+    if document.active_element?.as<HTMLInputElement>() is some(field) {
+      field.blur()
+      field.focus()
+    }
+  }
+}
 
 view Page() {
   <TopBar/>
