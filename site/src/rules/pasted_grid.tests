@@ -88,6 +88,11 @@ test "what would need a guess is refused" {
   expect read_grid("7 8\nRed 1 2.5") fails Mistake.not_pairs("Red", "2.5")
 }
 
+test "commas inside numbers don't divide a grid that's between spaces" {
+  expect read_grid("Color 7 7,5\nRed 30 1,200")
+    == PastedGrid { sizes: ["7", "7.5"], colors: [PastedColor { name: "Red", pairs: [30, 1200] }] }
+}
+
 test "sizes are typed on one line" {
   expect read_sizes(each("6 6.5 7", "6, 6.5, 7,", "6 6,5 7", "6,6.5,7", "6;6,5;7"))
     == ["6", "6.5", "7"]
