@@ -1,3 +1,5 @@
+import sim
+
 fn expected() -> PastedGrid {
   PastedGrid {
     sizes: ["7", "7.5"],
@@ -115,6 +117,28 @@ test "any grid reads back" (first: [Pairs; 3], second: [Pairs; 3]) {
   ]
   grid = read_grid(lines.map(line => line.join(separator)).join("\n"))
   expect grid.colors.map(color => color.pairs) == [first, second]
+}
+
+test "any grid reads back with half sizes and thousands marks" (pairs: [[Pairs; 3]; 2]) {
+  (separator, mark) = (each("\t", ";", ",", " "), each(",", "."))
+  sizes = ["4", "4{mark}5", "5"].filter(_ => Sim.below(4) > 0)
+  if sizes.is_empty() { return }
+  names = ["Dark red", "Sand"]
+  var lines: List<List<Text>> = [each(List<Text>(), ["Color"]) + sizes]
+  for at, name in names {
+    lines.push([name] + pairs[at][..sizes.size].map(it => it.with_commas().replace(",", mark)))
+  }
+
+  quoted = lines.map(line => line.map(cell => if separator == "," and cell.has(',') {
+    "\"{cell}\""
+  } else {
+    cell
+  }))
+
+  grid = read_grid(quoted.map(line => line.join(separator)).join("\n"))
+  expect grid.sizes == sizes.map(size => size.replace(",", "."))
+  expect grid.colors
+    == List.filled_by(2, at => PastedColor { name: names[at], pairs: pairs[at][..sizes.size] })
 }
 
 test "no text causes a panic" (pieces: List<u8>) {
