@@ -186,15 +186,39 @@ fn split_cells(text: Str) -> List<List<Text>> {
   lines = text.lines().filter(line => not line.is_blank())
   rows = if text.has('\t') {
     clipboard_text.read(text)
-  } else if lines.all(line => line.has(';')) {
+  } else if is_in_every_line(lines, ';') {
     csv.rows(text, ';') catch _ { fail Mistake.no_grid }
-  } else if lines.all(line => line.has(',')) {
+  } else if is_in_every_line(lines, ',') and not has_commas_only_in_numbers(lines) {
     csv.rows(text, ',') catch _ { fail Mistake.no_grid }
   } else {
     with_totals_out_of_corner(lines.map(line => split_words(line, line == lines[0])))
   }
 
   rows.map(row => row.map(cell => Text(unicode.trim(cell))))
+}
+
+// A lone size with no corner has nothing to be separated from.
+fn is_in_every_line(lines: [Str], separator: u8) -> Bool {
+  has_lone_size = lines.size > 1 and size_words(lines[0]).size == 1
+  lines[if has_lone_size { 1 } else { 0 }..].all(line => line.has(separator))
+}
+
+// A grid between spaces has a comma on every line if it has sizes such as 7,5 and pairs such as
+// 1,200.
+fn has_commas_only_in_numbers(lines: [Str]) -> Bool {
+  for at, line in lines {
+    for place, word in line.words().list() {
+      is_number = if at == 0 {
+        is_half_size(word)
+      } else {
+        place > 0 and read_total(word) is not none
+      }
+
+      if word.has(',') and not is_number { return false }
+    }
+  }
+
+  true
 }
 
 // Between spaces, a name may be several words, and runs up to the first number.

@@ -95,6 +95,23 @@ test "commas inside numbers don't divide a grid that's between spaces" {
     == PastedGrid { sizes: ["7", "7.5"], colors: [PastedColor { name: "Red", pairs: [30, 1200] }] }
 }
 
+test "commas still divide a grid whose names end in numbers" {
+  expect read_grid(each("PO 12,5\nColor 1,20", "Color,5\nColor 1,20"))
+    == PastedGrid { sizes: ["5"], colors: [PastedColor { name: "Color 1", pairs: [20] }] }
+  expect read_grid("4,5\n101,120,240").colors == [PastedColor { name: "101", pairs: [120, 240] }]
+
+  expect read_grid("Color,36\nRed;Sand,12").colors
+    == [PastedColor { name: "Red;Sand", pairs: [12] }]
+
+  // This could as well be one number, under size 4,5.
+  expect read_grid("4,5\nColor 1,120,240") fails Mistake.not_pairs("Color", "1,120,240")
+}
+
+test "a lone size needs no corner" {
+  expect read_grid("36\nDark red{each(";", ",", " ")}12")
+    == PastedGrid { sizes: ["36"], colors: [PastedColor { name: "Dark red", pairs: [12] }] }
+}
+
 test "sizes are typed on one line" {
   expect read_sizes(each("6 6.5 7", "6, 6.5, 7,", "6 6,5 7", "6,6.5,7", "6;6,5;7"))
     == ["6", "6.5", "7"]
