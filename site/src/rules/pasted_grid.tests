@@ -112,6 +112,10 @@ test "a lone size needs no corner" {
     == PastedGrid { sizes: ["36"], colors: [PastedColor { name: "Dark red", pairs: [12] }] }
 }
 
+test "the first size isn't taken for the corner when a column is missing" {
+  expect read_grid(each("36\t37\t38\nRed\t1\t2", "36\t37\t38\n10\t20\t30")) fails _
+}
+
 test "sizes are typed on one line" {
   expect read_sizes(each("6 6.5 7", "6, 6.5, 7,", "6 6,5 7", "6,6.5,7", "6;6,5;7"))
     == ["6", "6.5", "7"]
