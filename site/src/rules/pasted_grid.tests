@@ -162,6 +162,15 @@ test "any grid reads back with half sizes and thousands marks" (pairs: [[Pairs; 
     == List.filled_by(2, at => PastedColor { name: names[at], pairs: pairs[at][..sizes.size] })
 }
 
+test "a grid that lacks any one column is refused" (pairs: [Pairs; 3]) {
+  sizes = each(["36", "37", "38"], ["7.5", "8", "8.5"], ["230", "240", "250"], ["44", "43", "42"])
+  var cells = [Text("Red")] + pairs.map(it => "{it}")
+  cells.remove(each(0..4))
+  (separator, has_corner) = (each("\t", ";", ",", " "), each(false, true))
+  corner = if has_corner { "Color{separator}" } else { "" }
+  expect read_grid("{corner}{sizes.join(separator)}\n{cells.join(separator)}") fails _
+}
+
 test "no text causes a panic" (pieces: List<u8>) {
   alphabet = ["\t", "\n", ",", ";", " ", "\"", "1", "-", "Red", "Total", "é"]
   start = each("", "\t7\tQty\nRed\t1\t", "Color Qty 7\nRed 1 1")
