@@ -97,6 +97,7 @@
   "no_grid: That needs a line of sizes, and then a line for each color.": "Cần một dòng size, rồi mỗi màu một dòng.",
   "no_size: Each column needs a size.": "Mỗi cột phải có một size.",
   "no_color: Each line needs a color's name at its start.": "Mỗi dòng phải bắt đầu bằng tên màu.",
+  "size_in_corner: {size} is above the colors' names, but looks like a size. Each line needs a color, and then one number for each size.": "{size} nằm trên cột tên màu, nhưng có vẻ là một size. Mỗi dòng phải có tên màu, rồi một số cho mỗi size.",
   "repeated: {name} is there twice.": "{name} xuất hiện hai lần.",
   "uneven: The line “{color}” doesn't have one number for each size.": "Dòng “{color}” không có đúng một số cho mỗi size.",
   "wrong_total: The total for {name} says {stated, number}, but its numbers add up to {sum, number}.": "Tổng của {name} ghi là {stated, number}, nhưng các số cộng lại là {sum, number}.",

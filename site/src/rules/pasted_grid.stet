@@ -16,6 +16,9 @@ const companion_words: List<Text> = [
   "grand", "sub", "qty", "q'ty", "quantity", "pair", "pairs", "prs", "so", "luong", "doi", "sl",
 ]
 
+// Sizes in millimeters go up in tens.
+const widest_step = 10.0
+
 pub data PastedColor { name: Text, pairs: List<Pairs> }
 
 pub data PastedGrid { sizes: List<Text>, colors: List<PastedColor> }
@@ -30,6 +33,7 @@ pub type Mistake =
   | no_grid
   | no_size
   | no_color
+  | size_in_corner(Text)
   | repeated(Text)
   | uneven(Text)
   | not_pairs(color: Text, typed: Text)
@@ -53,6 +57,10 @@ pub fn read_grid(text: Str) -> PastedGrid {
   columns = size_columns(header, body)
   totals = positions(header.size).filter(column => is_total_column(header[column]))
   sizes = checked_sizes(columns.map(column => header[column]))
+  if not lacks_corner and are_neighbors(rows[0][0], sizes[0]) {
+    fail Mistake.size_in_corner(rows[0][0])
+  }
+
   colors = body.filter(row => not is_total_row(row[0])).map(row => read_color(row, columns, totals))
   if colors.is_empty() { fail Mistake.no_grid }
   refuse_repeats(colors.map(color => color.name))
@@ -106,6 +114,13 @@ fn size_words(typed: Str) -> List<Text> {
 }
 
 fn starts_with_digit(text: Str) -> Bool { not text.is_empty() and text[0].is_digit() }
+
+// A corner may be a number, such as the order's, but not one that carries on the run of sizes.
+fn are_neighbors(corner: Str, size: Str) -> Bool {
+  corner.replace(",", ".").to_float() is some(before)
+    and size.to_float() is some(first)
+    and (first - before).abs() <= widest_step
+}
 
 fn is_half_size(word: Str) -> Bool { word.ends_with(",5") and word.find(',') == word.size - 2 }
 

@@ -113,7 +113,9 @@ test "a lone size needs no corner" {
 }
 
 test "the first size isn't taken for the corner when a column is missing" {
-  expect read_grid(each("36\t37\t38\nRed\t1\t2", "36\t37\t38\n10\t20\t30")) fails _
+  expect read_grid(
+    each("36\t37\t38\nRed\t1\t2", "36\t37\t38\n10\t20\t30")
+  ) fails Mistake.size_in_corner("36")
 }
 
 test "sizes are typed on one line" {

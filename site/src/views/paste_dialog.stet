@@ -31,6 +31,7 @@ table Say                             | text: Literal? {
   no_grid                             | `That needs a line of sizes, and then a line for each color.`
   no_size                             | `Each column needs a size.`
   no_color                            | `Each line needs a color's name at its start.`
+  size_in_corner(size: Text)          | `{size} is above the colors' names, but looks like a size. Each line needs a color, and then one number for each size.`
   repeated(name: Text)                | `{name} is there twice.`
   uneven(color: Text)                 | `The line “{color}” doesn't have one number for each size.`
   not_pairs(color: Text, typed: Text) | `“{typed}”, in {color}, isn't a whole number of pairs from 0 to 999,999.`
@@ -176,6 +177,7 @@ fn explain_mistake(mistake: Mistake) -> Say {
     :no_grid => :no_grid
     :no_size => :no_size
     :no_color => :no_color
+    :size_in_corner(size) => :size_in_corner(size)
     :repeated(name) => :repeated(name)
     :uneven(color) => :uneven(color)
     :not_pairs(color, typed) => :not_pairs(color, typed)

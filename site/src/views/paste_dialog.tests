@@ -114,6 +114,10 @@ test "each refusal has its own reason" {
     ("\t36\t\nBlack\t1\t2", "Each column needs a size."),
     ("\t36\n\t1", "Each line needs a color's name at its start."),
     ("\t36\t37\nBlack\t1", "The line “Black” doesn't have one number for each size."),
+    (
+      "36\t37\nBlack\t1",
+      "36 is above the colors' names, but looks like a size. Each line needs a color, and then one number for each size.",
+    ),
     ("36 37", "That needs a line of sizes, and then a line for each color."),
   )
   tab = steps.open_step("Production")
