@@ -156,6 +156,26 @@ test "a size is added beside pasted ones whose names have spaces" {
   expect tab.texts(css("dialog tr")) == ["Color 7 W 8 M 9 Total", "Red 12 24 – 36"]
 }
 
+test "a size is added beside pasted ones whose headings have two lines" {
+  tab = open_tab("/")
+  tab.click("Paste order")
+  tab.paste(css("textarea"), "\t\"36\n(3)\"\t\"37\n(4)\"\nRed\t12\t24")
+  tab.click("Use these numbers")
+  tab.click("Sizes")
+  tab.type(css("dialog input"), "{tab.value(css("dialog input"))} 38")
+  expect rows_of(tab, "How it will read") == ["Red 12 24 – 36"]
+}
+
+test "a change of sizes warns of the ordered pairs that it would remove" {
+  tab = new_order("Color, 36, 37 / Red, 1200, 24 / Sand, 5, 6")
+  tab.click("Sizes")
+  tab.type(css("dialog input"), "37 36 38")
+  expect tab.count(css("dialog .alert")) == 0
+  tab.type(css("dialog input"), "3 37")
+  expect tab.texts(css("dialog .alert"))
+    == ["1,205 ordered pairs are in a size that's missing, and will be removed."]
+}
+
 // `grid` has commas between its cells and slashes between its rows, and is pasted with tabs.
 fn paste(tab: BrowserTab, button: Str, grid: Str) {
   tab.click(button)
