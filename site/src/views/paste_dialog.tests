@@ -166,6 +166,18 @@ test "a size is added beside pasted ones whose headings have two lines" {
   expect rows_of(tab, "How it will read") == ["Red 12 24 – 36"]
 }
 
+test "whatever is between the words of a pasted size, adding another keeps its pairs" {
+  gaps = [" ", "  ", "\n", "\r\n", " \n", "\t", "\u{a0}", ";", ", ", "/"]
+  sizes = List.filled_by(gaps.size, at => "\t\"US{gaps[at]}{at}\"").join("")
+  tab = open_tab("/")
+  tab.click("Paste order")
+  tab.paste(css("textarea"), "{sizes}\nRed{"\t1".repeat(gaps.size)}")
+  tab.click("Use these numbers")
+  tab.click("Sizes")
+  tab.type(css("dialog input"), "{tab.value(css("dialog input"))} 38")
+  expect rows_of(tab, "How it will read") == ["Red{" 1".repeat(gaps.size)} – {gaps.size}"]
+}
+
 test "a change of sizes warns of the ordered pairs that it would remove" {
   tab = new_order("Color, 36, 37 / Red, 1200, 24 / Sand, 5, 6")
   tab.click("Sizes")
