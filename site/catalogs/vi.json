@@ -94,6 +94,7 @@
   "apply_sizes: Use these sizes": "Dùng dải size này",
   "drops_assortments: These assortments need a size that's missing, and will be removed: {names}.": "Các tỷ lệ sau cần một size không còn nữa, nên sẽ bị xóa: {names}.",
   "drops_finished: {pairs, plural, one {# finished pair is} other {# finished pairs are}} in a color or a size that's missing, and will be removed.": "{pairs, number} đôi thành phẩm thuộc màu hoặc size không còn nữa, nên sẽ bị xóa.",
+  "drops_ordered: {pairs, plural, one {# ordered pair is} other {# ordered pairs are}} in a size that's missing, and will be removed.": "{pairs, number} đôi đặt hàng thuộc size không còn nữa, nên sẽ bị xóa.",
   "no_grid: That needs a line of sizes, and then a line for each color.": "Cần một dòng size, rồi mỗi màu một dòng.",
   "no_size: Each column needs a size.": "Mỗi cột phải có một size.",
   "no_color: Each line needs a color's name at its start.": "Mỗi dòng phải bắt đầu bằng tên màu.",

@@ -37,6 +37,8 @@ pub data Order {
 
 pub Order is Json
 
+pub fn Order.ordered_pairs(self) -> Int { @colors.sum(color => color.ordered.sum()) }
+
 pub fn Order.finished_pairs(self) -> Int { @colors.sum(color => color.finished.sum()) }
 
 // Whether the buyer approved this assortment for only some colors.

@@ -77,6 +77,9 @@ pub fn read_grid(text: Str) -> PastedGrid {
   PastedGrid { sizes, colors }
 }
 
+// A heading may have been wrapped, and a field of one line would run its words together.
+pub fn sizes_line(sizes: [Text]) -> Text { sizes.join(" ").words().list().join(" ") }
+
 // Reads a line such as "36 37 38" or "6, 6.5, 7". A pasted size may be several words, as "US 7" is,
 // so those that are `known` already are kept whole.
 pub fn read_sizes(typed: Str, known: [Text] = []) -> List<Text> {

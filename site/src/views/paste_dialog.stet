@@ -7,7 +7,7 @@ import ../rules/book { blank_order }
 import ../rules/example { has_made_up_parts }
 import ../rules/merging { Count, Mismatch }
 import ../rules/order { Color, Order }
-import ../rules/pasted_grid { Mistake, read_grid, read_sizes }
+import ../rules/pasted_grid { Mistake, read_grid, read_sizes, sizes_line }
 import ./sheet { Cell, Row, Sheet }
 
 table Say                             | text: Literal? {
@@ -28,6 +28,7 @@ table Say                             | text: Literal? {
   apply_sizes                         | `Use these sizes`
   drops_assortments(names: Text)      | `These assortments need a size that's missing, and will be removed: {names}.`
   drops_finished(pairs: Int)          | `{pairs, plural, one {# finished pair is} other {# finished pairs are}} in a color or a size that's missing, and will be removed.`
+  drops_ordered(pairs: Int)           | `{pairs, plural, one {# ordered pair is} other {# ordered pairs are}} in a size that's missing, and will be removed.`
   no_grid                             | `That needs a line of sizes, and then a line for each color.`
   no_size                             | `Each column needs a size.`
   no_color                            | `Each line needs a color's name at its start.`
@@ -50,7 +51,7 @@ type Reading = nothing | good(Order) | bad(Text)
 const sample_grid = "\t36\t37\t38\t39\nBlack\t60\t120\t180\t240\nWhite\t50\t100\t150\t170"
 
 pub view PasteDialog(pasting: Pasting, on.close) {
-  var text = if pasting is :sizes { desk.order.sizes.join(" ") } else { "" }
+  var text = if pasting is :sizes { sizes_line(desk.order.sizes) } else { "" }
   var is_added = false
 
   // A real order mustn't inherit the example's made-up assortments and finished pairs.
@@ -116,6 +117,7 @@ view Either(no: Str, yes: Str, edit is_yes: Bool) {
 
 view Preview(before: Order, changed: Order, pasting: Pasting) {
   live losses = merging.losses(before, changed)
+  live lost_ordered = before.ordered_pairs() - changed.ordered_pairs()
   live rows = changed.colors.map(color => preview_row(before, color, pasting))
 
   if not @rows.is_empty() {
@@ -127,6 +129,9 @@ view Preview(before: Order, changed: Order, pasting: Pasting) {
   }
   if not @losses.assortments.is_empty() {
     <p class="alert warning">{say(:drops_assortments(locale.list(@losses.assortments)))}</p>
+  }
+  if pasting is :sizes and @lost_ordered > 0 {
+    <p class="alert warning">{say(:drops_ordered(@lost_ordered))}</p>
   }
   if pasting is not :finished and @losses.finished_pairs > 0 {
     <p class="alert warning">{say(:drops_finished(@losses.finished_pairs))}</p>

@@ -34,14 +34,13 @@ pub view PlanFigures() {
   lots = desk.outcome.shipments.flat_map(shipment => shipment.plan.packing.lots)
   assorted = lots.filter(lot => lot.is_assorted())
   single = lots.filter(lot => not lot.is_assorted())
-  ordered = desk.order.colors.sum(color => color.ordered.sum())
   remainder = desk.outcome.shipments.sum(shipment => shipment.plan.packing.leftover.sum())
 
   <Figures
     figures={[
       Figure {
         label: say(:ordered),
-        count: ordered,
+        count: desk.order.ordered_pairs(),
         detail: say(:spread(desk.order.colors.size, desk.order.sizes.size)),
       },
       Figure {
