@@ -55,6 +55,24 @@ test "a long run starts as a short list too, but is copied whole" {
   expect tab.count(css(".jobs li")) == 8
 }
 
+test "both lists are printed whole" {
+  tab = open_step("Production")
+  tab.paste("Finished: White, size 36", "0\t0\t0")
+  enter(tab, capacity_field, "9999")
+  tab.set_printing(true)
+  expect tab.texts(css(".payoff")) == ["Making 439 pairs frees 93 of 93 held cartons."]
+  for lines in [".jobs b", ".scarce small"] {
+    expect tab.texts(css(lines)).sum(text => text.cut(' ').0.to_int() else 0) == 439
+  }
+}
+
+test "a capacity that isn't a number of pairs is turned down, with the reason" {
+  tab = open_step("Production")
+  enter(tab, capacity_field, each("1.5", "500 prs", "1000000"))
+  expect tab.value(capacity_field) == "60"
+  expect tab.is_visible("A run makes from 0 to 999,999 pairs.")
+}
+
 test "the slider runs from nothing to the whole shortage" {
   tab = open_step("Production")
   tab.type("Size of the next run", "154")
