@@ -231,6 +231,10 @@ dialog.paste { width: min(54rem, 100vw - 1.5rem); max-width: none }
 .scarce li > :first-child { font-weight: 500 }
 .bar div { min-width: 3px; height: 1rem; border-radius: 0 4px 4px 0; background: light-dark(#d9534a, #e0736b); print-color-adjust: exact }
 
+@media screen {
+  :is(.scarce, .jobs) li.folded { display: none }
+}
+
 .capacity { display: grid; grid-template-columns: 1fr 5.5rem; gap: 0.4rem 1rem; align-items: center }
 .capacity label { font-size: 0.875rem }
 .capacity #capacity { width: 100%; text-align: end }

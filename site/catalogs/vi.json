@@ -162,6 +162,7 @@
   "show_all: Show all {sizes, number} sizes": "Xem cả {sizes, number} size",
   "make_first: Make these first": "Ưu tiên sản xuất",
   "capacity: Pairs that the next run can make": "Số đôi làm được trong đợt tới",
+  "bad_capacity: A run makes from 0 to 999,999 pairs.": "Mỗi đợt làm từ 0 đến 999.999 đôi.",
   "capacity_slider: Size of the next run": "Sản lượng đợt tới",
   "frees: Making {pairs, plural, one {# pair} other {# pairs}} frees {freed, number} of {held, plural, one {# held carton} other {# held cartons}}.": "Làm {pairs, number} đôi sẽ đóng đủ {freed, number} trong {held, number} thùng đang chờ.",
   "too_few: That's too few pairs to complete any carton.": "Số đôi này chưa đủ để hoàn tất thùng nào.",

@@ -1,9 +1,10 @@
 // The sizes that hold up the most cartons, and the pairs to make first.
 import icons { Icon }
 import messages
+import widgets/toasts
 import ../desk
 import ../rules/cartons { cartons_in }
-import ../rules/order { Order }
+import ../rules/order { Order, max_pairs }
 import ../rules/quantity { read_pairs }
 import ../rules/shortage { next_run, scarce_sizes }
 import ./sharing
@@ -17,6 +18,7 @@ table Say                                  | text: Literal? {
   show_all(sizes: Int)                     | `Show all {sizes, number} sizes`
   make_first                               | `Make these first`
   capacity                                 | `Pairs that the next run can make`
+  bad_capacity                             | `A run makes from 0 to 999,999 pairs.`
   capacity_slider                          | `Size of the next run`
   pairs(pairs: Int)                        | `{pairs, plural, one {# pair} other {# pairs}}`
   frees(pairs: Int, freed: Int, held: Int) | `Making {pairs, plural, one {# pair} other {# pairs}} frees {freed, number} of {held, plural, one {# held carton} other {# held cartons}}.`
@@ -27,7 +29,7 @@ table Say                                  | text: Literal? {
 
 Say is translated
 
-// How many lines of each list are shown at first.
+// How many lines of each list are shown at first. They're all printed.
 const short_list = 6
 
 var capacity: Size = 60
@@ -47,8 +49,8 @@ pub view ScarceSizes() {
   <section class="panel">
     <header><hgroup><h2>{say(:scarce)}</h2><p>{say(:scarce_hint)}</p></hgroup></header>
     <ol class="scarce">
-      for at, it in @sizes if @shows_all or at < short_list key at {
-        <li>
+      for at, it in @sizes key at {
+        <li class.folded={not @shows_all and at >= short_list}>
           <b>{name_of(desk.order, it.color, it.size)}</b>
           <div class="bar"><div style.width="{it.holds_up * 100 / worst.holds_up}%"></div></div>
           <b>{say(:cartons(it.holds_up))}</b>
@@ -86,10 +88,10 @@ pub view MakeFirst() {
     if @short == 0 {
       <p class="alert success">{say(:complete)}</p>
     } else {
-      <Capacity most={@short}/>
+      <Capacity most={min(@short, max_pairs)}/>
       <ol class="jobs">
-        for at, job in @run.jobs if @shows_all or at < short_list key at {
-          <li>
+        for at, job in @run.jobs key at {
+          <li class.folded={not @shows_all and at >= short_list}>
             <span>{name_of(desk.order, job.color, job.size)}</span><b>{say(:pairs(job.pairs))}</b>
           </li>
         }
@@ -106,7 +108,7 @@ pub view MakeFirst() {
 
 view Capacity(most: Int) {
   fn set(typed: Str) {
-    if read_pairs(typed) is some(pairs) { @capacity = pairs }
+    @capacity = read_pairs(typed) else return toasts.show(say(:bad_capacity), kind: :error)
   }
 
   <div class="capacity">

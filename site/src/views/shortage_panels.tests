@@ -21,9 +21,9 @@ test "the scarce sizes are ranked, with a bar for each" {
 test "a long list of scarce sizes starts short" {
   tab = open_step("Production")
   tab.paste("Finished: White, size 36", "0\t0\t0")
-  expect tab.count(css(".scarce li")) == 6
+  expect tab.texts(css(".scarce li")).size == 6
   tab.click("Show all 8 sizes")
-  expect tab.count(css(".scarce li")) == 8
+  expect tab.texts(css(".scarce li")).size == 8
 }
 
 // Coral's next six of A lack only size 37: one pair for the first, and two each for the rest.
@@ -48,11 +48,11 @@ test "a long run starts as a short list too, but is copied whole" {
   tab = open_step("Production")
   tab.paste("Finished: White, size 36", "0\t0\t0")
   enter(tab, capacity_field, "9999")
-  expect tab.count(css(".jobs li")) == 6
+  expect tab.texts(css(".jobs li")).size == 6
   tab.click("Copy")
   expect (tab.copied() else "").lines().size == 10
   tab.click(css(".jobs + button"))
-  expect tab.count(css(".jobs li")) == 8
+  expect tab.texts(css(".jobs li")).size == 8
 }
 
 test "both lists are printed whole" {
