@@ -109,7 +109,9 @@ fn refuse(reason: Str) -> Pairs? {
   none
 }
 
-fn field_text(pairs: Pairs) -> Text { if pairs == 0 { "" } else { "{pairs}" } }
+fn field_text(pairs: Pairs) -> Text {
+  if pairs == 0 { "" } else { "{pairs}" }
+}
 
 // As in a spreadsheet, typing replaces what's in a cell.
 pub fn select_all(handle: EventHandle) {
