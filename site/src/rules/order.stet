@@ -55,11 +55,12 @@ pub fn Terms.allowed(self, ordered: Pairs) -> Size {
 }
 
 // A carton is approved if it holds exactly one of the color's assortments, or is a full carton of
-// one size and nothing else.
+// one size and nothing else. An assortment that has no pairs yet doesn't approve an empty carton.
 pub spec fn Order.approves(self, color: Color, carton: Carton) -> Bool {
   carton.pairs.size == @sizes.size and match carton.kind {
     :assorted(at) => at < @assortments.size
       and not color.barred.has(@assortments[at].id)
+      and carton.has_pairs()
       and every size in 0..@sizes.size { carton.pairs[size] == @assortments[at].mix[size] }
     :single(only) => only < @sizes.size and every size in 0..@sizes.size {
       carton.pairs[size] == if size == only { @terms.single_size_pairs } else { 0 }
@@ -71,7 +72,6 @@ pub spec fn Order.approves(self, color: Color, carton: Carton) -> Bool {
 // among them.
 pub fn Order.assorted_cartons(self, color: Color) -> List<Carton> {
   claim every carton in result { @approves(color, carton) and carton.kind is :assorted(_) }
-  claim every carton in result { carton.has_pairs() }
   claim every assortment in @assortments {
     if can_use(color, assortment) {
       any carton in result { carton.pairs == as_stock(assortment.mix) }

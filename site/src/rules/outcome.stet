@@ -62,6 +62,16 @@ pub fn work_out(order: Order) -> Outcome {
       and shipment.holds_only_unfillable()
   }
 
+  // The rest of that list is the extra cartons. They cost the held ones nothing, and no more would
+  // fit.
+  claim every at, shipment in result.shipments {
+    shipment.color == order.colors[at]
+      and shipment.keeps_rules(order)
+      and shipment.plan.has_every_kind(order, shipment.color)
+      and shipment.extra_leaves_enough(order)
+      and shipment.has_all_extra(order)
+  }
+
   shipments = ship(order)
   ready_now = number_cartons(order, shipments, :ready_now)
   whole_order = number_cartons(order, shipments, :whole_order)

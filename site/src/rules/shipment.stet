@@ -62,6 +62,28 @@ pub spec fn Shipment.holds_only_unfillable(self) -> Bool {
   }
 }
 
+// Extra cartons never take a pair that a held carton is waiting with, and never use up the
+// allowance that it will need when it follows them.
+pub spec fn Shipment.extra_leaves_enough(self, order: Order) -> Bool {
+  every size in 0..@leftover.size {
+    whole = packed(@plan.packing.lots, size) + packed(@extra, size)
+    (packed(@extra, size) == 0 or whole <= @color.finished[size])
+      and whole * 1000 <= @color.ordered[size] * (1000 + order.terms.overage.units)
+  }
+}
+
+// One more extra carton of any kind would need pairs that aren't finished, or exceed the overage.
+pub spec fn Shipment.has_all_extra(self, order: Order) -> Bool {
+  every lot in @plan.packing.lots {
+    not lot.carton.has_pairs() or any size in 0..@leftover.size {
+      whole = packed(@plan.packing.lots, size) + packed(@extra, size) + lot.carton.pairs_of(size)
+      lot.carton.pairs_of(size) > 0
+        and (whole > @color.finished[size]
+          or whole * 1000 > @color.ordered[size] * (1000 + order.terms.overage.units))
+    }
+  }
+}
+
 pub spec fn is_finished(color: Color) -> Bool {
   color.finished.size == color.ordered.size
     and every size, pairs in color.ordered { color.finished[size] >= pairs }
@@ -75,24 +97,7 @@ pub fn ship_color(order: Order, color: Color) -> Shipment {
   claim result.plan.is_full(order, color) and result.plan.has_every_kind(order, color)
   claim result.holds_only_unfillable()
   claim if is_finished(color) { result.ready == planned }
-
-  // Extra cartons never take a pair that a held carton is waiting with, and never use up the
-  // allowance that it will need when it follows them.
-  claim every size in 0..order.sizes.size {
-    spec whole = packed(planned, size) + packed(result.extra, size)
-    (packed(result.extra, size) == 0 or whole <= color.finished[size])
-      and whole * 1000 <= color.ordered[size] * (1000 + order.terms.overage.units)
-  }
-
-  // One more extra carton of any kind would need pairs that aren't finished, or exceed the overage.
-  claim every lot in planned {
-    not lot.carton.has_pairs() or any size in 0..order.sizes.size {
-      spec whole = packed(planned, size) + packed(result.extra, size) + lot.carton.pairs_of(size)
-      lot.carton.pairs_of(size) > 0
-        and (whole > color.finished[size]
-          or whole * 1000 > color.ordered[size] * (1000 + order.terms.overage.units))
-    }
-  }
+  claim result.extra_leaves_enough(order) and result.has_all_extra(order)
 
   plan = plan_color(order, color)
   lots = plan.packing.lots
@@ -203,6 +208,12 @@ pub fn ship(order: Order) -> List<Shipment> {
 
   claim every shipment in result {
     if is_finished(shipment.color) { shipment.ready == shipment.plan.packing.lots }
+  }
+
+  claim every shipment in result {
+    shipment.plan.has_every_kind(order, shipment.color)
+      and shipment.extra_leaves_enough(order)
+      and shipment.has_all_extra(order)
   }
 
   order.colors.map(color => ship_color(order, color))
