@@ -185,6 +185,7 @@
   "redo: Redo": "Làm lại",
   "document: Size Run: shoe carton packing": "Size Run: đóng thùng giày theo size",
   "text: Your changes couldn't be saved on this device.": "Không lưu được thay đổi của bạn trên thiết bị này.",
+  "text: A change wasn't kept, because its item has been closed, replaced or removed.": "Một thay đổi chưa được lưu, vì mục đó đã bị đóng, thay thế hoặc xóa.",
   "text: Dismiss": "Đóng",
   "text: This isn't valid.": "Giá trị này không hợp lệ.",
   "text: This page has changed, and your text may not have been saved. You had typed: “{text}”": "Trang đã thay đổi, và nội dung bạn gõ có thể chưa được lưu. Bạn đã gõ: “{text}”",
