@@ -94,14 +94,10 @@ view Controls(assortment: Assortment) {
           {color.name}
         </menus.CheckboxItem>
       }
-      if @is_limited {
-        <hr/>
-        <menus.MenuItem
-          on.click={desk.change(order => editing.allow_all(edit order, assortment.id))}
-        >
-          {say(:allow_all)}
-        </menus.MenuItem>
-      }
+      <hr/>
+      <menus.MenuItem on.click={desk.change(order => editing.allow_all(edit order, assortment.id))}>
+        {say(:allow_all)}
+      </menus.MenuItem>
     </menus.Menu>
     <button
       class="ghost icon small"

@@ -69,3 +69,13 @@ test "a tick and a new name go to their own assortment" {
     == ["All", "3 of 4", "All"]
   expect not (shelf(tab, 3) else "B ").contains("B ")
 }
+
+// The menu opens upward here, so an item that appeared would land under the pointer.
+test "the menu's items stay in place as a color is unticked" {
+  tab = open_tab("/")
+  tab.click("Colors for A")
+  coral = role(:menuitemcheckbox, "Coral")
+  before = tab.bounding_box(coral)
+  tab.click(coral)
+  expect (tab.bounding_box(coral).y - before.y).abs() < 8.0
+}
