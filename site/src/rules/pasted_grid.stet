@@ -226,13 +226,14 @@ fn is_in_every_line(lines: [Str], separator: u8) -> Bool {
 fn has_commas_only_in_numbers(lines: [Str]) -> Bool {
   for at, line in lines {
     for place, word in line.words().list() {
+      if not word.has(',') { continue }
       is_number = if at == 0 {
         is_half_size(word)
       } else {
         place > 0 and read_total(word) is not none
       }
 
-      if word.has(',') and not is_number { return false }
+      if not (is_number and starts_with_digit(word)) { return false }
     }
   }
 

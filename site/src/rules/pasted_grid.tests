@@ -98,6 +98,7 @@ test "commas inside numbers don't divide a grid that's between spaces" {
 test "commas still divide a grid whose names end in numbers" {
   expect read_grid(each("PO 12,5\nColor 1,20", "Color,5\nColor 1,20"))
     == PastedGrid { sizes: ["5"], colors: [PastedColor { name: "Color 1", pairs: [20] }] }
+  expect read_grid("Color,5\nColor 1,200").colors == [PastedColor { name: "Color 1", pairs: [200] }]
   expect read_grid("4,5\n101,120,240").colors == [PastedColor { name: "101", pairs: [120, 240] }]
 
   expect read_grid("Color,36\nRed;Sand,12").colors
