@@ -220,6 +220,8 @@ dialog.paste { width: min(54rem, 100vw - 1.5rem); max-width: none }
 .paste form { display: grid; grid-template-columns: minmax(0, 1fr); max-width: none }
 .paste textarea { width: 100%; min-height: 8rem; max-height: 14rem; font-family: ui-monospace, monospace; font-size: 0.85rem }
 .paste label:has([type="radio"]) { padding-block: 0.2rem }
+.paste p { overflow-wrap: anywhere }
+.paste .choice p { margin: 0.2rem 0 }
 .paste .sheet { max-height: 16rem }
 
 /* The shortage */

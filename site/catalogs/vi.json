@@ -84,6 +84,8 @@
   "sizes_title: Sizes": "Dải size",
   "grid_hint: Copy the block from your spreadsheet, with its row of sizes and its column of colors.": "Chép vùng số liệu từ bảng tính, gồm cả dòng size và cột màu.",
   "sizes_hint: Type the sizes in order, with spaces between them.": "Gõ các size theo thứ tự, cách nhau bằng dấu cách.",
+  "open_order: The order that's open is {title}. Revising keeps its assortments, terms and finished pairs.": "Đơn hàng đang mở là {title}. Nếu cập nhật, các tỷ lệ phối size, điều kiện đóng thùng và số đôi thành phẩm của đơn này sẽ được giữ lại.",
+  "must_pick: Pick one of these before the numbers can be used.": "Hãy chọn một trong hai cách trên thì mới dùng được số liệu.",
   "revise: Revise the order that's open": "Cập nhật đơn hàng đang mở",
   "start_new: Start a new order": "Tạo đơn hàng mới",
   "so_far: These are all the pairs finished so far": "Đây là tổng số đôi đã hoàn thành đến nay",

@@ -4,11 +4,12 @@ import messages
 import widgets/dialog
 import ../desk
 import ../rules/book { blank_order }
-import ../rules/example { has_made_up_parts }
 import ../rules/merging { Count, Mismatch }
 import ../rules/order { Color, Order }
+import ../rules/paste_choice { Choice, decide, offers_choice, picked_at_first }
 import ../rules/pasted_grid { Mistake, read_grid, read_sizes, sizes_line }
 import ./sheet { Cell, Row, Sheet }
+import ./top_bar
 
 table Say                             | text: Literal? {
   ordered_title                       | `Paste the order`
@@ -16,6 +17,8 @@ table Say                             | text: Literal? {
   sizes_title                         | `Sizes`
   grid_hint                           | `Copy the block from your spreadsheet, with its row of sizes and its column of colors.`
   sizes_hint                          | `Type the sizes in order, with spaces between them.`
+  open_order(title: Text)             | `The order that's open is {title}. Revising keeps its assortments, terms and finished pairs.`
+  must_pick                           | `Pick one of these before the numbers can be used.`
   revise                              | `Revise the order that's open`
   start_new                           | `Start a new order`
   so_far                              | `These are all the pairs finished so far`
@@ -53,18 +56,20 @@ const sample_grid = "\t36\t37\t38\t39\nBlack\t60\t120\t180\t240\nWhite\t50\t100\
 pub view PasteDialog(pasting: Pasting, on.close) {
   var text = if pasting is :sizes { sizes_line(desk.order.sizes) } else { "" }
   var is_added = false
+  var picked = picked_at_first(desk.order)
 
-  // A real order mustn't inherit the example's made-up assortments and finished pairs.
-  var is_new = pasting is :ordered and has_made_up_parts(desk.order)
-
-  live has_choice = not desk.order.colors.is_empty() or has_made_up_parts(desk.order)
-  live before = if @is_new { blank_order() } else { desk.order }
+  live choice: Choice? = if pasting is :ordered { decide(desk.order, @picked) } else { :revise }
+  live before = if @choice == :revise { desk.order } else { blank_order() }
   live reading = read(@before, pasting, @text, if @is_added { :since_last } else { :so_far })
 
   fn apply() {
     :good(changed) = @reading else return
+    chosen = @choice else return
     on.close()
-    if @is_new { desk.add(changed) } else { desk.change(order => order = copy changed) }
+    match chosen {
+      :revise => desk.change(order => order = copy changed)
+      :start_new => desk.add(changed)
+    }
   }
 
   <dialog.Dialog class="paste" aria-label={say(title_of(pasting))} on.close={on.close()}>
@@ -86,8 +91,8 @@ pub view PasteDialog(pasting: Pasting, on.close) {
       }
       if pasting is :finished {
         <Either no={say(:so_far)} yes={say(:since_last)} is_yes={edit @is_added}/>
-      } else if pasting is :ordered and @has_choice {
-        <Either no={say(:revise)} yes={say(:start_new)} is_yes={edit @is_new}/>
+      } else if pasting is :ordered and offers_choice(desk.order) {
+        <Choices picked={edit @picked}/>
       }
       match @reading {
         :nothing => {}
@@ -96,7 +101,7 @@ pub view PasteDialog(pasting: Pasting, on.close) {
       }
       <footer>
         <button type="button" on.click={on.close()}>{say(:cancel)}</button>
-        <button class="primary" disabled={@reading is not :good(_)}>
+        <button class="primary" disabled={@reading is not :good(_) or @choice is none}>
           {say(if pasting is :sizes { :apply_sizes } else { :apply })}
         </button>
       </footer>
@@ -112,6 +117,19 @@ view Either(no: Str, yes: Str, edit is_yes: Bool) {
     <label>
       <input type="radio" name="either" checked={@is_yes} on.change={@is_yes = true}/>{yes}
     </label>
+  </div>
+}
+
+view Choices(edit picked: Choice?) {
+  <div class="choice" role="radiogroup" aria-labelledby="open-order">
+    <p id="open-order">{say(:open_order(top_bar.title_of(desk.order)))}</p>
+    for choice in Choice.all {
+      <label>
+        <input type="radio" name="choice" checked={@picked == choice} on.change={@picked = choice}/>
+        {say(if choice is :revise { :revise } else { :start_new })}
+      </label>
+    }
+    if @picked is none { <p><b>{say(:must_pick)}</b></p> }
   </div>
 }
 

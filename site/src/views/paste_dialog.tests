@@ -24,7 +24,7 @@ test "an order is previewed with what it would remove, and then used" {
   expect tab.texts(css(".count"))[0] == "3,824"
 }
 
-test "a first paste takes nothing from the example, and the next one revises it" {
+test "a first paste takes nothing from the example, and the next one asks" {
   tab = open_tab("/")
   tab.click("Paste order")
   tab.type(css("textarea"), revised)
@@ -32,7 +32,7 @@ test "a first paste takes nothing from the example, and the next one revises it"
   tab.click("Use these numbers")
   expect tab.texts(css(".count")) == ["133", "0", "7", "49"]
   tab.click("Paste order")
-  expect tab.is_checked("Revise the order that's open")
+  expect is_unpicked(tab)
   tab.click("Cancel")
   tab.click(role(:tab, "Production"))
   expect tab.value("Finished: Coral, size 36") == ""

@@ -79,7 +79,7 @@ view OrderMenu() {
   </menus.Menu>
 }
 
-fn title_of(order: Order) -> Text {
+pub fn title_of(order: Order) -> Text {
   parts = [order.heading.number, order.heading.style].filter(part => not part.is_blank())
   if parts.is_empty() { say(:untitled) } else { parts.join(" · ") }
 }
