@@ -368,3 +368,22 @@ test "the example starts a new order unasked, and a blank order offers no choice
   expect ordered_figure(tab) == "Pairs ordered 111 1 color, 3 sizes"
   expect tab.value("Order number") == "PO-2"
 }
+
+test "a repeated line of headings is refused, in ordered and in finished pairs" {
+  (step, button) = each(("Order", "Paste order"), ("Production", "Paste finished pairs"))
+  tab = steps.open_step(step)
+  for grid in [
+    "Color, 36, 37, 38 / Black, 24, 48, 24 / Color, 36, 37, 38 / White, 12, 24, 12",
+    "Màu, 36, 37, 38 / Đen, 24, 48, 24 / MÀU, 36, 37, 38 / Trắng, 12, 24, 12",
+    "Color, 36, 37, 38, Total / Black, 24, 48, 24, 96"
+      + " / Color, 36, 37, 38, Total / White, 12, 24, 12, 48",
+  ] {
+    paste(tab, button, grid)
+    expect tab.texts(role(:alert))
+      == ["The headings are there twice. Take the repeated line out, or paste one order at a time."]
+    expect tab.is_disabled("Use these numbers")
+    tab.fire_event(css("dialog form"), "submit")
+    tab.click("Cancel")
+    expect tab.is_disabled("Undo")
+  }
+}
