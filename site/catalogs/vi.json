@@ -102,6 +102,7 @@
   "no_color: Each line needs a color's name at its start.": "Mỗi dòng phải bắt đầu bằng tên màu.",
   "size_in_corner: {size} is above the colors' names, but looks like a size. Each line needs a color, and then one number for each size.": "{size} nằm trên cột tên màu, nhưng có vẻ là một size. Mỗi dòng phải có tên màu, rồi một số cho mỗi size.",
   "repeated: {name} is there twice.": "{name} xuất hiện hai lần.",
+  "repeated_headings: The headings are there twice. Take the repeated line out, or paste one order at a time.": "Dòng tiêu đề xuất hiện hai lần. Hãy bỏ dòng bị lặp, hoặc dán từng đơn hàng một.",
   "uneven: The line “{color}” doesn't have one number for each size.": "Dòng “{color}” không có đúng một số cho mỗi size.",
   "wrong_total: The total for {name} says {stated, number}, but its numbers add up to {sum, number}.": "Tổng của {name} ghi là {stated, number}, nhưng các số cộng lại là {sum, number}.",
   "unknown_color: The order has no color called {name}.": "Đơn hàng không có màu {name}.",

@@ -35,6 +35,7 @@ pub type Mistake =
   | no_color
   | size_in_corner(Text)
   | repeated(Text)
+  | repeated_headings
   | uneven(Text)
   | not_pairs(color: Text, typed: Text)
   | wrong_total(name: Text, stated: Int, sum: Int)

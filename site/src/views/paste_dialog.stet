@@ -37,6 +37,7 @@ table Say                             | text: Literal? {
   no_color                            | `Each line needs a color's name at its start.`
   size_in_corner(size: Text)          | `{size} is above the colors' names, but looks like a size. Each line needs a color, and then one number for each size.`
   repeated(name: Text)                | `{name} is there twice.`
+  repeated_headings | `The headings are there twice. Take the repeated line out, or paste one order at a time.`
   uneven(color: Text)                 | `The line “{color}” doesn't have one number for each size.`
   not_pairs(color: Text, typed: Text) | `“{typed}”, in {color}, isn't a whole number of pairs from 0 to 999,999.`
   wrong_total(name: Text, stated: Int, sum: Int) | `The total for {name} says {stated, number}, but its numbers add up to {sum, number}.`
@@ -202,6 +203,7 @@ fn explain_mistake(mistake: Mistake) -> Say {
     :no_color => :no_color
     :size_in_corner(size) => :size_in_corner(size)
     :repeated(name) => :repeated(name)
+    :repeated_headings => :repeated_headings
     :uneven(color) => :uneven(color)
     :not_pairs(color, typed) => :not_pairs(color, typed)
     :wrong_total(name, stated, sum) => :wrong_total(name, stated, sum)
