@@ -5,7 +5,7 @@ import text_search
 import unicode
 import extra/data_table/clipboard_text
 import ./cartons { positions }
-import ./editing { are_distinct, find_name }
+import ./editing { are_distinct, find_name, same_name }
 import ./order { Pairs }
 import ./quantity { is_dash, read_pairs, read_total }
 
@@ -46,6 +46,9 @@ pub fn read_grid(text: Str) -> PastedGrid {
   rows = split_cells(text).filter(row => row.any(cell => not cell.is_empty()))
   if rows.size < 2 { fail Mistake.no_grid }
   body = rows[1..]
+
+  // A repeat may be a page break or the start of another order.
+  if body.any(row => have_same_cells(row, rows[0])) { fail Mistake.repeated_headings }
 
   // The corner above the colors' names may have been left out.
   starts_with_heading = starts_with_digit(rows[0][0]) or is_total_column(rows[0][0])
@@ -116,6 +119,15 @@ fn size_words(typed: Str) -> List<Text> {
 
   sizes.filter(size => not size.is_empty())
 }
+
+fn have_same_cells(a: [Text], b: [Text]) -> Bool {
+  claim result == (a.size == b.size and every at, cell in a { same_name(cell, b[at]) })
+
+  a.size == b.size
+    and positions(a.size).all(at => unicode.name_key(a[at]) == unicode.name_key(b[at]))
+}
+
+fn words_of(line: Str) -> List<Text> { line.words().list().map(word => Text(word)) }
 
 fn starts_with_digit(text: Str) -> Bool { not text.is_empty() and text[0].is_digit() }
 
@@ -203,14 +215,20 @@ fn check_total(name: Str, typed: Str, sum: Int) {
 
 fn split_cells(text: Str) -> List<List<Text>> {
   lines = text.lines().filter(line => not line.is_blank())
+
+  // Between spaces the first line is divided in its own way, and a repeat of it has to be too.
+  spaced = lines.map(line => {
+    if have_same_cells(words_of(line), words_of(lines[0])) { lines[0] } else { line }
+  })
+
   rows = if text.has('\t') {
     clipboard_text.read(text)
   } else if is_in_every_line(lines, ';') {
     csv.rows(text, ';') catch _ { fail Mistake.no_grid }
-  } else if is_in_every_line(lines, ',') and not has_commas_only_in_numbers(lines) {
+  } else if is_in_every_line(lines, ',') and not has_commas_only_in_numbers(spaced) {
     csv.rows(text, ',') catch _ { fail Mistake.no_grid }
   } else {
-    with_totals_out_of_corner(lines.map(line => split_words(line, line == lines[0])))
+    with_totals_out_of_corner(spaced.map(line => split_words(line, line == lines[0])))
   }
 
   rows.map(row => row.map(cell => Text(unicode.trim(cell))))
@@ -225,10 +243,10 @@ fn is_in_every_line(lines: [Str], separator: u8) -> Bool {
 // A grid between spaces has a comma on every line if it has sizes such as 7,5 and pairs such as
 // 1,200.
 fn has_commas_only_in_numbers(lines: [Str]) -> Bool {
-  for at, line in lines {
+  for line in lines {
     for place, word in line.words().list() {
       if not word.has(',') { continue }
-      is_number = if at == 0 {
+      is_number = if line == lines[0] {
         is_half_size(word)
       } else {
         place > 0 and read_total(word) is not none
@@ -243,7 +261,7 @@ fn has_commas_only_in_numbers(lines: [Str]) -> Bool {
 
 // Between spaces, a name may be several words, and runs up to the first number.
 fn split_words(line: Str, is_header: Bool) -> List<Text> {
-  words = line.words().list().map(word => Text(word))
+  words = words_of(line)
   start =
     words.find_where(word => starts_with_digit(word) or (not is_header and read_pairs(word) == 0))
   at = start else return words
@@ -252,12 +270,13 @@ fn split_words(line: Str, is_header: Bool) -> List<Text> {
 
 // A total's heading that comes before the first size has been joined to the corner's words. The
 // numbers below show how many headings are missing.
-fn with_totals_out_of_corner(take rows: List<List<Text>>) -> List<List<Text>> {
+fn with_totals_out_of_corner(rows: List<List<Text>>) -> List<List<Text>> {
   if rows.size < 2 { return rows }
-  words = rows[0][0].words().list().map(word => Text(word))
+  words = words_of(rows[0][0])
   at = words.size - (rows[1].size - rows[0].size)
   if 0 <= at < words.size and words[at..].all(is_total_column) {
-    rows[0] = [words[..at].join(" ")] + words[at..] + rows[0][1..]
+    header = [words[..at].join(" ")] + words[at..] + rows[0][1..]
+    return rows.map(row => if row == rows[0] { header } else { row })
   }
 
   rows

@@ -37,7 +37,7 @@ table Say                             | text: Literal? {
   no_color                            | `Each line needs a color's name at its start.`
   size_in_corner(size: Text)          | `{size} is above the colors' names, but looks like a size. Each line needs a color, and then one number for each size.`
   repeated(name: Text)                | `{name} is there twice.`
-  repeated_headings | `The headings are there twice. Take the repeated line out, or paste one order at a time.`
+  repeated_headings                   | `The headings are there twice. Take the repeated line out, or paste one order at a time.`
   uneven(color: Text)                 | `The line “{color}” doesn't have one number for each size.`
   not_pairs(color: Text, typed: Text) | `“{typed}”, in {color}, isn't a whole number of pairs from 0 to 999,999.`
   wrong_total(name: Text, stated: Int, sum: Int) | `The total for {name} says {stated, number}, but its numbers add up to {sum, number}.`
