@@ -303,6 +303,7 @@ test "the next buyer's order waits for a choice, and takes nothing from the last
     "The order that's open is PO-1. Revising keeps its assortments, terms and finished pairs.",
     "Pick one of these before the numbers can be used.",
   ]
+  expect tab.texts(css(".tally")) == ["Read as 144 pairs, 1 color and 3 sizes: 36, 37, 38"]
   expect rows_of(tab, "How it will read") == ["Black 36 72 36 144"]
   for field in [css("textarea"), role(:radio, revise), role(:radio, start_new)] {
     tab.press_in(field, "enter")
@@ -386,4 +387,27 @@ test "a repeated line of headings is refused, in ordered and in finished pairs" 
     tab.click("Cancel")
     expect tab.is_disabled("Undo")
   }
+}
+
+const half_sizes = "5, 5.5, 6, 6.5, 7, 7.5, 8, 8.5, 9, 9.5, 10, 10.5, 11, 11.5, 12, 12.5"
+
+fn wide_grid(heading: Str, black: Int, white: Int) -> Text {
+  "Color, {half_sizes}, {heading} / Black{", 120".repeat(16)}, {black}"
+    + " / White{", 60".repeat(16)}, {white}"
+}
+
+test "what was read is stated above the preview, where a misread column can be seen" {
+  tab = open_tab("/")
+  (width, height) = each((1366, 768), (390, 800))
+  tab.resize(width, height)
+  paste(tab, "Paste order", wide_grid("Total cartons", 160, 80))
+  expect tab.texts(css(".tally"))
+    == ["Read as 3,120 pairs, 2 colors and 17 sizes: {half_sizes}, Total cartons"]
+  (tally, preview) = (tab.bounding_box(css(".tally")), tab.bounding_box(css("dialog .sheet")))
+  expect tally.x >= 0.0 and tally.x + tally.width <= F64(width)
+  expect tally.y + tally.height <= min(preview.y, F64(height))
+  expect not tab.overflows_horizontally(css(".tally"))
+  tab.click("Cancel")
+  paste(tab, "Paste order", wide_grid("Total pairs", 1920, 960))
+  expect tab.texts(css(".tally")) == ["Read as 2,880 pairs, 2 colors and 16 sizes: {half_sizes}"]
 }
