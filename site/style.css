@@ -222,6 +222,7 @@ dialog.paste { width: min(54rem, 100vw - 1.5rem); max-width: none }
 .paste label:has([type="radio"]) { padding-block: 0.2rem }
 .paste p { overflow-wrap: anywhere }
 .paste .choice p { margin: 0.2rem 0 }
+.tally { margin: 0; font-weight: 600 }
 .paste .sheet { max-height: 16rem }
 
 /* The shortage */

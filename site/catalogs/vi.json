@@ -90,6 +90,7 @@
   "start_new: Start a new order": "Tạo đơn hàng mới",
   "so_far: These are all the pairs finished so far": "Đây là tổng số đôi đã hoàn thành đến nay",
   "since_last: Add these to the pairs already entered": "Cộng thêm vào số đôi đã nhập",
+  "tally: Read as {pairs, plural, one {# pair} other {# pairs}}, {colors, plural, one {# color} other {# colors}} and {sizes, plural, one {# size} other {# sizes}}: {names}": "Đã đọc được {pairs, number} đôi, {colors, number} màu và {sizes, number} size: {names}",
   "preview: How it will read": "Xem trước",
   "cancel: Cancel": "Hủy",
   "apply: Use these numbers": "Dùng số liệu này",

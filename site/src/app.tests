@@ -15,6 +15,24 @@ test "the same orders are there in Vietnamese, and the packing list stays in Eng
   expect tab.is_visible("Paste order")
 }
 
+test "a paste's choice, its tally and its repeated headings are in Vietnamese" {
+  tab = open_tab("/")
+  tab.click("Paste order")
+  tab.type(css("textarea"), "36\nĐen 12")
+  tab.click("Use these numbers")
+  tab.click("Tiếng Việt")
+  tab.click("Dán đơn hàng")
+  tab.type(css("textarea"), "Màu 36 37\nĐen 1200 24")
+  expect tab.texts(css("dialog p")) == [
+    "Đơn hàng đang mở là Đơn hàng chưa đặt tên. Nếu cập nhật, các tỷ lệ phối size, điều kiện đóng thùng và số đôi thành phẩm của đơn này sẽ được giữ lại.",
+    "Hãy chọn một trong hai cách trên thì mới dùng được số liệu.",
+    "Đã đọc được 1.224 đôi, 1 màu và 2 size: 36, 37",
+  ]
+  tab.type(css("textarea"), "Màu 36\nĐen 12\nMÀU 36")
+  expect tab.texts(role(:alert))
+    == ["Dòng tiêu đề xuất hiện hai lần. Hãy bỏ dòng bị lặp, hoặc dán từng đơn hàng một."]
+}
+
 test "every step fits a phone" {
   tab = open_tab("/")
   tab.resize(360, 740)

@@ -23,6 +23,7 @@ table Say                             | text: Literal? {
   start_new                           | `Start a new order`
   so_far                              | `These are all the pairs finished so far`
   since_last                          | `Add these to the pairs already entered`
+  tally(pairs: Int, colors: Int, sizes: Int, names: Text) | `Read as {pairs, plural, one {# pair} other {# pairs}}, {colors, plural, one {# color} other {# colors}} and {sizes, plural, one {# size} other {# sizes}}: {names}`
   preview                             | `How it will read`
   color                               | `Color`
   total                               | `Total`
@@ -139,6 +140,7 @@ view Preview(before: Order, changed: Order, pasting: Pasting) {
   live lost_ordered = before.ordered_pairs() - changed.ordered_pairs()
   live rows = changed.colors.map(color => preview_row(before, color, pasting))
 
+  if pasting is :ordered { <Tally order={changed}/> }
   if not @rows.is_empty() {
     <Sheet
       label={say(:preview)}
@@ -155,6 +157,15 @@ view Preview(before: Order, changed: Order, pasting: Pasting) {
   if pasting is not :finished and @losses.finished_pairs > 0 {
     <p class="alert warning">{say(:drops_finished(@losses.finished_pairs))}</p>
   }
+}
+
+// The preview's last columns may be out of sight, and one of them may not be a size at all.
+view Tally(order: Order) {
+  names = order.sizes.join(", ")
+
+  <p class="tally">
+    {say(:tally(order.ordered_pairs(), order.colors.size, order.sizes.size, names))}
+  </p>
 }
 
 // Finished pairs that would change stand out, since a paste may cover only a few of them.
