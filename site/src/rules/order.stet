@@ -1,6 +1,7 @@
 // What the planner enters: the pairs ordered and finished, and how the buyer wants them packed.
 import json { Json }
 import ./cartons { Carton }
+import ./record { Record }
 
 pub const max_pairs = 999_999
 
@@ -10,8 +11,15 @@ pub type CartonNumber = Int where 1 <= it <= 999_999
 pub type Tenths = Decimal(1)
 pub type Percent = Tenths where 0 <= it <= 100
 
-// `barred` has the ids of the assortments that this color may not be packed in.
-pub data Color { name: Text, ordered: List<Pairs>, finished: List<Pairs>, barred: List<Int> = [] }
+// `barred` has the ids of the assortments that this color may not be packed in. The order's
+// records know it by its `id`, whatever it's renamed to, and it has none until one is made.
+pub data Color {
+  name: Text,
+  ordered: List<Pairs>,
+  finished: List<Pairs>,
+  barred: List<Int> = [],
+  id: Int? = none,
+}
 
 // `stays_limited` remembers that it's only for some colors, even if none of the order's bars it.
 pub data Assortment { id: Int, name: Text, mix: List<Pairs>, stays_limited: Bool = false }
@@ -24,12 +32,14 @@ pub data Terms {
 
 pub data Heading { number: Text = "", buyer: Text = "", style: Text = "" }
 
+// `records` has the shipments that have left, from the first to the latest.
 pub data Order {
   heading: Heading = Heading {},
   sizes: List<Text> = [],
   colors: List<Color> = [],
   assortments: List<Assortment> = [],
   terms: Terms = Terms {},
+  records: List<Record> = [],
 }
   where colors.all(color => color.ordered.size == sizes.size and color.finished.size == sizes.size)
       and assortments.all(assortment => assortment.mix.size == sizes.size),

@@ -1,5 +1,5 @@
 // Gives each carton its number. The cartons of one lot share a line, as a run of numbers.
-import ./cartons { Lot, packed }
+import ./cartons { Lot, packed, positions }
 import ./order { Order }
 import ./shipment { Shipment }
 
@@ -29,6 +29,26 @@ pub type PackingList {
     line.first == if at == 0 { @first } else { @lines[at - 1].first + @lines[at - 1].lot.count }
   }
   claim if @lines.last() is some(line) { line.first + line.lot.count == @next }
+
+pub fn PackingList.new(first: Int) -> PackingList { PackingList { first, next: first, lines: [] } }
+
+// Adds the line with the next numbers, in place of its own.
+pub fn PackingList.push(edit self, line: Line) {
+  require line.lot.count > 0
+  claim @first == old @first and @next == old @next + line.lot.count
+  claim @lines == old @lines + [Line { ..line, first: old @next }]
+
+  @lines.push(Line { ..line, first: @next })
+  @next += line.lot.count
+}
+
+// Whether each line has some cartons, and starts where the one above it ended.
+pub fn runs_on(first: Int, lines: [Line]) -> Bool {
+  positions(lines.size).all(at => {
+    lines[at].lot.count > 0
+      and lines[at].first == if at == 0 { first } else { lines[at - 1].last() + 1 }
+  })
+}
 
 // The pairs of one color and size that are on the list.
 pub spec fn listed(lines: [Line], color: Int, size: Int) -> Int {

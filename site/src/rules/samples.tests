@@ -1,5 +1,9 @@
 // Small orders that the tests of several modules share.
-import ./order { Assortment, CartonNumber, Color, Order, Pairs, Percent, Terms }
+import time
+import ./order { Assortment, CartonNumber, Color, Heading, Order, Pairs, Percent, Terms }
+import ./outcome { work_out }
+import ./packing_list { Line }
+import ./recording { with_record }
 
 // Three sizes, with assortments of 1-2-1 and 0-2-2, and six pairs to a single-size carton.
 pub fn small_order(
@@ -49,4 +53,41 @@ pub fn Drawn.order(self) -> Order {
     }),
     terms: Terms { single_size_pairs: @per_carton, overage: @overage, first_carton: @first_carton },
   }
+}
+
+// Black is 24, 48, 24 in the sizes 36, 37 and 38, with an assortment of 3-6-3.
+pub fn black_order(take finished: List<Pairs>, overage: Percent = 0) -> Order {
+  Order {
+    heading: Heading { number: "PO-1" },
+    sizes: ["36", "37", "38"],
+    colors: [Color { name: "Black", ordered: [24, 48, 24], finished }],
+    assortments: [Assortment { id: 1, name: "A", mix: [3, 6, 3] }],
+    terms: Terms { overage },
+  }
+}
+
+// Five of Black's eight cartons are ready, and all five of White's.
+pub fn po_1() -> Order {
+  var order = black_order([24, 30, 24])
+  order.colors.push(Color { name: "White", ordered: [12, 24, 24], finished: [12, 24, 24] })
+  order
+}
+
+pub const mid_january = time.Date { year: 2027, month: 1, day: 15 }
+
+pub fn record_some(order: Order, counts: [Size]) -> Order {
+  with_record(order, counts, mid_january, "TCLU 123")
+}
+
+pub fn record_all(order: Order) -> Order {
+  record_some(order, work_out(order).ready_now.lines.map(line => line.lot.count))
+}
+
+// Each line in short, as in "1-5 Black 3/6/3".
+pub fn in_short(colors: [Color], lines: [Line]) -> List<Text> {
+  lines.map(line => {
+    mix = line.lot.carton.pairs.map(pairs => "{pairs}").join("/")
+    ending = if line.is_extra { " extra" } else { "" }
+    "{line.first}-{line.last()} {colors[line.color].name} {mix}{ending}"
+  })
 }

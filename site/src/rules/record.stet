@@ -1,0 +1,47 @@
+// A shipment that has left. It keeps its own copy of the order as it stood, so that no later change
+// can alter how it reads.
+import time
+import ./order { Assortment, Color, Heading, Order, Terms }
+import ./packing_list { Line, runs_on }
+
+// The lines' colors, sizes and assortments are positions in the record's own lists.
+pub data Record {
+  date: time.Date,
+  reference: Text,
+  heading: Heading,
+  sizes: List<Text>,
+  colors: List<Color>,
+  assortments: List<Assortment>,
+  terms: Terms,
+  first: Int,
+  lines: List<Line>,
+}
+  where colors.all(color => color.ordered.size == sizes.size and color.finished.size == sizes.size)
+      and assortments.all(assortment => assortment.mix.size == sizes.size)
+      and lines.all(line => is_within(line, colors.size, sizes.size, assortments.size))
+      and runs_on(first, lines),
+    "must have one number for each size in every row, and cartons that are numbered in order"
+
+fn is_within(line: Line, colors: Int, sizes: Int, assortments: Int) -> Bool {
+  0 <= line.color < colors and line.lot.carton.pairs.size == sizes and match line.lot.carton.kind {
+    :assorted(at) => at < assortments
+    :single(size) => size < sizes and line.lot.carton.pairs[size] > 0
+  }
+}
+
+// The order as it stood, without its earlier shipments.
+pub fn Record.order(self) -> Order {
+  Order {
+    heading: @heading,
+    sizes: @sizes,
+    colors: @colors,
+    assortments: @assortments,
+    terms: @terms,
+  }
+}
+
+pub fn Record.cartons(self) -> Int { @lines.sum(line => line.lot.count) }
+
+pub fn Record.pairs(self) -> Int { @lines.sum(line => line.lot.total()) }
+
+pub fn Record.last(self) -> Int { @first + @cartons() - 1 }

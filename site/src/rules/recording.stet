@@ -1,0 +1,90 @@
+// Records a shipment, and takes the latest one back.
+import time
+import ./order { Color, Order }
+import ./outcome { work_out }
+import ./packing_list { Line, PackingList }
+import ./record { Record }
+
+// `too_many` has the position of a line that has fewer cartons ready than were asked for.
+pub type BadLoad = too_many(Size) | no_cartons
+
+// `counts` has the number of cartons to take from each of the ready lines.
+pub fn load(ready: PackingList, counts: [Size]) -> PackingList {
+  require counts.size == ready.lines.size
+  claim succeeds
+    == (counts.sum() > 0 and every at, line in ready.lines { counts[at] <= line.lot.count })
+  claim if succeeds {
+    result.first == ready.first and result.next == ready.first + counts.sum()
+  }
+
+  claim if succeeds {
+    every line in result.lines {
+      any at, offered in ready.lines {
+        line == Line { ..offered, first: line.first, lot: offered.lot.with_count(counts[at]) }
+      }
+    }
+  }
+
+  for at, line in ready.lines {
+    if counts[at] > line.lot.count { fail BadLoad.too_many(at) }
+  }
+
+  if counts.sum() == 0 { fail BadLoad.no_cartons }
+  var list = PackingList(ready.first)
+  for at, line in ready.lines {
+    if counts[at] > 0 {
+      list.push(Line { ..line, lot: line.lot.with_count(counts[at]) })
+    }
+  }
+
+  list
+}
+
+pub fn with_record(order: Order, counts: [Size], date: time.Date, reference: Str) -> Order {
+  spec count = order.records.size
+  claim if succeeds {
+    result.records.size == count + 1 and result.records[..count] == order.records
+  }
+
+  // Each of its cartons is approved by the order as it stands.
+  claim if succeeds {
+    every line in result.records[count].lines {
+      0 <= line.color < order.colors.size
+        and order.approves(order.colors[line.color], line.lot.carton)
+    }
+  }
+
+  outcome = work_out(order)
+  taken = load(outcome.ready_now, counts)
+  colors = with_ids(order.colors)
+  record = Record {
+    date,
+    reference,
+    heading: order.heading,
+    sizes: order.sizes,
+    colors,
+    assortments: order.assortments,
+    terms: order.terms,
+    first: taken.first,
+    lines: taken.lines,
+  }
+
+  Order { ..order, colors, records: order.records + [record] }
+}
+
+fn with_ids(colors: [Color]) -> List<Color> {
+  claim result.size == colors.size and every at, was in colors {
+    result[at] == Color { ..was, id: result[at].id } and (was.id is none or result[at].id == was.id)
+  }
+
+  unused = (colors.filter_map(color => color.id).max() else 0) + 1
+  List.filled_by(colors.size, at => Color { ..colors[at], id: colors[at].id else unused + at })
+}
+
+pub fn without_latest(order: Order) -> Order {
+  require not order.records.is_empty()
+  claim result == Order { ..order, records: result.records }
+  claim result.records == order.records[..order.records.size - 1]
+
+  Order { ..order, records: order.records[..order.records.size - 1] }
+}
