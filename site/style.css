@@ -154,6 +154,7 @@ body { background: var(--desk) }
 .ready { --box: #2f9160 }
 .next { --box: #e9a23b }
 .extra { --box: #4a64c4 }
+.shipped { --box: #9a948a }
 .held { border: 1.5px solid var(--destructive); background: var(--destructive-soft) }
 .loose { border: 1.5px dotted var(--warning-mark); border-radius: 50%; background: none; width: 12px; margin-inline-start: 2px }
 

@@ -1,8 +1,9 @@
 // Cartons, and the one way to fill them from a stock of pairs. A list of pairs always has one
 // number for each of the order's sizes, and a size is known by its position in that list.
 
-// The assortment or the size that a carton is for, by its position in the order.
-pub type Kind = assorted(Size) | single(Size)
+// The assortment or the size that a carton is for, by its position in the order. A shipped
+// carton's assortment may since have been changed or removed, and then only its name is known.
+pub type Kind = assorted(Size) | single(Size) | former(Text)
 
 pub data Carton { kind: Kind, pairs: List<Size> }
 

@@ -64,6 +64,7 @@ fn line_row(order: Order, line: Line) -> List<Value> {
 
   kind = match line.lot.carton.kind {
     :assorted(at) => "Assortment {order.assortments[at].name}"
+    :former(name) => "Assortment {name}"
     :single(_) => "Single size"
   }
 

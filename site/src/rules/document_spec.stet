@@ -33,6 +33,7 @@ spec fn names_packing(cell: Value, order: Order, line: Line) -> Bool {
   match line.lot.carton.kind {
     :assorted(at) => at < order.assortments.size
       and is_text(cell, "Assortment {order.assortments[at].name}{ending}")
+    :former(name) => is_text(cell, "Assortment {name}{ending}")
     :single(_) => is_text(cell, "Single size{ending}")
   }
 }

@@ -75,6 +75,7 @@ pub spec fn Order.approves(self, color: Color, carton: Carton) -> Bool {
     :single(only) => only < @sizes.size and every size in 0..@sizes.size {
       carton.pairs[size] == if size == only { @terms.single_size_pairs } else { 0 }
     }
+    :former(_) => false
   }
 }
 

@@ -3,52 +3,69 @@
 // claim of the type PackingList.
 import ./cartons { divides }
 import ./order { Order }
-import ./packing_list { PackingList, Scope, is_listed, listed, number_cartons }
+import ./packing_list { Line, PackingList, Scope, is_listed, listed, number_cartons }
 import ./shipment { Shipment, is_finished, ship }
+import ./shipped { shipped_list, shipped_pairs }
 
-// There's a shipment for each of the order's colors.
-pub data Outcome { shipments: List<Shipment>, ready_now: PackingList, whole_order: PackingList }
+// There's a shipment for each of the order's colors. `shipped` has the cartons that have left.
+pub data Outcome {
+  shipments: List<Shipment>,
+  shipped: PackingList,
+  ready_now: PackingList,
+  whole_order: PackingList,
+}
 
 pub fn Outcome.list(self, scope: Scope) -> read PackingList {
   if scope is :ready_now { @ready_now } else { @whole_order }
 }
 
 pub fn work_out(order: Order) -> Outcome {
+  spec gone = result.shipped.lines
   claim result.shipments.size == order.colors.size
-  claim result.ready_now.first == order.terms.first_carton
-    and result.whole_order.first == order.terms.first_carton
 
-  // For every color and size, packed and leftover pairs add up exactly to what's available.
+  // What's ready is numbered on from the shipped cartons, and the whole order begins with them.
+  claim result.ready_now.first
+      == order.terms.first_carton + order.records.sum(record => record.cartons())
+    and result.whole_order.first == order.terms.first_carton
+  claim result.whole_order.lines.size >= gone.size and result.whole_order.lines[..gone.size] == gone
+
+  // For every color and size, shipped, ready and leftover pairs add up exactly to what's finished.
   claim every at, color in order.colors {
     every size in 0..order.sizes.size {
-      listed(result.ready_now.lines, at, size) + result.shipments[at].leftover[size]
-          == color.finished[size]
-        and listed(result.whole_order.lines, at, size)
-            + result.shipments[at].plan.packing.leftover[size]
-          == color.ordered[size]
+      shipped_pairs(order, at, size)
+          + listed(result.ready_now.lines, at, size)
+          + result.shipments[at].leftover[size]
+        == color.finished[size]
     }
   }
 
-  // Each carton is an approved mix, or a full carton of one size.
-  claim every line in result.ready_now.lines + result.whole_order.lines {
-    0 <= line.color < order.colors.size
-      and order.approves(order.colors[line.color], line.lot.carton)
+  // The rest of the plan and its remainder add up to what the shipped pairs leave of the order.
+  claim every at, shipment in result.shipments {
+    shipment.is_rest_of(order, order.colors[at]) and every size in 0..order.sizes.size {
+      shipment.shipped.pairs_of(size) == shipped_pairs(order, at, size)
+        and listed(result.whole_order.lines, at, size) + shipment.plan.packing.leftover[size]
+          == shipped_pairs(order, at, size) + shipment.color.ordered[size]
+    }
   }
 
-  // A shipment never exceeds the allowed overage in any color and size.
+  // Each carton that's yet to ship is an approved mix, or a full carton of one size.
+  claim every line in result.ready_now.lines { is_approved(order, line) }
+  claim every line in result.whole_order.lines { gone.has(line) or is_approved(order, line) }
+
+  // All shipments together never exceed the allowed overage in any color and size.
   claim every at, color in order.colors {
     every size in 0..order.sizes.size {
-      listed(result.ready_now.lines, at, size) * 1000
+      (shipped_pairs(order, at, size) + listed(result.ready_now.lines, at, size)) * 1000
         <= color.ordered[size] * (1000 + order.terms.overage.units)
     }
   }
 
   // The plan leaves no carton unfilled, and assorted cartons come before single-size ones.
-  claim every at, color in order.colors { result.shipments[at].plan.is_full(order, color) }
+  claim every shipment in result.shipments { shipment.plan.is_full(order, shipment.color) }
 
-  // Once a color is finished, each of its planned cartons is on the list that can ship.
+  // Once a color is finished, each of its planned cartons has shipped or is on the list that can.
   claim every line in result.whole_order.lines {
-    if is_finished(order.colors[line.color]) {
+    if not gone.has(line) and is_finished(result.shipments[line.color].color) {
       is_listed(result.ready_now.lines, line.color, line.lot, false)
     }
   }
@@ -64,16 +81,20 @@ pub fn work_out(order: Order) -> Outcome {
 
   // The rest of that list is the extra cartons. They cost the held ones nothing, and no more would
   // fit.
-  claim every at, shipment in result.shipments {
-    shipment.color == order.colors[at]
-      and shipment.keeps_rules(order)
+  claim every shipment in result.shipments {
+    shipment.keeps_rules(order)
       and shipment.plan.has_every_kind(order, shipment.color)
-      and shipment.extra_leaves_enough(order)
-      and shipment.has_all_extra(order)
+      and shipment.extra_leaves_enough()
+      and shipment.has_all_extra()
   }
 
-  shipments = ship(order)
-  ready_now = number_cartons(order, shipments, :ready_now)
-  whole_order = number_cartons(order, shipments, :whole_order)
-  Outcome { shipments, ready_now, whole_order }
+  shipped = shipped_list(order)
+  shipments = ship(order, shipped.lines)
+  ready_now = number_cartons(shipped, shipments, :ready_now)
+  whole_order = number_cartons(shipped, shipments, :whole_order)
+  Outcome { shipments, shipped, ready_now, whole_order }
+}
+
+pub spec fn is_approved(order: Order, line: Line) -> Bool {
+  0 <= line.color < order.colors.size and order.approves(order.colors[line.color], line.lot.carton)
 }

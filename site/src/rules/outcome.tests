@@ -28,8 +28,7 @@ fn expect_nothing_left_unpacked(order: Order) {
   for lot in shipment.held { expect lot.carton.room_in(shipment.leftover, lot.count) == 0 }
 
   expect scarce_sizes([shipment]).is_empty() == (cartons_in(shipment.held) == 0)
-  expect next_run(order, [shipment], Size(shipment.total_short())).freed
-    == [cartons_in(shipment.held)]
+  expect next_run([shipment], Size(shipment.total_short())).freed == [cartons_in(shipment.held)]
 }
 
 test "no carton that could be filled is left unpacked" (

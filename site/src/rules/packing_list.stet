@@ -1,13 +1,13 @@
 // Gives each carton its number. The cartons of one lot share a line, as a run of numbers.
 import ./cartons { Lot, packed, positions }
-import ./order { Order }
 import ./shipment { Shipment }
 
 // A list is either of what can ship now, or of the whole order as it was planned.
 pub type Scope = ready_now | whole_order
 
 // `color` is a position in the order. An extra lot is beyond the plan, and within the overage.
-pub data Line { first: Int, color: Int, lot: Lot, is_extra: Bool }
+// Among an order's shipped cartons, `shipment` has the number of the one that the line left in.
+pub data Line { first: Int, color: Int, lot: Lot, is_extra: Bool, shipment: Int? = none }
 
 pub fn Line.last(self) -> Int { @first + @lot.count - 1 }
 
@@ -78,6 +78,7 @@ fn PackingList.add(edit self, color: Int, lots: [Lot], is_extra: Bool = false) {
   }
 
   claim every line in old @lines { @lines.has(line) }
+  claim @lines.size >= (old @lines).size and @lines[..(old @lines).size] == old @lines
   claim every lot in lots { lot.count == 0 or is_listed(@lines, color, lot, is_extra) }
 
   for lot in lots {
@@ -95,25 +96,31 @@ spec fn planned_lots_in(shipment: Shipment, scope: Scope) -> [Lot] {
   if scope is :ready_now { shipment.ready } else { shipment.plan.packing.lots }
 }
 
-pub fn number_cartons(order: Order, shipments: [Shipment], scope: Scope) -> PackingList {
-  claim result.first == order.terms.first_carton
+// The whole order begins with the shipped cartons, and what's ready is numbered on from them.
+pub fn number_cartons(shipped: PackingList, shipments: [Shipment], scope: Scope) -> PackingList {
+  spec before = if scope is :ready_now { shipped.lines[..0] } else { shipped.lines[..] }
+  claim result.first == if scope is :ready_now { shipped.next } else { shipped.first }
+  claim result.lines.size >= before.size and result.lines[..before.size] == before
   claim every color in 0..shipments.size {
     every size: Int {
-      listed(result.lines, color, size) == packed(lots_in(shipments[color], scope), size)
+      listed(result.lines, color, size)
+        == listed(before, color, size) + packed(lots_in(shipments[color], scope), size)
     }
   }
 
   claim every line in result.lines {
-    0 <= line.color < shipments.size and lots_in(shipments[line.color], scope).has(line.lot)
+    before.has(line)
+      or (0 <= line.color < shipments.size and lots_in(shipments[line.color], scope).has(line.lot))
   }
 
   // A line is marked as extra only if it's beyond the plan, and no planned lot is left off.
   claim every line in result.lines {
-    if line.is_extra {
-      scope is :ready_now and shipments[line.color].extra.has(line.lot)
-    } else {
-      planned_lots_in(shipments[line.color], scope).has(line.lot)
-    }
+    before.has(line)
+      or if line.is_extra {
+        scope is :ready_now and shipments[line.color].extra.has(line.lot)
+      } else {
+        planned_lots_in(shipments[line.color], scope).has(line.lot)
+      }
   }
 
   claim every color, shipment in shipments {
@@ -122,12 +129,12 @@ pub fn number_cartons(order: Order, shipments: [Shipment], scope: Scope) -> Pack
     }
   }
 
-  start = order.terms.first_carton
-  var list = PackingList { first: start, next: start, lines: [] }
+  var list = if scope is :ready_now { PackingList(shipped.next) } else { copy shipped }
   for color, shipment in shipments {
     invariant every other: Int, size: Int {
       listed(list.lines, other, size)
-        == if 0 <= other < color { packed(lots_in(shipments[other], scope), size) } else { 0 }
+        == listed(before, other, size)
+          + if 0 <= other < color { packed(lots_in(shipments[other], scope), size) } else { 0 }
     }
 
     match scope {

@@ -1,9 +1,9 @@
-import ./order { Color }
+import ./order { Color, Order }
+import ./outcome { work_out }
 import ./samples { small_order }
-import ./shipment { ship }
 
 fn runs(order: Order, scope: Scope) -> List<Text> {
-  number_cartons(order, ship(order), scope).lines.map(line => {
+  work_out(order).list(scope).lines.map(line => {
     "{line.first}-{line.last()} {order.colors[line.color].name}{if line.is_extra { " extra" } else { "" }}"
   })
 }

@@ -26,6 +26,7 @@ fn is_within(line: Line, colors: Int, sizes: Int, assortments: Int) -> Bool {
   0 <= line.color < colors and line.lot.carton.pairs.size == sizes and match line.lot.carton.kind {
     :assorted(at) => at < assortments
     :single(size) => size < sizes and line.lot.carton.pairs[size] > 0
+    :former(_) => false
   }
 }
 

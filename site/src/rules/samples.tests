@@ -4,6 +4,7 @@ import ./order { Assortment, CartonNumber, Color, Heading, Order, Pairs, Percent
 import ./outcome { work_out }
 import ./packing_list { Line }
 import ./recording { with_record }
+import ./shipment { Shipment }
 
 // Three sizes, with assortments of 1-2-1 and 0-2-2, and six pairs to a single-size carton.
 pub fn small_order(
@@ -82,6 +83,8 @@ pub fn record_some(order: Order, counts: [Size]) -> Order {
 pub fn record_all(order: Order) -> Order {
   record_some(order, work_out(order).ready_now.lines.map(line => line.lot.count))
 }
+
+pub fn shipments_of(order: Order) -> List<Shipment> { work_out(order).shipments }
 
 // Each line in short, as in "1-5 Black 3/6/3".
 pub fn in_short(colors: [Color], lines: [Line]) -> List<Text> {

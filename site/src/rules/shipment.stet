@@ -1,14 +1,21 @@
 // Works out which of the planned cartons the finished pairs can fill.
-import ./cartons { Lot, Packing, divides, lacks_pairs, pack_most, packed, pairs_in, positions }
-import ./order { Color, Order, Terms, as_stock, max_pairs }
+import ./cartons {
+  Lot, Packing, cartons_in, divides, lacks_pairs, pack_most, packed, pairs_in, positions,
+}
+import ./order { Color, Order, Pairs, as_stock, max_pairs }
+import ./packing_list { Line, listed }
 import ./plan { Plan, plan_color }
 import ./search
+import ./unshipped { Shipped, Unshipped, leaves, shipped_in, unshipped }
 
-// All that's known about one color. `ready` and `held` divide up the plan, lot for lot. `extra` has
-// the cartons beyond the plan that the overage allows, and `leftover` the finished pairs that are
-// in no carton.
+// All that's known about one color's next shipment. Its `color` and `room` are as in Unshipped, so
+// only `shipped` has any pair that has left. `ready` and `held` divide up the plan, lot for lot.
+// `extra` has the cartons beyond the plan that the overage allows, and `leftover` the finished
+// pairs that are in no carton.
 pub type Shipment {
+  pub readonly shipped: Shipped,
   pub readonly color: Color,
+  pub readonly room: List<Size>,
   pub readonly plan: Plan,
   pub readonly ready: List<Lot>,
   pub readonly held: List<Lot>,
@@ -17,6 +24,7 @@ pub type Shipment {
   pub readonly is_best: Bool,
 }
   claim @color.finished.size == @leftover.size and @color.ordered.size == @leftover.size
+  claim @room.size == @leftover.size
   claim every lot in @held { lot.carton.pairs.size == @leftover.size }
   claim every size, ordered in @color.ordered { packed(@plan.packing.lots, size) <= ordered }
   // What the held cartons lack is just what the plan is short of.
@@ -44,9 +52,8 @@ pub spec fn Shipment.keeps_rules(self, order: Order) -> Bool {
     and (every lot in @plan.packing.lots { order.approves(@color, lot.carton) })
     and (every lot in @ready + @extra { order.approves(@color, lot.carton) })
     and every size in 0..order.sizes.size {
-      shipped = packed(@ready, size) + packed(@extra, size)
-      shipped + @leftover[size] == @color.finished[size]
-        and shipped * 1000 <= @color.ordered[size] * (1000 + order.terms.overage.units)
+      leaving = packed(@ready, size) + packed(@extra, size)
+      leaving + @leftover[size] == @color.finished[size] and leaving <= @room[size]
     }
 }
 
@@ -64,22 +71,19 @@ pub spec fn Shipment.holds_only_unfillable(self) -> Bool {
 
 // Extra cartons never take a pair that a held carton is waiting with, and never use up the
 // allowance that it will need when it follows them.
-pub spec fn Shipment.extra_leaves_enough(self, order: Order) -> Bool {
+pub spec fn Shipment.extra_leaves_enough(self) -> Bool {
   every size in 0..@leftover.size {
     whole = packed(@plan.packing.lots, size) + packed(@extra, size)
-    (packed(@extra, size) == 0 or whole <= @color.finished[size])
-      and whole * 1000 <= @color.ordered[size] * (1000 + order.terms.overage.units)
+    (packed(@extra, size) == 0 or whole <= @color.finished[size]) and whole <= @room[size]
   }
 }
 
 // One more extra carton of any kind would need pairs that aren't finished, or exceed the overage.
-pub spec fn Shipment.has_all_extra(self, order: Order) -> Bool {
+pub spec fn Shipment.has_all_extra(self) -> Bool {
   every lot in @plan.packing.lots {
     not lot.carton.has_pairs() or any size in 0..@leftover.size {
       whole = packed(@plan.packing.lots, size) + packed(@extra, size) + lot.carton.pairs_of(size)
-      lot.carton.pairs_of(size) > 0
-        and (whole > @color.finished[size]
-          or whole * 1000 > @color.ordered[size] * (1000 + order.terms.overage.units))
+      lot.carton.pairs_of(size) > 0 and (whole > @color.finished[size] or whole > @room[size])
     }
   }
 }
@@ -89,21 +93,49 @@ pub spec fn is_finished(color: Color) -> Bool {
     and every size, pairs in color.ordered { color.finished[size] >= pairs }
 }
 
-pub fn ship_color(order: Order, color: Color) -> Shipment {
-  require color.ordered.size == order.sizes.size and color.finished.size == order.sizes.size
-  claim result.color == color and result.keeps_rules(order)
-  spec planned = result.plan.packing.lots
-  claim divides(planned, result.ready, result.held)
-  claim result.plan.is_full(order, color) and result.plan.has_every_kind(order, color)
-  claim result.holds_only_unfillable()
-  claim if is_finished(color) { result.ready == planned }
-  claim result.extra_leaves_enough(order) and result.has_all_extra(order)
+// All of the rules above, together.
+pub spec fn Shipment.is_sound(self, order: Order) -> Bool {
+  @keeps_rules(order)
+    and divides(@plan.packing.lots, @ready, @held)
+    and @plan.is_full(order, @color)
+    and @plan.has_every_kind(order, @color)
+    and @holds_only_unfillable()
+    and (not is_finished(@color) or @ready == @plan.packing.lots)
+    and @extra_leaves_enough()
+    and @has_all_extra()
+}
 
+// Whether the shipment is of what the shipped pairs leave of this color.
+pub spec fn Shipment.is_rest_of(self, order: Order, color: Color) -> Bool {
+  leaves(color, order.terms, @shipped, Unshipped { color: @color, room: @room })
+}
+
+pub fn ship_color(order: Order, color: Color, shipped: Shipped) -> Shipment {
+  require color.ordered.size == order.sizes.size and color.finished.size == order.sizes.size
+  claim result.shipped == shipped and result.is_rest_of(order, color)
+  claim result.is_sound(order)
+
+  left = unshipped(color, order.terms, shipped)
+  fill(order, shipped, left)
+}
+
+// How many planned cartons would be ready if these were the finished pairs that haven't shipped.
+pub fn Shipment.ready_with(self, finished: [Pairs]) -> Int {
+  lots = @plan.packing.lots
+  for_plan = List.filled_by(finished.size, size => Size(min(finished[size], pairs_in(lots, size))))
+  cartons_in(most_cartons(for_plan, lots).0.lots)
+}
+
+fn fill(order: Order, shipped: Shipped, left: Unshipped) -> Shipment {
+  claim result.shipped == shipped and result.color == left.color and result.room == left.room
+  claim result.is_sound(order)
+
+  (color, room) = (left.color, left.room)
   plan = plan_color(order, color)
   lots = plan.packing.lots
   sizes = order.sizes.size
   needed = List.filled_by(sizes, size => Size(pairs_in(lots, size)))
-  (for_plan, spare) = divide(color, order.terms, needed)
+  (for_plan, spare) = divide(left, needed)
   (ready, is_ready_best) = most_cartons(for_plan, lots)
   (extra, is_extra_best) = most_cartons(spare, lots.map(lot => lot.with_count(max_pairs)))
   held = List.filled_by(lots.size, at => lots[at].with_count(lots[at].count - ready.lots[at].count))
@@ -153,12 +185,13 @@ pub fn ship_color(order: Order, color: Color) -> Shipment {
   prove every at, lot in lots { lot.carton == extra.lots[at].carton }
   prove every size in 0..sizes {
     spec most = needed[size] + packed(extra.lots, size) + extra.leftover[size] + 1
-    most > color.finished[size]
-      or most * 1000 > color.ordered[size] * (1000 + order.terms.overage.units)
+    most > color.finished[size] or most > room[size]
   }
 
   Shipment {
+    shipped,
     color,
+    room,
     plan,
     ready: ready.lots,
     held,
@@ -170,11 +203,8 @@ pub fn ship_color(order: Order, color: Color) -> Shipment {
 
 // Divides the finished pairs into those that the plan needs, and the spare ones that may still be
 // shipped. Any beyond the overage are in neither.
-fn divide(color: Color, terms: Terms, needed: [Size]) -> (List<Size>, List<Size>) {
-  usable = List.filled_by(
-    needed.size,
-    size => min(color.finished[size], terms.allowed(color.ordered[size])),
-  )
+fn divide(left: Unshipped, needed: [Size]) -> (List<Size>, List<Size>) {
+  usable = List.filled_by(needed.size, size => min(left.color.finished[size], left.room[size]))
   for_plan = List.filled_by(needed.size, size => Size(min(usable[size], needed[size])))
   (for_plan, List.filled_by(needed.size, size => Size(usable[size] - for_plan[size])))
 }
@@ -194,29 +224,24 @@ fn most_cartons(stock: [Size], limits: [Lot]) -> (Packing, Bool) {
   (pack_most(stock, limits, proposal.lots.map(lot => lot.count)), proposal.is_best)
 }
 
-pub fn ship(order: Order) -> List<Shipment> {
+// `shipped` has the cartons of the order's earlier shipments.
+pub fn ship(order: Order, shipped: [Line]) -> List<Shipment> {
   claim result.size == order.colors.size
   claim every at, shipment in result {
-    shipment.color == order.colors[at] and shipment.keeps_rules(order)
+    shipment.is_rest_of(order, order.colors[at]) and shipment.is_sound(order)
   }
 
-  claim every at, shipment in result { shipment.plan.is_full(order, order.colors[at]) }
-  claim every shipment in result {
-    divides(shipment.plan.packing.lots, shipment.ready, shipment.held)
-      and shipment.holds_only_unfillable()
+  claim every at, shipment in result {
+    every size: Int {
+      packed(shipment.shipped.planned, size) + packed(shipment.shipped.extra, size)
+        == listed(shipped, at, size)
+    }
   }
 
-  claim every shipment in result {
-    if is_finished(shipment.color) { shipment.ready == shipment.plan.packing.lots }
-  }
-
-  claim every shipment in result {
-    shipment.plan.has_every_kind(order, shipment.color)
-      and shipment.extra_leaves_enough(order)
-      and shipment.has_all_extra(order)
-  }
-
-  order.colors.map(color => ship_color(order, color))
+  List.filled_by(
+    order.colors.size,
+    at => ship_color(order, order.colors[at], shipped_in(shipped, at)),
+  )
 }
 
 // The cartons that can leave now.

@@ -1,6 +1,6 @@
 import ./cartons { cartons_in }
 import ./order { Pairs, Percent }
-import ./samples { small_order }
+import ./samples { shipments_of, small_order }
 
 type Some = Int where 0 <= it <= 40
 
@@ -9,7 +9,7 @@ fn shipped(
   take finished: List<Pairs>,
   overage: Percent = 0,
 ) -> Shipment {
-  ship(small_order(ordered, finished, overage))[0]
+  shipments_of(small_order(ordered, finished, overage))[0]
 }
 
 fn counts(lots: [Lot]) -> List<Size> { lots.map(lot => lot.count) }

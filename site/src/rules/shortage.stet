@@ -1,8 +1,7 @@
 // What a shortage costs, and which pairs to make first.
 import ./batches { Job, exceeds, has_no_repeats, jobs_for, makes, sorted_batches }
 import ./cartons { Lot, cartons_in }
-import ./order { Order, Pairs }
-import ./shipment { Shipment, ship_color, short_in }
+import ./shipment { Shipment, short_in }
 
 // `holds_up` is how many planned cartons couldn't ship even if every other size were complete.
 pub data Scarcity { color: Size, size: Size, short: Size, holds_up: Int }
@@ -53,7 +52,7 @@ fn fewest_to_hold(lots: [Lot], size: Size, short: Size) -> Int {
 pub data Run { jobs: List<Job>, freed: List<Int> }
 
 // Spends at most `capacity` pairs on the held cartons, starting with those that lack the fewest.
-pub fn next_run(order: Order, shipments: [Shipment], capacity: Size) -> Run {
+pub fn next_run(shipments: [Shipment], capacity: Size) -> Run {
   spec unspent = capacity - result.jobs.sum(job => job.pairs)
   claim unspent >= 0
   claim has_no_repeats(result.jobs) and result.freed.size == shipments.size
@@ -76,19 +75,17 @@ pub fn next_run(order: Order, shipments: [Shipment], capacity: Size) -> Run {
 
   jobs = jobs_for(sorted_batches(shipments), capacity)
   freed = List.filled_by(shipments.size, color => {
-    cartons_freed(order, shipments[color], jobs.filter(job => job.color == color))
+    cartons_freed(shipments[color], jobs.filter(job => job.color == color))
   })
 
   Run { jobs, freed }
 }
 
-// Ships the color afresh, so that this is just what the page will show once the pairs are entered.
-fn cartons_freed(order: Order, shipment: Shipment, jobs: [Job]) -> Int {
+// Fills the plan afresh, so that this is just what the page will show once the pairs are entered.
+fn cartons_freed(shipment: Shipment, jobs: [Job]) -> Int {
   if jobs.is_empty() { return 0 }
-  var color = copy shipment.color
-  for job in jobs {
-    color.finished[job.size] = Pairs(color.finished[job.size] + job.pairs)
-  }
+  var finished = copy shipment.color.finished
+  for job in jobs { finished[job.size] += job.pairs }
 
-  cartons_in(ship_color(order, color).ready) - cartons_in(shipment.ready)
+  shipment.ready_with(finished) - cartons_in(shipment.ready)
 }

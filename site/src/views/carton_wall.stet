@@ -13,12 +13,13 @@ Say is translated
 const max_boxes = 600
 
 // An assortment's color goes by its position in the order. `loose` is for pairs in no carton.
-pub type Look = mix(Size) | single | loose | ready | next | held | extra
+pub type Look = mix(Size) | single | loose | ready | next | held | extra | shipped
 
 pub fn look_of(kind: Kind) -> Look {
   match kind {
     :assorted(at) => :mix(at)
     :single(_) => :single
+    :former(_) => :shipped
   }
 }
 
@@ -31,6 +32,7 @@ pub view CartonIcon(look: Look) {
     :next => <i class="carton next"></i>
     :held => <i class="carton held"></i>
     :extra => <i class="carton extra"></i>
+    :shipped => <i class="carton shipped"></i>
   }
 }
 

@@ -63,6 +63,7 @@ fn held_rows(order: Order, shipment: Shipment) -> List<Row> {
 fn name_of(order: Order, kind: Kind) -> Text {
   match kind {
     :assorted(at) => say(:assortment(order.assortments[at].name))
+    :former(name) => say(:assortment(name))
     :single(size) => say(:single(order.sizes[size]))
   }
 }

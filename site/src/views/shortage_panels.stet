@@ -34,7 +34,7 @@ const short_list = 6
 
 var capacity: Size = 60
 
-pub live run = next_run(desk.order, desk.outcome.shipments, @capacity)
+pub live run = next_run(desk.outcome.shipments, @capacity)
 
 fn name_of(order: Order, color: Size, size: Size) -> Text {
   say(:color_size(order.colors[color].name, order.sizes[size]))

@@ -1,0 +1,64 @@
+// Takes the shipped pairs out of a color, to leave what's still to be planned and packed.
+import ./cartons { Lot, packed, pairs_in }
+import ./order { Color, Order, Pairs, Terms }
+import ./packing_list { Line, listed }
+
+// One color's shipped cartons: those that were planned, and the extra ones.
+pub data Shipped { planned: List<Lot> = [], extra: List<Lot> = [] }
+
+pub fn Shipped.lots(self) -> List<Lot> { @planned + @extra }
+
+pub fn Shipped.pairs_of(self, size: Int) -> Int {
+  claim result == packed(@planned, size) + packed(@extra, size)
+
+  pairs_in(@planned, size) + pairs_in(@extra, size)
+}
+
+pub fn shipped_in(lines: [Line], color: Int) -> Shipped {
+  claim every size: Int {
+    packed(result.planned, size) + packed(result.extra, size) == listed(lines, color, size)
+  }
+
+  var shipped = Shipped {}
+  for line in lines {
+    if line.color != color { continue }
+    if line.is_extra { shipped.extra.push(line.lot) } else { shipped.planned.push(line.lot) }
+  }
+
+  shipped
+}
+
+// In `color`, only the ordered pairs that are left to plan and the finished pairs that haven't
+// shipped. `room` has how many more pairs of each size the overage lets ship.
+pub data Unshipped { color: Color, room: List<Size> }
+  where color.ordered.size == room.size and color.finished.size == room.size
+
+pub fn unshipped(color: Color, terms: Terms, shipped: Shipped) -> Unshipped {
+  require color.finished.size == color.ordered.size
+  claim leaves(color, terms, shipped, result)
+
+  sizes = color.ordered.size
+  room =
+    List.filled_by(sizes, size => Size(terms.allowed(color.ordered[size]) - shipped.pairs_of(size)))
+  ordered = List.filled_by(sizes, size => {
+    Pairs(min(max(0, color.ordered[size] - pairs_in(shipped.planned, size)), room[size]))
+  })
+
+  finished = List.filled_by(sizes, size => Pairs(color.finished[size] - shipped.pairs_of(size)))
+  Unshipped { color: Color { ..color, ordered, finished }, room }
+}
+
+// The overage is for all shipments together. What's left to plan is the ordered pairs less those in
+// planned cartons, and less any extra ones that the overage is too small to cover.
+pub spec fn leaves(color: Color, terms: Terms, shipped: Shipped, left: Unshipped) -> Bool {
+  left.color == Color { ..color, ordered: left.color.ordered, finished: left.color.finished }
+    and left.room.size == color.ordered.size
+    and left.room.size == color.finished.size
+    and every size, ordered in color.ordered {
+      (planned, extra) = (packed(shipped.planned, size), packed(shipped.extra, size))
+      overage = ordered * terms.overage.units / 1000
+      left.color.finished[size] == color.finished[size] - planned - extra
+        and left.room[size] == ordered + overage - planned - extra
+        and left.color.ordered[size] == max(0, ordered - planned - max(0, extra - overage))
+    }
+}
