@@ -91,11 +91,15 @@ pub fn Order.assorted_cartons(self, color: Color) -> List<Carton> {
 
   var found = List<Carton>()
   for at, assortment in @assortments {
-    if color.barred.has(assortment.id) or assortment.mix.all(pairs => pairs == 0) { continue }
+    if not color.may_use(assortment) { continue }
     found.push(Carton { kind: :assorted(at), pairs: as_stock(assortment.mix) })
   }
 
   found
+}
+
+pub fn Color.may_use(self, assortment: Assortment) -> Bool {
+  not @barred.has(assortment.id) and assortment.mix.any(pairs => pairs > 0)
 }
 
 pub spec fn can_use(color: Color, assortment: Assortment) -> Bool {

@@ -1,4 +1,5 @@
 // Fits what was ordered into assorted cartons, then single-size cartons, and a remainder.
+import ./carry_on { Counts }
 import ./cartons { Carton, Lot, Packing, lacks_pairs, pack, pack_most, packed }
 import ./order { Color, Order, as_stock, can_use, max_pairs }
 import ./remainder { with_least_remainder }
@@ -34,14 +35,14 @@ spec fn has_every_mix(lots: [Lot], order: Order, color: Color) -> Bool {
   }
 }
 
-// Puts as many pairs as possible in assorted cartons.
-pub fn plan_color(order: Order, color: Color) -> Plan {
+// Puts as many pairs as possible in assorted cartons. `kept` saves searching for their counts.
+pub fn plan_color(order: Order, color: Color, kept: read Counts? = none) -> Plan {
   require color.ordered.size == order.sizes.size
   claim result.packing.available == as_stock(color.ordered)
   claim every lot in result.packing.lots { order.approves(color, lot.carton) }
   claim result.is_full(order, color) and result.has_every_kind(order, color)
 
-  (assorted, is_best) = pack_assorted(order, color)
+  (assorted, is_best) = pack_assorted(order, color, kept)
   singles = pack_singles(order, assorted)
   packing = assorted.followed_by(singles)
   prove packing.lots.filter(lot => lot.carton.kind is :assorted(_)) == assorted.lots
@@ -49,7 +50,7 @@ pub fn plan_color(order: Order, color: Color) -> Plan {
 }
 
 // Also returns whether the search was sure that no other fit has more pairs.
-fn pack_assorted(order: Order, color: Color) -> (Packing, Bool) {
+fn pack_assorted(order: Order, color: Color, kept: read Counts?) -> (Packing, Bool) {
   require color.ordered.size == order.sizes.size
   claim result.0.available == as_stock(color.ordered) and has_every_mix(result.0.lots, order, color)
   claim every lot in result.0.lots {
@@ -65,14 +66,19 @@ fn pack_assorted(order: Order, color: Color) -> (Packing, Bool) {
   stock = as_stock(color.ordered)
   kinds = order.assorted_cartons(color)
   limits = unlimited(kinds)
-  proposal = search.propose(stock, limits, :most_pairs)
-  traded = with_least_remainder(stock, proposal.lots, order.terms.single_size_pairs)
-  packing = pack_most(stock, limits, traded.map(lot => lot.count))
+  proposal = kept else best_counts(stock, limits, order.terms.single_size_pairs)
+  packing = pack_most(stock, limits, proposal.counts)
   prove every at, carton in kinds { lacks_pairs(packing.leftover, carton) } by {
     cartons.high_limit_is_no_limit(packing, packing.lots[at], max_pairs)
   }
 
   (packing, proposal.is_best)
+}
+
+fn best_counts(stock: [Size], limits: [Lot], per_carton: Int) -> Counts {
+  proposal = search.propose(stock, limits, :most_pairs)
+  traded = with_least_remainder(stock, proposal.lots, per_carton)
+  Counts { counts: traded.map(lot => lot.count), is_best: proposal.is_best }
 }
 
 // The single-size cartons take all that they can of what the assorted ones have left.

@@ -1,10 +1,13 @@
 // A shipment that has left. It keeps its own copy of the order as it stood, so that no later change
 // can alter how it reads.
 import time
+import ./carry_on { Rest }
+import ./cartons { positions }
 import ./order { Assortment, Color, Heading, Order, Terms }
 import ./packing_list { Line, runs_on }
 
-// The lines' colors, sizes and assortments are positions in the record's own lists.
+// The lines' colors, sizes and assortments are positions in the record's own lists. `rests` has
+// what the shipment left of each color.
 pub data Record {
   date: time.Date,
   reference: Text,
@@ -15,11 +18,13 @@ pub data Record {
   terms: Terms,
   first: Int,
   lines: List<Line>,
+  rests: List<Rest>,
 }
   where colors.all(color => color.ordered.size == sizes.size and color.finished.size == sizes.size)
       and assortments.all(assortment => assortment.mix.size == sizes.size)
       and lines.all(line => is_within(line, colors.size, sizes.size, assortments.size))
-      and runs_on(first, lines),
+      and runs_on(first, lines)
+      and has_rests(rests, colors, sizes.size, assortments),
     "must have one number for each size in every row, and cartons that are numbered in order"
 
 fn is_within(line: Line, colors: Int, sizes: Int, assortments: Int) -> Bool {
@@ -28,6 +33,12 @@ fn is_within(line: Line, colors: Int, sizes: Int, assortments: Int) -> Bool {
     :single(size) => size < sizes and line.lot.carton.pairs[size] > 0
     :former(_) => false
   }
+}
+
+fn has_rests(rests: [Rest], colors: [Color], sizes: Int, assortments: [Assortment]) -> Bool {
+  rests.size == colors.size and positions(colors.size).all(at => {
+    rests[at].has_sizes(sizes, assortments.count(it => colors[at].may_use(it)))
+  })
 }
 
 // The order as it stood, without its earlier shipments.

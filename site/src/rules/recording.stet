@@ -1,5 +1,6 @@
 // Records a shipment, and takes the latest one back.
 import time
+import ./carry_on { rest_after }
 import ./order { Color, Order }
 import ./outcome { work_out }
 import ./packing_list { Line, PackingList }
@@ -67,6 +68,9 @@ pub fn with_record(order: Order, counts: [Size], date: time.Date, reference: Str
     terms: order.terms,
     first: taken.first,
     lines: taken.lines,
+    rests: List.filled_by(colors.size, at => {
+      rest_after(outcome.shipments[at], taken.lines.filter(line => line.color == at))
+    }),
   }
 
   Order { ..order, colors, records: order.records + [record] }

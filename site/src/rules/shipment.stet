@@ -1,4 +1,5 @@
 // Works out which of the planned cartons the finished pairs can fill.
+import ./carry_on { Counts, Kept, kept_for }
 import ./cartons {
   Lot, Packing, cartons_in, divides, lacks_pairs, pack_most, packed, pairs_in, positions,
 }
@@ -17,6 +18,8 @@ pub type Shipment {
   pub readonly color: Color,
   pub readonly room: List<Size>,
   pub readonly plan: Plan,
+  // The plan's leftover pairs, and any that a shipped extra carton has taken from among them.
+  pub readonly remainder: List<Size>,
   pub readonly ready: List<Lot>,
   pub readonly held: List<Lot>,
   pub readonly extra: List<Lot>,
@@ -116,33 +119,39 @@ pub fn ship_color(order: Order, color: Color, shipped: Shipped) -> Shipment {
   claim result.is_sound(order)
 
   left = unshipped(color, order.terms, shipped)
-  fill(order, shipped, left)
+  fill(order, shipped, left, kept_for(order, color, left.color.ordered))
 }
 
 // How many planned cartons would be ready if these were the finished pairs that haven't shipped.
 pub fn Shipment.ready_with(self, finished: [Pairs]) -> Int {
   lots = @plan.packing.lots
   for_plan = List.filled_by(finished.size, size => Size(min(finished[size], pairs_in(lots, size))))
-  cartons_in(most_cartons(for_plan, lots).0.lots)
+  cartons_in(most_cartons(for_plan, lots, none).0.lots)
 }
 
-fn fill(order: Order, shipped: Shipped, left: Unshipped) -> Shipment {
+fn fill(order: Order, shipped: Shipped, left: Unshipped, kept: Kept?) -> Shipment {
   claim result.shipped == shipped and result.color == left.color and result.room == left.room
   claim result.is_sound(order)
 
   (color, room) = (left.color, left.room)
-  plan = plan_color(order, color)
+  plan = plan_color(order, color, kept: kept?.plan)
   lots = plan.packing.lots
   sizes = order.sizes.size
   needed = List.filled_by(sizes, size => Size(pairs_in(lots, size)))
   (for_plan, spare) = divide(left, needed)
-  (ready, is_ready_best) = most_cartons(for_plan, lots)
-  (extra, is_extra_best) = most_cartons(spare, lots.map(lot => lot.with_count(max_pairs)))
+  (ready, is_ready_best) = most_cartons(for_plan, lots, kept?.ready)
+  (extra, is_extra_best) =
+    most_cartons(spare, lots.map(lot => lot.with_count(max_pairs)), kept?.extra)
   held = List.filled_by(lots.size, at => lots[at].with_count(lots[at].count - ready.lots[at].count))
   leftover = List.filled_by(
     sizes,
     size => Size(color.finished[size] - pairs_in(ready.lots, size) - pairs_in(extra.lots, size)),
   )
+
+  remainder = match kept {
+    some(it) => List.filled_by(sizes, size => Size(it.remaining[size] - needed[size]))
+    none => copy plan.packing.leftover
+  }
 
   // The held cartons need whatever the ready ones leave of the plan.
   prove divides(lots, ready.lots, held)
@@ -193,6 +202,7 @@ fn fill(order: Order, shipped: Shipped, left: Unshipped) -> Shipment {
     color,
     room,
     plan,
+    remainder,
     ready: ready.lots,
     held,
     extra: extra.lots,
@@ -210,7 +220,7 @@ fn divide(left: Unshipped, needed: [Size]) -> (List<Size>, List<Size>) {
 }
 
 // Also returns whether the search was sure that no more cartons can be filled.
-fn most_cartons(stock: [Size], limits: [Lot]) -> (Packing, Bool) {
+fn most_cartons(stock: [Size], limits: [Lot], kept: read Counts?) -> (Packing, Bool) {
   claim result.0.available == stock and result.0.lots.size == limits.size
   claim every at, lot in result.0.lots {
     lot.carton == limits[at].carton and lot.count <= limits[at].count
@@ -220,6 +230,7 @@ fn most_cartons(stock: [Size], limits: [Lot]) -> (Packing, Bool) {
     lot.count == limits[at].count or lacks_pairs(result.0.leftover, lot.carton)
   }
 
+  if kept is some(it) { return (pack_most(stock, limits, it.counts), it.is_best) }
   proposal = search.propose(stock, limits, :most_cartons)
   (pack_most(stock, limits, proposal.lots.map(lot => lot.count)), proposal.is_best)
 }

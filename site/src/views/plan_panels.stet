@@ -34,7 +34,7 @@ pub view PlanFigures() {
   lots = desk.outcome.shipments.flat_map(shipment => shipment.plan.packing.lots)
   assorted = lots.filter(lot => lot.is_assorted())
   single = lots.filter(lot => not lot.is_assorted())
-  remainder = desk.outcome.shipments.sum(shipment => shipment.plan.packing.leftover.sum())
+  remainder = desk.outcome.shipments.sum(shipment => shipment.remainder.sum())
 
   <Figures
     figures={[
@@ -85,7 +85,7 @@ fn shelf(order: Order, shipment: Shipment) -> Shelf {
   stacks.push(Stack { look: :single, label: say(:single_size), count: singles })
   Shelf {
     name: shipment.color.name,
-    summary: say(:shelf(cartons_in(packing.lots), packing.leftover.sum())),
+    summary: say(:shelf(cartons_in(packing.lots), shipment.remainder.sum())),
     stacks,
   }
 }
@@ -126,7 +126,7 @@ fn breakdown_rows(order: Order, shipment: Shipment) -> List<Row> {
     rows.push(lots_row(Cell { text: say(:single_size), look: :single }, singles, order.sizes.size))
   }
 
-  remainder = sheet.numbers(packing.leftover.map(pairs => Int(pairs)), :warning)
+  remainder = sheet.numbers(shipment.remainder.map(pairs => Int(pairs)), :warning)
   rows + [Row { cells: [Cell { text: say(:remainder), look: :loose }] + remainder }]
 }
 

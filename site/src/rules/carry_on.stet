@@ -1,0 +1,81 @@
+// Carries a color's cartons on from the latest shipment. There are often several equally good fits,
+// so searching again for what's left could reshuffle cartons that are already packed. Like the
+// search's answer, what's kept here is only a proposal, and `cartons.pack_most` decides.
+import ./cartons { Lot, pairs_in, positions }
+import ./order { Color, Order, Pairs, as_stock }
+import ./packing_list { Line }
+import ./shipment { Shipment }
+import ./shipped { columns_in, moved }
+
+// How many there are of each lot. `is_best` is false if the search for them stopped early.
+pub data Counts { counts: List<Size>, is_best: Bool }
+
+// What a shipment left of one color. `remaining` has the pairs in the rest of its plan and in its
+// remainder. The lots are each assortment that it may use and then, except in `plan`, each size.
+pub data Rest { remaining: List<Size>, plan: Counts, ready: Counts, extra: Counts }
+
+pub fn Rest.has_sizes(self, sizes: Int, mixes: Int) -> Bool {
+  @remaining.size == sizes
+    and @plan.counts.size == mixes
+    and @ready.counts.size == mixes + sizes
+    and @extra.counts.size == mixes + sizes
+}
+
+// `taken` has the color's lines in the shipment.
+pub fn rest_after(shipment: Shipment, taken: [Line]) -> Rest {
+  planned = taken.filter(line => not line.is_extra).map(line => line.lot)
+  extra = taken.filter(line => line.is_extra).map(line => line.lot)
+  lots = shipment.plan.packing.lots
+  assorted = lots.filter(lot => lot.is_assorted())
+  Rest {
+    remaining: List.filled_by(shipment.remainder.size, size => {
+      Size(pairs_in(lots, size) - pairs_in(planned, size) + shipment.remainder[size])
+    }),
+    plan: Counts { counts: less(assorted, planned), is_best: shipment.plan.is_best },
+    ready: Counts { counts: less(shipment.ready, planned), is_best: shipment.is_best },
+    extra: Counts { counts: less(shipment.extra, extra), is_best: shipment.is_best },
+  }
+}
+
+fn less(lots: [Lot], taken: [Lot]) -> List<Size> {
+  lots.map(lot => {
+    Size(lot.count - taken.filter(it => it.carton.kind == lot.carton.kind).sum(it => it.count))
+  })
+}
+
+// What still stands of a Rest, under the order's present sizes.
+pub data Kept { remaining: List<Size>, plan: Counts, ready: Counts?, extra: Counts? }
+
+// Returns none if the color has to be planned afresh. `to_plan` is what today's overage leaves of
+// its ordered pairs.
+pub fn kept_for(order: Order, color: Color, to_plan: [Pairs]) -> Kept? {
+  record = try order.records.last()
+  at = try record.colors.find_where(it => it.id == color.id)
+  (was, rest, columns) = (record.colors[at], record.rests[at], columns_in(record, order))
+  mixes =
+    record.assortments.filter(it => was.may_use(it)).map(it => moved(as_stock(it.mix), columns))
+  is_as_planned = moved(as_stock(was.ordered), columns) == as_stock(color.ordered)
+    and mixes == order.assorted_cartons(color).map(carton => carton.pairs)
+    and record.terms.single_size_pairs == order.terms.single_size_pairs
+  if not is_as_planned { return none }
+
+  // An extra carton may have taken some of the remainder, which `to_plan` then lacks. Those pairs
+  // only count toward the order if the overage is cut.
+  remaining = moved(rest.remaining, columns)
+  is_cut = order.terms.overage < record.terms.overage
+  if is_cut and remaining != as_stock(to_plan) { return none }
+  if positions(to_plan.size).any(size => to_plan[size] > remaining[size]) { return none }
+
+  is_as_filled = moved(as_stock(was.finished), columns) == as_stock(color.finished)
+  has_same_room = is_as_filled and order.terms.overage == record.terms.overage
+  Kept {
+    remaining,
+    plan: rest.plan,
+    ready: if is_as_filled { rest.ready.moved(mixes.size, columns) } else { none },
+    extra: if has_same_room { rest.extra.moved(mixes.size, columns) } else { none },
+  }
+}
+
+fn Counts.moved(self, mixes: Size, columns: [Size?]) -> Counts {
+  Counts { ..self, counts: @counts[..mixes] + moved(@counts[mixes..], columns) }
+}
