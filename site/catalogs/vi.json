@@ -187,6 +187,11 @@
   "deleted: {title} was deleted. Undo brings it back.": "Đã xóa {title}. Bấm Hoàn tác để lấy lại.",
   "undo: Undo": "Hoàn tác",
   "redo: Redo": "Làm lại",
+  "first_carton: The first carton number can't be changed, since cartons have already shipped.": "Không thể đổi số thứ tự thùng đầu, vì đã có thùng xuất đi.",
+  "color_removed: {color} can't be removed, since {pairs, plural, one {# pair of it has} other {# pairs of it have}} shipped.": "Không thể xóa màu {color}, vì màu này đã xuất {pairs, number} đôi.",
+  "size_removed: Size {size} can't be removed, since {pairs, plural, one {# pair of it has} other {# pairs of it have}} shipped ({colors}).": "Không thể xóa size {size}, vì size này đã xuất {pairs, number} đôi ({colors}).",
+  "too_few_finished: {color}, size {size} has {pairs, plural, one {# pair} other {# pairs}} shipped, so it can't have fewer finished. Finished pairs include the shipped ones.": "{color}, size {size} đã xuất {pairs, number} đôi, nên số thành phẩm không thể ít hơn. Số đôi thành phẩm tính cả số đã xuất.",
+  "beyond_overage: {color}, size {size} has {pairs, plural, one {# pair} other {# pairs}} shipped, which would be beyond the ordered pairs and their overage.": "{color}, size {size} đã xuất {pairs, number} đôi, nên sẽ vượt quá số đặt hàng cộng dung sai.",
   "document: Size Run: shoe carton packing": "Size Run: đóng thùng giày theo size",
   "text: Your changes couldn't be saved on this device.": "Không lưu được thay đổi của bạn trên thiết bị này.",
   "text: A change wasn't kept, because its item has been closed, replaced or removed.": "Một thay đổi chưa được lưu, vì mục đó đã bị đóng, thay thế hoặc xóa.",

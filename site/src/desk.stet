@@ -1,4 +1,5 @@
 // The page's state: the saved orders, the one that's open, and all that follows from it.
+import locale
 import messages
 import storage
 import extra/undo
@@ -6,9 +7,15 @@ import widgets/toasts
 import ./rules/book { Book, first_book }
 import ./rules/order { Order }
 import ./rules/outcome { work_out }
+import ./rules/revising { Refusal, revised }
 
-table Say     | text: Literal? {
-  missed_save | `Another tab had changed the orders, so that wasn't saved. Check them, and try again.`
+table Say                                | text: Literal? {
+  missed_save                            | `Another tab had changed the orders, so that wasn't saved. Check them, and try again.`
+  first_carton                           | `The first carton number can't be changed, since cartons have already shipped.`
+  color_removed(color: Text, pairs: Int) | `{color} can't be removed, since {pairs, plural, one {# pair of it has} other {# pairs of it have}} shipped.`
+  size_removed(size: Text, pairs: Int, colors: Text) | `Size {size} can't be removed, since {pairs, plural, one {# pair of it has} other {# pairs of it have}} shipped ({colors}).`
+  too_few_finished(color: Text, size: Text, pairs: Int) | `{color}, size {size} has {pairs, plural, one {# pair} other {# pairs}} shipped, so it can't have fewer finished. Finished pairs include the shipped ones.`
+  beyond_overage(color: Text, size: Text, pairs: Int) | `{color}, size {size} has {pairs, plural, one {# pair} other {# pairs}} shipped, which would be beyond the ordered pairs and their overage.`
 }
 
 Say is translated
@@ -53,13 +60,32 @@ task hold_open_order {
   if @chosen.value != @open_id { open(@open_id) }
 }
 
-// Changes the open order, as one step that can be undone. A change that fails leaves it as it was.
+// Changes the open order, as one step that can be undone. A change that fails leaves it as it was,
+// and so does one that its shipments rule out.
 pub fn change<E>(make_change: fn(edit Order) fails E) fails E {
   var changed = copy @order
   make_change(edit changed)
   if changed == @order { return }
+  put(revised(@order, changed) catch refusal { return toasts.show(explain(refusal), kind: :error) })
+}
+
+fn put(changed: Order) {
   id = @open_id
   _ = take_step(book => book.put(id, changed))
+}
+
+pub fn explain(refusal: Refusal) -> Text {
+  say(match refusal {
+    :first_carton => :first_carton
+    :color_removed(color, pairs) => :color_removed(color, pairs)
+    :size_removed(size, shipped) => :size_removed(
+      size,
+      shipped.sum(((_, pairs)) => pairs),
+      shipped.map(((color, pairs)) => "{color}: {locale.number(pairs)}").join(", "),
+    )
+    :too_few_finished(color, size, pairs) => :too_few_finished(color, size, pairs)
+    :beyond_overage(color, size, pairs) => :beyond_overage(color, size, pairs)
+  })
 }
 
 pub fn open(id: Int) { @chosen.set(id) }

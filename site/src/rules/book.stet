@@ -2,8 +2,10 @@
 import json { Json }
 import ./example { example_order }
 import ./order { Order }
+import ./revising { fits_records }
 
 pub data Filed { id: Int, order: Order }
+  where order.records.is_empty() or fits_records(order), "must agree with its shipments"
 
 pub data Book { orders: List<Filed>, next_id: Int } where orders.size > 0
 

@@ -4,6 +4,7 @@ import messages
 import extra/data_table/cells
 import extra/data_table/clipboard_text
 import widgets/toasts
+import ../desk
 import ../rules/order { Pairs }
 import ../rules/quantity { read_pairs }
 import ./sheet { Cell, Content, Row, Sheet }
@@ -40,7 +41,7 @@ pub view PairsGrid(
     + if tail_heading is some(text) { [sheet.words(text)] } else { [] }
   live sheet_rows = rows.map(sheet_row) + if has_totals { [totals(rows, sizes.size)] } else { [] }
 
-  // Returns the pairs that went in the cell itself, or none if the block was refused.
+  // Returns the pairs that went in the cell itself, or none if nothing was changed.
   fn enter(from: cells.Cell, block: [List<Text>]) -> Pairs? {
     below = List.filled_by(rows.size - from.line, at => Size(from.line + at))
     pasted =
@@ -53,8 +54,10 @@ pub view PairsGrid(
       }
     }
 
+    // The order's shipments may still rule it out.
+    before = copy desk.order
     on.enter(entries)
-    entries.first()?.pairs
+    if desk.order == before { none } else { entries.first()?.pairs }
   }
 
   fn press(from: cells.Cell, event: KeyEvent, typed: Str) {

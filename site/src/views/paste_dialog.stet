@@ -8,6 +8,7 @@ import ../rules/merging { Count, Mismatch }
 import ../rules/order { Color, Order }
 import ../rules/paste_choice { Choice, decide, offers_choice, picked_at_first }
 import ../rules/pasted_grid { Mistake, read_grid, read_sizes, sizes_line }
+import ../rules/revising
 import ./sheet { Cell, Row, Sheet }
 import ./top_bar
 
@@ -196,7 +197,7 @@ fn read(order: Order, pasting: Pasting, text: Str, count: Count) -> Reading {
     }))
   }
 
-  :good(changed)
+  :good(revising.revised(order, changed) catch refusal { return :bad(desk.explain(refusal)) })
 }
 
 fn change(order: Order, pasting: Pasting, text: Str, count: Count) -> Order {

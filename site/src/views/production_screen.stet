@@ -3,7 +3,7 @@ import icons { Icon }
 import messages
 import ../desk
 import ../rules/cartons { cartons_in, total_pairs }
-import ../rules/order { Order }
+import ../rules/order { Color, Terms }
 import ../rules/shipment { Shipment }
 import ./carton_wall { CartonWall, Shelf, Stack }
 import ./figures { Figure, Figures }
@@ -85,10 +85,8 @@ view ProductionFigures() {
 
 view FinishedPairs() {
   var is_pasting = false
-  live rows = desk.outcome.shipments.map(shipment => PairsRow {
-    name: shipment.color.name,
-    pairs: shipment.color.finished,
-    marks: List.filled_by(shipment.leftover.size, size => mark(desk.order, shipment, size)),
+  live rows = List.filled_by(desk.order.colors.size, at => {
+    finished_row(desk.order.colors[at], desk.order.terms, desk.outcome.shipments[at])
   })
 
   fn enter(entries: [Entry]) {
@@ -118,10 +116,18 @@ view FinishedPairs() {
   </section>
 }
 
-fn mark(order: Order, shipment: Shipment, size: Size) -> Cell {
-  ordered = shipment.color.ordered[size]
+fn finished_row(color: Color, terms: Terms, shipment: Shipment) -> PairsRow {
+  PairsRow {
+    name: color.name,
+    pairs: color.finished,
+    marks: List.filled_by(color.finished.size, size => mark(color, terms, shipment, size)),
+  }
+}
+
+fn mark(color: Color, terms: Terms, shipment: Shipment, size: Size) -> Cell {
+  ordered = color.ordered[size]
   short = shipment.short(size)
-  too_many = Int(shipment.color.finished[size]) - order.terms.allowed(ordered)
+  too_many = Int(color.finished[size]) - terms.allowed(ordered)
   if short > 0 {
     return Cell { text: "", tone: :danger, note: say(:short(short)) }
   }

@@ -1,5 +1,8 @@
 // Steps that the page tests share.
+import json
 import test_tabs { BrowserTab, css, open_tab, role }
+import ../rules/book { Book, Filed }
+import ../rules/order { Order }
 
 pub fn enter(tab: BrowserTab, field: Str, text: Str) {
   tab.type(field, text)
@@ -13,6 +16,16 @@ pub fn pick(tab: BrowserTab, item: Str) {
 
 pub fn open_step(step: Str) -> BrowserTab {
   tab = open_tab("/")
+  tab.click(role(:tab, step))
+  tab
+}
+
+// Opens the page with this as its only saved order.
+pub fn open_order(order: Order, step: Str = "Order") -> BrowserTab {
+  tab = open_tab("/")
+  book = Book { orders: [Filed { id: 1, order }], next_id: 2 }
+  tab.store(:unsent, "size-run.orders", json.encode(book))
+  tab.reload()
   tab.click(role(:tab, step))
   tab
 }
