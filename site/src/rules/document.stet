@@ -1,10 +1,14 @@
 // Lays out a packing list for the screen, the printer and a spreadsheet alike. It goes to the buyer
 // and to customs, so it's in English whatever the page's language is.
 import csv
+import time
+import zone
 import ./cartons { Lot, cartons_in, packed, pairs_in, total_pairs }
-import ./document_spec { has_headings, holds, shows_line, shows_totals, sums_up }
+import ./document_spec { has_headings, holds, shows_line, shows_totals, sums_up, sums_up_all }
 import ./order { Order }
 import ./packing_list { Line, PackingList, Scope, listed }
+import ./record { Record }
+import ./shipped { shipped_list, shipped_pairs }
 
 // A count is written with commas on paper, and a difference with its sign.
 pub type Value = text(Text) | count(Int) | difference(Int)
@@ -12,25 +16,35 @@ pub type Value = text(Text) | count(Int) | difference(Int)
 // The first `text_columns` columns are words, and the rest are figures.
 pub data Grid { headings: List<Text>, text_columns: Size, rows: List<List<Value>> }
 
-// The last row of `cartons` has its totals. `summary` has three rows for each color.
+// The last row of `cartons` has its totals. `summary` has three rows for each color, or four if
+// the list follows an earlier shipment.
 pub data Document { title: Text, facts: List<(Text, Text)>, cartons: Grid, summary: Grid }
+
+// The whole order has its shipped cartons on it, and a last column for their shipments.
+pub fn names_shipments(order: Order, scope: Scope) -> Bool {
+  scope is :whole_order and not order.records.is_empty()
+}
+
+pub fn follows_shipments(order: Order, scope: Scope) -> Bool {
+  scope is :ready_now and not order.records.is_empty()
+}
 
 pub fn document(order: Order, list: PackingList, scope: Scope) -> Document {
   require list.lines.all(line => line.lot.carton.pairs.size == order.sizes.size)
   spec rows = result.cartons.rows
   claim rows.size == list.lines.size + 1
-  claim every at, line in list.lines { shows_line(rows[at], order, line) }
-  claim shows_totals(rows[list.lines.size], order.sizes.size, list)
-  claim result.summary.rows.size == 3 * order.colors.size
-  claim every at in 0..order.colors.size {
-    sums_up(result.summary.rows[3 * at..3 * at + 3], order, list.lines, at)
+  claim every at, line in list.lines {
+    shows_line(rows[at], order, line, names_shipments(order, scope))
   }
 
-  claim has_headings(result, order)
+  claim shows_totals(rows[list.lines.size], order.sizes.size, list, names_shipments(order, scope))
+  claim sums_up_all(result.summary.rows, order, list.lines, follows_shipments(order, scope))
+  claim has_headings(result, order, names_shipments(order, scope))
   claim list.lines.is_empty() or any fact in result.facts {
     fact.0 == "Carton numbers" and fact.1 == "{list.first} to {list.next - 1}"
   }
 
+  is_named = names_shipments(order, scope)
   facts: List<(Text, Text)> = [
     ("Order", order.heading.number),
     ("Buyer", order.heading.buyer),
@@ -45,22 +59,41 @@ pub fn document(order: Order, list: PackingList, scope: Scope) -> Document {
       headings: List<Text>()
         + ["From", "To", "Color", "Packing"]
         + order.sizes
-        + ["Per carton", "Cartons", "Pairs"],
+        + ["Per carton", "Cartons", "Pairs"]
+        + if is_named { ["Shipment"] } else { [] },
       text_columns: 4,
-      rows: list.lines.map(line => line_row(order, line)) + [totals_row(order, list)],
+      rows: list.lines.map(line => line_row(order, line, is_named))
+        + [totals_row(order, list, is_named)],
     },
     summary: Grid {
       headings: List<Text>() + ["Color", "Pairs"] + order.sizes + ["Total"],
       text_columns: 2,
-      rows: List
-        .filled_by(order.colors.size, color => summary_rows(order, list, color))
-        .flat_map(rows => rows),
+      rows: summary(order, list, follows_shipments(order, scope)),
     },
   }
 }
 
-fn line_row(order: Order, line: Line) -> List<Value> {
-  claim if line.lot.carton.pairs.size == order.sizes.size { shows_line(result, order, line) }
+// It's given nothing but the records, and only reads those up to its own, so it can never change.
+pub fn record_document(records: [Record], at: Size) -> Document {
+  require at < records.size
+
+  record = records[at]
+  paper = document(Order { ..record.order(), records: records[..at] }, record.list(), :ready_now)
+  facts: List<(Text, Text)> = [
+    ("Shipment", "{at + 1}"),
+    ("Date", in_words(record.date)),
+    ("Reference", record.reference),
+  ]
+  Document { ..paper, facts: facts.filter(((_, fact)) => not fact.is_empty()) + paper.facts }
+}
+
+// With its month spelled out, a date can't be misread in another country.
+fn in_words(date: time.Date) -> Text { zone.format("%-d %B %Y", date.start_of_day()) }
+
+fn line_row(order: Order, line: Line, is_named: Bool) -> List<Value> {
+  claim if line.lot.carton.pairs.size == order.sizes.size {
+    shows_line(result, order, line, is_named)
+  }
 
   kind = match line.lot.carton.kind {
     :assorted(at) => "Assortment {order.assortments[at].name}"
@@ -76,10 +109,15 @@ fn line_row(order: Order, line: Line) -> List<Value> {
   ])
     + counts(line.lot.carton.pairs.map(pairs => Int(pairs)))
     + counts([line.lot.carton.total(), line.lot.count, line.lot.total()])
+    + if is_named {
+      texts([if line.shipment is some(number) { "{number}" } else { "" }])
+    } else {
+      []
+    }
 }
 
-fn totals_row(order: Order, list: PackingList) -> List<Value> {
-  claim shows_totals(result, order.sizes.size, list)
+fn totals_row(order: Order, list: PackingList, is_named: Bool) -> List<Value> {
+  claim shows_totals(result, order.sizes.size, list, is_named)
 
   lots = list.lines.map(line => line.lot)
   prove every size in 0..order.sizes.size {
@@ -92,26 +130,60 @@ fn totals_row(order: Order, list: PackingList) -> List<Value> {
     + counts(by_size(order, lots))
     + texts([""])
     + counts([cartons_in(lots), total_pairs(lots)])
+    + if is_named { texts([""]) } else { [] }
 }
 
-fn summary_rows(order: Order, list: PackingList, color: Size) -> List<List<Value>> {
-  claim sums_up(result, order, list.lines, color)
+fn summary(order: Order, list: PackingList, is_later: Bool) -> List<List<Value>> {
+  claim sums_up_all(result, order, list.lines, is_later)
+
+  earlier = if is_later { shipped_list(order).lines } else { [] }
+  var rows = List<List<Value>>()
+  for color in 0..order.colors.size {
+    rows.append(summary_rows(order, list.lines, earlier, color, is_later))
+  }
+
+  rows
+}
+
+fn summary_rows(
+  order: Order,
+  lines: [Line],
+  earlier: [Line],
+  color: Size,
+  is_later: Bool,
+) -> List<List<Value>> {
+  proved require every size in 0..order.sizes.size {
+    listed(earlier, color, size) == if is_later { shipped_pairs(order, color, size) } else { 0 }
+  }
+
+  claim sums_up(result, order, lines, color, is_later)
 
   ordered = order.colors[color].ordered.map(pairs => Int(pairs))
-  on_list = by_size(order, list.lines.filter(line => line.color == color).map(line => line.lot))
-  prove ordered.size == order.sizes.size
-  prove every size in 0..order.sizes.size { on_list[size] == listed(list.lines, color, size) }
-  prove on_list == range_list(0, order.sizes.size).map(size => listed(list.lines, color, size))
-  prove on_list.sum()
-    == range_list(0, order.sizes.size).sum(size => listed(list.lines, color, size))
-  differences = List.filled_by(ordered.size, size => on_list[size] - ordered[size])
-  prove differences.sum() == on_list.sum() - ordered.sum()
-  [
+  (gone, on_list) = (of_color(order, earlier, color), of_color(order, lines, color))
+  differences = List.filled_by(ordered.size, size => gone[size] + on_list[size] - ordered[size])
+  prove differences.sum() == gone.sum() + on_list.sum() - ordered.sum()
+  var rows: List<List<Value>> = [
     texts([order.colors[color].name, "Ordered"]) + counts(ordered + [ordered.sum()]),
-    texts(["", "On this list"]) + counts(on_list + [on_list.sum()]),
-    texts(["", "Over or short"])
-      + (differences + [differences.sum()]).map(by => Value.difference(by)),
   ]
+  if is_later {
+    rows.push(texts(["", "Shipped earlier"]) + counts(gone + [gone.sum()]))
+  }
+
+  rows.push(texts(["", "On this list"]) + counts(on_list + [on_list.sum()]))
+  rows.push(
+    texts(["", "Over or short"])
+      + (differences + [differences.sum()]).map(by => Value.difference(by))
+  )
+
+  rows
+}
+
+fn of_color(order: Order, lines: [Line], color: Size) -> List<Int> {
+  claim result == range_list(0, order.sizes.size).map(size => listed(lines, color, size))
+
+  pairs = by_size(order, lines.filter(line => line.color == color).map(line => line.lot))
+  prove every size in 0..order.sizes.size { pairs[size] == listed(lines, color, size) }
+  pairs
 }
 
 fn by_size(order: Order, lots: [Lot]) -> List<Int> {

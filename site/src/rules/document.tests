@@ -1,6 +1,8 @@
+import ./editing { remove_assortment, rename_color }
+import ./merging { with_sizes }
 import ./order { Pairs }
 import ./outcome { work_out }
-import ./samples { Drawn, small_order }
+import ./samples { Drawn, black_order, po_1, record_all, record_some, small_order }
 
 test "a spreadsheet gets every line, its totals and the summary" {
   var order = small_order([23, 20, 10], [99, 7, 10], overage: 25)
@@ -78,4 +80,61 @@ test "any name comes back from the file in its own cell" (name: Text) {
   row = downloaded(order, :ready_now)[4]
   expect csv.unescape_formula(row[2]) == order.colors[0].name
   expect row[3..] == ["Single size", "6", "0", "0", "6", "1", "6"]
+}
+
+fn lines_of(paper: Document) -> List<Text> { paper.cells().map(row => row.join("|")) }
+
+test "a later shipment's list has its number, date and reference, and what shipped earlier" {
+  var order = record_all(black_order([27, 54, 27], overage: 25))
+  order.colors[0].finished = [60, 120, 60]
+  order = record_all(order)
+  expect lines_of(record_document(order.records, 1)) == [
+    "Packing list",
+    "Shipment|2",
+    "Date|15 January 2027",
+    "Reference|TCLU 123",
+    "Order|PO-1",
+    "Carton numbers|10 to 10",
+    "",
+    "From|To|Color|Packing|36|37|38|Per carton|Cartons|Pairs",
+    "10|10|Black|Assortment A, extra|3|6|3|12|1|12",
+    "Total||||3|6|3||1|12",
+    "",
+    "Color|Pairs|36|37|38|Total",
+    "Black|Ordered|24|48|24|96",
+    "|Shipped earlier|27|54|27|108",
+    "|On this list|3|6|3|12",
+    "|Over or short|6|12|6|24",
+  ]
+  expect record_document(order.records, 0).summary.rows.size == 3
+}
+
+test "no later change or shipment alters a shipment's list" {
+  var order = record_some(record_some(po_1(), [2, 0, 1]), [1, 1])
+  papers = [0, 1].map(at => record_document(order.records, at))
+  rename_color(edit order, 0, "Jet")
+  remove_assortment(edit order, 1)
+  order.heading.number = "PO-2"
+  order.colors[1].ordered[0] = 99
+  order.terms.single_size_pairs = 6
+  order = record_all(with_sizes(order, ["39", "38", "37", "36"]))
+  expect [0, 1].map(at => record_document(order.records, at)) == papers
+}
+
+test "the whole order names each shipped line's shipment, and counts it as on the list" {
+  var order = record_some(record_some(po_1(), [2, 0, 0]), [0, 0, 1])
+  order.assortments[0].name = "B"
+  expect lines_of(document(order, work_out(order).whole_order, :whole_order))[4..15] == [
+    "From|To|Color|Packing|36|37|38|Per carton|Cartons|Pairs|Shipment",
+    "1|2|Black|Assortment A|3|6|3|12|2|24|1",
+    "3|3|White|Single size|0|0|12|12|1|12|2",
+    "4|9|Black|Assortment B|3|6|3|12|6|72|",
+    "10|13|White|Assortment B|3|6|3|12|4|48|",
+    "Total||||36|72|48||13|156|",
+    "",
+    "Color|Pairs|36|37|38|Total",
+    "Black|Ordered|24|48|24|96",
+    "|On this list|24|48|24|96",
+    "|Over or short|0|0|0|0",
+  ]
 }

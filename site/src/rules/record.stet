@@ -4,7 +4,7 @@ import time
 import ./carry_on { Rest }
 import ./cartons { positions }
 import ./order { Assortment, Color, Heading, Order, Terms }
-import ./packing_list { Line, runs_on }
+import ./packing_list { Line, PackingList, runs_on }
 
 // The lines' colors, sizes and assortments are positions in the record's own lists. `rests` has
 // what the shipment left of each color.
@@ -50,6 +50,15 @@ pub fn Record.order(self) -> Order {
     assortments: @assortments,
     terms: @terms,
   }
+}
+
+pub fn Record.list(self) -> PackingList {
+  claim result.first == @first and result.lines == @lines
+
+  var list = PackingList(@first)
+  for line in @lines { list.push(line) }
+
+  list
 }
 
 pub fn Record.cartons(self) -> Int { @lines.sum(line => line.lot.count) }

@@ -86,7 +86,11 @@ view Paper(paper: Document) {
     <Sheet
       label="Summary"
       headings={headings(paper.summary)}
-      rows={rows(paper.summary, at => if at % 3 == 0 { :opens } else { :plain })}
+      rows={rows(paper.summary, at => if paper.summary.rows[at][0] != :text("") {
+        :opens
+      } else {
+        :plain
+      })}
     />
   </article>
 }
