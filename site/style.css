@@ -105,7 +105,8 @@ body { background: var(--desk) }
 
 .figures {
   display: grid;
-  grid-template-columns: repeat(4, 1fr);
+  grid-auto-flow: column;
+  grid-auto-columns: 1fr;
   gap: 1px;
   margin: 0;
   overflow: hidden;
@@ -121,7 +122,8 @@ body { background: var(--desk) }
 .figures .count + dd { font-size: 0.85rem; color: var(--muted-foreground) }
 
 @media (width < 44rem) {
-  .figures { grid-template-columns: 1fr 1fr }
+  .figures { grid-auto-flow: row; grid-template-columns: 1fr 1fr }
+  .figures > :first-child:nth-last-child(odd) { grid-column: 1 / -1 }
   .figures > div, .panel { padding: 0.8rem }
   .panel > header > hgroup:first-child { flex-basis: 100% }
   .tools > button.end { margin-inline-start: 0 }

@@ -39,7 +39,7 @@
   "title: Order details": "Thông tin đơn hàng",
   "hint: The pairs of each size in one assorted carton, as the buyer approved them.": "Số đôi của từng size trong một thùng phối, theo tỷ lệ khách đã duyệt.",
   "hint: Paste the buyer's order, or type over any number.": "Dán đơn hàng của khách, hoặc gõ đè lên số bất kỳ.",
-  "hint: Enter what has come off the line. A size is red if planned cartons are waiting for it.": "Nhập số đôi đã ra chuyền. Size tô đỏ là size mà các thùng trong kế hoạch đang chờ.",
+  "hint: Enter all that has come off the line, including the pairs that have shipped. A size is red if planned cartons are waiting for it.": "Nhập toàn bộ số đôi đã ra chuyền, kể cả số đã xuất. Size tô đỏ là size mà các thùng trong kế hoạch đang chờ.",
   "empty: There are no assortments yet, so every carton is of a single size.": "Chưa có tỷ lệ phối nào, nên mọi thùng đều là thùng một size.",
   "empty: Paste the buyer's order to begin, or add a color and type it in.": "Dán đơn hàng của khách để bắt đầu, hoặc thêm một màu rồi gõ số vào.",
   "assortment: Assortment": "Tỷ lệ",
@@ -192,6 +192,15 @@
   "size_removed: Size {size} can't be removed, since {pairs, plural, one {# pair of it has} other {# pairs of it have}} shipped ({colors}).": "Không thể xóa size {size}, vì size này đã xuất {pairs, number} đôi ({colors}).",
   "too_few_finished: {color}, size {size} has {pairs, plural, one {# pair} other {# pairs}} shipped, so it can't have fewer finished. Finished pairs include the shipped ones.": "{color}, size {size} đã xuất {pairs, number} đôi, nên số thành phẩm không thể ít hơn. Số đôi thành phẩm tính cả số đã xuất.",
   "beyond_overage: {color}, size {size} has {pairs, plural, one {# pair} other {# pairs}} shipped, which would be beyond the ordered pairs and their overage.": "{color}, size {size} đã xuất {pairs, number} đôi, nên sẽ vượt quá số đặt hàng cộng dung sai.",
+  "former_mixes: Shipped in an earlier assortment": "Đã xuất theo tỷ lệ cũ",
+  "former: {name}, as shipped": "{name}, như lúc xuất",
+  "counted: Extra pairs that count toward the order": "Đôi giao thêm được tính vào đơn hàng",
+  "beyond: Shipped beyond the order": "Đã xuất vượt số đặt hàng",
+  "shipped_cartons: Cartons shipped": "Thùng đã xuất",
+  "shipped: Shipped": "Đã xuất",
+  "shelf_done: {shipped, number} shipped": "đã xuất {shipped, number} thùng",
+  "shelf_shipped: {shipped, number} shipped, {ready, number} of {planned, number} more ready": "đã xuất {shipped, number}, đã đủ {ready, number}/{planned, number} thùng còn lại",
+  "shipped_hint: In every size, the shipped, packed and leftover pairs add up to what's finished.": "Ở mỗi size, số đã xuất, số đã đóng thùng và số còn tồn cộng lại đúng bằng số thành phẩm.",
   "document: Size Run: shoe carton packing": "Size Run: đóng thùng giày theo size",
   "text: Your changes couldn't be saved on this device.": "Không lưu được thay đổi của bạn trên thiết bị này.",
   "text: A change wasn't kept, because its item has been closed, replaced or removed.": "Một thay đổi chưa được lưu, vì mục đó đã bị đóng, thay thế hoặc xóa.",

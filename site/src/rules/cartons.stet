@@ -24,7 +24,7 @@ pub fn Lot.pairs_of(self, size: Int) -> Int { Int(@count) * @carton.pairs_of(siz
 
 pub fn Lot.with_count(self, count: Size) -> Lot { Lot { carton: @carton, count } }
 
-pub fn Lot.is_assorted(self) -> Bool { @carton.kind is :assorted(_) }
+pub fn Lot.is_assorted(self) -> Bool { @carton.kind is not :single(_) }
 
 pub fn Lot.total(self) -> Int { @count * @carton.total() }
 

@@ -255,6 +255,9 @@ pub fn ship(order: Order, shipped: [Line]) -> List<Shipment> {
   )
 }
 
+// The whole plan, including the cartons of it that have shipped.
+pub fn Shipment.planned(self) -> List<Lot> { @shipped.planned + @plan.packing.lots }
+
 // The cartons that can leave now.
 pub fn Shipment.lots(self) -> List<Lot> { @ready + @extra }
 

@@ -1,8 +1,8 @@
 // Shows how the order fits into cartons.
 import messages
 import ../desk
-import ../rules/cartons { Lot, cartons_in, pairs_in, total_pairs }
-import ../rules/order { Order }
+import ../rules/cartons { Carton, Lot, cartons_in, pairs_in, positions, total_pairs }
+import ../rules/order { Color, Order }
 import ../rules/shipment { Shipment }
 import ./carton_wall { CartonWall, Shelf, Stack }
 import ./figures { Figure, Figures }
@@ -20,6 +20,10 @@ table Say                         | text: Literal? {
   plan_hint                       | `As many pairs as possible go in assorted cartons.`
   shelf(cartons: Int, over: Int)  | `{cartons, plural, one {# carton} other {# cartons}}, {over, plural, one {# pair} other {# pairs}} left over`
   single_size                     | `Single size`
+  former_mixes                    | `Shipped in an earlier assortment`
+  former(name: Text)              | `{name}, as shipped`
+  counted                         | `Extra pairs that count toward the order`
+  beyond                          | `Shipped beyond the order`
   unsure                          | `The search for this plan stopped early. It keeps every rule, but a few more pairs might fit in assorted cartons.`
   breakdown                       | `Where each pair goes`
   breakdown_hint                  | `In every size, the lines under a color add up to what was ordered.`
@@ -31,7 +35,7 @@ table Say                         | text: Literal? {
 Say is translated
 
 pub view PlanFigures() {
-  lots = desk.outcome.shipments.flat_map(shipment => shipment.plan.packing.lots)
+  lots = desk.outcome.shipments.flat_map(shipment => shipment.planned())
   assorted = lots.filter(lot => lot.is_assorted())
   single = lots.filter(lot => not lot.is_assorted())
   remainder = desk.outcome.shipments.sum(shipment => shipment.remainder.sum())
@@ -74,18 +78,20 @@ pub view PlanWall() {
 }
 
 fn shelf(order: Order, shipment: Shipment) -> Shelf {
-  packing = shipment.plan.packing
+  lots = shipment.planned()
   var stacks = List<Stack>()
   for at, assortment in order.assortments {
-    count = cartons_in(packing.lots.filter(lot => lot.carton.kind == :assorted(at)))
+    count = cartons_in(lots.filter(lot => lot.carton.kind == :assorted(at)))
     stacks.push(Stack { look: :mix(at), label: assortment.name, count })
   }
 
-  singles = cartons_in(packing.lots.filter(lot => not lot.is_assorted()))
+  former = cartons_in(lots.filter(lot => lot.carton.kind is :former(_)))
+  stacks.push(Stack { look: :shipped, label: say(:former_mixes), count: former })
+  singles = cartons_in(lots.filter(lot => not lot.is_assorted()))
   stacks.push(Stack { look: :single, label: say(:single_size), count: singles })
   Shelf {
     name: shipment.color.name,
-    summary: say(:shelf(cartons_in(packing.lots), shipment.remainder.sum())),
+    summary: say(:shelf(cartons_in(lots), shipment.remainder.sum())),
     stacks,
   }
 }
@@ -93,7 +99,9 @@ fn shelf(order: Order, shipment: Shipment) -> Shelf {
 pub view Breakdown() {
   live headings =
     [sheet.words(say(:color))] + sheet.figures(desk.order.sizes + [say(:pairs), say(:cartons)])
-  live rows = desk.outcome.shipments.flat_map(shipment => breakdown_rows(desk.order, shipment))
+  live rows = positions(desk.order.colors.size).flat_map(at => {
+    breakdown_rows(desk.order, desk.order.colors[at], desk.outcome.shipments[at])
+  })
 
   <section class="panel">
     <header><hgroup><h2>{say(:breakdown)}</h2><p>{say(:breakdown_hint)}</p></hgroup></header>
@@ -101,33 +109,45 @@ pub view Breakdown() {
   </section>
 }
 
-fn breakdown_rows(order: Order, shipment: Shipment) -> List<Row> {
-  packing = shipment.plan.packing
-  ordered = sheet.numbers(packing.available.map(pairs => Int(pairs)))
+fn breakdown_rows(order: Order, color: Color, shipment: Shipment) -> List<Row> {
+  (lots, sizes) = (shipment.planned().filter(lot => lot.count > 0), order.sizes.size)
+  ordered = sheet.numbers(color.ordered.map(pairs => Int(pairs)))
   var rows: List<Row> = [
     Row {
-      cells: [Cell { text: shipment.color.name }]
-        + ordered
-        + [sheet.number(cartons_in(packing.lots))],
+      cells: [Cell { text: color.name }] + ordered + [sheet.number(cartons_in(lots))],
       role: :opens,
     },
   ]
 
-  for lot in packing.lots {
-    if lot.count > 0 and lot.carton.kind is :assorted(at) {
-      rows.push(
-        lots_row(Cell { text: order.assortments[at].name, look: :mix(at) }, [lot], order.sizes.size)
-      )
+  for at, assortment in order.assortments {
+    alike = lots.filter(lot => lot.carton.kind == :assorted(at))
+    if not alike.is_empty() {
+      rows.push(lots_row(Cell { text: assortment.name, look: :mix(at) }, alike, sizes))
     }
   }
 
-  singles = packing.lots.filter(lot => lot.count > 0 and not lot.is_assorted())
-  if not singles.is_empty() {
-    rows.push(lots_row(Cell { text: say(:single_size), look: :single }, singles, order.sizes.size))
+  for carton in Set<Carton>.of(shipment.shipped.planned.map(lot => lot.carton)) {
+    :former(name) = carton.kind else continue
+    alike = lots.filter(lot => lot.carton == carton)
+    rows.push(lots_row(Cell { text: say(:former(name)), look: :shipped }, alike, sizes))
   }
 
+  singles = lots.filter(lot => not lot.is_assorted())
+  if not singles.is_empty() {
+    rows.push(lots_row(Cell { text: say(:single_size), look: :single }, singles, sizes))
+  }
+
+  // A revision can leave the plan with fewer pairs than are ordered, or more.
+  gaps = positions(sizes)
+    .map(size => color.ordered[size] - pairs_in(lots, size) - shipment.remainder[size])
+  rows.append(gap_row(Cell { text: say(:counted), look: :extra }, gaps.map(gap => max(gap, 0))))
+  rows.append(gap_row(Cell { text: say(:beyond), look: :shipped }, gaps.map(gap => min(gap, 0))))
   remainder = sheet.numbers(shipment.remainder.map(pairs => Int(pairs)), :warning)
   rows + [Row { cells: [Cell { text: say(:remainder), look: :loose }] + remainder }]
+}
+
+fn gap_row(name: Cell, pairs: [Int]) -> List<Row> {
+  if pairs.sum() == 0 { [] } else { [Row { cells: [name] + sheet.numbers(pairs) }] }
 }
 
 // A row of the pairs that some lots hold in each size, and then how many cartons they are.

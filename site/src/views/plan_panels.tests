@@ -1,6 +1,9 @@
 // The example's figures were worked out apart from this program, by trying every count of each
 // assortment.
 import test_tabs { css, open_tab }
+import ../rules/example { example_order }
+import ../rules/samples { black_order, po_1, record_all }
+import ./steps { enter, open_order, rows_of }
 
 with test_tabs
 
@@ -55,4 +58,36 @@ test "a search that stops early says so" {
   tab.paste("Assortment: A, size 36", "2\t0\n4\t0\n0\t1")
   expect tab.has_text(css(".alert"), "The search for this plan stopped early.")
   expect tab.texts(css(".count"))[2..] == ["0", "1"]
+}
+
+test "recording all of the example leaves its plan as it was" {
+  before = open_tab("/").texts(css(".panels"))
+  tab = open_order(record_all(example_order()))
+  expect tab.texts(css(".count")) == ["3,824", "303", "8", "92"]
+  expect tab.texts(css(".panels")) == before
+}
+
+test "cartons that shipped in an earlier assortment have their own line" {
+  tab = open_order(record_all(po_1()))
+  tab.paste("Assortment: A, size 36", "4\t4\t4")
+  expect tab.texts(css(".count")) == ["156", "11", "1", "12"]
+  expect tab.texts(css(".legend li"))
+    == ["A 2", "Shipped in an earlier assortment 9", "Single size 1"]
+  expect rows_of(tab, "Where each pair goes")[..4]
+    == ["Black 24 48 24 96 7", "A 8 8 8 24 2", "A, as shipped 15 30 15 60 5", "Remainder 1 10 1 12"]
+}
+
+test "the lines still add up to the order once the overage or the order is cut" {
+  tab = open_order(record_all(black_order([36, 24, 24], overage: 50)))
+  enter(tab, "Allowed overage, %", "25")
+  expect rows_of(tab, "Where each pair goes") == [
+    "Black 24 48 24 96 7",
+    "A 18 36 18 72 6",
+    "Single size – 12 – 12 1",
+    "Extra pairs that count toward the order 6 – – 6",
+    "Remainder – – 6 6",
+  ]
+  enter(tab, "Ordered: Black, size 38", "10")
+  expect rows_of(tab, "Where each pair goes")[4..]
+    == ["Shipped beyond the order – – -2 -2", "Remainder 6 – – 6"]
 }

@@ -14,6 +14,10 @@ import ./shipment_tables { Balance, HeldCartons }
 import ./shortage_panels { MakeFirst, ScarceSizes }
 
 table Say                         | text: Literal? {
+  shipped_cartons                 | `Cartons shipped`
+  shipped                         | `Shipped`
+  shelf_done(shipped: Int)        | `{shipped, number} shipped`
+  shelf_shipped(shipped: Int, ready: Int, planned: Int) | `{shipped, number} shipped, {ready, number} of {planned, number} more ready`
   can_ship                        | `Cartons that can ship now`
   holding(pairs: Int, extra: Int) | `{pairs, plural, one {# pair} other {# pairs}}{extra, plural, =0 {} one {, with # extra carton} other {, with # extra cartons}}`
   held_up                         | `Cartons held up`
@@ -23,7 +27,7 @@ table Say                         | text: Literal? {
   leftover                        | `Leftover pairs`
   of_finished(pairs: Int)         | `of {pairs, number} finished`
   finished_pairs                  | `Finished pairs`
-  hint                            | `Enter what has come off the line. A size is red if planned cartons are waiting for it.`
+  hint                            | `Enter all that has come off the line, including the pairs that have shipped. A size is red if planned cartons are waiting for it.`
   finished                        | `Finished`
   color                           | `Color`
   paste                           | `Paste finished pairs`
@@ -53,34 +57,44 @@ pub view ProductionScreen() {
 view ProductionFigures() {
   shipments = desk.outcome.shipments
   leaving = shipments.flat_map(shipment => shipment.lots())
-  planned = shipments.sum(shipment => cartons_in(shipment.plan.packing.lots))
+  planned = shipments.sum(shipment => cartons_in(shipment.planned()))
   held = shipments.sum(shipment => cartons_in(shipment.held))
   extra = shipments.sum(shipment => cartons_in(shipment.extra))
   short = shipments.sum(shipment => shipment.total_short())
   leftover = shipments.sum(shipment => shipment.leftover.sum())
 
   <Figures
-    figures={[
-      Figure {
-        label: say(:can_ship),
-        count: cartons_in(leaving),
-        detail: say(:holding(total_pairs(leaving), extra)),
-        tone: :success,
-      },
-      Figure {
-        label: say(:held_up),
-        count: held,
-        detail: say(:of_planned(planned)),
-        tone: :danger,
-      },
-      Figure { label: say(:pairs_short), count: short, detail: say(:to_fill) },
-      Figure {
-        label: say(:leftover),
-        count: leftover,
-        detail: say(:of_finished(desk.order.finished_pairs())),
-      },
-    ]}
+    figures={
+      shipped_figure(shipments) + [
+        Figure {
+          label: say(:can_ship),
+          count: cartons_in(leaving),
+          detail: say(:holding(total_pairs(leaving), extra)),
+          tone: :success,
+        },
+        Figure {
+          label: say(:held_up),
+          count: held,
+          detail: say(:of_planned(planned)),
+          tone: :danger,
+        },
+        Figure { label: say(:pairs_short), count: short, detail: say(:to_fill) },
+        Figure {
+          label: say(:leftover),
+          count: leftover,
+          detail: say(:of_finished(desk.order.finished_pairs())),
+        },
+      ]
+    }
   />
+}
+
+fn shipped_figure(shipments: [Shipment]) -> List<Figure> {
+  lots = shipments.flat_map(shipment => shipment.shipped.lots())
+  if lots.is_empty() { return [] }
+  extra = shipments.sum(shipment => cartons_in(shipment.shipped.extra))
+  detail = say(:holding(total_pairs(lots), extra))
+  [Figure { label: say(:shipped_cartons), count: cartons_in(lots), detail }]
 }
 
 view FinishedPairs() {
@@ -155,10 +169,20 @@ view ShippingWall() {
 
 fn shelf(shipment: Shipment, freed: Int) -> Shelf {
   (ready, held) = (cartons_in(shipment.ready), cartons_in(shipment.held))
+  shipped = cartons_in(shipment.shipped.lots())
   Shelf {
     name: shipment.color.name,
-    summary: say(:shelf(ready, ready + held)),
+    summary: say(
+      if shipped == 0 {
+        :shelf(ready, ready + held)
+      } else if ready + held == 0 {
+        :shelf_done(shipped)
+      } else {
+        :shelf_shipped(shipped, ready, ready + held)
+      }
+    ),
     stacks: [
+      Stack { look: :shipped, label: say(:shipped), count: shipped },
       Stack { look: :ready, label: say(:ready), count: ready },
       Stack { look: :next, label: say(:next), count: freed },
       Stack { look: :held, label: say(:held), count: held - freed },

@@ -1,7 +1,9 @@
 // Trying every count gives 97, 76, 66 and 30 cartons ready in the example's four colors. White
 // also has 5 spare pairs of size 39 and 3 of size 41, which allow an extra A and an extra C.
 import test_tabs { css, open_tab, role }
-import ./steps { enter, open_step, pick, rows_of }
+import ../rules/example { example_order }
+import ../rules/samples { po_1, record_all, record_some }
+import ./steps { enter, open_order, open_step, pick, rows_of }
 
 with test_tabs
 
@@ -99,4 +101,50 @@ test "a search for what can ship says so if it stops early" {
   tab.paste("Finished: Red, size 36", finished.replace(" ", "\t"))
   expect tab.has_text(css(".alert.warning"), "The search for these cartons stopped early.")
   expect tab.texts(css(".count"))[0] == ready
+}
+
+test "shipped cartons are shown apart from the ready and held ones" {
+  tab = open_order(record_some(po_1(), [2, 0, 1]), step: "Production")
+  expect tab.texts(css(".figures > div")) == [
+    "Cartons shipped 3 36 pairs",
+    "Cartons that can ship now 7 84 pairs",
+    "Cartons held up 3 of 13 planned",
+    "Pairs short 18 to fill every planned carton",
+    "Leftover pairs 18 of 138 finished",
+  ]
+  expect tab.texts(css(".shelf p"))
+    == ["Black 2 shipped, 3 of 6 more ready", "White 1 shipped, 4 of 4 more ready"]
+  expect tab.count(css(".boxes .shipped")) == 3 and tab.count(css(".boxes .ready")) == 7
+  expect tab.texts(css("[aria-label=\"Cartons that can't be filled yet\"] tr")) == [
+    "Color Carton Waiting for size Planned Shipped Ready Held up",
+    "Black Assortment A 37 8 2 3 3",
+  ]
+}
+
+test "finished pairs still include the shipped ones, which are accounted for in each size" {
+  tab = open_order(record_some(po_1(), [2, 0, 1]), step: "Production")
+  expect tab.has_text(css("main"), "including the pairs that have shipped")
+  expect tab.value("Finished: Black, size 37") == "30"
+  expect tab.texts(css("[aria-label=Finished] small"))[..3] == ["of 24", "18 short", "of 24"]
+  expect rows_of(tab, "Where each finished pair goes") == [
+    "Black 24 30 24 78",
+    "Shipped 6 12 6 24 2",
+    "Packed 9 18 9 36 3",
+    "Leftover 9 – 9 18",
+    "White 12 24 24 60",
+    "Shipped – – 12 12 1",
+    "Packed 12 24 12 48 4",
+    "Leftover – – – –",
+  ]
+}
+
+test "recording all of the example leaves its shortage as it was" {
+  tab = open_step("Production")
+  shortage = tab.texts(css(".scarce li, .jobs li, .payoff"))
+  shipped = open_order(record_all(example_order()), step: "Production")
+  expect shipped.texts(css(".figures > div"))[0]
+    == "Cartons shipped 271 3,252 pairs, with 2 extra cartons"
+  expect shipped.texts(css(".count")) == ["271", "0", "42", "154", "435"]
+  expect shipped.texts(css(".shelf p"))[1] == "White 78 shipped"
+  expect shipped.texts(css(".scarce li, .jobs li, .payoff")) == shortage
 }

@@ -1,8 +1,8 @@
 // Lists the cartons that can't be filled, and accounts for every finished pair.
 import messages
 import ../desk
-import ../rules/cartons { Kind, Lot }
-import ../rules/order { Order }
+import ../rules/cartons { Kind, Lot, cartons_in, positions }
+import ../rules/order { Color, Order }
 import ../rules/shipment { Shipment }
 import ./carton_wall { look_of }
 import ./plan_panels { lots_row }
@@ -16,6 +16,8 @@ table Say                | text: Literal? {
   single(size: Text)     | `Size {size} only`
   waiting_for            | `Waiting for size`
   planned                | `Planned`
+  shipped                | `Shipped`
+  shipped_hint           | `In every size, the shipped, packed and leftover pairs add up to what's finished.`
   ready                  | `Ready`
   held                   | `Held up`
   balance                | `Where each finished pair goes`
@@ -31,7 +33,9 @@ Say is translated
 pub view HeldCartons() {
   live rows = desk.outcome.shipments.flat_map(shipment => held_rows(desk.order, shipment))
   live headings = [say(:color), say(:carton), say(:waiting_for)].map(text => sheet.words(text))
-    + sheet.figures([say(:planned), say(:ready), say(:held)])
+    + sheet.figures([say(:planned)])
+    + sheet.figures(if desk.order.records.is_empty() { [] } else { [say(:shipped)] })
+    + sheet.figures([say(:ready), say(:held)])
 
   if not @rows.is_empty() {
     <section class="panel">
@@ -45,22 +49,23 @@ fn held_rows(order: Order, shipment: Shipment) -> List<Row> {
   var rows = List<Row>()
   for at, held in shipment.held {
     if held.count == 0 { continue }
+    shipped = cartons_in(shipment.shipped.planned.filter(lot => lot.carton == held.carton))
     rows.push(Row {
       cells: [
         Cell { text: shipment.color.name },
         Cell { text: name_of(order, held.carton.kind), look: look_of(held.carton.kind) },
         Cell { text: shipment.awaited(held).map(size => order.sizes[size]).join(", ") },
-        sheet.number(shipment.plan.packing.lots[at].count),
-        sheet.number(shipment.ready[at].count),
-        sheet.number(held.count, :danger),
-      ],
+        sheet.number(shipped + shipment.plan.packing.lots[at].count),
+      ]
+        + (if order.records.is_empty() { [] } else { [sheet.number(shipped)] })
+        + [sheet.number(shipment.ready[at].count), sheet.number(held.count, :danger)],
     })
   }
 
   rows
 }
 
-fn name_of(order: Order, kind: Kind) -> Text {
+pub fn name_of(order: Order, kind: Kind) -> Text {
   match kind {
     :assorted(at) => say(:assortment(order.assortments[at].name))
     :former(name) => say(:assortment(name))
@@ -69,22 +74,37 @@ fn name_of(order: Order, kind: Kind) -> Text {
 }
 
 pub view Balance() {
+  live has_shipped = not desk.order.records.is_empty()
   live headings =
     [sheet.words(say(:color))] + sheet.figures(desk.order.sizes + [say(:pairs), say(:cartons)])
-  live rows = desk.outcome.shipments.flat_map(balance_rows)
+  live rows = positions(desk.order.colors.size).flat_map(at => {
+    balance_rows(desk.order.colors[at], desk.outcome.shipments[at], @has_shipped)
+  })
 
   <section class="panel">
-    <header><hgroup><h2>{say(:balance)}</h2><p>{say(:balance_hint)}</p></hgroup></header>
+    <header>
+      <hgroup>
+        <h2>{say(:balance)}</h2>
+        <p>
+          {say(if @has_shipped { :shipped_hint } else { :balance_hint })}
+        </p>
+      </hgroup>
+    </header>
     <Sheet label={say(:balance)} headings={@headings} rows={@rows}/>
   </section>
 }
 
-fn balance_rows(shipment: Shipment) -> List<Row> {
-  finished = sheet.numbers(shipment.color.finished.map(pairs => Int(pairs)))
+fn balance_rows(color: Color, shipment: Shipment, has_shipped: Bool) -> List<Row> {
+  finished = sheet.numbers(color.finished.map(pairs => Int(pairs)))
   leftover = sheet.numbers(shipment.leftover.map(pairs => Int(pairs)), :warning)
-  [
-    Row { cells: [Cell { text: shipment.color.name }] + finished, role: :opens },
-    lots_row(Cell { text: say(:packed), look: :ready }, shipment.lots(), shipment.leftover.size),
-    Row { cells: [Cell { text: say(:leftover), look: :loose }] + leftover },
-  ]
+  sizes = shipment.leftover.size
+  var rows: List<Row> = [Row { cells: [Cell { text: color.name }] + finished, role: :opens }]
+  if has_shipped {
+    rows.push(
+      lots_row(Cell { text: say(:shipped), look: :shipped }, shipment.shipped.lots(), sizes)
+    )
+  }
+
+  rows.push(lots_row(Cell { text: say(:packed), look: :ready }, shipment.lots(), sizes))
+  rows + [Row { cells: [Cell { text: say(:leftover), look: :loose }] + leftover }]
 }
