@@ -228,6 +228,17 @@ dialog.paste { width: min(54rem, 100vw - 1.5rem); max-width: none }
 .tally { margin: 0; font-weight: 600 }
 .paste .sheet { max-height: 16rem }
 
+/* Shipments */
+
+dialog.record { width: min(34rem, 100vw - 1.5rem); max-width: none }
+.record form { display: grid; grid-template-columns: minmax(0, 1fr); max-width: none }
+.record .sheet { max-height: max(12rem, 100dvh - 26rem) }
+.record .sheet td:first-child { white-space: normal; overflow-wrap: anywhere }
+.record .sheet input { min-width: 4.5rem; box-shadow: inset 0 0 0 1px var(--input); font-weight: 600 }
+.records .list { margin: 0 }
+.records li small { white-space: normal; overflow-wrap: anywhere }
+.records button[aria-pressed="true"] { background: var(--primary); color: var(--primary-foreground) }
+
 /* The shortage */
 
 .scarce, .jobs { margin: 0; padding: 0; list-style: none; font-variant-numeric: tabular-nums }
@@ -260,13 +271,13 @@ dialog.paste { width: min(54rem, 100vw - 1.5rem); max-width: none }
 .paper h3 { margin: 1rem 0 0 }
 .facts { display: flex; flex-wrap: wrap; gap: 0.5rem 3rem; margin: 0 0 0.5rem }
 .facts dt { font-size: 0.8rem }
-.facts dd { margin: 0; font-weight: 600 }
+.facts dd { margin: 0; font-weight: 600; overflow-wrap: anywhere }
 
 @page { size: A4 landscape; margin: 12mm }
 
 @media print {
   body { background: none }
-  .top-bar, .step-bar, .tools, .panel button, .capacity { display: none }
+  .top-bar, .step-bar, .tools, .records, .panel button, .capacity { display: none }
   .desk, .panels { display: block; max-width: none; padding: 0 }
   .paper { display: block; padding: 0; border: 0; box-shadow: none }
   .paper h3 { break-after: avoid }

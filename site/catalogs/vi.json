@@ -201,6 +201,33 @@
   "shelf_done: {shipped, number} shipped": "đã xuất {shipped, number} thùng",
   "shelf_shipped: {shipped, number} shipped, {ready, number} of {planned, number} more ready": "đã xuất {shipped, number}, đã đủ {ready, number}/{planned, number} thùng còn lại",
   "shipped_hint: In every size, the shipped, packed and leftover pairs add up to what's finished.": "Ở mỗi size, số đã xuất, số đã đóng thùng và số còn tồn cộng lại đúng bằng số thành phẩm.",
+  "title: Record shipment {number}": "Ghi nhận đợt xuất {number}",
+  "hint: Lower any line that won't all go in this shipment.": "Hãy giảm số thùng ở những dòng không xuất hết trong đợt này.",
+  "date: Date": "Ngày",
+  "reference: Reference, if any": "Số tham chiếu, nếu có",
+  "container: Container number": "Số container",
+  "lines: Cartons to ship": "Các thùng sẽ xuất",
+  "extra: {name}, extra": "{name}, giao thêm",
+  "to_ship: To ship": "Sẽ xuất",
+  "count_of: Cartons to ship: {line}": "Số thùng sẽ xuất: {line}",
+  "total: This shipment has {cartons, plural, one {# carton} other {# cartons}} and {pairs, plural, one {# pair} other {# pairs}}.": "Đợt này có {cartons, number} thùng và {pairs, number} đôi.",
+  "bad_count: {line} can have from 0 to {ready, plural, one {# carton} other {# cartons}}.": "{line} chỉ xuất được từ 0 đến {ready, number} thùng.",
+  "no_cartons: A shipment needs at least one carton.": "Mỗi đợt xuất phải có ít nhất một thùng.",
+  "no_date: A shipment needs a date.": "Mỗi đợt xuất phải có ngày.",
+  "record: Record the shipment": "Lưu đợt xuất",
+  "changed: Another tab has changed this order, so nothing was recorded. Check it, and try again.": "Một thẻ khác đã thay đổi đơn hàng này, nên chưa ghi nhận gì cả. Hãy kiểm tra rồi thử lại.",
+  "title: Shipments": "Các đợt xuất hàng",
+  "none_yet: Nothing has shipped yet. Record each shipment as it leaves, and the list carries on from it.": "Chưa xuất đợt nào. Hãy ghi nhận từng đợt khi hàng đi, và phiếu đóng gói sẽ tiếp nối từ đó.",
+  "record: Record a shipment": "Ghi nhận đợt xuất",
+  "numbered: Shipment {number}": "Đợt {number}",
+  "open: Open": "Mở",
+  "open_one: Open shipment {number}": "Mở đợt xuất {number}",
+  "take_back: Take back": "Thu hồi",
+  "take_back_one: Take back shipment {number}": "Thu hồi đợt xuất {number}",
+  "confirm: Take back shipment {number}?": "Thu hồi đợt xuất {number}?",
+  "none_left: No more cartons can ship now.": "Hiện không còn thùng nào xuất được.",
+  "holding: Cartons {first} to {last} · {pairs, plural, one {# pair} other {# pairs}}": "Thùng {first} đến {last} · {pairs, number} đôi",
+  "frees: Its record is removed, which frees the carton numbers {first} to {last} and {pairs, plural, one {# pair} other {# pairs}}.": "Đợt này sẽ bị xóa. Các số thùng từ {first} đến {last} và {pairs, number} đôi sẽ dùng lại được.",
   "document: Size Run: shoe carton packing": "Size Run: đóng thùng giày theo size",
   "text: Your changes couldn't be saved on this device.": "Không lưu được thay đổi của bạn trên thiết bị này.",
   "text: A change wasn't kept, because its item has been closed, replaced or removed.": "Một thay đổi chưa được lưu, vì mục đó đã bị đóng, thay thế hoặc xóa.",

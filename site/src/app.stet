@@ -1,6 +1,7 @@
 import browser
 import messages
 import site
+import widgets/dialog
 import widgets/tabs
 import widgets/toasts
 import widgets/tooltips
@@ -66,6 +67,7 @@ view Page() {
     // The key drops what's half typed in one order when another is opened.
     <tabs.Panel id="steps" class="panels" key={desk.open_id}><Screen/></tabs.Panel>
   </main>
+  <dialog.ConfirmDialog/>
   <toasts.ToastList/>
   <tooltips.Tooltips/>
 }

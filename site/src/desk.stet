@@ -2,11 +2,13 @@
 import locale
 import messages
 import storage
+import time
 import extra/undo
 import widgets/toasts
 import ./rules/book { Book, first_book }
 import ./rules/order { Order }
 import ./rules/outcome { work_out }
+import ./rules/recording { with_record, without_latest }
 import ./rules/revising { Refusal, revised }
 
 table Say                                | text: Literal? {
@@ -66,12 +68,29 @@ pub fn change<E>(make_change: fn(edit Order) fails E) fails E {
   var changed = copy @order
   make_change(edit changed)
   if changed == @order { return }
-  put(revised(@order, changed) catch refusal { return toasts.show(explain(refusal), kind: :error) })
+  _ = put(revised(@order, changed) catch refusal {
+    return toasts.show(explain(refusal), kind: :error)
+  })
 }
 
-fn put(changed: Order) {
+// `seen` is the order that the counts were chosen for. Returns false if nothing was recorded.
+pub fn record(seen: Order, counts: [Size], date: time.Date, reference: Str) -> Bool {
+  is_still_open(seen) and put(with_record(seen, counts, date, reference))
+}
+
+// `seen` is the order as it was when the planner was asked to confirm.
+pub fn take_back(seen: Order) {
+  if is_still_open(seen) { _ = put(without_latest(seen)) }
+}
+
+fn is_still_open(seen: Order) -> Bool {
+  if seen != @order { toasts.show(say(:missed_save), kind: :error) }
+  seen == @order
+}
+
+fn put(changed: Order) -> Bool {
   id = @open_id
-  _ = take_step(book => book.put(id, changed))
+  take_step(book => book.put(id, changed))
 }
 
 pub fn explain(refusal: Refusal) -> Text {

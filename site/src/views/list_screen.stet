@@ -4,8 +4,9 @@ import icons { Icon }
 import messages
 import extra/data_table/clipboard_text
 import ../desk
-import ../rules/document { Document, Grid, Value, document }
+import ../rules/document { Document, Grid, Value, document, record_document }
 import ../rules/packing_list { Scope }
+import ./records { Records }
 import ./sharing
 import ./sheet { Cell, Heading, Role, Row, Sheet }
 
@@ -17,6 +18,7 @@ table Say      | text: Literal? {
   download     | `Download CSV`
   print        | `Print`
   none_ready   | `No carton can ship yet. Enter the finished pairs under Production.`
+  none_left    | `No more cartons can ship now.`
   none_planned | `This order doesn't fill any carton yet.`
 }
 
@@ -25,21 +27,42 @@ Say is translated
 var scope = Scope.ready_now
 
 pub view ListScreen() {
-  live list = desk.outcome.list(@scope)
-  live paper = document(desk.order, @list, @scope)
-  live is_empty = @list.lines.is_empty()
+  var opened: Size? = none
 
-  fn download() {
-    name = "{@paper.title} {desk.order.heading.number}"
-    Files.download(File([@paper.csv()], "{name.trim()}.csv"))
+  // The shipment that was opened may since have been taken back.
+  live shown: Size? = if @opened is some(at) and at < desk.order.records.size { at } else { none }
+  live list = desk.outcome.list(@scope)
+  live paper = match @shown {
+    some(at) => record_document(desk.order.records, at)
+    none => document(desk.order, @list, @scope)
   }
 
+  live is_empty = @shown is none and @list.lines.is_empty()
+
+  fn choose(chosen: Scope) {
+    @scope = chosen
+    @opened = none
+  }
+
+  fn download() {
+    name: List<Text> = match @shown {
+      some(at) => [@paper.title, desk.order.records[at].heading.number, "shipment {at + 1}"]
+      none => [@paper.title, desk.order.heading.number]
+    }
+
+    Files.download(File([@paper.csv()], "{name.filter(part => not part.is_blank()).join(" ")}.csv"))
+  }
+
+  <Records opened={edit @opened}/>
   <div class="row tools">
     <div class="segmented" role="group" aria-label={say(:scope)}>
-      <button aria-pressed={@scope is :ready_now} on.click={@scope = :ready_now}>
+      <button aria-pressed={@shown is none and @scope is :ready_now} on.click={choose(:ready_now)}>
         {say(:ready_now)}
       </button>
-      <button aria-pressed={@scope is :whole_order} on.click={@scope = :whole_order}>
+      <button
+        aria-pressed={@shown is none and @scope is :whole_order}
+        on.click={choose(:whole_order)}
+      >
         {say(:whole_order)}
       </button>
     </div>
@@ -58,12 +81,16 @@ pub view ListScreen() {
     </button>
   </div>
   if @is_empty {
-    <p class="panel empty">
-      {say(if @scope is :ready_now { :none_ready } else { :none_planned })}
-    </p>
+    <p class="panel empty">{say(why_empty(@scope, not desk.order.records.is_empty()))}</p>
   } else {
     <Paper paper={@paper}/>
   }
+}
+
+table why_empty(chosen: Scope, has_shipped: Bool) -> Say {
+  :ready_now   | false => :none_ready
+  :ready_now   | true  => :none_left
+  :whole_order | _     => :none_planned
 }
 
 view Paper(paper: Document) {

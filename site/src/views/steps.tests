@@ -30,6 +30,8 @@ pub fn open_order(order: Order, step: Str = "Order") -> BrowserTab {
   tab
 }
 
+pub fn records_in(tab: BrowserTab) -> List<Text> { tab.texts(css(".records li > div")) }
+
 // The rows of the table that has this label, without its headings.
 pub fn rows_of(tab: BrowserTab, label: Str) -> List<Text> {
   tab.texts(css("[aria-label=\"{label}\"] tbody tr"))

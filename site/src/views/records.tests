@@ -1,0 +1,185 @@
+import test_tabs { BrowserTab, css, open_tab, role }
+import ../rules/samples { black_order, po_1 }
+import ./steps { enter, open_order, open_step, pick, records_in, rows_of }
+
+with test_tabs
+
+fn record(tab: BrowserTab, reference: Str = "") {
+  tab.click(role(:tab, "Packing list"))
+  tab.click("Record a shipment")
+  tab.type("Date", "2027-01-15")
+  tab.type("Reference, if any", reference)
+  tab.click("Record the shipment")
+}
+
+fn finish(tab: BrowserTab, field: Str, pairs: Str) {
+  tab.click(role(:tab, "Production"))
+  tab.paste("Finished: {field}", "{pairs}\n")
+  tab.click(role(:tab, "Packing list"))
+}
+
+// PO-1, with all that was ready shipped, and then the rest of Black 37 finished.
+fn after_one_shipment() -> BrowserTab {
+  tab = open_order(po_1())
+  record(tab, reference: "TCLU 123")
+  expect tab.is_disabled("Record a shipment")
+  finish(tab, "Black, size 37", "48")
+  tab
+}
+
+fn take_back(tab: BrowserTab, number: Int) {
+  tab.click("Take back shipment {number}")
+  tab.click(css("dialog button", text: "Take back"))
+}
+
+const last_three = "11 13 Black Assortment A 3 6 3 12 3 36"
+
+test "the list carries on from a shipment, before and after a reload" {
+  tab = after_one_shipment()
+  if each(false, true) {
+    tab.reload()
+    tab.click(role(:tab, "Packing list"))
+  }
+
+  expect records_in(tab) == ["Shipment 1 Jan 15, 2027 · TCLU 123 · Cartons 1 to 10 · 120 pairs"]
+  expect rows_of(tab, "Cartons") == [last_three, "Total 9 18 9 3 36"]
+  expect rows_of(tab, "Summary") == [
+    "Black Ordered 24 48 24 96",
+    "Shipped earlier 15 30 15 60",
+    "On this list 9 18 9 36",
+    "Over or short – – – –",
+    "White Ordered 12 24 24 60",
+    "Shipped earlier 12 24 24 60",
+    "On this list – – – –",
+    "Over or short – – – –",
+  ]
+  expect tab.texts(css("[aria-label=Summary] tr:has(.role-opens) td:first-child"))
+    == ["Black", "White"]
+  tab.click("Whole order, as planned")
+  expect rows_of(tab, "Cartons") == [
+    "1 5 Black Assortment A 3 6 3 12 5 60 1",
+    "6 9 White Assortment A 3 6 3 12 4 48 1",
+    "10 10 White Single size – – 12 12 1 12 1",
+    last_three,
+    "Total 36 72 48 13 156",
+  ]
+}
+
+test "a shipment's list is opened, downloaded and copied as it was recorded" {
+  tab = open_order(po_1())
+  record(tab, reference: "TCLU 123")
+  expect tab.texts(css(".facts div")) == [
+    "Shipment 1",
+    "Date 15 January 2027",
+    "Reference TCLU 123",
+    "Order PO-1",
+    "Carton numbers 1 to 10",
+  ]
+  paper = tab.texts(css(".paper"))
+  tab.click("Download CSV")
+  tab.click(role(:tab, "Order"))
+  enter(tab, "Name of the color Black", "Jet")
+  tab.paste("Assortment: A, size 36", "4\t4\t4")
+  enter(tab, "Buyer", "Southwind")
+  enter(tab, "Order number", "PO-2")
+  tab.click("Sizes")
+  enter(tab, css("dialog input"), "36 37 38 39")
+  tab.click(role(:tab, "Packing list"))
+  expect tab.is_visible("No more cartons can ship now.")
+  tab.click("Open shipment 1")
+  expect tab.texts(css(".paper")) == paper and tab.is_enabled("Print")
+  tab.click("Download CSV")
+  expect tab.downloads()[1].text() == tab.downloads()[0].text()
+  expect tab.downloads()[1].name == "Packing list PO-1 shipment 1.csv"
+  tab.click("Copy for Excel")
+  expect (tab.copied() else "").contains("1\t5\tBlack\tAssortment A\t3\t6\t3\t12\t5\t60")
+  tab.click("Whole order, as planned")
+  expect rows_of(tab, "Cartons")[..4] == [
+    "1 5 Jet Assortment A 3 6 3 – 12 5 60 1",
+    "6 9 White Assortment A 3 6 3 – 12 4 48 1",
+    "10 10 White Single size – – 12 – 12 1 12 1",
+    "11 12 Jet Assortment A 4 4 4 – 12 2 24",
+  ]
+}
+
+test "over or short counts the earlier shipments' extra cartons" {
+  tab = open_order(black_order([36, 24, 24], overage: 50))
+  record(tab)
+  finish(tab, "Black, size 37", "48")
+  expect rows_of(tab, "Cartons")[0] == "6 9 Black Assortment A 3 6 3 12 4 48"
+  expect rows_of(tab, "Summary")[3] == "Over or short +12 – – +12"
+  record(tab)
+  expect rows_of(tab, "Summary")[3] == "Over or short +12 – – +12"
+}
+
+test "only the latest shipment can be taken back, which frees its pairs and numbers" {
+  tab = after_one_shipment()
+  record(tab)
+  expect tab.count("Take back shipment 1") == 0
+  tab.click("Take back shipment 2")
+  expect tab.has_text(css("dialog"), "frees the carton numbers 11 to 13 and 36 pairs")
+  tab.click("Cancel")
+  expect records_in(tab).size == 2
+  take_back(tab, 2)
+  expect rows_of(tab, "Cartons")[0] == last_three and tab.is_enabled("Record a shipment")
+  tab.click("Undo")
+  expect records_in(tab)[1] == "Shipment 2 Jan 15, 2027 · Cartons 11 to 13 · 36 pairs"
+  take_back(tab, 2)
+  take_back(tab, 1)
+  expect rows_of(tab, "Cartons")[..3] == [
+    "1 8 Black Assortment A 3 6 3 12 8 96",
+    "9 12 White Assortment A 3 6 3 12 4 48",
+    "13 13 White Single size – – 12 12 1 12",
+  ]
+  tab.click(role(:tab, "Order"))
+  enter(tab, "First carton number", "101")
+  expect tab.value("First carton number") == "101"
+}
+
+test "Undo covers recording, and a new order has no shipments" {
+  tab = open_step("Packing list")
+  record(tab)
+  tab.click("Undo")
+  expect records_in(tab).is_empty() and tab.is_disabled("Undo")
+  tab.click("Redo")
+  expect records_in(tab) == ["Shipment 1 Jan 15, 2027 · Cartons 1 to 271 · 3,252 pairs"]
+  finish(tab, "Black, size 39", "175")
+  expect rows_of(tab, "Cartons")[0] == "272 272 Black Assortment A 1 2 3 3 2 1 – – – 12 1 12"
+  expect rows_of(tab, "Cartons").size == 2
+  pick(tab, "Add the example order")
+  expect records_in(tab).is_empty()
+}
+
+test "a confirmation doesn't take back a shipment that another tab has since recorded" {
+  first = after_one_shipment()
+  first.click("Take back shipment 1")
+  record(open_tab("/"))
+  first.click(css("dialog button", text: "Take back"))
+  expect records_in(first).size == 2 and first.has_text(css(".toast"), "wasn't saved")
+}
+
+test "a printed list has its shipment's details, and none of the others'" {
+  tab = open_order(po_1())
+  record(tab, reference: "TCLU 123")
+  expect tab.is_visible("Shipments")
+  tab.set_printing(true)
+  expect tab.is_visible("15 January 2027") and not tab.is_visible("Shipments")
+}
+
+test "the controls are in Vietnamese and fit a phone, and the list stays in English" {
+  tab = open_step("Packing list")
+  tab.click("Tiếng Việt")
+  tab.resize(390, 800)
+  tab.click(role(:tab, "Phiếu đóng gói"))
+  tab.click("Ghi nhận đợt xuất")
+  tab.type("Ngày", "2027-01-15")
+  tab.type("Số tham chiếu, nếu có", "TCLU1234567/MSKU7654321/".repeat(3))
+  expect tab.texts(css(".tally")) == ["Đợt này có 271 thùng và 3.252 đôi."]
+  expect tab.bounding_boxes(css("dialog :is(input, button)")).all(box => box.x + box.width <= 390)
+  tab.click("Lưu đợt xuất")
+  expect tab.bounding_boxes(css(".records button")).map(box => box.x + box.width <= 390)
+    == [true, true, true]
+  expect not tab.overflows_horizontally(css("html")) and tab.is_visible("15 January 2027")
+  tab.click("Thu hồi đợt xuất 1")
+  expect tab.texts(css("dialog button")) == ["Hủy", "Thu hồi"]
+}
