@@ -5,7 +5,7 @@ import storage
 import time
 import extra/undo
 import widgets/toasts
-import ./rules/book { Book, first_book }
+import ./rules/book { Book, first_book, read_book }
 import ./rules/order { Order }
 import ./rules/outcome { work_out }
 import ./rules/recording { with_record, without_latest }
@@ -35,6 +35,7 @@ live saved_earlier = storage.slot("size-run.orders", first_book())
 live saved = storage.slot(
   "size-run.orders",
   @saved_earlier.value,
+  from_text: read_book,
   area: :unsent,
   on.outside_change: @history.clear(),
 )

@@ -1,5 +1,6 @@
 import test_tabs { BrowserTab, css, open_tab, role }
-import ./views/steps { enter, pick }
+import ./rules/samples { po_1, record_all }
+import ./views/steps { enter, open_order, pick }
 
 with test_tabs
 
@@ -159,6 +160,12 @@ test "saved text that breaks an order's rules isn't used, or thrown away" {
   expect tab.has_text(role(:alert), "couldn't be read")
   enter(tab, black_36, "72")
   expect tab.stored(:unsent, "size-run.orders.unread") == damaged
+}
+
+test "nor is an order that has fewer pairs finished than shipped" {
+  var damaged = record_all(po_1())
+  damaged.colors[0].finished[1] = 29
+  expect open_order(damaged).has_text(role(:alert), "couldn't be read")
 }
 
 test "an earlier version's orders are taken over, and left where they were" {

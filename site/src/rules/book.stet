@@ -5,11 +5,16 @@ import ./order { Order }
 import ./revising { fits_records }
 
 pub data Filed { id: Int, order: Order }
-  where order.records.is_empty() or fits_records(order), "must agree with its shipments"
 
 pub data Book { orders: List<Filed>, next_id: Int } where orders.size > 0
 
 pub Book is Json
+
+// Returns none unless the text is a book, all of whose orders agree with their shipments.
+pub fn read_book(text: Str) -> Book? {
+  book = try json.try_decode<Book>(text)
+  if book.orders.all(filed => fits_records(filed.order)) { book } else { none }
+}
 
 pub fn first_book() -> Book {
   Book { orders: [Filed { id: 1, order: example_order() }], next_id: 2 }
@@ -34,6 +39,9 @@ pub fn Book.add(edit self, take order: Order) -> Int {
 }
 
 pub fn Book.put(edit self, id: Int, order: Order) {
+  // What's saved has to be readable again.
+  require fits_records(order)
+
   // A change to one order never touches another.
   claim @orders.size == (old @orders).size
     and every at, was in old @orders { was.id == id or @orders[at] == was }

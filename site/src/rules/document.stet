@@ -76,6 +76,13 @@ pub fn document(order: Order, list: PackingList, scope: Scope) -> Document {
 // It's given nothing but the records, and only reads those up to its own, so it can never change.
 pub fn record_document(records: [Record], at: Size) -> Document {
   require at < records.size
+  spec then = Order { ..records[at].order(), records: records[..at] }
+  claim every row, line in records[at].lines {
+    row < result.cartons.rows.size and shows_line(result.cartons.rows[row], then, line, false)
+  }
+
+  claim result.cartons.rows.size == records[at].lines.size + 1
+  claim sums_up_all(result.summary.rows, then, records[at].lines, at > 0)
 
   record = records[at]
   paper = document(Order { ..record.order(), records: records[..at] }, record.list(), :ready_now)

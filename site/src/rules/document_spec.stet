@@ -4,6 +4,7 @@ import ./document { Document, Grid, Value, document }
 import ./order { Order }
 import ./outcome { Outcome, work_out }
 import ./packing_list { Line, PackingList, Scope, listed }
+import ./record { cartons_shipped }
 import ./shipped { shipped_pairs }
 
 // Each size's heading is above its figures.
@@ -168,7 +169,7 @@ spec fn lists_approved_cartons(
   scope: Scope,
 ) -> Bool {
   lines = outcome.list(scope).lines
-  used = if scope is :ready_now { order.records.sum(record => record.cartons()) } else { 0 }
+  used = if scope is :ready_now { cartons_shipped(order.records) } else { 0 }
   rows.size == lines.size + 1 and every at, line in lines {
     shows_line(rows[at], order, line, scope is :whole_order and order.records.size > 0)
       and (order.approves(order.colors[line.color], line.lot.carton)

@@ -30,9 +30,10 @@ pub spec fn limited(order: Order, assortment: Assortment) -> Bool {
   assortment.stays_limited or any color in order.colors { color.barred.has(assortment.id) }
 }
 
-// The color has nothing finished, and is barred from the limited assortments.
+// The color has nothing finished or shipped, and is barred from the limited assortments.
 pub spec fn is_new_to(order: Order, color: Color) -> Bool {
-  (every pairs in color.finished { pairs == 0 })
+  color.id is none
+    and (every pairs in color.finished { pairs == 0 })
     and every it in order.assortments { not limited(order, it) or color.barred.has(it.id) }
 }
 
@@ -129,6 +130,11 @@ pub fn with_limits_kept(order: Order) -> List<Assortment> {
 }
 
 pub fn rename_color(edit order: Order, at: Size, typed: Str) {
+  // A color keeps its id, and so its shipped pairs.
+  claim order.colors.size == (old order).colors.size and every place, was in (old order).colors {
+    order.colors[place] == Color { ..was, name: order.colors[place].name }
+  }
+
   claim if is_unambiguous(old order) { is_unambiguous(order) }
 
   order.colors[at].name = checked_name(typed, color_names(order), at)

@@ -16,7 +16,8 @@ pub fn with_sizes(order: Order, sizes: [Text]) -> Order {
   proved require are_distinct(sizes)
   claim result.sizes == sizes and result.heading == order.heading and result.terms == order.terms
   claim result.colors.size == order.colors.size and every at, was in order.colors {
-    result.colors[at].name == was.name and result.colors[at].barred == was.barred
+    spec kept = result.colors[at]
+    kept.name == was.name and kept.barred == was.barred and kept.id == was.id
   }
 
   claim if is_unambiguous(order) { is_unambiguous(result) }
@@ -108,6 +109,7 @@ fn with_colors(order: Order, pasted: [PastedColor]) -> Order {
   claim every color in result.colors {
     (any was in order.colors {
       same_name(was.name, color.name)
+        and color.id == was.id
         and color.barred == was.barred
         and color.finished == was.finished
     })

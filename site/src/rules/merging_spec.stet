@@ -38,12 +38,13 @@ pub spec fn keeps_mixes(before: Order, after: Order) -> Bool {
     }
 }
 
-// A color that was there before keeps its bars and its finished pairs. A new one has none finished,
-// and is barred from the assortments that are limited.
+// A color that was there before keeps its id, its bars and its finished pairs. A new one has none
+// finished, and is barred from the assortments that are limited.
 pub spec fn keeps_color(before: Order, after: Order, color: Color) -> Bool {
   (every was in before.colors {
     not same_name(was.name, color.name)
-      or (color.barred == was.barred
+      or (color.id == was.id
+        and color.barred == was.barred
         and follows(before.sizes, was.finished, after.sizes, color.finished))
   }) and ((any was in before.colors { same_name(was.name, color.name) }) or is_new_to(after, color))
 }

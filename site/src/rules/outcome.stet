@@ -4,6 +4,7 @@
 import ./cartons { divides }
 import ./order { Order }
 import ./packing_list { Line, PackingList, Scope, is_listed, listed, number_cartons }
+import ./record { cartons_shipped }
 import ./shipment { Shipment, is_finished, ship }
 import ./shipped { shipped_list, shipped_pairs }
 
@@ -24,8 +25,7 @@ pub fn work_out(order: Order) -> Outcome {
   claim result.shipments.size == order.colors.size
 
   // What's ready is numbered on from the shipped cartons, and the whole order begins with them.
-  claim result.ready_now.first
-      == order.terms.first_carton + order.records.sum(record => record.cartons())
+  claim result.ready_now.first == order.terms.first_carton + cartons_shipped(order.records)
     and result.whole_order.first == order.terms.first_carton
   claim result.whole_order.lines.size >= gone.size and result.whole_order.lines[..gone.size] == gone
 
@@ -45,6 +45,16 @@ pub fn work_out(order: Order) -> Outcome {
       shipment.shipped.pairs_of(size) == shipped_pairs(order, at, size)
         and listed(result.whole_order.lines, at, size) + shipment.plan.packing.leftover[size]
           == shipped_pairs(order, at, size) + shipment.color.ordered[size]
+    }
+  }
+
+  // Until something has shipped, that's the whole of it.
+  claim if order.records.is_empty() {
+    every at, color in order.colors {
+      every size in 0..order.sizes.size {
+        listed(result.whole_order.lines, at, size) + result.shipments[at].remainder[size]
+          == color.ordered[size]
+      }
     }
   }
 
@@ -91,6 +101,17 @@ pub fn work_out(order: Order) -> Outcome {
   shipped = shipped_list(order)
   shipments = ship(order, shipped.lines)
   ready_now = number_cartons(shipped, shipments, :ready_now)
+  prove every at, shipment in shipments {
+    every size in 0..order.sizes.size { listed(ready_now.lines, at, size) <= shipment.room[size] }
+  }
+
+  prove every at, shipment in shipments {
+    every size in 0..order.sizes.size {
+      (shipped_pairs(order, at, size) + shipment.room[size]) * 1000
+        <= order.colors[at].ordered[size] * (1000 + order.terms.overage.units)
+    }
+  }
+
   whole_order = number_cartons(shipped, shipments, :whole_order)
   Outcome { shipments, shipped, ready_now, whole_order }
 }

@@ -63,6 +63,11 @@ pub fn Record.list(self) -> PackingList {
 
 pub fn Record.cartons(self) -> Int { @lines.sum(line => line.lot.count) }
 
+// What the claims mean by how many cartons have shipped.
+pub spec fn cartons_shipped(records: [Record]) -> Int {
+  records.sum(record => record.lines.sum(line => line.lot.count))
+}
+
 pub fn Record.pairs(self) -> Int { @lines.sum(line => line.lot.total()) }
 
 pub fn Record.last(self) -> Int { @first + @cartons() - 1 }

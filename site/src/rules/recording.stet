@@ -2,9 +2,10 @@
 import time
 import ./carry_on { rest_after }
 import ./order { Color, Order }
-import ./outcome { work_out }
+import ./outcome { is_approved, work_out }
 import ./packing_list { Line, PackingList }
 import ./record { Record }
+import ./revising { numbers_follow }
 
 // `too_many` has the position of a line that has fewer cartons ready than were asked for.
 pub type BadLoad = too_many(Size) | no_cartons
@@ -47,12 +48,18 @@ pub fn with_record(order: Order, counts: [Size], date: time.Date, reference: Str
     result.records.size == count + 1 and result.records[..count] == order.records
   }
 
-  // Each of its cartons is approved by the order as it stands.
+  claim if succeeds and numbers_follow(order) { numbers_follow(result) }
+
+  // It has some cartons, each of which is approved by the order as it stands, and by its own copy.
   claim if succeeds {
-    every line in result.records[count].lines {
-      0 <= line.color < order.colors.size
-        and order.approves(order.colors[line.color], line.lot.carton)
-    }
+    spec added = result.records[count]
+    added.date == date
+      and added.reference == reference
+      and added.cartons() == counts.sum()
+      and counts.sum() > 0
+      and every line in added.lines {
+        is_approved(order, line) and is_approved(added.order(), line)
+      }
   }
 
   outcome = work_out(order)
@@ -89,6 +96,7 @@ pub fn without_latest(order: Order) -> Order {
   require not order.records.is_empty()
   claim result == Order { ..order, records: result.records }
   claim result.records == order.records[..order.records.size - 1]
+  claim if numbers_follow(order) { numbers_follow(result) }
 
   Order { ..order, records: order.records[..order.records.size - 1] }
 }

@@ -2,6 +2,7 @@
 import ./cartons { positions, total_pairs }
 import ./editing { find_name, same_name }
 import ./order { Color, Order }
+import ./record { Record, cartons_shipped }
 import ./shipped { find_id, shipped_list, shipped_pairs }
 import ./unshipped { shipped_in }
 
@@ -12,15 +13,30 @@ pub type Refusal =
   | too_few_finished(color: Text, size: Text, shipped: Int)
   | beyond_overage(color: Text, size: Text, shipped: Int)
 
+// Each shipment starts at the first number that the earlier ones left unused.
+pub spec fn numbers_follow(order: Order) -> Bool {
+  every at, record in order.records {
+    record.first == order.terms.first_carton + cartons_shipped(order.records[..at])
+  }
+}
+
 // The order still has each color and size that has shipped pairs.
 pub spec fn has_shipped_places(order: Order) -> Bool {
   every record in order.records {
-    every line in record.lines {
-      (any color in order.colors { color.id == record.colors[line.color].id })
-        and every at, size in record.sizes {
-          line.lot.carton.pairs_of(at) == 0 or any name in order.sizes { same_name(name, size) }
-        }
-    }
+    has_its_colors(order, record) and has_its_sizes(order, record)
+  }
+}
+
+spec fn has_its_colors(order: Order, record: Record) -> Bool {
+  every line in record.lines {
+    any color in order.colors { color.id == record.colors[line.color].id }
+  }
+}
+
+spec fn has_its_sizes(order: Order, record: Record) -> Bool {
+  every at, size in record.sizes {
+    (every line in record.lines { line.lot.carton.pairs_of(at) == 0 })
+      or any name in order.sizes { same_name(name, size) }
   }
 }
 
@@ -39,6 +55,7 @@ pub spec fn covers_shipped(order: Order) -> Bool {
 pub fn revised(before: Order, changed: Order) -> Order {
   spec after = Order { ..changed, records: before.records }
   claim if succeeds { result == after }
+  claim if succeeds and numbers_follow(before) { numbers_follow(result) }
   claim succeeds
     == (before.records.is_empty()
       or (after.terms.first_carton == before.terms.first_carton
@@ -58,21 +75,29 @@ pub fn revised(before: Order, changed: Order) -> Order {
 pub fn fits_records(order: Order) -> Bool {
   claim result == (numbers_follow(order) and has_shipped_places(order) and covers_shipped(order))
 
-  numbers_follow(order)
+  is_numbered(order)
     and missing_color(order) is none
     and missing_size(order) is none
     and overdrawn(order) is none
 }
 
-// Each shipment starts at the first number that the earlier ones left unused.
-pub fn numbers_follow(order: Order) -> Bool {
-  positions(order.records.size).all(at => {
-    order.records[at].first
-      == order.terms.first_carton + order.records[..at].sum(record => record.cartons())
-  })
+fn is_numbered(order: Order) -> Bool {
+  claim result == numbers_follow(order)
+
+  var next: Int = order.terms.first_carton
+  for at, record in order.records {
+    invariant next == order.terms.first_carton + cartons_shipped(order.records[..at])
+
+    if record.first != next { return false }
+    next += record.cartons()
+  }
+
+  true
 }
 
 fn missing_color(order: Order) -> Color? {
+  claim (result is none) == every record in order.records { has_its_colors(order, record) }
+
   for record in order.records {
     for line in record.lines {
       color = record.colors[line.color]
@@ -84,6 +109,8 @@ fn missing_color(order: Order) -> Color? {
 }
 
 fn missing_size(order: Order) -> Text? {
+  claim (result is none) == every record in order.records { has_its_sizes(order, record) }
+
   for record in order.records {
     for at, size in record.sizes {
       has_shipped = record.lines.any(line => line.lot.carton.pairs_of(at) > 0)

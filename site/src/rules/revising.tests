@@ -1,5 +1,5 @@
 import json
-import ./book { Book }
+import ./book { read_book }
 import ./editing { remove_color, rename_color }
 import ./merging { with_ordered, with_sizes }
 import ./pasted_grid { read_grid }
@@ -56,5 +56,5 @@ test "a saved order that disagrees with its records isn't read" {
   }
 
   text = `{"next_id":2,"orders":[{"id":1,"order":` + json.encode(order) + "}]}"
-  expect (json.try_decode<Book>(text) is none) == (way != 0)
+  expect (read_book(text) is none) == (way != 0)
 }

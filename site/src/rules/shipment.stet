@@ -117,6 +117,7 @@ pub fn ship_color(order: Order, color: Color, shipped: Shipped) -> Shipment {
   require color.ordered.size == order.sizes.size and color.finished.size == order.sizes.size
   claim result.shipped == shipped and result.is_rest_of(order, color)
   claim result.is_sound(order)
+  claim if order.records.is_empty() { result.remainder == result.plan.packing.leftover }
 
   left = unshipped(color, order.terms, shipped)
   fill(order, shipped, left, kept_for(order, color, left.color.ordered))
@@ -130,8 +131,11 @@ pub fn Shipment.ready_with(self, finished: [Pairs]) -> Int {
 }
 
 fn fill(order: Order, shipped: Shipped, left: Unshipped, kept: Kept?) -> Shipment {
+  proved require left.room.size == order.sizes.size
+  proved require every size, pairs in left.color.ordered { pairs <= left.room[size] }
   claim result.shipped == shipped and result.color == left.color and result.room == left.room
   claim result.is_sound(order)
+  claim if kept is none { result.remainder == result.plan.packing.leftover }
 
   (color, room) = (left.color, left.room)
   plan = plan_color(order, color, kept: kept?.plan)
@@ -240,6 +244,10 @@ pub fn ship(order: Order, shipped: [Line]) -> List<Shipment> {
   claim result.size == order.colors.size
   claim every at, shipment in result {
     shipment.is_rest_of(order, order.colors[at]) and shipment.is_sound(order)
+  }
+
+  claim every shipment in result {
+    not order.records.is_empty() or shipment.remainder == shipment.plan.packing.leftover
   }
 
   claim every at, shipment in result {

@@ -3,7 +3,7 @@ import ./cartons { Carton, Kind, Lot }
 import ./editing { find_name }
 import ./order { Order, as_stock }
 import ./packing_list { Line, PackingList, listed }
-import ./record { Record }
+import ./record { Record, cartons_shipped }
 
 // What the claims mean by the pairs of one color and size that have shipped. A record knows a color
 // by its id, and a size by its name.
@@ -28,7 +28,7 @@ pub fn find_id(order: Order, id: Int?) -> Size? { order.colors.find_where(color 
 // The cartons of all the order's shipments.
 pub fn shipped_list(order: Order) -> PackingList {
   claim result.first == order.terms.first_carton
-  claim result.next == result.first + order.records.sum(record => record.cartons())
+  claim result.next == result.first + cartons_shipped(order.records)
   claim every color: Int, size: Int {
     listed(result.lines, color, size) == shipped_pairs(order, color, size)
   }
@@ -37,13 +37,41 @@ pub fn shipped_list(order: Order) -> PackingList {
 
   var list = PackingList(order.terms.first_carton)
   for at, record in order.records {
-    columns = columns_in(record, order)
-    for line in record.lines {
-      list.push(Line { ..as_now(order, record, columns, line), shipment: at + 1 })
+    invariant list.next == list.first + cartons_shipped(order.records[..at])
+    invariant every color: Int, size: Int {
+      listed(list.lines, color, size)
+        == order.records[..at].sum(it => recorded_pairs(order, it, color, size))
     }
+
+    add_record(edit list, order, record, at + 1)
   }
 
   list
+}
+
+fn add_record(edit list: PackingList, order: Order, record: Record, number: Int) {
+  claim list.first == old list.first
+    and list.next == old list.next + record.lines.sum(line => line.lot.count)
+  claim every color: Int, size: Int {
+    listed(list.lines, color, size)
+      == listed(old list.lines, color, size) + recorded_pairs(order, record, color, size)
+  }
+
+  claim every line in list.lines {
+    (old list.lines).has(line) or line.lot.carton.pairs.size == order.sizes.size
+  }
+
+  columns = columns_in(record, order)
+  for done, line in record.lines {
+    invariant list.next == old list.next + record.lines[..done].sum(it => it.lot.count)
+    invariant every color: Int, size: Int {
+      listed(list.lines, color, size)
+        == listed(old list.lines, color, size)
+          + record.lines[..done].sum(it => pairs_on(order, record, it, color, size))
+    }
+
+    list.push(Line { ..as_now(order, record, columns, line), shipment: number })
+  }
 }
 
 // Where each of the order's sizes is in the record.
@@ -57,6 +85,14 @@ pub fn moved(row: [Size], columns: [Size?]) -> List<Size> {
 }
 
 fn as_now(order: Order, record: Record, columns: [Size?], line: Line) -> Line {
+  proved require columns.size == order.sizes.size
+    and every size, name in order.sizes { columns[size] == find_name(record.sizes, name) }
+  claim result.lot.count == line.lot.count and result.lot.carton.pairs.size == order.sizes.size
+  claim every color: Int, size: Int {
+    pairs_on(order, record, line, color, size)
+      == if result.color == color { result.lot.count * result.lot.carton.pairs_of(size) } else { 0 }
+  }
+
   color = find_id(order, record.colors[line.color].id) else panic("a shipped color has gone")
   pairs = moved(line.lot.carton.pairs, columns)
   kind = match line.lot.carton.kind {

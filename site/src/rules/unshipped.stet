@@ -36,6 +36,7 @@ pub data Unshipped { color: Color, room: List<Size> }
 pub fn unshipped(color: Color, terms: Terms, shipped: Shipped) -> Unshipped {
   require color.finished.size == color.ordered.size
   claim leaves(color, terms, shipped, result)
+  claim every size, pairs in result.color.ordered { pairs <= result.room[size] }
 
   sizes = color.ordered.size
   room =
@@ -59,6 +60,7 @@ pub spec fn leaves(color: Color, terms: Terms, shipped: Shipped, left: Unshipped
       overage = ordered * terms.overage.units / 1000
       left.color.finished[size] == color.finished[size] - planned - extra
         and left.room[size] == ordered + overage - planned - extra
+        and (planned + extra + left.room[size]) * 1000 <= ordered * (1000 + terms.overage.units)
         and left.color.ordered[size] == max(0, ordered - planned - max(0, extra - overage))
     }
 }
