@@ -188,9 +188,7 @@ fn summary_rows(
 fn of_color(order: Order, lines: [Line], color: Size) -> List<Int> {
   claim result == range_list(0, order.sizes.size).map(size => listed(lines, color, size))
 
-  pairs = by_size(order, lines.filter(line => line.color == color).map(line => line.lot))
-  prove every size in 0..order.sizes.size { pairs[size] == listed(lines, color, size) }
-  pairs
+  by_size(order, lines.filter(line => line.color == color).map(line => line.lot))
 }
 
 fn by_size(order: Order, lots: [Lot]) -> List<Int> {

@@ -85,9 +85,7 @@ fn is_numbered(order: Order) -> Bool {
   claim result == numbers_follow(order)
 
   var next: Int = order.terms.first_carton
-  for at, record in order.records {
-    invariant next == order.terms.first_carton + cartons_shipped(order.records[..at])
-
+  for record in order.records {
     if record.first != next { return false }
     next += record.cartons()
   }

@@ -37,7 +37,6 @@ pub fn shipped_list(order: Order) -> PackingList {
 
   var list = PackingList(order.terms.first_carton)
   for at, record in order.records {
-    invariant list.next == list.first + cartons_shipped(order.records[..at])
     invariant every color: Int, size: Int {
       listed(list.lines, color, size)
         == order.records[..at].sum(it => recorded_pairs(order, it, color, size))
