@@ -168,6 +168,21 @@ pub fn Packing.followed_by(self, rest: Packing) -> Packing {
   Packing { available: @available, lots: @lots + rest.lots, leftover: rest.leftover }
 }
 
+// Fills one more carton of a lot from the leftover pairs, and adds any that it lacks to the stock.
+pub fn Packing.with_one_more(self, at: Size) -> Packing {
+  carton = @lots[at].carton
+  lacking = List.filled_by(@leftover.size, size => max(0, carton.pairs_of(size) - @leftover[size]))
+  var lots = copy @lots
+  lots[at].count += 1
+  Packing {
+    available: List.filled_by(lacking.size, size => Size(@available[size] + lacking[size])),
+    lots,
+    leftover: List.filled_by(lacking.size, size => {
+      Size(@leftover[size] + lacking[size] - carton.pairs_of(size))
+    }),
+  }
+}
+
 pub spec fn lacks_pairs(stock: [Size], carton: Carton) -> Bool {
   any size in 0..stock.size { stock[size] < carton.pairs_of(size) }
 }

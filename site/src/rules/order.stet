@@ -28,6 +28,7 @@ pub data Terms {
   single_size_pairs: PairsPerCarton = 12,
   overage: Percent = 0,
   first_carton: CartonNumber = 1,
+  rounds_up: Bool = false,
 }
 
 pub data Heading { number: Text = "", buyer: Text = "", style: Text = "" }

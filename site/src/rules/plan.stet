@@ -5,8 +5,9 @@ import ./order { Color, Order, as_stock, can_use, max_pairs }
 import ./remainder { with_least_remainder }
 import ./search
 
-// One color's cartons. `is_best` is false if some other fit might have more assorted pairs.
-pub data Plan { packing: Packing, is_best: Bool }
+// One color's cartons, which are packed from its ordered pairs and those that rounding has `added`.
+// `is_best` is false if some other fit might have more assorted pairs.
+pub data Plan { packing: Packing, added: List<Size>, is_best: Bool }
 
 // The remainder is less than a single-size carton in each size. And the pairs that aren't in
 // assorted cartons couldn't fill one more of any assortment that the color may use.
@@ -46,7 +47,7 @@ pub fn plan_color(order: Order, color: Color, kept: read Counts? = none) -> Plan
   singles = pack_singles(order, assorted)
   packing = assorted.followed_by(singles)
   prove packing.lots.filter(lot => lot.carton.kind is :assorted(_)) == assorted.lots
-  Plan { packing, is_best }
+  Plan { packing, added: List.filled(order.sizes.size, Size(0)), is_best }
 }
 
 // Also returns whether the search was sure that no other fit has more pairs.

@@ -74,6 +74,19 @@ pub fn po_1() -> Order {
   order
 }
 
+// It's planned as eight cartons of A, with a remainder of 10, 5 and 6.
+pub fn po_2(take finished: List<Pairs> = [0, 0, 0]) -> Order {
+  var order = black_order(finished, overage: 25)
+  order.heading.number = "PO-2"
+  order.colors[0].ordered = [34, 53, 30]
+  order
+}
+
+pub fn ticked(take order: Order, is_on: Bool = true) -> Order {
+  order.terms.rounds_up = is_on
+  order
+}
+
 pub const mid_january = time.Date { year: 2027, month: 1, day: 15 }
 
 pub fn record_some(order: Order, counts: [Size]) -> Order {

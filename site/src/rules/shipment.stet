@@ -3,9 +3,10 @@ import ./carry_on { Counts, Kept, kept_for }
 import ./cartons {
   Lot, Packing, cartons_in, divides, lacks_pairs, pack_most, packed, pairs_in, positions,
 }
-import ./order { Color, Order, Pairs, as_stock, max_pairs }
+import ./order { Color, Order, as_stock, max_pairs }
 import ./packing_list { Line, listed }
 import ./plan { Plan, plan_color }
+import ./rounding { round_up }
 import ./search
 import ./unshipped { Shipped, Unshipped, leaves, shipped_in, unshipped }
 
@@ -124,7 +125,7 @@ pub fn ship_color(order: Order, color: Color, shipped: Shipped) -> Shipment {
 }
 
 // How many planned cartons would be ready if these were the finished pairs that haven't shipped.
-pub fn Shipment.ready_with(self, finished: [Pairs]) -> Int {
+pub fn Shipment.ready_with(self, finished: [Size]) -> Int {
   lots = @plan.packing.lots
   for_plan = List.filled_by(finished.size, size => Size(min(finished[size], pairs_in(lots, size))))
   cartons_in(most_cartons(for_plan, lots, none).0.lots)
@@ -138,7 +139,7 @@ fn fill(order: Order, shipped: Shipped, left: Unshipped, kept: Kept?) -> Shipmen
   claim if kept is none { result.remainder == result.plan.packing.leftover }
 
   (color, room) = (left.color, left.room)
-  plan = plan_color(order, color, kept: kept?.plan)
+  plan = round_up(plan_color(order, color, kept: kept?.plan), order.terms, room)
   lots = plan.packing.lots
   sizes = order.sizes.size
   needed = List.filled_by(sizes, size => Size(pairs_in(lots, size)))

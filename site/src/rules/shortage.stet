@@ -1,6 +1,7 @@
 // What a shortage costs, and which pairs to make first.
 import ./batches { Job, exceeds, has_no_repeats, jobs_for, makes, sorted_batches }
 import ./cartons { Lot, cartons_in }
+import ./order { as_stock }
 import ./shipment { Shipment, short_in }
 
 // `holds_up` is how many planned cartons couldn't ship even if every other size were complete.
@@ -84,7 +85,7 @@ pub fn next_run(shipments: [Shipment], capacity: Size) -> Run {
 // Fills the plan afresh, so that this is just what the page will show once the pairs are entered.
 fn cartons_freed(shipment: Shipment, jobs: [Job]) -> Int {
   if jobs.is_empty() { return 0 }
-  var finished = copy shipment.color.finished
+  var finished = as_stock(shipment.color.finished)
   for job in jobs { finished[job.size] += job.pairs }
 
   shipment.ready_with(finished) - cartons_in(shipment.ready)

@@ -1,0 +1,101 @@
+// The ticket's cases, as the rules see them.
+import ./cartons { cartons_in }
+import ./example { example_order }
+import ./order { Order, Pairs, Percent, max_pairs }
+import ./outcome { work_out }
+import ./samples { Drawn, in_short, po_2, shipments_of, ticked }
+import ./shortage { Scarcity, next_run, scarce_sizes }
+
+fn ready(order: Order) -> List<Text> { in_short(order.colors, work_out(order).ready_now.lines) }
+
+fn whole(order: Order) -> List<Text> { in_short(order.colors, work_out(order).whole_order.lines) }
+
+fn added(order: Order) -> List<Size> { shipments_of(order)[0].plan.added }
+
+fn remainder(order: Order) -> List<Size> { shipments_of(order)[0].remainder }
+
+fn without_mixes(take ordered: List<Pairs>, per_carton: Int, overage: Percent) -> Order {
+  var order = ticked(po_2())
+  order.colors[0].ordered = ordered
+  order.assortments = []
+  order.terms.single_size_pairs = per_carton
+  order.terms.overage = overage
+  order
+}
+
+const all_ten: List<Text> = ["1-8 Black 3/6/3", "9-9 Black 12/0/0", "10-10 Black 0/0/12"]
+
+test "a remainder of half a carton or more is rounded up, but only if the box is ticked" {
+  expect whole(po_2()) == ["1-8 Black 3/6/3"]
+  expect remainder(po_2()) == [10, 5, 6] and added(po_2()) == [0, 0, 0]
+  order = ticked(po_2())
+  expect whole(order) == all_ten and remainder(order) == [0, 5, 0] and added(order) == [2, 0, 6]
+}
+
+test "a rounded-up carton is held, and counts in the shortage" {
+  shipments = shipments_of(ticked(po_2(finished: [34, 53, 30])))
+  expect (cartons_in(shipments[0].lots()), cartons_in(shipments[0].held)) == (8, 2)
+  expect shipments[0].leftover.sum() == 21
+  expect scarce_sizes(shipments) == [
+    Scarcity { color: 0, size: 0, short: 2, holds_up: 1 },
+    Scarcity { color: 0, size: 2, short: 6, holds_up: 1 },
+  ]
+  run = next_run(shipments, 8)
+  expect run.jobs.map(job => (job.size, job.pairs)) == [(0, 2), (2, 6)] and run.freed == [2]
+}
+
+test "it ships as a planned carton, and not as an extra one" {
+  order = po_2(finished: [36, 53, 36])
+  expect ready(ticked(order)) == all_ten and shipments_of(ticked(order))[0].leftover.sum() == 5
+  expect ready(order) == ["1-8 Black 3/6/3", "9-9 Black 12/0/0 extra", "10-10 Black 0/0/12 extra"]
+}
+
+test "it shares its size's line, and half of five is more than two" {
+  order = without_mixes([22, 23, 25], 5, 25)
+  expect whole(order) == ["1-4 Black 5/0/0", "5-9 Black 0/5/0", "10-14 Black 0/0/5"]
+  expect added(order) == [0, 2, 0] and remainder(order) == [2, 0, 0]
+}
+
+// 20% of 30 is just the six pairs that size 38 lacks.
+test "a size is only rounded up if the overage has room for the whole carton" {
+  (overage, pairs): (Percent, List<Size>) = each((20, [2, 0, 6]), (19.9, [2, 0, 0]), (0, [0, 0, 0]))
+  var order = ticked(po_2())
+  order.terms.overage = overage
+  expect added(order) == pairs
+}
+
+test "nothing is added to a size that has no remainder" {
+  expect added(without_mixes([0, 1, 24], each(1, 12), 100)) == [0, 0, 0]
+}
+
+test "two more pairs of Navy 41 fill a carton in the example" {
+  navy = shipments_of(ticked(example_order()))[2]
+  expect navy.plan.added[5] == 2 and navy.remainder[5] == 0
+}
+
+test "the largest quantity is rounded up, and a run can be worked out for it" {
+  shipments = shipments_of(without_mixes([max_pairs, 0, 0], 10, 1))
+  expect shipments[0].plan.added == [1, 0, 0] and next_run(shipments, 1_000_000).freed == [100_000]
+}
+
+test "ticking the box only adds a carton to the sizes that the ticket and the overage allow" (
+  drawn: Drawn,
+) {
+  order = ticked(drawn.order(), is_on: false)
+  (per_carton, plain) = (order.terms.single_size_pairs, shipments_of(order))
+  for at, rounded in shipments_of(ticked(order)) {
+    var lots = copy plain[at].plan.packing.lots, left = copy plain[at].remainder
+    for size, ordered in order.colors[at].ordered {
+      if 2 * left[size] < per_carton { continue }
+      total = ordered - left[size] + per_carton
+      if total * 1000 > ordered * (1000 + order.terms.overage.units) { continue }
+      lots[lots.size - left.size + size].count += 1
+      left[size] = 0
+    }
+
+    expect rounded.plan.packing.lots == lots and rounded.remainder == left
+    for size, ordered in order.colors[at].ordered {
+      expect lots.sum(lot => lot.pairs_of(size)) + left[size] == ordered + rounded.plan.added[size]
+    }
+  }
+}
