@@ -2,17 +2,34 @@
 // so searching again for what's left could reshuffle cartons that are already packed. Like the
 // search's answer, what's kept here is only a proposal, and `cartons.pack_most` decides.
 import ./cartons { Lot, pairs_in, positions }
-import ./order { Color, Order, Pairs, as_stock }
+import ./order { Color, Order, as_stock }
 import ./packing_list { Line }
 import ./shipment { Shipment }
 import ./shipped { columns_in, moved }
+import ./unshipped { Shipped, unshipped }
 
 // How many there are of each lot. `is_best` is false if the search for them stopped early.
 pub data Counts { counts: List<Size>, is_best: Bool }
 
+// The pairs that rounding added to one of a record's sizes. Its carton is the last of that size's
+// line to ship.
+pub data Rounded { size: Size, added: Size, has_shipped: Bool }
+
 // What a shipment left of one color. `remaining` has the pairs in the rest of its plan and in its
-// remainder. The lots are each assortment that it may use and then, except in `plan`, each size.
-pub data Rest { remaining: List<Size>, plan: Counts, ready: Counts, extra: Counts }
+// remainder, before rounding. The lots are each assortment that it may use and then, except in
+// `plan`, each size.
+pub data Rest {
+  remaining: List<Size>,
+  plan: Counts,
+  ready: Counts,
+  extra: Counts,
+  rounded: List<Rounded> = [],
+}
+
+fn Rest.added(self, column: Size?, has_shipped: Bool) -> Size {
+  found = @rounded.first_where(it => it.size == column and it.has_shipped == has_shipped)
+  found?.added else 0
+}
 
 pub fn Rest.has_sizes(self, sizes: Int, mixes: Int) -> Bool {
   @remaining.size == sizes
@@ -27,13 +44,21 @@ pub fn rest_after(shipment: Shipment, taken: [Line]) -> Rest {
   extra = taken.filter(line => line.is_extra).map(line => line.lot)
   lots = shipment.plan.packing.lots
   assorted = lots.filter(lot => lot.is_assorted())
+  var remaining = List<Size>(), rounded = List<Rounded>()
+  for size, remainder in shipment.remainder {
+    added = shipment.added(size)
+    has_shipped = less(lots.filter(lot => lot.carton.kind == :single(size)), planned).sum() == 0
+    if added > 0 { rounded.push(Rounded { size, added, has_shipped }) }
+    pairs = pairs_in(lots, size) - pairs_in(planned, size) + remainder
+    remaining.push(Size(if has_shipped { pairs } else { pairs - added }))
+  }
+
   Rest {
-    remaining: List.filled_by(shipment.remainder.size, size => {
-      Size(pairs_in(lots, size) - pairs_in(planned, size) + shipment.remainder[size])
-    }),
+    remaining,
     plan: Counts { counts: less(assorted, planned), is_best: shipment.plan.is_best },
     ready: Counts { counts: less(shipment.ready, planned), is_best: shipment.is_best },
     extra: Counts { counts: less(shipment.extra, extra), is_best: shipment.is_best },
+    rounded,
   }
 }
 
@@ -43,12 +68,19 @@ fn less(lots: [Lot], taken: [Lot]) -> List<Size> {
   })
 }
 
-// What still stands of a Rest, under the order's present sizes.
-pub data Kept { remaining: List<Size>, plan: Counts, ready: Counts?, extra: Counts? }
+// What still stands of a Rest, under the order's present sizes. Rounding had `added_earlier` to the
+// shipped cartons, and `added` to the rest of the plan.
+pub data Kept {
+  remaining: List<Size>,
+  added_earlier: List<Size>,
+  added: List<Size>,
+  plan: Counts,
+  ready: Counts?,
+  extra: Counts?,
+}
 
-// Returns none if the color has to be planned afresh. `to_plan` is what today's overage leaves of
-// its ordered pairs.
-pub fn kept_for(order: Order, color: Color, to_plan: [Pairs]) -> Kept? {
+// Returns none if the color has to be planned afresh.
+pub fn kept_for(order: Order, color: Color, shipped: Shipped) -> Kept? {
   record = try order.records.last()
   at = try record.colors.find_where(it => it.id == color.id)
   (was, rest, columns) = (record.colors[at], record.rests[at], columns_in(record, order))
@@ -58,6 +90,9 @@ pub fn kept_for(order: Order, color: Color, to_plan: [Pairs]) -> Kept? {
     and mixes == order.assorted_cartons(color).map(carton => carton.pairs)
     and record.terms.single_size_pairs == order.terms.single_size_pairs
   if not is_as_planned { return none }
+
+  added_earlier = columns.map(column => rest.added(column, true))
+  to_plan = unshipped(color, order.terms, shipped, added_earlier).color.ordered
 
   // An extra carton may have taken some of the remainder, which `to_plan` then lacks. Those pairs
   // only count toward the order if the overage is cut.
@@ -70,6 +105,8 @@ pub fn kept_for(order: Order, color: Color, to_plan: [Pairs]) -> Kept? {
   has_same_room = is_as_filled and order.terms.overage == record.terms.overage
   Kept {
     remaining,
+    added_earlier,
+    added: columns.map(column => rest.added(column, false)),
     plan: rest.plan,
     ready: if is_as_filled { rest.ready.moved(mixes.size, columns) } else { none },
     extra: if has_same_room { rest.extra.moved(mixes.size, columns) } else { none },

@@ -2,7 +2,7 @@ import ./cartons { cartons_in }
 import ./editing { add_assortment, rename_assortment, rename_color }
 import ./example { example_order }
 import ./merging { with_sizes }
-import ./order { Assortment, Terms }
+import ./order { Assortment, Pairs, Terms }
 import ./outcome { work_out }
 import ./recording { without_latest }
 import ./samples { Drawn, in_short, record_all, record_some, shipments_of, small_order }
@@ -27,6 +27,8 @@ fn expect_only_recorded(before: Order, after: Order) {
     expect tally(now.shipped.extra + now.extra) == tally(was.shipped.extra + was.extra)
     expect now.remainder == was.remainder and now.held == was.held and now.leftover == was.leftover
     expect now.total_short() == was.total_short()
+    for size in 0..now.remainder.size { expect now.added(size) == was.added(size) }
+
     expect now.plan.is_best == was.plan.is_best and now.is_best == was.is_best
   }
 }
@@ -43,8 +45,9 @@ test "recording alone changes no plan, and no carton that's ready or held" (
   drawn: Drawn,
   picks: [[u8; 7]; 3],
   revised_overage: Bool,
+  revised_rounding: Bool,
 ) {
-  var order = drawn.order()
+  var order = each(drawn.order(), drawn.rounded_and_finished())
   for some_picks in picks {
     recorded = record_drawn(order, some_picks) else continue
     expect_only_recorded(order, recorded)
@@ -55,6 +58,7 @@ test "recording alone changes no plan, and no carton that's ready or held" (
     order.colors[0].ordered[1] += 7
     order.colors[1].finished[2] += 9
     if revised_overage { order.terms.overage = 100 }
+    if revised_rounding { order.terms.rounds_up = not order.terms.rounds_up }
   }
 }
 

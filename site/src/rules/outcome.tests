@@ -3,7 +3,7 @@
 import random
 import ./cartons { cartons_in, positions }
 import ./order { Assortment, Color, Pairs, PairsPerCarton, Percent, Terms }
-import ./samples { Drawn }
+import ./samples { Drawn, all_to_make }
 import ./shortage { next_run, scarce_sizes }
 
 type InMix = Int where 0 <= it <= 4
@@ -74,7 +74,10 @@ test "an order with no sizes or no colors has no cartons" {
 
 test "an order that's finished exactly has the same two lists, at any overage" (drawn: Drawn) {
   var order = drawn.order()
-  order.colors = order.colors.map(color => Color { ..color, finished: color.ordered })
+  for at, shipment in work_out(order).shipments {
+    order.colors[at].finished = all_to_make(shipment)
+  }
+
   outcome = work_out(order)
   expect outcome.ready_now.lines == outcome.whole_order.lines
 }

@@ -4,11 +4,11 @@ import json
 import ./document { record_document }
 import ./editing { remove_color, rename_color }
 import ./merging { with_sizes }
-import ./order { Pairs, Percent }
+import ./order { Order, Pairs, Percent }
 import ./outcome { work_out }
 import ./recording { without_latest }
 import ./revising { fits_records, revised }
-import ./samples { Drawn, record_some }
+import ./samples { Drawn, record_some, shipments_of, ticked }
 
 type Place = Int where 0 <= it <= 3
 type Some = Int where 0 <= it <= 60
@@ -23,6 +23,7 @@ type Change =
   | drop_size(Place)
   | turn_round
   | renumber
+  | rounding
 
 type Step = ship_all | ship_some([u8; 5]) | take_back | rename(Place) | change(Change)
 
@@ -88,6 +89,7 @@ fn changed(take order: Order, change: Change) -> Order {
       order.colors.reverse()
     }
     :renumber => order.terms.first_carton = 7
+    :rounding => order.terms.rounds_up = not order.terms.rounds_up
     else => {}
   }
 
@@ -151,20 +153,60 @@ fn expect_rules_hold(order: Order, papers: [Paper]) {
 
       // The plan has all that's still owed, and at most the extra pairs that are uncovered besides.
       in_plan = shipment.plan.packing.lots.sum(lot => lot.pairs_of(size)) + shipment.remainder[size]
-      owed = color.ordered[size] - planned
+      owed = color.ordered[size] + shipment.added(size) - planned
       expect owed - max(0, extra - overage) <= in_plan <= max(0, owed)
+
+      // Rounding adds to one carton in all, and to a shipped one only if it shipped while ticked.
+      earlier = shipment.added_earlier[size]
+      expect 2 * shipment.added(size) <= order.terms.single_size_pairs and earlier <= planned
+      expect earlier == 0 or shipment.plan.added[size] == 0
+      expect earlier == 0 or order.records.any(record => record.terms.rounds_up)
     }
   }
 }
 
-test "the rules hold through any run of shipments and changes" (drawn: Drawn, steps: [Step; 10]) {
-  set_time_limit(120s)
-  var order = drawn.order(), papers = List<Paper>()
+// Ticking the box adds a carton to each size that has half of one in its remainder, and room for
+// it beside all that has shipped. It changes nothing else in the plan.
+fn expect_box_only_rounds(order: Order, papers: [Paper]) {
+  (per_carton, plain) = (order.terms.single_size_pairs, shipments_of(ticked(order, is_on: false)))
+  for at, rounded in shipments_of(ticked(order)) {
+    color = order.colors[at]
+    var lots = copy plain[at].plan.packing.lots, left = copy plain[at].remainder
+    for size, name in order.sizes {
+      in_plan = lots.sum(lot => lot.pairs_of(size))
+      total = all_sent(papers, color.name, name) + in_plan + per_carton
+      fits = total * 1000 <= color.ordered[size] * (1000 + order.terms.overage.units)
+      rounds = 2 * left[size] >= per_carton and fits
+      expect plain[at].plan.added[size] == 0
+      expect rounded.plan.added[size] == if rounds { per_carton - left[size] } else { 0 }
+      if rounds {
+        lots[lots.size - left.size + size].count += 1
+        left[size] = 0
+      }
+    }
+
+    expect rounded.plan.packing.lots == lots and rounded.remainder == left
+  }
+}
+
+fn expect_run_keeps_rules(take order: Order, steps: [Step]) {
+  var papers = List<Paper>()
   take_step(edit order, edit papers, :ship_some([1, 2, 3, 5, 8]))
   for step in steps {
     take_step(edit order, edit papers, step)
     expect_rules_hold(order, papers)
+    expect_box_only_rounds(order, papers)
   }
 
   expect json.try_decode<Order>(json.encode(order)) == order
+}
+
+test "the rules hold through any run of shipments and changes" (drawn: Drawn, steps: [Step; 10]) {
+  set_time_limit(120s)
+  expect_run_keeps_rules(drawn.order(), steps)
+}
+
+test "they hold too when rounded-up cartons ship" (drawn: Drawn, steps: [Step; 10]) {
+  set_time_limit(120s)
+  expect_run_keeps_rules(drawn.rounded_and_finished(), steps)
 }

@@ -1,5 +1,5 @@
 import json
-import ./samples { in_short, mid_january, po_1, record_all, record_some }
+import ./samples { black_order, in_short, mid_january, po_1, record_all, record_some }
 
 test "a record has the ready lines, its date and its reference" {
   record = record_all(po_1()).records[0]
@@ -32,4 +32,11 @@ test "records are saved with their order, unless their numbers have been tampere
   text = json.encode(order)
   expect json.try_decode<Order>(text) == order
   expect json.try_decode<Order>(text.replace(`"first":6`, `"first":7`)) is none
+}
+
+test "an order that was saved before there was rounding is read with none" {
+  text = `{"heading":{"number":"PO-1","buyer":"","style":""},"sizes":["36","37","38"],"colors":[{"name":"Black","ordered":[24,48,24],"finished":[24,30,24],"barred":[],"id":1}],"assortments":[{"id":1,"name":"A","mix":[3,6,3],"stays_limited":false}],"terms":{"single_size_pairs":12,"overage":25.0,"first_carton":1},"records":[{"date":"2027-01-15","reference":"TCLU 123","heading":{"number":"PO-1","buyer":"","style":""},"sizes":["36","37","38"],"colors":[{"name":"Black","ordered":[24,48,24],"finished":[24,30,24],"barred":[],"id":1}],"assortments":[{"id":1,"name":"A","mix":[3,6,3],"stays_limited":false}],"terms":{"single_size_pairs":12,"overage":25.0,"first_carton":1},"first":1,"lines":[{"first":1,"color":0,"lot":{"carton":{"kind":{"assorted":0},"pairs":[3,6,3]},"count":2},"is_extra":false}],"rests":[{"remaining":[18,36,18],"plan":{"counts":[6],"is_best":true},"ready":{"counts":[3,0,0,0],"is_best":true},"extra":{"counts":[0,0,0,0],"is_best":true}}]}]}`
+  order = json.decode<Order>(text)
+  expect order == record_some(black_order([24, 30, 24], overage: 25), [2])
+  expect not order.terms.rounds_up
 }

@@ -1,16 +1,20 @@
 // The ticket's cases, as the rules see them.
-import ./cartons { cartons_in }
+import ./cartons { cartons_in, positions }
+import ./document { record_document }
 import ./example { example_order }
+import ./merging { with_sizes }
 import ./order { Order, Pairs, Percent, max_pairs }
 import ./outcome { work_out }
-import ./samples { Drawn, in_short, po_2, shipments_of, ticked }
+import ./samples { Drawn, in_short, po_2, record_all, record_some, shipments_of, ticked }
 import ./shortage { Scarcity, next_run, scarce_sizes }
 
 fn ready(order: Order) -> List<Text> { in_short(order.colors, work_out(order).ready_now.lines) }
 
 fn whole(order: Order) -> List<Text> { in_short(order.colors, work_out(order).whole_order.lines) }
 
-fn added(order: Order) -> List<Size> { shipments_of(order)[0].plan.added }
+fn added(order: Order) -> List<Size> {
+  positions(order.sizes.size).map(size => shipments_of(order)[0].added(size))
+}
 
 fn remainder(order: Order) -> List<Size> { shipments_of(order)[0].remainder }
 
@@ -98,4 +102,66 @@ test "ticking the box only adds a carton to the sizes that the ticket and the ov
       expect lots.sum(lot => lot.pairs_of(size)) + left[size] == ordered + rounded.plan.added[size]
     }
   }
+}
+
+// PO-2 has all ten cartons ready, and only that of size 36 has shipped.
+fn after_one_carton() -> Order { record_some(ticked(po_2(finished: [36, 53, 36])), [0, 1, 0]) }
+
+test "a rounded-up carton that ships first takes no pairs from the assorted ones" {
+  order = after_one_carton()
+  expect ready(order) == ["2-9 Black 3/6/3", "10-10 Black 0/0/12"]
+  expect added(order) == [2, 0, 6] and remainder(order) == [0, 5, 0]
+  unticked = ticked(order, is_on: false)
+  expect whole(unticked) == ["1-1 Black 12/0/0", "2-9 Black 3/6/3"]
+  expect remainder(unticked) == [0, 5, 6]
+  expect added(with_sizes(order, ["38", "35", "37", "36"])) == [6, 0, 0, 2]
+}
+
+test "unticking the box after the last shipment leaves the remainder as it was" {
+  order = record_all(after_one_carton())
+  expect ready(order).is_empty() and whole(order).size == 3 and added(order) == [2, 0, 6]
+  expect record_document(order.records, 1).cells().last()
+    == ["", "Over or short", "2", "-5", "6", "3"]
+  unticked = ticked(order, is_on: false)
+  expect whole(unticked) == whole(order) and remainder(unticked) == [0, 5, 0]
+}
+
+test "ticking the box after a shipment rounds up what's left to plan" {
+  order = record_all(po_2(finished: [24, 48, 24]))
+  shipment = shipments_of(ticked(order))[0]
+  expect whole(ticked(order)) == all_ten
+  expect (cartons_in(shipment.held), shipment.total_short()) == (2, 24)
+  expect whole(order) == ["1-8 Black 3/6/3"] and remainder(order) == [10, 5, 6]
+}
+
+test "the rounded-up carton is the last of its line to ship" {
+  var order = without_mixes([0, 23, 0], 5, 25)
+  order.colors[0].finished[1] = 25
+  expect remainder(ticked(record_some(order, [4]), is_on: false)) == [0, 3, 0]
+  expect remainder(ticked(record_some(order, [5]), is_on: false)) == [0, 0, 0]
+}
+
+test "shipped extra cartons can leave the overage no room for rounding" {
+  order = ticked(record_all(po_2(finished: [36, 53, 36])))
+  expect added(order) == [0, 0, 0] and whole(order).size == 3
+}
+
+test "a change of overage after a shipment decides what's rounded up" {
+  var order = record_all(ticked(po_2(finished: [24, 48, 24])))
+  order.terms.overage = 10
+  expect added(order) == [2, 0, 0] and remainder(order) == [0, 5, 6]
+}
+
+test "a color that's planned afresh counts all of a shipped carton toward its order" {
+  var order = after_one_carton()
+  order.colors[0].ordered[1] = 54
+  expect shipments_of(order)[0].color.ordered == [22, 54, 30]
+  expect added(order) == [0, 0, 3] and remainder(order) == [1, 0, 0]
+}
+
+// Twelve pairs each of 36 and 38 fill one carton of A, or both of the rounded-up ones.
+test "what's ready is chosen again once rounding has changed the plan" {
+  order = record_some(po_2(finished: [15, 12, 15]), [1])
+  expect ready(order) == ["2-2 Black 3/6/3"]
+  expect ready(ticked(order)) == ["2-2 Black 12/0/0", "3-3 Black 0/0/12"]
 }

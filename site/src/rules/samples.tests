@@ -36,6 +36,7 @@ pub data Drawn {
   per_carton: PerCarton,
   overage: Percent,
   first_carton: CartonNumber,
+  rounds_up: Bool,
 }
 
 pub fn Drawn.order(self) -> Order {
@@ -52,8 +53,25 @@ pub fn Drawn.order(self) -> Order {
       name: ["A", "B", "C"][at],
       mix: @mixes[at].map(pairs => Pairs(pairs)),
     }),
-    terms: Terms { single_size_pairs: @per_carton, overage: @overage, first_carton: @first_carton },
+    terms: Terms {
+      single_size_pairs: @per_carton,
+      overage: @overage,
+      first_carton: @first_carton,
+      rounds_up: @rounds_up,
+    },
   }
+}
+
+// Few drawn orders have both the overage to round up and the pairs to ship it, so this one is given
+// them.
+pub fn Drawn.rounded_and_finished(self) -> Order {
+  var order = ticked(@order())
+  order.terms.overage = 50
+  for edit color in order.colors {
+    color.finished = color.ordered.map(pairs => Pairs(pairs + 8))
+  }
+
+  order
 }
 
 // Black is 24, 48, 24 in the sizes 36, 37 and 38, with an assortment of 3-6-3.
@@ -98,6 +116,12 @@ pub fn record_all(order: Order) -> Order {
 }
 
 pub fn shipments_of(order: Order) -> List<Shipment> { work_out(order).shipments }
+
+// The pairs that are left to plan, and those that rounding adds to them.
+pub fn all_to_make(shipment: Shipment) -> List<Pairs> {
+  ordered = shipment.color.ordered
+  List.filled_by(ordered.size, size => Pairs(ordered[size] + shipment.plan.added[size]))
+}
 
 // Each line in short, as in "1-5 Black 3/6/3".
 pub fn in_short(colors: [Color], lines: [Line]) -> List<Text> {

@@ -10,14 +10,15 @@ import ./rounding { round_up }
 import ./search
 import ./unshipped { Shipped, Unshipped, leaves, shipped_in, unshipped }
 
-// All that's known about one color's next shipment. Its `color` and `room` are as in Unshipped, so
-// only `shipped` has any pair that has left. `ready` and `held` divide up the plan, lot for lot.
-// `extra` has the cartons beyond the plan that the overage allows, and `leftover` the finished
-// pairs that are in no carton.
+// All that's known about one color's next shipment. Its `color`, `room` and `added_earlier` are as
+// in Unshipped, so no other carton than the `shipped` ones has left. `ready` and `held` divide up
+// the plan, lot for lot. `extra` has the cartons beyond the plan that the overage allows, and
+// `leftover` the finished pairs that are in no carton.
 pub type Shipment {
   pub readonly shipped: Shipped,
   pub readonly color: Color,
   pub readonly room: List<Size>,
+  pub readonly added_earlier: List<Size>,
   pub readonly plan: Plan,
   // The plan's leftover pairs, and any that a shipped extra carton has taken from among them.
   pub readonly remainder: List<Size>,
@@ -111,7 +112,8 @@ pub spec fn Shipment.is_sound(self, order: Order) -> Bool {
 
 // Whether the shipment is of what the shipped pairs leave of this color.
 pub spec fn Shipment.is_rest_of(self, order: Order, color: Color) -> Bool {
-  leaves(color, order.terms, @shipped, Unshipped { color: @color, room: @room })
+  left = Unshipped { color: @color, room: @room, added_earlier: @added_earlier }
+  leaves(color, order.terms, @shipped, left)
 }
 
 pub fn ship_color(order: Order, color: Color, shipped: Shipped) -> Shipment {
@@ -120,8 +122,9 @@ pub fn ship_color(order: Order, color: Color, shipped: Shipped) -> Shipment {
   claim result.is_sound(order)
   claim if order.records.is_empty() { result.remainder == result.plan.packing.leftover }
 
-  left = unshipped(color, order.terms, shipped)
-  fill(order, shipped, left, kept_for(order, color, left.color.ordered))
+  kept = kept_for(order, color, shipped)
+  added_earlier = kept?.added_earlier else List.filled(order.sizes.size, Size(0))
+  fill(order, shipped, unshipped(color, order.terms, shipped, added_earlier), kept)
 }
 
 // How many planned cartons would be ready if these were the finished pairs that haven't shipped.
@@ -144,9 +147,12 @@ fn fill(order: Order, shipped: Shipped, left: Unshipped, kept: Kept?) -> Shipmen
   sizes = order.sizes.size
   needed = List.filled_by(sizes, size => Size(pairs_in(lots, size)))
   (for_plan, spare) = divide(left, needed)
-  (ready, is_ready_best) = most_cartons(for_plan, lots, kept?.ready)
+
+  // Once rounding gives the plan other cartons, another choice of them may ship more.
+  filled = if kept?.added == plan.added { kept } else { none }
+  (ready, is_ready_best) = most_cartons(for_plan, lots, filled?.ready)
   (extra, is_extra_best) =
-    most_cartons(spare, lots.map(lot => lot.with_count(max_pairs)), kept?.extra)
+    most_cartons(spare, lots.map(lot => lot.with_count(max_pairs)), filled?.extra)
   held = List.filled_by(lots.size, at => lots[at].with_count(lots[at].count - ready.lots[at].count))
   leftover = List.filled_by(
     sizes,
@@ -154,7 +160,8 @@ fn fill(order: Order, shipped: Shipped, left: Unshipped, kept: Kept?) -> Shipmen
   )
 
   remainder = match kept {
-    some(it) => List.filled_by(sizes, size => Size(it.remaining[size] - needed[size]))
+    some(it) =>
+      List.filled_by(sizes, size => Size(it.remaining[size] + plan.added[size] - needed[size]))
     none => copy plan.packing.leftover
   }
 
@@ -206,6 +213,7 @@ fn fill(order: Order, shipped: Shipped, left: Unshipped, kept: Kept?) -> Shipmen
     shipped,
     color,
     room,
+    added_earlier: left.added_earlier,
     plan,
     remainder,
     ready: ready.lots,
@@ -266,6 +274,9 @@ pub fn ship(order: Order, shipped: [Line]) -> List<Shipment> {
 
 // The whole plan, including the cartons of it that have shipped.
 pub fn Shipment.planned(self) -> List<Lot> { @shipped.planned + @plan.packing.lots }
+
+// The pairs that rounding adds to the whole plan.
+pub fn Shipment.added(self, size: Size) -> Size { @added_earlier[size] + @plan.added[size] }
 
 // The cartons that can leave now.
 pub fn Shipment.lots(self) -> List<Lot> { @ready + @extra }

@@ -1,5 +1,5 @@
 import ./order { Color, Order, Pairs }
-import ./samples { Drawn, shipments_of, small_order }
+import ./samples { Drawn, all_to_make, shipments_of, small_order }
 import ./shipment { ship_color }
 import ./unshipped { Shipped }
 
@@ -144,7 +144,7 @@ test "in any color and mix, a size holds up what it alone would" (drawn: Drawn) 
   order = drawn.order()
   for it in scarce_sizes(shipments_of(order)) {
     color = order.colors[it.color]
-    var finished = copy color.ordered
+    var finished = all_to_make(shipments_of(order)[it.color])
     finished[it.size] = color.finished[it.size]
     expect cartons_in(ship_color(order, Color { ..color, finished }, Shipped {}).held)
       == it.holds_up
