@@ -65,6 +65,7 @@ body { background: var(--desk) }
 
 .fields { display: grid; grid-template-columns: repeat(auto-fit, minmax(9.5rem, 1fr)); gap: 0.75rem 1rem; align-items: end }
 .fields label { margin: 0; font-size: 0.85rem }
+.rounding p { margin: 0.15rem 0 0; font-size: 0.85rem }
 
 .desk {
   display: grid;

@@ -117,6 +117,8 @@
   "holding: {pairs, plural, one {# pair} other {# pairs}}": "{pairs, number} đôi",
   "holding: {pairs, plural, one {# pair} other {# pairs}}{extra, plural, =0 {} one {, with # extra carton} other {, with # extra cartons}}": "{pairs, number} đôi{extra, plural, =0 {} other {, gồm # thùng giao thêm}}",
   "in_no_carton: pairs that fill no carton": "đôi không đủ đóng thùng",
+  "added: Added by rounding": "Thêm do làm tròn",
+  "added_detail: pairs beyond the order": "đôi vượt số đặt hàng",
   "plan: Carton plan": "Kế hoạch đóng thùng",
   "plan_hint: As many pairs as possible go in assorted cartons.": "Xếp nhiều đôi nhất có thể vào thùng phối size.",
   "shelf: {cartons, plural, one {# carton} other {# cartons}}, {over, plural, one {# pair} other {# pairs}} left over": "{cartons, number} thùng, lẻ {over, number} đôi",
@@ -127,6 +129,7 @@
   "unsure: The search for these cartons stopped early. They keep every rule, but a few more might be possible.": "Việc tìm cách đóng thùng đã dừng sớm. Các thùng vẫn đúng mọi quy tắc, nhưng có thể còn đóng thêm được vài thùng.",
   "breakdown: Where each pair goes": "Phân bổ từng đôi",
   "breakdown_hint: In every size, the lines under a color add up to what was ordered.": "Ở mỗi size, các dòng dưới một màu cộng lại đúng bằng số đặt hàng.",
+  "rounded_hint: In every size, the other lines under a color add up to what was ordered and what rounding adds.": "Ở mỗi size, các dòng còn lại dưới một màu cộng lại đúng bằng số đặt hàng cộng số thêm do làm tròn.",
   "cartons: Cartons": "Số thùng",
   "cartons: {cartons, plural, one {# carton} other {# cartons}}": "{cartons, number} thùng",
   "pairs: Pairs": "Số đôi",
@@ -179,6 +182,8 @@
   "bad_overage: The overage is from 0 to 100, with at most one decimal.": "Dung sai từ 0 đến 100, tối đa một chữ số thập phân.",
   "first_carton: First carton number": "Số thứ tự thùng đầu",
   "bad_first_carton: The first carton number is from 1 to 999,999.": "Số thứ tự thùng đầu phải từ 1 đến 999.999.",
+  "rounds_up: Round up to full cartons": "Làm tròn lên cho đủ thùng",
+  "rounding_hint: A size whose remainder is at least half of a single-size carton gets one more carton, if the allowed overage has room for it.": "Size nào có số đôi lẻ từ nửa thùng một size trở lên sẽ được thêm một thùng, nếu vẫn nằm trong dung sai giao thừa.",
   "orders: Orders": "Đơn hàng",
   "untitled: Untitled order": "Đơn hàng chưa đặt tên",
   "new_order: New order": "Đơn hàng mới",

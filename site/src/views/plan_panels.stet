@@ -16,6 +16,8 @@ table Say                         | text: Literal? {
   remainder                       | `Remainder`
   holding(pairs: Int)             | `{pairs, plural, one {# pair} other {# pairs}}`
   in_no_carton                    | `pairs that fill no carton`
+  added                           | `Added by rounding`
+  added_detail                    | `pairs beyond the order`
   plan                            | `Carton plan`
   plan_hint                       | `As many pairs as possible go in assorted cartons.`
   shelf(cartons: Int, over: Int)  | `{cartons, plural, one {# carton} other {# cartons}}, {over, plural, one {# pair} other {# pairs}} left over`
@@ -27,6 +29,7 @@ table Say                         | text: Literal? {
   unsure                          | `The search for this plan stopped early. It keeps every rule, but a few more pairs might fit in assorted cartons.`
   breakdown                       | `Where each pair goes`
   breakdown_hint                  | `In every size, the lines under a color add up to what was ordered.`
+  rounded_hint                    | `In every size, the other lines under a color add up to what was ordered and what rounding adds.`
   color                           | `Color`
   cartons                         | `Cartons`
   pairs                           | `Pairs`
@@ -41,30 +44,44 @@ pub view PlanFigures() {
   remainder = desk.outcome.shipments.sum(shipment => shipment.remainder.sum())
 
   <Figures
-    figures={[
-      Figure {
-        label: say(:ordered),
-        count: desk.order.ordered_pairs(),
-        detail: say(:spread(desk.order.colors.size, desk.order.sizes.size)),
-      },
-      Figure {
-        label: say(:assorted),
-        count: cartons_in(assorted),
-        detail: say(:holding(total_pairs(assorted))),
-      },
-      Figure {
-        label: say(:single_cartons),
-        count: cartons_in(single),
-        detail: say(:holding(total_pairs(single))),
-      },
-      Figure {
-        label: say(:remainder),
-        count: remainder,
-        detail: say(:in_no_carton),
-        tone: :warning,
-      },
-    ]}
+    figures={
+      [
+        Figure {
+          label: say(:ordered),
+          count: desk.order.ordered_pairs(),
+          detail: say(:spread(desk.order.colors.size, desk.order.sizes.size)),
+        },
+        Figure {
+          label: say(:assorted),
+          count: cartons_in(assorted),
+          detail: say(:holding(total_pairs(assorted))),
+        },
+        Figure {
+          label: say(:single_cartons),
+          count: cartons_in(single),
+          detail: say(:holding(total_pairs(single))),
+        },
+        Figure {
+          label: say(:remainder),
+          count: remainder,
+          detail: say(:in_no_carton),
+          tone: :warning,
+        },
+      ] + added_figure(desk.order, desk.outcome.shipments)
+    }
   />
+}
+
+fn added_figure(order: Order, shipments: [Shipment]) -> List<Figure> {
+  if not order.terms.rounds_up { return [] }
+  count = shipments.sum(shipment => added_pairs(order, shipment).sum())
+  [Figure { label: say(:added), count, detail: say(:added_detail) }]
+}
+
+// Once the box is unticked, a rounded-up carton that has shipped is simply beyond the order.
+fn added_pairs(order: Order, shipment: Shipment) -> List<Int> {
+  positions(order.sizes.size)
+    .map(size => if order.terms.rounds_up { Int(shipment.added(size)) } else { 0 })
 }
 
 pub view PlanWall() {
@@ -103,8 +120,10 @@ pub view Breakdown() {
     breakdown_rows(desk.order, desk.order.colors[at], desk.outcome.shipments[at])
   })
 
+  hint: Say = if desk.order.terms.rounds_up { :rounded_hint } else { :breakdown_hint }
+
   <section class="panel">
-    <header><hgroup><h2>{say(:breakdown)}</h2><p>{say(:breakdown_hint)}</p></hgroup></header>
+    <header><hgroup><h2>{say(:breakdown)}</h2><p>{say(hint)}</p></hgroup></header>
     <Sheet label={say(:breakdown)} headings={@headings} rows={@rows}/>
   </section>
 }
@@ -119,6 +138,8 @@ fn breakdown_rows(order: Order, color: Color, shipment: Shipment) -> List<Row> {
     },
   ]
 
+  added = added_pairs(order, shipment)
+  rows.append(gap_row(Cell { text: say(:added) }, added))
   for at, assortment in order.assortments {
     alike = lots.filter(lot => lot.carton.kind == :assorted(at))
     if not alike.is_empty() {
@@ -138,8 +159,9 @@ fn breakdown_rows(order: Order, color: Color, shipment: Shipment) -> List<Row> {
   }
 
   // A revision can leave the plan with fewer pairs than are ordered, or more.
-  gaps = positions(sizes)
-    .map(size => color.ordered[size] - pairs_in(lots, size) - shipment.remainder[size])
+  gaps = positions(sizes).map(
+    size => color.ordered[size] + added[size] - pairs_in(lots, size) - shipment.remainder[size]
+  )
   rows.append(gap_row(Cell { text: say(:counted), look: :extra }, gaps.map(gap => max(gap, 0))))
   rows.append(gap_row(Cell { text: say(:beyond), look: :shipped }, gaps.map(gap => min(gap, 0))))
   remainder = sheet.numbers(shipment.remainder.map(pairs => Int(pairs)), :warning)

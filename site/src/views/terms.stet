@@ -17,6 +17,8 @@ table Say          | text: Literal? {
   bad_overage      | `The overage is from 0 to 100, with at most one decimal.`
   first_carton     | `First carton number`
   bad_first_carton | `The first carton number is from 1 to 999,999.`
+  rounds_up        | `Round up to full cartons`
+  rounding_hint    | `A size whose remainder is at least half of a single-size carton gets one more carton, if the allowed overage has room for it.`
 }
 
 Say is translated
@@ -73,6 +75,18 @@ pub view OrderDetails() {
           on.change={set_first_carton(value)}
         />
       </label>
+    </div>
+    <div class="rounding">
+      <label>
+        <input
+          type="checkbox"
+          aria-describedby="rounding-hint"
+          checked={@terms.rounds_up}
+          on.change={desk.change(order => order.terms.rounds_up = checked)}
+        />
+        {say(:rounds_up)}
+      </label>
+      <p id="rounding-hint" class="muted">{say(:rounding_hint)}</p>
     </div>
   </section>
 }
