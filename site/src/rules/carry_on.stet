@@ -2,6 +2,7 @@
 // so searching again for what's left could reshuffle cartons that are already packed. Like the
 // search's answer, what's kept here is only a proposal, and `cartons.pack_most` decides.
 import ./cartons { Lot, pairs_in, positions }
+import ./editing { find_name }
 import ./order { Color, Order, as_stock }
 import ./packing_list { Line }
 import ./shipment { Shipment }
@@ -79,8 +80,27 @@ pub data Kept {
   extra: Counts?,
 }
 
+// Whether the latest record has these pairs as added to the color's shipped cartons, in each size
+// that has any.
+pub spec fn are_recorded(added: [Size], order: Order, color: Color) -> Bool {
+  added.size == order.sizes.size and every size, pairs in added {
+    pairs == 0
+      or (order.records.last() is some(record) and any at, rest in record.rests {
+        record.colors[at].id == color.id and any it in rest.rounded {
+          it.has_shipped
+            and it.added == pairs
+            and it.size == find_name(record.sizes, order.sizes[size])
+        }
+      })
+  }
+}
+
 // Returns none if the color has to be planned afresh.
 pub fn kept_for(order: Order, color: Color, shipped: Shipped) -> Kept? {
+  claim if result is some(kept) {
+    not order.records.is_empty() and are_recorded(kept.added_earlier, order, color)
+  }
+
   record = try order.records.last()
   at = try record.colors.find_where(it => it.id == color.id)
   (was, rest, columns) = (record.colors[at], record.rests[at], columns_in(record, order))

@@ -184,7 +184,7 @@ spec fn lists_approved_cartons(
 }
 
 // What's "On this list" is within the overage, with any pairs that shipped earlier, and adds up
-// with the leftover pairs.
+// with the leftover pairs. The whole order also has the pairs that rounding adds.
 spec fn accounts_for_pairs(
   rows: [List<Value>],
   order: Order,
@@ -208,7 +208,11 @@ spec fn accounts_for_pairs(
           and (gone + on_list) * 1000 <= ordered * (1000 + order.terms.overage.units)
           and leftover.get(size) is some(left)
           and unshipped.get(size) is some(pairs)
-          and gone + on_list + left == shipped_pairs(order, at, size) + pairs
+          and shipment.plan.added.get(size) is some(added)
+          and gone + on_list + left
+            == shipped_pairs(order, at, size)
+              + pairs
+              + if scope is :whole_order { added } else { 0 }
       }
     }
 }

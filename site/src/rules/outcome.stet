@@ -5,6 +5,7 @@ import ./cartons { divides }
 import ./order { Order }
 import ./packing_list { Line, PackingList, Scope, is_listed, listed, number_cartons }
 import ./record { cartons_shipped }
+import ./rounding { is_rounded }
 import ./shipment { Shipment, is_finished, ship }
 import ./shipped { shipped_list, shipped_pairs }
 
@@ -39,12 +40,15 @@ pub fn work_out(order: Order) -> Outcome {
     }
   }
 
-  // The rest of the plan and its remainder add up to what the shipped pairs leave of the order.
+  // The rest of the plan and its remainder add up to what the shipped pairs leave of the order, and
+  // the pairs that rounding adds to that.
   claim every at, shipment in result.shipments {
     shipment.is_rest_of(order, order.colors[at]) and every size in 0..order.sizes.size {
       shipment.shipped.pairs_of(size) == shipped_pairs(order, at, size)
         and listed(result.whole_order.lines, at, size) + shipment.plan.packing.leftover[size]
-          == shipped_pairs(order, at, size) + shipment.color.ordered[size]
+          == shipped_pairs(order, at, size)
+            + shipment.color.ordered[size]
+            + shipment.plan.added[size]
     }
   }
 
@@ -53,7 +57,7 @@ pub fn work_out(order: Order) -> Outcome {
     every at, color in order.colors {
       every size in 0..order.sizes.size {
         listed(result.whole_order.lines, at, size) + result.shipments[at].remainder[size]
-          == color.ordered[size]
+          == color.ordered[size] + result.shipments[at].plan.added[size]
       }
     }
   }
@@ -70,12 +74,27 @@ pub fn work_out(order: Order) -> Outcome {
     }
   }
 
+  // Nor does the plan, however it's rounded, so it has no carton that could never leave.
+  claim every at, color in order.colors {
+    every size in 0..order.sizes.size {
+      listed(result.whole_order.lines, at, size) * 1000
+        <= color.ordered[size] * (1000 + order.terms.overage.units)
+    }
+  }
+
+  // A size is rounded up just when the box is ticked, its remainder is half a carton or more, and
+  // the overage has room.
+  claim every shipment in result.shipments {
+    is_rounded(shipment.plan, order, shipment.color, shipment.room)
+  }
+
   // The plan leaves no carton unfilled, and assorted cartons come before single-size ones.
   claim every shipment in result.shipments { shipment.plan.is_full(order, shipment.color) }
 
   // Once a color is finished, each of its planned cartons has shipped or is on the list that can.
   claim every line in result.whole_order.lines {
-    if not gone.has(line) and is_finished(result.shipments[line.color].color) {
+    if not gone.has(line)
+        and is_finished(result.shipments[line.color].color, result.shipments[line.color].plan) {
       is_listed(result.ready_now.lines, line.color, line.lot, false)
     }
   }
@@ -109,6 +128,15 @@ pub fn work_out(order: Order) -> Outcome {
     every size in 0..order.sizes.size {
       (shipped_pairs(order, at, size) + shipment.room[size]) * 1000
         <= order.colors[at].ordered[size] * (1000 + order.terms.overage.units)
+    }
+  }
+
+  prove if order.records.is_empty() {
+    every at, shipment in shipments {
+      every size in 0..order.sizes.size {
+        shipped_pairs(order, at, size) == 0
+          and shipment.color.ordered[size] == order.colors[at].ordered[size]
+      }
     }
   }
 

@@ -1,10 +1,60 @@
 // Rounds a large remainder up to one more full carton of its size.
-import ./order { Terms }
+import ./cartons { packed }
+import ./order { Color, Order, as_stock }
 import ./plan { Plan }
+
+// The plan is packed from the ordered pairs and the added ones, all of which may ship. A size only
+// gains pairs if the box is ticked, and then at most half a carton, which leaves it no remainder.
+// One that gains none has less than half a carton over, or no room for a whole one.
+pub spec fn is_rounded(plan: Plan, order: Order, color: Color, room: [Size]) -> Bool {
+  (sizes, per_carton) = (order.sizes.size, order.terms.single_size_pairs)
+  plan.added.size == sizes
+    and plan.packing.available.size == sizes
+    and color.ordered.size == sizes
+    and room.size == sizes
+    and every size, added in plan.added {
+      (ordered, remainder) = (color.ordered[size], plan.packing.leftover[size])
+      plan.packing.available[size] == ordered + added
+        and ordered + added <= room[size]
+        and if added > 0 {
+          order.terms.rounds_up and 2 * added <= per_carton and remainder == 0
+        } else {
+          not order.terms.rounds_up
+            or 2 * remainder < per_carton
+            or ordered - remainder + per_carton > room[size]
+        }
+    }
+}
 
 // `room` has how many more pairs of each size the overage lets ship. A carton beyond that could
 // never leave, so its pairs stay in the remainder.
-pub fn round_up(plan: Plan, terms: Terms, room: [Size]) -> Plan {
+pub fn round_up(plan: Plan, order: Order, color: Color, room: [Size]) -> Plan {
+  proved require room.size == order.sizes.size and color.ordered.size == order.sizes.size
+  proved require every size, pairs in color.ordered { pairs <= room[size] }
+  proved require plan.packing.available == as_stock(color.ordered)
+  proved require every lot in plan.packing.lots { order.approves(color, lot.carton) }
+  proved require plan.is_full(order, color) and plan.has_every_kind(order, color)
+  claim is_rounded(result, order, color, room)
+  claim every lot in result.packing.lots { order.approves(color, lot.carton) }
+  claim result.is_full(order, color) and result.has_every_kind(order, color)
+
+  // No assorted carton is added or lost, and no size gains more than one carton.
+  claim result.packing.lots.size == plan.packing.lots.size
+  claim every at, was in plan.packing.lots {
+    spec lot = result.packing.lots[at]
+    lot == was
+      or (lot.carton == was.carton
+        and lot.count == was.count + 1
+        and lot.carton.kind is :single(size)
+        and result.added[size] > 0)
+  }
+
+  claim every size, added in result.added {
+    packed(result.packing.lots, size) - packed(plan.packing.lots, size)
+      == if added > 0 { order.terms.single_size_pairs } else { 0 }
+  }
+
+  terms = order.terms
   added = List.filled_by(room.size, size => {
     remainder = plan.packing.leftover[size]
     lacking = Size(terms.single_size_pairs - remainder)
@@ -14,6 +64,23 @@ pub fn round_up(plan: Plan, terms: Terms, room: [Size]) -> Plan {
 
   var packing = copy plan.packing
   for size, pairs in added {
+    invariant packing.lots.size == plan.packing.lots.size and packing.available.size == room.size
+    invariant every at, was in plan.packing.lots {
+      spec lot = packing.lots[at]
+      lot == was
+        or (lot.carton == was.carton
+          and lot.count == was.count + 1
+          and lot.carton.kind is :single(only)
+          and only < size
+          and added[only] > 0)
+    }
+
+    invariant every other, more in added {
+      spec is_done = other < size and more > 0
+      packing.available[other] == plan.packing.available[other] + (if is_done { more } else { 0 })
+        and packing.leftover[other] == if is_done { 0 } else { plan.packing.leftover[other] }
+    }
+
     if pairs == 0 { continue }
     at = packing.lots.find_where(lot => lot.carton.kind == :single(size))
     packing = packing.with_one_more(at else panic("a plan has a lot for each size"))

@@ -1,12 +1,12 @@
 // Works out which of the planned cartons the finished pairs can fill.
-import ./carry_on { Counts, Kept, kept_for }
+import ./carry_on { Counts, Kept, are_recorded, kept_for }
 import ./cartons {
   Lot, Packing, cartons_in, divides, lacks_pairs, pack_most, packed, pairs_in, positions,
 }
-import ./order { Color, Order, as_stock, max_pairs }
+import ./order { Color, Order, max_pairs }
 import ./packing_list { Line, listed }
 import ./plan { Plan, plan_color }
-import ./rounding { round_up }
+import ./rounding { is_rounded, round_up }
 import ./search
 import ./unshipped { Shipped, Unshipped, leaves, shipped_in, unshipped }
 
@@ -29,9 +29,11 @@ pub type Shipment {
   pub readonly is_best: Bool,
 }
   claim @color.finished.size == @leftover.size and @color.ordered.size == @leftover.size
-  claim @room.size == @leftover.size
+  claim @room.size == @leftover.size and @plan.added.size == @leftover.size
   claim every lot in @held { lot.carton.pairs.size == @leftover.size }
-  claim every size, ordered in @color.ordered { packed(@plan.packing.lots, size) <= ordered }
+  claim every size, ordered in @color.ordered {
+    packed(@plan.packing.lots, size) <= ordered + @plan.added[size]
+  }
   // What the held cartons lack is just what the plan is short of.
   claim every size, pairs in @leftover {
     max(0, packed(@held, size) - pairs) == shortfall(@plan, @color, size)
@@ -53,7 +55,7 @@ pub spec fn short_in(shipments: [Shipment], color: Int, size: Int) -> Int {
 // The brief's rules, for one color.
 pub spec fn Shipment.keeps_rules(self, order: Order) -> Bool {
   @leftover.size == order.sizes.size
-    and @plan.packing.available == as_stock(@color.ordered)
+    and is_rounded(@plan, order, @color, @room)
     and (every lot in @plan.packing.lots { order.approves(@color, lot.carton) })
     and (every lot in @ready + @extra { order.approves(@color, lot.carton) })
     and every size in 0..order.sizes.size {
@@ -93,9 +95,11 @@ pub spec fn Shipment.has_all_extra(self) -> Bool {
   }
 }
 
-pub spec fn is_finished(color: Color) -> Bool {
+// The ordered pairs are finished, and so are any that rounding adds.
+pub spec fn is_finished(color: Color, plan: Plan) -> Bool {
   color.finished.size == color.ordered.size
-    and every size, pairs in color.ordered { color.finished[size] >= pairs }
+    and plan.added.size == color.ordered.size
+    and every size, pairs in color.ordered { color.finished[size] >= pairs + plan.added[size] }
 }
 
 // All of the rules above, together.
@@ -105,7 +109,7 @@ pub spec fn Shipment.is_sound(self, order: Order) -> Bool {
     and @plan.is_full(order, @color)
     and @plan.has_every_kind(order, @color)
     and @holds_only_unfillable()
-    and (not is_finished(@color) or @ready == @plan.packing.lots)
+    and (not is_finished(@color, @plan) or @ready == @plan.packing.lots)
     and @extra_leaves_enough()
     and @has_all_extra()
 }
@@ -113,7 +117,7 @@ pub spec fn Shipment.is_sound(self, order: Order) -> Bool {
 // Whether the shipment is of what the shipped pairs leave of this color.
 pub spec fn Shipment.is_rest_of(self, order: Order, color: Color) -> Bool {
   left = Unshipped { color: @color, room: @room, added_earlier: @added_earlier }
-  leaves(color, order.terms, @shipped, left)
+  leaves(color, order.terms, @shipped, left) and are_recorded(@added_earlier, order, color)
 }
 
 pub fn ship_color(order: Order, color: Color, shipped: Shipped) -> Shipment {
@@ -138,11 +142,12 @@ fn fill(order: Order, shipped: Shipped, left: Unshipped, kept: Kept?) -> Shipmen
   proved require left.room.size == order.sizes.size
   proved require every size, pairs in left.color.ordered { pairs <= left.room[size] }
   claim result.shipped == shipped and result.color == left.color and result.room == left.room
+  claim result.added_earlier == left.added_earlier
   claim result.is_sound(order)
   claim if kept is none { result.remainder == result.plan.packing.leftover }
 
   (color, room) = (left.color, left.room)
-  plan = round_up(plan_color(order, color, kept: kept?.plan), order.terms, room)
+  plan = round_up(plan_color(order, color, kept: kept?.plan), order, color, room)
   lots = plan.packing.lots
   sizes = order.sizes.size
   needed = List.filled_by(sizes, size => Size(pairs_in(lots, size)))
@@ -174,7 +179,10 @@ fn fill(order: Order, shipped: Shipped, left: Unshipped, kept: Kept?) -> Shipmen
   }
 
   // So a size that a held carton lacks is short, and extra cartons have taken none of it.
-  prove every size in 0..sizes { needed[size] <= color.ordered[size] }
+  prove every size in 0..sizes {
+    needed[size] <= color.ordered[size] + plan.added[size] <= room[size]
+  }
+
   prove every size in 0..sizes { for_plan[size] == min(color.finished[size], needed[size]) }
   prove every size in 0..sizes {
     ready.leftover[size] >= packed(held, size)
@@ -192,7 +200,7 @@ fn fill(order: Order, shipped: Shipped, left: Unshipped, kept: Kept?) -> Shipmen
   }
 
   prove every lot in held { lot.count == 0 or lacks_pairs(ready.leftover, lot.carton) }
-  prove if is_finished(color) {
+  prove if is_finished(color, plan) {
     every lot in held { lot.count == 0 }
   }
 

@@ -59,11 +59,12 @@ pub fn next_run(shipments: [Shipment], capacity: Size) -> Run {
   claim has_no_repeats(result.jobs) and result.freed.size == shipments.size
   claim every job in result.jobs { 0 < job.pairs <= short_in(shipments, job.color, job.size) }
 
-  // It never has the factory make a pair that wasn't ordered.
+  // It never has the factory make a pair that wasn't ordered, or added by rounding.
   claim every job in result.jobs {
     spec color = shipments[job.color].color
     job.size < color.ordered.size
-      and color.finished[job.size] + job.pairs <= color.ordered[job.size]
+      and color.finished[job.size] + job.pairs
+        <= color.ordered[job.size] + shipments[job.color].plan.added[job.size]
   }
 
   // It makes all that's short, unless the capacity that's left is less than some held carton.
