@@ -116,6 +116,14 @@ test "an edit doesn't erase a save that the tab had missed" {
   expect tab.value("Buyer") == "Southwind Outdoor" and tab.value(black_36) == "84"
 }
 
+test "a tick that isn't saved doesn't stay in its box" {
+  tab = open_tab("/")
+  enter(tab, black_36, "72")
+  miss_a_save(tab)
+  tab.click("Round up to full cartons")
+  expect not tab.is_checked("Round up to full cartons") and tab.count(css(".count")) == 4
+}
+
 test "nothing that saves erases a save that the tab had missed" {
   set_time_limit(120s)
   tab = open_tab("/")
