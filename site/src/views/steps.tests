@@ -30,6 +30,17 @@ pub fn open_order(order: Order, step: Str = "Order") -> BrowserTab {
   tab
 }
 
+// Records this many cartons of the first ready line, and none of the others.
+pub fn record_first(tab: BrowserTab, cartons: Int) {
+  tab.click(role(:tab, "Packing list"))
+  tab.click("Record a shipment")
+  for line in 1..=tab.count(css("dialog tbody input")) {
+    tab.type(css("dialog tbody tr:nth-child({line}) input"), if line == 1 { "{cartons}" } else { "0" })
+  }
+
+  tab.click("Record the shipment")
+}
+
 pub fn records_in(tab: BrowserTab) -> List<Text> { tab.texts(css(".records li > div")) }
 
 // The rows of the table that has this label, without its headings.
