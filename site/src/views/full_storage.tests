@@ -1,7 +1,9 @@
 // What the planner sees once the browser has no room to save.
 import test_tabs { BrowserTab, css, role, wait }
+import ../rules/book { read_book }
+import ../rules/order { Order }
 import ../rules/samples { black_order }
-import ./steps { enter, open_order, record_first, records_in, rows_of }
+import ./steps { enter, open_order, pick, record_first, records_in, rows_of }
 
 with test_tabs
 
@@ -53,4 +55,84 @@ test "any other change is warned of on every step, until it's saved" {
   tab.reload()
   tab.click(role(:tab, "Production"))
   expect tab.value(black_36) == "26"
+}
+
+type Step = room | fill | renumber | record | take_back | delete | undo | redo | save_elsewhere
+
+fn stored_text(tab: BrowserTab) -> Text {
+  tab.stored(:unsent, "size-run.orders") else panic("nothing has been saved")
+}
+
+// What a reload would bring back.
+fn stored_order(tab: BrowserTab) -> Order {
+  (read_book(stored_text(tab)) else panic("the orders can't be read")).orders[0].order
+}
+
+// `serial` makes each order number, and each shipment's cartons, differ from the last.
+fn take_step(tab: BrowserTab, step: Step, serial: Int) {
+  shipments = records_in(tab).size
+  match step {
+    :room => tab.set_storage_full(false)
+    :fill => tab.set_storage_full(true)
+    :renumber => {
+      tab.click(role(:tab, "Order"))
+      enter(tab, "Order number", "PO-{serial + 2}")
+      tab.click(role(:tab, "Packing list"))
+    }
+    :record if tab.count("Record a shipment") > 0 => record_first(tab, serial + 1)
+    :take_back if shipments > 0 => {
+      tab.click("Take back shipment {shipments}")
+      tab.click(css("dialog button", text: "Take back"))
+    }
+    :delete => pick(tab, "Delete this order")
+    :undo if tab.is_enabled("Undo") => tab.click("Undo")
+    :redo if tab.is_enabled("Redo") => tab.click("Redo")
+    :save_elsewhere =>
+      tab.store(:unsent, "size-run.orders", stored_text(tab).replace("PO-", "PO-0"))
+    else => {}
+  }
+}
+
+fn expect_nothing_lost_unannounced(tab: BrowserTab) {
+  (shown, stored) = (records_in(tab), stored_order(tab))
+  expect shown.size <= stored.records.size
+  for at, text in shown {
+    expect text.contains("Cartons {stored.records[at].first} to {stored.records[at].last()} ")
+  }
+
+  title = if stored.heading.number.is_empty() { "Untitled order" } else { stored.heading.number }
+  is_all_saved = shown.size == stored.records.size and tab.texts(css(".order-menu")) == [title]
+  expect is_all_saved or tab.is_visible(warning)
+}
+
+fn expect_run_loses_nothing(steps: [Step]) {
+  var order = black_order([2400, 4800, 2400])
+  order.colors[0].ordered = order.colors[0].finished
+  tab = open_order(order)
+  record_first(tab, 50)
+  for serial, step in steps + [:room, :renumber, :renumber] {
+    take_step(tab, step, serial)
+    expect_nothing_lost_unannounced(tab)
+  }
+
+  expect not tab.is_visible(warning)
+}
+
+test "whatever is done as storage fills, each listed shipment is saved, and all else is saved or warned of" (
+  steps: [Step; 8],
+) {
+  set_time_limit(240s)
+  expect_run_loses_nothing([:fill] + steps)
+}
+
+test "that holds for each way to bring a shipment back, and beside another tab" {
+  set_time_limit(120s)
+  steps: List<Step> = each(
+    [:undo, :fill, :redo],
+    [:take_back, :fill, :undo],
+    [:delete, :fill, :undo],
+    [:fill, :take_back, :record],
+    [:fill, :renumber, :save_elsewhere, :room, :record],
+  )
+  expect_run_loses_nothing(steps)
 }
