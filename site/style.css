@@ -76,6 +76,11 @@ body { background: var(--desk) }
   padding: 1rem var(--margin) 4rem;
 }
 
+/* It's at the foot of the window, so that nothing moves under the pointer as it appears. */
+.unsaved { position: sticky; bottom: 0.5rem; z-index: 10; margin: 0; font-weight: 600; box-shadow: 0 2px 16px #0005 }
+html:has(.unsaved) { scroll-padding-bottom: 8rem }
+html:has(.unsaved) .toasts { --toasts-inset: auto 1rem 8.5rem auto }
+
 .panel {
   display: flex;
   flex-direction: column;
@@ -278,7 +283,7 @@ dialog.record { width: min(34rem, 100vw - 1.5rem); max-width: none }
 
 @media print {
   body { background: none }
-  .top-bar, .step-bar, .tools, .records, .panel button, .capacity { display: none }
+  .top-bar, .step-bar, .tools, .records, .panel button, .capacity, .unsaved { display: none }
   .desk, .panels { display: block; max-width: none; padding: 0 }
   .paper { display: block; padding: 0; border: 0; box-shadow: none }
   .paper h3 { break-after: avoid }

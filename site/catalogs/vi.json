@@ -34,6 +34,8 @@
   "no_colors: This order has no colors yet.": "Đơn hàng này chưa có màu nào.",
   "go_to_order: Enter the order": "Nhập đơn hàng",
   "unreadable: The orders that were saved in this browser couldn't be read, so the example is shown instead.": "Không đọc được các đơn hàng đã lưu trong trình duyệt này, nên trang đang hiện đơn hàng mẫu.",
+  "unsaved: Your latest changes couldn't be saved on this device, and will be lost when the page is closed or reloaded. Deleting old orders makes room.": "Không lưu được các thay đổi mới nhất trên thiết bị này, nên chúng sẽ bị mất khi đóng hoặc tải lại trang. Xóa các đơn hàng cũ sẽ có thêm chỗ trống.",
+  "unsaved_shipment: The shipment couldn't be saved on this device, so it isn't recorded. Delete old orders to make room, and try again.": "Không lưu được đợt xuất trên thiết bị này, nên đợt này chưa được ghi nhận. Hãy xóa các đơn hàng cũ để có thêm chỗ trống, rồi thử lại.",
   "missed_save: Another tab had changed the orders, so that wasn't saved. Check them, and try again.": "Đơn hàng đã được sửa ở một thẻ khác, nên thay đổi này chưa được lưu. Hãy kiểm tra rồi thử lại.",
   "title: Assortments": "Tỷ lệ phối size",
   "title: Order details": "Thông tin đơn hàng",

@@ -13,6 +13,7 @@ import ./rules/revising { Refusal, revised }
 
 table Say                                | text: Literal? {
   missed_save                            | `Another tab had changed the orders, so that wasn't saved. Check them, and try again.`
+  unsaved_shipment                       | `The shipment couldn't be saved on this device, so it isn't recorded. Delete old orders to make room, and try again.`
   first_carton                           | `The first carton number can't be changed, since cartons have already shipped.`
   color_removed(color: Text, pairs: Int) | `{color} can't be removed, since {pairs, plural, one {# pair of it has} other {# pairs of it have}} shipped.`
   size_removed(size: Text, pairs: Int, colors: Text) | `Size {size} can't be removed, since {pairs, plural, one {# pair of it has} other {# pairs of it have}} shipped ({colors}).`
@@ -25,20 +26,30 @@ Say is translated
 // Undo also goes back to the order that was changed, so that the planner sees it happen.
 data Step { book: Book, open_id: Int }
 
+const orders_key = "size-run.orders"
+
 var history = undo.History<Step>.new(max_steps: 200)
 
 // Earlier versions kept the orders here. They're only read, and stand in until the first save.
-live saved_earlier = storage.slot("size-run.orders", first_book())
+live saved_earlier = storage.slot(orders_key, first_book())
 
 // Only this area outlasts a crash. Undo would erase what another tab has saved, so its history ends
 // there.
 live saved = storage.slot(
-  "size-run.orders",
+  orders_key,
   @saved_earlier.value,
   from_text: read_book,
   area: :unsent,
+  shows_notice: false,
   on.outside_change: @history.clear(),
 )
+
+// What was in storage as the latest save began.
+var earlier_text = ""
+
+// What a reload would find. The slot goes on holding a value that it couldn't save.
+live stored =
+  if @saved.has_failed { read_book(@earlier_text) else @saved_earlier.value } else { @saved.value }
 
 // Each tab has its own open order.
 live chosen = storage.slot("size-run.open", 1, area: :session)
@@ -52,6 +63,8 @@ pub live outcome = work_out(@order)
 
 pub live is_unreadable =
   @saved.is_unreadable or (@saved.found is none and @saved_earlier.is_unreadable)
+
+pub live has_unsaved = @saved.has_failed and @stored != @saved.value
 
 pub live can_undo = @history.can_undo()
 pub live can_redo = @history.can_redo()
@@ -84,10 +97,7 @@ pub fn take_back(seen: Order) {
   if is_still_open(seen) { _ = put(without_latest(seen)) }
 }
 
-fn is_still_open(seen: Order) -> Bool {
-  if seen != @order { toasts.show(say(:missed_save), kind: :error) }
-  seen == @order
-}
+fn is_still_open(seen: Order) -> Bool { seen == @order or refuse(:missed_save) }
 
 fn put(changed: Order) -> Bool {
   id = @open_id
@@ -123,12 +133,12 @@ pub fn delete() -> Bool {
 
 pub fn undo_change() {
   var step = current_step()
-  if @history.undo(edit step) { go_to(step) }
+  if @history.undo(edit step) and not go_to(step) { @history.redo(edit step) }
 }
 
 pub fn redo_change() {
   var step = current_step()
-  if @history.redo(edit step) { go_to(step) }
+  if @history.redo(edit step) and not go_to(step) { @history.undo(edit step) }
 }
 
 fn current_step() -> Step { Step { book: @saved.value, open_id: @open_id } }
@@ -137,24 +147,51 @@ fn take_step(make_change: fn(edit Book)) -> Bool {
   before = current_step()
   var book = copy before.book
   make_change(edit book)
-  is_saved = save(book)
-  if is_saved { @history.record(before) }
-  is_saved
+  is_kept = keep(book)
+  if is_kept { @history.record(before) }
+  is_kept
 }
 
-fn go_to(step: Step) {
-  if save(step.book) { open(step.open_id) }
+fn go_to(step: Step) -> Bool {
+  is_kept = keep(step.book)
+  if is_kept { open(step.open_id) }
+  is_kept
 }
 
-// A frozen tab can miss another's save. It then catches up and returns false, rather than erase it.
+// Returns false, and says why, if the change is refused. One that can't be saved is still kept,
+// unless it would show a shipment that isn't in storage.
+fn keep(changed: Book) -> Bool {
+  before = copy @saved.value
+  if not save(changed) { return refuse(:missed_save) }
+  if @saved.has_failed and not @stored.has_records_of(changed) {
+    _ = save(before)
+    return refuse(:unsaved_shipment)
+  }
+
+  true
+}
+
+fn refuse(reason: Say) -> Bool {
+  toasts.show(say(reason), kind: :error)
+  false
+}
+
+// A frozen tab can miss another's save, and so does one whose own has failed. It then catches up
+// and returns false, rather than erase it.
 fn save(changed: Book) -> Bool {
+  text = Storage.get(:unsent, orders_key) else ""
+  is_behind = @saved.has_failed and text != @earlier_text
+  @earlier_text = text
+  if is_behind {
+    @saved.set(@stored)
+    @history.clear()
+    return false
+  }
+
   seen = copy @saved.value
-  is_saved = @saved.change(book => {
+  @saved.change(book => {
     if book != seen { return false }
     book = copy changed
     true
   })
-
-  if not is_saved { toasts.show(say(:missed_save), kind: :error) }
-  is_saved
 }

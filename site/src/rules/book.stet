@@ -29,6 +29,13 @@ pub fn Book.find(self, id: Int) -> Filed {
   @orders[@orders.find_where(filed => filed.id == id) else 0]
 }
 
+// Whether this book has each of the other's shipments, under the same order's id.
+pub fn Book.has_records_of(self, other: Book) -> Bool {
+  other.orders.all(theirs => theirs.order.records.all(record => {
+    @orders.any(filed => filed.id == theirs.id and filed.order.records.has(record))
+  }))
+}
+
 pub fn Book.add(edit self, take order: Order) -> Int {
   claim @orders == [Filed { id: result, order: old order }] + old @orders
   claim result == old @next_id and @next_id == result + 1

@@ -1,6 +1,7 @@
 // What the planner sees once the browser has no room to save.
-import test_tabs { BrowserTab, css, role, wait }
-import ../rules/book { read_book }
+import json
+import test_tabs { BrowserTab, css, open_tab, role, wait }
+import ../rules/book { first_book, read_book }
 import ../rules/order { Order }
 import ../rules/samples { black_order }
 import ./steps { enter, open_order, pick, record_first, records_in, rows_of }
@@ -106,10 +107,10 @@ fn expect_nothing_lost_unannounced(tab: BrowserTab) {
 }
 
 fn expect_run_loses_nothing(steps: [Step]) {
-  var order = black_order([2400, 4800, 2400])
+  var order = black_order([150, 300, 150])
   order.colors[0].ordered = order.colors[0].finished
   tab = open_order(order)
-  record_first(tab, 50)
+  record_first(tab, 10)
   for serial, step in steps + [:room, :renumber, :renumber] {
     take_step(tab, step, serial)
     expect_nothing_lost_unannounced(tab)
@@ -135,4 +136,69 @@ test "that holds for each way to bring a shipment back, and beside another tab" 
     [:fill, :renumber, :save_elsewhere, :room, :record],
   )
   expect_run_loses_nothing(steps)
+}
+
+test "a refused Redo can be tried again once there's room" {
+  tab = after_one_shipment()
+  tab.click("Undo")
+  tab.set_storage_full(true)
+  tab.click("Redo")
+  expect tab.is_visible(refused) and records_in(tab).is_empty() and tab.is_disabled("Undo")
+  tab.set_storage_full(false)
+  tab.click("Redo")
+  expect records_in(tab).size == 1
+}
+
+test "a refused shipment leaves earlier changes as they were, and undoing those ends the warning" {
+  tab = after_one_shipment()
+  tab.set_storage_full(true)
+  finish(tab, "25")
+  record_first(tab, 2)
+  tab.click(role(:tab, "Production"))
+  expect tab.value(black_36) == "25" and tab.is_visible(refused) and tab.is_visible(warning)
+  tab.click("Undo")
+  expect tab.value(black_36) == "24" and not tab.is_visible(warning)
+}
+
+// There's no room to write these back in today's form either.
+test "a refused shipment brings no warning if nothing, or an earlier version's text, was saved" {
+  tab = open_tab("/")
+  if each(false, true) {
+    tab.store(:unsent, "size-run.orders", " {json.encode(first_book())}")
+  }
+
+  tab.set_storage_full(true)
+  record_first(tab, 2)
+  expect records_in(tab).is_empty() and tab.is_visible(refused) and not tab.is_visible(warning)
+}
+
+test "a tab that has unsaved changes catches up with another's save, and says so" {
+  tab = after_one_shipment()
+  tab.set_storage_full(true)
+  finish(tab, "25")
+  tab.set_storage_full(false)
+  record_first(open_tab("/"), 3)
+  expect tab.is_visible(warning)
+  finish(tab, "26")
+  expect tab.has_text(css(".toast"), "Another tab") and tab.value(black_36) == "24"
+  tab.click(role(:tab, "Packing list"))
+  expect records_in(tab).size == 2 and not tab.is_visible(warning)
+}
+
+test "the warning stays in sight on a phone, beside a refusal in Vietnamese, and isn't printed" {
+  tab = open_tab("/")
+  tab.click("Tiếng Việt")
+  tab.resize(360, 740)
+  tab.set_storage_full(true)
+  enter(tab, css("#ordered-0-0"), "61")
+  tab.click(role(:tab, "Phiếu đóng gói"))
+  tab.click("Ghi nhận đợt xuất")
+  tab.click("Lưu đợt xuất")
+  expect tab.has_text(css(".toast"), "Không lưu được đợt xuất")
+  expect tab.has_text(css(".unsaved"), "Không lưu được các thay đổi")
+  box = tab.bounding_box(css(".unsaved"))
+  expect box.y >= 0 and box.y + box.height <= 740
+  expect not box.overlaps(tab.bounding_box(css(".toast")))
+  tab.set_printing(true)
+  expect not tab.is_visible(css(".unsaved"))
 }
