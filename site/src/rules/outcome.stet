@@ -1,6 +1,7 @@
 // Works out an order from end to end. The page shows this one value, so the brief's rules are
 // claimed here of the packing lists themselves. That carton numbers have no gaps or repeats is a
 // claim of the type PackingList.
+import ./carry_on { kept_for }
 import ./cartons { divides }
 import ./order { Order }
 import ./packing_list { Line, PackingList, Scope, is_listed, listed, number_cartons }
@@ -58,6 +59,28 @@ pub fn work_out(order: Order) -> Outcome {
       every size in 0..order.sizes.size {
         listed(result.whole_order.lines, at, size) + result.shipments[at].remainder[size]
           == color.ordered[size] + result.shipments[at].plan.added[size]
+      }
+    }
+  }
+
+  // A color that's planned afresh is never planned for pairs that it has already shipped. With its
+  // remainder, it comes to the order or to what has shipped, and what rounding adds to that.
+  claim every at, shipment in result.shipments {
+    kept_for(order, order.colors[at], shipment.shipped) is not none
+      or every size in 0..order.sizes.size {
+        listed(result.whole_order.lines, at, size) + shipment.remainder[size]
+          == max(order.colors[at].ordered[size], shipped_pairs(order, at, size))
+            + shipment.plan.added[size]
+      }
+  }
+
+  // Ticking the box never rounds a size to more than half a carton over, with all that has shipped.
+  claim if order.records.last() is some(latest) and not latest.terms.rounds_up {
+    every at, shipment in result.shipments {
+      every size in 0..order.sizes.size {
+        over = listed(result.whole_order.lines, at, size) - order.colors[at].ordered[size]
+        shipment.plan.added[size] == 0
+          or 2 * (over - shipment.added_earlier[size]) <= order.terms.single_size_pairs
       }
     }
   }

@@ -1,14 +1,16 @@
 // Each claim is about one call. This records, revises and takes back many times in a row, beside a
 // model that only keeps each shipment's spreadsheet cells, and counts the shipped pairs from those.
 import json
+import ./carry_on { kept_for }
 import ./document { record_document }
 import ./editing { remove_color, rename_color }
 import ./merging { with_sizes }
-import ./order { Order, Pairs, Percent }
+import ./order { Color, Order, Pairs, Percent }
 import ./outcome { work_out }
 import ./recording { without_latest }
 import ./revising { fits_records, revised }
 import ./samples { Drawn, record_some, shipments_of, ticked }
+import ./shipment { Shipment }
 
 type Place = Int where 0 <= it <= 3
 type Some = Int where 0 <= it <= 60
@@ -31,11 +33,18 @@ type Step = ship_all | ship_some([u8; 5]) | take_back | rename(Place) | change(C
 fn plain(name: Str) -> Text { name.replace("*", "") }
 
 // `first` and `last` are carton numbers, and `sent` has the pairs by color, size and being extra.
-data Paper { cells: List<List<Text>>, first: Int, last: Int, sent: Map<(Text, Text, Bool), Int> }
+// `counting` has how many earlier papers' extra pairs counted toward each color's order.
+data Paper {
+  cells: List<List<Text>>,
+  first: Int,
+  last: Int,
+  sent: Map<(Text, Text, Bool), Int>,
+  counting: Map<Text, Int>,
+}
 
 fn number(cell: Str) -> Int { cell.to_int() else panic("{cell} isn't a number") }
 
-fn read_paper(take cells: List<List<Text>>) -> Paper {
+fn read_paper(take cells: List<List<Text>>, take counting: Map<Text, Int>) -> Paper {
   top = cells.find_where(row => row[0] == "From") else panic("there are no headings")
   total = cells.find_where(row => row[0] == "Total") else panic("there are no totals")
   var sent = Map<(Text, Text, Bool), Int>()
@@ -48,7 +57,13 @@ fn read_paper(take cells: List<List<Text>>) -> Paper {
     }
   }
 
-  Paper { first: number(cells[top + 1][0]), last: number(cells[total - 1][1]), sent, cells }
+  Paper {
+    first: number(cells[top + 1][0]),
+    last: number(cells[total - 1][1]),
+    sent,
+    cells,
+    counting,
+  }
 }
 
 fn sent_in(papers: [Paper], color: Str, size: Str, is_extra: Bool) -> Int {
@@ -57,6 +72,12 @@ fn sent_in(papers: [Paper], color: Str, size: Str, is_extra: Bool) -> Int {
 
 fn all_sent(papers: [Paper], color: Str, size: Str) -> Int {
   sent_in(papers, color, size, false) + sent_in(papers, color, size, true)
+}
+
+// A fresh plan counts the extra pairs of all the papers so far, and they go on counting.
+fn papers_counted(order: Order, papers: [Paper], shipment: Shipment, color: Color) -> Int {
+  if kept_for(order, color, shipment.shipped) is none { return papers.size }
+  papers[papers.size - 1].counting[plain(color.name)]
 }
 
 fn is_allowed(order: Order, papers: [Paper]) -> Bool {
@@ -89,7 +110,7 @@ fn changed(take order: Order, change: Change) -> Order {
       order.colors.reverse()
     }
     :renumber => order.terms.first_carton = 7
-    :rounding => order.terms.rounds_up = not order.terms.rounds_up
+    :rounding => order = ticked(order, is_on: not order.terms.rounds_up)
     else => {}
   }
 
@@ -124,8 +145,14 @@ fn take_step(edit order: Order, edit papers: List<Paper>, step: Step) {
 
 fn ship(edit order: Order, edit papers: List<Paper>, counts: [Size]) {
   if counts.sum() == 0 { return }
+  var counting = Map<Text, Int>()
+  for at, shipment in shipments_of(order) {
+    counting[plain(order.colors[at].name)] =
+      papers_counted(order, papers, shipment, order.colors[at])
+  }
+
   order = record_some(order, counts)
-  papers.push(read_paper(record_document(order.records, papers.size).cells()))
+  papers.push(read_paper(record_document(order.records, papers.size).cells(), counting))
 }
 
 fn expect_rules_hold(order: Order, papers: [Paper]) {
@@ -143,6 +170,7 @@ fn expect_rules_hold(order: Order, papers: [Paper]) {
   expect outcome.ready_now.first == next
   for at, color in order.colors {
     shipment = outcome.shipments[at]
+    counted = papers[..papers_counted(order, papers, shipment, color)]
     for size, name in order.sizes {
       (planned, extra) =
         (sent_in(papers, color.name, name, false), sent_in(papers, color.name, name, true))
@@ -151,10 +179,10 @@ fn expect_rules_hold(order: Order, papers: [Paper]) {
       expect planned + extra + ready + shipment.leftover[size] == color.finished[size]
       expect planned + extra + ready <= color.ordered[size] + overage
 
-      // The plan has all that's still owed, and at most the extra pairs that are uncovered besides.
+      // The plan has all that's still owed, and no more.
       in_plan = shipment.plan.packing.lots.sum(lot => lot.pairs_of(size)) + shipment.remainder[size]
       owed = color.ordered[size] + shipment.added(size) - planned
-      expect owed - max(0, extra - overage) <= in_plan <= max(0, owed)
+      expect in_plan == max(0, owed - sent_in(counted, color.name, name, true))
 
       // Rounding adds to one carton in all, and to a shipped one only if it shipped while ticked.
       earlier = shipment.added_earlier[size]
@@ -165,18 +193,21 @@ fn expect_rules_hold(order: Order, papers: [Paper]) {
   }
 }
 
-// Ticking the box adds a carton to each size that has half of one in its remainder, and room for
-// it beside all that has shipped. It changes nothing else in the plan.
+// Ticking the box adds a carton to each size that has half of one in its remainder, less the extra
+// pairs that don't count yet, and room for it beside all that has shipped. It changes nothing else
+// in the plan.
 fn expect_box_only_rounds(order: Order, papers: [Paper]) {
-  (per_carton, plain) = (order.terms.single_size_pairs, shipments_of(ticked(order, is_on: false)))
-  for at, rounded in shipments_of(ticked(order)) {
+  unticked = ticked(order, is_on: false)
+  (per_carton, plain) = (order.terms.single_size_pairs, shipments_of(unticked))
+  for at, rounded in shipments_of(ticked(unticked)) {
     color = order.colors[at]
+    uncounted = papers[papers_counted(order, papers, rounded, color)..]
     var lots = copy plain[at].plan.packing.lots, left = copy plain[at].remainder
     for size, name in order.sizes {
       in_plan = lots.sum(lot => lot.pairs_of(size))
       total = all_sent(papers, color.name, name) + in_plan + per_carton
       fits = total * 1000 <= color.ordered[size] * (1000 + order.terms.overage.units)
-      rounds = 2 * left[size] >= per_carton and fits
+      rounds = 2 * (left[size] - sent_in(uncounted, color.name, name, true)) >= per_carton and fits
       expect plain[at].plan.added[size] == 0
       expect rounded.plan.added[size] == if rounds { per_carton - left[size] } else { 0 }
       if rounds {
