@@ -21,7 +21,7 @@ table Say     | text: Literal? {
   purpose     | `Fit a shoe order into cartons, and see what can ship.`
   no_colors   | `This order has no colors yet.`
   go_to_order | `Enter the order`
-  unsaved | `Your latest changes couldn't be saved on this device, and will be lost when the page is closed or reloaded. Deleting old orders makes room.`
+  unsaved     | `Your latest changes couldn't be saved on this device, and will be lost when the page is closed or reloaded. Deleting old orders makes room.`
   unreadable  | `The orders that were saved in this browser couldn't be read, so the example is shown instead.`
 }
 
@@ -67,7 +67,9 @@ view Page() {
     </div>
     // The key drops what's half typed in one order when another is opened.
     <tabs.Panel id="steps" class="panels" key={desk.open_id}><Screen/></tabs.Panel>
-    if desk.has_unsaved { <p class="alert danger unsaved" role="alert">{say(:unsaved)}</p> }
+    if desk.has_unsaved {
+      <p class="alert danger unsaved" role="alert">{say(:unsaved)}</p>
+    }
   </main>
   <dialog.ConfirmDialog/>
   <toasts.ToastList/>

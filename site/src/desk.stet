@@ -48,8 +48,11 @@ live saved = storage.slot(
 var earlier_text = ""
 
 // What a reload would find. The slot goes on holding a value that it couldn't save.
-live stored =
-  if @saved.has_failed { read_book(@earlier_text) else @saved_earlier.value } else { @saved.value }
+live stored = if @saved.has_failed {
+  read_book(@earlier_text) else @saved_earlier.value
+} else {
+  @saved.value
+}
 
 // Each tab has its own open order.
 live chosen = storage.slot("size-run.open", 1, area: :session)

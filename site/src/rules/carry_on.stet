@@ -18,14 +18,18 @@ pub data Rounded { size: Size, added: Size, has_shipped: Bool }
 
 // What a shipment left of one color. `remaining` has the pairs in the rest of its plan and in its
 // remainder, before rounding. The lots are each assortment that it may use and then, except in
-// `plan`, each size.
+// `plan`, each size. `counted` has the extra pairs of each size that counted toward the order, and
+// is empty if none did.
 pub data Rest {
   remaining: List<Size>,
   plan: Counts,
   ready: Counts,
   extra: Counts,
   rounded: List<Rounded> = [],
+  counted: List<Size> = [],
 }
+
+fn Rest.counted_in(self, column: Size?) -> Size { @counted.get(column else return 0) else 0 }
 
 fn Rest.added(self, column: Size?, has_shipped: Bool) -> Size {
   found = @rounded.first_where(it => it.size == column and it.has_shipped == has_shipped)
@@ -60,6 +64,7 @@ pub fn rest_after(shipment: Shipment, taken: [Line]) -> Rest {
     ready: Counts { counts: less(shipment.ready, planned), is_best: shipment.is_best },
     extra: Counts { counts: less(shipment.extra, extra), is_best: shipment.is_best },
     rounded,
+    counted: if shipment.counted.sum() == 0 { [] } else { shipment.counted },
   }
 }
 
@@ -75,6 +80,7 @@ pub data Kept {
   remaining: List<Size>,
   added_earlier: List<Size>,
   added: List<Size>,
+  counted: List<Size>,
   plan: Counts,
   ready: Counts?,
   extra: Counts?,
@@ -95,10 +101,23 @@ pub spec fn are_recorded(added: [Size], order: Order, color: Color) -> Bool {
   }
 }
 
+// Whether these are the extra pairs that counted toward the color's order at the latest shipment.
+pub spec fn were_counted(counted: [Size], order: Order, color: Color) -> Bool {
+  counted.size == order.sizes.size
+    and order.records.last() is some(record)
+    and any at, rest in record.rests {
+      record.colors[at].id == color.id and every size, name in order.sizes {
+        counted[size] == rest.counted_in(find_name(record.sizes, name))
+      }
+    }
+}
+
 // Returns none if the color has to be planned afresh.
 pub fn kept_for(order: Order, color: Color, shipped: Shipped) -> Kept? {
   claim if result is some(kept) {
-    not order.records.is_empty() and are_recorded(kept.added_earlier, order, color)
+    not order.records.is_empty()
+      and are_recorded(kept.added_earlier, order, color)
+      and were_counted(kept.counted, order, color)
   }
 
   record = try order.records.last()
@@ -112,7 +131,8 @@ pub fn kept_for(order: Order, color: Color, shipped: Shipped) -> Kept? {
   if not is_as_planned { return none }
 
   added_earlier = columns.map(column => rest.added(column, true))
-  to_plan = unshipped(color, order.terms, shipped, added_earlier).color.ordered
+  counted = columns.map(column => rest.counted_in(column))
+  to_plan = unshipped(color, order.terms, shipped, added_earlier, counted).color.ordered
 
   // An extra carton may have taken some of the remainder, which `to_plan` then lacks. Those pairs
   // only count toward the order if the overage is cut.
@@ -127,6 +147,7 @@ pub fn kept_for(order: Order, color: Color, shipped: Shipped) -> Kept? {
     remaining,
     added_earlier,
     added: columns.map(column => rest.added(column, false)),
+    counted,
     plan: rest.plan,
     ready: if is_as_filled { rest.ready.moved(mixes.size, columns) } else { none },
     extra: if has_same_room { rest.extra.moved(mixes.size, columns) } else { none },

@@ -5,7 +5,7 @@ import ./merging { with_sizes }
 import ./order { Assortment, Pairs, Terms }
 import ./outcome { work_out }
 import ./recording { without_latest }
-import ./samples { Drawn, in_short, record_all, record_some, shipments_of, small_order }
+import ./samples { Drawn, in_short, record_all, record_some, shipments_of, small_order, ticked }
 
 // The mixes and counts of a color's lots, with a shipped lot added to the one that it came from.
 fn tally(lots: [Lot]) -> Map<List<Size>, Int> {
@@ -58,7 +58,7 @@ test "recording alone changes no plan, and no carton that's ready or held" (
     order.colors[0].ordered[1] += 7
     order.colors[1].finished[2] += 9
     if revised_overage { order.terms.overage = 100 }
-    if revised_rounding { order.terms.rounds_up = not order.terms.rounds_up }
+    if revised_rounding { order = ticked(order, is_on: not order.terms.rounds_up) }
   }
 }
 

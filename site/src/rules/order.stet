@@ -24,11 +24,19 @@ pub data Color {
 // `stays_limited` remembers that it's only for some colors, even if none of the order's bars it.
 pub data Assortment { id: Int, name: Text, mix: List<Pairs>, stays_limited: Bool = false }
 
+// `times_ticked` tells a box that has stayed ticked since a shipment from one that was ticked
+// again.
 pub data Terms {
   single_size_pairs: PairsPerCarton = 12,
   overage: Percent = 0,
   first_carton: CartonNumber = 1,
   rounds_up: Bool = false,
+  times_ticked: Int = 0,
+}
+
+pub fn Terms.set_rounding(edit self, is_on: Bool) {
+  if is_on and not @rounds_up { @times_ticked += 1 }
+  @rounds_up = is_on
 }
 
 pub data Heading { number: Text = "", buyer: Text = "", style: Text = "" }
@@ -51,6 +59,12 @@ pub Order is Json
 pub fn Order.ordered_pairs(self) -> Int { @colors.sum(color => color.ordered.sum()) }
 
 pub fn Order.finished_pairs(self) -> Int { @colors.sum(color => color.finished.sum()) }
+
+// Whether the box was ticked for the latest shipment, and hasn't been ticked again since.
+pub fn Order.has_shipped_since_tick(self) -> Bool {
+  latest = @records.last() else return false
+  latest.terms.rounds_up and latest.terms.times_ticked == @terms.times_ticked
+}
 
 // Whether the buyer approved this assortment for only some colors.
 pub fn Order.is_limited(self, assortment: Assortment) -> Bool {

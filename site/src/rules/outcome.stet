@@ -2,7 +2,7 @@
 // claimed here of the packing lists themselves. That carton numbers have no gaps or repeats is a
 // claim of the type PackingList.
 import ./carry_on { kept_for }
-import ./cartons { divides }
+import ./cartons { divides, packed }
 import ./order { Order }
 import ./packing_list { Line, PackingList, Scope, is_listed, listed, number_cartons }
 import ./record { cartons_shipped }
@@ -45,7 +45,8 @@ pub fn work_out(order: Order) -> Outcome {
   // the pairs that rounding adds to that.
   claim every at, shipment in result.shipments {
     shipment.is_rest_of(order, order.colors[at]) and every size in 0..order.sizes.size {
-      shipment.shipped.pairs_of(size) == shipped_pairs(order, at, size)
+      packed(shipment.shipped.planned, size) + packed(shipment.shipped.extra, size)
+          == shipped_pairs(order, at, size)
         and listed(result.whole_order.lines, at, size) + shipment.plan.packing.leftover[size]
           == shipped_pairs(order, at, size)
             + shipment.color.ordered[size]
@@ -63,19 +64,21 @@ pub fn work_out(order: Order) -> Outcome {
     }
   }
 
+  claim every at, shipment in result.shipments { shipment.counts_extra(order, order.colors[at]) }
+
   // A color that's planned afresh is never planned for pairs that it has already shipped. With its
   // remainder, it comes to the order or to what has shipped, and what rounding adds to that.
   claim every at, shipment in result.shipments {
     kept_for(order, order.colors[at], shipment.shipped) is not none
       or every size in 0..order.sizes.size {
-        listed(result.whole_order.lines, at, size) + shipment.remainder[size]
+        listed(result.whole_order.lines, at, size) + shipment.plan.packing.leftover[size]
           == max(order.colors[at].ordered[size], shipped_pairs(order, at, size))
             + shipment.plan.added[size]
       }
   }
 
   // Ticking the box never rounds a size to more than half a carton over, with all that has shipped.
-  claim if order.records.last() is some(latest) and not latest.terms.rounds_up {
+  claim if not order.has_shipped_since_tick() {
     every at, shipment in result.shipments {
       every size in 0..order.sizes.size {
         over = listed(result.whole_order.lines, at, size) - order.colors[at].ordered[size]
@@ -105,10 +108,10 @@ pub fn work_out(order: Order) -> Outcome {
     }
   }
 
-  // A size is rounded up just when the box is ticked, its remainder is half a carton or more, and
-  // the overage has room.
+  // A size is rounded up just when the box is ticked, its remainder less the extra pairs that
+  // are set against it is half a carton or more, and the overage has room.
   claim every shipment in result.shipments {
-    is_rounded(shipment.plan, order, shipment.color, shipment.room)
+    is_rounded(shipment.plan, order, shipment.color, shipment.room, shipment.taken)
   }
 
   // The plan leaves no carton unfilled, and assorted cartons come before single-size ones.
@@ -159,6 +162,16 @@ pub fn work_out(order: Order) -> Outcome {
       every size in 0..order.sizes.size {
         shipped_pairs(order, at, size) == 0
           and shipment.color.ordered[size] == order.colors[at].ordered[size]
+      }
+    }
+  }
+
+  prove if not order.has_shipped_since_tick() {
+    every at, shipment in shipments {
+      every size in 0..order.sizes.size {
+        shipment.plan.added[size] == 0
+          or shipped_pairs(order, at, size) + shipment.color.ordered[size]
+            == order.colors[at].ordered[size] + shipment.added_earlier[size] + shipment.taken[size]
       }
     }
   }

@@ -146,6 +146,17 @@ test "shipped extra cartons can leave the overage no room for rounding" {
   expect added(order) == [0, 0, 0] and whole(order).size == 3
 }
 
+// Size 36 has a remainder of seven, and 1.5% has room for an extra carton of A but not to round up.
+test "a raised overage only rounds up what the extra cartons have left of a remainder" {
+  (extra, pairs) = each((0, 5), (1, 0))
+  var order = ticked(po_2(finished: [243, 486, 243]))
+  order.colors[0].ordered = [247, 480, 240]
+  order.terms.overage = 1.5
+  order = record_some(order, [80, extra])
+  order.terms.overage = 50
+  expect added(order)[0] == pairs
+}
+
 test "a change of overage after a shipment decides what's rounded up" {
   var order = record_all(ticked(po_2(finished: [24, 48, 24])))
   order.terms.overage = 10

@@ -101,7 +101,7 @@ pub fn po_2(take finished: List<Pairs> = [0, 0, 0]) -> Order {
 }
 
 pub fn ticked(take order: Order, is_on: Bool = true) -> Order {
-  order.terms.rounds_up = is_on
+  order.terms.set_rounding(is_on)
   order
 }
 

@@ -1,5 +1,5 @@
 // Works out which of the planned cartons the finished pairs can fill.
-import ./carry_on { Counts, Kept, are_recorded, kept_for }
+import ./carry_on { Counts, Kept, are_recorded, kept_for, were_counted }
 import ./cartons {
   Lot, Packing, cartons_in, divides, lacks_pairs, pack_most, packed, pairs_in, positions,
 }
@@ -10,15 +10,18 @@ import ./rounding { is_rounded, round_up }
 import ./search
 import ./unshipped { Shipped, Unshipped, leaves, shipped_in, unshipped }
 
-// All that's known about one color's next shipment. Its `color`, `room` and `added_earlier` are as
-// in Unshipped, so no other carton than the `shipped` ones has left. `ready` and `held` divide up
-// the plan, lot for lot. `extra` has the cartons beyond the plan that the overage allows, and
-// `leftover` the finished pairs that are in no carton.
+// All that's known about one color's next shipment. Its `color`, `room`, `added_earlier` and
+// `counted` are as in Unshipped, so no other carton than the `shipped` ones has left. `ready` and
+// `held` divide up the plan, lot for lot. `extra` has the cartons beyond the plan that the overage
+// allows, and `leftover` the finished pairs that are in no carton.
 pub type Shipment {
   pub readonly shipped: Shipped,
   pub readonly color: Color,
   pub readonly room: List<Size>,
   pub readonly added_earlier: List<Size>,
+  pub readonly counted: List<Size>,
+  // The shipped extra pairs that rounding sets against each size's remainder.
+  pub readonly taken: List<Size>,
   pub readonly plan: Plan,
   // The plan's leftover pairs, and any that a shipped extra carton has taken from among them.
   pub readonly remainder: List<Size>,
@@ -30,6 +33,7 @@ pub type Shipment {
 }
   claim @color.finished.size == @leftover.size and @color.ordered.size == @leftover.size
   claim @room.size == @leftover.size and @plan.added.size == @leftover.size
+  claim @added_earlier.size == @leftover.size and @counted.size == @leftover.size
   claim every lot in @held { lot.carton.pairs.size == @leftover.size }
   claim every size, ordered in @color.ordered {
     packed(@plan.packing.lots, size) <= ordered + @plan.added[size]
@@ -55,7 +59,7 @@ pub spec fn short_in(shipments: [Shipment], color: Int, size: Int) -> Int {
 // The brief's rules, for one color.
 pub spec fn Shipment.keeps_rules(self, order: Order) -> Bool {
   @leftover.size == order.sizes.size
-    and is_rounded(@plan, order, @color, @room)
+    and is_rounded(@plan, order, @color, @room, @taken)
     and (every lot in @plan.packing.lots { order.approves(@color, lot.carton) })
     and (every lot in @ready + @extra { order.approves(@color, lot.carton) })
     and every size in 0..order.sizes.size {
@@ -116,19 +120,43 @@ pub spec fn Shipment.is_sound(self, order: Order) -> Bool {
 
 // Whether the shipment is of what the shipped pairs leave of this color.
 pub spec fn Shipment.is_rest_of(self, order: Order, color: Color) -> Bool {
-  left = Unshipped { color: @color, room: @room, added_earlier: @added_earlier }
+  left = Unshipped { color: @color, room: @room, added_earlier: @added_earlier, counted: @counted }
   leaves(color, order.terms, @shipped, left) and are_recorded(@added_earlier, order, color)
+}
+
+// A fresh plan counts every shipped pair toward the order, and a kept one those that counted at the
+// latest shipment. Rounding sets the other extra pairs against the remainder.
+pub spec fn Shipment.counts_extra(self, order: Order, color: Color) -> Bool {
+  kept = kept_for(order, color, @shipped)
+  (kept is none or were_counted(@counted, order, color)) and every size in 0..order.sizes.size {
+    uncounted = packed(@shipped.extra, size) - @counted[size]
+    @taken[size] == (if stays_rounded(order, kept, size) { 0 } else { uncounted })
+      and (kept is not none or (uncounted == 0 and @added_earlier[size] == 0))
+  }
+}
+
+// Recording alone doesn't change the plan. So a size that was rounded up at the latest shipment
+// stays so, whatever extra cartons went with that.
+fn stays_rounded(order: Order, kept: Kept?, size: Int) -> Bool {
+  order.has_shipped_since_tick() and kept is some(it) and it.added[size] > 0
 }
 
 pub fn ship_color(order: Order, color: Color, shipped: Shipped) -> Shipment {
   require color.ordered.size == order.sizes.size and color.finished.size == order.sizes.size
   claim result.shipped == shipped and result.is_rest_of(order, color)
-  claim result.is_sound(order)
+  claim result.is_sound(order) and result.counts_extra(order, color)
   claim if order.records.is_empty() { result.remainder == result.plan.packing.leftover }
 
   kept = kept_for(order, color, shipped)
-  added_earlier = kept?.added_earlier else List.filled(order.sizes.size, Size(0))
-  fill(order, shipped, unshipped(color, order.terms, shipped, added_earlier), kept)
+  sizes = order.sizes.size
+  added_earlier = kept?.added_earlier else List.filled(sizes, Size(0))
+  extra = shipped.extra_pairs(sizes)
+  counted = kept?.counted else extra
+  taken = List.filled_by(sizes, size => {
+    if stays_rounded(order, kept, size) { Size(0) } else { Size(extra[size] - counted[size]) }
+  })
+
+  fill(order, shipped, unshipped(color, order.terms, shipped, added_earlier, counted), taken, kept)
 }
 
 // How many planned cartons would be ready if these were the finished pairs that haven't shipped.
@@ -138,16 +166,17 @@ pub fn Shipment.ready_with(self, finished: [Size]) -> Int {
   cartons_in(most_cartons(for_plan, lots, none).0.lots)
 }
 
-fn fill(order: Order, shipped: Shipped, left: Unshipped, kept: Kept?) -> Shipment {
+fn fill(order: Order, shipped: Shipped, left: Unshipped, taken: [Size], kept: Kept?) -> Shipment {
   proved require left.room.size == order.sizes.size
   proved require every size, pairs in left.color.ordered { pairs <= left.room[size] }
   claim result.shipped == shipped and result.color == left.color and result.room == left.room
-  claim result.added_earlier == left.added_earlier
+  claim result.added_earlier == left.added_earlier and result.counted == left.counted
+  claim result.taken == taken
   claim result.is_sound(order)
   claim if kept is none { result.remainder == result.plan.packing.leftover }
 
   (color, room) = (left.color, left.room)
-  plan = round_up(plan_color(order, color, kept: kept?.plan), order, color, room)
+  plan = round_up(plan_color(order, color, kept: kept?.plan), order, color, room, taken)
   lots = plan.packing.lots
   sizes = order.sizes.size
   needed = List.filled_by(sizes, size => Size(pairs_in(lots, size)))
@@ -204,6 +233,17 @@ fn fill(order: Order, shipped: Shipped, left: Unshipped, kept: Kept?) -> Shipmen
     every lot in held { lot.count == 0 }
   }
 
+  // The extra cartons only have pairs that are finished, allowed and not needed by the plan.
+  prove every size in 0..sizes {
+    packed(extra.lots, size) + extra.leftover[size]
+      == max(0, min(color.finished[size], room[size]) - needed[size])
+  }
+
+  prove every size in 0..sizes {
+    spec whole = packed(lots, size) + packed(extra.lots, size)
+    (packed(extra.lots, size) == 0 or whole <= color.finished[size]) and whole <= room[size]
+  }
+
   // The extra cartons stopped where the spare pairs ran out.
   prove every lot in extra.lots {
     not lot.carton.has_pairs() or lacks_pairs(extra.leftover, lot.carton)
@@ -222,6 +262,8 @@ fn fill(order: Order, shipped: Shipped, left: Unshipped, kept: Kept?) -> Shipmen
     color,
     room,
     added_earlier: left.added_earlier,
+    counted: left.counted,
+    taken,
     plan,
     remainder,
     ready: ready.lots,
@@ -263,6 +305,7 @@ pub fn ship(order: Order, shipped: [Line]) -> List<Shipment> {
     shipment.is_rest_of(order, order.colors[at]) and shipment.is_sound(order)
   }
 
+  claim every at, shipment in result { shipment.counts_extra(order, order.colors[at]) }
   claim every shipment in result {
     not order.records.is_empty() or shipment.remainder == shipment.plan.packing.leftover
   }

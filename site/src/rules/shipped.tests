@@ -81,15 +81,29 @@ test "the overage is for all shipments together" {
   expect ready(order).is_empty() and waiting(order) == (0, 0, 120)
 }
 
-test "shipped extra pairs only count toward the order once the overage can't cover them" {
+test "shipped extra pairs all count toward the order once a cut in the overage plans it afresh" {
   var order = record_all(black_order([36, 24, 24], overage: 50))
   expect whole(order) == ["1-4 Black 3/6/3", "5-5 Black 12/0/0 extra", "6-9 Black 3/6/3"]
   expect waiting(order) == (4, 24, 24)
   order.colors[0].finished[1] = 48
   expect ready(order) == ["6-9 Black 3/6/3"]
   order.terms.overage = 25
-  expect shipments_of(order)[0].color.ordered == [6, 24, 12]
-  expect ready(order) == ["6-7 Black 3/6/3", "8-8 Black 0/12/0"]
+  expect shipments_of(order)[0].color.ordered == [0, 24, 12]
+  expect ready(order) == ["6-7 Black 0/12/0", "8-8 Black 0/0/12"]
+}
+
+test "a new mix or size of carton makes them count too, and they follow their size" {
+  var order = record_all(black_order([36, 24, 24], overage: 50))
+  if each(true, false) {
+    order.assortments[0].mix = [0, 6, 3]
+  } else {
+    order.terms.single_size_pairs = 6
+  }
+
+  expect shipments_of(order)[0].color.ordered == [0, 24, 12]
+  order.colors[0].finished[1] = 48
+  order = with_sizes(record_all(order), ["38", "35", "37", "36"])
+  expect shipments_of(order)[0].counted == [0, 0, 0, 12]
 }
 
 test "an order that's cut to less than has shipped has nothing left to plan" {

@@ -14,6 +14,12 @@ pub fn Shipped.pairs_of(self, size: Int) -> Int {
   pairs_in(@planned, size) + pairs_in(@extra, size)
 }
 
+pub fn Shipped.extra_pairs(self, sizes: Size) -> List<Size> {
+  claim result.size == sizes and every size, pairs in result { pairs == packed(@extra, size) }
+
+  List.filled_by(sizes, size => Size(pairs_in(@extra, size)))
+}
+
 pub fn shipped_in(lines: [Line], color: Int) -> Shipped {
   claim every size: Int {
     packed(result.planned, size) + packed(result.extra, size) == listed(lines, color, size)
@@ -30,32 +36,48 @@ pub fn shipped_in(lines: [Line], color: Int) -> Shipped {
 
 // In `color`, only the ordered pairs that are left to plan and the finished pairs that haven't
 // shipped. `room` has how many more pairs of each size the overage lets ship. `added_earlier` has
-// the shipped pairs that rounding added, which aren't taken from those that are left to plan.
-pub data Unshipped { color: Color, room: List<Size>, added_earlier: List<Size> }
+// the shipped pairs that rounding added, which aren't taken from those that are left to plan, and
+// `counted` has the shipped extra pairs that are.
+pub data Unshipped {
+  color: Color,
+  room: List<Size>,
+  added_earlier: List<Size>,
+  counted: List<Size>,
+}
   where color.ordered.size == room.size
     and color.finished.size == room.size
     and added_earlier.size == room.size
+    and counted.size == room.size
 
-pub fn unshipped(color: Color, terms: Terms, shipped: Shipped, added_earlier: [Size]) -> Unshipped {
+pub fn unshipped(
+  color: Color,
+  terms: Terms,
+  shipped: Shipped,
+  added_earlier: [Size],
+  counted: [Size],
+) -> Unshipped {
   require color.finished.size == color.ordered.size and added_earlier.size == color.ordered.size
-  claim leaves(color, terms, shipped, result) and result.added_earlier == added_earlier
+  require counted.size == color.ordered.size
+  claim leaves(color, terms, shipped, result)
+  claim result.added_earlier == added_earlier and result.counted == counted
   claim every size, pairs in result.color.ordered { pairs <= result.room[size] }
 
   sizes = color.ordered.size
   room =
     List.filled_by(sizes, size => Size(terms.allowed(color.ordered[size]) - shipped.pairs_of(size)))
   ordered = List.filled_by(sizes, size => {
-    owed = color.ordered[size] + added_earlier[size] - pairs_in(shipped.planned, size)
+    owed =
+      color.ordered[size] + added_earlier[size] - pairs_in(shipped.planned, size) - counted[size]
     Pairs(min(max(0, owed), room[size]))
   })
 
   finished = List.filled_by(sizes, size => Pairs(color.finished[size] - shipped.pairs_of(size)))
-  Unshipped { color: Color { ..color, ordered, finished }, room, added_earlier }
+  Unshipped { color: Color { ..color, ordered, finished }, room, added_earlier, counted }
 }
 
 // The overage is for all shipments together. What's left to plan is the ordered pairs less those in
-// planned cartons, apart from any that rounding added, and less the pairs beyond the order that the
-// overage is too small to cover.
+// planned cartons, apart from any that rounding added, and less the extra pairs that count. If the
+// overage is too small to cover more pairs beyond the order than that, it's less those instead.
 pub spec fn leaves(color: Color, terms: Terms, shipped: Shipped, left: Unshipped) -> Bool {
   left.color == Color { ..color, ordered: left.color.ordered, finished: left.color.finished }
     and left.room.size == color.ordered.size
@@ -68,6 +90,6 @@ pub spec fn leaves(color: Color, terms: Terms, shipped: Shipped, left: Unshipped
         and left.room[size] == ordered + overage - planned - extra
         and (planned + extra + left.room[size]) * 1000 <= ordered * (1000 + terms.overage.units)
         and left.color.ordered[size]
-          == max(0, ordered - (planned - added) - max(0, extra + added - overage))
+          == max(0, ordered - (planned - added) - max(left.counted[size], extra + added - overage))
     }
 }

@@ -82,12 +82,12 @@ test "the lines still add up to the order once the overage or the order is cut" 
   enter(tab, "Allowed overage, %", "25")
   expect rows_of(tab, "Where each pair goes") == [
     "Black 24 48 24 96 7",
-    "A 18 36 18 72 6",
-    "Single size – 12 – 12 1",
-    "Extra pairs that count toward the order 6 – – 6",
-    "Remainder – – 6 6",
+    "A 12 24 12 48 4",
+    "Single size – 24 12 36 3",
+    "Extra pairs that count toward the order 12 – – 12",
+    "Remainder – – – –",
   ]
   enter(tab, "Ordered: Black, size 38", "10")
   expect rows_of(tab, "Where each pair goes")[4..]
-    == ["Shipped beyond the order – – -2 -2", "Remainder 6 – – 6"]
+    == ["Shipped beyond the order – – -2 -2", "Remainder – – – –"]
 }

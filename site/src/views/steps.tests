@@ -35,7 +35,10 @@ pub fn record_first(tab: BrowserTab, cartons: Int) {
   tab.click(role(:tab, "Packing list"))
   tab.click("Record a shipment")
   for line in 1..=tab.count(css("dialog tbody input")) {
-    tab.type(css("dialog tbody tr:nth-child({line}) input"), if line == 1 { "{cartons}" } else { "0" })
+    tab.type(
+      css("dialog tbody tr:nth-child({line}) input"),
+      if line == 1 { "{cartons}" } else { "0" },
+    )
   }
 
   tab.click("Record the shipment")

@@ -82,7 +82,7 @@ pub view OrderDetails() {
           type="checkbox"
           aria-describedby="rounding-hint"
           checked={@terms.rounds_up}
-          on.change={desk.change(order => order.terms.rounds_up = checked)}
+          on.change={desk.change(order => order.terms.set_rounding(checked))}
         />
         {say(:rounds_up)}
       </label>
