@@ -4,7 +4,7 @@ import test_tabs { BrowserTab, css, open_tab, role, wait }
 import ../rules/book { first_book, read_book }
 import ../rules/order { Order }
 import ../rules/samples { black_order }
-import ./steps { enter, open_order, pick, record_first, records_in, rows_of }
+import ./steps { enter, open_order, pick, record_first, records_in, rows_of, stored_text }
 
 with test_tabs
 
@@ -59,10 +59,6 @@ test "any other change is warned of on every step, until it's saved" {
 }
 
 type Step = room | fill | renumber | record | take_back | delete | undo | redo | save_elsewhere
-
-fn stored_text(tab: BrowserTab) -> Text {
-  tab.stored(:unsent, "size-run.orders") else panic("nothing has been saved")
-}
 
 // What a reload would bring back.
 fn stored_order(tab: BrowserTab) -> Order {

@@ -4,6 +4,25 @@ import test_tabs { BrowserTab, css, open_tab, role }
 import ../rules/book { Book, Filed }
 import ../rules/order { Order }
 
+// One field of each kind in the example, with its step.
+pub const each_field: List<(Text, Text)> = [
+  ("Order", "Ordered: Black, size 36"),
+  ("Order", "Name of the color Black"),
+  ("Order", "Assortment: A, size 36"),
+  ("Order", "Name of the assortment A"),
+  ("Order", "Order number"),
+  ("Order", "Buyer"),
+  ("Order", "Style"),
+  ("Order", "Pairs in a single-size carton"),
+  ("Order", "Allowed overage, %"),
+  ("Order", "First carton number"),
+  ("Production", "Finished: Black, size 39"),
+  ("Production", "Pairs that the next run can make"),
+]
+
+// What's in storage, which is empty until the first change.
+pub fn stored_text(tab: BrowserTab) -> Text { tab.stored(:unsent, "size-run.orders") else "" }
+
 pub fn enter(tab: BrowserTab, field: Str, text: Str) {
   tab.type(field, text)
   tab.press("enter")
