@@ -2,10 +2,12 @@ import browser
 import messages
 import site
 import widgets/dialog
+import widgets/shortcuts
 import widgets/tabs
 import widgets/toasts
 import widgets/tooltips
 import ./desk
+import ./views/field
 import ./views/list_screen { ListScreen }
 import ./views/order_screen { OrderScreen }
 import ./views/production_screen { ProductionScreen }
@@ -39,41 +41,51 @@ var step = Step.order
 task save_typing {
   loop {
     await Window.wait_for(["beforeunload", "pagehide", "visibilitychange"])
-    if document.active_element?.as<HTMLInputElement>() is some(field) {
-      field.blur()
-      field.focus()
+    if document.active_element?.as<HTMLInputElement>() is some(input) {
+      input.blur()
+      input.focus()
     }
   }
 }
 
+fn undo_by_key(key: KeyEvent) {
+  // A dialog's keys don't come here, unless nothing in it has the focus.
+  if shortcuts.keys_of(key) != "mod+z" or not Window.find("dialog[open]", "").is_empty() { return }
+  key.prevent_default()
+  if not field.drop_typing() { desk.undo_change() }
+  field.focus_again()
+}
+
 view Page() {
-  <TopBar/>
-  <main class="desk">
-    if desk.is_unreadable {
-      <p class="alert danger" role="alert">{say(:unreadable)}</p>
-    }
-    <div class="step-bar">
-      <tabs.Tabs
-        id="steps"
-        class="steps"
-        aria-label={say(:steps)}
-        items={Step.all}
-        selected={@step}
-        on.select={@step = value}
-      >
-        view label(item) { {say(item.title)} }
-      </tabs.Tabs>
-      <p class="muted">{say(:purpose)}</p>
-    </div>
-    // The key drops what's half typed in one order when another is opened.
-    <tabs.Panel id="steps" class="panels" key={desk.open_id}><Screen/></tabs.Panel>
-    if desk.has_unsaved {
-      <p class="alert danger unsaved" role="alert">{say(:unsaved)}</p>
-    }
-  </main>
-  <dialog.ConfirmDialog/>
-  <toasts.ToastList/>
-  <tooltips.Tooltips/>
+  <div on.keydown={undo_by_key(event)}>
+    <TopBar/>
+    <main class="desk">
+      if desk.is_unreadable {
+        <p class="alert danger" role="alert">{say(:unreadable)}</p>
+      }
+      <div class="step-bar">
+        <tabs.Tabs
+          id="steps"
+          class="steps"
+          aria-label={say(:steps)}
+          items={Step.all}
+          selected={@step}
+          on.select={@step = value}
+        >
+          view label(item) { {say(item.title)} }
+        </tabs.Tabs>
+        <p class="muted">{say(:purpose)}</p>
+      </div>
+      // The key drops what's half typed in one order when another is opened.
+      <tabs.Panel id="steps" class="panels" key={desk.open_id}><Screen/></tabs.Panel>
+      if desk.has_unsaved {
+        <p class="alert danger unsaved" role="alert">{say(:unsaved)}</p>
+      }
+    </main>
+    <dialog.ConfirmDialog/>
+    <toasts.ToastList/>
+    <tooltips.Tooltips/>
+  </div>
 }
 
 view Screen() {

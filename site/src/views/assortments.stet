@@ -61,7 +61,12 @@ pub view Assortments() {
         view lead(at, name) {
           <div class="with-icon">
             <CartonIcon look={:mix(at)}/>
-            <NameField aria-label={say(:name_of(name))} name={name} named={:assortment(at)}/>
+            <NameField
+              id="assortment-{at}"
+              aria-label={say(:name_of(name))}
+              name={name}
+              named={:assortment(at)}
+            />
           </div>
         }
         view tail(at, _) {

@@ -3,7 +3,7 @@ import messages
 import widgets/toasts
 import ../desk
 import ../rules/editing { BadName }
-import ./pairs_grid { select_all }
+import ./field { Field, select_all }
 
 table Say           | text: Literal? {
   blank             | `A name can't be blank.`
@@ -14,13 +14,14 @@ Say is translated
 
 pub type Named = color(Size) | assortment(Size)
 
-pub view NameField(named: Named, name: Str, ...input) {
-  <input
+pub view NameField(id: HtmlName, named: Named, name: Str, ...input) {
+  <Field
+    id={id}
     class="name"
     autocomplete="off"
-    value={name}
+    text={name}
     on.focus={select_all(event.handle)}
-    on.change={rename(named, value)}
+    on.enter={rename(named, value)}
     ...
   />
 }

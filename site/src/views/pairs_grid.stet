@@ -1,12 +1,11 @@
 // A grid of pairs to type or paste into, with a column for each size.
-import browser
 import messages
 import extra/data_table/cells
 import extra/data_table/clipboard_text
 import widgets/toasts
-import ../desk
 import ../rules/order { Pairs }
 import ../rules/quantity { read_pairs }
+import ./field { Field, drop_typing, select_all }
 import ./sheet { Cell, Content, Row, Sheet }
 
 table Say                                 | text: Literal? {
@@ -41,8 +40,7 @@ pub view PairsGrid(
     + if tail_heading is some(text) { [sheet.words(text)] } else { [] }
   live sheet_rows = rows.map(sheet_row) + if has_totals { [totals(rows, sizes.size)] } else { [] }
 
-  // Returns the pairs that went in the cell itself, or none if nothing was changed.
-  fn enter(from: cells.Cell, block: [List<Text>]) -> Pairs? {
+  fn enter(from: cells.Cell, block: [List<Text>]) {
     below = List.filled_by(rows.size - from.line, at => Size(from.line + at))
     pasted =
       cells.paste(block, below, sizes.size - from.column, 1, 1) else return refuse(say(:too_large))
@@ -54,18 +52,12 @@ pub view PairsGrid(
       }
     }
 
-    // The order's shipments may still rule it out.
-    before = copy desk.order
     on.enter(entries)
-    if desk.order == before { none } else { entries.first()?.pairs }
   }
 
   fn press(from: cells.Cell, event: KeyEvent, typed: Str) {
     move = move_for(event, typed) else return
     to = from.after(move, cells.Cell { line: rows.size - 1, column: sizes.size - 1 }, rows.size)
-
-    // In the last row, Enter has to reach the field, which then keeps what was typed.
-    if to == from and event.key == "Enter" { return }
     event.prevent_default()
     Window.focus("{id}-{to.line}-{to.column}")
   }
@@ -79,23 +71,21 @@ pub view PairsGrid(
         lead(line, name)
       } else if sizes.get(column - 1) is some(size) {
         at = cells.Cell { line, column: column - 1 }
-        <input
+        <Field
           id="{id}-{at.line}-{at.column}"
           aria-label={say(:cell(label, name, size))}
           inputmode="numeric"
           autocomplete="off"
           placeholder="–"
-          value={content.text}
+          text={content.text}
           on.focus={select_all(event.handle)}
-          on.change={_ = enter(at, [[value]])}
+          on.enter={enter(at, [[value]])}
           on.keydown={press(at, event, value)}
           on.paste={
             if event.text.has('\t') or event.text.has('\n') {
               event.prevent_default()
-              text = enter(at, clipboard_text.read(event.text)).map(field_text) else content.text
-
-              // A field keeps what's being typed, and would save that over the paste.
-              if field_of(event.handle) is some(field) { field.value = text }
+              _ = drop_typing()
+              enter(at, clipboard_text.read(event.text))
             }
           }
         />
@@ -107,22 +97,10 @@ pub view PairsGrid(
   </Sheet>
 }
 
-fn refuse(reason: Str) -> Pairs? {
-  toasts.show(reason, kind: :error)
-  none
-}
+fn refuse(reason: Str) { toasts.show(reason, kind: :error) }
 
 fn field_text(pairs: Pairs) -> Text {
   if pairs == 0 { "" } else { "{pairs}" }
-}
-
-// As in a spreadsheet, typing replaces what's in a cell.
-pub fn select_all(handle: EventHandle) {
-  if field_of(handle) is some(field) { field.select() }
-}
-
-fn field_of(handle: EventHandle) -> HTMLInputElement? {
-  browser.event_of(handle)?.target?.as<HTMLInputElement>()
 }
 
 // Left and Right move the caret through the digits before they leave the cell.

@@ -10,7 +10,7 @@ import ../rules/packing_list { Line, PackingList }
 import ../rules/quantity { read_pairs }
 import ../rules/recording { load }
 import ./carton_wall { look_of }
-import ./pairs_grid { select_all }
+import ./field { select_all }
 import ./sheet { Cell, Content, Row, Sheet }
 import ./shipment_tables { name_of }
 

@@ -7,6 +7,7 @@ import ../rules/cartons { cartons_in }
 import ../rules/order { Order, max_pairs }
 import ../rules/quantity { read_pairs }
 import ../rules/shortage { next_run, scarce_sizes }
+import ./field { Field }
 import ./sharing
 
 table Say                                  | text: Literal? {
@@ -113,7 +114,7 @@ view Capacity(most: Int) {
 
   <div class="capacity">
     <label for="capacity">{say(:capacity)}</label>
-    <input id="capacity" inputmode="numeric" value="{@capacity}" on.change={set(value)}/>
+    <Field id="capacity" inputmode="numeric" text="{@capacity}" on.enter={set(value)}/>
     <input
       type="range"
       aria-label={say(:capacity_slider)}

@@ -5,6 +5,7 @@ import widgets/toasts
 import ../desk
 import ../rules/order { CartonNumber, PairsPerCarton, Percent, Tenths }
 import ../rules/quantity { read_pairs }
+import ./field { Field }
 
 table Say          | text: Literal? {
   title            | `Order details`
@@ -32,47 +33,53 @@ pub view OrderDetails() {
     <div class="fields">
       <label>
         {say(:number)}
-        <input
-          value={@heading.number}
-          on.change={desk.change(order => order.heading.number = value.trim())}
+        <Field
+          id="order-number"
+          text={@heading.number}
+          on.enter={desk.change(order => order.heading.number = value.trim())}
         />
       </label>
       <label>
         {say(:buyer)}
-        <input
-          value={@heading.buyer}
-          on.change={desk.change(order => order.heading.buyer = value.trim())}
+        <Field
+          id="buyer"
+          text={@heading.buyer}
+          on.enter={desk.change(order => order.heading.buyer = value.trim())}
         />
       </label>
       <label>
         {say(:style)}
-        <input
-          value={@heading.style}
-          on.change={desk.change(order => order.heading.style = value.trim())}
+        <Field
+          id="style"
+          text={@heading.style}
+          on.enter={desk.change(order => order.heading.style = value.trim())}
         />
       </label>
       <label>
         {say(:single_size)}
-        <input
+        <Field
+          id="single-size"
           inputmode="numeric"
-          value="{@terms.single_size_pairs}"
-          on.change={set_single_size(value)}
+          text="{@terms.single_size_pairs}"
+          on.enter={set_single_size(value)}
         />
       </label>
       <label>
         {say(:overage)}
-        <input
+        <Field
+          id="overage"
           inputmode="decimal"
-          value={percent_text(@terms.overage)}
-          on.change={set_overage(value)}
+          text={percent_text(@terms.overage)}
+          on.enter={set_overage(value)}
         />
       </label>
       <label>
         {say(:first_carton)}
-        <input
+        <Field
+          id="first-carton"
           inputmode="numeric"
-          value="{@terms.first_carton}"
-          on.change={set_first_carton(value)}
+          text="{@terms.first_carton}"
+          on.enter={set_first_carton(value)}
         />
       </label>
     </div>

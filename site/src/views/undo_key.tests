@@ -119,3 +119,13 @@ test "in every dialog, it leaves the order behind it alone" {
   tab.click("Cancel")
   expect state(tab) == before
 }
+
+test "a cell is typed over afresh after it, and no other key undoes anything" {
+  tab = open_in_chromium("Production")
+  enter(tab, black_39, "240")
+  tab.type(navy_41, "99")
+  tab.press("ctrl+z")
+  for key in ["5", "ctrl+shift+z", "ctrl+y", "enter", "ctrl+shift+z"] { tab.press(key) }
+
+  expect cells(tab) == ["240", "5", "131"]
+}
