@@ -1,7 +1,8 @@
 // Typing carries on after a look at another tab or window, and is saved meanwhile.
-import test_tabs { BrowserTab, css }
+import test_tabs { BrowserTab, css, open_tab, role }
+import ../rules/book { Book, first_book, read_book }
 import ../rules/samples { black_order, record_all }
-import ./steps { open_order, open_step }
+import ./steps { each_field, open_order, open_step, stored_text }
 
 with test_tabs
 
@@ -53,4 +54,53 @@ test "half a number isn't refused for being less than has shipped" {
   type_on(tab, "5")
   tab.press("enter")
   expect tab.value(field) == "125" and tab.count(css(".toast")) == 0
+}
+
+fn state(tab: BrowserTab) -> (Text, Book) {
+  (tab.screen(), read_book(stored_text(tab)) else first_book())
+}
+
+// Two planners press the same keys, and only one of them keeps looking away.
+test "in every field, a look changes nothing that follows, however the typing ends" {
+  set_time_limit(120s)
+  (step, field) = each_field[each(0..each_field.size)]
+  (steady, restless) = (open_tab("/", browser: "steady"), open_tab("/", browser: "restless"))
+  both = [steady, restless]
+  for tab in both { tab.click(role(:tab, step)) }
+
+  endings: List<List<Text>> = [["enter"], ["tab"], ["ctrl+z"], ["x", "enter"]]
+  for ending in endings {
+    for tab in both { tab.type(field, "1") }
+
+    look_away(restless, css("input:focus"), :other_tab)
+    for key in ["left", "2"] {
+      for tab in both { tab.press(key) }
+
+      look_away(restless, css("input:focus"), :other_window)
+    }
+
+    for key in ending + ["ctrl+z"] {
+      for tab in both { tab.press(key) }
+
+      if key != "x" { expect state(restless) == state(steady) }
+    }
+  }
+}
+
+test "typing carries on in a dialog's fields too" {
+  (step, button, field) = each(
+    ("Order", "Paste order", "textarea"),
+    ("Order", "Sizes", "dialog input"),
+    ("Packing list", "Record a shipment", "#load-0"),
+    ("Packing list", "Record a shipment", "dialog .fields label + label input"),
+  )
+  tab = open_step(step)
+  tab.click(button)
+  tab.type(css(field), "1")
+  for look in Look.all {
+    look_away(tab, css(field), look)
+    type_on(tab, "2")
+  }
+
+  expect tab.value(css(field)) == "122"
 }
