@@ -1,4 +1,3 @@
-import browser
 import messages
 import site
 import widgets/dialog
@@ -36,17 +35,6 @@ table Step   | title: Say {
 }
 
 var step = Step.order
-
-// A field is saved when the focus leaves it, which a reload or a closed tab doesn't bring about.
-task save_typing {
-  loop {
-    await Window.wait_for(["beforeunload", "pagehide", "visibilitychange"])
-    if document.active_element?.as<HTMLInputElement>() is some(input) {
-      input.blur()
-      input.focus()
-    }
-  }
-}
 
 fn undo_by_key(key: KeyEvent) {
   // A dialog's keys don't come here, unless nothing in it has the focus.

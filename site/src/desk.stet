@@ -30,6 +30,13 @@ const orders_key = "size-run.orders"
 
 var history = undo.History<Step>.new(max_steps: 200)
 
+// A draft is typing that's saved in case the planner never comes back to it. It's no step to undo,
+// and gives way to whatever they enter in the end. Any other save makes it final.
+var before_draft: Book? = none
+var is_drafting = false
+
+pub live has_draft = @before_draft is not none
+
 // Earlier versions kept the orders here. They're only read, and stand in until the first save.
 live saved_earlier = storage.slot(orders_key, first_book())
 
@@ -41,7 +48,7 @@ live saved = storage.slot(
   from_text: read_book,
   area: :unsent,
   shows_notice: false,
-  on.outside_change: @history.clear(),
+  on.outside_change: forget_steps(),
 )
 
 // What was in storage as the latest save began.
@@ -85,10 +92,24 @@ pub fn change<E>(make_change: fn(edit Order) fails E) fails E {
   var changed = copy @order
   make_change(edit changed)
   if changed == @order { return }
-  _ = put(revised(@order, changed) catch refusal {
-    return toasts.show(explain(refusal), kind: :error)
-  })
+  _ = put(revised(@order, changed) catch refusal { return turn_down(explain(refusal)) })
 }
+
+// Says why an entry is refused, unless it's a draft, which may only be half typed.
+pub fn turn_down(reason: Str) {
+  if not @is_drafting { toasts.show(reason, kind: :error) }
+}
+
+// Saves the change that `enter` makes as a draft, in place of any earlier one.
+pub fn draft(enter: fn()) {
+  if not drop_draft() { return }
+  @is_drafting = true
+  enter()
+  @is_drafting = false
+}
+
+// Returns false if another tab has saved over it.
+pub fn drop_draft() -> Bool { keep(copy (@before_draft else return true)) }
 
 // `seen` is the order that the counts were chosen for. Returns false if nothing was recorded.
 pub fn record(seen: Order, counts: [Size], date: time.Date, reference: Str) -> Bool {
@@ -150,9 +171,14 @@ fn take_step(make_change: fn(edit Book)) -> Bool {
   before = current_step()
   var book = copy before.book
   make_change(edit book)
-  is_kept = keep(book)
-  if is_kept { @history.record(before) }
-  is_kept
+  if not keep(book) { return false }
+  if @is_drafting { @before_draft = before.book } else { @history.record(before) }
+  true
+}
+
+fn forget_steps() {
+  @history.clear()
+  @before_draft = none
 }
 
 fn go_to(step: Step) -> Bool {
@@ -165,6 +191,7 @@ fn go_to(step: Step) -> Bool {
 // unless it would show a shipment that isn't in storage.
 fn keep(changed: Book) -> Bool {
   before = copy @saved.value
+  @before_draft = none
   if not save(changed) { return refuse(:missed_save) }
   if @saved.has_failed and not @stored.has_records_of(changed) {
     _ = save(before)
@@ -187,7 +214,7 @@ fn save(changed: Book) -> Bool {
   @earlier_text = text
   if is_behind {
     @saved.set(@stored)
-    @history.clear()
+    forget_steps()
     return false
   }
 

@@ -2,11 +2,12 @@
 import test_tabs { BrowserTab, css, open_tab, role }
 import ../rules/book { Book, first_book, read_book }
 import ../rules/samples { black_order, record_all }
-import ./steps { each_field, open_order, open_step, stored_text }
+import ./steps { each_field, enter, open_order, open_step, stored_text }
 
 with test_tabs
 
 const black_39 = "Finished: Black, size 39"
+const white_39 = "Ordered: White, size 39"
 
 type Look = other_tab | other_window
 
@@ -56,9 +57,11 @@ test "half a number isn't refused for being less than has shipped" {
   expect tab.value(field) == "125" and tab.count(css(".toast")) == 0
 }
 
-fn state(tab: BrowserTab) -> (Text, Book) {
-  (tab.screen(), read_book(stored_text(tab)) else first_book())
-}
+fn saved(tab: BrowserTab) -> Book { read_book(stored_text(tab)) else first_book() }
+
+fn saved_black_39(tab: BrowserTab) -> Int { saved(tab).orders[0].order.colors[0].finished[3] }
+
+fn state(tab: BrowserTab) -> (Text, Book) { (tab.screen(), saved(tab)) }
 
 // Two planners press the same keys, and only one of them keeps looking away.
 test "in every field, a look changes nothing that follows, however the typing ends" {
@@ -103,4 +106,53 @@ test "typing carries on in a dialog's fields too" {
   }
 
   expect tab.value(css(field)) == "122"
+}
+
+test "what's typed is saved during each look, and a page that's closed keeps the latest" {
+  tab = open_step("Production")
+  tab.type(black_39, "12")
+  look_away(tab, black_39, each(Look.all))
+  expect saved_black_39(tab) == 12
+  type_on(tab, "5")
+  tab.close()
+  expect saved_black_39(open_tab("/")) == 125
+}
+
+test "a block that's pasted after a look replaces the typing, and is one step to undo" {
+  tab = open_step("Production")
+  tab.type(black_39, "12")
+  look_away(tab, black_39, :other_tab)
+  tab.paste(black_39, "1\t2")
+  tab.click("Undo")
+  expect saved_black_39(tab) == 172 and tab.is_disabled("Undo")
+}
+
+// Types 12 for White 39, and stays away while another tab makes a change.
+fn back_after(change: fn(BrowserTab)) -> BrowserTab {
+  tab = open_step("Order")
+  tab.type(white_39, "12")
+  tab.hide()
+  change(open_tab("/"))
+  tab.show()
+  tab
+}
+
+test "typing carries on beside another tab's change, and keeps that" {
+  tab = back_after(other => enter(other, "Buyer", "Southwind"))
+  type_on(tab, "5")
+  tab.press("enter")
+  expect tab.value(white_39) == "125" and tab.value("Buyer") == "Southwind"
+}
+
+test "typing that isn't taken up again doesn't erase another tab's entry in its cell" {
+  tab = back_after(other => enter(other, white_39, "300"))
+  tab.press("tab")
+  expect tab.value(white_39) == "300"
+}
+
+test "if another tab has moved its row, what's typed stays there, and no more goes to another" {
+  tab = back_after(other => other.click("Remove the color Black"))
+  type_on(tab, "5")
+  tab.press("enter")
+  expect tab.value(white_39) == "12" and tab.value("Ordered: Navy, size 39") == "140"
 }

@@ -1,6 +1,5 @@
 // The field at the start of a grid's row, which renames its color or its assortment.
 import messages
-import widgets/toasts
 import ../desk
 import ../rules/editing { BadName }
 import ./field { Field, select_all }
@@ -31,7 +30,7 @@ fn rename(named: Named, typed: Str) {
     :color(at) => editing.rename_color(edit order, at, typed)
     :assortment(at) => editing.rename_assortment(edit order, at, typed)
   }) catch problem {
-    toasts.show(explain(problem), kind: :error)
+    desk.turn_down(explain(problem))
   }
 }
 

@@ -2,7 +2,7 @@
 import messages
 import extra/data_table/cells
 import extra/data_table/clipboard_text
-import widgets/toasts
+import ../desk
 import ../rules/order { Pairs }
 import ../rules/quantity { read_pairs }
 import ./field { Field, drop_typing, select_all }
@@ -42,12 +42,12 @@ pub view PairsGrid(
 
   fn enter(from: cells.Cell, block: [List<Text>]) {
     below = List.filled_by(rows.size - from.line, at => Size(from.line + at))
-    pasted =
-      cells.paste(block, below, sizes.size - from.column, 1, 1) else return refuse(say(:too_large))
+    pasted = cells.paste(block, below, sizes.size - from.column, 1, 1)
+      else return desk.turn_down(say(:too_large))
     var entries = List<Entry>()
     for line in pasted {
       for at, typed in line.texts {
-        pairs = read_pairs(typed) else return refuse(say(:not_pairs(typed)))
+        pairs = read_pairs(typed) else return desk.turn_down(say(:not_pairs(typed)))
         entries.push(Entry { row: line.row, size: from.column + at, pairs })
       }
     }
@@ -96,8 +96,6 @@ pub view PairsGrid(
     }
   </Sheet>
 }
-
-fn refuse(reason: Str) { toasts.show(reason, kind: :error) }
 
 fn field_text(pairs: Pairs) -> Text {
   if pairs == 0 { "" } else { "{pairs}" }

@@ -10,7 +10,7 @@ import ../rules/packing_list { Line, PackingList }
 import ../rules/quantity { read_pairs }
 import ../rules/recording { load }
 import ./carton_wall { look_of }
-import ./field { select_all }
+import ./field { note_look_away, select_all }
 import ./sheet { Cell, Content, Row, Sheet }
 import ./shipment_tables { name_of }
 
@@ -118,6 +118,7 @@ view Lines(order: Order, lines: List<Line>, edit typed: List<Text>) {
           placeholder="0"
           value={edit @typed[at]}
           on.focus={select_all(event.handle)}
+          on.blur={_ = note_look_away(event.handle)}
           on.keydown.enter={
             event.prevent_default()
             Window.focus("load-{min(at + 1, lines.size - 1)}")

@@ -114,7 +114,13 @@ view Capacity(most: Int) {
 
   <div class="capacity">
     <label for="capacity">{say(:capacity)}</label>
-    <Field id="capacity" inputmode="numeric" text="{@capacity}" on.enter={set(value)}/>
+    <Field
+      id="capacity"
+      inputmode="numeric"
+      text="{@capacity}"
+      is_saved={false}
+      on.enter={set(value)}
+    />
     <input
       type="range"
       aria-label={say(:capacity_slider)}

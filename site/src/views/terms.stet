@@ -1,7 +1,6 @@
 // The order's heading, and the buyer's terms for packing it.
 import locale
 import messages
-import widgets/toasts
 import ../desk
 import ../rules/order { CartonNumber, PairsPerCarton, Percent, Tenths }
 import ../rules/quantity { read_pairs }
@@ -118,4 +117,4 @@ fn set_first_carton(typed: Str) {
   desk.change(order => order.terms.first_carton = number)
 }
 
-fn refuse(reason: Say) { toasts.show(say(reason), kind: :error) }
+fn refuse(reason: Say) { desk.turn_down(say(reason)) }
