@@ -8,6 +8,7 @@ import ../rules/order { Assortment }
 import ./carton_wall { CartonIcon }
 import ./name_field { NameField }
 import ./pairs_grid { Entry, PairsGrid, PairsRow }
+import ./remove_button { RemoveButton }
 
 table Say                            | text: Literal? {
   title                              | `Assortments`
@@ -104,12 +105,9 @@ view Controls(assortment: Assortment) {
         {say(:allow_all)}
       </menus.MenuItem>
     </menus.Menu>
-    <button
-      class="ghost icon small"
-      aria-label={say(:remove(assortment.name))}
-      on.click={desk.change(order => editing.remove_assortment(edit order, assortment.id))}
-    >
-      <Icon name={icons.x}/>
-    </button>
+    <RemoveButton
+      label={say(:remove(assortment.name))}
+      on.remove={desk.change(order => editing.remove_assortment(edit order, assortment.id))}
+    />
   </div>
 }

@@ -86,3 +86,13 @@ test "on any such control, a double click or a double tap saves just what one cl
 
   expect stored_text(twice) == stored_text(once) and not stored_text(once).is_empty()
 }
+
+test "a tap a second later removes the next row" {
+  tab = open_tab("/")
+  for name in ["A", "B"] {
+    tab.tap("Remove the assortment {name}")
+    wait(1s)
+  }
+
+  expect names(tab, "assortment") == ["C"]
+}

@@ -8,6 +8,7 @@ import ./name_field { NameField }
 import ./pairs_grid { Entry, PairsGrid, PairsRow }
 import ./paste_dialog { PasteDialog, Pasting }
 import ./plan_panels { Breakdown, PlanFigures, PlanWall }
+import ./remove_button { RemoveButton }
 import ./terms { OrderDetails }
 
 table Say              | text: Literal? {
@@ -86,13 +87,10 @@ view OrderedPairs() {
           />
         }
         view tail(at, name) {
-          <button
-            class="ghost icon small"
-            aria-label={say(:remove(name))}
-            on.click={desk.change(order => editing.remove_color(edit order, at))}
-          >
-            <Icon name={icons.x}/>
-          </button>
+          <RemoveButton
+            label={say(:remove(name))}
+            on.remove={desk.change(order => editing.remove_color(edit order, at))}
+          />
         }
       </PairsGrid>
     }
