@@ -1,5 +1,8 @@
 # Reviews
 
+Bugs 1, 3, 5 and 6 have since been fixed, and 2, 4, 7, 8 and 9 are still open. The owner has settled
+all the questions, and README.md has the rules as they stand.
+
 ## 9 January 2027, at e5e35cc
 
 I tried the built page in Chromium:
