@@ -102,8 +102,10 @@ pub fn select_all(focus: EventHandle) {
 pub action focus_again() {
   restart if running
 
+  field = focused() else return
+  field.blur()
   await next_draw()
-  if focused() is some(field) { _ = await field.dispatch_event(Event("focus")) }
+  field.focus()
 }
 
 fn focused() -> HTMLInputElement? { document.active_element?.as<HTMLInputElement>() }
