@@ -78,8 +78,8 @@ body { background: var(--desk) }
 
 /* It's at the foot of the window, so that nothing moves under the pointer as it appears. */
 .unsaved { position: sticky; bottom: 0.5rem; z-index: 10; margin: 0; font-weight: 600; box-shadow: 0 2px 16px #0005 }
-html:has(.unsaved) { scroll-padding-bottom: 8rem }
-html:has(.unsaved) .toasts { --toasts-inset: auto 1rem 8.5rem auto }
+.has-unsaved :focus { scroll-margin-bottom: 8rem }
+.has-unsaved .toasts { --toasts-inset: auto 1rem 8.5rem auto }
 
 .panel {
   display: flex;

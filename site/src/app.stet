@@ -45,7 +45,7 @@ fn undo_by_key(key: KeyEvent) {
 }
 
 view Page() {
-  <div on.keydown={undo_by_key(event)}>
+  <div class.has-unsaved={desk.has_unsaved} on.keydown={undo_by_key(event)}>
     <TopBar/>
     <main class="desk">
       if desk.is_unreadable {
