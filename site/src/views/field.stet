@@ -49,7 +49,9 @@ pub view Field(id: HtmlName, text: Str, is_saved: Bool = true, on.enter: Text, .
     draft = copy (@typed else return)
     if draft.is_drafted or not is_saved { return }
     desk.draft(() => on.enter(draft.text))
-    if desk.has_draft { @typing = Typing { ..draft, layout: @layout, is_drafted: true } }
+    if desk.has_draft {
+      @typing = Typing { ..draft, layout: @layout, is_drafted: true }
+    }
   }
 
   // A reload or a closed tab doesn't take the focus from a field.

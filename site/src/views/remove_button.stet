@@ -3,7 +3,8 @@ import icons { Icon }
 
 const double_tap_ms = 500.0
 
-// Rows are drawn by their position, so the rest of a double click finds the next row in this button.
+// Rows are drawn by their position, so the rest of a double click finds the next row in this
+// button.
 pub view RemoveButton(label: Str, on.remove) {
   var pressed_at: F64? = none
 
