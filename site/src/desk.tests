@@ -1,6 +1,6 @@
-import test_tabs { BrowserTab, css, open_tab, role }
-import ./rules/samples { po_1, record_all }
-import ./views/steps { enter, open_order, pick }
+import test_tabs { css, open_tab, role }
+import ./rules/samples { black_and_white, record_all }
+import ./views/steps { enter, miss_a_save, open_order, storage_key, pick, store_text, stored_text }
 
 with test_tabs
 
@@ -21,7 +21,7 @@ test "a change is saved, and can be undone and redone" {
 test "orders are kept in the storage that outlasts a crash" {
   tab = open_tab("/")
   enter(tab, "Buyer", "Southwind")
-  expect (tab.stored(:unsent, "size-run.orders") else "").contains("Southwind")
+  expect stored_text(tab).contains("Southwind")
 }
 
 test "a change that's refused, or changes nothing, isn't a step" {
@@ -99,12 +99,6 @@ test "however a tab came by its order, it keeps it while others come and go" {
   expect second.value("Order number") == "Mine"
 }
 
-// Another tab changes the buyer while this one is frozen, and so doesn't hear of it.
-fn miss_a_save(tab: BrowserTab) {
-  text = tab.stored(:unsent, "size-run.orders") else panic("nothing has been saved")
-  tab.store(:unsent, "size-run.orders", text.replace("Northwind", "Southwind"), is_heard: false)
-}
-
 test "an edit doesn't erase a save that the tab had missed" {
   tab = open_tab("/")
   enter(tab, black_36, "72")
@@ -144,7 +138,7 @@ test "nothing that saves erases a save that the tab had missed" {
   }
 
   if tab.is_enabled("Undo") { tab.click("Undo") }
-  expect (tab.stored(:unsent, "size-run.orders") else "").contains("Southwind")
+  expect stored_text(tab).contains("Southwind")
 }
 
 test "while the storage is full, edits go on, and are saved once there's room" {
@@ -163,15 +157,15 @@ test "while the storage is full, edits go on, and are saved once there's room" {
 test "saved text that breaks an order's rules isn't used, or thrown away" {
   tab = open_tab("/")
   damaged = `{"next_id":2,"orders":[{"id":1,"order":{"sizes":["36"],"colors":[{"name":"Red","ordered":[],"finished":[]}]}}]}`
-  tab.store(:unsent, "size-run.orders", damaged)
+  store_text(tab, damaged)
   tab.reload()
   expect tab.has_text(role(:alert), "couldn't be read")
   enter(tab, black_36, "72")
-  expect tab.stored(:unsent, "size-run.orders.unread") == damaged
+  expect tab.stored(:unsent, "{storage_key}.unread") == damaged
 }
 
 test "nor is an order that has fewer pairs finished than shipped" {
-  var damaged = record_all(po_1())
+  var damaged = record_all(black_and_white())
   damaged.colors[0].finished[1] = 29
   expect open_order(damaged).has_text(role(:alert), "couldn't be read")
 }
@@ -180,22 +174,22 @@ test "an earlier version's orders are taken over, and left where they were" {
   tab = open_tab("/")
   text =
     `{"next_id":9,"orders":[{"id":8,"order":{"heading":{"number":"PO 8"}}},{"id":7,"order":{}}]}`
-  tab.store(:local, "size-run.orders", text)
+  tab.store(:local, storage_key, text)
   tab.reload()
   enter(tab, "Buyer", "Hà")
   tab.reload()
   expect tab.value("Order number") == "PO 8" and tab.value("Buyer") == "Hà"
   pick(tab, "Untitled order")
-  expect tab.stored(:local, "size-run.orders") == text
+  expect tab.stored(:local, storage_key) == text
 }
 
 test "an earlier version's text that can't be read isn't used, or thrown away" {
   tab = open_tab("/")
-  tab.store(:local, "size-run.orders", "damaged")
+  tab.store(:local, storage_key, "damaged")
   tab.reload()
   expect tab.has_text(role(:alert), "couldn't be read")
   enter(tab, black_36, "72")
-  expect tab.count(role(:alert)) == 0 and tab.stored(:local, "size-run.orders") == "damaged"
+  expect tab.count(role(:alert)) == 0 and tab.stored(:local, storage_key) == "damaged"
 }
 
 test "the terms take what's valid, and turn down the rest" {
@@ -216,7 +210,7 @@ test "an order that was saved with only its colors' bars is still read, and stil
   tab = open_tab("/")
   colors = `[{"name":"Red","ordered":[12],"finished":[0]},{"name":"Sand","ordered":[12],"finished":[0],"barred":[1]}]`
   earlier = `{"sizes":["36"],"assortments":[{"id":1,"name":"A","mix":[4]}],"colors":` + colors + "}"
-  tab.store(:local, "size-run.orders", `{"next_id":2,"orders":[{"id":1,"order":` + earlier + "}]}")
+  tab.store(:local, storage_key, `{"next_id":2,"orders":[{"id":1,"order":` + earlier + "}]}")
   tab.reload()
   tab.click("Remove the color Sand")
   tab.click("Add a color")

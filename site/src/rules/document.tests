@@ -2,7 +2,7 @@ import ./editing { remove_assortment, rename_color }
 import ./merging { with_sizes }
 import ./order { Pairs }
 import ./outcome { work_out }
-import ./samples { Drawn, black_order, po_1, record_all, record_some, small_order }
+import ./samples { Drawn, black_order, black_and_white, record_all, record_some, small_order }
 
 test "a spreadsheet gets every line, its totals and the summary" {
   var order = small_order([23, 20, 10], [99, 7, 10], overage: 25)
@@ -110,7 +110,7 @@ test "a later shipment's list has its number, date and reference, and what shipp
 }
 
 test "no later change or shipment alters a shipment's list" {
-  var order = record_some(record_some(po_1(), [2, 0, 1]), [1, 1])
+  var order = record_some(record_some(black_and_white(), [2, 0, 1]), [1, 1])
   papers = [0, 1].map(at => record_document(order.records, at))
   rename_color(edit order, 0, "Jet")
   remove_assortment(edit order, 1)
@@ -122,7 +122,7 @@ test "no later change or shipment alters a shipment's list" {
 }
 
 test "the whole order names each shipped line's shipment, and counts it as on the list" {
-  var order = record_some(record_some(po_1(), [2, 0, 0]), [0, 0, 1])
+  var order = record_some(record_some(black_and_white(), [2, 0, 0]), [0, 0, 1])
   order.assortments[0].name = "B"
   expect lines_of(document(order, work_out(order).whole_order, :whole_order))[4..15] == [
     "From|To|Color|Packing|36|37|38|Per carton|Cartons|Pairs|Shipment",

@@ -3,7 +3,7 @@ import ./book { read_book }
 import ./editing { remove_color, rename_color }
 import ./merging { with_ordered, with_sizes }
 import ./pasted_grid { read_grid }
-import ./samples { black_order, po_1, record_all, record_some }
+import ./samples { black_order, black_and_white, record_all, record_some }
 
 fn try_change(before: Order, make_change: fn(edit Order)) -> Refusal? {
   var changed = copy before
@@ -13,14 +13,14 @@ fn try_change(before: Order, make_change: fn(edit Order)) -> Refusal? {
 }
 
 test "finished pairs can be lowered to what has shipped, and no further" {
-  order = record_all(po_1())
+  order = record_all(black_and_white())
   expect try_change(order, it => it.colors[0].finished[1] = 29)
     == :too_few_finished("Black", "37", 30)
   expect try_change(order, it => it.colors[0].finished[0] = 15) is none
 }
 
 test "ordered pairs and the overage can be lowered for as long as they cover what has shipped" {
-  order = record_all(po_1())
+  order = record_all(black_and_white())
   expect try_change(order, it => it.colors[0].ordered[0] = 14) == :beyond_overage("Black", "36", 15)
   expect try_change(order, it => it.colors[0].ordered[0] = 15) is none
   over = record_all(black_order([60, 120, 60], overage: 25))
@@ -28,7 +28,7 @@ test "ordered pairs and the overage can be lowered for as long as they cover wha
 }
 
 test "a color or a size can only be removed if none of it has shipped" {
-  var order = record_some(po_1(), [0, 0, 1])
+  var order = record_some(black_and_white(), [0, 0, 1])
   rename_color(edit order, 1, "Snow")
   expect try_change(order, it => remove_color(edit it, 1)) == :color_removed("Snow", 12)
   expect try_change(order, it => it = with_ordered(it, read_grid("36 37 38\nWhite 12 24 24")))
@@ -40,12 +40,13 @@ test "a color or a size can only be removed if none of it has shipped" {
 }
 
 test "the first carton number is fixed once anything has shipped" {
-  expect try_change(record_all(po_1()), it => it.terms.first_carton = 101) == :first_carton
-  expect try_change(po_1(), it => it.terms.first_carton = 101) is none
+  expect try_change(record_all(black_and_white()), it => it.terms.first_carton = 101)
+    == :first_carton
+  expect try_change(black_and_white(), it => it.terms.first_carton = 101) is none
 }
 
 test "a saved order that disagrees with its records isn't read" {
-  var order = record_all(po_1())
+  var order = record_all(black_and_white())
   way = each(0..5)
   match way {
     0 => {}

@@ -1,16 +1,12 @@
-// The ticket's cases, as the rules see them.
 import ./cartons { cartons_in, positions }
 import ./document { record_document }
 import ./example { example_order }
 import ./merging { with_sizes }
 import ./order { Order, Pairs, Percent, max_pairs }
-import ./outcome { work_out }
-import ./samples { Drawn, in_short, po_2, record_all, record_some, shipments_of, ticked }
+import ./samples {
+  Drawn, ready, record_all, record_some, shipments_of, ticked, uneven_order, whole,
+}
 import ./shortage { Scarcity, next_run, scarce_sizes }
-
-fn ready(order: Order) -> List<Text> { in_short(order.colors, work_out(order).ready_now.lines) }
-
-fn whole(order: Order) -> List<Text> { in_short(order.colors, work_out(order).whole_order.lines) }
 
 fn added(order: Order) -> List<Size> {
   positions(order.sizes.size).map(size => shipments_of(order)[0].added(size))
@@ -19,7 +15,7 @@ fn added(order: Order) -> List<Size> {
 fn remainder(order: Order) -> List<Size> { shipments_of(order)[0].remainder }
 
 fn without_mixes(take ordered: List<Pairs>, per_carton: Int, overage: Percent) -> Order {
-  var order = ticked(po_2())
+  var order = ticked(uneven_order())
   order.colors[0].ordered = ordered
   order.assortments = []
   order.terms.single_size_pairs = per_carton
@@ -30,14 +26,14 @@ fn without_mixes(take ordered: List<Pairs>, per_carton: Int, overage: Percent) -
 const all_ten: List<Text> = ["1-8 Black 3/6/3", "9-9 Black 12/0/0", "10-10 Black 0/0/12"]
 
 test "a remainder of half a carton or more is rounded up, but only if the box is ticked" {
-  expect whole(po_2()) == ["1-8 Black 3/6/3"]
-  expect remainder(po_2()) == [10, 5, 6] and added(po_2()) == [0, 0, 0]
-  order = ticked(po_2())
+  expect whole(uneven_order()) == ["1-8 Black 3/6/3"]
+  expect remainder(uneven_order()) == [10, 5, 6] and added(uneven_order()) == [0, 0, 0]
+  order = ticked(uneven_order())
   expect whole(order) == all_ten and remainder(order) == [0, 5, 0] and added(order) == [2, 0, 6]
 }
 
 test "a rounded-up carton is held, and counts in the shortage" {
-  shipments = shipments_of(ticked(po_2(finished: [34, 53, 30])))
+  shipments = shipments_of(ticked(uneven_order(finished: [34, 53, 30])))
   expect (cartons_in(shipments[0].lots()), cartons_in(shipments[0].held)) == (8, 2)
   expect shipments[0].leftover.sum() == 21
   expect scarce_sizes(shipments) == [
@@ -49,7 +45,7 @@ test "a rounded-up carton is held, and counts in the shortage" {
 }
 
 test "it ships as a planned carton, and not as an extra one" {
-  order = po_2(finished: [36, 53, 36])
+  order = uneven_order(finished: [36, 53, 36])
   expect ready(ticked(order)) == all_ten and shipments_of(ticked(order))[0].leftover.sum() == 5
   expect ready(order) == ["1-8 Black 3/6/3", "9-9 Black 12/0/0 extra", "10-10 Black 0/0/12 extra"]
 }
@@ -63,7 +59,7 @@ test "it shares its size's line, and half of five is more than two" {
 // 20% of 30 is just the six pairs that size 38 lacks.
 test "a size is only rounded up if the overage has room for the whole carton" {
   (overage, pairs): (Percent, List<Size>) = each((20, [2, 0, 6]), (19.9, [2, 0, 0]), (0, [0, 0, 0]))
-  var order = ticked(po_2())
+  var order = ticked(uneven_order())
   order.terms.overage = overage
   expect added(order) == pairs
 }
@@ -82,7 +78,7 @@ test "the largest quantity is rounded up, and a run can be worked out for it" {
   expect shipments[0].plan.added == [1, 0, 0] and next_run(shipments, 1_000_000).freed == [100_000]
 }
 
-test "ticking the box only adds a carton to the sizes that the ticket and the overage allow" (
+test "ticking the box only adds a carton to the sizes that have half of one, and room for it" (
   drawn: Drawn,
 ) {
   order = ticked(drawn.order(), is_on: false)
@@ -105,7 +101,9 @@ test "ticking the box only adds a carton to the sizes that the ticket and the ov
 }
 
 // PO-2 has all ten cartons ready, and only that of size 36 has shipped.
-fn after_one_carton() -> Order { record_some(ticked(po_2(finished: [36, 53, 36])), [0, 1, 0]) }
+fn after_one_carton() -> Order {
+  record_some(ticked(uneven_order(finished: [36, 53, 36])), [0, 1, 0])
+}
 
 test "a rounded-up carton that ships first takes no pairs from the assorted ones" {
   order = after_one_carton()
@@ -127,7 +125,7 @@ test "unticking the box after the last shipment leaves the remainder as it was" 
 }
 
 test "ticking the box after a shipment rounds up what's left to plan" {
-  order = record_all(po_2(finished: [24, 48, 24]))
+  order = record_all(uneven_order(finished: [24, 48, 24]))
   shipment = shipments_of(ticked(order))[0]
   expect whole(ticked(order)) == all_ten
   expect (cartons_in(shipment.held), shipment.total_short()) == (2, 24)
@@ -142,14 +140,14 @@ test "the rounded-up carton is the last of its line to ship" {
 }
 
 test "shipped extra cartons can leave the overage no room for rounding" {
-  order = ticked(record_all(po_2(finished: [36, 53, 36])))
+  order = ticked(record_all(uneven_order(finished: [36, 53, 36])))
   expect added(order) == [0, 0, 0] and whole(order).size == 3
 }
 
 // Size 36 has a remainder of seven, and 1.5% has room for an extra carton of A but not to round up.
 test "a raised overage only rounds up what the extra cartons have left of a remainder" {
   (extra, pairs) = each((0, 5), (1, 0))
-  var order = ticked(po_2(finished: [243, 486, 243]))
+  var order = ticked(uneven_order(finished: [243, 486, 243]))
   order.colors[0].ordered = [247, 480, 240]
   order.terms.overage = 1.5
   order = record_some(order, [80, extra])
@@ -158,7 +156,7 @@ test "a raised overage only rounds up what the extra cartons have left of a rema
 }
 
 test "a change of overage after a shipment decides what's rounded up" {
-  var order = record_all(ticked(po_2(finished: [24, 48, 24])))
+  var order = record_all(ticked(uneven_order(finished: [24, 48, 24])))
   order.terms.overage = 10
   expect added(order) == [2, 0, 0] and remainder(order) == [0, 5, 6]
 }
@@ -172,7 +170,7 @@ test "a color that's planned afresh counts all of a shipped carton toward its or
 
 // Twelve pairs each of 36 and 38 fill one carton of A, or both of the rounded-up ones.
 test "what's ready is chosen again once rounding has changed the plan" {
-  order = record_some(po_2(finished: [15, 12, 15]), [1])
+  order = record_some(uneven_order(finished: [15, 12, 15]), [1])
   expect ready(order) == ["2-2 Black 3/6/3"]
   expect ready(ticked(order)) == ["2-2 Black 12/0/0", "3-3 Black 0/0/12"]
 }

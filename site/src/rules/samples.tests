@@ -86,16 +86,15 @@ pub fn black_order(take finished: List<Pairs>, overage: Percent = 0) -> Order {
 }
 
 // Five of Black's eight cartons are ready, and all five of White's.
-pub fn po_1() -> Order {
+pub fn black_and_white() -> Order {
   var order = black_order([24, 30, 24])
   order.colors.push(Color { name: "White", ordered: [12, 24, 24], finished: [12, 24, 24] })
   order
 }
 
-// It's planned as eight cartons of A, with a remainder of 10, 5 and 6.
-pub fn po_2(take finished: List<Pairs> = [0, 0, 0]) -> Order {
+// Black is 34, 53, 30, which is planned as eight cartons of A, with a remainder of 10, 5 and 6.
+pub fn uneven_order(take finished: List<Pairs> = [0, 0, 0]) -> Order {
   var order = black_order(finished, overage: 25)
-  order.heading.number = "PO-2"
   order.colors[0].ordered = [34, 53, 30]
   order
 }
@@ -130,4 +129,10 @@ pub fn in_short(colors: [Color], lines: [Line]) -> List<Text> {
     ending = if line.is_extra { " extra" } else { "" }
     "{line.first}-{line.last()} {colors[line.color].name} {mix}{ending}"
   })
+}
+
+pub fn ready(order: Order) -> List<Text> { in_short(order.colors, work_out(order).ready_now.lines) }
+
+pub fn whole(order: Order) -> List<Text> {
+  in_short(order.colors, work_out(order).whole_order.lines)
 }

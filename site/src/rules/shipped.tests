@@ -1,14 +1,12 @@
-// The ticket's cases, as the rules see them. Their page tests are in views/records.tests.
+// What's ready and what's planned once some cartons have shipped.
 import ./cartons { cartons_in }
 import ./editing { remove_assortment, rename_color }
 import ./merging { with_ordered, with_sizes }
 import ./outcome { work_out }
 import ./pasted_grid { read_grid }
-import ./samples { black_order, in_short, po_1, record_all, record_some, shipments_of }
-
-fn ready(order: Order) -> List<Text> { in_short(order.colors, work_out(order).ready_now.lines) }
-
-fn whole(order: Order) -> List<Text> { in_short(order.colors, work_out(order).whole_order.lines) }
+import ./samples {
+  black_order, black_and_white, ready, record_all, record_some, shipments_of, whole,
+}
 
 // The cartons held, the pairs short and the pairs left over.
 fn waiting(order: Order) -> (Int, Int, Int) {
@@ -21,7 +19,7 @@ fn waiting(order: Order) -> (Int, Int, Int) {
 }
 
 test "what's ready is only of unshipped pairs, and is numbered on from the last shipped" {
-  var order = record_all(po_1())
+  var order = record_all(black_and_white())
   expect ready(order).is_empty() and waiting(order) == (3, 18, 18)
   order.colors[0].finished[1] = 48
   expect ready(order) == ["11-13 Black 3/6/3"]
@@ -31,19 +29,19 @@ test "what's ready is only of unshipped pairs, and is numbered on from the last 
 }
 
 test "the cartons that a shipment didn't take are still ready" {
-  order = record_some(po_1(), [2, 0, 1])
+  order = record_some(black_and_white(), [2, 0, 1])
   expect ready(order) == ["4-6 Black 3/6/3", "7-10 White 3/6/3"] and waiting(order).0 == 3
 }
 
 test "the ordered pairs that remain after a revision are planned by today's rules" {
-  var order = record_all(po_1())
+  var order = record_all(black_and_white())
   order.colors[0].ordered[0] = 15
   expect shipments_of(order)[0].color.ordered == [0, 18, 9]
   expect whole(order)[3..] == ["11-11 Black 0/12/0"] and waiting(order) == (1, 12, 18)
 }
 
 test "a changed assortment and a new size only affect unshipped cartons" {
-  var order = record_all(po_1())
+  var order = record_all(black_and_white())
   rename_color(edit order, 0, "Jet")
   order.assortments[0].mix = [4, 4, 4]
   order = with_sizes(order, ["36", "37", "38", "39"])
@@ -53,7 +51,7 @@ test "a changed assortment and a new size only affect unshipped cartons" {
 }
 
 test "shipped cartons outlast their assortment and their size of carton" {
-  var order = record_all(po_1())
+  var order = record_all(black_and_white())
   remove_assortment(edit order, 1)
   order.terms.single_size_pairs = 9
   expect whole(order)[2..]
@@ -62,7 +60,7 @@ test "shipped cartons outlast their assortment and their size of carton" {
 }
 
 test "shipped pairs follow their color and size through a revision that reorders both" {
-  var order = record_all(po_1())
+  var order = record_all(black_and_white())
   rename_color(edit order, 0, "Jet")
   order =
     with_ordered(order, read_grid("38 35 37 36\nBlack 0 0 0 0\nWHITE 24 0 24 12\nJet 24 0 48 24"))

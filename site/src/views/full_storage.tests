@@ -1,10 +1,12 @@
 // What the planner sees once the browser has no room to save.
 import json
 import test_tabs { BrowserTab, css, open_tab, role, wait }
-import ../rules/book { first_book, read_book }
-import ../rules/order { Order }
+import ../rules/book { first_book }
 import ../rules/samples { black_order }
-import ./steps { enter, open_order, pick, record_first, records_in, rows_of, stored_text }
+import ./steps {
+  enter, open_order, pick, record_first, records_in, rows_of, store_text, stored_book, stored_text,
+  take_back,
+}
 
 with test_tabs
 
@@ -15,19 +17,19 @@ const warning = "Your latest changes couldn't be saved on this device, and will 
 const black_36 = "Finished: Black, size 36"
 
 // All eight cartons are finished, and the first two have shipped.
-fn after_one_shipment() -> BrowserTab {
+fn with_two_cartons_shipped() -> BrowserTab {
   tab = open_order(black_order([24, 48, 24], overage: 25))
   record_first(tab, 2)
   tab
 }
 
-fn finish(tab: BrowserTab, pairs: Str) {
+fn enter_finished(tab: BrowserTab, pairs: Str) {
   tab.click(role(:tab, "Production"))
   enter(tab, black_36, pairs)
 }
 
 test "a shipment that can't be saved is refused, each time" {
-  tab = after_one_shipment()
+  tab = with_two_cartons_shipped()
   tab.set_storage_full(true)
   for _ in 0..2 {
     record_first(tab, 2)
@@ -41,9 +43,9 @@ test "a shipment that can't be saved is refused, each time" {
 }
 
 test "any other change is warned of on every step, until it's saved" {
-  tab = after_one_shipment()
+  tab = with_two_cartons_shipped()
   tab.set_storage_full(true)
-  finish(tab, "25")
+  enter_finished(tab, "25")
   wait(1m)
   for step in ["Order", "Packing list", "Production"] {
     tab.click(role(:tab, step))
@@ -51,7 +53,7 @@ test "any other change is warned of on every step, until it's saved" {
   }
 
   tab.set_storage_full(false)
-  finish(tab, "26")
+  enter_finished(tab, "26")
   expect not tab.is_visible(warning)
   tab.reload()
   tab.click(role(:tab, "Production"))
@@ -59,11 +61,6 @@ test "any other change is warned of on every step, until it's saved" {
 }
 
 type Step = room | fill | renumber | record | take_back | delete | undo | redo | save_elsewhere
-
-// What a reload would bring back.
-fn stored_order(tab: BrowserTab) -> Order {
-  (read_book(stored_text(tab)) else panic("the orders can't be read")).orders[0].order
-}
 
 // `serial` makes each order number, and each shipment's cartons, differ from the last.
 fn take_step(tab: BrowserTab, step: Step, serial: Int) {
@@ -77,21 +74,17 @@ fn take_step(tab: BrowserTab, step: Step, serial: Int) {
       tab.click(role(:tab, "Packing list"))
     }
     :record if tab.count("Record a shipment") > 0 => record_first(tab, serial + 1)
-    :take_back if shipments > 0 => {
-      tab.click("Take back shipment {shipments}")
-      tab.click(css("dialog button", text: "Take back"))
-    }
+    :take_back if shipments > 0 => take_back(tab, shipments)
     :delete => pick(tab, "Delete this order")
     :undo if tab.is_enabled("Undo") => tab.click("Undo")
     :redo if tab.is_enabled("Redo") => tab.click("Redo")
-    :save_elsewhere =>
-      tab.store(:unsent, "size-run.orders", stored_text(tab).replace("PO-", "PO-0"))
+    :save_elsewhere => store_text(tab, stored_text(tab).replace("PO-", "PO-0"))
     else => {}
   }
 }
 
 fn expect_nothing_lost_unannounced(tab: BrowserTab) {
-  (shown, stored) = (records_in(tab), stored_order(tab))
+  (shown, stored) = (records_in(tab), stored_book(tab).orders[0].order)
   expect shown.size <= stored.records.size
   for at, text in shown {
     expect text.contains("Cartons {stored.records[at].first} to {stored.records[at].last()} ")
@@ -135,7 +128,7 @@ test "that holds for each way to bring a shipment back, and beside another tab" 
 }
 
 test "a refused Redo can be tried again once there's room" {
-  tab = after_one_shipment()
+  tab = with_two_cartons_shipped()
   tab.click("Undo")
   tab.set_storage_full(true)
   tab.click("Redo")
@@ -146,9 +139,9 @@ test "a refused Redo can be tried again once there's room" {
 }
 
 test "a refused shipment leaves earlier changes as they were, and undoing those ends the warning" {
-  tab = after_one_shipment()
+  tab = with_two_cartons_shipped()
   tab.set_storage_full(true)
-  finish(tab, "25")
+  enter_finished(tab, "25")
   record_first(tab, 2)
   tab.click(role(:tab, "Production"))
   expect tab.value(black_36) == "25" and tab.is_visible(refused) and tab.is_visible(warning)
@@ -159,9 +152,7 @@ test "a refused shipment leaves earlier changes as they were, and undoing those 
 // There's no room to write these back in today's form either.
 test "a refused shipment brings no warning if nothing, or an earlier version's text, was saved" {
   tab = open_tab("/")
-  if each(false, true) {
-    tab.store(:unsent, "size-run.orders", " {json.encode(first_book())}")
-  }
+  if each(false, true) { store_text(tab, " {json.encode(first_book())}") }
 
   tab.set_storage_full(true)
   record_first(tab, 2)
@@ -169,13 +160,13 @@ test "a refused shipment brings no warning if nothing, or an earlier version's t
 }
 
 test "a tab that has unsaved changes catches up with another's save, and says so" {
-  tab = after_one_shipment()
+  tab = with_two_cartons_shipped()
   tab.set_storage_full(true)
-  finish(tab, "25")
+  enter_finished(tab, "25")
   tab.set_storage_full(false)
   record_first(open_tab("/"), 3)
   expect tab.is_visible(warning)
-  finish(tab, "26")
+  enter_finished(tab, "26")
   expect tab.has_text(css(".toast"), "Another tab") and tab.value(black_36) == "24"
   tab.click(role(:tab, "Packing list"))
   expect records_in(tab).size == 2 and not tab.is_visible(warning)

@@ -1,8 +1,8 @@
 // Typing carries on after a look at another tab or window, and is saved meanwhile.
 import test_tabs { BrowserTab, css, open_tab, role }
-import ../rules/book { Book, first_book, read_book }
+import ../rules/book { Book }
 import ../rules/samples { black_order, record_all }
-import ./steps { each_field, enter, open_order, open_step, stored_text }
+import ./steps { each_field, enter, open_order, open_step, stored_book }
 
 with test_tabs
 
@@ -57,11 +57,9 @@ test "half a number isn't refused for being less than has shipped" {
   expect tab.value(field) == "125" and tab.count(css(".toast")) == 0
 }
 
-fn saved(tab: BrowserTab) -> Book { read_book(stored_text(tab)) else first_book() }
+fn saved_black_39(tab: BrowserTab) -> Int { stored_book(tab).orders[0].order.colors[0].finished[3] }
 
-fn saved_black_39(tab: BrowserTab) -> Int { saved(tab).orders[0].order.colors[0].finished[3] }
-
-fn state(tab: BrowserTab) -> (Text, Book) { (tab.screen(), saved(tab)) }
+fn state(tab: BrowserTab) -> (Text, Book) { (tab.screen(), stored_book(tab)) }
 
 // Two planners press the same keys, and only one of them keeps looking away.
 test "in every field, a look changes nothing that follows, however the typing ends" {

@@ -1,5 +1,5 @@
 import test_tabs { BrowserTab, css, open_tab, role }
-import ./steps { enter, pick, rows_of }
+import ./steps { counts, enter, new_order, paste_grid, pick, rows_of }
 
 with test_tabs
 
@@ -188,19 +188,6 @@ test "a change of sizes warns of the ordered pairs that it would remove" {
     == ["1,205 ordered pairs are in a size that's missing, and will be removed."]
 }
 
-// `grid` has commas between its cells and slashes between its rows, and is pasted with tabs.
-fn paste(tab: BrowserTab, button: Str, grid: Str) {
-  tab.click(button)
-  tab.type(css("textarea"), grid.replace(", ", "\t").replace(" / ", "\n"))
-}
-
-fn new_order(grid: Str) -> BrowserTab {
-  tab = open_tab("/")
-  paste(tab, "Paste order", grid)
-  tab.click("Use these numbers")
-  tab
-}
-
 fn ordered_figure(tab: BrowserTab) -> Text { tab.texts(css(".figures > div"))[0] }
 
 fn with_totals(heading: Str) -> Text {
@@ -231,10 +218,10 @@ test "a total that disagrees is explained, and can't be used" {
   tab = open_tab("/")
   grid = "Color, 36, 37, 38, TOTAL (PRS) / Black, 24, 48, 24, 98"
   if each(true, false) {
-    paste(tab, "Paste order", grid)
+    paste_grid(tab, "Paste order", grid)
   } else {
     tab.click(role(:tab, "Production"))
-    paste(tab, "Paste finished pairs", grid)
+    paste_grid(tab, "Paste finished pairs", grid)
   }
 
   expect tab.texts(role(:alert)) == ["The total for Black says 98, but its numbers add up to 96."]
@@ -246,7 +233,7 @@ test "a total that disagrees is explained, and can't be used" {
 test "totals are left out of finished pairs too" {
   tab = new_order(with_totals("Total pairs"))
   tab.click(role(:tab, "Production"))
-  paste(tab, "Paste finished pairs", with_totals("Total pairs"))
+  paste_grid(tab, "Paste finished pairs", with_totals("Total pairs"))
   tab.click("Use these numbers")
   expect tab.texts(css(".count")) == ["12", "0", "0", "0"]
   tab.click(role(:tab, "Packing list"))
@@ -287,17 +274,9 @@ fn is_unpicked(tab: BrowserTab) -> Bool {
   not tab.is_checked(revise) and not tab.is_checked(start_new)
 }
 
-// The cartons that can ship and that are held, and the pairs that are short and left over.
-fn production_counts(tab: BrowserTab) -> List<Text> {
-  tab.click(role(:tab, "Production"))
-  counts = tab.texts(css(".count"))
-  tab.click(role(:tab, "Order"))
-  counts
-}
-
 test "the next buyer's order waits for a choice, and takes nothing from the last" {
   tab = finished_order()
-  paste(tab, "Paste order", next_order)
+  paste_grid(tab, "Paste order", next_order)
   expect is_unpicked(tab) and tab.is_disabled("Use these numbers")
   expect tab.texts(css("dialog .choice p")) == [
     "The order that's open is PO-1. Revising keeps its assortments, terms and finished pairs.",
@@ -315,27 +294,28 @@ test "the next buyer's order waits for a choice, and takes nothing from the last
   tab.click("Use these numbers")
   expect tab.texts(css(".count")) == ["144", "0", "12", "0"]
   expect tab.count("Assortment: A, size 36") == 0
-  expect production_counts(tab) == ["0", "12", "144", "0"]
+  expect counts(tab, "Production") == ["0", "12", "144", "0"]
   pick(tab, "PO-1")
-  expect tab.texts(css(".count")) == ["96", "8", "0", "0"]
-  expect production_counts(tab) == ["8", "0", "0", "0"]
+  expect counts(tab, "Order") == ["96", "8", "0", "0"]
+  expect counts(tab, "Production") == ["8", "0", "0", "0"]
 }
 
 test "a revision keeps the mix and the finished pairs, and the next paste asks again" {
   tab = finished_order()
-  paste(tab, "Paste order", next_order)
+  paste_grid(tab, "Paste order", next_order)
   tab.click(revise)
   tab.click("Use these numbers")
   expect tab.value("Order number") == "PO-1"
   expect tab.texts(css(".count")) == ["144", "12", "0", "0"]
-  expect production_counts(tab) == ["8", "4", "48", "0"]
+  expect counts(tab, "Production") == ["8", "4", "48", "0"]
+  tab.click(role(:tab, "Order"))
   tab.click("Paste order")
   expect is_unpicked(tab)
 }
 
 test "what a revision would remove is only warned of once it's picked" {
   tab = finished_order()
-  paste(tab, "Paste order", "Color, 36, 37 / Black, 24, 48")
+  paste_grid(tab, "Paste order", "Color, 36, 37 / Black, 24, 48")
   expect tab.count(css("dialog .alert")) == 0
   tab.click(revise)
   expect tab.texts(css("dialog .alert")) == [
@@ -344,12 +324,12 @@ test "what a revision would remove is only warned of once it's picked" {
   ]
   tab.click("Cancel")
   expect tab.texts(css(".count")) == ["96", "8", "0", "0"]
-  expect production_counts(tab) == ["8", "0", "0", "0"]
+  expect counts(tab, "Production") == ["8", "0", "0", "0"]
 }
 
 test "a refusal shows before a choice is made" {
   tab = finished_order()
-  paste(tab, "Paste order", "Color, 36, 37 / Black, 24")
+  paste_grid(tab, "Paste order", "Color, 36, 37 / Black, 24")
   expect is_unpicked(tab)
   expect tab.texts(role(:alert)) == ["The line “Black” doesn't have one number for each size."]
 }
@@ -357,13 +337,13 @@ test "a refusal shows before a choice is made" {
 test "the example starts a new order unasked, and a blank order offers no choice" {
   grid = "Color, 36, 37, 38 / Black, 36, 37, 38"
   tab = open_tab("/")
-  paste(tab, "Paste order", grid)
+  paste_grid(tab, "Paste order", grid)
   expect tab.is_checked(start_new)
   tab.click("Use these numbers")
   expect ordered_figure(tab) == "Pairs ordered 111 1 color, 3 sizes"
   pick(tab, "New order")
   enter(tab, "Order number", "PO-2")
-  paste(tab, "Paste order", grid)
+  paste_grid(tab, "Paste order", grid)
   expect tab.count(role(:radio)) == 0
   tab.click("Use these numbers")
   expect ordered_figure(tab) == "Pairs ordered 111 1 color, 3 sizes"
@@ -379,7 +359,7 @@ test "a repeated line of headings is refused, in ordered and in finished pairs" 
     "Color, 36, 37, 38, Total / Black, 24, 48, 24, 96"
       + " / Color, 36, 37, 38, Total / White, 12, 24, 12, 48",
   ] {
-    paste(tab, button, grid)
+    paste_grid(tab, button, grid)
     expect tab.texts(role(:alert))
       == ["The headings are there twice. Take the repeated line out, or paste one order at a time."]
     expect tab.is_disabled("Use these numbers")
@@ -400,7 +380,7 @@ test "what was read is stated above the preview, where a misread column can be s
   tab = open_tab("/")
   (width, height) = each((1366, 768), (390, 800))
   tab.resize(width, height)
-  paste(tab, "Paste order", wide_grid("Total cartons", 160, 80))
+  paste_grid(tab, "Paste order", wide_grid("Total cartons", 160, 80))
   expect tab.texts(css(".tally"))
     == ["Read as 3,120 pairs, 2 colors and 17 sizes: {half_sizes}, Total cartons"]
   (tally, preview) = (tab.bounding_box(css(".tally")), tab.bounding_box(css("dialog .sheet")))
@@ -408,6 +388,6 @@ test "what was read is stated above the preview, where a misread column can be s
   expect tally.y + tally.height <= min(preview.y, F64(height))
   expect not tab.overflows_horizontally(css(".tally"))
   tab.click("Cancel")
-  paste(tab, "Paste order", wide_grid("Total pairs", 1920, 960))
+  paste_grid(tab, "Paste order", wide_grid("Total pairs", 1920, 960))
   expect tab.texts(css(".tally")) == ["Read as 2,880 pairs, 2 colors and 16 sizes: {half_sizes}"]
 }

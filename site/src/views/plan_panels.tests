@@ -2,7 +2,7 @@
 // assortment.
 import test_tabs { css, open_tab }
 import ../rules/example { example_order }
-import ../rules/samples { black_order, po_1, record_all }
+import ../rules/samples { black_order, black_and_white, record_all }
 import ./steps { enter, open_order, rows_of }
 
 with test_tabs
@@ -68,7 +68,7 @@ test "recording all of the example leaves its plan as it was" {
 }
 
 test "cartons that shipped in an earlier assortment have their own line" {
-  tab = open_order(record_all(po_1()))
+  tab = open_order(record_all(black_and_white()))
   tab.paste("Assortment: A, size 36", "4\t4\t4")
   expect tab.texts(css(".count")) == ["156", "11", "1", "12"]
   expect tab.texts(css(".legend li"))

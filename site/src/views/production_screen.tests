@@ -2,7 +2,7 @@
 // also has 5 spare pairs of size 39 and 3 of size 41, which allow an extra A and an extra C.
 import test_tabs { css, open_tab, role }
 import ../rules/example { example_order }
-import ../rules/samples { po_1, record_all, record_some }
+import ../rules/samples { black_and_white, record_all, record_some }
 import ./steps { enter, open_order, open_step, pick, rows_of }
 
 with test_tabs
@@ -104,7 +104,7 @@ test "a search for what can ship says so if it stops early" {
 }
 
 test "shipped cartons are shown apart from the ready and held ones" {
-  tab = open_order(record_some(po_1(), [2, 0, 1]), step: "Production")
+  tab = open_order(record_some(black_and_white(), [2, 0, 1]), step: "Production")
   expect tab.texts(css(".figures > div")) == [
     "Cartons shipped 3 36 pairs",
     "Cartons that can ship now 7 84 pairs",
@@ -122,7 +122,7 @@ test "shipped cartons are shown apart from the ready and held ones" {
 }
 
 test "finished pairs still include the shipped ones, which are accounted for in each size" {
-  tab = open_order(record_some(po_1(), [2, 0, 1]), step: "Production")
+  tab = open_order(record_some(black_and_white(), [2, 0, 1]), step: "Production")
   expect tab.has_text(css("main"), "including the pairs that have shipped")
   expect tab.value("Finished: Black, size 37") == "30"
   expect tab.texts(css("[aria-label=Finished] small"))[..3] == ["of 24", "18 short", "of 24"]

@@ -1,7 +1,7 @@
 import test_tabs { BrowserTab, css, open_blank_tab, open_tab, role }
 import time
-import ../rules/samples { black_order, po_1 }
-import ./steps { enter, open_order, records_in, rows_of }
+import ../rules/samples { black_order, black_and_white }
+import ./steps { enter, miss_a_save, open_order, records_in, rows_of }
 
 with test_tabs
 
@@ -12,7 +12,7 @@ const fields: List<Text> = [
 ]
 
 fn open_dialog() -> BrowserTab {
-  tab = open_order(po_1(), step: "Packing list")
+  tab = open_order(black_and_white(), step: "Packing list")
   tab.click("Record a shipment")
   tab
 }
@@ -91,8 +91,7 @@ test "two tabs can't both record the same cartons" {
 
 test "nor can a tab that missed the other's save" {
   tab = open_dialog()
-  text = tab.stored(:unsent, "size-run.orders") else panic("nothing has been saved")
-  tab.store(:unsent, "size-run.orders", text.replace("[24,30,24]", "[24,6,24]"), is_heard: false)
+  miss_a_save(tab, was: "[24,30,24]", now: "[24,6,24]")
   tab.click("Record the shipment")
   expect tab.has_text(css(".toast"), "that wasn't saved") and records_in(tab).is_empty()
 }

@@ -1,6 +1,6 @@
 import test_tabs { BrowserTab, css, open_tab, role }
-import ../rules/samples { black_order, po_1 }
-import ./steps { enter, open_order, open_step, pick, records_in, rows_of }
+import ../rules/samples { black_order, black_and_white }
+import ./steps { enter, finish, open_order, open_step, pick, records_in, rows_of, take_back }
 
 with test_tabs
 
@@ -12,30 +12,20 @@ fn record(tab: BrowserTab, reference: Str = "") {
   tab.click("Record the shipment")
 }
 
-fn finish(tab: BrowserTab, field: Str, pairs: Str) {
-  tab.click(role(:tab, "Production"))
-  tab.paste("Finished: {field}", "{pairs}\n")
-  tab.click(role(:tab, "Packing list"))
-}
-
-// PO-1, with all that was ready shipped, and then the rest of Black 37 finished.
-fn after_one_shipment() -> BrowserTab {
-  tab = open_order(po_1())
+// All that was ready has shipped, and then the rest of Black 37 has been finished.
+fn with_three_cartons_to_go() -> BrowserTab {
+  tab = open_order(black_and_white())
   record(tab, reference: "TCLU 123")
   expect tab.is_disabled("Record a shipment")
-  finish(tab, "Black, size 37", "48")
+  finish(tab, "48", from: "Black, size 37")
+  tab.click(role(:tab, "Packing list"))
   tab
-}
-
-fn take_back(tab: BrowserTab, number: Int) {
-  tab.click("Take back shipment {number}")
-  tab.click(css("dialog button", text: "Take back"))
 }
 
 const last_three = "11 13 Black Assortment A 3 6 3 12 3 36"
 
 test "the list carries on from a shipment, before and after a reload" {
-  tab = after_one_shipment()
+  tab = with_three_cartons_to_go()
   if each(false, true) {
     tab.reload()
     tab.click(role(:tab, "Packing list"))
@@ -66,7 +56,7 @@ test "the list carries on from a shipment, before and after a reload" {
 }
 
 test "a shipment's list is opened, downloaded and copied as it was recorded" {
-  tab = open_order(po_1())
+  tab = open_order(black_and_white())
   record(tab, reference: "TCLU 123")
   expect tab.texts(css(".facts div")) == [
     "Shipment 1",
@@ -105,7 +95,8 @@ test "a shipment's list is opened, downloaded and copied as it was recorded" {
 test "over or short counts the earlier shipments' extra cartons" {
   tab = open_order(black_order([36, 24, 24], overage: 50))
   record(tab)
-  finish(tab, "Black, size 37", "48")
+  finish(tab, "48", from: "Black, size 37")
+  tab.click(role(:tab, "Packing list"))
   expect rows_of(tab, "Cartons")[0] == "6 9 Black Assortment A 3 6 3 12 4 48"
   expect rows_of(tab, "Summary")[3] == "Over or short +12 – – +12"
   record(tab)
@@ -113,7 +104,7 @@ test "over or short counts the earlier shipments' extra cartons" {
 }
 
 test "only the latest shipment can be taken back, which frees its pairs and numbers" {
-  tab = after_one_shipment()
+  tab = with_three_cartons_to_go()
   record(tab)
   expect tab.count("Take back shipment 1") == 0
   tab.click("Take back shipment 2")
@@ -143,7 +134,8 @@ test "Undo covers recording, and a new order has no shipments" {
   expect records_in(tab).is_empty() and tab.is_disabled("Undo")
   tab.click("Redo")
   expect records_in(tab) == ["Shipment 1 Jan 15, 2027 · Cartons 1 to 271 · 3,252 pairs"]
-  finish(tab, "Black, size 39", "175")
+  finish(tab, "175", from: "Black, size 39")
+  tab.click(role(:tab, "Packing list"))
   expect rows_of(tab, "Cartons")[0] == "272 272 Black Assortment A 1 2 3 3 2 1 – – – 12 1 12"
   expect rows_of(tab, "Cartons").size == 2
   pick(tab, "Add the example order")
@@ -151,7 +143,7 @@ test "Undo covers recording, and a new order has no shipments" {
 }
 
 test "a confirmation doesn't take back a shipment that another tab has since recorded" {
-  first = after_one_shipment()
+  first = with_three_cartons_to_go()
   first.click("Take back shipment 1")
   record(open_tab("/"))
   first.click(css("dialog button", text: "Take back"))
@@ -159,7 +151,7 @@ test "a confirmation doesn't take back a shipment that another tab has since rec
 }
 
 test "a printed list has its shipment's details, and none of the others'" {
-  tab = open_order(po_1())
+  tab = open_order(black_and_white())
   record(tab, reference: "TCLU 123")
   expect tab.is_visible("Shipments")
   tab.set_printing(true)

@@ -1,5 +1,5 @@
 import test_tabs { BrowserTab, css, role }
-import ../rules/samples { black_order, po_1, record_all }
+import ../rules/samples { black_order, black_and_white, record_all }
 import ./steps { enter, open_order, rows_of }
 
 with test_tabs
@@ -16,7 +16,7 @@ fn expect_refused(tab: BrowserTab, reason: Str) {
 }
 
 test "too few finished pairs are refused, typed or pasted into the grid" {
-  tab = open_order(record_all(po_1()), step: "Production")
+  tab = open_order(record_all(black_and_white()), step: "Production")
   if each(true, false) {
     enter(tab, "Finished: Black, size 37", "29")
   } else {
@@ -29,7 +29,7 @@ test "too few finished pairs are refused, typed or pasted into the grid" {
 }
 
 test "a change to the order that its shipments rule out is refused, and its field goes back" {
-  tab = open_order(record_all(po_1()))
+  tab = open_order(record_all(black_and_white()))
   enter(tab, "Ordered: Black, size 36", "14")
   expect_refused(tab, beyond)
   tab.click("Remove the color White")
@@ -58,7 +58,7 @@ test "a revision shows its refusal before it can be used, and can still start a 
     ("36 37 38\nBlack 24 48 24", white_shipped),
     ("36 37 38\nBlack 14 48 24\nWhite 12 24 24", beyond),
   )
-  tab = open_order(record_all(po_1()))
+  tab = open_order(record_all(black_and_white()))
   tab.click("Paste order")
   tab.type(css("textarea"), grid)
   tab.click("Revise the order that's open")
@@ -70,7 +70,7 @@ test "a revision shows its refusal before it can be used, and can still start a 
 }
 
 test "so do new sizes, and pasted finished pairs" {
-  tab = open_order(record_all(po_1()))
+  tab = open_order(record_all(black_and_white()))
   tab.click("Sizes")
   tab.type(css("dialog input"), "36 37")
   expect tab.texts(role(:alert))

@@ -1,7 +1,7 @@
-// The ticket's cases for rounding, as the planner sees them.
+// Rounding up to full cartons, as the planner sees it.
 import test_tabs { BrowserTab, css, open_tab, role }
-import ../rules/samples { po_2, record_all, ticked }
-import ./steps { enter, open_order, pick, rows_of }
+import ../rules/samples { uneven_order, record_all, ticked }
+import ./steps { counts, enter, open_order, paste_grid, pick, rows_of, whole_order }
 
 with test_tabs
 
@@ -14,19 +14,8 @@ const all_ten: List<Text> = [
   "Total 36 48 36 10 120",
 ]
 
-fn counts(tab: BrowserTab, step: Str) -> List<Text> {
-  tab.click(role(:tab, step))
-  tab.texts(css(".count"))
-}
-
-fn whole_order(tab: BrowserTab) -> List<Text> {
-  tab.click(role(:tab, "Packing list"))
-  tab.click("Whole order, as planned")
-  rows_of(tab, "Cartons")
-}
-
 test "ticking the box rounds up the plan, and says what that adds" {
-  tab = open_order(po_2())
+  tab = open_order(uneven_order())
   expect counts(tab, "Order") == ["117", "8", "0", "21"] and not tab.is_visible("Added by rounding")
   tab.click(box)
   expect counts(tab, "Order") == ["117", "8", "2", "5", "8"]
@@ -44,7 +33,7 @@ test "ticking the box rounds up the plan, and says what that adds" {
 }
 
 test "the box is undone, redone and saved with its own order" {
-  tab = open_order(po_2())
+  tab = open_order(uneven_order())
   tab.click(box)
   tab.click("Undo")
   expect not tab.is_checked(box) and counts(tab, "Order") == ["117", "8", "0", "21"]
@@ -57,7 +46,7 @@ test "the box is undone, redone and saved with its own order" {
 }
 
 test "Production waits for the added pairs, and says to make them" {
-  tab = open_order(ticked(po_2(finished: [34, 53, 30])))
+  tab = open_order(ticked(uneven_order(finished: [34, 53, 30])))
   expect counts(tab, "Production") == ["8", "2", "8", "21"]
   expect tab.texts(css(".scarce li"))
     == ["Black, size 36 1 carton 2 pairs short", "Black, size 38 1 carton 6 pairs short"]
@@ -67,7 +56,7 @@ test "Production waits for the added pairs, and says to make them" {
 }
 
 test "recording rounded-up cartons leaves the plan alone, and unticking leaves the shipments" {
-  tab = open_order(ticked(po_2(finished: [36, 53, 36])))
+  tab = open_order(ticked(uneven_order(finished: [36, 53, 36])))
   plan = tab.texts(css(".panels"))
   tab.click(role(:tab, "Packing list"))
   expect rows_of(tab, "Cartons") == all_ten
@@ -97,7 +86,7 @@ test "recording rounded-up cartons leaves the plan alone, and unticking leaves t
 }
 
 test "the box can be ticked and unticked after a shipment" {
-  tab = open_order(record_all(po_2(finished: [24, 48, 24])))
+  tab = open_order(record_all(uneven_order(finished: [24, 48, 24])))
   tab.click(box)
   expect whole_order(tab)[1..] == all_ten[1..]
   expect counts(tab, "Production") == ["8", "0", "2", "24", "0"]
@@ -107,18 +96,17 @@ test "the box can be ticked and unticked after a shipment" {
   expect counts(tab, "Production") == ["8", "0", "0", "0", "0"]
 }
 
-fn paste(tab: BrowserTab, choice: Str) {
-  tab.click("Paste order")
-  tab.type(css("textarea"), "36 37 38\nBlack 36 53 30")
+fn paste_and_pick(tab: BrowserTab, choice: Str) {
+  paste_grid(tab, "Paste order", "36 37 38 / Black 36 53 30")
   tab.click(choice)
   tab.click("Use these numbers")
 }
 
 test "a revision keeps the box ticked, and a pasted new order doesn't" {
-  tab = open_order(ticked(po_2()))
-  paste(tab, "Revise the order that's open")
+  tab = open_order(ticked(uneven_order()))
+  paste_and_pick(tab, "Revise the order that's open")
   expect tab.is_checked(box) and counts(tab, "Order") == ["119", "8", "2", "5", "6"]
-  paste(tab, "Start a new order")
+  paste_and_pick(tab, "Start a new order")
   expect not tab.is_checked(box)
 }
 
@@ -132,7 +120,7 @@ test "the example gains a carton each of Navy 41 and Coral 38" {
 }
 
 test "with no overage, nothing is added" {
-  tab = open_order(ticked(po_2()))
+  tab = open_order(ticked(uneven_order()))
   enter(tab, "Allowed overage, %", "0")
   expect counts(tab, "Order") == ["117", "8", "0", "21", "0"]
 }

@@ -2,33 +2,16 @@
 import test_tabs { BrowserTab, css, role }
 import ../rules/order { Order, Pairs }
 import ../rules/samples { black_order, record_all, record_some, ticked }
-import ./steps { open_order, record_first, rows_of }
+import ./steps { counts, finish, open_order, record_first, revise, rows_of, whole_order }
 
 with test_tabs
 
 const box = "Round up to full cartons"
 
-// The cartons held and the pairs short, once something has shipped.
-fn waiting(tab: BrowserTab) -> List<Text> {
-  tab.click(role(:tab, "Production"))
-  tab.texts(css(".count"))[2..4]
-}
-
-fn whole_order(tab: BrowserTab) -> List<Text> {
-  tab.click(role(:tab, "Packing list"))
-  tab.click("Whole order, as planned")
-  rows_of(tab, "Cartons")
-}
-
 fn first_shipment(tab: BrowserTab) -> List<Text> {
   tab.click(role(:tab, "Packing list"))
   tab.click("Open shipment 1")
   tab.texts(css(".paper"))
-}
-
-fn revise(tab: BrowserTab, pairs: Str) {
-  tab.click(role(:tab, "Order"))
-  tab.paste("Ordered: Black, size 36", pairs)
 }
 
 // Eight cartons of A are planned, and two more are extra.
@@ -40,7 +23,7 @@ test "an order that's raised to just what has shipped asks for nothing more" {
   revise(tab, "30\t60\t30")
   expect rows_of(tab, "Where each pair goes")[1..]
     == ["A 24 48 24 96 8", "Extra pairs that count toward the order 6 12 6 24", "Remainder – – – –"]
-  expect waiting(tab) == ["0", "0"]
+  expect counts(tab, "Production")[2..4] == ["0", "0"]
   expect whole_order(tab).last() == "Total 30 60 30 10 120"
   expect rows_of(tab, "Summary").last() == "Over or short – – – –"
   expect first_shipment(tab) == paper
@@ -49,12 +32,13 @@ test "an order that's raised to just what has shipped asks for nothing more" {
 test "the extra pairs go on counting through a later shipment, and a reload" {
   tab = open_order(record_all(with_two_extra()))
   revise(tab, "36\t72\t36")
-  expect waiting(tab) == ["2", "24"]
-  tab.paste("Finished: Black, size 36", "33\t66\t33")
+  expect counts(tab, "Production")[2..4] == ["2", "24"]
+  finish(tab, "33\t66\t33")
   record_first(tab, 1)
-  expect rows_of(tab, "Cartons")[0].starts_with("11 11 ") and waiting(tab) == ["1", "12"]
+  expect rows_of(tab, "Cartons")[0].starts_with("11 11 ")
+    and counts(tab, "Production")[2..4] == ["1", "12"]
   tab.reload()
-  expect waiting(tab) == ["1", "12"]
+  expect counts(tab, "Production")[2..4] == ["1", "12"]
 }
 
 test "with no revision, extra cartons that ship first leave the planned ones ready" {
@@ -69,7 +53,8 @@ test "ticking the box doesn't round up a remainder that an extra carton has take
   tab = open_order(record_all(order))
   tab.click(box)
   expect tab.texts(css(".figures > div"))[4] == "Added by rounding 0 pairs beyond the order"
-  expect waiting(tab) == ["0", "0"] and whole_order(tab).last() == "Total 444 120 120 57 684"
+  expect counts(tab, "Production")[2..4] == ["0", "0"]
+    and whole_order(tab).last() == "Total 444 120 120 57 684"
 }
 
 // Size 36 has a remainder of ten, and each extra carton of A takes three of those.
@@ -84,7 +69,7 @@ test "it rounds up if the extra cartons have left half a carton of the remainder
     each(([27, 54, 27], ["1", "12"]), ([30, 60, 30], ["0", "0"]))
   tab = open_order(record_all(with_ten_over(finished)))
   tab.click(box)
-  expect waiting(tab) == held
+  expect counts(tab, "Production")[2..4] == held
 }
 
 test "a carton that was rounded up before the extra ones shipped stays, until the box is ticked anew" {
