@@ -1,4 +1,5 @@
 import test_tabs { BrowserTab, css, open_tab, role }
+import ./steps { names }
 
 with test_tabs
 
@@ -78,4 +79,14 @@ test "the menu's items stay in place as a color is unticked" {
   before = tab.bounding_box(coral)
   tab.click(coral)
   expect (tab.bounding_box(coral).y - before.y).abs() < 8.0
+}
+
+test "a new assortment comes last, with the first name that's free" {
+  tab = open_tab("/")
+  for _ in 0..24 { tab.click("Add an assortment") }
+
+  expect names(tab, "assortment")[25..] == ["Z", "A2"]
+  tab.click("Remove the assortment B")
+  tab.click("Add an assortment")
+  expect names(tab, "assortment")[25..] == ["A2", "B"]
 }

@@ -1,12 +1,8 @@
 // A double click does what one click does.
 import test_tabs { BrowserTab, css, open_tab, role, wait }
-import ./steps { record_first, stored_text }
+import ./steps { names, record_first, stored_text }
 
 with test_tabs
-
-fn names(tab: BrowserTab, grid: Str) -> List<Text> {
-  List.filled_by(tab.count(css("input[id^={grid}-]")), at => tab.value(css("#{grid}-{at}")))
-}
 
 test "a double click on a color's × removes only that color" {
   tab = open_tab("/")

@@ -154,3 +154,15 @@ test "if another tab has moved its row, what's typed stays there, and no more go
   tab.press("enter")
   expect tab.value(white_39) == "12" and tab.value("Ordered: Navy, size 39") == "140"
 }
+
+test "typing that has stopped being valid isn't refused during a look, and takes back its draft" {
+  tab = open_step("Production")
+  tab.type(black_39, "12")
+  look_away(tab, black_39, :other_tab)
+  type_on(tab, "x")
+  look_away(tab, black_39, :other_tab)
+  expect tab.value(black_39) == "12x" and tab.count(css(".toast")) == 0
+  tab.reload()
+  tab.click(role(:tab, "Production"))
+  expect tab.value(black_39) == "172"
+}

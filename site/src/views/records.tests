@@ -1,6 +1,8 @@
 import test_tabs { BrowserTab, css, open_tab, role }
 import ../rules/samples { black_order, black_and_white }
-import ./steps { enter, finish, open_order, open_step, pick, records_in, rows_of, take_back }
+import ./steps {
+  enter, finish, open_order, open_step, pick, record_first, records_in, rows_of, take_back,
+}
 
 with test_tabs
 
@@ -174,4 +176,13 @@ test "the controls are in Vietnamese and fit a phone, and the list stays in Engl
   expect not tab.overflows_horizontally(css("html")) and tab.is_visible("15 January 2027")
   tab.click("Thu hồi đợt xuất 1")
   expect tab.texts(css("dialog button")) == ["Hủy", "Thu hồi"]
+}
+
+test "carton numbers run on past the largest first number" {
+  tab = open_order(black_order([24, 48, 24], overage: 25))
+  enter(tab, "First carton number", "999,999")
+  record_first(tab, 3)
+  expect records_in(tab)[0].contains("Cartons 999999 to 1000001 ")
+  tab.click("Ready to ship now")
+  expect rows_of(tab, "Cartons")[0] == "1000002 1000006 Black Assortment A 3 6 3 12 5 60"
 }

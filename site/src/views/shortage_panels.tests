@@ -93,3 +93,15 @@ test "once nothing is short, there's nothing to make" {
   expect tab.is_visible("Every planned carton can be filled, so none is waiting for more pairs.")
   expect tab.count(css(".scarce")) == 0 and tab.texts(css(".count"))[1] == "0"
 }
+
+test "the capacity is no step to undo, and only lasts until a reload" {
+  tab = open_step("Production")
+  enter(tab, capacity_field, "24")
+  expect tab.is_disabled("Undo")
+  for step in ["Packing list", "Production"] { tab.click(role(:tab, step)) }
+
+  expect tab.value(capacity_field) == "24"
+  tab.reload()
+  tab.click(role(:tab, "Production"))
+  expect tab.value(capacity_field) == "60"
+}

@@ -138,3 +138,8 @@ pub fn whole_order(tab: BrowserTab) -> List<Text> {
   tab.click("Whole order, as planned")
   rows_of(tab, "Cartons")
 }
+
+// The names of the colors or of the assortments, from the top.
+pub fn names(tab: BrowserTab, grid: Str) -> List<Text> {
+  List.filled_by(tab.count(css("input[id^={grid}-]")), at => tab.value(css("#{grid}-{at}")))
+}
