@@ -1,6 +1,6 @@
 // Works out what each held carton lacks, and which of those pairs a run can make.
 import ./cartons { Carton, Lot, packed }
-import ./shipment { Shipment, short_in, shortfall }
+import ./color_outcome { ColorOutcome, short_in, shortfall }
 
 pub data Job { color: Size, size: Size, pairs: Size }
 
@@ -34,17 +34,17 @@ pub spec fn exceeds(held: [Lot], pairs: Int) -> Bool {
 }
 
 // All the held cartons, starting with those that lack the fewest pairs.
-pub fn sorted_batches(shipments: [Shipment]) -> List<Batch> {
+pub fn sorted_batches(outcomes: [ColorOutcome]) -> List<Batch> {
   claim every color: Int, size: Int {
-    lacked(result, color, size) == short_in(shipments, color, size)
+    lacked(result, color, size) == short_in(outcomes, color, size)
   }
 
   claim every batch in result {
-    batch.color < shipments.size and exceeds(shipments[batch.color].held, batch.lacks.sum() - 1)
+    batch.color < outcomes.size and exceeds(outcomes[batch.color].held, batch.lacks.sum() - 1)
   }
 
   var batches = List<Batch>()
-  for done, shipment in shipments { batches.append(batches_of(done, shipment)) }
+  for done, outcome in outcomes { batches.append(batches_of(done, outcome)) }
 
   batches.sorted_by(batch => batch.lacks.sum())
 }
@@ -108,38 +108,38 @@ fn add_pairs(edit to_make: Map<(Size, Size), Size>, batch: Batch) {
 
 // Goes through one color's held cartons, always taking the one that lacks the fewest pairs. The
 // leftover pairs only dwindle, so no batch lacks fewer than the one before it.
-fn batches_of(color: Size, shipment: Shipment) -> List<Batch> {
+fn batches_of(color: Size, outcome: ColorOutcome) -> List<Batch> {
   claim every batch in result {
     batch.color == color
-      and batch.lacks.size == shipment.leftover.size
-      and exceeds(shipment.held, batch.lacks.sum() - 1)
+      and batch.lacks.size == outcome.leftover.size
+      and exceeds(outcome.held, batch.lacks.sum() - 1)
   }
 
   claim every other: Int, size: Int {
     lacked(result, other, size)
-      == if other == color { shortfall(shipment.plan, shipment.color, size) } else { 0 }
+      == if other == color { shortfall(outcome.plan, outcome.color, size) } else { 0 }
   }
 
-  var held = shipment.held.filter(lot => lot.count > 0)
-  var stock = copy shipment.leftover, batches = List<Batch>()
+  var held = outcome.held.filter(lot => lot.count > 0)
+  var stock = copy outcome.leftover, batches = List<Batch>()
   while not held.is_empty() {
-    invariant stock.size == shipment.leftover.size
+    invariant stock.size == outcome.leftover.size
     invariant every lot in held {
       lot.count > 0
         and lot.carton.pairs.size == stock.size
-        and exceeds(shipment.held, lot.carton.pairs.sum() - 1)
+        and exceeds(outcome.held, lot.carton.pairs.sum() - 1)
     }
 
     invariant every batch in batches {
       batch.color == color
-        and batch.lacks.size == shipment.leftover.size
-        and exceeds(shipment.held, batch.lacks.sum() - 1)
+        and batch.lacks.size == outcome.leftover.size
+        and exceeds(outcome.held, batch.lacks.sum() - 1)
     }
 
     // The batches so far, and the cartons that are still held, lack all that's short between them.
     invariant every size in 0..stock.size {
       lacked(batches, color, size) + max(0, packed(held, size) - stock[size])
-        == shortfall(shipment.plan, shipment.color, size)
+        == shortfall(outcome.plan, outcome.color, size)
     }
 
     held.sort_by(lot => lacking(stock, lot.carton).sum())

@@ -5,7 +5,7 @@ import ./cartons { Lot, pairs_in, positions }
 import ./editing { find_name }
 import ./order { Color, Order, as_stock }
 import ./packing_list { Line }
-import ./shipment { Shipment }
+import ./color_outcome { ColorOutcome }
 import ./shipped { columns_in, moved }
 import ./unshipped { Shipped, unshipped }
 
@@ -44,14 +44,14 @@ pub fn Rest.has_sizes(self, sizes: Int, mixes: Int) -> Bool {
 }
 
 // `taken` has the color's lines in the shipment.
-pub fn rest_after(shipment: Shipment, taken: [Line]) -> Rest {
+pub fn rest_after(outcome: ColorOutcome, taken: [Line]) -> Rest {
   planned = taken.filter(line => not line.is_extra).map(line => line.lot)
   extra = taken.filter(line => line.is_extra).map(line => line.lot)
-  lots = shipment.plan.packing.lots
+  lots = outcome.plan.packing.lots
   assorted = lots.filter(lot => lot.is_assorted())
   var remaining = List<Size>(), rounded = List<Rounded>()
-  for size, remainder in shipment.remainder {
-    added = shipment.added(size)
+  for size, remainder in outcome.remainder {
+    added = outcome.added(size)
     has_shipped = less(lots.filter(lot => lot.carton.kind == :single(size)), planned).sum() == 0
     if added > 0 { rounded.push(Rounded { size, added, has_shipped }) }
     pairs = pairs_in(lots, size) - pairs_in(planned, size) + remainder
@@ -60,11 +60,11 @@ pub fn rest_after(shipment: Shipment, taken: [Line]) -> Rest {
 
   Rest {
     remaining,
-    plan: Counts { counts: less(assorted, planned), is_best: shipment.plan.is_best },
-    ready: Counts { counts: less(shipment.ready, planned), is_best: shipment.is_best },
-    extra: Counts { counts: less(shipment.extra, extra), is_best: shipment.is_best },
+    plan: Counts { counts: less(assorted, planned), is_best: outcome.plan.is_best },
+    ready: Counts { counts: less(outcome.ready, planned), is_best: outcome.is_best },
+    extra: Counts { counts: less(outcome.extra, extra), is_best: outcome.is_best },
     rounded,
-    counted: if shipment.counted.sum() == 0 { [] } else { shipment.counted },
+    counted: if outcome.counted.sum() == 0 { [] } else { outcome.counted },
   }
 }
 

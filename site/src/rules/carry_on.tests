@@ -5,7 +5,7 @@ import ./merging { with_sizes }
 import ./order { Assortment, Pairs, Terms }
 import ./outcome { work_out }
 import ./recording { without_latest }
-import ./samples { Drawn, in_short, record_all, record_some, shipments_of, small_order, ticked }
+import ./samples { Drawn, in_short, record_all, record_some, outcomes_of, small_order, ticked }
 
 // The mixes and counts of a color's lots, with a shipped lot added to the one that it came from.
 fn tally(lots: [Lot]) -> Map<List<Size>, Int> {
@@ -18,8 +18,8 @@ fn tally(lots: [Lot]) -> Map<List<Size>, Int> {
 }
 
 fn expect_only_recorded(before: Order, after: Order) {
-  then = shipments_of(before)
-  for at, now in shipments_of(after) {
+  then = outcomes_of(before)
+  for at, now in outcomes_of(after) {
     was = then[at]
     expect tally(now.shipped.planned + now.plan.packing.lots)
       == tally(was.shipped.planned + was.plan.packing.lots)
@@ -73,17 +73,17 @@ test "nor does it when the search stopped early" {
     terms: Terms { overage: 100 },
   }
 
-  expect not shipments_of(order)[0].is_best
+  expect not outcomes_of(order)[0].is_best
   expect_only_recorded(order, record_drawn(order, [200, 3]) else panic("nothing is ready"))
 }
 
-fn remainder(order: Order) -> Int { shipments_of(order).sum(it => it.remainder.sum()) }
+fn remainder(order: Order) -> Int { outcomes_of(order).sum(it => it.remainder.sum()) }
 
 // White's extra cartons have five pairs of size 38, of which the overage only covers four.
 test "pairs that an extra carton took from the remainder stay in it" {
   var order = record_all(example_order())
   expect_only_recorded(example_order(), order)
-  expect remainder(order) == 92 and shipments_of(order)[1].remainder[2] == 4
+  expect remainder(order) == 92 and outcomes_of(order)[1].remainder[2] == 4
   order.terms.overage = 10
   expect remainder(order) == 92
 }
@@ -109,8 +109,8 @@ test "a change that has no bearing on a color's cartons doesn't reshuffle them" 
   expect_only_recorded(recorded, order)
   order = with_sizes(order, ["35"] + order.sizes.reversed())
   expect remainder(order) == 92
-  expect shipments_of(order).map(it => it.held[..3].map(lot => lot.count))
-    == shipments_of(recorded).map(it => it.held[..3].map(lot => lot.count))
+  expect outcomes_of(order).map(it => it.held[..3].map(lot => lot.count))
+    == outcomes_of(recorded).map(it => it.held[..3].map(lot => lot.count))
 }
 
 test "three more pairs of Black 39 add one carton to the example, and renumber none" {
@@ -118,5 +118,5 @@ test "three more pairs of Black 39 add one carton to the example, and renumber n
   order.colors[0].finished[3] = 175
   outcome = work_out(order)
   expect in_short(order.colors, outcome.ready_now.lines) == ["272-272 Black 1/2/3/3/2/1/0/0/0"]
-  expect outcome.shipments.sum(it => cartons_in(it.held)) == 41
+  expect outcome.colors.sum(it => cartons_in(it.held)) == 41
 }

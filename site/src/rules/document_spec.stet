@@ -193,22 +193,21 @@ spec fn accounts_for_pairs(
 ) -> Bool {
   is_later = scope is :ready_now and order.records.size > 0
   rows.size == (if is_later { 4 * order.colors.size } else { 3 * order.colors.size })
-    and outcome.shipments.size == order.colors.size
+    and outcome.colors.size == order.colors.size
     and every at, color in order.colors {
-      (row, shipment) =
-        (rows[if is_later { 4 * at + 2 } else { 3 * at + 1 }], outcome.shipments[at])
+      (row, it) = (rows[if is_later { 4 * at + 2 } else { 3 * at + 1 }], outcome.colors[at])
       (unshipped, leftover) = match scope {
-        :ready_now => (shipment.color.finished, shipment.leftover)
-        :whole_order => (shipment.color.ordered, shipment.plan.packing.leftover)
+        :ready_now => (it.color.finished, it.leftover)
+        :whole_order => (it.color.ordered, it.plan.packing.leftover)
       }
 
-      shipment.is_rest_of(order, color) and every size, ordered in color.ordered {
+      it.is_rest_of(order, color) and every size, ordered in color.ordered {
         gone = earlier(order, at, size, is_later)
         row.get(2 + size) is some(:count(on_list))
           and (gone + on_list) * 1000 <= ordered * (1000 + order.terms.overage.units)
           and leftover.get(size) is some(left)
           and unshipped.get(size) is some(pairs)
-          and shipment.plan.added.get(size) is some(added)
+          and it.plan.added.get(size) is some(added)
           and gone + on_list + left
             == shipped_pairs(order, at, size)
               + pairs

@@ -7,12 +7,12 @@ import ./order { Order }
 import ./packing_list { Line, PackingList, Scope, is_listed, listed, number_cartons }
 import ./record { cartons_shipped }
 import ./rounding { is_rounded }
-import ./shipment { Shipment, is_finished, ship }
+import ./color_outcome { ColorOutcome, is_finished, work_out_colors }
 import ./shipped { shipped_list, shipped_pairs }
 
-// There's a shipment for each of the order's colors. `shipped` has the cartons that have left.
+// `colors` has one for each of the order's, and `shipped` has the cartons that have left.
 pub data Outcome {
-  shipments: List<Shipment>,
+  colors: List<ColorOutcome>,
   shipped: PackingList,
   ready_now: PackingList,
   whole_order: PackingList,
@@ -24,7 +24,7 @@ pub fn Outcome.list(self, scope: Scope) -> read PackingList {
 
 pub fn work_out(order: Order) -> Outcome {
   spec gone = result.shipped.lines
-  claim result.shipments.size == order.colors.size
+  claim result.colors.size == order.colors.size
 
   // What's ready is numbered on from the shipped cartons, and the whole order begins with them.
   claim result.ready_now.first == order.terms.first_carton + cartons_shipped(order.records)
@@ -36,21 +36,19 @@ pub fn work_out(order: Order) -> Outcome {
     every size in 0..order.sizes.size {
       shipped_pairs(order, at, size)
           + listed(result.ready_now.lines, at, size)
-          + result.shipments[at].leftover[size]
+          + result.colors[at].leftover[size]
         == color.finished[size]
     }
   }
 
   // The rest of the plan and its remainder add up to what the shipped pairs leave of the order, and
   // the pairs that rounding adds to that.
-  claim every at, shipment in result.shipments {
-    shipment.is_rest_of(order, order.colors[at]) and every size in 0..order.sizes.size {
-      packed(shipment.shipped.planned, size) + packed(shipment.shipped.extra, size)
+  claim every at, it in result.colors {
+    it.is_rest_of(order, order.colors[at]) and every size in 0..order.sizes.size {
+      packed(it.shipped.planned, size) + packed(it.shipped.extra, size)
           == shipped_pairs(order, at, size)
-        and listed(result.whole_order.lines, at, size) + shipment.plan.packing.leftover[size]
-          == shipped_pairs(order, at, size)
-            + shipment.color.ordered[size]
-            + shipment.plan.added[size]
+        and listed(result.whole_order.lines, at, size) + it.plan.packing.leftover[size]
+          == shipped_pairs(order, at, size) + it.color.ordered[size] + it.plan.added[size]
     }
   }
 
@@ -58,32 +56,30 @@ pub fn work_out(order: Order) -> Outcome {
   claim if order.records.is_empty() {
     every at, color in order.colors {
       every size in 0..order.sizes.size {
-        listed(result.whole_order.lines, at, size) + result.shipments[at].remainder[size]
-          == color.ordered[size] + result.shipments[at].plan.added[size]
+        listed(result.whole_order.lines, at, size) + result.colors[at].remainder[size]
+          == color.ordered[size] + result.colors[at].plan.added[size]
       }
     }
   }
 
-  claim every at, shipment in result.shipments { shipment.counts_extra(order, order.colors[at]) }
+  claim every at, it in result.colors { it.counts_extra(order, order.colors[at]) }
 
   // A color that's planned afresh is never planned for pairs that it has already shipped. With its
   // remainder, it comes to the order or to what has shipped, and what rounding adds to that.
-  claim every at, shipment in result.shipments {
-    kept_for(order, order.colors[at], shipment.shipped) is not none
-      or every size in 0..order.sizes.size {
-        listed(result.whole_order.lines, at, size) + shipment.plan.packing.leftover[size]
-          == max(order.colors[at].ordered[size], shipped_pairs(order, at, size))
-            + shipment.plan.added[size]
-      }
+  claim every at, it in result.colors {
+    kept_for(order, order.colors[at], it.shipped) is not none or every size in 0..order.sizes.size {
+      listed(result.whole_order.lines, at, size) + it.plan.packing.leftover[size]
+        == max(order.colors[at].ordered[size], shipped_pairs(order, at, size)) + it.plan.added[size]
+    }
   }
 
   // Ticking the box never rounds a size to more than half a carton over, with all that has shipped.
   claim if not order.has_shipped_since_tick() {
-    every at, shipment in result.shipments {
+    every at, it in result.colors {
       every size in 0..order.sizes.size {
         over = listed(result.whole_order.lines, at, size) - order.colors[at].ordered[size]
-        shipment.plan.added[size] == 0
-          or 2 * (over - shipment.added_earlier[size]) <= order.terms.single_size_pairs
+        it.plan.added[size] == 0
+          or 2 * (over - it.added_earlier[size]) <= order.terms.single_size_pairs
       }
     }
   }
@@ -110,74 +106,72 @@ pub fn work_out(order: Order) -> Outcome {
 
   // A size is rounded up just when the box is ticked, its remainder less the extra pairs that
   // are set against it is half a carton or more, and the overage has room.
-  claim every shipment in result.shipments {
-    is_rounded(shipment.plan, order, shipment.color, shipment.room, shipment.taken)
-  }
+  claim every it in result.colors { is_rounded(it.plan, order, it.color, it.room, it.taken) }
 
   // The plan leaves no carton unfilled, and assorted cartons come before single-size ones.
-  claim every shipment in result.shipments { shipment.plan.is_full(order, shipment.color) }
+  claim every it in result.colors { it.plan.is_full(order, it.color) }
 
   // Once a color is finished, each of its planned cartons has shipped or is on the list that can.
   claim every line in result.whole_order.lines {
     if not gone.has(line)
-        and is_finished(result.shipments[line.color].color, result.shipments[line.color].plan) {
+        and is_finished(result.colors[line.color].color, result.colors[line.color].plan) {
       is_listed(result.ready_now.lines, line.color, line.lot, false)
     }
   }
 
   // Until then, a planned carton is either on that list, or can't be filled from what's left over.
-  claim every at, shipment in result.shipments {
-    divides(shipment.plan.packing.lots, shipment.ready, shipment.held)
-      and (every lot in shipment.ready {
+  claim every at, it in result.colors {
+    divides(it.plan.packing.lots, it.ready, it.held)
+      and (every lot in it.ready {
         lot.count == 0 or is_listed(result.ready_now.lines, at, lot, false)
       })
-      and shipment.holds_only_unfillable()
+      and it.holds_only_unfillable()
   }
 
   // The rest of that list is the extra cartons. They cost the held ones nothing, and no more would
   // fit.
-  claim every shipment in result.shipments {
-    shipment.keeps_rules(order)
-      and shipment.plan.has_every_kind(order, shipment.color)
-      and shipment.extra_leaves_enough()
-      and shipment.has_all_extra()
+  claim every it in result.colors {
+    it.keeps_rules(order)
+      and it.plan.has_every_kind(order, it.color)
+      and it.extra_leaves_enough()
+      and it.has_all_extra()
   }
 
   shipped = shipped_list(order)
-  shipments = ship(order, shipped.lines)
-  ready_now = number_cartons(shipped, shipments, :ready_now)
-  prove every at, shipment in shipments {
-    every size in 0..order.sizes.size { listed(ready_now.lines, at, size) <= shipment.room[size] }
+  colors = work_out_colors(order, shipped.lines)
+  ready_now = number_cartons(shipped, colors, :ready_now)
+  prove every at, it in colors {
+    every size in 0..order.sizes.size { listed(ready_now.lines, at, size) <= it.room[size] }
   }
 
-  prove every at, shipment in shipments {
+  prove every at, it in colors {
     every size in 0..order.sizes.size {
-      (shipped_pairs(order, at, size) + shipment.room[size]) * 1000
+      (shipped_pairs(order, at, size) + it.room[size]) * 1000
         <= order.colors[at].ordered[size] * (1000 + order.terms.overage.units)
     }
   }
 
   prove if order.records.is_empty() {
-    every at, shipment in shipments {
+    every at, it in colors {
       every size in 0..order.sizes.size {
         shipped_pairs(order, at, size) == 0
-          and shipment.color.ordered[size] == order.colors[at].ordered[size]
+          and it.color.ordered[size] == order.colors[at].ordered[size]
       }
     }
   }
 
   prove if not order.has_shipped_since_tick() {
-    every at, shipment in shipments {
+    every at, it in colors {
       every size in 0..order.sizes.size {
-        shipment.plan.added[size] == 0
-          or shipped_pairs(order, at, size) + shipment.color.ordered[size]
-            == order.colors[at].ordered[size] + shipment.added_earlier[size] + shipment.taken[size]
+        it.plan.added[size] == 0
+          or shipped_pairs(order, at, size) + it.color.ordered[size]
+            == order.colors[at].ordered[size] + it.added_earlier[size] + it.taken[size]
       }
     }
   }
 
-  whole_order = number_cartons(shipped, shipments, :whole_order)
-  Outcome { shipments, shipped, ready_now, whole_order }
+  whole_order = number_cartons(shipped, colors, :whole_order)
+  Outcome { colors, shipped, ready_now, whole_order }
 }
 
 pub spec fn is_approved(order: Order, line: Line) -> Bool {

@@ -20,15 +20,15 @@ fn order_of(ordered: [Pairs], finished: [Pairs], mixes: [List<Pairs>], terms: Te
 
 fn expect_nothing_left_unpacked(order: Order) {
   outcome = work_out(order)
-  shipment = outcome.shipments[0]
+  of_color = outcome.colors[0]
   for carton in order.assorted_cartons(order.colors[0]) + order.single_cartons() {
-    expect carton.room_in(shipment.plan.packing.leftover, 1) == 0
+    expect carton.room_in(of_color.plan.packing.leftover, 1) == 0
   }
 
-  for lot in shipment.held { expect lot.carton.room_in(shipment.leftover, lot.count) == 0 }
+  for lot in of_color.held { expect lot.carton.room_in(of_color.leftover, lot.count) == 0 }
 
-  expect scarce_sizes([shipment]).is_empty() == (cartons_in(shipment.held) == 0)
-  expect next_run([shipment], Size(shipment.total_short())).freed == [cartons_in(shipment.held)]
+  expect scarce_sizes([of_color]).is_empty() == (cartons_in(of_color.held) == 0)
+  expect next_run([of_color], Size(of_color.total_short())).freed == [cartons_in(of_color.held)]
 }
 
 test "no carton that could be filled is left unpacked" (
@@ -74,9 +74,7 @@ test "an order with no sizes or no colors has no cartons" {
 
 test "an order that's finished exactly has the same two lists, at any overage" (drawn: Drawn) {
   var order = drawn.order()
-  for at, shipment in work_out(order).shipments {
-    order.colors[at].finished = all_to_make(shipment)
-  }
+  for at, of_color in work_out(order).colors { order.colors[at].finished = all_to_make(of_color) }
 
   outcome = work_out(order)
   expect outcome.ready_now.lines == outcome.whole_order.lines

@@ -1,6 +1,6 @@
 // Gives each carton its number. The cartons of one lot share a line, as a run of numbers.
 import ./cartons { Lot, packed, positions }
-import ./shipment { Shipment }
+import ./color_outcome { ColorOutcome }
 
 // A list is either of what can ship now, or of the whole order as it was planned.
 pub type Scope = ready_now | whole_order
@@ -88,61 +88,61 @@ fn PackingList.add(edit self, color: Int, lots: [Lot], is_extra: Bool = false) {
   }
 }
 
-spec fn lots_in(shipment: Shipment, scope: Scope) -> [Lot] {
-  if scope is :ready_now { shipment.ready + shipment.extra } else { shipment.plan.packing.lots }
+spec fn lots_in(outcome: ColorOutcome, scope: Scope) -> [Lot] {
+  if scope is :ready_now { outcome.ready + outcome.extra } else { outcome.plan.packing.lots }
 }
 
-spec fn planned_lots_in(shipment: Shipment, scope: Scope) -> [Lot] {
-  if scope is :ready_now { shipment.ready } else { shipment.plan.packing.lots }
+spec fn planned_lots_in(outcome: ColorOutcome, scope: Scope) -> [Lot] {
+  if scope is :ready_now { outcome.ready } else { outcome.plan.packing.lots }
 }
 
 // The whole order begins with the shipped cartons, and what's ready is numbered on from them.
-pub fn number_cartons(shipped: PackingList, shipments: [Shipment], scope: Scope) -> PackingList {
+pub fn number_cartons(shipped: PackingList, outcomes: [ColorOutcome], scope: Scope) -> PackingList {
   spec before = if scope is :ready_now { shipped.lines[..0] } else { shipped.lines[..] }
   claim result.first == if scope is :ready_now { shipped.next } else { shipped.first }
   claim result.lines.size >= before.size and result.lines[..before.size] == before
-  claim every color in 0..shipments.size {
+  claim every color in 0..outcomes.size {
     every size: Int {
       listed(result.lines, color, size)
-        == listed(before, color, size) + packed(lots_in(shipments[color], scope), size)
+        == listed(before, color, size) + packed(lots_in(outcomes[color], scope), size)
     }
   }
 
   claim every line in result.lines {
     before.has(line)
-      or (0 <= line.color < shipments.size and lots_in(shipments[line.color], scope).has(line.lot))
+      or (0 <= line.color < outcomes.size and lots_in(outcomes[line.color], scope).has(line.lot))
   }
 
   // A line is marked as extra only if it's beyond the plan, and no planned lot is left off.
   claim every line in result.lines {
     before.has(line)
       or if line.is_extra {
-        scope is :ready_now and shipments[line.color].extra.has(line.lot)
+        scope is :ready_now and outcomes[line.color].extra.has(line.lot)
       } else {
-        planned_lots_in(shipments[line.color], scope).has(line.lot)
+        planned_lots_in(outcomes[line.color], scope).has(line.lot)
       }
   }
 
-  claim every color, shipment in shipments {
-    every lot in planned_lots_in(shipment, scope) {
+  claim every color, outcome in outcomes {
+    every lot in planned_lots_in(outcome, scope) {
       lot.count == 0 or is_listed(result.lines, color, lot, false)
     }
   }
 
   var list = if scope is :ready_now { PackingList(shipped.next) } else { copy shipped }
-  for color, shipment in shipments {
+  for color, outcome in outcomes {
     invariant every other: Int, size: Int {
       listed(list.lines, other, size)
         == listed(before, other, size)
-          + if 0 <= other < color { packed(lots_in(shipments[other], scope), size) } else { 0 }
+          + if 0 <= other < color { packed(lots_in(outcomes[other], scope), size) } else { 0 }
     }
 
     match scope {
       :ready_now => {
-        list.add(color, shipment.ready)
-        list.add(color, shipment.extra, is_extra: true)
+        list.add(color, outcome.ready)
+        list.add(color, outcome.extra, is_extra: true)
       }
-      :whole_order => list.add(color, shipment.plan.packing.lots)
+      :whole_order => list.add(color, outcome.plan.packing.lots)
     }
   }
 

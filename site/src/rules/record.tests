@@ -9,8 +9,8 @@ import ./order { Color, Order, Pairs, Percent }
 import ./outcome { work_out }
 import ./recording { without_latest }
 import ./revising { fits_records, revised }
-import ./samples { Drawn, record_some, shipments_of, ticked }
-import ./shipment { Shipment }
+import ./samples { Drawn, record_some, outcomes_of, ticked }
+import ./color_outcome { ColorOutcome }
 
 type Place = Int where 0 <= it <= 3
 type Some = Int where 0 <= it <= 60
@@ -75,8 +75,8 @@ fn all_sent(papers: [Paper], color: Str, size: Str) -> Int {
 }
 
 // A fresh plan counts the extra pairs of all the papers so far, and they go on counting.
-fn papers_counted(order: Order, papers: [Paper], shipment: Shipment, color: Color) -> Int {
-  if kept_for(order, color, shipment.shipped) is none { return papers.size }
+fn papers_counted(order: Order, papers: [Paper], of_color: ColorOutcome, color: Color) -> Int {
+  if kept_for(order, color, of_color.shipped) is none { return papers.size }
   papers[papers.size - 1].counting[plain(color.name)]
 }
 
@@ -146,9 +146,9 @@ fn take_step(edit order: Order, edit papers: List<Paper>, step: Step) {
 fn ship(edit order: Order, edit papers: List<Paper>, counts: [Size]) {
   if counts.sum() == 0 { return }
   var counting = Map<Text, Int>()
-  for at, shipment in shipments_of(order) {
+  for at, of_color in outcomes_of(order) {
     counting[plain(order.colors[at].name)] =
-      papers_counted(order, papers, shipment, order.colors[at])
+      papers_counted(order, papers, of_color, order.colors[at])
   }
 
   order = record_some(order, counts)
@@ -169,25 +169,25 @@ fn expect_rules_hold(order: Order, papers: [Paper]) {
 
   expect outcome.ready_now.first == next
   for at, color in order.colors {
-    shipment = outcome.shipments[at]
-    counted = papers[..papers_counted(order, papers, shipment, color)]
+    of_color = outcome.colors[at]
+    counted = papers[..papers_counted(order, papers, of_color, color)]
     for size, name in order.sizes {
       (planned, extra) =
         (sent_in(papers, color.name, name, false), sent_in(papers, color.name, name, true))
-      ready = shipment.lots().sum(lot => lot.pairs_of(size))
+      ready = of_color.lots().sum(lot => lot.pairs_of(size))
       overage = color.ordered[size] * order.terms.overage.units / 1000
-      expect planned + extra + ready + shipment.leftover[size] == color.finished[size]
+      expect planned + extra + ready + of_color.leftover[size] == color.finished[size]
       expect planned + extra + ready <= color.ordered[size] + overage
 
       // The plan has all that's still owed, and no more.
-      in_plan = shipment.plan.packing.lots.sum(lot => lot.pairs_of(size)) + shipment.remainder[size]
-      owed = color.ordered[size] + shipment.added(size) - planned
+      in_plan = of_color.plan.packing.lots.sum(lot => lot.pairs_of(size)) + of_color.remainder[size]
+      owed = color.ordered[size] + of_color.added(size) - planned
       expect in_plan == max(0, owed - sent_in(counted, color.name, name, true))
 
       // Rounding adds to one carton in all, and to a shipped one only if it shipped while ticked.
-      earlier = shipment.added_earlier[size]
-      expect 2 * shipment.added(size) <= order.terms.single_size_pairs and earlier <= planned
-      expect earlier == 0 or shipment.plan.added[size] == 0
+      earlier = of_color.added_earlier[size]
+      expect 2 * of_color.added(size) <= order.terms.single_size_pairs and earlier <= planned
+      expect earlier == 0 or of_color.plan.added[size] == 0
       expect earlier == 0 or order.records.any(record => record.terms.rounds_up)
     }
   }
@@ -198,8 +198,8 @@ fn expect_rules_hold(order: Order, papers: [Paper]) {
 // in the plan.
 fn expect_box_only_rounds(order: Order, papers: [Paper]) {
   unticked = ticked(order, is_on: false)
-  (per_carton, plain) = (order.terms.single_size_pairs, shipments_of(unticked))
-  for at, rounded in shipments_of(ticked(unticked)) {
+  (per_carton, plain) = (order.terms.single_size_pairs, outcomes_of(unticked))
+  for at, rounded in outcomes_of(ticked(unticked)) {
     color = order.colors[at]
     uncounted = papers[papers_counted(order, papers, rounded, color)..]
     var lots = copy plain[at].plan.packing.lots, left = copy plain[at].remainder

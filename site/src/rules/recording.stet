@@ -76,7 +76,7 @@ pub fn with_record(order: Order, counts: [Size], date: time.Date, reference: Str
     first: taken.first,
     lines: taken.lines,
     rests: List.filled_by(colors.size, at => {
-      rest_after(outcome.shipments[at], taken.lines.filter(line => line.color == at))
+      rest_after(outcome.colors[at], taken.lines.filter(line => line.color == at))
     }),
   }
 

@@ -3,16 +3,14 @@ import ./document { record_document }
 import ./example { example_order }
 import ./merging { with_sizes }
 import ./order { Order, Pairs, Percent, max_pairs }
-import ./samples {
-  Drawn, ready, record_all, record_some, shipments_of, ticked, uneven_order, whole,
-}
+import ./samples { Drawn, ready, record_all, record_some, outcomes_of, ticked, uneven_order, whole }
 import ./shortage { Scarcity, next_run, scarce_sizes }
 
 fn added(order: Order) -> List<Size> {
-  positions(order.sizes.size).map(size => shipments_of(order)[0].added(size))
+  positions(order.sizes.size).map(size => outcomes_of(order)[0].added(size))
 }
 
-fn remainder(order: Order) -> List<Size> { shipments_of(order)[0].remainder }
+fn remainder(order: Order) -> List<Size> { outcomes_of(order)[0].remainder }
 
 fn without_mixes(take ordered: List<Pairs>, per_carton: Int, overage: Percent) -> Order {
   var order = ticked(uneven_order())
@@ -33,20 +31,20 @@ test "a remainder of half a carton or more is rounded up, but only if the box is
 }
 
 test "a rounded-up carton is held, and counts in the shortage" {
-  shipments = shipments_of(ticked(uneven_order(finished: [34, 53, 30])))
-  expect (cartons_in(shipments[0].lots()), cartons_in(shipments[0].held)) == (8, 2)
-  expect shipments[0].leftover.sum() == 21
-  expect scarce_sizes(shipments) == [
+  outcomes = outcomes_of(ticked(uneven_order(finished: [34, 53, 30])))
+  expect (cartons_in(outcomes[0].lots()), cartons_in(outcomes[0].held)) == (8, 2)
+  expect outcomes[0].leftover.sum() == 21
+  expect scarce_sizes(outcomes) == [
     Scarcity { color: 0, size: 0, short: 2, holds_up: 1 },
     Scarcity { color: 0, size: 2, short: 6, holds_up: 1 },
   ]
-  run = next_run(shipments, 8)
+  run = next_run(outcomes, 8)
   expect run.jobs.map(job => (job.size, job.pairs)) == [(0, 2), (2, 6)] and run.freed == [2]
 }
 
 test "it ships as a planned carton, and not as an extra one" {
   order = uneven_order(finished: [36, 53, 36])
-  expect ready(ticked(order)) == all_ten and shipments_of(ticked(order))[0].leftover.sum() == 5
+  expect ready(ticked(order)) == all_ten and outcomes_of(ticked(order))[0].leftover.sum() == 5
   expect ready(order) == ["1-8 Black 3/6/3", "9-9 Black 12/0/0 extra", "10-10 Black 0/0/12 extra"]
 }
 
@@ -69,21 +67,21 @@ test "nothing is added to a size that has no remainder" {
 }
 
 test "two more pairs of Navy 41 fill a carton in the example" {
-  navy = shipments_of(ticked(example_order()))[2]
+  navy = outcomes_of(ticked(example_order()))[2]
   expect navy.plan.added[5] == 2 and navy.remainder[5] == 0
 }
 
 test "the largest quantity is rounded up, and a run can be worked out for it" {
-  shipments = shipments_of(without_mixes([max_pairs, 0, 0], 10, 1))
-  expect shipments[0].plan.added == [1, 0, 0] and next_run(shipments, 1_000_000).freed == [100_000]
+  outcomes = outcomes_of(without_mixes([max_pairs, 0, 0], 10, 1))
+  expect outcomes[0].plan.added == [1, 0, 0] and next_run(outcomes, 1_000_000).freed == [100_000]
 }
 
 test "ticking the box only adds a carton to the sizes that have half of one, and room for it" (
   drawn: Drawn,
 ) {
   order = ticked(drawn.order(), is_on: false)
-  (per_carton, plain) = (order.terms.single_size_pairs, shipments_of(order))
-  for at, rounded in shipments_of(ticked(order)) {
+  (per_carton, plain) = (order.terms.single_size_pairs, outcomes_of(order))
+  for at, rounded in outcomes_of(ticked(order)) {
     var lots = copy plain[at].plan.packing.lots, left = copy plain[at].remainder
     for size, ordered in order.colors[at].ordered {
       if 2 * left[size] < per_carton { continue }
@@ -126,9 +124,9 @@ test "unticking the box after the last shipment leaves the remainder as it was" 
 
 test "ticking the box after a shipment rounds up what's left to plan" {
   order = record_all(uneven_order(finished: [24, 48, 24]))
-  shipment = shipments_of(ticked(order))[0]
+  outcome = outcomes_of(ticked(order))[0]
   expect whole(ticked(order)) == all_ten
-  expect (cartons_in(shipment.held), shipment.total_short()) == (2, 24)
+  expect (cartons_in(outcome.held), outcome.total_short()) == (2, 24)
   expect whole(order) == ["1-8 Black 3/6/3"] and remainder(order) == [10, 5, 6]
 }
 
@@ -164,7 +162,7 @@ test "a change of overage after a shipment decides what's rounded up" {
 test "a color that's planned afresh counts all of a shipped carton toward its order" {
   var order = after_one_carton()
   order.colors[0].ordered[1] = 54
-  expect shipments_of(order)[0].color.ordered == [22, 54, 30]
+  expect outcomes_of(order)[0].color.ordered == [22, 54, 30]
   expect added(order) == [0, 0, 3] and remainder(order) == [1, 0, 0]
 }
 

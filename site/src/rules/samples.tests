@@ -4,7 +4,7 @@ import ./order { Assortment, CartonNumber, Color, Heading, Order, Pairs, Percent
 import ./outcome { work_out }
 import ./packing_list { Line }
 import ./recording { with_record }
-import ./shipment { Shipment }
+import ./color_outcome { ColorOutcome }
 
 // Three sizes, with assortments of 1-2-1 and 0-2-2, and six pairs to a single-size carton.
 pub fn small_order(
@@ -114,12 +114,12 @@ pub fn record_all(order: Order) -> Order {
   record_some(order, work_out(order).ready_now.lines.map(line => line.lot.count))
 }
 
-pub fn shipments_of(order: Order) -> List<Shipment> { work_out(order).shipments }
+pub fn outcomes_of(order: Order) -> List<ColorOutcome> { work_out(order).colors }
 
 // The pairs that are left to plan, and those that rounding adds to them.
-pub fn all_to_make(shipment: Shipment) -> List<Pairs> {
-  ordered = shipment.color.ordered
-  List.filled_by(ordered.size, size => Pairs(ordered[size] + shipment.plan.added[size]))
+pub fn all_to_make(outcome: ColorOutcome) -> List<Pairs> {
+  ordered = outcome.color.ordered
+  List.filled_by(ordered.size, size => Pairs(ordered[size] + outcome.plan.added[size]))
 }
 
 // Each line in short, as in "1-5 Black 3/6/3".

@@ -2,20 +2,20 @@
 import ./batches { Job, exceeds, has_no_repeats, jobs_for, makes, sorted_batches }
 import ./cartons { Lot, cartons_in }
 import ./order { as_stock }
-import ./shipment { Shipment, short_in }
+import ./color_outcome { ColorOutcome, short_in }
 
 // `holds_up` is how many planned cartons couldn't ship even if every other size were complete.
 pub data Scarcity { color: Size, size: Size, short: Size, holds_up: Int }
 
 // Each size that the planned cartons are short of, with the one that holds up the most first.
-pub fn scarce_sizes(shipments: [Shipment]) -> List<Scarcity> {
+pub fn scarce_sizes(outcomes: [ColorOutcome]) -> List<Scarcity> {
   claim every it in result {
-    it.short > 0 and it.short == short_in(shipments, it.color, it.size)
+    it.short > 0 and it.short == short_in(outcomes, it.color, it.size)
   }
 
-  claim every color, shipment in shipments {
-    every size in 0..shipment.leftover.size {
-      short_in(shipments, color, size) == 0
+  claim every color, outcome in outcomes {
+    every size in 0..outcome.leftover.size {
+      short_in(outcomes, color, size) == 0
         or any it in result { it.color == color and it.size == size }
     }
   }
@@ -23,11 +23,11 @@ pub fn scarce_sizes(shipments: [Shipment]) -> List<Scarcity> {
   claim every at in 1..result.size { result[at - 1].holds_up >= result[at].holds_up }
 
   var found = List<Scarcity>()
-  for color, shipment in shipments {
-    for size in 0..shipment.leftover.size {
-      short = shipment.short(size)
+  for color, outcome in outcomes {
+    for size in 0..outcome.leftover.size {
+      short = outcome.short(size)
       if short == 0 { continue }
-      holds_up = fewest_to_hold(shipment.plan.packing.lots, size, short)
+      holds_up = fewest_to_hold(outcome.plan.packing.lots, size, short)
       found.push(Scarcity { color, size, short, holds_up })
     }
   }
@@ -53,41 +53,41 @@ fn fewest_to_hold(lots: [Lot], size: Size, short: Size) -> Int {
 pub data Run { jobs: List<Job>, freed: List<Int> }
 
 // Spends at most `capacity` pairs on the held cartons, starting with those that lack the fewest.
-pub fn next_run(shipments: [Shipment], capacity: Size) -> Run {
+pub fn next_run(outcomes: [ColorOutcome], capacity: Size) -> Run {
   spec unspent = capacity - result.jobs.sum(job => job.pairs)
   claim unspent >= 0
-  claim has_no_repeats(result.jobs) and result.freed.size == shipments.size
-  claim every job in result.jobs { 0 < job.pairs <= short_in(shipments, job.color, job.size) }
+  claim has_no_repeats(result.jobs) and result.freed.size == outcomes.size
+  claim every job in result.jobs { 0 < job.pairs <= short_in(outcomes, job.color, job.size) }
 
   // It never has the factory make a pair that wasn't ordered, or added by rounding.
   claim every job in result.jobs {
-    spec color = shipments[job.color].color
+    spec color = outcomes[job.color].color
     job.size < color.ordered.size
       and color.finished[job.size] + job.pairs
-        <= color.ordered[job.size] + shipments[job.color].plan.added[job.size]
+        <= color.ordered[job.size] + outcomes[job.color].plan.added[job.size]
   }
 
   // It makes all that's short, unless the capacity that's left is less than some held carton.
-  claim (any shipment in shipments { exceeds(shipment.held, unspent) })
-    or every color, shipment in shipments {
-      every size in 0..shipment.leftover.size {
-        makes(result.jobs, color, size, short_in(shipments, color, size))
+  claim (any outcome in outcomes { exceeds(outcome.held, unspent) })
+    or every color, outcome in outcomes {
+      every size in 0..outcome.leftover.size {
+        makes(result.jobs, color, size, short_in(outcomes, color, size))
       }
     }
 
-  jobs = jobs_for(sorted_batches(shipments), capacity)
-  freed = List.filled_by(shipments.size, color => {
-    cartons_freed(shipments[color], jobs.filter(job => job.color == color))
+  jobs = jobs_for(sorted_batches(outcomes), capacity)
+  freed = List.filled_by(outcomes.size, color => {
+    cartons_freed(outcomes[color], jobs.filter(job => job.color == color))
   })
 
   Run { jobs, freed }
 }
 
 // Fills the plan afresh, so that this is just what the page will show once the pairs are entered.
-fn cartons_freed(shipment: Shipment, jobs: [Job]) -> Int {
+fn cartons_freed(outcome: ColorOutcome, jobs: [Job]) -> Int {
   if jobs.is_empty() { return 0 }
-  var finished = as_stock(shipment.color.finished)
+  var finished = as_stock(outcome.color.finished)
   for job in jobs { finished[job.size] += job.pairs }
 
-  shipment.ready_with(finished) - cartons_in(shipment.ready)
+  outcome.ready_with(finished) - cartons_in(outcome.ready)
 }

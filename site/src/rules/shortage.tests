@@ -1,11 +1,11 @@
 import ./order { Color, Order, Pairs }
-import ./samples { Drawn, all_to_make, shipments_of, small_order }
-import ./shipment { ship_color }
+import ./samples { Drawn, all_to_make, outcomes_of, small_order }
+import ./color_outcome { work_out_color }
 import ./unshipped { Shipped }
 
 type Some = Int where 0 <= it <= 40
 
-fn run_of(order: Order, capacity: Size) -> Run { next_run(shipments_of(order), capacity) }
+fn run_of(order: Order, capacity: Size) -> Run { next_run(outcomes_of(order), capacity) }
 
 // Black is planned as ten of A and two cartons of size 38, and Red as four of B.
 fn two_colors() -> Order {
@@ -15,7 +15,7 @@ fn two_colors() -> Order {
 }
 
 test "sizes are ranked by the cartons that they hold up, and not by their missing pairs" {
-  expect scarce_sizes(shipments_of(two_colors())) == [
+  expect scarce_sizes(outcomes_of(two_colors())) == [
     Scarcity { color: 0, size: 1, short: 13, holds_up: 7 },
     Scarcity { color: 1, size: 2, short: 5, holds_up: 3 },
     Scarcity { color: 0, size: 0, short: 7, holds_up: 2 },
@@ -23,7 +23,7 @@ test "sizes are ranked by the cartons that they hold up, and not by their missin
 }
 
 test "a size that only lacks its remainder isn't scarce" {
-  expect scarce_sizes(shipments_of(small_order([23, 20, 10], [22, 20, 10]))).is_empty()
+  expect scarce_sizes(outcomes_of(small_order([23, 20, 10], [22, 20, 10]))).is_empty()
 }
 
 test "the cartons that lack the fewest pairs are completed first, in any color" {
@@ -43,16 +43,15 @@ test "a run is within its capacity, and only makes what's short" (
   capacity: Some,
 ) {
   order = small_order(ordered.map(pairs => Pairs(pairs)), finished.map(pairs => Pairs(pairs)))
-  shipment = shipments_of(order)[0]
+  outcome = outcomes_of(order)[0]
   run = run_of(order, Size(capacity))
   expect run.jobs.sum(job => job.pairs) <= capacity
-  expect run.jobs.all(job => 0 < job.pairs <= shipment.short(job.size))
+  expect run.jobs.all(job => 0 < job.pairs <= outcome.short(job.size))
   expect run.jobs.is_empty() == (run.freed == [0])
 
   whole = run_of(order, 1000)
-  expect whole.freed == [cartons_in(shipment.held)]
-  expect whole.jobs.sum(job => job.pairs)
-    == scarce_sizes([shipment]).sum(scarcity => scarcity.short)
+  expect whole.freed == [cartons_in(outcome.held)]
+  expect whole.jobs.sum(job => job.pairs) == scarce_sizes([outcome]).sum(scarcity => scarcity.short)
 }
 
 test "a size holds up as many cartons as wait when it alone is short" (
@@ -61,12 +60,11 @@ test "a size holds up as many cartons as wait when it alone is short" (
 ) {
   pairs = ordered.map(count => Pairs(count))
   for scarcity in scarce_sizes(
-    shipments_of(small_order(pairs, finished.map(count => Pairs(count))))
+    outcomes_of(small_order(pairs, finished.map(count => Pairs(count))))
   ) {
     var others_complete = copy pairs
     others_complete[scarcity.size] = finished[scarcity.size]
-    expect cartons_in(shipments_of(small_order(pairs, others_complete))[0].held)
-      == scarcity.holds_up
+    expect cartons_in(outcomes_of(small_order(pairs, others_complete))[0].held) == scarcity.holds_up
   }
 }
 
@@ -81,8 +79,8 @@ fn after_making(order: Order, jobs: [Job]) -> Order {
 
 test "in any color, a run frees what it promised" (drawn: Drawn, capacity: Capacity) {
   order = drawn.order()
-  (before, run) = (shipments_of(order), run_of(order, Size(capacity)))
-  for color, after in shipments_of(after_making(order, run.jobs)) {
+  (before, run) = (outcomes_of(order), run_of(order, Size(capacity)))
+  for color, after in outcomes_of(after_making(order, run.jobs)) {
     expect run.freed[color] == cartons_in(before[color].held) - cartons_in(after.held)
     expect (run.freed[color] > 0) == run.jobs.any(job => job.color == color)
   }
@@ -90,19 +88,19 @@ test "in any color, a run frees what it promised" (drawn: Drawn, capacity: Capac
 
 test "a run that's as large as the shortage ends it in every color" (drawn: Drawn) {
   order = drawn.order()
-  short = shipments_of(order).sum(shipment => shipment.total_short())
+  short = outcomes_of(order).sum(outcome => outcome.total_short())
   jobs = run_of(order, Size(short)).jobs
   expect jobs.sum(job => job.pairs) == short
-  expect shipments_of(after_making(order, jobs)).all(shipment => cartons_in(shipment.held) == 0)
+  expect outcomes_of(after_making(order, jobs)).all(outcome => cartons_in(outcome.held) == 0)
 }
 
 // Completes one carton at a time, always one that lacks the fewest pairs. It has no answer if two
 // different cartons of one color tie for that, since either may then be taken.
-fn plain_run(shipments: [Shipment], capacity: Int) -> Map<(Size, Size), Int>? {
-  var stock = shipments.map(shipment => shipment.leftover.map(pairs => Int(pairs)))
+fn plain_run(outcomes: [ColorOutcome], capacity: Int) -> Map<(Size, Size), Int>? {
+  var stock = outcomes.map(outcome => outcome.leftover.map(pairs => Int(pairs)))
   var waiting = List<(Size, List<Size>)>(), made = Map<(Size, Size), Int>()
-  for color, shipment in shipments {
-    for lot in shipment.held {
+  for color, outcome in outcomes {
+    for lot in outcome.held {
       waiting.append(List.filled(lot.count, (color, lot.carton.pairs)))
     }
   }
@@ -135,18 +133,18 @@ test "a run makes the same pairs as completing one carton at a time" (
   capacity: Capacity,
 ) {
   order = drawn.order()
-  made = plain_run(shipments_of(order), capacity) else return
+  made = plain_run(outcomes_of(order), capacity) else return
   expect run_of(order, Size(capacity)).jobs.map(job => ((job.color, job.size), Int(job.pairs)))
     == made.map((place, pairs) => (place, pairs))
 }
 
 test "in any color and mix, a size holds up what it alone would" (drawn: Drawn) {
   order = drawn.order()
-  for it in scarce_sizes(shipments_of(order)) {
+  for it in scarce_sizes(outcomes_of(order)) {
     color = order.colors[it.color]
-    var finished = all_to_make(shipments_of(order)[it.color])
+    var finished = all_to_make(outcomes_of(order)[it.color])
     finished[it.size] = color.finished[it.size]
-    expect cartons_in(ship_color(order, Color { ..color, finished }, Shipped {}).held)
+    expect cartons_in(work_out_color(order, Color { ..color, finished }, Shipped {}).held)
       == it.holds_up
   }
 }

@@ -3,7 +3,7 @@ import messages
 import ../desk
 import ../rules/cartons { Carton, Lot, cartons_in, pairs_in, positions, total_pairs }
 import ../rules/order { Color, Order }
-import ../rules/shipment { Shipment }
+import ../rules/color_outcome { ColorOutcome }
 import ./carton_wall { CartonWall, Shelf, Stack }
 import ./figures { Figure, Figures }
 import ./sheet { Cell, Row, Sheet }
@@ -38,10 +38,10 @@ table Say                         | text: Literal? {
 Say is translated
 
 pub view PlanFigures() {
-  lots = desk.outcome.shipments.flat_map(shipment => shipment.planned())
+  lots = desk.outcome.colors.flat_map(color => color.planned())
   assorted = lots.filter(lot => lot.is_assorted())
   single = lots.filter(lot => not lot.is_assorted())
-  remainder = desk.outcome.shipments.sum(shipment => shipment.remainder.sum())
+  remainder = desk.outcome.colors.sum(color => color.remainder.sum())
 
   <Figures
     figures={
@@ -67,35 +67,35 @@ pub view PlanFigures() {
           detail: say(:in_no_carton),
           tone: :warning,
         },
-      ] + added_figure(desk.order, desk.outcome.shipments)
+      ] + added_figure(desk.order, desk.outcome.colors)
     }
   />
 }
 
-fn added_figure(order: Order, shipments: [Shipment]) -> List<Figure> {
+fn added_figure(order: Order, colors: [ColorOutcome]) -> List<Figure> {
   if not order.terms.rounds_up { return [] }
-  count = shipments.sum(shipment => added_pairs(order, shipment).sum())
+  count = colors.sum(color => added_pairs(order, color).sum())
   [Figure { label: say(:added), count, detail: say(:added_detail) }]
 }
 
 // Once the box is unticked, a rounded-up carton that has shipped is simply beyond the order.
-fn added_pairs(order: Order, shipment: Shipment) -> List<Int> {
+fn added_pairs(order: Order, outcome: ColorOutcome) -> List<Int> {
   positions(order.sizes.size)
-    .map(size => if order.terms.rounds_up { Int(shipment.added(size)) } else { 0 })
+    .map(size => if order.terms.rounds_up { Int(outcome.added(size)) } else { 0 })
 }
 
 pub view PlanWall() {
   <section class="panel">
     <header><hgroup><h2>{say(:plan)}</h2><p>{say(:plan_hint)}</p></hgroup></header>
-    <CartonWall shelves={desk.outcome.shipments.map(shipment => shelf(desk.order, shipment))}/>
-    if desk.outcome.shipments.any(shipment => not shipment.plan.is_best) {
+    <CartonWall shelves={desk.outcome.colors.map(color => shelf(desk.order, color))}/>
+    if desk.outcome.colors.any(color => not color.plan.is_best) {
       <p class="alert warning">{say(:unsure)}</p>
     }
   </section>
 }
 
-fn shelf(order: Order, shipment: Shipment) -> Shelf {
-  lots = shipment.planned()
+fn shelf(order: Order, outcome: ColorOutcome) -> Shelf {
+  lots = outcome.planned()
   var stacks = List<Stack>()
   for at, assortment in order.assortments {
     count = cartons_in(lots.filter(lot => lot.carton.kind == :assorted(at)))
@@ -107,8 +107,8 @@ fn shelf(order: Order, shipment: Shipment) -> Shelf {
   singles = cartons_in(lots.filter(lot => not lot.is_assorted()))
   stacks.push(Stack { look: :single, label: say(:single_size), count: singles })
   Shelf {
-    name: shipment.color.name,
-    summary: say(:shelf(cartons_in(lots), shipment.remainder.sum())),
+    name: outcome.color.name,
+    summary: say(:shelf(cartons_in(lots), outcome.remainder.sum())),
     stacks,
   }
 }
@@ -117,7 +117,7 @@ pub view Breakdown() {
   live headings =
     [sheet.words(say(:color))] + sheet.figures(desk.order.sizes + [say(:pairs), say(:cartons)])
   live rows = positions(desk.order.colors.size).flat_map(at => {
-    breakdown_rows(desk.order, desk.order.colors[at], desk.outcome.shipments[at])
+    breakdown_rows(desk.order, desk.order.colors[at], desk.outcome.colors[at])
   })
 
   hint: Say = if desk.order.terms.rounds_up { :rounded_hint } else { :breakdown_hint }
@@ -128,8 +128,8 @@ pub view Breakdown() {
   </section>
 }
 
-fn breakdown_rows(order: Order, color: Color, shipment: Shipment) -> List<Row> {
-  (lots, sizes) = (shipment.planned().filter(lot => lot.count > 0), order.sizes.size)
+fn breakdown_rows(order: Order, color: Color, outcome: ColorOutcome) -> List<Row> {
+  (lots, sizes) = (outcome.planned().filter(lot => lot.count > 0), order.sizes.size)
   ordered = sheet.numbers(color.ordered.map(pairs => Int(pairs)))
   var rows: List<Row> = [
     Row {
@@ -138,7 +138,7 @@ fn breakdown_rows(order: Order, color: Color, shipment: Shipment) -> List<Row> {
     },
   ]
 
-  added = added_pairs(order, shipment)
+  added = added_pairs(order, outcome)
   rows.append(gap_row(Cell { text: say(:added) }, added))
   for at, assortment in order.assortments {
     alike = lots.filter(lot => lot.carton.kind == :assorted(at))
@@ -147,7 +147,7 @@ fn breakdown_rows(order: Order, color: Color, shipment: Shipment) -> List<Row> {
     }
   }
 
-  for carton in Set<Carton>.of(shipment.shipped.planned.map(lot => lot.carton)) {
+  for carton in Set<Carton>.of(outcome.shipped.planned.map(lot => lot.carton)) {
     :former(name) = carton.kind else continue
     alike = lots.filter(lot => lot.carton == carton)
     rows.push(lots_row(Cell { text: say(:former(name)), look: :shipped }, alike, sizes))
@@ -159,12 +159,11 @@ fn breakdown_rows(order: Order, color: Color, shipment: Shipment) -> List<Row> {
   }
 
   // A revision can leave the plan with fewer pairs than are ordered, or more.
-  gaps = positions(sizes).map(
-    size => color.ordered[size] + added[size] - pairs_in(lots, size) - shipment.remainder[size]
-  )
+  gaps = positions(sizes)
+    .map(size => color.ordered[size] + added[size] - pairs_in(lots, size) - outcome.remainder[size])
   rows.append(gap_row(Cell { text: say(:counted), look: :extra }, gaps.map(gap => max(gap, 0))))
   rows.append(gap_row(Cell { text: say(:beyond), look: :shipped }, gaps.map(gap => min(gap, 0))))
-  remainder = sheet.numbers(shipment.remainder.map(pairs => Int(pairs)), :warning)
+  remainder = sheet.numbers(outcome.remainder.map(pairs => Int(pairs)), :warning)
   rows + [Row { cells: [Cell { text: say(:remainder), look: :loose }] + remainder }]
 }
 

@@ -4,13 +4,13 @@ import messages
 import ../desk
 import ../rules/cartons { cartons_in, total_pairs }
 import ../rules/order { Color, Terms }
-import ../rules/shipment { Shipment }
+import ../rules/color_outcome { ColorOutcome }
 import ./carton_wall { CartonWall, Shelf, Stack }
 import ./figures { Figure, Figures }
 import ./pairs_grid { Entry, PairsGrid, PairsRow }
 import ./paste_dialog { PasteDialog }
 import ./sheet { Cell }
-import ./shipment_tables { Balance, HeldCartons }
+import ./production_tables { Balance, HeldCartons }
 import ./shortage_panels { MakeFirst, ScarceSizes }
 
 table Say                         | text: Literal? {
@@ -55,17 +55,17 @@ pub view ProductionScreen() {
 }
 
 view ProductionFigures() {
-  shipments = desk.outcome.shipments
-  leaving = shipments.flat_map(shipment => shipment.lots())
-  planned = shipments.sum(shipment => cartons_in(shipment.planned()))
-  held = shipments.sum(shipment => cartons_in(shipment.held))
-  extra = shipments.sum(shipment => cartons_in(shipment.extra))
-  short = shipments.sum(shipment => shipment.total_short())
-  leftover = shipments.sum(shipment => shipment.leftover.sum())
+  colors = desk.outcome.colors
+  leaving = colors.flat_map(color => color.lots())
+  planned = colors.sum(color => cartons_in(color.planned()))
+  held = colors.sum(color => cartons_in(color.held))
+  extra = colors.sum(color => cartons_in(color.extra))
+  short = colors.sum(color => color.total_short())
+  leftover = colors.sum(color => color.leftover.sum())
 
   <Figures
     figures={
-      shipped_figure(shipments) + [
+      shipped_figure(colors) + [
         Figure {
           label: say(:can_ship),
           count: cartons_in(leaving),
@@ -89,10 +89,10 @@ view ProductionFigures() {
   />
 }
 
-fn shipped_figure(shipments: [Shipment]) -> List<Figure> {
-  lots = shipments.flat_map(shipment => shipment.shipped.lots())
+fn shipped_figure(colors: [ColorOutcome]) -> List<Figure> {
+  lots = colors.flat_map(color => color.shipped.lots())
   if lots.is_empty() { return [] }
-  extra = shipments.sum(shipment => cartons_in(shipment.shipped.extra))
+  extra = colors.sum(color => cartons_in(color.shipped.extra))
   detail = say(:holding(total_pairs(lots), extra))
   [Figure { label: say(:shipped_cartons), count: cartons_in(lots), detail }]
 }
@@ -100,7 +100,7 @@ fn shipped_figure(shipments: [Shipment]) -> List<Figure> {
 view FinishedPairs() {
   var is_pasting = false
   live rows = List.filled_by(desk.order.colors.size, at => {
-    finished_row(desk.order.colors[at], desk.order.terms, desk.outcome.shipments[at])
+    finished_row(desk.order.colors[at], desk.order.terms, desk.outcome.colors[at])
   })
 
   fn enter(entries: [Entry]) {
@@ -130,17 +130,17 @@ view FinishedPairs() {
   </section>
 }
 
-fn finished_row(color: Color, terms: Terms, shipment: Shipment) -> PairsRow {
+fn finished_row(color: Color, terms: Terms, outcome: ColorOutcome) -> PairsRow {
   PairsRow {
     name: color.name,
     pairs: color.finished,
-    marks: List.filled_by(color.finished.size, size => mark(color, terms, shipment, size)),
+    marks: List.filled_by(color.finished.size, size => mark(color, terms, outcome, size)),
   }
 }
 
-fn mark(color: Color, terms: Terms, shipment: Shipment, size: Size) -> Cell {
+fn mark(color: Color, terms: Terms, outcome: ColorOutcome, size: Size) -> Cell {
   ordered = color.ordered[size]
-  short = shipment.short(size)
+  short = outcome.short(size)
   too_many = Int(color.finished[size]) - terms.allowed(ordered)
   if short > 0 {
     return Cell { text: "", tone: :danger, note: say(:short(short)) }
@@ -154,24 +154,24 @@ fn mark(color: Color, terms: Terms, shipment: Shipment, size: Size) -> Cell {
 }
 
 view ShippingWall() {
-  live shipments = desk.outcome.shipments
+  live colors = desk.outcome.colors
   live shelves =
-    List.filled_by(@shipments.size, at => shelf(@shipments[at], shortage_panels.run.freed[at]))
+    List.filled_by(@colors.size, at => shelf(@colors[at], shortage_panels.run.freed[at]))
 
   <section class="panel">
     <header><h2>{say(:wall)}</h2></header>
     <CartonWall shelves={@shelves}/>
-    if @shipments.any(shipment => not shipment.is_best) {
+    if @colors.any(color => not color.is_best) {
       <p class="alert warning">{say(:unsure)}</p>
     }
   </section>
 }
 
-fn shelf(shipment: Shipment, freed: Int) -> Shelf {
-  (ready, held) = (cartons_in(shipment.ready), cartons_in(shipment.held))
-  shipped = cartons_in(shipment.shipped.lots())
+fn shelf(outcome: ColorOutcome, freed: Int) -> Shelf {
+  (ready, held) = (cartons_in(outcome.ready), cartons_in(outcome.held))
+  shipped = cartons_in(outcome.shipped.lots())
   Shelf {
-    name: shipment.color.name,
+    name: outcome.color.name,
     summary: say(
       if shipped == 0 {
         :shelf(ready, ready + held)
@@ -186,7 +186,7 @@ fn shelf(shipment: Shipment, freed: Int) -> Shelf {
       Stack { look: :ready, label: say(:ready), count: ready },
       Stack { look: :next, label: say(:next), count: freed },
       Stack { look: :held, label: say(:held), count: held - freed },
-      Stack { look: :extra, label: say(:extra), count: cartons_in(shipment.extra) },
+      Stack { look: :extra, label: say(:extra), count: cartons_in(outcome.extra) },
     ],
   }
 }

@@ -12,7 +12,7 @@ import ../rules/recording { load }
 import ./carton_wall { look_of }
 import ./field { note_look_away, select_all }
 import ./sheet { Cell, Content, Row, Sheet }
-import ./shipment_tables { name_of }
+import ./production_tables { name_of }
 
 table Say                           | text: Literal? {
   title(number: Int)                | `Record shipment {number}`

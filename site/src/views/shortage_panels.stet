@@ -35,7 +35,7 @@ const short_list = 6
 
 var capacity: Size = 60
 
-pub live run = next_run(desk.outcome.shipments, @capacity)
+pub live run = next_run(desk.outcome.colors, @capacity)
 
 fn name_of(order: Order, color: Size, size: Size) -> Text {
   say(:color_size(order.colors[color].name, order.sizes[size]))
@@ -43,7 +43,7 @@ fn name_of(order: Order, color: Size, size: Size) -> Text {
 
 pub view ScarceSizes() {
   var shows_all = false
-  live sizes = scarce_sizes(desk.outcome.shipments)
+  live sizes = scarce_sizes(desk.outcome.colors)
 
   worst = @sizes.first() else return
 
@@ -67,8 +67,8 @@ pub view ScarceSizes() {
 
 pub view MakeFirst() {
   var shows_all = false
-  live short = desk.outcome.shipments.sum(shipment => shipment.total_short())
-  live held = desk.outcome.shipments.sum(shipment => cartons_in(shipment.held))
+  live short = desk.outcome.colors.sum(color => color.total_short())
+  live held = desk.outcome.colors.sum(color => cartons_in(color.held))
   live summary = say(:frees(@run.jobs.sum(job => job.pairs), @run.freed.sum(), @held))
 
   fn copy_list() {

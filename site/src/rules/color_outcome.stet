@@ -10,11 +10,11 @@ import ./rounding { is_rounded, round_up }
 import ./search
 import ./unshipped { Shipped, Unshipped, leaves, shipped_in, unshipped }
 
-// All that's known about one color's next shipment. Its `color`, `room`, `added_earlier` and
+// All that's worked out for one color. Its `color`, `room`, `added_earlier` and
 // `counted` are as in Unshipped, so no other carton than the `shipped` ones has left. `ready` and
 // `held` divide up the plan, lot for lot. `extra` has the cartons beyond the plan that the overage
 // allows, and `leftover` the finished pairs that are in no carton.
-pub type Shipment {
+pub type ColorOutcome {
   pub readonly shipped: Shipped,
   pub readonly color: Color,
   pub readonly room: List<Size>,
@@ -52,12 +52,12 @@ pub spec fn shortfall(plan: Plan, color: Color, size: Int) -> Int {
   }
 }
 
-pub spec fn short_in(shipments: [Shipment], color: Int, size: Int) -> Int {
-  if shipments.get(color) is some(it) { shortfall(it.plan, it.color, size) } else { 0 }
+pub spec fn short_in(outcomes: [ColorOutcome], color: Int, size: Int) -> Int {
+  if outcomes.get(color) is some(it) { shortfall(it.plan, it.color, size) } else { 0 }
 }
 
 // The brief's rules, for one color.
-pub spec fn Shipment.keeps_rules(self, order: Order) -> Bool {
+pub spec fn ColorOutcome.keeps_rules(self, order: Order) -> Bool {
   @leftover.size == order.sizes.size
     and is_rounded(@plan, order, @color, @room, @taken)
     and (every lot in @plan.packing.lots { order.approves(@color, lot.carton) })
@@ -70,7 +70,7 @@ pub spec fn Shipment.keeps_rules(self, order: Order) -> Bool {
 
 // A planned carton is only held if the leftover pairs can't fill it, in a size that has fewer pairs
 // finished than the plan needs.
-pub spec fn Shipment.holds_only_unfillable(self) -> Bool {
+pub spec fn ColorOutcome.holds_only_unfillable(self) -> Bool {
   every lot in @held {
     lot.count == 0 or any size in 0..@leftover.size {
       @leftover[size] < lot.carton.pairs_of(size)
@@ -82,7 +82,7 @@ pub spec fn Shipment.holds_only_unfillable(self) -> Bool {
 
 // Extra cartons never take a pair that a held carton is waiting with, and never use up the
 // allowance that it will need when it follows them.
-pub spec fn Shipment.extra_leaves_enough(self) -> Bool {
+pub spec fn ColorOutcome.extra_leaves_enough(self) -> Bool {
   every size in 0..@leftover.size {
     whole = packed(@plan.packing.lots, size) + packed(@extra, size)
     (packed(@extra, size) == 0 or whole <= @color.finished[size]) and whole <= @room[size]
@@ -90,7 +90,7 @@ pub spec fn Shipment.extra_leaves_enough(self) -> Bool {
 }
 
 // One more extra carton of any kind would need pairs that aren't finished, or exceed the overage.
-pub spec fn Shipment.has_all_extra(self) -> Bool {
+pub spec fn ColorOutcome.has_all_extra(self) -> Bool {
   every lot in @plan.packing.lots {
     not lot.carton.has_pairs() or any size in 0..@leftover.size {
       whole = packed(@plan.packing.lots, size) + packed(@extra, size) + lot.carton.pairs_of(size)
@@ -107,7 +107,7 @@ pub spec fn is_finished(color: Color, plan: Plan) -> Bool {
 }
 
 // All of the rules above, together.
-pub spec fn Shipment.is_sound(self, order: Order) -> Bool {
+pub spec fn ColorOutcome.is_sound(self, order: Order) -> Bool {
   @keeps_rules(order)
     and divides(@plan.packing.lots, @ready, @held)
     and @plan.is_full(order, @color)
@@ -118,15 +118,15 @@ pub spec fn Shipment.is_sound(self, order: Order) -> Bool {
     and @has_all_extra()
 }
 
-// Whether the shipment is of what the shipped pairs leave of this color.
-pub spec fn Shipment.is_rest_of(self, order: Order, color: Color) -> Bool {
+// Whether this is of what the shipped pairs leave of this color.
+pub spec fn ColorOutcome.is_rest_of(self, order: Order, color: Color) -> Bool {
   left = Unshipped { color: @color, room: @room, added_earlier: @added_earlier, counted: @counted }
   leaves(color, order.terms, @shipped, left) and are_recorded(@added_earlier, order, color)
 }
 
 // A fresh plan counts every shipped pair toward the order, and a kept one those that counted at the
 // latest shipment. Rounding sets the other extra pairs against the remainder.
-pub spec fn Shipment.counts_extra(self, order: Order, color: Color) -> Bool {
+pub spec fn ColorOutcome.counts_extra(self, order: Order, color: Color) -> Bool {
   kept = kept_for(order, color, @shipped)
   (kept is none or were_counted(@counted, order, color)) and every size in 0..order.sizes.size {
     uncounted = packed(@shipped.extra, size) - @counted[size]
@@ -141,7 +141,7 @@ fn stays_rounded(order: Order, kept: Kept?, size: Int) -> Bool {
   order.has_shipped_since_tick() and kept is some(it) and it.added[size] > 0
 }
 
-pub fn ship_color(order: Order, color: Color, shipped: Shipped) -> Shipment {
+pub fn work_out_color(order: Order, color: Color, shipped: Shipped) -> ColorOutcome {
   require color.ordered.size == order.sizes.size and color.finished.size == order.sizes.size
   claim result.shipped == shipped and result.is_rest_of(order, color)
   claim result.is_sound(order) and result.counts_extra(order, color)
@@ -160,13 +160,19 @@ pub fn ship_color(order: Order, color: Color, shipped: Shipped) -> Shipment {
 }
 
 // How many planned cartons would be ready if these were the finished pairs that haven't shipped.
-pub fn Shipment.ready_with(self, finished: [Size]) -> Int {
+pub fn ColorOutcome.ready_with(self, finished: [Size]) -> Int {
   lots = @plan.packing.lots
   for_plan = List.filled_by(finished.size, size => Size(min(finished[size], pairs_in(lots, size))))
   cartons_in(most_cartons(for_plan, lots, none).0.lots)
 }
 
-fn fill(order: Order, shipped: Shipped, left: Unshipped, taken: [Size], kept: Kept?) -> Shipment {
+fn fill(
+  order: Order,
+  shipped: Shipped,
+  left: Unshipped,
+  taken: [Size],
+  kept: Kept?,
+) -> ColorOutcome {
   proved require left.room.size == order.sizes.size
   proved require every size, pairs in left.color.ordered { pairs <= left.room[size] }
   claim result.shipped == shipped and result.color == left.color and result.room == left.room
@@ -257,7 +263,7 @@ fn fill(order: Order, shipped: Shipped, left: Unshipped, taken: [Size], kept: Ke
     most > color.finished[size] or most > room[size]
   }
 
-  Shipment {
+  ColorOutcome {
     shipped,
     color,
     room,
@@ -299,48 +305,48 @@ fn most_cartons(stock: [Size], limits: [Lot], kept: read Counts?) -> (Packing, B
 }
 
 // `shipped` has the cartons of the order's earlier shipments.
-pub fn ship(order: Order, shipped: [Line]) -> List<Shipment> {
+pub fn work_out_colors(order: Order, shipped: [Line]) -> List<ColorOutcome> {
   claim result.size == order.colors.size
-  claim every at, shipment in result {
-    shipment.is_rest_of(order, order.colors[at]) and shipment.is_sound(order)
+  claim every at, outcome in result {
+    outcome.is_rest_of(order, order.colors[at]) and outcome.is_sound(order)
   }
 
-  claim every at, shipment in result { shipment.counts_extra(order, order.colors[at]) }
-  claim every shipment in result {
-    not order.records.is_empty() or shipment.remainder == shipment.plan.packing.leftover
+  claim every at, outcome in result { outcome.counts_extra(order, order.colors[at]) }
+  claim every outcome in result {
+    not order.records.is_empty() or outcome.remainder == outcome.plan.packing.leftover
   }
 
-  claim every at, shipment in result {
+  claim every at, outcome in result {
     every size: Int {
-      packed(shipment.shipped.planned, size) + packed(shipment.shipped.extra, size)
+      packed(outcome.shipped.planned, size) + packed(outcome.shipped.extra, size)
         == listed(shipped, at, size)
     }
   }
 
   List.filled_by(
     order.colors.size,
-    at => ship_color(order, order.colors[at], shipped_in(shipped, at)),
+    at => work_out_color(order, order.colors[at], shipped_in(shipped, at)),
   )
 }
 
 // The whole plan, including the cartons of it that have shipped.
-pub fn Shipment.planned(self) -> List<Lot> { @shipped.planned + @plan.packing.lots }
+pub fn ColorOutcome.planned(self) -> List<Lot> { @shipped.planned + @plan.packing.lots }
 
 // The pairs that rounding adds to the whole plan.
-pub fn Shipment.added(self, size: Size) -> Size { @added_earlier[size] + @plan.added[size] }
+pub fn ColorOutcome.added(self, size: Size) -> Size { @added_earlier[size] + @plan.added[size] }
 
 // The cartons that can leave now.
-pub fn Shipment.lots(self) -> List<Lot> { @ready + @extra }
+pub fn ColorOutcome.lots(self) -> List<Lot> { @ready + @extra }
 
-pub fn Shipment.short(self, size: Size) -> Size {
+pub fn ColorOutcome.short(self, size: Size) -> Size {
   claim result == shortfall(@plan, @color, size)
 
   max(0, pairs_in(@plan.packing.lots, size) - @color.finished[size])
 }
 
-pub fn Shipment.total_short(self) -> Int { positions(@leftover.size).sum(size => @short(size)) }
+pub fn ColorOutcome.total_short(self) -> Int { positions(@leftover.size).sum(size => @short(size)) }
 
 // The sizes that the leftover pairs have too few of to fill this lot.
-pub fn Shipment.awaited(self, lot: Lot) -> List<Size> {
+pub fn ColorOutcome.awaited(self, lot: Lot) -> List<Size> {
   positions(@leftover.size).filter(size => lot.pairs_of(size) > @leftover[size])
 }

@@ -3,7 +3,7 @@ import messages
 import ../desk
 import ../rules/cartons { Kind, Lot, cartons_in, positions }
 import ../rules/order { Color, Order }
-import ../rules/shipment { Shipment }
+import ../rules/color_outcome { ColorOutcome }
 import ./carton_wall { look_of }
 import ./plan_panels { lots_row }
 import ./sheet { Cell, Row, Sheet }
@@ -31,7 +31,7 @@ table Say                | text: Literal? {
 Say is translated
 
 pub view HeldCartons() {
-  live rows = desk.outcome.shipments.flat_map(shipment => held_rows(desk.order, shipment))
+  live rows = desk.outcome.colors.flat_map(color => held_rows(desk.order, color))
   live headings = [say(:color), say(:carton), say(:waiting_for)].map(text => sheet.words(text))
     + sheet.figures([say(:planned)])
     + sheet.figures(if desk.order.records.is_empty() { [] } else { [say(:shipped)] })
@@ -45,20 +45,20 @@ pub view HeldCartons() {
   }
 }
 
-fn held_rows(order: Order, shipment: Shipment) -> List<Row> {
+fn held_rows(order: Order, outcome: ColorOutcome) -> List<Row> {
   var rows = List<Row>()
-  for at, held in shipment.held {
+  for at, held in outcome.held {
     if held.count == 0 { continue }
-    shipped = cartons_in(shipment.shipped.planned.filter(lot => lot.carton == held.carton))
+    shipped = cartons_in(outcome.shipped.planned.filter(lot => lot.carton == held.carton))
     rows.push(Row {
       cells: [
-        Cell { text: shipment.color.name },
+        Cell { text: outcome.color.name },
         Cell { text: name_of(order, held.carton.kind), look: look_of(held.carton.kind) },
-        Cell { text: shipment.awaited(held).map(size => order.sizes[size]).join(", ") },
-        sheet.number(shipped + shipment.plan.packing.lots[at].count),
+        Cell { text: outcome.awaited(held).map(size => order.sizes[size]).join(", ") },
+        sheet.number(shipped + outcome.plan.packing.lots[at].count),
       ]
         + (if order.records.is_empty() { [] } else { [sheet.number(shipped)] })
-        + [sheet.number(shipment.ready[at].count), sheet.number(held.count, :danger)],
+        + [sheet.number(outcome.ready[at].count), sheet.number(held.count, :danger)],
     })
   }
 
@@ -78,7 +78,7 @@ pub view Balance() {
   live headings =
     [sheet.words(say(:color))] + sheet.figures(desk.order.sizes + [say(:pairs), say(:cartons)])
   live rows = positions(desk.order.colors.size).flat_map(at => {
-    balance_rows(desk.order.colors[at], desk.outcome.shipments[at], @has_shipped)
+    balance_rows(desk.order.colors[at], desk.outcome.colors[at], @has_shipped)
   })
 
   <section class="panel">
@@ -94,17 +94,15 @@ pub view Balance() {
   </section>
 }
 
-fn balance_rows(color: Color, shipment: Shipment, has_shipped: Bool) -> List<Row> {
+fn balance_rows(color: Color, outcome: ColorOutcome, has_shipped: Bool) -> List<Row> {
   finished = sheet.numbers(color.finished.map(pairs => Int(pairs)))
-  leftover = sheet.numbers(shipment.leftover.map(pairs => Int(pairs)), :warning)
-  sizes = shipment.leftover.size
+  leftover = sheet.numbers(outcome.leftover.map(pairs => Int(pairs)), :warning)
+  sizes = outcome.leftover.size
   var rows: List<Row> = [Row { cells: [Cell { text: color.name }] + finished, role: :opens }]
   if has_shipped {
-    rows.push(
-      lots_row(Cell { text: say(:shipped), look: :shipped }, shipment.shipped.lots(), sizes)
-    )
+    rows.push(lots_row(Cell { text: say(:shipped), look: :shipped }, outcome.shipped.lots(), sizes))
   }
 
-  rows.push(lots_row(Cell { text: say(:packed), look: :ready }, shipment.lots(), sizes))
+  rows.push(lots_row(Cell { text: say(:packed), look: :ready }, outcome.lots(), sizes))
   rows + [Row { cells: [Cell { text: say(:leftover), look: :loose }] + leftover }]
 }
