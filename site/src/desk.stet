@@ -8,7 +8,7 @@ import widgets/toasts
 import ./rules/book { Book, first_book, read_book }
 import ./rules/order { Order }
 import ./rules/outcome { work_out }
-import ./rules/recording { with_record, without_latest }
+import ./rules/recording { with_shipment, without_latest }
 import ./rules/revising { Refusal, revised }
 
 table Say                                | text: Literal? {
@@ -113,7 +113,7 @@ pub fn drop_draft() -> Bool { keep(copy (@before_draft else return true)) }
 
 // `seen` is the order that the counts were chosen for. Returns false if nothing was recorded.
 pub fn record(seen: Order, counts: [Size], date: time.Date, reference: Str) -> Bool {
-  is_still_open(seen) and put(with_record(seen, counts, date, reference))
+  is_still_open(seen) and put(with_shipment(seen, counts, date, reference))
 }
 
 // `seen` is the order as it was when the planner was asked to confirm.
@@ -193,7 +193,7 @@ fn keep(changed: Book) -> Bool {
   before = copy @saved.value
   @before_draft = none
   if not save(changed) { return refuse(:missed_save) }
-  if @saved.has_failed and not @stored.has_records_of(changed) {
+  if @saved.has_failed and not @stored.has_shipments_of(changed) {
     _ = save(before)
     return refuse(:unsaved_shipment)
   }

@@ -2,7 +2,7 @@
 import json { Json }
 import ./example { example_order }
 import ./order { Order }
-import ./revising { fits_records }
+import ./revising { fits_shipments }
 
 pub data Filed { id: Int, order: Order }
 
@@ -13,7 +13,7 @@ pub Book is Json
 // Returns none unless the text is a book, all of whose orders agree with their shipments.
 pub fn read_book(text: Str) -> Book? {
   book = try json.try_decode<Book>(text)
-  if book.orders.all(filed => fits_records(filed.order)) { book } else { none }
+  if book.orders.all(filed => fits_shipments(filed.order)) { book } else { none }
 }
 
 pub fn first_book() -> Book {
@@ -30,9 +30,9 @@ pub fn Book.find(self, id: Int) -> Filed {
 }
 
 // Whether this book has each of the other's shipments, under the same order's id.
-pub fn Book.has_records_of(self, other: Book) -> Bool {
-  other.orders.all(theirs => theirs.order.records.all(record => {
-    @orders.any(filed => filed.id == theirs.id and filed.order.records.has(record))
+pub fn Book.has_shipments_of(self, other: Book) -> Bool {
+  other.orders.all(theirs => theirs.order.shipments.all(shipment => {
+    @orders.any(filed => filed.id == theirs.id and filed.order.shipments.has(shipment))
   }))
 }
 
@@ -47,7 +47,7 @@ pub fn Book.add(edit self, take order: Order) -> Int {
 
 pub fn Book.put(edit self, id: Int, order: Order) {
   // What's saved has to be readable again.
-  require fits_records(order)
+  require fits_shipments(order)
 
   // A change to one order never touches another.
   claim @orders.size == (old @orders).size

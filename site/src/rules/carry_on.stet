@@ -12,7 +12,7 @@ import ./unshipped { Shipped, unshipped }
 // How many there are of each lot. `is_best` is false if the search for them stopped early.
 pub data Counts { counts: List<Size>, is_best: Bool }
 
-// The pairs that rounding added to one of a record's sizes. Its carton is the last of that size's
+// The pairs that rounding added to one of a shipment's sizes. Its carton is the last of that size's
 // line to ship.
 pub data Rounded { size: Size, added: Size, has_shipped: Bool }
 
@@ -86,16 +86,16 @@ pub data Kept {
   extra: Counts?,
 }
 
-// Whether the latest record has these pairs as added to the color's shipped cartons, in each size
+// Whether the latest shipment has these pairs as added to the color's shipped cartons, in each size
 // that has any.
 pub spec fn are_recorded(added: [Size], order: Order, color: Color) -> Bool {
   added.size == order.sizes.size and every size, pairs in added {
     pairs == 0
-      or (order.records.last() is some(record) and any at, rest in record.rests {
-        record.colors[at].id == color.id and any it in rest.rounded {
+      or (order.shipments.last() is some(shipment) and any at, rest in shipment.rests {
+        shipment.colors[at].id == color.id and any it in rest.rounded {
           it.has_shipped
             and it.added == pairs
-            and it.size == find_name(record.sizes, order.sizes[size])
+            and it.size == find_name(shipment.sizes, order.sizes[size])
         }
       })
   }
@@ -104,10 +104,10 @@ pub spec fn are_recorded(added: [Size], order: Order, color: Color) -> Bool {
 // Whether these are the extra pairs that counted toward the color's order at the latest shipment.
 pub spec fn were_counted(counted: [Size], order: Order, color: Color) -> Bool {
   counted.size == order.sizes.size
-    and order.records.last() is some(record)
-    and any at, rest in record.rests {
-      record.colors[at].id == color.id and every size, name in order.sizes {
-        counted[size] == rest.counted_in(find_name(record.sizes, name))
+    and order.shipments.last() is some(shipment)
+    and any at, rest in shipment.rests {
+      shipment.colors[at].id == color.id and every size, name in order.sizes {
+        counted[size] == rest.counted_in(find_name(shipment.sizes, name))
       }
     }
 }
@@ -115,19 +115,19 @@ pub spec fn were_counted(counted: [Size], order: Order, color: Color) -> Bool {
 // Returns none if the color has to be planned afresh.
 pub fn kept_for(order: Order, color: Color, shipped: Shipped) -> Kept? {
   claim if result is some(kept) {
-    not order.records.is_empty()
+    not order.shipments.is_empty()
       and are_recorded(kept.added_earlier, order, color)
       and were_counted(kept.counted, order, color)
   }
 
-  record = try order.records.last()
-  at = try record.colors.find_where(it => it.id == color.id)
-  (was, rest, columns) = (record.colors[at], record.rests[at], columns_in(record, order))
+  shipment = try order.shipments.last()
+  at = try shipment.colors.find_where(it => it.id == color.id)
+  (was, rest, columns) = (shipment.colors[at], shipment.rests[at], columns_in(shipment, order))
   mixes =
-    record.assortments.filter(it => was.may_use(it)).map(it => moved(as_stock(it.mix), columns))
+    shipment.assortments.filter(it => was.may_use(it)).map(it => moved(as_stock(it.mix), columns))
   is_as_planned = moved(as_stock(was.ordered), columns) == as_stock(color.ordered)
     and mixes == order.assorted_cartons(color).map(carton => carton.pairs)
-    and record.terms.single_size_pairs == order.terms.single_size_pairs
+    and shipment.terms.single_size_pairs == order.terms.single_size_pairs
   if not is_as_planned { return none }
 
   added_earlier = columns.map(column => rest.added(column, true))
@@ -137,12 +137,12 @@ pub fn kept_for(order: Order, color: Color, shipped: Shipped) -> Kept? {
   // An extra carton may have taken some of the remainder, which `to_plan` then lacks. Those pairs
   // only count toward the order if the overage is cut.
   remaining = moved(rest.remaining, columns)
-  is_cut = order.terms.overage < record.terms.overage
+  is_cut = order.terms.overage < shipment.terms.overage
   if is_cut and remaining != as_stock(to_plan) { return none }
   if positions(to_plan.size).any(size => to_plan[size] > remaining[size]) { return none }
 
   is_as_filled = moved(as_stock(was.finished), columns) == as_stock(color.finished)
-  has_same_room = is_as_filled and order.terms.overage == record.terms.overage
+  has_same_room = is_as_filled and order.terms.overage == shipment.terms.overage
   Kept {
     remaining,
     added_earlier,

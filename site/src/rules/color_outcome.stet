@@ -145,7 +145,7 @@ pub fn work_out_color(order: Order, color: Color, shipped: Shipped) -> ColorOutc
   require color.ordered.size == order.sizes.size and color.finished.size == order.sizes.size
   claim result.shipped == shipped and result.is_rest_of(order, color)
   claim result.is_sound(order) and result.counts_extra(order, color)
-  claim if order.records.is_empty() { result.remainder == result.plan.packing.leftover }
+  claim if order.shipments.is_empty() { result.remainder == result.plan.packing.leftover }
 
   kept = kept_for(order, color, shipped)
   sizes = order.sizes.size
@@ -313,7 +313,7 @@ pub fn work_out_colors(order: Order, shipped: [Line]) -> List<ColorOutcome> {
 
   claim every at, outcome in result { outcome.counts_extra(order, order.colors[at]) }
   claim every outcome in result {
-    not order.records.is_empty() or outcome.remainder == outcome.plan.packing.leftover
+    not order.shipments.is_empty() or outcome.remainder == outcome.plan.packing.leftover
   }
 
   claim every at, outcome in result {

@@ -7,7 +7,7 @@ import ./cartons { Lot, cartons_in, packed, pairs_in, total_pairs }
 import ./document_spec { has_headings, holds, shows_line, shows_totals, sums_up, sums_up_all }
 import ./order { Order }
 import ./packing_list { Line, PackingList, Scope, listed }
-import ./record { Record }
+import ./shipment { Shipment }
 import ./shipped { shipped_list, shipped_pairs }
 
 // A count is written with commas on paper, and a difference with its sign.
@@ -22,11 +22,11 @@ pub data Document { title: Text, facts: List<(Text, Text)>, cartons: Grid, summa
 
 // The whole order has its shipped cartons on it, and a last column for their shipments.
 pub fn names_shipments(order: Order, scope: Scope) -> Bool {
-  scope is :whole_order and not order.records.is_empty()
+  scope is :whole_order and not order.shipments.is_empty()
 }
 
 pub fn follows_shipments(order: Order, scope: Scope) -> Bool {
-  scope is :ready_now and not order.records.is_empty()
+  scope is :ready_now and not order.shipments.is_empty()
 }
 
 pub fn document(order: Order, list: PackingList, scope: Scope) -> Document {
@@ -73,23 +73,24 @@ pub fn document(order: Order, list: PackingList, scope: Scope) -> Document {
   }
 }
 
-// It's given nothing but the records, and only reads those up to its own, so it can never change.
-pub fn record_document(records: [Record], at: Size) -> Document {
-  require at < records.size
-  spec then = Order { ..records[at].order(), records: records[..at] }
-  claim every row, line in records[at].lines {
+// It's given nothing but the shipments, and only reads those up to its own, so it can never change.
+pub fn shipment_document(shipments: [Shipment], at: Size) -> Document {
+  require at < shipments.size
+  spec then = Order { ..shipments[at].order(), shipments: shipments[..at] }
+  claim every row, line in shipments[at].lines {
     row < result.cartons.rows.size and shows_line(result.cartons.rows[row], then, line, false)
   }
 
-  claim result.cartons.rows.size == records[at].lines.size + 1
-  claim sums_up_all(result.summary.rows, then, records[at].lines, at > 0)
+  claim result.cartons.rows.size == shipments[at].lines.size + 1
+  claim sums_up_all(result.summary.rows, then, shipments[at].lines, at > 0)
 
-  record = records[at]
-  paper = document(Order { ..record.order(), records: records[..at] }, record.list(), :ready_now)
+  shipment = shipments[at]
+  paper =
+    document(Order { ..shipment.order(), shipments: shipments[..at] }, shipment.list(), :ready_now)
   facts: List<(Text, Text)> = [
     ("Shipment", "{at + 1}"),
-    ("Date", in_words(record.date)),
-    ("Reference", record.reference),
+    ("Date", in_words(shipment.date)),
+    ("Reference", shipment.reference),
   ]
   Document { ..paper, facts: facts.filter(((_, fact)) => not fact.is_empty()) + paper.facts }
 }

@@ -88,7 +88,7 @@ test "a later shipment's list has its number, date and reference, and what shipp
   var order = record_all(black_order([27, 54, 27], overage: 25))
   order.colors[0].finished = [60, 120, 60]
   order = record_all(order)
-  expect lines_of(record_document(order.records, 1)) == [
+  expect lines_of(shipment_document(order.shipments, 1)) == [
     "Packing list",
     "Shipment|2",
     "Date|15 January 2027",
@@ -106,19 +106,19 @@ test "a later shipment's list has its number, date and reference, and what shipp
     "|On this list|3|6|3|12",
     "|Over or short|6|12|6|24",
   ]
-  expect record_document(order.records, 0).summary.rows.size == 3
+  expect shipment_document(order.shipments, 0).summary.rows.size == 3
 }
 
 test "no later change or shipment alters a shipment's list" {
   var order = record_some(record_some(black_and_white(), [2, 0, 1]), [1, 1])
-  papers = [0, 1].map(at => record_document(order.records, at))
+  papers = [0, 1].map(at => shipment_document(order.shipments, at))
   rename_color(edit order, 0, "Jet")
   remove_assortment(edit order, 1)
   order.heading.number = "PO-2"
   order.colors[1].ordered[0] = 99
   order.terms.single_size_pairs = 6
   order = record_all(with_sizes(order, ["39", "38", "37", "36"]))
-  expect [0, 1].map(at => record_document(order.records, at)) == papers
+  expect [0, 1].map(at => shipment_document(order.shipments, at)) == papers
 }
 
 test "the whole order names each shipped line's shipment, and counts it as on the list" {

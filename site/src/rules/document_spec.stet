@@ -4,7 +4,7 @@ import ./document { Document, Grid, Value, document }
 import ./order { Order }
 import ./outcome { Outcome, work_out }
 import ./packing_list { Line, PackingList, Scope, listed }
-import ./record { cartons_shipped }
+import ./shipment { cartons_shipped }
 import ./shipped { shipped_pairs }
 
 // Each size's heading is above its figures.
@@ -169,9 +169,9 @@ spec fn lists_approved_cartons(
   scope: Scope,
 ) -> Bool {
   lines = outcome.list(scope).lines
-  used = if scope is :ready_now { cartons_shipped(order.records) } else { 0 }
+  used = if scope is :ready_now { cartons_shipped(order.shipments) } else { 0 }
   rows.size == lines.size + 1 and every at, line in lines {
-    shows_line(rows[at], order, line, scope is :whole_order and order.records.size > 0)
+    shows_line(rows[at], order, line, scope is :whole_order and order.shipments.size > 0)
       and (order.approves(order.colors[line.color], line.lot.carton)
         or (scope is :whole_order and outcome.shipped.lines.has(line)))
       and line.first
@@ -191,7 +191,7 @@ spec fn accounts_for_pairs(
   outcome: Outcome,
   scope: Scope,
 ) -> Bool {
-  is_later = scope is :ready_now and order.records.size > 0
+  is_later = scope is :ready_now and order.shipments.size > 0
   rows.size == (if is_later { 4 * order.colors.size } else { 3 * order.colors.size })
     and outcome.colors.size == order.colors.size
     and every at, color in order.colors {

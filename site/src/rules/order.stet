@@ -1,7 +1,7 @@
 // What the planner enters: the pairs ordered and finished, and how the buyer wants them packed.
 import json { Json }
 import ./cartons { Carton }
-import ./record { Record }
+import ./shipment { Shipment }
 
 pub const max_pairs = 999_999
 
@@ -12,7 +12,7 @@ pub type Tenths = Decimal(1)
 pub type Percent = Tenths where 0 <= it <= 100
 
 // `barred` has the ids of the assortments that this color may not be packed in. The order's
-// records know it by its `id`, whatever it's renamed to, and it has none until one is made.
+// shipments know it by its `id`, whatever it's renamed to, and it has none until one is made.
 pub data Color {
   name: Text,
   ordered: List<Pairs>,
@@ -41,20 +41,21 @@ pub fn Terms.set_rounding(edit self, is_on: Bool) {
 
 pub data Heading { number: Text = "", buyer: Text = "", style: Text = "" }
 
-// `records` has the shipments that have left, from the first to the latest.
+// `shipments` has those that have left, from the first to the latest.
 pub data Order {
   heading: Heading = Heading {},
   sizes: List<Text> = [],
   colors: List<Color> = [],
   assortments: List<Assortment> = [],
   terms: Terms = Terms {},
-  records: List<Record> = [],
+  shipments: List<Shipment> = [],
 }
   where colors.all(color => color.ordered.size == sizes.size and color.finished.size == sizes.size)
       and assortments.all(assortment => assortment.mix.size == sizes.size),
     "must have one number for each size in every row"
 
-pub Order is Json
+// Saved orders have always called their shipments "records".
+pub Order is Json { shipments as "records" }
 
 pub fn Order.ordered_pairs(self) -> Int { @colors.sum(color => color.ordered.sum()) }
 
@@ -62,7 +63,7 @@ pub fn Order.finished_pairs(self) -> Int { @colors.sum(color => color.finished.s
 
 // Whether the box was ticked for the latest shipment, and hasn't been ticked again since.
 pub fn Order.has_shipped_since_tick(self) -> Bool {
-  latest = @records.last() else return false
+  latest = @shipments.last() else return false
   latest.terms.rounds_up and latest.terms.times_ticked == @terms.times_ticked
 }
 

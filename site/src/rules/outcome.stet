@@ -5,7 +5,7 @@ import ./carry_on { kept_for }
 import ./cartons { divides, packed }
 import ./order { Order }
 import ./packing_list { Line, PackingList, Scope, is_listed, listed, number_cartons }
-import ./record { cartons_shipped }
+import ./shipment { cartons_shipped }
 import ./rounding { is_rounded }
 import ./color_outcome { ColorOutcome, is_finished, work_out_colors }
 import ./shipped { shipped_list, shipped_pairs }
@@ -27,7 +27,7 @@ pub fn work_out(order: Order) -> Outcome {
   claim result.colors.size == order.colors.size
 
   // What's ready is numbered on from the shipped cartons, and the whole order begins with them.
-  claim result.ready_now.first == order.terms.first_carton + cartons_shipped(order.records)
+  claim result.ready_now.first == order.terms.first_carton + cartons_shipped(order.shipments)
     and result.whole_order.first == order.terms.first_carton
   claim result.whole_order.lines.size >= gone.size and result.whole_order.lines[..gone.size] == gone
 
@@ -53,7 +53,7 @@ pub fn work_out(order: Order) -> Outcome {
   }
 
   // Until something has shipped, that's the whole of it.
-  claim if order.records.is_empty() {
+  claim if order.shipments.is_empty() {
     every at, color in order.colors {
       every size in 0..order.sizes.size {
         listed(result.whole_order.lines, at, size) + result.colors[at].remainder[size]
@@ -151,7 +151,7 @@ pub fn work_out(order: Order) -> Outcome {
     }
   }
 
-  prove if order.records.is_empty() {
+  prove if order.shipments.is_empty() {
     every at, it in colors {
       every size in 0..order.sizes.size {
         shipped_pairs(order, at, size) == 0

@@ -4,7 +4,7 @@ import ./carry_on { rest_after }
 import ./order { Color, Order }
 import ./outcome { is_approved, work_out }
 import ./packing_list { Line, PackingList }
-import ./record { Record }
+import ./shipment { Shipment }
 import ./revising { numbers_follow }
 
 // `too_many` has the position of a line that has fewer cartons ready than were asked for.
@@ -42,17 +42,17 @@ pub fn load(ready: PackingList, counts: [Size]) -> PackingList {
   list
 }
 
-pub fn with_record(order: Order, counts: [Size], date: time.Date, reference: Str) -> Order {
-  spec count = order.records.size
+pub fn with_shipment(order: Order, counts: [Size], date: time.Date, reference: Str) -> Order {
+  spec count = order.shipments.size
   claim if succeeds {
-    result.records.size == count + 1 and result.records[..count] == order.records
+    result.shipments.size == count + 1 and result.shipments[..count] == order.shipments
   }
 
   claim if succeeds and numbers_follow(order) { numbers_follow(result) }
 
   // It has some cartons, each of which is approved by the order as it stands, and by its own copy.
   claim if succeeds {
-    spec added = result.records[count]
+    spec added = result.shipments[count]
     added.date == date
       and added.reference == reference
       and added.cartons() == counts.sum()
@@ -65,7 +65,7 @@ pub fn with_record(order: Order, counts: [Size], date: time.Date, reference: Str
   outcome = work_out(order)
   taken = load(outcome.ready_now, counts)
   colors = with_ids(order.colors)
-  record = Record {
+  shipment = Shipment {
     date,
     reference,
     heading: order.heading,
@@ -80,7 +80,7 @@ pub fn with_record(order: Order, counts: [Size], date: time.Date, reference: Str
     }),
   }
 
-  Order { ..order, colors, records: order.records + [record] }
+  Order { ..order, colors, shipments: order.shipments + [shipment] }
 }
 
 fn with_ids(colors: [Color]) -> List<Color> {
@@ -93,10 +93,10 @@ fn with_ids(colors: [Color]) -> List<Color> {
 }
 
 pub fn without_latest(order: Order) -> Order {
-  require not order.records.is_empty()
-  claim result == Order { ..order, records: result.records }
-  claim result.records == order.records[..order.records.size - 1]
+  require not order.shipments.is_empty()
+  claim result == Order { ..order, shipments: result.shipments }
+  claim result.shipments == order.shipments[..order.shipments.size - 1]
   claim if numbers_follow(order) { numbers_follow(result) }
 
-  Order { ..order, records: order.records[..order.records.size - 1] }
+  Order { ..order, shipments: order.shipments[..order.shipments.size - 1] }
 }

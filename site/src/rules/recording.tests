@@ -1,18 +1,18 @@
 import json
 import ./samples { black_order, in_short, mid_january, black_and_white, record_all, record_some }
 
-test "a record has the ready lines, its date and its reference" {
-  record = record_all(black_and_white()).records[0]
-  expect in_short(record.colors, record.lines)
+test "a shipment has the ready lines, its date and its reference" {
+  shipment = record_all(black_and_white()).shipments[0]
+  expect in_short(shipment.colors, shipment.lines)
     == ["1-5 Black 3/6/3", "6-9 White 3/6/3", "10-10 White 0/0/12"]
-  expect (record.first, record.last(), record.pairs()) == (1, 10, 120)
-  expect record.date == mid_january and record.reference == "TCLU 123"
+  expect (shipment.first, shipment.last(), shipment.pairs()) == (1, 10, 120)
+  expect shipment.date == mid_january and shipment.reference == "TCLU 123"
 }
 
 test "lowered lines are numbered without a gap" {
-  record = record_some(black_and_white(), [2, 0, 1]).records[0]
-  expect in_short(record.colors, record.lines) == ["1-2 Black 3/6/3", "3-3 White 0/0/12"]
-  expect record.pairs() == 36
+  shipment = record_some(black_and_white(), [2, 0, 1]).shipments[0]
+  expect in_short(shipment.colors, shipment.lines) == ["1-2 Black 3/6/3", "3-3 White 0/0/12"]
+  expect shipment.pairs() == 36
 }
 
 test "a shipment has at least one carton, and no more of a line than are ready" {
@@ -27,7 +27,7 @@ test "a color that's added between shipments gets an id of its own" {
   expect record_all(order).colors.map(color => color.id) == [3, 1, 2]
 }
 
-test "records are saved with their order, unless their numbers have been tampered with" {
+test "shipments are saved with their order, unless their numbers have been tampered with" {
   order = record_all(black_and_white())
   text = json.encode(order)
   expect json.try_decode<Order>(text) == order

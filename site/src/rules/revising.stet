@@ -2,7 +2,7 @@
 import ./cartons { positions, total_pairs }
 import ./editing { find_name, same_name }
 import ./order { Color, Order }
-import ./record { Record, cartons_shipped }
+import ./shipment { Shipment, cartons_shipped }
 import ./shipped { find_id, shipped_list, shipped_pairs }
 import ./unshipped { shipped_in }
 
@@ -15,27 +15,27 @@ pub type Refusal =
 
 // Each shipment starts at the first number that the earlier ones left unused.
 pub spec fn numbers_follow(order: Order) -> Bool {
-  every at, record in order.records {
-    record.first == order.terms.first_carton + cartons_shipped(order.records[..at])
+  every at, shipment in order.shipments {
+    shipment.first == order.terms.first_carton + cartons_shipped(order.shipments[..at])
   }
 }
 
 // The order still has each color and size that has shipped pairs.
 pub spec fn has_shipped_places(order: Order) -> Bool {
-  every record in order.records {
-    has_its_colors(order, record) and has_its_sizes(order, record)
+  every shipment in order.shipments {
+    has_its_colors(order, shipment) and has_its_sizes(order, shipment)
   }
 }
 
-spec fn has_its_colors(order: Order, record: Record) -> Bool {
-  every line in record.lines {
-    any color in order.colors { color.id == record.colors[line.color].id }
+spec fn has_its_colors(order: Order, shipment: Shipment) -> Bool {
+  every line in shipment.lines {
+    any color in order.colors { color.id == shipment.colors[line.color].id }
   }
 }
 
-spec fn has_its_sizes(order: Order, record: Record) -> Bool {
-  every at, size in record.sizes {
-    (every line in record.lines { line.lot.carton.pairs_of(at) == 0 })
+spec fn has_its_sizes(order: Order, shipment: Shipment) -> Bool {
+  every at, size in shipment.sizes {
+    (every line in shipment.lines { line.lot.carton.pairs_of(at) == 0 })
       or any name in order.sizes { same_name(name, size) }
   }
 }
@@ -53,17 +53,17 @@ pub spec fn covers_shipped(order: Order) -> Bool {
 
 // Every change that's typed or pasted goes through here.
 pub fn revised(before: Order, changed: Order) -> Order {
-  spec after = Order { ..changed, records: before.records }
+  spec after = Order { ..changed, shipments: before.shipments }
   claim if succeeds { result == after }
   claim if succeeds and numbers_follow(before) { numbers_follow(result) }
   claim succeeds
-    == (before.records.is_empty()
+    == (before.shipments.is_empty()
       or (after.terms.first_carton == before.terms.first_carton
         and has_shipped_places(after)
         and covers_shipped(after)))
 
-  order = Order { ..changed, records: before.records }
-  if order.records.is_empty() { return order }
+  order = Order { ..changed, shipments: before.shipments }
+  if order.shipments.is_empty() { return order }
   if order.terms.first_carton != before.terms.first_carton { fail Refusal.first_carton }
   if missing_color(order) is some(color) { fail color_removed(before, color) }
   if missing_size(order) is some(size) { fail size_removed(before, size) }
@@ -71,8 +71,8 @@ pub fn revised(before: Order, changed: Order) -> Order {
   order
 }
 
-// Whether an order, as it's loaded or saved, agrees with its records.
-pub fn fits_records(order: Order) -> Bool {
+// Whether an order, as it's loaded or saved, agrees with its shipments.
+pub fn fits_shipments(order: Order) -> Bool {
   claim result == (numbers_follow(order) and has_shipped_places(order) and covers_shipped(order))
 
   is_numbered(order)
@@ -85,20 +85,20 @@ fn is_numbered(order: Order) -> Bool {
   claim result == numbers_follow(order)
 
   var next: Int = order.terms.first_carton
-  for record in order.records {
-    if record.first != next { return false }
-    next += record.cartons()
+  for shipment in order.shipments {
+    if shipment.first != next { return false }
+    next += shipment.cartons()
   }
 
   true
 }
 
 fn missing_color(order: Order) -> Color? {
-  claim (result is none) == every record in order.records { has_its_colors(order, record) }
+  claim (result is none) == every shipment in order.shipments { has_its_colors(order, shipment) }
 
-  for record in order.records {
-    for line in record.lines {
-      color = record.colors[line.color]
+  for shipment in order.shipments {
+    for line in shipment.lines {
+      color = shipment.colors[line.color]
       if find_id(order, color.id) is none { return color }
     }
   }
@@ -107,11 +107,11 @@ fn missing_color(order: Order) -> Color? {
 }
 
 fn missing_size(order: Order) -> Text? {
-  claim (result is none) == every record in order.records { has_its_sizes(order, record) }
+  claim (result is none) == every shipment in order.shipments { has_its_sizes(order, shipment) }
 
-  for record in order.records {
-    for at, size in record.sizes {
-      has_shipped = record.lines.any(line => line.lot.carton.pairs_of(at) > 0)
+  for shipment in order.shipments {
+    for at, size in shipment.sizes {
+      has_shipped = shipment.lines.any(line => line.lot.carton.pairs_of(at) > 0)
       if has_shipped and find_name(order.sizes, size) is none { return size }
     }
   }

@@ -45,7 +45,7 @@ test "the first carton number is fixed once anything has shipped" {
   expect try_change(black_and_white(), it => it.terms.first_carton = 101) is none
 }
 
-test "a saved order that disagrees with its records isn't read" {
+test "a saved order that disagrees with its shipments isn't read" {
   var order = record_all(black_and_white())
   way = each(0..5)
   match way {

@@ -1,5 +1,5 @@
 import ./cartons { cartons_in, positions }
-import ./document { record_document }
+import ./document { shipment_document }
 import ./example { example_order }
 import ./merging { with_sizes }
 import ./order { Order, Pairs, Percent, max_pairs }
@@ -116,7 +116,7 @@ test "a rounded-up carton that ships first takes no pairs from the assorted ones
 test "unticking the box after the last shipment leaves the remainder as it was" {
   order = record_all(after_one_carton())
   expect ready(order).is_empty() and whole(order).size == 3 and added(order) == [2, 0, 6]
-  expect record_document(order.records, 1).cells().last()
+  expect shipment_document(order.shipments, 1).cells().last()
     == ["", "Over or short", "2", "-5", "6", "3"]
   unticked = ticked(order, is_on: false)
   expect whole(unticked) == whole(order) and remainder(unticked) == [0, 5, 0]

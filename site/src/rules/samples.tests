@@ -3,7 +3,7 @@ import time
 import ./order { Assortment, CartonNumber, Color, Heading, Order, Pairs, Percent, Terms }
 import ./outcome { work_out }
 import ./packing_list { Line }
-import ./recording { with_record }
+import ./recording { with_shipment }
 import ./color_outcome { ColorOutcome }
 
 // Three sizes, with assortments of 1-2-1 and 0-2-2, and six pairs to a single-size carton.
@@ -107,7 +107,7 @@ pub fn ticked(take order: Order, is_on: Bool = true) -> Order {
 pub const mid_january = time.Date { year: 2027, month: 1, day: 15 }
 
 pub fn record_some(order: Order, counts: [Size]) -> Order {
-  with_record(order, counts, mid_january, "TCLU 123")
+  with_shipment(order, counts, mid_january, "TCLU 123")
 }
 
 pub fn record_all(order: Order) -> Order {

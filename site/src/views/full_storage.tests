@@ -4,8 +4,8 @@ import test_tabs { BrowserTab, css, open_tab, role, wait }
 import ../rules/book { first_book }
 import ../rules/samples { black_order }
 import ./steps {
-  enter, open_order, pick, record_first, records_in, rows_of, store_text, stored_book, stored_text,
-  take_back,
+  enter, open_order, pick, record_first, shipments_in, rows_of, store_text, stored_book,
+  stored_text, take_back,
 }
 
 with test_tabs
@@ -33,7 +33,7 @@ test "a shipment that can't be saved is refused, each time" {
   tab.set_storage_full(true)
   for _ in 0..2 {
     record_first(tab, 2)
-    expect records_in(tab).size == 1 and tab.is_visible(refused)
+    expect shipments_in(tab).size == 1 and tab.is_visible(refused)
     wait(1m)
     expect not tab.is_visible(refused) and not tab.is_visible(warning)
   }
@@ -64,7 +64,7 @@ type Step = room | fill | renumber | record | take_back | delete | undo | redo |
 
 // `serial` makes each order number, and each shipment's cartons, differ from the last.
 fn take_step(tab: BrowserTab, step: Step, serial: Int) {
-  shipments = records_in(tab).size
+  shipments = shipments_in(tab).size
   match step {
     :room => tab.set_storage_full(false)
     :fill => tab.set_storage_full(true)
@@ -84,14 +84,14 @@ fn take_step(tab: BrowserTab, step: Step, serial: Int) {
 }
 
 fn expect_nothing_lost_unannounced(tab: BrowserTab) {
-  (shown, stored) = (records_in(tab), stored_book(tab).orders[0].order)
-  expect shown.size <= stored.records.size
+  (shown, stored) = (shipments_in(tab), stored_book(tab).orders[0].order)
+  expect shown.size <= stored.shipments.size
   for at, text in shown {
-    expect text.contains("Cartons {stored.records[at].first} to {stored.records[at].last()} ")
+    expect text.contains("Cartons {stored.shipments[at].first} to {stored.shipments[at].last()} ")
   }
 
   title = if stored.heading.number.is_empty() { "Untitled order" } else { stored.heading.number }
-  is_all_saved = shown.size == stored.records.size and tab.texts(css(".order-menu")) == [title]
+  is_all_saved = shown.size == stored.shipments.size and tab.texts(css(".order-menu")) == [title]
   expect is_all_saved or tab.is_visible(warning)
 }
 
@@ -132,10 +132,10 @@ test "a refused Redo can be tried again once there's room" {
   tab.click("Undo")
   tab.set_storage_full(true)
   tab.click("Redo")
-  expect tab.is_visible(refused) and records_in(tab).is_empty() and tab.is_disabled("Undo")
+  expect tab.is_visible(refused) and shipments_in(tab).is_empty() and tab.is_disabled("Undo")
   tab.set_storage_full(false)
   tab.click("Redo")
-  expect records_in(tab).size == 1
+  expect shipments_in(tab).size == 1
 }
 
 test "a refused shipment leaves earlier changes as they were, and undoing those ends the warning" {
@@ -156,7 +156,7 @@ test "a refused shipment brings no warning if nothing, or an earlier version's t
 
   tab.set_storage_full(true)
   record_first(tab, 2)
-  expect records_in(tab).is_empty() and tab.is_visible(refused) and not tab.is_visible(warning)
+  expect shipments_in(tab).is_empty() and tab.is_visible(refused) and not tab.is_visible(warning)
 }
 
 test "a tab that has unsaved changes catches up with another's save, and says so" {
@@ -169,7 +169,7 @@ test "a tab that has unsaved changes catches up with another's save, and says so
   enter_finished(tab, "26")
   expect tab.has_text(css(".toast"), "Another tab") and tab.value(black_36) == "24"
   tab.click(role(:tab, "Packing list"))
-  expect records_in(tab).size == 2 and not tab.is_visible(warning)
+  expect shipments_in(tab).size == 2 and not tab.is_visible(warning)
 }
 
 test "the warning stays in sight on a phone, beside a refusal in Vietnamese, and isn't printed" {

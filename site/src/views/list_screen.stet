@@ -4,9 +4,9 @@ import icons { Icon }
 import messages
 import extra/data_table/clipboard_text
 import ../desk
-import ../rules/document { Document, Grid, Value, document, record_document }
+import ../rules/document { Document, Grid, Value, document, shipment_document }
 import ../rules/packing_list { Scope }
-import ./records { Records }
+import ./shipments { Shipments }
 import ./sharing
 import ./sheet { Cell, Heading, Role, Row, Sheet }
 
@@ -30,10 +30,10 @@ pub view ListScreen() {
   var opened: Size? = none
 
   // The shipment that was opened may since have been taken back.
-  live shown: Size? = if @opened is some(at) and at < desk.order.records.size { at } else { none }
+  live shown: Size? = if @opened is some(at) and at < desk.order.shipments.size { at } else { none }
   live list = desk.outcome.list(@scope)
   live paper = match @shown {
-    some(at) => record_document(desk.order.records, at)
+    some(at) => shipment_document(desk.order.shipments, at)
     none => document(desk.order, @list, @scope)
   }
 
@@ -46,14 +46,14 @@ pub view ListScreen() {
 
   fn download() {
     name: List<Text> = match @shown {
-      some(at) => [@paper.title, desk.order.records[at].heading.number, "shipment {at + 1}"]
+      some(at) => [@paper.title, desk.order.shipments[at].heading.number, "shipment {at + 1}"]
       none => [@paper.title, desk.order.heading.number]
     }
 
     Files.download(File([@paper.csv()], "{name.filter(part => not part.is_blank()).join(" ")}.csv"))
   }
 
-  <Records opened={edit @opened}/>
+  <Shipments opened={edit @opened}/>
   <div class="row tools">
     <div class="segmented" role="group" aria-label={say(:scope)}>
       <button aria-pressed={@shown is none and @scope is :ready_now} on.click={choose(:ready_now)}>
@@ -81,7 +81,7 @@ pub view ListScreen() {
     </button>
   </div>
   if @is_empty {
-    <p class="panel empty">{say(why_empty(@scope, not desk.order.records.is_empty()))}</p>
+    <p class="panel empty">{say(why_empty(@scope, not desk.order.shipments.is_empty()))}</p>
   } else {
     <Paper paper={@paper}/>
   }

@@ -34,7 +34,7 @@ pub view HeldCartons() {
   live rows = desk.outcome.colors.flat_map(color => held_rows(desk.order, color))
   live headings = [say(:color), say(:carton), say(:waiting_for)].map(text => sheet.words(text))
     + sheet.figures([say(:planned)])
-    + sheet.figures(if desk.order.records.is_empty() { [] } else { [say(:shipped)] })
+    + sheet.figures(if desk.order.shipments.is_empty() { [] } else { [say(:shipped)] })
     + sheet.figures([say(:ready), say(:held)])
 
   if not @rows.is_empty() {
@@ -57,7 +57,7 @@ fn held_rows(order: Order, outcome: ColorOutcome) -> List<Row> {
         Cell { text: outcome.awaited(held).map(size => order.sizes[size]).join(", ") },
         sheet.number(shipped + outcome.plan.packing.lots[at].count),
       ]
-        + (if order.records.is_empty() { [] } else { [sheet.number(shipped)] })
+        + (if order.shipments.is_empty() { [] } else { [sheet.number(shipped)] })
         + [sheet.number(outcome.ready[at].count), sheet.number(held.count, :danger)],
     })
   }
@@ -74,7 +74,7 @@ pub fn name_of(order: Order, kind: Kind) -> Text {
 }
 
 pub view Balance() {
-  live has_shipped = not desk.order.records.is_empty()
+  live has_shipped = not desk.order.shipments.is_empty()
   live headings =
     [sheet.words(say(:color))] + sheet.figures(desk.order.sizes + [say(:pairs), say(:cartons)])
   live rows = positions(desk.order.colors.size).flat_map(at => {

@@ -68,7 +68,7 @@ pub view RecordDialog(on.record, on.close) {
   <dialog.Dialog class="record" aria-labelledby="record-title" on.close={on.close()}>
     <form on.submit={record()}>
       <hgroup>
-        <h2 id="record-title">{say(:title(@order.records.size + 1))}</h2>
+        <h2 id="record-title">{say(:title(@order.shipments.size + 1))}</h2>
         <p>{say(:hint)}</p>
       </hgroup>
       <div class="fields">

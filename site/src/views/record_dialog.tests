@@ -1,7 +1,7 @@
 import test_tabs { BrowserTab, css, open_blank_tab, open_tab, role }
 import time
 import ../rules/samples { black_order, black_and_white }
-import ./steps { enter, miss_a_save, open_order, records_in, rows_of }
+import ./steps { enter, miss_a_save, open_order, shipments_in, rows_of }
 
 with test_tabs
 
@@ -86,12 +86,12 @@ test "two tabs can't both record the same cartons" {
   lower(second, "2 0 1")
   second.click("Record the shipment")
   expect first.count(css("dialog")) == 0 and first.has_text(css(".toast"), "nothing was recorded")
-  expect records_in(first).size == 1 and second.count(css(".toast")) == 0
+  expect shipments_in(first).size == 1 and second.count(css(".toast")) == 0
 }
 
 test "nor can a tab that missed the other's save" {
   tab = open_dialog()
   miss_a_save(tab, was: "[24,30,24]", now: "[24,6,24]")
   tab.click("Record the shipment")
-  expect tab.has_text(css(".toast"), "that wasn't saved") and records_in(tab).is_empty()
+  expect tab.has_text(css(".toast"), "that wasn't saved") and shipments_in(tab).is_empty()
 }

@@ -118,7 +118,7 @@ pub fn take_back(tab: BrowserTab, number: Int) {
   tab.click(css("dialog button", text: "Take back"))
 }
 
-pub fn records_in(tab: BrowserTab) -> List<Text> { tab.texts(css(".records li > div")) }
+pub fn shipments_in(tab: BrowserTab) -> List<Text> { tab.texts(css(".records li > div")) }
 
 // The rows of the table that has this label, without its headings.
 pub fn rows_of(tab: BrowserTab, label: Str) -> List<Text> {

@@ -6,9 +6,9 @@ import ./cartons { positions }
 import ./order { Assortment, Color, Heading, Order, Terms }
 import ./packing_list { Line, PackingList, runs_on }
 
-// The lines' colors, sizes and assortments are positions in the record's own lists. `rests` has
+// The lines' colors, sizes and assortments are positions in the shipment's own lists. `rests` has
 // what the shipment left of each color.
-pub data Record {
+pub data Shipment {
   date: time.Date,
   reference: Text,
   heading: Heading,
@@ -42,7 +42,7 @@ fn has_rests(rests: [Rest], colors: [Color], sizes: Int, assortments: [Assortmen
 }
 
 // The order as it stood, without its earlier shipments.
-pub fn Record.order(self) -> Order {
+pub fn Shipment.order(self) -> Order {
   Order {
     heading: @heading,
     sizes: @sizes,
@@ -52,7 +52,7 @@ pub fn Record.order(self) -> Order {
   }
 }
 
-pub fn Record.list(self) -> PackingList {
+pub fn Shipment.list(self) -> PackingList {
   claim result.first == @first and result.lines == @lines
 
   var list = PackingList(@first)
@@ -61,13 +61,13 @@ pub fn Record.list(self) -> PackingList {
   list
 }
 
-pub fn Record.cartons(self) -> Int { @lines.sum(line => line.lot.count) }
+pub fn Shipment.cartons(self) -> Int { @lines.sum(line => line.lot.count) }
 
 // What the claims mean by how many cartons have shipped.
-pub spec fn cartons_shipped(records: [Record]) -> Int {
+pub spec fn cartons_shipped(records: [Shipment]) -> Int {
   records.sum(record => record.lines.sum(line => line.lot.count))
 }
 
-pub fn Record.pairs(self) -> Int { @lines.sum(line => line.lot.total()) }
+pub fn Shipment.pairs(self) -> Int { @lines.sum(line => line.lot.total()) }
 
-pub fn Record.last(self) -> Int { @first + @cartons() - 1 }
+pub fn Shipment.last(self) -> Int { @first + @cartons() - 1 }

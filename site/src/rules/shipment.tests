@@ -2,13 +2,13 @@
 // model that only keeps each shipment's spreadsheet cells, and counts the shipped pairs from those.
 import json
 import ./carry_on { kept_for }
-import ./document { record_document }
+import ./document { shipment_document }
 import ./editing { remove_color, rename_color }
 import ./merging { with_sizes }
 import ./order { Color, Order, Pairs, Percent }
 import ./outcome { work_out }
 import ./recording { without_latest }
-import ./revising { fits_records, revised }
+import ./revising { fits_shipments, revised }
 import ./samples { Drawn, record_some, outcomes_of, ticked }
 import ./color_outcome { ColorOutcome }
 
@@ -152,18 +152,18 @@ fn ship(edit order: Order, edit papers: List<Paper>, counts: [Size]) {
   }
 
   order = record_some(order, counts)
-  papers.push(read_paper(record_document(order.records, papers.size).cells(), counting))
+  papers.push(read_paper(shipment_document(order.shipments, papers.size).cells(), counting))
 }
 
 fn expect_rules_hold(order: Order, papers: [Paper]) {
   outcome = work_out(order)
-  expect order.records.size == papers.size and fits_records(order)
+  expect order.shipments.size == papers.size and fits_shipments(order)
   var next: Int = order.terms.first_carton
   for at, paper in papers {
-    expect record_document(order.records, at).cells() == paper.cells and paper.first == next
+    expect shipment_document(order.shipments, at).cells() == paper.cells and paper.first == next
     in_whole = outcome.whole_order.lines.filter(line => line.shipment == at + 1)
     expect in_whole.map(line => (line.first, line.lot.total()))
-      == order.records[at].lines.map(line => (line.first, line.lot.total()))
+      == order.shipments[at].lines.map(line => (line.first, line.lot.total()))
     next = paper.last + 1
   }
 
@@ -188,7 +188,7 @@ fn expect_rules_hold(order: Order, papers: [Paper]) {
       earlier = of_color.added_earlier[size]
       expect 2 * of_color.added(size) <= order.terms.single_size_pairs and earlier <= planned
       expect earlier == 0 or of_color.plan.added[size] == 0
-      expect earlier == 0 or order.records.any(record => record.terms.rounds_up)
+      expect earlier == 0 or order.shipments.any(record => record.terms.rounds_up)
     }
   }
 }

@@ -4,7 +4,7 @@ import locale
 import messages
 import widgets/dialog
 import ../desk
-import ../rules/record { Record }
+import ../rules/shipment { Shipment }
 import ./record_dialog { RecordDialog }
 
 table Say                                      | text: Literal? {
@@ -25,17 +25,17 @@ table Say                                      | text: Literal? {
 Say is translated
 
 // `opened` is the position of the shipment whose list is shown, if one is.
-pub view Records(edit opened: Size?) {
+pub view Shipments(edit opened: Size?) {
   var is_recording = false
-  live records = desk.order.records
+  live shipments = desk.order.shipments
 
   action take_back() {
     skip if running
 
     order = copy desk.order
-    latest = order.records.last() else return
+    latest = order.shipments.last() else return
     is_sure = await dialog.confirm(
-      say(:confirm(order.records.size)),
+      say(:confirm(order.shipments.size)),
       detail: say(:frees("{latest.first}", "{latest.last()}", latest.pairs())),
       accept: say(:take_back),
       decline: say(:cancel),
@@ -49,18 +49,18 @@ pub view Records(edit opened: Size?) {
     <header>
       <hgroup>
         <h2>{say(:title)}</h2>
-        if @records.is_empty() { <p>{say(:none_yet)}</p> }
+        if @shipments.is_empty() { <p>{say(:none_yet)}</p> }
       </hgroup>
       <button disabled={desk.outcome.ready_now.lines.is_empty()} on.click={@is_recording = true}>
         <Icon name={icons.truck}/>{say(:record)}
       </button>
     </header>
-    if not @records.is_empty() {
+    if not @shipments.is_empty() {
       <ol class="list">
-        for at, record in @records key at {
+        for at, shipment in @shipments key at {
           <li>
-            <div><b>{say(:numbered(at + 1))}</b>" "<small>{describe(record)}</small></div>
-            if at + 1 == @records.size {
+            <div><b>{say(:numbered(at + 1))}</b>" "<small>{describe(shipment)}</small></div>
+            if at + 1 == @shipments.size {
               <button
                 class="ghost small"
                 aria-label={say(:take_back_one(at + 1))}
@@ -82,15 +82,18 @@ pub view Records(edit opened: Size?) {
       </ol>
     }
     if @is_recording {
-      <RecordDialog on.record={@opened = Size(@records.size - 1)} on.close={@is_recording = false}/>
+      <RecordDialog
+        on.record={@opened = Size(@shipments.size - 1)}
+        on.close={@is_recording = false}
+      />
     }
   </section>
 }
 
 // As on the cartons themselves, their numbers have no commas.
-fn describe(record: Record) -> Text {
-  holding = say(:holding("{record.first}", "{record.last()}", record.pairs()))
-  [locale.date(record.date), record.reference, holding]
+fn describe(shipment: Shipment) -> Text {
+  holding = say(:holding("{shipment.first}", "{shipment.last()}", shipment.pairs()))
+  [locale.date(shipment.date), shipment.reference, holding]
     .filter(part => not part.is_empty())
     .join(" · ")
 }

@@ -1,7 +1,7 @@
 import test_tabs { BrowserTab, css, open_tab, role }
 import ../rules/samples { black_order, black_and_white }
 import ./steps {
-  enter, finish, open_order, open_step, pick, record_first, records_in, rows_of, take_back,
+  enter, finish, open_order, open_step, pick, record_first, shipments_in, rows_of, take_back,
 }
 
 with test_tabs
@@ -33,7 +33,7 @@ test "the list carries on from a shipment, before and after a reload" {
     tab.click(role(:tab, "Packing list"))
   }
 
-  expect records_in(tab) == ["Shipment 1 Jan 15, 2027 · TCLU 123 · Cartons 1 to 10 · 120 pairs"]
+  expect shipments_in(tab) == ["Shipment 1 Jan 15, 2027 · TCLU 123 · Cartons 1 to 10 · 120 pairs"]
   expect rows_of(tab, "Cartons") == [last_three, "Total 9 18 9 3 36"]
   expect rows_of(tab, "Summary") == [
     "Black Ordered 24 48 24 96",
@@ -112,11 +112,11 @@ test "only the latest shipment can be taken back, which frees its pairs and numb
   tab.click("Take back shipment 2")
   expect tab.has_text(css("dialog"), "frees the carton numbers 11 to 13 and 36 pairs")
   tab.click("Cancel")
-  expect records_in(tab).size == 2
+  expect shipments_in(tab).size == 2
   take_back(tab, 2)
   expect rows_of(tab, "Cartons")[0] == last_three and tab.is_enabled("Record a shipment")
   tab.click("Undo")
-  expect records_in(tab)[1] == "Shipment 2 Jan 15, 2027 · Cartons 11 to 13 · 36 pairs"
+  expect shipments_in(tab)[1] == "Shipment 2 Jan 15, 2027 · Cartons 11 to 13 · 36 pairs"
   take_back(tab, 2)
   take_back(tab, 1)
   expect rows_of(tab, "Cartons")[..3] == [
@@ -133,15 +133,15 @@ test "Undo covers recording, and a new order has no shipments" {
   tab = open_step("Packing list")
   record(tab)
   tab.click("Undo")
-  expect records_in(tab).is_empty() and tab.is_disabled("Undo")
+  expect shipments_in(tab).is_empty() and tab.is_disabled("Undo")
   tab.click("Redo")
-  expect records_in(tab) == ["Shipment 1 Jan 15, 2027 · Cartons 1 to 271 · 3,252 pairs"]
+  expect shipments_in(tab) == ["Shipment 1 Jan 15, 2027 · Cartons 1 to 271 · 3,252 pairs"]
   finish(tab, "175", from: "Black, size 39")
   tab.click(role(:tab, "Packing list"))
   expect rows_of(tab, "Cartons")[0] == "272 272 Black Assortment A 1 2 3 3 2 1 – – – 12 1 12"
   expect rows_of(tab, "Cartons").size == 2
   pick(tab, "Add the example order")
-  expect records_in(tab).is_empty()
+  expect shipments_in(tab).is_empty()
 }
 
 test "a confirmation doesn't take back a shipment that another tab has since recorded" {
@@ -149,7 +149,7 @@ test "a confirmation doesn't take back a shipment that another tab has since rec
   first.click("Take back shipment 1")
   record(open_tab("/"))
   first.click(css("dialog button", text: "Take back"))
-  expect records_in(first).size == 2 and first.has_text(css(".toast"), "wasn't saved")
+  expect shipments_in(first).size == 2 and first.has_text(css(".toast"), "wasn't saved")
 }
 
 test "a printed list has its shipment's details, and none of the others'" {
@@ -182,7 +182,7 @@ test "carton numbers run on past the largest first number" {
   tab = open_order(black_order([24, 48, 24], overage: 25))
   enter(tab, "First carton number", "999,999")
   record_first(tab, 3)
-  expect records_in(tab)[0].contains("Cartons 999999 to 1000001 ")
+  expect shipments_in(tab)[0].contains("Cartons 999999 to 1000001 ")
   tab.click("Ready to ship now")
   expect rows_of(tab, "Cartons")[0] == "1000002 1000006 Black Assortment A 3 6 3 12 5 60"
 }
