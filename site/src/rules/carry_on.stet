@@ -1,13 +1,14 @@
 // Carries a color's cartons on from the latest shipment. There are often several equally good fits,
 // so searching again for what's left could reshuffle cartons that are already packed. Like the
 // search's answer, what's kept here is only a proposal, and `cartons.pack_most` decides.
+import json { Json }
 import ./cartons { Lot, pairs_in, positions }
 import ./editing { find_name }
 import ./order { Color, Order, as_stock }
 import ./packing_list { Line }
 import ./color_outcome { ColorOutcome }
-import ./shipped { columns_in, moved }
-import ./unshipped { Shipped, unshipped }
+import ./shipped { Shipped, columns_in, moved }
+import ./unshipped { unshipped }
 
 // How many there are of each lot. `is_best` is false if the search for them stopped early.
 pub data Counts { counts: List<Size>, is_best: Bool }
@@ -16,18 +17,21 @@ pub data Counts { counts: List<Size>, is_best: Bool }
 // line to ship.
 pub data Rounded { size: Size, added: Size, has_shipped: Bool }
 
-// What a shipment left of one color. `remaining` has the pairs in the rest of its plan and in its
+// What a shipment left of one color. `owed` has the pairs in the rest of its plan and in its
 // remainder, before rounding. The lots are each assortment that it may use and then, except in
 // `plan`, each size. `counted` has the extra pairs of each size that counted toward the order, and
 // is empty if none did.
 pub data Rest {
-  remaining: List<Size>,
+  owed: List<Size>,
   plan: Counts,
   ready: Counts,
   extra: Counts,
   rounded: List<Rounded> = [],
   counted: List<Size> = [],
 }
+
+// Saved orders have always called `owed` "remaining".
+pub Rest is Json { owed as "remaining" }
 
 fn Rest.counted_in(self, column: Size?) -> Size { @counted.get(column else return 0) else 0 }
 
@@ -37,29 +41,29 @@ fn Rest.added(self, column: Size?, has_shipped: Bool) -> Size {
 }
 
 pub fn Rest.has_sizes(self, sizes: Int, mixes: Int) -> Bool {
-  @remaining.size == sizes
+  @owed.size == sizes
     and @plan.counts.size == mixes
     and @ready.counts.size == mixes + sizes
     and @extra.counts.size == mixes + sizes
 }
 
-// `taken` has the color's lines in the shipment.
-pub fn rest_after(outcome: ColorOutcome, taken: [Line]) -> Rest {
-  planned = taken.filter(line => not line.is_extra).map(line => line.lot)
-  extra = taken.filter(line => line.is_extra).map(line => line.lot)
+// `loaded` has the color's lines in the shipment.
+pub fn rest_after(outcome: ColorOutcome, loaded: [Line]) -> Rest {
+  planned = loaded.filter(line => not line.is_extra).map(line => line.lot)
+  extra = loaded.filter(line => line.is_extra).map(line => line.lot)
   lots = outcome.plan.packing.lots
   assorted = lots.filter(lot => lot.is_assorted())
-  var remaining = List<Size>(), rounded = List<Rounded>()
+  var owed = List<Size>(), rounded = List<Rounded>()
   for size, remainder in outcome.remainder {
     added = outcome.added(size)
     has_shipped = less(lots.filter(lot => lot.carton.kind == :single(size)), planned).sum() == 0
     if added > 0 { rounded.push(Rounded { size, added, has_shipped }) }
     pairs = pairs_in(lots, size) - pairs_in(planned, size) + remainder
-    remaining.push(Size(if has_shipped { pairs } else { pairs - added }))
+    owed.push(Size(if has_shipped { pairs } else { pairs - added }))
   }
 
   Rest {
-    remaining,
+    owed,
     plan: Counts { counts: less(assorted, planned), is_best: outcome.plan.is_best },
     ready: Counts { counts: less(outcome.ready, planned), is_best: outcome.is_best },
     extra: Counts { counts: less(outcome.extra, extra), is_best: outcome.is_best },
@@ -68,16 +72,16 @@ pub fn rest_after(outcome: ColorOutcome, taken: [Line]) -> Rest {
   }
 }
 
-fn less(lots: [Lot], taken: [Lot]) -> List<Size> {
+fn less(lots: [Lot], loaded: [Lot]) -> List<Size> {
   lots.map(lot => {
-    Size(lot.count - taken.filter(it => it.carton.kind == lot.carton.kind).sum(it => it.count))
+    Size(lot.count - loaded.filter(it => it.carton.kind == lot.carton.kind).sum(it => it.count))
   })
 }
 
 // What still stands of a Rest, under the order's present sizes. Rounding had `added_earlier` to the
 // shipped cartons, and `added` to the rest of the plan.
 pub data Kept {
-  remaining: List<Size>,
+  owed: List<Size>,
   added_earlier: List<Size>,
   added: List<Size>,
   counted: List<Size>,
@@ -136,15 +140,15 @@ pub fn kept_for(order: Order, color: Color, shipped: Shipped) -> Kept? {
 
   // An extra carton may have taken some of the remainder, which `to_plan` then lacks. Those pairs
   // only count toward the order if the overage is cut.
-  remaining = moved(rest.remaining, columns)
+  owed = moved(rest.owed, columns)
   is_cut = order.terms.overage < shipment.terms.overage
-  if is_cut and remaining != as_stock(to_plan) { return none }
-  if positions(to_plan.size).any(size => to_plan[size] > remaining[size]) { return none }
+  if is_cut and owed != as_stock(to_plan) { return none }
+  if positions(to_plan.size).any(size => to_plan[size] > owed[size]) { return none }
 
   is_as_filled = moved(as_stock(was.finished), columns) == as_stock(color.finished)
   has_same_room = is_as_filled and order.terms.overage == shipment.terms.overage
   Kept {
-    remaining,
+    owed,
     added_earlier,
     added: columns.map(column => rest.added(column, false)),
     counted,

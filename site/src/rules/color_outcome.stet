@@ -8,7 +8,8 @@ import ./packing_list { Line, listed }
 import ./plan { Plan, plan_color }
 import ./rounding { is_rounded, round_up }
 import ./search
-import ./unshipped { Shipped, Unshipped, leaves, shipped_in, unshipped }
+import ./shipped { Shipped, shipped_in }
+import ./unshipped { Unshipped, leaves, unshipped }
 
 // All that's worked out for one color. Its `color`, `room`, `added_earlier` and
 // `counted` are as in Unshipped, so no other carton than the `shipped` ones has left. `ready` and
@@ -21,7 +22,7 @@ pub type ColorOutcome {
   pub readonly added_earlier: List<Size>,
   pub readonly counted: List<Size>,
   // The shipped extra pairs that rounding sets against each size's remainder.
-  pub readonly taken: List<Size>,
+  pub readonly offset: List<Size>,
   pub readonly plan: Plan,
   // The plan's leftover pairs, and any that a shipped extra carton has taken from among them.
   pub readonly remainder: List<Size>,
@@ -59,7 +60,7 @@ pub spec fn short_in(outcomes: [ColorOutcome], color: Int, size: Int) -> Int {
 // The brief's rules, for one color.
 pub spec fn ColorOutcome.keeps_rules(self, order: Order) -> Bool {
   @leftover.size == order.sizes.size
-    and is_rounded(@plan, order, @color, @room, @taken)
+    and is_rounded(@plan, order, @color, @room, @offset)
     and (every lot in @plan.packing.lots { order.approves(@color, lot.carton) })
     and (every lot in @ready + @extra { order.approves(@color, lot.carton) })
     and every size in 0..order.sizes.size {
@@ -130,7 +131,7 @@ pub spec fn ColorOutcome.counts_extra(self, order: Order, color: Color) -> Bool 
   kept = kept_for(order, color, @shipped)
   (kept is none or were_counted(@counted, order, color)) and every size in 0..order.sizes.size {
     uncounted = packed(@shipped.extra, size) - @counted[size]
-    @taken[size] == (if stays_rounded(order, kept, size) { 0 } else { uncounted })
+    @offset[size] == (if stays_rounded(order, kept, size) { 0 } else { uncounted })
       and (kept is not none or (uncounted == 0 and @added_earlier[size] == 0))
   }
 }
@@ -152,11 +153,11 @@ pub fn work_out_color(order: Order, color: Color, shipped: Shipped) -> ColorOutc
   added_earlier = kept?.added_earlier else List.filled(sizes, Size(0))
   extra = shipped.extra_pairs(sizes)
   counted = kept?.counted else extra
-  taken = List.filled_by(sizes, size => {
+  offset = List.filled_by(sizes, size => {
     if stays_rounded(order, kept, size) { Size(0) } else { Size(extra[size] - counted[size]) }
   })
 
-  fill(order, shipped, unshipped(color, order.terms, shipped, added_earlier, counted), taken, kept)
+  fill(order, shipped, unshipped(color, order.terms, shipped, added_earlier, counted), offset, kept)
 }
 
 // How many planned cartons would be ready if these were the finished pairs that haven't shipped.
@@ -170,19 +171,19 @@ fn fill(
   order: Order,
   shipped: Shipped,
   left: Unshipped,
-  taken: [Size],
+  offset: [Size],
   kept: Kept?,
 ) -> ColorOutcome {
   proved require left.room.size == order.sizes.size
   proved require every size, pairs in left.color.ordered { pairs <= left.room[size] }
   claim result.shipped == shipped and result.color == left.color and result.room == left.room
   claim result.added_earlier == left.added_earlier and result.counted == left.counted
-  claim result.taken == taken
+  claim result.offset == offset
   claim result.is_sound(order)
   claim if kept is none { result.remainder == result.plan.packing.leftover }
 
   (color, room) = (left.color, left.room)
-  plan = round_up(plan_color(order, color, kept: kept?.plan), order, color, room, taken)
+  plan = round_up(plan_color(order, color, kept: kept?.plan), order, color, room, offset)
   lots = plan.packing.lots
   sizes = order.sizes.size
   needed = List.filled_by(sizes, size => Size(pairs_in(lots, size)))
@@ -200,8 +201,7 @@ fn fill(
   )
 
   remainder = match kept {
-    some(it) =>
-      List.filled_by(sizes, size => Size(it.remaining[size] + plan.added[size] - needed[size]))
+    some(it) => List.filled_by(sizes, size => Size(it.owed[size] + plan.added[size] - needed[size]))
     none => copy plan.packing.leftover
   }
 
@@ -269,7 +269,7 @@ fn fill(
     room,
     added_earlier: left.added_earlier,
     counted: left.counted,
-    taken,
+    offset,
     plan,
     remainder,
     ready: ready.lots,

@@ -106,7 +106,7 @@ pub fn work_out(order: Order) -> Outcome {
 
   // A size is rounded up just when the box is ticked, its remainder less the extra pairs that
   // are set against it is half a carton or more, and the overage has room.
-  claim every it in result.colors { is_rounded(it.plan, order, it.color, it.room, it.taken) }
+  claim every it in result.colors { is_rounded(it.plan, order, it.color, it.room, it.offset) }
 
   // The plan leaves no carton unfilled, and assorted cartons come before single-size ones.
   claim every it in result.colors { it.plan.is_full(order, it.color) }
@@ -165,7 +165,7 @@ pub fn work_out(order: Order) -> Outcome {
       every size in 0..order.sizes.size {
         it.plan.added[size] == 0
           or shipped_pairs(order, at, size) + it.color.ordered[size]
-            == order.colors[at].ordered[size] + it.added_earlier[size] + it.taken[size]
+            == order.colors[at].ordered[size] + it.added_earlier[size] + it.offset[size]
       }
     }
   }

@@ -63,7 +63,7 @@ pub fn with_shipment(order: Order, counts: [Size], date: time.Date, reference: S
   }
 
   outcome = work_out(order)
-  taken = load(outcome.ready_now, counts)
+  loaded = load(outcome.ready_now, counts)
   colors = with_ids(order.colors)
   shipment = Shipment {
     date,
@@ -73,10 +73,10 @@ pub fn with_shipment(order: Order, counts: [Size], date: time.Date, reference: S
     colors,
     assortments: order.assortments,
     terms: order.terms,
-    first: taken.first,
-    lines: taken.lines,
+    first: loaded.first,
+    lines: loaded.lines,
     rests: List.filled_by(colors.size, at => {
-      rest_after(outcome.colors[at], taken.lines.filter(line => line.color == at))
+      rest_after(outcome.colors[at], loaded.lines.filter(line => line.color == at))
     }),
   }
 

@@ -3,8 +3,7 @@ import ./cartons { positions, total_pairs }
 import ./editing { find_name, same_name }
 import ./order { Color, Order }
 import ./shipment { Shipment, cartons_shipped }
-import ./shipped { find_id, shipped_list, shipped_pairs }
-import ./unshipped { shipped_in }
+import ./shipped { find_id, shipped_in, shipped_list, shipped_pairs }
 
 pub type Refusal =
   | first_carton

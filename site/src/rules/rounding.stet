@@ -5,48 +5,48 @@ import ./plan { Plan }
 
 // The plan is packed from the ordered pairs and the added ones, all of which may ship. A size only
 // gains pairs if the box is ticked, and then at most half a carton, which leaves it no remainder.
-// It gains some just if its remainder, less the `taken` pairs, is at least half a carton, and
+// It gains some just if its remainder, less the `offset` pairs, is at least half a carton, and
 // there's room for a whole one.
 pub spec fn is_rounded(
   plan: Plan,
   order: Order,
   color: Color,
   room: [Size],
-  taken: [Size],
+  offset: [Size],
 ) -> Bool {
   (sizes, per_carton) = (order.sizes.size, order.terms.single_size_pairs)
   plan.added.size == sizes
     and plan.packing.available.size == sizes
     and color.ordered.size == sizes
     and room.size == sizes
-    and taken.size == sizes
+    and offset.size == sizes
     and every size, added in plan.added {
       (ordered, remainder) = (color.ordered[size], plan.packing.leftover[size])
       plan.packing.available[size] == ordered + added
         and ordered + added <= room[size]
         and if added > 0 {
           order.terms.rounds_up
-            and 2 * (added + taken[size]) <= per_carton <= ordered + added
+            and 2 * (added + offset[size]) <= per_carton <= ordered + added
             and remainder == 0
         } else {
           not order.terms.rounds_up
-            or 2 * (remainder - taken[size]) < per_carton
+            or 2 * (remainder - offset[size]) < per_carton
             or ordered - remainder + per_carton > room[size]
         }
     }
 }
 
 // `room` has how many more pairs of each size the overage lets ship. A carton beyond that could
-// never leave, so its pairs stay in the remainder. `taken` has the shipped extra pairs to set
+// never leave, so its pairs stay in the remainder. `offset` has the shipped extra pairs to set
 // against each size's remainder.
-pub fn round_up(plan: Plan, order: Order, color: Color, room: [Size], taken: [Size]) -> Plan {
-  require taken.size == order.sizes.size
+pub fn round_up(plan: Plan, order: Order, color: Color, room: [Size], offset: [Size]) -> Plan {
+  require offset.size == order.sizes.size
   proved require room.size == order.sizes.size and color.ordered.size == order.sizes.size
   proved require every size, pairs in color.ordered { pairs <= room[size] }
   proved require plan.packing.available == as_stock(color.ordered)
   proved require every lot in plan.packing.lots { order.approves(color, lot.carton) }
   proved require plan.is_full(order, color) and plan.has_every_kind(order, color)
-  claim is_rounded(result, order, color, room, taken)
+  claim is_rounded(result, order, color, room, offset)
   claim every lot in result.packing.lots { order.approves(color, lot.carton) }
   claim result.is_full(order, color) and result.has_every_kind(order, color)
 
@@ -71,7 +71,7 @@ pub fn round_up(plan: Plan, order: Order, color: Color, room: [Size], taken: [Si
     remainder = plan.packing.leftover[size]
     lacking = Size(terms.single_size_pairs - remainder)
     fits = plan.packing.available[size] + lacking <= room[size]
-    is_large = 2 * (remainder - taken[size]) >= terms.single_size_pairs
+    is_large = 2 * (remainder - offset[size]) >= terms.single_size_pairs
     if terms.rounds_up and is_large and fits { lacking } else { Size(0) }
   })
 

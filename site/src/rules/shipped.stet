@@ -1,5 +1,5 @@
 // Finds what has shipped among the order's present colors, sizes and assortments.
-import ./cartons { Carton, Kind, Lot }
+import ./cartons { Carton, Kind, Lot, packed, pairs_in }
 import ./editing { find_name }
 import ./order { Order, as_stock }
 import ./packing_list { Line, PackingList, listed }
@@ -106,4 +106,35 @@ fn as_now(order: Order, shipment: Shipment, columns: [Size?], line: Line) -> Lin
 fn assorted_kind(order: Order, name: Str, pairs: [Size]) -> Kind {
   found = order.assortments.find_where(it => it.name == name and as_stock(it.mix) == pairs)
   if found is some(at) { :assorted(at) } else { :former(name) }
+}
+
+// One color's shipped cartons: those that were planned, and the extra ones.
+pub data Shipped { planned: List<Lot> = [], extra: List<Lot> = [] }
+
+pub fn Shipped.lots(self) -> List<Lot> { @planned + @extra }
+
+pub fn Shipped.pairs_of(self, size: Int) -> Int {
+  claim result == packed(@planned, size) + packed(@extra, size)
+
+  pairs_in(@planned, size) + pairs_in(@extra, size)
+}
+
+pub fn Shipped.extra_pairs(self, sizes: Size) -> List<Size> {
+  claim result.size == sizes and every size, pairs in result { pairs == packed(@extra, size) }
+
+  List.filled_by(sizes, size => Size(pairs_in(@extra, size)))
+}
+
+pub fn shipped_in(lines: [Line], color: Int) -> Shipped {
+  claim every size: Int {
+    packed(result.planned, size) + packed(result.extra, size) == listed(lines, color, size)
+  }
+
+  var shipped = Shipped {}
+  for line in lines {
+    if line.color != color { continue }
+    if line.is_extra { shipped.extra.push(line.lot) } else { shipped.planned.push(line.lot) }
+  }
+
+  shipped
 }

@@ -1,38 +1,7 @@
 // Takes the shipped pairs out of a color, to leave what's still to be planned and packed.
-import ./cartons { Lot, packed, pairs_in }
+import ./cartons { packed, pairs_in }
 import ./order { Color, Order, Pairs, Terms }
-import ./packing_list { Line, listed }
-
-// One color's shipped cartons: those that were planned, and the extra ones.
-pub data Shipped { planned: List<Lot> = [], extra: List<Lot> = [] }
-
-pub fn Shipped.lots(self) -> List<Lot> { @planned + @extra }
-
-pub fn Shipped.pairs_of(self, size: Int) -> Int {
-  claim result == packed(@planned, size) + packed(@extra, size)
-
-  pairs_in(@planned, size) + pairs_in(@extra, size)
-}
-
-pub fn Shipped.extra_pairs(self, sizes: Size) -> List<Size> {
-  claim result.size == sizes and every size, pairs in result { pairs == packed(@extra, size) }
-
-  List.filled_by(sizes, size => Size(pairs_in(@extra, size)))
-}
-
-pub fn shipped_in(lines: [Line], color: Int) -> Shipped {
-  claim every size: Int {
-    packed(result.planned, size) + packed(result.extra, size) == listed(lines, color, size)
-  }
-
-  var shipped = Shipped {}
-  for line in lines {
-    if line.color != color { continue }
-    if line.is_extra { shipped.extra.push(line.lot) } else { shipped.planned.push(line.lot) }
-  }
-
-  shipped
-}
+import ./shipped { Shipped }
 
 // In `color`, only the ordered pairs that are left to plan and the finished pairs that haven't
 // shipped. `room` has how many more pairs of each size the overage lets ship. `added_earlier` has

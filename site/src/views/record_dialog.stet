@@ -37,10 +37,10 @@ table Say                           | text: Literal? {
 
 Say is translated
 
-type Reading = good(counts: List<Size>, taken: PackingList) | bad(Text)
+type Reading = good(counts: List<Size>, loaded: PackingList) | bad(Text)
 
 pub view RecordDialog(on.record, on.close) {
-  // The counts go by the lines' so they're only good for the order as it was offered.
+  // The counts go by the lines' positions, so they're only good for the order as it was offered.
   var order = copy desk.order
   var ready = copy desk.outcome.ready_now
   var typed = desk.outcome.ready_now.lines.map(line => "{line.lot.count}")
@@ -81,7 +81,7 @@ pub view RecordDialog(on.record, on.close) {
       <Lines order={@order} lines={@ready.lines} typed={edit @typed}/>
       match @reading {
         :bad(reason) => <p class="alert danger" role="alert">{reason}</p>
-        :good(_, taken) => <Total lines={taken.lines}/>
+        :good(_, loaded) => <Total lines={loaded.lines}/>
       }
       if @date is none { <p class="alert danger" role="alert">{say(:no_date)}</p> }
       <footer>
@@ -146,14 +146,14 @@ fn read(order: Order, ready: PackingList, typed: [Text]) -> Reading {
     counts.push(read_pairs(text) else return bad_count(order, ready.lines[at]))
   }
 
-  taken = load(ready, counts) catch problem {
+  loaded = load(ready, counts) catch problem {
     return match problem {
       :too_many(at) => bad_count(order, ready.lines[at])
       :no_cartons => :bad(say(:no_cartons))
     }
   }
 
-  :good(counts, taken)
+  :good(counts, loaded)
 }
 
 fn bad_count(order: Order, line: Line) -> Reading {
