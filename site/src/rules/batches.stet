@@ -117,7 +117,7 @@ fn batches_of(color: Size, outcome: ColorOutcome) -> List<Batch> {
 
   claim every other: Int, size: Int {
     lacked(result, other, size)
-      == if other == color { shortfall(outcome.plan, outcome.color, size) } else { 0 }
+      == if other == color { shortfall(outcome.plan, outcome.carried.left, size) } else { 0 }
   }
 
   var held = outcome.held.filter(lot => lot.count > 0)
@@ -139,7 +139,7 @@ fn batches_of(color: Size, outcome: ColorOutcome) -> List<Batch> {
     // The batches so far, and the cartons that are still held, lack all that's short between them.
     invariant every size in 0..stock.size {
       lacked(batches, color, size) + max(0, packed(held, size) - stock[size])
-        == shortfall(outcome.plan, outcome.color, size)
+        == shortfall(outcome.plan, outcome.carried.left, size)
     }
 
     held.sort_by(lot => lacking(stock, lot.carton).sum())

@@ -1,4 +1,4 @@
-import ./cartons { cartons_in }
+import ./cartons { Lot, cartons_in }
 import ./editing { add_assortment, rename_assortment, rename_color }
 import ./example { example_order }
 import ./merging { with_sizes }

@@ -10,6 +10,9 @@ pub data Carton { kind: Kind, pairs: List<Size> }
 // Some cartons that are all alike.
 pub data Lot { carton: Carton, count: Size }
 
+// How many there are of each lot. `is_best` is false if the search for them stopped early.
+pub data Counts { counts: List<Size>, is_best: Bool }
+
 pub fn positions(count: Size) -> List<Size> { List.filled_by(count, at => Size(at)) }
 
 pub fn Carton.pairs_of(self, size: Int) -> Size {

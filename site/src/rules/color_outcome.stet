@@ -1,7 +1,8 @@
 // Works out which of the planned cartons the finished pairs can fill.
-import ./carry_on { Counts, Kept, are_recorded, kept_for, were_counted }
+import ./carry_on { Carried, carry_on }
+import ./carry_on_spec { is_carried_on }
 import ./cartons {
-  Lot, Packing, cartons_in, divides, lacks_pairs, pack_most, packed, pairs_in, positions,
+  Counts, Lot, Packing, cartons_in, divides, lacks_pairs, pack_most, packed, pairs_in, positions,
 }
 import ./order { Color, Order, max_pairs }
 import ./packing_list { Line, listed }
@@ -9,20 +10,15 @@ import ./plan { Plan, plan_color }
 import ./rounding { is_rounded, round_up }
 import ./search
 import ./shipped { Shipped, shipped_in }
-import ./unshipped { Unshipped, leaves, unshipped }
+import ./unshipped { Unshipped }
 
-// All that's worked out for one color. Its `color`, `room`, `added_earlier` and
-// `counted` are as in Unshipped, so no other carton than the `shipped` ones has left. `ready` and
-// `held` divide up the plan, lot for lot. `extra` has the cartons beyond the plan that the overage
-// allows, and `leftover` the finished pairs that are in no carton.
+// All that's worked out for one color. The `plan` is of what its `shipped` cartons have left, and
+// `ready` and `held` divide it up, lot for lot. `extra` has the cartons beyond the plan that the
+// overage allows, and `leftover` the finished pairs that are in no carton.
 pub type ColorOutcome {
+  pub readonly name: Text,
   pub readonly shipped: Shipped,
-  pub readonly color: Color,
-  pub readonly room: List<Size>,
-  pub readonly added_earlier: List<Size>,
-  pub readonly counted: List<Size>,
-  // The shipped extra pairs that rounding sets against each size's remainder.
-  pub readonly offset: List<Size>,
+  pub readonly carried: Carried,
   pub readonly plan: Plan,
   // The plan's leftover pairs, and any that a shipped extra carton has taken from among them.
   pub readonly remainder: List<Size>,
@@ -32,21 +28,20 @@ pub type ColorOutcome {
   pub readonly leftover: List<Size>,
   pub readonly is_best: Bool,
 }
-  claim @color.finished.size == @leftover.size and @color.ordered.size == @leftover.size
-  claim @room.size == @leftover.size and @plan.added.size == @leftover.size
-  claim @added_earlier.size == @leftover.size and @counted.size == @leftover.size
+  claim @carried.left.room.size == @leftover.size and @plan.added.size == @leftover.size
+  claim @carried.added_earlier.size == @leftover.size and @carried.counted.size == @leftover.size
   claim every lot in @held { lot.carton.pairs.size == @leftover.size }
-  claim every size, ordered in @color.ordered {
+  claim every size, ordered in @carried.left.to_plan {
     packed(@plan.packing.lots, size) <= ordered + @plan.added[size]
   }
   // What the held cartons lack is just what the plan is short of.
   claim every size, pairs in @leftover {
-    max(0, packed(@held, size) - pairs) == shortfall(@plan, @color, size)
+    max(0, packed(@held, size) - pairs) == shortfall(@plan, @carried.left, size)
   }
 
 // How many more pairs of this size the planned cartons need than are finished.
-pub spec fn shortfall(plan: Plan, color: Color, size: Int) -> Int {
-  if color.finished.get(size) is some(finished) {
+pub spec fn shortfall(plan: Plan, left: Unshipped, size: Int) -> Int {
+  if left.finished.get(size) is some(finished) {
     max(0, packed(plan.packing.lots, size) - finished)
   } else {
     0
@@ -54,18 +49,19 @@ pub spec fn shortfall(plan: Plan, color: Color, size: Int) -> Int {
 }
 
 pub spec fn short_in(outcomes: [ColorOutcome], color: Int, size: Int) -> Int {
-  if outcomes.get(color) is some(it) { shortfall(it.plan, it.color, size) } else { 0 }
+  if outcomes.get(color) is some(it) { shortfall(it.plan, it.carried.left, size) } else { 0 }
 }
 
 // The brief's rules, for one color.
-pub spec fn ColorOutcome.keeps_rules(self, order: Order) -> Bool {
+pub spec fn ColorOutcome.keeps_rules(self, order: Order, color: Color) -> Bool {
   @leftover.size == order.sizes.size
-    and is_rounded(@plan, order, @color, @room, @offset)
-    and (every lot in @plan.packing.lots { order.approves(@color, lot.carton) })
-    and (every lot in @ready + @extra { order.approves(@color, lot.carton) })
+    and is_rounded(@plan, order, @carried.left, @carried.offset)
+    and (every lot in @plan.packing.lots { order.approves(color, lot.carton) })
+    and (every lot in @ready + @extra { order.approves(color, lot.carton) })
     and every size in 0..order.sizes.size {
       leaving = packed(@ready, size) + packed(@extra, size)
-      leaving + @leftover[size] == @color.finished[size] and leaving <= @room[size]
+      leaving + @leftover[size] == @carried.left.finished[size]
+        and leaving <= @carried.left.room[size]
     }
 }
 
@@ -75,8 +71,8 @@ pub spec fn ColorOutcome.holds_only_unfillable(self) -> Bool {
   every lot in @held {
     lot.count == 0 or any size in 0..@leftover.size {
       @leftover[size] < lot.carton.pairs_of(size)
-        and size < @color.finished.size
-        and @color.finished[size] < packed(@plan.packing.lots, size)
+        and size < @carried.left.finished.size
+        and @carried.left.finished[size] < packed(@plan.packing.lots, size)
     }
   }
 }
@@ -86,7 +82,8 @@ pub spec fn ColorOutcome.holds_only_unfillable(self) -> Bool {
 pub spec fn ColorOutcome.extra_leaves_enough(self) -> Bool {
   every size in 0..@leftover.size {
     whole = packed(@plan.packing.lots, size) + packed(@extra, size)
-    (packed(@extra, size) == 0 or whole <= @color.finished[size]) and whole <= @room[size]
+    (packed(@extra, size) == 0 or whole <= @carried.left.finished[size])
+      and whole <= @carried.left.room[size]
   }
 }
 
@@ -95,69 +92,31 @@ pub spec fn ColorOutcome.has_all_extra(self) -> Bool {
   every lot in @plan.packing.lots {
     not lot.carton.has_pairs() or any size in 0..@leftover.size {
       whole = packed(@plan.packing.lots, size) + packed(@extra, size) + lot.carton.pairs_of(size)
-      lot.carton.pairs_of(size) > 0 and (whole > @color.finished[size] or whole > @room[size])
+      lot.carton.pairs_of(size) > 0
+        and (whole > @carried.left.finished[size] or whole > @carried.left.room[size])
     }
   }
 }
 
 // The ordered pairs are finished, and so are any that rounding adds.
-pub spec fn is_finished(color: Color, plan: Plan) -> Bool {
-  color.finished.size == color.ordered.size
-    and plan.added.size == color.ordered.size
-    and every size, pairs in color.ordered { color.finished[size] >= pairs + plan.added[size] }
+pub spec fn is_finished(left: Unshipped, plan: Plan) -> Bool {
+  plan.added.size == left.to_plan.size
+    and every size, pairs in left.to_plan { left.finished[size] >= pairs + plan.added[size] }
 }
 
 // All of the rules above, together.
-pub spec fn ColorOutcome.is_sound(self, order: Order) -> Bool {
-  @keeps_rules(order)
+pub spec fn ColorOutcome.is_sound(self, order: Order, color: Color) -> Bool {
+  @name == color.name
+    and is_carried_on(@carried, order, color, @shipped)
+    and (not order.shipments.is_empty() or @remainder == @plan.packing.leftover)
+    and @keeps_rules(order, color)
     and divides(@plan.packing.lots, @ready, @held)
-    and @plan.is_full(order, @color)
-    and @plan.has_every_kind(order, @color)
+    and @plan.is_full(order, color, @carried.left.to_plan)
+    and @plan.has_every_kind(order, color)
     and @holds_only_unfillable()
-    and (not is_finished(@color, @plan) or @ready == @plan.packing.lots)
+    and (not is_finished(@carried.left, @plan) or @ready == @plan.packing.lots)
     and @extra_leaves_enough()
     and @has_all_extra()
-}
-
-// Whether this is of what the shipped pairs leave of this color.
-pub spec fn ColorOutcome.is_rest_of(self, order: Order, color: Color) -> Bool {
-  left = Unshipped { color: @color, room: @room, added_earlier: @added_earlier, counted: @counted }
-  leaves(color, order.terms, @shipped, left) and are_recorded(@added_earlier, order, color)
-}
-
-// A fresh plan counts every shipped pair toward the order, and a kept one those that counted at the
-// latest shipment. Rounding sets the other extra pairs against the remainder.
-pub spec fn ColorOutcome.counts_extra(self, order: Order, color: Color) -> Bool {
-  kept = kept_for(order, color, @shipped)
-  (kept is none or were_counted(@counted, order, color)) and every size in 0..order.sizes.size {
-    uncounted = packed(@shipped.extra, size) - @counted[size]
-    @offset[size] == (if stays_rounded(order, kept, size) { 0 } else { uncounted })
-      and (kept is not none or (uncounted == 0 and @added_earlier[size] == 0))
-  }
-}
-
-// Recording alone doesn't change the plan. So a size that was rounded up at the latest shipment
-// stays so, whatever extra cartons went with that.
-fn stays_rounded(order: Order, kept: Kept?, size: Int) -> Bool {
-  order.has_shipped_since_tick() and kept is some(it) and it.added[size] > 0
-}
-
-pub fn work_out_color(order: Order, color: Color, shipped: Shipped) -> ColorOutcome {
-  require color.ordered.size == order.sizes.size and color.finished.size == order.sizes.size
-  claim result.shipped == shipped and result.is_rest_of(order, color)
-  claim result.is_sound(order) and result.counts_extra(order, color)
-  claim if order.shipments.is_empty() { result.remainder == result.plan.packing.leftover }
-
-  kept = kept_for(order, color, shipped)
-  sizes = order.sizes.size
-  added_earlier = kept?.added_earlier else List.filled(sizes, Size(0))
-  extra = shipped.extra_pairs(sizes)
-  counted = kept?.counted else extra
-  offset = List.filled_by(sizes, size => {
-    if stays_rounded(order, kept, size) { Size(0) } else { Size(extra[size] - counted[size]) }
-  })
-
-  fill(order, shipped, unshipped(color, order.terms, shipped, added_earlier, counted), offset, kept)
 }
 
 // How many planned cartons would be ready if these were the finished pairs that haven't shipped.
@@ -167,43 +126,33 @@ pub fn ColorOutcome.ready_with(self, finished: [Size]) -> Int {
   cartons_in(most_cartons(for_plan, lots, none).0.lots)
 }
 
-fn fill(
-  order: Order,
-  shipped: Shipped,
-  left: Unshipped,
-  offset: [Size],
-  kept: Kept?,
-) -> ColorOutcome {
-  proved require left.room.size == order.sizes.size
-  proved require every size, pairs in left.color.ordered { pairs <= left.room[size] }
-  claim result.shipped == shipped and result.color == left.color and result.room == left.room
-  claim result.added_earlier == left.added_earlier and result.counted == left.counted
-  claim result.offset == offset
-  claim result.is_sound(order)
-  claim if kept is none { result.remainder == result.plan.packing.leftover }
+pub fn work_out_color(order: Order, color: Color, shipped: Shipped) -> ColorOutcome {
+  require color.ordered.size == order.sizes.size and color.finished.size == order.sizes.size
+  claim result.shipped == shipped and result.is_sound(order, color)
 
-  (color, room) = (left.color, left.room)
-  plan = round_up(plan_color(order, color, kept: kept?.plan), order, color, room, offset)
+  carried = carry_on(order, color, shipped)
+  left = carried.left
+  unrounded = plan_color(order, color, left.to_plan, kept: carried.kept.plan)
+  plan = round_up(unrounded, order, color, left, carried.offset)
   lots = plan.packing.lots
   sizes = order.sizes.size
   needed = List.filled_by(sizes, size => Size(pairs_in(lots, size)))
   (for_plan, spare) = divide(left, needed)
 
-  // Once rounding gives the plan other cartons, another choice of them may ship more.
-  filled = if kept?.added == plan.added { kept } else { none }
-  (ready, is_ready_best) = most_cartons(for_plan, lots, filled?.ready)
+  kept = carried.kept.after_rounding(plan.added)
+  (ready, is_ready_best) = most_cartons(for_plan, lots, kept.ready)
   (extra, is_extra_best) =
-    most_cartons(spare, lots.map(lot => lot.with_count(max_pairs)), filled?.extra)
+    most_cartons(spare, lots.map(lot => lot.with_count(max_pairs)), kept.extra)
   held = List.filled_by(lots.size, at => lots[at].with_count(lots[at].count - ready.lots[at].count))
   leftover = List.filled_by(
     sizes,
-    size => Size(color.finished[size] - pairs_in(ready.lots, size) - pairs_in(extra.lots, size)),
+    size => Size(left.finished[size] - pairs_in(ready.lots, size) - pairs_in(extra.lots, size)),
   )
 
-  remainder = match kept {
-    some(it) => List.filled_by(sizes, size => Size(it.owed[size] + plan.added[size] - needed[size]))
-    none => copy plan.packing.leftover
-  }
+  remainder = List.filled_by(
+    sizes,
+    size => Size(plan.packing.leftover[size] + carried.gone_from_remainder[size]),
+  )
 
   // The held cartons need whatever the ready ones leave of the plan.
   prove divides(lots, ready.lots, held)
@@ -215,13 +164,13 @@ fn fill(
 
   // So a size that a held carton lacks is short, and extra cartons have taken none of it.
   prove every size in 0..sizes {
-    needed[size] <= color.ordered[size] + plan.added[size] <= room[size]
+    needed[size] <= left.to_plan[size] + plan.added[size] <= left.room[size]
   }
 
-  prove every size in 0..sizes { for_plan[size] == min(color.finished[size], needed[size]) }
+  prove every size in 0..sizes { for_plan[size] == min(left.finished[size], needed[size]) }
   prove every size in 0..sizes {
     ready.leftover[size] >= packed(held, size)
-      or (color.finished[size] < needed[size] and leftover[size] == ready.leftover[size])
+      or (left.finished[size] < needed[size] and leftover[size] == ready.leftover[size])
   } by {
     cartons.packed_has_each(extra.lots, size)
   }
@@ -235,19 +184,19 @@ fn fill(
   }
 
   prove every lot in held { lot.count == 0 or lacks_pairs(ready.leftover, lot.carton) }
-  prove if is_finished(color, plan) {
+  prove if is_finished(left, plan) {
     every lot in held { lot.count == 0 }
   }
 
   // The extra cartons only have pairs that are finished, allowed and not needed by the plan.
   prove every size in 0..sizes {
     packed(extra.lots, size) + extra.leftover[size]
-      == max(0, min(color.finished[size], room[size]) - needed[size])
+      == max(0, min(left.finished[size], left.room[size]) - needed[size])
   }
 
   prove every size in 0..sizes {
     spec whole = packed(lots, size) + packed(extra.lots, size)
-    (packed(extra.lots, size) == 0 or whole <= color.finished[size]) and whole <= room[size]
+    (packed(extra.lots, size) == 0 or whole <= left.finished[size]) and whole <= left.room[size]
   }
 
   // The extra cartons stopped where the spare pairs ran out.
@@ -260,16 +209,13 @@ fn fill(
   prove every at, lot in lots { lot.carton == extra.lots[at].carton }
   prove every size in 0..sizes {
     spec most = needed[size] + packed(extra.lots, size) + extra.leftover[size] + 1
-    most > color.finished[size] or most > room[size]
+    most > left.finished[size] or most > left.room[size]
   }
 
   ColorOutcome {
+    name: color.name,
     shipped,
-    color,
-    room,
-    added_earlier: left.added_earlier,
-    counted: left.counted,
-    offset,
+    carried,
     plan,
     remainder,
     ready: ready.lots,
@@ -283,7 +229,7 @@ fn fill(
 // Divides the finished pairs into those that the plan needs, and the spare ones that may still be
 // shipped. Any beyond the overage are in neither.
 fn divide(left: Unshipped, needed: [Size]) -> (List<Size>, List<Size>) {
-  usable = List.filled_by(needed.size, size => min(left.color.finished[size], left.room[size]))
+  usable = List.filled_by(needed.size, size => min(left.finished[size], left.room[size]))
   for_plan = List.filled_by(needed.size, size => Size(min(usable[size], needed[size])))
   (for_plan, List.filled_by(needed.size, size => Size(usable[size] - for_plan[size])))
 }
@@ -307,15 +253,7 @@ fn most_cartons(stock: [Size], limits: [Lot], kept: read Counts?) -> (Packing, B
 // `shipped` has the cartons of the order's earlier shipments.
 pub fn work_out_colors(order: Order, shipped: [Line]) -> List<ColorOutcome> {
   claim result.size == order.colors.size
-  claim every at, outcome in result {
-    outcome.is_rest_of(order, order.colors[at]) and outcome.is_sound(order)
-  }
-
-  claim every at, outcome in result { outcome.counts_extra(order, order.colors[at]) }
-  claim every outcome in result {
-    not order.shipments.is_empty() or outcome.remainder == outcome.plan.packing.leftover
-  }
-
+  claim every at, outcome in result { outcome.is_sound(order, order.colors[at]) }
   claim every at, outcome in result {
     every size: Int {
       packed(outcome.shipped.planned, size) + packed(outcome.shipped.extra, size)
@@ -333,15 +271,17 @@ pub fn work_out_colors(order: Order, shipped: [Line]) -> List<ColorOutcome> {
 pub fn ColorOutcome.planned(self) -> List<Lot> { @shipped.planned + @plan.packing.lots }
 
 // The pairs that rounding adds to the whole plan.
-pub fn ColorOutcome.added(self, size: Size) -> Size { @added_earlier[size] + @plan.added[size] }
+pub fn ColorOutcome.added(self, size: Size) -> Size {
+  @carried.added_earlier[size] + @plan.added[size]
+}
 
 // The cartons that can leave now.
 pub fn ColorOutcome.lots(self) -> List<Lot> { @ready + @extra }
 
 pub fn ColorOutcome.short(self, size: Size) -> Size {
-  claim result == shortfall(@plan, @color, size)
+  claim result == shortfall(@plan, @carried.left, size)
 
-  max(0, pairs_in(@plan.packing.lots, size) - @color.finished[size])
+  max(0, pairs_in(@plan.packing.lots, size) - @carried.left.finished[size])
 }
 
 pub fn ColorOutcome.total_short(self) -> Int { positions(@leftover.size).sum(size => @short(size)) }

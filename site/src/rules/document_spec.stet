@@ -1,5 +1,6 @@
 // What each cell of a packing list has to say, for the claims in document.stet. It's worded from
 // the reader's side, and uses none of the code that lays the list out.
+import ./carry_on_spec { is_carried_on }
 import ./document { Document, Grid, Value, document }
 import ./order { Order }
 import ./outcome { Outcome, work_out }
@@ -197,11 +198,11 @@ spec fn accounts_for_pairs(
     and every at, color in order.colors {
       (row, it) = (rows[if is_later { 4 * at + 2 } else { 3 * at + 1 }], outcome.colors[at])
       (unshipped, leftover) = match scope {
-        :ready_now => (it.color.finished, it.leftover)
-        :whole_order => (it.color.ordered, it.plan.packing.leftover)
+        :ready_now => (it.carried.left.finished, it.leftover)
+        :whole_order => (it.carried.left.to_plan, it.plan.packing.leftover)
       }
 
-      it.is_rest_of(order, color) and every size, ordered in color.ordered {
+      is_carried_on(it.carried, order, color, it.shipped) and every size, ordered in color.ordered {
         gone = earlier(order, at, size, is_later)
         row.get(2 + size) is some(:count(on_list))
           and (gone + on_list) * 1000 <= ordered * (1000 + order.terms.overage.units)

@@ -24,8 +24,7 @@ pub data Color {
 // `stays_limited` remembers that it's only for some colors, even if none of the order's bars it.
 pub data Assortment { id: Int, name: Text, mix: List<Pairs>, stays_limited: Bool = false }
 
-// `times_ticked` tells a box that has stayed ticked since a shipment from one that was ticked
-// again.
+// `times_ticked` is only for `carry_on.stays_rounded`.
 pub data Terms {
   single_size_pairs: PairsPerCarton = 12,
   overage: Percent = 0,
@@ -60,12 +59,6 @@ pub Order is Json { shipments as "records" }
 pub fn Order.ordered_pairs(self) -> Int { @colors.sum(color => color.ordered.sum()) }
 
 pub fn Order.finished_pairs(self) -> Int { @colors.sum(color => color.finished.sum()) }
-
-// Whether the box was ticked for the latest shipment, and hasn't been ticked again since.
-pub fn Order.has_shipped_since_tick(self) -> Bool {
-  latest = @shipments.last() else return false
-  latest.terms.rounds_up and latest.terms.times_ticked == @terms.times_ticked
-}
 
 // Whether the buyer approved this assortment for only some colors.
 pub fn Order.is_limited(self, assortment: Assortment) -> Bool {

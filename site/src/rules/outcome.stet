@@ -1,7 +1,7 @@
 // Works out an order from end to end. The page shows this one value, so the brief's rules are
 // claimed here of the packing lists themselves. That carton numbers have no gaps or repeats is a
 // claim of the type PackingList.
-import ./carry_on { kept_for }
+import ./carry_on_spec { has_shipped_since_tick, is_carried_on }
 import ./cartons { divides, packed }
 import ./order { Order }
 import ./packing_list { Line, PackingList, Scope, is_listed, listed, number_cartons }
@@ -44,12 +44,13 @@ pub fn work_out(order: Order) -> Outcome {
   // The rest of the plan and its remainder add up to what the shipped pairs leave of the order, and
   // the pairs that rounding adds to that.
   claim every at, it in result.colors {
-    it.is_rest_of(order, order.colors[at]) and every size in 0..order.sizes.size {
-      packed(it.shipped.planned, size) + packed(it.shipped.extra, size)
-          == shipped_pairs(order, at, size)
-        and listed(result.whole_order.lines, at, size) + it.plan.packing.leftover[size]
-          == shipped_pairs(order, at, size) + it.color.ordered[size] + it.plan.added[size]
-    }
+    is_carried_on(it.carried, order, order.colors[at], it.shipped)
+      and every size in 0..order.sizes.size {
+        packed(it.shipped.planned, size) + packed(it.shipped.extra, size)
+            == shipped_pairs(order, at, size)
+          and listed(result.whole_order.lines, at, size) + it.plan.packing.leftover[size]
+            == shipped_pairs(order, at, size) + it.carried.left.to_plan[size] + it.plan.added[size]
+      }
   }
 
   // Until something has shipped, that's the whole of it.
@@ -62,24 +63,22 @@ pub fn work_out(order: Order) -> Outcome {
     }
   }
 
-  claim every at, it in result.colors { it.counts_extra(order, order.colors[at]) }
-
   // A color that's planned afresh is never planned for pairs that it has already shipped. With its
   // remainder, it comes to the order or to what has shipped, and what rounding adds to that.
   claim every at, it in result.colors {
-    kept_for(order, order.colors[at], it.shipped) is not none or every size in 0..order.sizes.size {
+    not it.carried.is_fresh() or every size in 0..order.sizes.size {
       listed(result.whole_order.lines, at, size) + it.plan.packing.leftover[size]
         == max(order.colors[at].ordered[size], shipped_pairs(order, at, size)) + it.plan.added[size]
     }
   }
 
   // Ticking the box never rounds a size to more than half a carton over, with all that has shipped.
-  claim if not order.has_shipped_since_tick() {
+  claim if not has_shipped_since_tick(order) {
     every at, it in result.colors {
       every size in 0..order.sizes.size {
         over = listed(result.whole_order.lines, at, size) - order.colors[at].ordered[size]
         it.plan.added[size] == 0
-          or 2 * (over - it.added_earlier[size]) <= order.terms.single_size_pairs
+          or 2 * (over - it.carried.added_earlier[size]) <= order.terms.single_size_pairs
       }
     }
   }
@@ -106,15 +105,19 @@ pub fn work_out(order: Order) -> Outcome {
 
   // A size is rounded up just when the box is ticked, its remainder less the extra pairs that
   // are set against it is half a carton or more, and the overage has room.
-  claim every it in result.colors { is_rounded(it.plan, order, it.color, it.room, it.offset) }
+  claim every it in result.colors {
+    is_rounded(it.plan, order, it.carried.left, it.carried.offset)
+  }
 
   // The plan leaves no carton unfilled, and assorted cartons come before single-size ones.
-  claim every it in result.colors { it.plan.is_full(order, it.color) }
+  claim every at, it in result.colors {
+    it.plan.is_full(order, order.colors[at], it.carried.left.to_plan)
+  }
 
   // Once a color is finished, each of its planned cartons has shipped or is on the list that can.
   claim every line in result.whole_order.lines {
     if not gone.has(line)
-        and is_finished(result.colors[line.color].color, result.colors[line.color].plan) {
+        and is_finished(result.colors[line.color].carried.left, result.colors[line.color].plan) {
       is_listed(result.ready_now.lines, line.color, line.lot, false)
     }
   }
@@ -130,9 +133,9 @@ pub fn work_out(order: Order) -> Outcome {
 
   // The rest of that list is the extra cartons. They cost the held ones nothing, and no more would
   // fit.
-  claim every it in result.colors {
-    it.keeps_rules(order)
-      and it.plan.has_every_kind(order, it.color)
+  claim every at, it in result.colors {
+    it.keeps_rules(order, order.colors[at])
+      and it.plan.has_every_kind(order, order.colors[at])
       and it.extra_leaves_enough()
       and it.has_all_extra()
   }
@@ -141,12 +144,14 @@ pub fn work_out(order: Order) -> Outcome {
   colors = work_out_colors(order, shipped.lines)
   ready_now = number_cartons(shipped, colors, :ready_now)
   prove every at, it in colors {
-    every size in 0..order.sizes.size { listed(ready_now.lines, at, size) <= it.room[size] }
+    every size in 0..order.sizes.size {
+      listed(ready_now.lines, at, size) <= it.carried.left.room[size]
+    }
   }
 
   prove every at, it in colors {
     every size in 0..order.sizes.size {
-      (shipped_pairs(order, at, size) + it.room[size]) * 1000
+      (shipped_pairs(order, at, size) + it.carried.left.room[size]) * 1000
         <= order.colors[at].ordered[size] * (1000 + order.terms.overage.units)
     }
   }
@@ -155,17 +160,19 @@ pub fn work_out(order: Order) -> Outcome {
     every at, it in colors {
       every size in 0..order.sizes.size {
         shipped_pairs(order, at, size) == 0
-          and it.color.ordered[size] == order.colors[at].ordered[size]
+          and it.carried.left.to_plan[size] == order.colors[at].ordered[size]
       }
     }
   }
 
-  prove if not order.has_shipped_since_tick() {
+  prove if not has_shipped_since_tick(order) {
     every at, it in colors {
       every size in 0..order.sizes.size {
         it.plan.added[size] == 0
-          or shipped_pairs(order, at, size) + it.color.ordered[size]
-            == order.colors[at].ordered[size] + it.added_earlier[size] + it.offset[size]
+          or shipped_pairs(order, at, size) + it.carried.left.to_plan[size]
+            == order.colors[at].ordered[size]
+              + it.carried.added_earlier[size]
+              + it.carried.offset[size]
       }
     }
   }

@@ -1,22 +1,21 @@
 // Fits what was ordered into assorted cartons, then single-size cartons, and a remainder.
-import ./carry_on { Counts }
-import ./cartons { Carton, Lot, Packing, lacks_pairs, pack, pack_most, packed }
-import ./order { Color, Order, as_stock, can_use, max_pairs }
+import ./cartons { Carton, Counts, Lot, Packing, lacks_pairs, pack, pack_most, packed }
+import ./order { Color, Order, Pairs, as_stock, can_use, max_pairs }
 import ./remainder { with_least_remainder }
 import ./search
 
-// One color's cartons, which are packed from its ordered pairs and those that rounding has `added`.
-// `is_best` is false if some other fit might have more assorted pairs.
+// One color's cartons, which are packed from its pairs to plan and those that rounding has
+// `added`. `is_best` is false if some other fit might have more assorted pairs.
 pub data Plan { packing: Packing, added: List<Size>, is_best: Bool }
 
 // The remainder is less than a single-size carton in each size. And the pairs that aren't in
 // assorted cartons couldn't fill one more of any assortment that the color may use.
-pub spec fn Plan.is_full(self, order: Order, color: Color) -> Bool {
+pub spec fn Plan.is_full(self, order: Order, color: Color, to_plan: [Pairs]) -> Bool {
   assorted = @packing.lots.filter(lot => lot.carton.kind is :assorted(_))
   (every pairs in @packing.leftover { pairs < order.terms.single_size_pairs })
     and every assortment in order.assortments {
       not can_use(color, assortment) or any size, pairs in assortment.mix {
-        size < color.ordered.size and packed(assorted, size) + pairs > color.ordered[size]
+        size < to_plan.size and packed(assorted, size) + pairs > to_plan[size]
       }
     }
 }
@@ -37,13 +36,13 @@ spec fn has_every_mix(lots: [Lot], order: Order, color: Color) -> Bool {
 }
 
 // Puts as many pairs as possible in assorted cartons. `kept` saves searching for their counts.
-pub fn plan_color(order: Order, color: Color, kept: read Counts? = none) -> Plan {
-  require color.ordered.size == order.sizes.size
-  claim result.packing.available == as_stock(color.ordered)
+pub fn plan_color(order: Order, color: Color, to_plan: [Pairs], kept: read Counts? = none) -> Plan {
+  require to_plan.size == order.sizes.size
+  claim result.packing.available == as_stock(to_plan)
   claim every lot in result.packing.lots { order.approves(color, lot.carton) }
-  claim result.is_full(order, color) and result.has_every_kind(order, color)
+  claim result.is_full(order, color, to_plan) and result.has_every_kind(order, color)
 
-  (assorted, is_best) = pack_assorted(order, color, kept)
+  (assorted, is_best) = pack_assorted(order, color, to_plan, kept)
   singles = pack_singles(order, assorted)
   packing = assorted.followed_by(singles)
   prove packing.lots.filter(lot => lot.carton.kind is :assorted(_)) == assorted.lots
@@ -51,20 +50,25 @@ pub fn plan_color(order: Order, color: Color, kept: read Counts? = none) -> Plan
 }
 
 // Also returns whether the search was sure that no other fit has more pairs.
-fn pack_assorted(order: Order, color: Color, kept: read Counts?) -> (Packing, Bool) {
-  require color.ordered.size == order.sizes.size
-  claim result.0.available == as_stock(color.ordered) and has_every_mix(result.0.lots, order, color)
+fn pack_assorted(
+  order: Order,
+  color: Color,
+  to_plan: [Pairs],
+  kept: read Counts?,
+) -> (Packing, Bool) {
+  require to_plan.size == order.sizes.size
+  claim result.0.available == as_stock(to_plan) and has_every_mix(result.0.lots, order, color)
   claim every lot in result.0.lots {
     order.approves(color, lot.carton) and lot.carton.kind is :assorted(_)
   }
 
   claim every assortment in order.assortments {
     not can_use(color, assortment) or any size, pairs in assortment.mix {
-      size < color.ordered.size and result.0.leftover[size] < pairs
+      size < to_plan.size and result.0.leftover[size] < pairs
     }
   }
 
-  stock = as_stock(color.ordered)
+  stock = as_stock(to_plan)
   kinds = order.assorted_cartons(color)
   limits = unlimited(kinds)
   proposal = kept else best_counts(stock, limits, order.terms.single_size_pairs)

@@ -5,7 +5,7 @@ import ./samples { Drawn, small_order }
 type Ordered = Int where 0 <= it <= 60
 
 fn planned(order: Order) -> (List<Size>, List<Size>) {
-  packing = plan_color(order, order.colors[0]).packing
+  packing = plan_color(order, order.colors[0], order.colors[0].ordered).packing
   (packing.lots.map(lot => lot.count), packing.leftover)
 }
 
@@ -22,7 +22,8 @@ test "of two fits with as many assorted pairs, the one with the smaller remainde
 // Trying every count of the three assortments gives these.
 test "the least remainder is found when it takes a trade among three assortments" {
   order = example_order()
-  remainders = order.colors.map(color => plan_color(order, color).packing.leftover.sum())
+  remainders =
+    order.colors.map(color => plan_color(order, color, color.ordered).packing.leftover.sum())
   expect remainders == [16, 28, 26, 22]
 }
 
@@ -76,7 +77,7 @@ test "each color gets the most assorted pairs that its own assortments allow" (d
   order = drawn.order()
   for color in order.colors {
     mixes = order.assortments.filter(it => not color.barred.has(it.id)).map(it => it.mix)
-    lots = plan_color(order, color).packing.lots.filter(lot => lot.is_assorted())
+    lots = plan_color(order, color, color.ordered).packing.lots.filter(lot => lot.is_assorted())
     expect lots.sum(lot => lot.count * lot.carton.pairs.sum())
       == most_pairs(color.ordered.map(pairs => Int(pairs)), mixes)
   }

@@ -1,10 +1,10 @@
 // Records a shipment, and takes the latest one back.
 import time
-import ./carry_on { rest_after }
 import ./order { Color, Order }
 import ./outcome { is_approved, work_out }
 import ./packing_list { Line, PackingList }
 import ./shipment { Shipment }
+import ./rest { rest_after }
 import ./revising { numbers_follow }
 
 // `too_many` has the position of a line that has fewer cartons ready than were asked for.

@@ -162,7 +162,7 @@ test "a change of overage after a shipment decides what's rounded up" {
 test "a color that's planned afresh counts all of a shipped carton toward its order" {
   var order = after_one_carton()
   order.colors[0].ordered[1] = 54
-  expect outcomes_of(order)[0].color.ordered == [22, 54, 30]
+  expect outcomes_of(order)[0].carried.left.to_plan == [22, 54, 30]
   expect added(order) == [0, 0, 3] and remainder(order) == [1, 0, 0]
 }
 

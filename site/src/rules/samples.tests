@@ -118,7 +118,7 @@ pub fn outcomes_of(order: Order) -> List<ColorOutcome> { work_out(order).colors 
 
 // The pairs that are left to plan, and those that rounding adds to them.
 pub fn all_to_make(outcome: ColorOutcome) -> List<Pairs> {
-  ordered = outcome.color.ordered
+  ordered = outcome.carried.left.to_plan
   List.filled_by(ordered.size, size => Pairs(ordered[size] + outcome.plan.added[size]))
 }
 

@@ -1,10 +1,10 @@
 // A shipment that has left. It keeps its own copy of the order as it stood, so that no later change
 // can alter how it reads.
 import time
-import ./carry_on { Rest }
 import ./cartons { positions }
 import ./order { Assortment, Color, Heading, Order, Terms }
 import ./packing_list { Line, PackingList, runs_on }
+import ./rest { Rest }
 
 // The lines' colors, sizes and assortments are positions in the shipment's own lists. `rests` has
 // what the shipment left of each color.

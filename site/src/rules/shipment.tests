@@ -1,7 +1,7 @@
 // Each claim is about one call. This records, revises and takes back many times in a row, beside a
 // model that only keeps each shipment's spreadsheet cells, and counts the shipped pairs from those.
 import json
-import ./carry_on { kept_for }
+import ./carry_on { keep_plan }
 import ./document { shipment_document }
 import ./editing { remove_color, rename_color }
 import ./merging { with_sizes }
@@ -76,7 +76,7 @@ fn all_sent(papers: [Paper], color: Str, size: Str) -> Int {
 
 // A fresh plan counts the extra pairs of all the papers so far, and they go on counting.
 fn papers_counted(order: Order, papers: [Paper], of_color: ColorOutcome, color: Color) -> Int {
-  if kept_for(order, color, of_color.shipped) is none { return papers.size }
+  if keep_plan(order, color, of_color.shipped) is none { return papers.size }
   papers[papers.size - 1].counting[plain(color.name)]
 }
 
@@ -185,7 +185,7 @@ fn expect_rules_hold(order: Order, papers: [Paper]) {
       expect in_plan == max(0, owed - sent_in(counted, color.name, name, true))
 
       // Rounding adds to one carton in all, and to a shipped one only if it shipped while ticked.
-      earlier = of_color.added_earlier[size]
+      earlier = of_color.carried.added_earlier[size]
       expect 2 * of_color.added(size) <= order.terms.single_size_pairs and earlier <= planned
       expect earlier == 0 or of_color.plan.added[size] == 0
       expect earlier == 0 or order.shipments.any(record => record.terms.rounds_up)

@@ -36,7 +36,7 @@ test "the cartons that a shipment didn't take are still ready" {
 test "the ordered pairs that remain after a revision are planned by today's rules" {
   var order = record_all(black_and_white())
   order.colors[0].ordered[0] = 15
-  expect outcomes_of(order)[0].color.ordered == [0, 18, 9]
+  expect outcomes_of(order)[0].carried.left.to_plan == [0, 18, 9]
   expect whole(order)[3..] == ["11-11 Black 0/12/0"] and waiting(order) == (1, 12, 18)
 }
 
@@ -86,7 +86,7 @@ test "shipped extra pairs all count toward the order once a cut in the overage p
   order.colors[0].finished[1] = 48
   expect ready(order) == ["6-9 Black 3/6/3"]
   order.terms.overage = 25
-  expect outcomes_of(order)[0].color.ordered == [0, 24, 12]
+  expect outcomes_of(order)[0].carried.left.to_plan == [0, 24, 12]
   expect ready(order) == ["6-7 Black 0/12/0", "8-8 Black 0/0/12"]
 }
 
@@ -98,14 +98,15 @@ test "a new mix or size of carton makes them count too, and they follow their si
     order.terms.single_size_pairs = 6
   }
 
-  expect outcomes_of(order)[0].color.ordered == [0, 24, 12]
+  expect outcomes_of(order)[0].carried.left.to_plan == [0, 24, 12]
   order.colors[0].finished[1] = 48
   order = with_sizes(record_all(order), ["38", "35", "37", "36"])
-  expect outcomes_of(order)[0].counted == [0, 0, 0, 12]
+  expect outcomes_of(order)[0].carried.counted == [0, 0, 0, 12]
 }
 
 test "an order that's cut to less than has shipped has nothing left to plan" {
   var order = record_all(black_order([24, 48, 24], overage: 25))
   order.colors[0].ordered = [20, 40, 20]
-  expect whole(order) == ["1-8 Black 3/6/3"] and outcomes_of(order)[0].color.ordered == [0, 0, 0]
+  expect whole(order) == ["1-8 Black 3/6/3"]
+    and outcomes_of(order)[0].carried.left.to_plan == [0, 0, 0]
 }

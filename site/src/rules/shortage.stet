@@ -61,10 +61,10 @@ pub fn next_run(outcomes: [ColorOutcome], capacity: Size) -> Run {
 
   // It never has the factory make a pair that wasn't ordered, or added by rounding.
   claim every job in result.jobs {
-    spec color = outcomes[job.color].color
-    job.size < color.ordered.size
-      and color.finished[job.size] + job.pairs
-        <= color.ordered[job.size] + outcomes[job.color].plan.added[job.size]
+    spec left = outcomes[job.color].carried.left
+    job.size < left.to_plan.size
+      and left.finished[job.size] + job.pairs
+        <= left.to_plan[job.size] + outcomes[job.color].plan.added[job.size]
   }
 
   // It makes all that's short, unless the capacity that's left is less than some held carton.
@@ -86,7 +86,7 @@ pub fn next_run(outcomes: [ColorOutcome], capacity: Size) -> Run {
 // Fills the plan afresh, so that this is just what the page will show once the pairs are entered.
 fn cartons_freed(outcome: ColorOutcome, jobs: [Job]) -> Int {
   if jobs.is_empty() { return 0 }
-  var finished = as_stock(outcome.color.finished)
+  var finished = as_stock(outcome.carried.left.finished)
   for job in jobs { finished[job.size] += job.pairs }
 
   outcome.ready_with(finished) - cartons_in(outcome.ready)

@@ -107,7 +107,7 @@ fn shelf(order: Order, outcome: ColorOutcome) -> Shelf {
   singles = cartons_in(lots.filter(lot => not lot.is_assorted()))
   stacks.push(Stack { look: :single, label: say(:single_size), count: singles })
   Shelf {
-    name: outcome.color.name,
+    name: outcome.name,
     summary: say(:shelf(cartons_in(lots), outcome.remainder.sum())),
     stacks,
   }

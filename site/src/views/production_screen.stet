@@ -171,7 +171,7 @@ fn shelf(outcome: ColorOutcome, freed: Int) -> Shelf {
   (ready, held) = (cartons_in(outcome.ready), cartons_in(outcome.held))
   shipped = cartons_in(outcome.shipped.lots())
   Shelf {
-    name: outcome.color.name,
+    name: outcome.name,
     summary: say(
       if shipped == 0 {
         :shelf(ready, ready + held)

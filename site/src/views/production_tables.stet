@@ -52,7 +52,7 @@ fn held_rows(order: Order, outcome: ColorOutcome) -> List<Row> {
     shipped = cartons_in(outcome.shipped.planned.filter(lot => lot.carton == held.carton))
     rows.push(Row {
       cells: [
-        Cell { text: outcome.color.name },
+        Cell { text: outcome.name },
         Cell { text: name_of(order, held.carton.kind), look: look_of(held.carton.kind) },
         Cell { text: outcome.awaited(held).map(size => order.sizes[size]).join(", ") },
         sheet.number(shipped + outcome.plan.packing.lots[at].count),
