@@ -7,7 +7,8 @@ import ./order { Order }
 import ./packing_list { Line, PackingList, Scope, is_listed, listed, number_cartons }
 import ./shipment { cartons_shipped }
 import ./rounding { is_rounded }
-import ./color_outcome { ColorOutcome, is_finished, work_out_colors }
+import ./color_outcome { ColorOutcome, work_out_colors }
+import ./color_outcome_spec { is_finished, is_sound }
 import ./shipped { shipped_list, shipped_pairs }
 
 // `colors` has one for each of the order's, and `shipped` has the cartons that have left.
@@ -128,17 +129,11 @@ pub fn work_out(order: Order) -> Outcome {
       and (every lot in it.ready {
         lot.count == 0 or is_listed(result.ready_now.lines, at, lot, false)
       })
-      and it.holds_only_unfillable()
   }
 
   // The rest of that list is the extra cartons. They cost the held ones nothing, and no more would
   // fit.
-  claim every at, it in result.colors {
-    it.keeps_rules(order, order.colors[at])
-      and it.plan.has_every_kind(order, order.colors[at])
-      and it.extra_leaves_enough()
-      and it.has_all_extra()
-  }
+  claim every at, it in result.colors { is_sound(it, order, order.colors[at]) }
 
   shipped = shipped_list(order)
   colors = work_out_colors(order, shipped.lines)
