@@ -1,7 +1,8 @@
 // Records a shipment, and takes the latest one back.
 import time
 import ./order { Color, Order }
-import ./outcome { is_approved, work_out }
+import ./outcome { work_out }
+import ./outcome_spec { is_approved }
 import ./packing_list { Line, PackingList }
 import ./shipment { Shipment }
 import ./rest { rest_after }
