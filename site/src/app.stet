@@ -5,7 +5,10 @@ import widgets/shortcuts
 import widgets/tabs
 import widgets/toasts
 import widgets/tooltips
-import ./desk
+import ./state/desk
+import ./state/history
+import ./state/store
+import ./state/typing
 import ./views/field
 import ./views/list_screen { ListScreen }
 import ./views/order_screen { OrderScreen }
@@ -40,15 +43,15 @@ fn undo_by_key(key: KeyEvent) {
   // A dialog's keys don't come here, unless nothing in it has the focus.
   if shortcuts.keys_of(key) != "mod+z" or not Window.find("dialog[open]", "").is_empty() { return }
   key.prevent_default()
-  if not field.drop_typing() { desk.undo_change() }
+  if not typing.cancel() { history.undo_step() }
   field.focus_again()
 }
 
 view Page() {
-  <div class.has-unsaved={desk.has_unsaved} on.keydown={undo_by_key(event)}>
+  <div class.has-unsaved={store.has_unsaved} on.keydown={undo_by_key(event)}>
     <TopBar/>
     <main class="desk">
-      if desk.is_unreadable {
+      if store.is_unreadable {
         <p class="alert danger" role="alert">{say(:unreadable)}</p>
       }
       <div class="step-bar">
@@ -65,8 +68,8 @@ view Page() {
         <p class="muted">{say(:purpose)}</p>
       </div>
       // The key drops what's half typed in one order when another is opened.
-      <tabs.Panel id="steps" class="panels" key={desk.open_id}><Screen/></tabs.Panel>
-      if desk.has_unsaved {
+      <tabs.Panel id="steps" class="panels" key={store.open_id}><Screen/></tabs.Panel>
+      if store.has_unsaved {
         <p class="alert danger unsaved" role="alert">{say(:unsaved)}</p>
       }
     </main>

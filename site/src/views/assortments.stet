@@ -2,12 +2,12 @@
 import icons { Icon }
 import messages
 import widgets/menus
-import ../desk
+import ../state/desk
 import ../rules/editing
 import ../rules/order { Assortment }
 import ./carton_wall { CartonIcon }
 import ./name_field { NameField }
-import ./pairs_grid { Entry, PairsGrid, PairsRow }
+import ./pairs_grid { PairsGrid, PairsRow }
 import ./remove_button { RemoveButton }
 
 table Say                            | text: Literal? {
@@ -30,12 +30,6 @@ Say is translated
 pub view Assortments() {
   live rows = desk.order.assortments.map(it => PairsRow { name: it.name, pairs: it.mix })
 
-  fn enter(entries: [Entry]) {
-    desk.change(order => {
-      for entry in entries { order.assortments[entry.row].mix[entry.size] = entry.pairs }
-    })
-  }
-
   fn add() {
     desk.change(order => editing.add_assortment(edit order))
     Window.focus("mix-{desk.order.assortments.size - 1}-0")
@@ -57,7 +51,7 @@ pub view Assortments() {
         rows={@rows}
         has_totals={false}
         tail_heading={say(:colors)}
-        on.enter={enter(value)}
+        put={(order, entry) => order.assortments[entry.row].mix[entry.size] = entry.pairs}
       >
         view lead(at, name) {
           <div class="with-icon">

@@ -1,57 +1,38 @@
-// The one kind of text field outside a dialog. The page keeps what's typed in it until that's
-// entered, by Enter or by moving on. A look at another tab or window only saves it as a draft.
+// The one kind of text field outside a dialog. What's typed in it is entered by Enter, or by moving
+// on. Until then typing.stet holds it.
 import browser
-import ../desk
-
-// The open order's id, and the names of its sizes, colors and assortments.
-type Layout = (Int, List<Text>, List<Text>, List<Text>)
-
-// Only the field that has the focus can have any. Its `id` goes by its place in the `layout`.
-data Typing { id: HtmlName, layout: Layout, text: Text, is_drafted: Bool = false }
-
-var typing: Typing? = none
+import ../rules/order { Order }
+import ../state/desk
+import ../state/refusals { Refused }
+import ../state/typing
 
 // The id of the field that has kept the focus while the planner looks elsewhere.
 var waiting: Text? = none
 
-live layout: Layout = (
-  desk.open_id,
-  desk.order.sizes,
-  desk.order.colors.map(color => color.name),
-  desk.order.assortments.map(assortment => assortment.name),
-)
-
-// Another tab may put a different row or order in the field's place.
 task leave_moved_field {
-  restart on @layout
+  restart on typing.layout
 
-  if @typing is some(it) and it.layout != @layout {
-    @typing = none
+  if typing.end_if_moved() {
     focused()?.blur()
     @waiting = none
   }
 }
 
-// `text` is what the field has when nothing is being typed.
-pub view Field(id: HtmlName, text: Str, is_saved: Bool = true, on.enter: Text, ...input) {
-  live typed: Typing? = if @typing is some(it) and it.id == id { it } else { none }
+// `text` is what the field has when nothing is being typed, and `change` puts what's typed in the
+// open order. A field that's no part of an order changes nothing there, and hears `on.enter`.
+pub view Field(
+  id: HtmlName,
+  text: Str,
+  change: fn(edit Order, Str) fails Refused,
+  on.enter: Text,
+  ...input,
+) {
+  live typed = typing.text_in(id)
 
   fn enter() {
-    entered = copy (@typed else return)
-
-    // Another tab's save makes a draft final, and may have changed the field since.
-    is_final = entered.is_drafted and not desk.has_draft
-    @typing = none
-    if not is_final and desk.drop_draft() { on.enter(entered.text) }
-  }
-
-  fn save_draft() {
-    draft = copy (@typed else return)
-    if draft.is_drafted or not is_saved { return }
-    desk.draft(() => on.enter(draft.text))
-    if desk.has_draft {
-      @typing = Typing { ..draft, layout: @layout, is_drafted: true }
-    }
+    entered = typing.finish(id) else return
+    desk.change(order => change(edit order, entered))
+    on.enter(entered)
   }
 
   // A reload or a closed tab doesn't take the focus from a field.
@@ -60,25 +41,19 @@ pub view Field(id: HtmlName, text: Str, is_saved: Bool = true, on.enter: Text, .
 
     loop {
       await Window.wait_for(["beforeunload", "pagehide", "visibilitychange"])
-      save_draft()
+      typing.save_draft(id, change)
     }
   }
 
   <input
     id={id}
-    value={@typed?.text else text}
-    on.input={@typing = Typing { id, layout: @layout, text: value }}
+    value={@typed else text}
+    on.input={typing.set(id, value)}
     on.keydown={if event.key == "Enter" { enter() }}
-    on.blur={if note_look_away(event.handle) { save_draft() } else { enter() }}
+    on.blur={if note_look_away(event.handle) { typing.save_draft(id, change) } else { enter() }}
     on.beforeinput={refuse_browsers_undo(event.handle)}
     ...
   />
-}
-
-// Returns false if there was none.
-pub fn drop_typing() -> Bool {
-  _ = desk.drop_draft()
-  @typing.take() is not none
 }
 
 // The browser keeps one list of the typing in all fields, and its menu would undo any of it.

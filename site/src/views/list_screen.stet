@@ -3,7 +3,7 @@ import browser
 import icons { Icon }
 import messages
 import extra/data_table/clipboard_text
-import ../desk
+import ../state/desk
 import ../rules/document { Document, Grid, Value, document, shipment_document }
 import ../rules/packing_list { Scope }
 import ./shipments { Shipments }

@@ -1,7 +1,8 @@
 // The field at the start of a grid's row, which renames its color or its assortment.
 import messages
-import ../desk
 import ../rules/editing { BadName }
+import ../rules/order { Order }
+import ../state/refusals { Refused }
 import ./field { Field, select_all }
 
 table Say           | text: Literal? {
@@ -20,17 +21,17 @@ pub view NameField(id: HtmlName, named: Named, name: Str, ...input) {
     autocomplete="off"
     text={name}
     on.focus={select_all(event.handle)}
-    on.enter={rename(named, value)}
+    change={(order, typed) => rename(edit order, named, typed)}
     ...
   />
 }
 
-fn rename(named: Named, typed: Str) {
-  desk.change(order => match named {
+fn rename(edit order: Order, named: Named, typed: Str) {
+  match named {
     :color(at) => editing.rename_color(edit order, at, typed)
     :assortment(at) => editing.rename_assortment(edit order, at, typed)
-  }) catch problem {
-    desk.turn_down(explain(problem))
+  } catch problem {
+    fail Refused.bad_entry(explain(problem))
   }
 }
 

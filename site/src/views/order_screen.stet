@@ -1,11 +1,11 @@
 // The first step: what the buyer ordered, and how it may be packed.
 import icons { Icon }
 import messages
-import ../desk
+import ../state/desk
 import ../rules/editing
 import ./assortments { Assortments }
 import ./name_field { NameField }
-import ./pairs_grid { Entry, PairsGrid, PairsRow }
+import ./pairs_grid { PairsGrid, PairsRow }
 import ./paste_dialog { PasteDialog, Pasting }
 import ./plan_panels { Breakdown, PlanFigures, PlanWall }
 import ./remove_button { RemoveButton }
@@ -42,12 +42,6 @@ view OrderedPairs() {
   var pasting: Pasting? = none
   live rows = desk.order.colors.map(color => PairsRow { name: color.name, pairs: color.ordered })
 
-  fn enter(entries: [Entry]) {
-    desk.change(order => {
-      for entry in entries { order.colors[entry.row].ordered[entry.size] = entry.pairs }
-    })
-  }
-
   fn add_color() {
     desk.change(order => editing.add_color(edit order, say(:color)))
     Window.focus("color-{desk.order.colors.size - 1}")
@@ -76,7 +70,7 @@ view OrderedPairs() {
         sizes={desk.order.sizes}
         rows={@rows}
         tail_heading=""
-        on.enter={enter(value)}
+        put={(order, entry) => order.colors[entry.row].ordered[entry.size] = entry.pairs}
       >
         view lead(at, name) {
           <NameField

@@ -2,10 +2,12 @@
 import messages
 import extra/data_table/cells
 import extra/data_table/clipboard_text
-import ../desk
-import ../rules/order { Pairs }
+import ../state/desk
+import ../rules/order { Order, Pairs }
 import ../rules/quantity { read_pairs }
-import ./field { Field, drop_typing, select_all }
+import ../state/refusals { Refused }
+import ../state/typing
+import ./field { Field, select_all }
 import ./sheet { Cell, Content, Row, Sheet }
 
 table Say                                 | text: Literal? {
@@ -22,7 +24,8 @@ pub data PairsRow { name: Text, pairs: List<Pairs>, marks: List<Cell> = [] }
 
 pub data Entry { row: Size, size: Size, pairs: Pairs }
 
-// `lead` draws a row's first cell, and `tail` the one after its total, if that has a heading.
+// `lead` draws a row's first cell, and `tail` the one after its total, if that has a heading. `put`
+// puts one cell's pairs in the order.
 pub view PairsGrid(
   id: HtmlName,
   label: Str,
@@ -33,26 +36,23 @@ pub view PairsGrid(
   tail_heading: Str? = none,
   lead: view(Size, Text) = view(_, name) { {name} },
   tail: view(Size, Text),
-  on.enter: List<Entry>,
+  put: fn(edit Order, Entry),
 ) {
   live headings = [sheet.words(corner)]
     + sheet.figures(sizes + [say(:total)])
     + if tail_heading is some(text) { [sheet.words(text)] } else { [] }
   live sheet_rows = rows.map(sheet_row) + if has_totals { [totals(rows, sizes.size)] } else { [] }
 
-  fn enter(from: cells.Cell, block: [List<Text>]) {
+  fn fill(edit order: Order, from: cells.Cell, block: [List<Text>]) {
     below = List.filled_by(rows.size - from.line, at => Size(from.line + at))
     pasted = cells.paste(block, below, sizes.size - from.column, 1, 1)
-      else return desk.turn_down(say(:too_large))
-    var entries = List<Entry>()
+      else fail Refused.bad_entry(say(:too_large))
     for line in pasted {
       for at, typed in line.texts {
-        pairs = read_pairs(typed) else return desk.turn_down(say(:not_pairs(typed)))
-        entries.push(Entry { row: line.row, size: from.column + at, pairs })
+        pairs = read_pairs(typed) else fail Refused.bad_entry(say(:not_pairs(typed)))
+        put(edit order, Entry { row: line.row, size: from.column + at, pairs })
       }
     }
-
-    on.enter(entries)
   }
 
   fn press(from: cells.Cell, event: KeyEvent, typed: Str) {
@@ -79,13 +79,13 @@ pub view PairsGrid(
           placeholder="–"
           text={content.text}
           on.focus={select_all(event.handle)}
-          on.enter={enter(at, [[value]])}
+          change={(order, typed) => fill(edit order, at, [[typed]])}
           on.keydown={press(at, event, value)}
           on.paste={
             if event.text.has('\t') or event.text.has('\n') {
               event.prevent_default()
-              _ = drop_typing()
-              enter(at, clipboard_text.read(event.text))
+              _ = typing.cancel()
+              desk.change(order => fill(edit order, at, clipboard_text.read(event.text)))
             }
           }
         />

@@ -2,7 +2,8 @@
 import locale
 import messages
 import widgets/dialog
-import ../desk
+import ../state/desk
+import ../state/refusals
 import ../rules/book { blank_order }
 import ../rules/merging { Count, Mismatch }
 import ../rules/order { Color, Order }
@@ -197,7 +198,7 @@ fn read(order: Order, pasting: Pasting, text: Str, count: Count) -> Reading {
     }))
   }
 
-  :good(revising.revised(order, changed) catch refusal { return :bad(desk.explain(refusal)) })
+  :good(revising.revised(order, changed) catch refusal { return :bad(refusals.explain(refusal)) })
 }
 
 fn change(order: Order, pasting: Pasting, text: Str, count: Count) -> Order {

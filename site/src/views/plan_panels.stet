@@ -1,6 +1,6 @@
 // Shows how the order fits into cartons.
 import messages
-import ../desk
+import ../state/desk
 import ../rules/cartons { Carton, Lot, cartons_in, pairs_in, positions, total_pairs }
 import ../rules/order { Color, Order }
 import ../rules/color_outcome { ColorOutcome }

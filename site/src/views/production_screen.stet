@@ -1,13 +1,13 @@
 // The second step: what's finished, and what can ship because of it.
 import icons { Icon }
 import messages
-import ../desk
+import ../state/desk
 import ../rules/cartons { cartons_in, total_pairs }
 import ../rules/order { Color, Terms }
 import ../rules/color_outcome { ColorOutcome }
 import ./carton_wall { CartonWall, Shelf, Stack }
 import ./figures { Figure, Figures }
-import ./pairs_grid { Entry, PairsGrid, PairsRow }
+import ./pairs_grid { PairsGrid, PairsRow }
 import ./paste_dialog { PasteDialog }
 import ./sheet { Cell }
 import ./production_tables { Balance, HeldCartons }
@@ -103,12 +103,6 @@ view FinishedPairs() {
     finished_row(desk.order.colors[at], desk.order.terms, desk.outcome.colors[at])
   })
 
-  fn enter(entries: [Entry]) {
-    desk.change(order => {
-      for entry in entries { order.colors[entry.row].finished[entry.size] = entry.pairs }
-    })
-  }
-
   <section class="panel">
     <header>
       <hgroup><h2>{say(:finished_pairs)}</h2><p>{say(:hint)}</p></hgroup>
@@ -122,7 +116,7 @@ view FinishedPairs() {
       corner={say(:color)}
       sizes={desk.order.sizes}
       rows={@rows}
-      on.enter={enter(value)}
+      put={(order, entry) => order.colors[entry.row].finished[entry.size] = entry.pairs}
     />
     if @is_pasting {
       <PasteDialog pasting={:finished} on.close={@is_pasting = false}/>

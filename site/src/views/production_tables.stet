@@ -1,6 +1,6 @@
 // Lists the cartons that can't be filled, and accounts for every finished pair.
 import messages
-import ../desk
+import ../state/desk
 import ../rules/cartons { Kind, Lot, cartons_in, positions }
 import ../rules/order { Color, Order }
 import ../rules/color_outcome { ColorOutcome }

@@ -3,7 +3,7 @@ import locale
 import messages
 import widgets/dialog
 import widgets/toasts
-import ../desk
+import ../state/desk
 import ../rules/cartons { cartons_in, total_pairs }
 import ../rules/order { Order }
 import ../rules/packing_list { Line, PackingList }

@@ -3,7 +3,7 @@ import icons { Icon }
 import locale
 import messages
 import widgets/dialog
-import ../desk
+import ../state/desk
 import ../rules/shipment { Shipment }
 import ./record_dialog { RecordDialog }
 

@@ -2,7 +2,7 @@
 import icons { Icon }
 import messages
 import widgets/toasts
-import ../desk
+import ../state/desk
 import ../rules/cartons { cartons_in }
 import ../rules/order { Order, max_pairs }
 import ../rules/quantity { read_pairs }
@@ -118,7 +118,7 @@ view Capacity(most: Int) {
       id="capacity"
       inputmode="numeric"
       text="{@capacity}"
-      is_saved={false}
+      change={(_, _) => {}}
       on.enter={set(value)}
     />
     <input

@@ -1,9 +1,10 @@
 // The order's heading, and the buyer's terms for packing it.
 import locale
 import messages
-import ../desk
-import ../rules/order { CartonNumber, PairsPerCarton, Percent, Tenths }
+import ../state/desk
+import ../rules/order { CartonNumber, Order, PairsPerCarton, Percent, Tenths }
 import ../rules/quantity { read_pairs }
+import ../state/refusals { Refused }
 import ./field { Field }
 
 table Say          | text: Literal? {
@@ -35,7 +36,7 @@ pub view OrderDetails() {
         <Field
           id="order-number"
           text={@heading.number}
-          on.enter={desk.change(order => order.heading.number = value.trim())}
+          change={(order, typed) => order.heading.number = typed.trim()}
         />
       </label>
       <label>
@@ -43,7 +44,7 @@ pub view OrderDetails() {
         <Field
           id="buyer"
           text={@heading.buyer}
-          on.enter={desk.change(order => order.heading.buyer = value.trim())}
+          change={(order, typed) => order.heading.buyer = typed.trim()}
         />
       </label>
       <label>
@@ -51,7 +52,7 @@ pub view OrderDetails() {
         <Field
           id="style"
           text={@heading.style}
-          on.enter={desk.change(order => order.heading.style = value.trim())}
+          change={(order, typed) => order.heading.style = typed.trim()}
         />
       </label>
       <label>
@@ -60,7 +61,7 @@ pub view OrderDetails() {
           id="single-size"
           inputmode="numeric"
           text="{@terms.single_size_pairs}"
-          on.enter={set_single_size(value)}
+          change={set_single_size}
         />
       </label>
       <label>
@@ -69,7 +70,7 @@ pub view OrderDetails() {
           id="overage"
           inputmode="decimal"
           text={percent_text(@terms.overage)}
-          on.enter={set_overage(value)}
+          change={set_overage}
         />
       </label>
       <label>
@@ -78,7 +79,7 @@ pub view OrderDetails() {
           id="first-carton"
           inputmode="numeric"
           text="{@terms.first_carton}"
-          on.enter={set_first_carton(value)}
+          change={set_first_carton}
         />
       </label>
     </div>
@@ -99,22 +100,19 @@ pub view OrderDetails() {
 
 pub fn percent_text(percent: Percent) -> Text { locale.number(percent) }
 
-fn set_single_size(typed: Str) {
-  pairs = PairsPerCarton.of(read_pairs(typed) else 0) else return refuse(:bad_single_size)
-  desk.change(order => order.terms.single_size_pairs = pairs)
+fn set_single_size(edit order: Order, typed: Str) {
+  pairs = PairsPerCarton.of(read_pairs(typed) else 0)
+  order.terms.single_size_pairs = pairs else fail Refused.bad_entry(say(:bad_single_size))
 }
 
 // The decimal mark is a comma in Vietnamese.
-fn set_overage(typed: Str) {
-  number =
-    Tenths.read(typed.replace(",", ".").replace("%", "").trim()) else return refuse(:bad_overage)
-  overage = Percent.of(number) else return refuse(:bad_overage)
-  desk.change(order => order.terms.overage = overage)
+fn set_overage(edit order: Order, typed: Str) {
+  number = Tenths.read(typed.replace(",", ".").replace("%", "").trim())
+  overage = if number is some(tenths) { Percent.of(tenths) } else { none }
+  order.terms.overage = overage else fail Refused.bad_entry(say(:bad_overage))
 }
 
-fn set_first_carton(typed: Str) {
-  number = CartonNumber.of(read_pairs(typed) else 0) else return refuse(:bad_first_carton)
-  desk.change(order => order.terms.first_carton = number)
+fn set_first_carton(edit order: Order, typed: Str) {
+  number = CartonNumber.of(read_pairs(typed) else 0)
+  order.terms.first_carton = number else fail Refused.bad_entry(say(:bad_first_carton))
 }
-
-fn refuse(reason: Say) { desk.turn_down(say(reason)) }

@@ -4,7 +4,9 @@ import locale
 import messages
 import widgets/menus
 import widgets/toasts
-import ../desk
+import ../state/desk
+import ../state/history
+import ../state/store
 import ../rules/book { blank_order }
 import ../rules/example { example_order }
 import ../rules/order { Order }
@@ -30,8 +32,8 @@ pub view TopBar() {
       class="ghost icon end"
       aria-label={say(:undo)}
       data-tip={say(:undo)}
-      disabled={not desk.can_undo}
-      on.click={desk.undo_change()}
+      disabled={not history.can_undo}
+      on.click={history.undo_step()}
     >
       <Icon name={icons.undo_2}/>
     </button>
@@ -39,8 +41,8 @@ pub view TopBar() {
       class="ghost icon"
       aria-label={say(:redo)}
       data-tip={say(:redo)}
-      disabled={not desk.can_redo}
-      on.click={desk.redo_change()}
+      disabled={not history.can_redo}
+      on.click={history.redo_step()}
     >
       <Icon name={icons.redo_2}/>
     </button>
@@ -67,8 +69,8 @@ view OrderMenu() {
     view label() {
       <span>{title_of(desk.order)}</span><Icon name={icons.chevron_down}/>
     }
-    for filed in desk.orders key filed.id {
-      <menus.RadioItem checked={filed.id == desk.open_id} on.click={desk.open(filed.id)}>
+    for filed in store.book.orders key filed.id {
+      <menus.RadioItem checked={filed.id == store.open_id} on.click={store.open(filed.id)}>
         {title_of(filed.order)}
       </menus.RadioItem>
     }

@@ -1,6 +1,6 @@
 import test_tabs { css, open_tab, role }
-import ./rules/samples { black_and_white, record_all }
-import ./views/steps { enter, miss_a_save, open_order, storage_key, pick, store_text, stored_text }
+import ../rules/samples { black_and_white, record_all }
+import ../views/steps { enter, miss_a_save, open_order, storage_key, pick, store_text, stored_text }
 
 with test_tabs
 

@@ -1,6 +1,6 @@
 import test_tabs { BrowserTab, css, role }
 import ../rules/samples { black_order, black_and_white, record_all }
-import ./steps { enter, open_order, rows_of }
+import ../views/steps { enter, open_order, rows_of }
 
 with test_tabs
 
