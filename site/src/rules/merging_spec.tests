@@ -4,7 +4,8 @@ import ./book { blank_order }
 import ./editing
 import ./example { example_order }
 import ./merging { losses, with_finished, with_ordered, with_sizes }
-import ./pasted_grid { read_grid, read_sizes }
+import ./pasted_grid { read_grid }
+import ./typed_sizes { read_sizes }
 
 type Shade = black | white | navy
 type Shoe = s | m | l

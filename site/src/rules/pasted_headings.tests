@@ -2,7 +2,8 @@
 import sim
 import unicode
 import ./order { Pairs }
-import ./pasted_grid { Mistake, read_grid }
+import ./paste_mistake { Mistake }
+import ./pasted_grid { read_grid }
 
 type Quantities = [[Pairs; 3]; 2]
 

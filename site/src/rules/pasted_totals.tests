@@ -2,7 +2,7 @@
 import sim
 import unicode
 import ./order { Pairs }
-import ./pasted_grid { Mistake, PastedColor, PastedGrid, read_grid }
+import ./pasted_grid { PastedColor, PastedGrid, read_grid }
 
 // Spelled as the rule spells them, and kept apart from the reader's own lists.
 const totals: List<Text> = ["total", "totals", "subtotal", "ttl", "sum", "tổng", "cộng"]

@@ -33,3 +33,5 @@ fn without_group_marks(text: Str) -> Text {
 
   text
 }
+
+pub fn starts_with_digit(text: Str) -> Bool { not text.is_empty() and text[0].is_digit() }

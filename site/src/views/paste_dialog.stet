@@ -8,8 +8,10 @@ import ../rules/book { blank_order }
 import ../rules/merging { Count, Mismatch }
 import ../rules/order { Color, Order }
 import ../rules/paste_choice { Choice, decide, offers_choice, picked_at_first }
-import ../rules/pasted_grid { Mistake, read_grid, read_sizes, sizes_line }
+import ../rules/paste_mistake { Mistake }
+import ../rules/pasted_grid { read_grid }
 import ../rules/revising
+import ../rules/typed_sizes { read_sizes, sizes_line }
 import ./sheet { Cell, Row, Sheet }
 import ./top_bar
 
