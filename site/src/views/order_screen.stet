@@ -6,9 +6,10 @@ import ../rules/editing
 import ./assortments { Assortments }
 import ./name_field { NameField }
 import ./pairs_grid { PairsGrid, PairsRow }
-import ./paste_dialog { PasteDialog, Pasting }
+import ./paste_order { PasteOrderDialog }
 import ./plan_panels { Breakdown, PlanFigures, PlanWall }
 import ./remove_button { RemoveButton }
+import ./sizes_dialog { SizesDialog }
 import ./terms { OrderDetails }
 
 table Say              | text: Literal? {
@@ -39,7 +40,8 @@ pub view OrderScreen() {
 }
 
 view OrderedPairs() {
-  var pasting: Pasting? = none
+  var is_pasting = false
+  var is_changing_sizes = false
   live rows = desk.order.colors.map(color => PairsRow { name: color.name, pairs: color.ordered })
 
   fn add_color() {
@@ -50,13 +52,13 @@ view OrderedPairs() {
   <section class="panel">
     <header>
       <hgroup><h2>{say(:ordered_pairs)}</h2><p>{say(:hint)}</p></hgroup>
-      <button class="ghost" on.click={@pasting = :sizes}>
+      <button class="ghost" on.click={@is_changing_sizes = true}>
         <Icon name={icons.ruler}/>{say(:sizes)}
       </button>
       <button class="ghost" on.click={add_color()}>
         <Icon name={icons.plus}/>{say(:add_color)}
       </button>
-      <button class="primary" on.click={@pasting = :ordered}>
+      <button class="primary" on.click={@is_pasting = true}>
         <Icon name={icons.clipboard_paste}/>{say(:paste)}
       </button>
     </header>
@@ -88,6 +90,7 @@ view OrderedPairs() {
         }
       </PairsGrid>
     }
-    if @pasting is some(what) { <PasteDialog pasting={what} on.close={@pasting = none}/> }
+    if @is_pasting { <PasteOrderDialog on.close={@is_pasting = false}/> }
+    if @is_changing_sizes { <SizesDialog on.close={@is_changing_sizes = false}/> }
   </section>
 }

@@ -8,7 +8,7 @@ import ../rules/color_outcome { ColorOutcome }
 import ./carton_wall { CartonWall, Shelf, Stack }
 import ./figures { Figure, Figures }
 import ./pairs_grid { PairsGrid, PairsRow }
-import ./paste_dialog { PasteDialog }
+import ./paste_finished { PasteFinishedDialog }
 import ./sheet { Cell }
 import ./production_tables { Balance, HeldCartons }
 import ./shortage_panels { MakeFirst, ScarceSizes }
@@ -119,7 +119,7 @@ view FinishedPairs() {
       put={(order, entry) => order.colors[entry.row].finished[entry.size] = entry.pairs}
     />
     if @is_pasting {
-      <PasteDialog pasting={:finished} on.close={@is_pasting = false}/>
+      <PasteFinishedDialog on.close={@is_pasting = false}/>
     }
   </section>
 }
