@@ -1,6 +1,6 @@
 // What's stated above the preview is what the order will be, and can all be read.
 import test_tabs { css, open_tab }
-import ./steps { enter, pick }
+import ./steps { enter, paste_grid, pick }
 
 with test_tabs
 
@@ -60,4 +60,27 @@ test "however many or long the names are, only the preview's table scrolls sidew
     expect box.x >= 0.0 and box.x + box.width <= F64(width)
     expect not tab.overflows_horizontally(part)
   }
+}
+
+const half_sizes = "5, 5.5, 6, 6.5, 7, 7.5, 8, 8.5, 9, 9.5, 10, 10.5, 11, 11.5, 12, 12.5"
+
+fn wide_grid(heading: Str, black: Int, white: Int) -> Text {
+  "Color, {half_sizes}, {heading} / Black{", 120".repeat(16)}, {black}"
+    + " / White{", 60".repeat(16)}, {white}"
+}
+
+test "what was read is stated above the preview, where a misread column can be seen" {
+  tab = open_tab("/")
+  (width, height) = each((1366, 768), (390, 800))
+  tab.resize(width, height)
+  paste_grid(tab, "Paste order", wide_grid("Total cartons", 160, 80))
+  expect tab.texts(css(".tally"))
+    == ["Read as 3,120 pairs, 2 colors and 17 sizes: {half_sizes}, Total cartons"]
+  (tally, preview) = (tab.bounding_box(css(".tally")), tab.bounding_box(css("dialog .sheet")))
+  expect tally.x >= 0.0 and tally.x + tally.width <= F64(width)
+  expect tally.y + tally.height <= min(preview.y, F64(height))
+  expect not tab.overflows_horizontally(css(".tally"))
+  tab.click("Cancel")
+  paste_grid(tab, "Paste order", wide_grid("Total pairs", 1920, 960))
+  expect tab.texts(css(".tally")) == ["Read as 2,880 pairs, 2 colors and 16 sizes: {half_sizes}"]
 }

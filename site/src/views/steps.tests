@@ -143,3 +143,5 @@ pub fn whole_order(tab: BrowserTab) -> List<Text> {
 pub fn names(tab: BrowserTab, grid: Str) -> List<Text> {
   List.filled_by(tab.count(css("input[id^={grid}-]")), at => tab.value(css("#{grid}-{at}")))
 }
+
+pub fn ordered_figure(tab: BrowserTab) -> Text { tab.texts(css(".figures > div"))[0] }
