@@ -1,5 +1,5 @@
 import test_tabs { css, open_tab, role }
-import ./views/steps { enter, open_step, rows_of }
+import ./views/steps { enter, rows_of }
 
 with test_tabs
 
@@ -45,44 +45,4 @@ test "every step fits a phone" {
 test "nothing that's clicked or typed at random breaks the page" {
   set_time_limit(240s)
   open_tab("/").run_random_steps(80)
-}
-
-test "a number that's still being typed isn't lost by a reload" {
-  tab = open_step("Production")
-  tab.type("Finished: Navy, size 41", "180")
-  tab.reload()
-  tab.click(role(:tab, "Production"))
-  expect tab.value("Finished: Navy, size 41") == "180"
-}
-
-test "a number that's still being typed goes to its own color, whatever another tab does" {
-  first = open_tab("/")
-  first.type("Ordered: White, size 36", "777")
-  first.hide()
-  open_tab("/").click("Remove the color Black")
-  first.show()
-  first.press("enter")
-  expect first.value("Ordered: White, size 36") == "777"
-  expect first.value("Ordered: Navy, size 36") == "20"
-}
-
-test "whichever field is being typed in, it's saved when the page is left or hidden" {
-  set_time_limit(120s)
-  tab = open_tab("/")
-  way = each("reload", "hide", "close")
-  field = each(
-    "Ordered: Black, size 36",
-    "Assortment: A, size 36",
-    "Name of the color Black",
-    "Buyer",
-    "First carton number",
-  )
-  tab.type(field, "77")
-  match way {
-    "reload" => tab.reload()
-    "hide" => tab.hide()
-    else => tab.close()
-  }
-
-  expect open_tab("/").value(field.replace("color Black", "color 77")) == "77"
 }

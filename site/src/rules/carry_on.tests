@@ -5,7 +5,7 @@ import ./merging { with_sizes }
 import ./order { Assortment, Pairs, Terms }
 import ./outcome { work_out }
 import ./recording { without_latest }
-import ./samples { Drawn, in_short, record_all, record_some, outcomes_of, small_order, ticked }
+import ./samples { Drawn, in_short, outcomes_of, record_all, record_some, small_order, ticked }
 
 // The mixes and counts of a color's lots, with a shipped lot added to the one that it came from.
 fn tally(lots: [Lot]) -> Map<List<Size>, Int> {
@@ -77,25 +77,25 @@ test "nor does it when the search stopped early" {
   expect_only_recorded(order, record_drawn(order, [200, 3]) else panic("nothing is ready"))
 }
 
-fn remainder(order: Order) -> Int { outcomes_of(order).sum(it => it.remainder.sum()) }
+fn total_remainder(order: Order) -> Int { outcomes_of(order).sum(it => it.remainder.sum()) }
 
 // White's extra cartons have five pairs of size 38, of which the overage only covers four.
 test "pairs that an extra carton took from the remainder stay in it" {
   var order = record_all(example_order())
   expect_only_recorded(example_order(), order)
-  expect remainder(order) == 92 and outcomes_of(order)[1].remainder[2] == 4
+  expect total_remainder(order) == 92 and outcomes_of(order)[1].remainder[2] == 4
   order.terms.overage = 10
-  expect remainder(order) == 92
+  expect total_remainder(order) == 92
 }
 
 // Size 38 has a remainder of one, and an extra carton of six. 30% of 23 covers six, and 22% five.
 test "they count toward the order if a cut in the overage leaves them uncovered" {
-  expect remainder(record_all(small_order([23, 20, 10], [99, 20, 10], overage: 22))) == 1
+  expect total_remainder(record_all(small_order([23, 20, 10], [99, 20, 10], overage: 22))) == 1
   var order = record_all(small_order([23, 20, 10], [99, 20, 10], overage: 30))
   order.terms.overage = 27
-  expect remainder(order) == 1
+  expect total_remainder(order) == 1
   order.terms.overage = 22
-  expect remainder(order) == 0
+  expect total_remainder(order) == 0
 }
 
 test "a change that has no bearing on a color's cartons doesn't reshuffle them" {
@@ -108,7 +108,7 @@ test "a change that has no bearing on a color's cartons doesn't reshuffle them" 
   order = with_sizes(with_sizes(order, order.sizes.reversed() + ["35"]), recorded.sizes)
   expect_only_recorded(recorded, order)
   order = with_sizes(order, ["35"] + order.sizes.reversed())
-  expect remainder(order) == 92
+  expect total_remainder(order) == 92
   expect outcomes_of(order).map(it => it.held[..3].map(lot => lot.count))
     == outcomes_of(recorded).map(it => it.held[..3].map(lot => lot.count))
 }

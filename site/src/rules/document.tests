@@ -2,7 +2,9 @@ import ./editing { remove_assortment, rename_color }
 import ./merging { with_sizes }
 import ./order { Pairs }
 import ./outcome { work_out }
-import ./samples { Drawn, black_order, black_and_white, record_all, record_some, small_order }
+import ./samples {
+  Drawn, black_and_white, black_order, number, record_all, record_some, small_order,
+}
 
 test "a spreadsheet gets every line, its totals and the summary" {
   var order = small_order([23, 20, 10], [99, 7, 10], overage: 25)
@@ -39,8 +41,6 @@ test "a plan says that it's one, and a list of nothing has no carton numbers" {
 fn downloaded(order: Order, scope: Scope) -> List<List<Text>> {
   csv.rows(document(order, work_out(order).list(scope), scope).csv(), ',')
 }
-
-fn number(cell: Str) -> Int { cell.to_int() else panic("{cell} isn't a number") }
 
 // The proofs stop at the cells. This reads the file as the buyer would, with only the order to
 // hand.

@@ -1,9 +1,9 @@
 import ./samples { small_order }
 
-fn sample() -> Order { small_order([1, 2, 3], [0, 0, 0]) }
+fn unfinished_order() -> Order { small_order([1, 2, 3], [0, 0, 0]) }
 
 test "a new color and a new assortment get names that are free" {
-  var order = sample()
+  var order = unfinished_order()
   rename_color(edit order, 0, " color 2 ")
   add_color(edit order, "Color")
   expect color_names(order) == ["color 2", "Color 3"]
@@ -15,7 +15,7 @@ test "a new color and a new assortment get names that are free" {
 }
 
 test "a name can't be blank or another's, however its accents were typed" {
-  var order = sample()
+  var order = unfinished_order()
   rename_color(edit order, 0, "Đỏ")
   add_color(edit order, "Color")
   expect rename_color(edit order, 1, "đo\u{309}") fails BadName.taken("Đỏ")
@@ -26,14 +26,14 @@ test "a name can't be blank or another's, however its accents were typed" {
 }
 
 test "a new color isn't given an assortment that's only for some colors" {
-  var order = sample()
+  var order = unfinished_order()
   allow(edit order, 0, 2, false)
   add_color(edit order, "Color")
   expect order.colors[1].barred == [2]
 }
 
 test "a new assortment isn't barred because a removed one was" {
-  var order = sample()
+  var order = unfinished_order()
   allow(edit order, 0, 2, false)
   remove_assortment(edit order, 2)
   add_assortment(edit order)

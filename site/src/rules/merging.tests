@@ -61,27 +61,27 @@ test "finished pairs that the order has no place for are refused" {
   ) fails Mismatch.too_many("Black")
 }
 
-fn black_and_white() -> Order {
+fn sample_with_white() -> Order {
   var order = with_ordered(sample(), read_grid("38 39 40\nBlack 4 5 6\nWhite 7 8 9"))
   editing.allow(edit order, 1, 2, false)
   order
 }
 
 test "a color that's dropped and pasted again isn't given an assortment that it was barred from" {
-  without_white = with_ordered(black_and_white(), read_grid("38 39 40\nBlack 4 5 6"))
+  without_white = with_ordered(sample_with_white(), read_grid("38 39 40\nBlack 4 5 6"))
   order = with_ordered(without_white, read_grid("38 39 40\nBlack 4 5 6\nWhite 7 8 9"))
   expect order.colors.map(color => color.barred) == [[], [2]]
 }
 
 test "a new assortment isn't barred because one that went with its size was" {
-  var order = with_sizes(black_and_white(), ["38", "39"])
+  var order = with_sizes(sample_with_white(), ["38", "39"])
   editing.add_assortment(edit order)
   editing.add_assortment(edit order)
   expect order.colors.all(color => color.barred.is_empty())
 }
 
 test "a barred color that comes back is still barred, though another was ticked meanwhile" {
-  var order = with_ordered(black_and_white(), read_grid("38 39 40\nBlack 4 5 6\nSand 1 2 3"))
+  var order = with_ordered(sample_with_white(), read_grid("38 39 40\nBlack 4 5 6\nSand 1 2 3"))
   editing.allow(edit order, 1, 2, true)
   revised = with_ordered(order, read_grid("38 39 40\nBlack 4 5 6\nSand 1 2 3\nWhite 7 8 9"))
   expect revised.colors.map(color => color.barred) == [[], [], [2]]

@@ -8,7 +8,7 @@ import ./pasted_grid { read_grid }
 type Quantities = [[Pairs; 3]; 2]
 
 // It may have a corner, and a column of totals before or after its sizes.
-fn draw_lines(pairs: Quantities) -> List<List<Text>> {
+fn draw_grid(pairs: Quantities) -> List<List<Text>> {
   corners: List<List<Text>> = [[], [""], ["Color"], ["Màu sắc"], ["Color - size"], ["4471"]]
   runs: List<List<Text>> = [["36", "37", "38"], ["7", "7,5", "8"], ["S", "M", "L"]]
   (corner, total_at) = (sim.one_of(corners), sim.one_of([none, some(0), some(3)]))
@@ -42,7 +42,7 @@ fn pasted(lines: [List<Text>], separator: Str) -> Text {
 }
 
 test "a repeat of the first line is refused, wherever and however it's typed" (pairs: Quantities) {
-  var lines = draw_lines(pairs)
+  var lines = draw_grid(pairs)
   repeat = lines[0].map(cell => respelled(cell))
   at = 1 + Sim.below(lines.size)
   lines.insert(at, repeat)

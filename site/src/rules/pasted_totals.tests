@@ -103,7 +103,7 @@ fn Sheet.cells(self) -> List<List<Text>> {
     + @rows.map(row => [row.label] + @columns.map(column => @draw_cell(row, column)))
 }
 
-fn pasted(cells: [List<Text>], separator: Str) -> Text {
+fn as_text(cells: [List<Text>], separator: Str) -> Text {
   quoted =
     cells.map(row => row.map(cell => if cell.contains(separator) { "\"{cell}\"" } else { cell }))
   quoted.map(row => row.join(separator)).join("\n")
@@ -111,14 +111,14 @@ fn pasted(cells: [List<Text>], separator: Str) -> Text {
 
 test "correct totals never change what's read" (pairs: Quantities) {
   sheet = draw_sheet(pairs)
-  expect read_grid(pasted(sheet.cells(), each("\t", ";", ","))) == sheet.grid
+  expect read_grid(as_text(sheet.cells(), each("\t", ";", ","))) == sheet.grid
 }
 
 test "correct totals change nothing in a grid with no corner" (pairs: Quantities) {
   sheet = draw_sheet(pairs)
   var cells = sheet.cells()
   cells[0].remove(0)
-  expect read_grid(pasted(cells, "\t")) == sheet.grid
+  expect read_grid(as_text(cells, "\t")) == sheet.grid
 }
 
 test "correct totals change nothing in a grid with a blank column" (pairs: Quantities) {
@@ -126,7 +126,7 @@ test "correct totals change nothing in a grid with a blank column" (pairs: Quant
   blank = Line { label: "", positions: [], is_total: false }
   at = Sim.below(sheet.columns.size + 1)
   sheet.columns.insert(at, blank)
-  expect read_grid(pasted(sheet.cells(), "\t")) == sheet.grid
+  expect read_grid(as_text(sheet.cells(), "\t")) == sheet.grid
 }
 
 test "correct totals with one-word headings change nothing between spaces" (pairs: Quantities) {
@@ -158,7 +158,7 @@ test "any total that disagrees is refused, with both numbers" (pairs: Quantities
       var cells = sheet.cells()
       cells[down + 1][across + 1] = draw_total(stated)
       name = if column.is_total { row.label } else { column.label }
-      expect read_grid(pasted(cells, "\t")) fails Mistake.wrong_total(name, stated, sum)
+      expect read_grid(as_text(cells, "\t")) fails Mistake.wrong_total(name, stated, sum)
     }
   }
 }

@@ -4,9 +4,9 @@ import ./order { Color, Order }
 import ./outcome { work_out }
 import ./outcome_spec { is_approved }
 import ./packing_list { Line, PackingList }
-import ./shipment { Shipment }
 import ./rest { rest_after }
 import ./revising { numbers_follow }
+import ./shipment { Shipment }
 
 // `too_many` has the position of a line that has fewer cartons ready than were asked for.
 pub type BadLoad = too_many(Size) | no_cartons

@@ -1,5 +1,5 @@
 import json
-import ./samples { black_order, in_short, mid_january, black_and_white, record_all, record_some }
+import ./samples { black_and_white, black_order, in_short, mid_january, record_all, record_some }
 
 test "a shipment has the ready lines, its date and its reference" {
   shipment = record_all(black_and_white()).shipments[0]

@@ -3,7 +3,7 @@ import ./book { read_book }
 import ./editing { remove_color, rename_color }
 import ./merging { with_ordered, with_sizes }
 import ./pasted_grid { read_grid }
-import ./samples { black_order, black_and_white, record_all, record_some }
+import ./samples { black_and_white, black_order, record_all, record_some }
 
 fn try_change(before: Order, make_change: fn(edit Order)) -> Refusal? {
   var changed = copy before

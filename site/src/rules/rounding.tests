@@ -3,7 +3,7 @@ import ./document { shipment_document }
 import ./example { example_order }
 import ./merging { with_sizes }
 import ./order { Order, Pairs, Percent, max_pairs }
-import ./samples { Drawn, ready, record_all, record_some, outcomes_of, ticked, uneven_order, whole }
+import ./samples { Drawn, outcomes_of, ready, record_all, record_some, ticked, uneven_order, whole }
 import ./shortage { Scarcity, next_run, scarce_sizes }
 
 fn added(order: Order) -> List<Size> {

@@ -1,10 +1,10 @@
 // Small orders that the tests of several modules share.
 import time
+import ./color_outcome { ColorOutcome }
 import ./order { Assortment, CartonNumber, Color, Heading, Order, Pairs, Percent, Terms }
 import ./outcome { work_out }
 import ./packing_list { Line }
 import ./recording { with_shipment }
-import ./color_outcome { ColorOutcome }
 
 // Three sizes, with assortments of 1-2-1 and 0-2-2, and six pairs to a single-size carton.
 pub fn small_order(
@@ -136,3 +136,6 @@ pub fn ready(order: Order) -> List<Text> { in_short(order.colors, work_out(order
 pub fn whole(order: Order) -> List<Text> {
   in_short(order.colors, work_out(order).whole_order.lines)
 }
+
+// The figure in one of a spreadsheet's cells.
+pub fn number(cell: Str) -> Int { cell.to_int() else panic("{cell} isn't a number") }

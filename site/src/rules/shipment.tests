@@ -2,6 +2,7 @@
 // model that only keeps each shipment's spreadsheet cells, and counts the shipped pairs from those.
 import json
 import ./carry_on { keep_plan }
+import ./color_outcome { ColorOutcome }
 import ./document { shipment_document }
 import ./editing { remove_color, rename_color }
 import ./merging { with_sizes }
@@ -9,8 +10,7 @@ import ./order { Color, Order, Pairs, Percent }
 import ./outcome { work_out }
 import ./recording { without_latest }
 import ./revising { fits_shipments, revised }
-import ./samples { Drawn, record_some, outcomes_of, ticked }
-import ./color_outcome { ColorOutcome }
+import ./samples { Drawn, number, outcomes_of, record_some, ticked }
 
 type Place = Int where 0 <= it <= 3
 type Some = Int where 0 <= it <= 60
@@ -41,8 +41,6 @@ data Paper {
   sent: Map<(Text, Text, Bool), Int>,
   counting: Map<Text, Int>,
 }
-
-fn number(cell: Str) -> Int { cell.to_int() else panic("{cell} isn't a number") }
 
 fn read_paper(take cells: List<List<Text>>, take counting: Map<Text, Int>) -> Paper {
   top = cells.find_where(row => row[0] == "From") else panic("there are no headings")

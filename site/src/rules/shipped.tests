@@ -5,7 +5,7 @@ import ./merging { with_ordered, with_sizes }
 import ./outcome { work_out }
 import ./pasted_grid { read_grid }
 import ./samples {
-  black_order, black_and_white, ready, record_all, record_some, outcomes_of, whole,
+  black_and_white, black_order, outcomes_of, ready, record_all, record_some, whole,
 }
 
 // The cartons held, the pairs short and the pairs left over.

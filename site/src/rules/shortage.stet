@@ -1,8 +1,8 @@
 // What a shortage costs, and which pairs to make first.
 import ./batches { Job, exceeds, has_no_repeats, jobs_for, makes, sorted_batches }
 import ./cartons { Lot, cartons_in }
-import ./order { as_stock }
 import ./color_outcome { ColorOutcome, short_in }
+import ./order { as_stock }
 
 // `holds_up` is how many planned cartons couldn't ship even if every other size were complete.
 pub data Scarcity { color: Size, size: Size, short: Size, holds_up: Int }

@@ -1,6 +1,6 @@
+import ./color_outcome { work_out_color }
 import ./order { Color, Order, Pairs }
 import ./samples { Drawn, all_to_make, outcomes_of, small_order }
-import ./color_outcome { work_out_color }
 import ./shipped { Shipped }
 
 type Some = Int where 0 <= it <= 40

@@ -1,5 +1,5 @@
 import test_tabs { BrowserTab, css, role }
-import ../rules/samples { black_order, black_and_white, record_all }
+import ../rules/samples { black_and_white, black_order, record_all }
 import ../views/steps { enter, open_order, rows_of }
 
 with test_tabs

@@ -2,9 +2,9 @@
 import icons { Icon }
 import messages
 import widgets/menus
-import ../state/desk
 import ../rules/editing
 import ../rules/order { Assortment }
+import ../state/desk
 import ./carton_wall { CartonIcon }
 import ./name_field { NameField }
 import ./pairs_grid { PairsGrid, PairsRow }

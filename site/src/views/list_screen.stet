@@ -3,12 +3,12 @@ import browser
 import icons { Icon }
 import messages
 import extra/data_table/clipboard_text
-import ../state/desk
 import ../rules/document { Document, Grid, Value, document, shipment_document }
 import ../rules/packing_list { Scope }
-import ./shipments { Shipments }
+import ../state/desk
 import ./sharing
 import ./sheet { Cell, Heading, Role, Row, Sheet }
+import ./shipments { Shipments }
 
 table Say      | text: Literal? {
   scope        | `Cartons to list`

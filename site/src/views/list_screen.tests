@@ -5,7 +5,7 @@ import ./steps { enter, open_step, pick, rows_of }
 with test_tabs
 
 // Red is planned as ten of A and a carton of size 37, and Sand as three cartons of size 36.
-fn small_order() -> BrowserTab {
+fn open_red_and_sand() -> BrowserTab {
   tab = open_tab("/")
   pick(tab, "New order")
   tab.click("Paste order")
@@ -19,7 +19,7 @@ fn small_order() -> BrowserTab {
 }
 
 test "an order goes from a paste to a numbered list" {
-  tab = small_order()
+  tab = open_red_and_sand()
   tab.click(role(:tab, "Production"))
   tab.paste("Finished: Red, size 36", "13\t55\n60\t0")
   tab.click(role(:tab, "Packing list"))
@@ -53,7 +53,7 @@ test "the order's details head the list" {
 }
 
 test "with nothing finished, only the whole order can be listed" {
-  tab = small_order()
+  tab = open_red_and_sand()
   tab.click(role(:tab, "Packing list"))
   expect tab.is_visible("No carton can ship yet. Enter the finished pairs under Production.")
   expect tab.is_disabled("Print") and tab.is_disabled("Download CSV")
@@ -77,7 +77,7 @@ test "what's downloaded or copied is the list that's shown" {
 }
 
 test "each size's heading is above its figures" {
-  tab = small_order()
+  tab = open_red_and_sand()
   tab.click(role(:tab, "Packing list"))
   tab.click("Whole order, as planned")
   expect tab.texts(css(".paper thead tr"))

@@ -1,8 +1,8 @@
 // The first step: what the buyer ordered, and how it may be packed.
 import icons { Icon }
 import messages
-import ../state/desk
 import ../rules/editing
+import ../state/desk
 import ./assortments { Assortments }
 import ./name_field { NameField }
 import ./pairs_grid { PairsGrid, PairsRow }

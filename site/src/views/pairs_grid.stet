@@ -2,9 +2,9 @@
 import messages
 import extra/data_table/cells
 import extra/data_table/clipboard_text
-import ../state/desk
 import ../rules/order { Order, Pairs }
 import ../rules/quantity { read_pairs }
+import ../state/desk
 import ../state/refusals { Refused }
 import ../state/typing
 import ./field { Field, select_all }

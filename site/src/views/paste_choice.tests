@@ -126,7 +126,7 @@ fn orders_with_colors() -> List<Order> {
 type Before = nothing | canceled | escaped | revised | changed_mind | filled_by_another_tab
 
 // Leaves the dialog open over the order.
-fn open_dialog(order: Order, before: Before) -> BrowserTab {
+fn open_paste_dialog(order: Order, before: Before) -> BrowserTab {
   tab = open_tab("/")
   store_order(tab, if before is :filled_by_another_tab { book.blank_order() } else { order })
   tab.click("Paste order")
@@ -151,7 +151,7 @@ fn is_asking(tab: BrowserTab) -> Bool { tab.count(css("dialog")) == 1 }
 test "unless revising is picked for it, a paste is a new order with only what was pasted" {
   set_time_limit(240s)
   orders = orders_with_colors()
-  tab = open_dialog(orders[each(0..orders.size)], Before.all[each(0..Before.all.size)])
+  tab = open_paste_dialog(orders[each(0..orders.size)], Before.all[each(0..Before.all.size)])
   earlier = stored_book(tab).orders
   tab.type(css("textarea"), "36 37\nBlack 36 72")
 

@@ -1,9 +1,9 @@
 // Shows how the order fits into cartons.
 import messages
-import ../state/desk
 import ../rules/cartons { Carton, Lot, cartons_in, pairs_in, positions, total_pairs }
-import ../rules/order { Color, Order }
 import ../rules/color_outcome { ColorOutcome }
+import ../rules/order { Color, Order }
+import ../state/desk
 import ./carton_wall { CartonWall, Shelf, Stack }
 import ./figures { Figure, Figures }
 import ./sheet { Cell, Row, Sheet }

@@ -2,7 +2,7 @@
 // assortment.
 import test_tabs { css, open_tab }
 import ../rules/example { example_order }
-import ../rules/samples { black_order, black_and_white, record_all }
+import ../rules/samples { black_and_white, black_order, record_all }
 import ./steps { enter, open_order, rows_of }
 
 with test_tabs

@@ -1,16 +1,16 @@
 // The second step: what's finished, and what can ship because of it.
 import icons { Icon }
 import messages
-import ../state/desk
 import ../rules/cartons { cartons_in, total_pairs }
-import ../rules/order { Color, Terms }
 import ../rules/color_outcome { ColorOutcome }
+import ../rules/order { Color, Terms }
+import ../state/desk
 import ./carton_wall { CartonWall, Shelf, Stack }
 import ./figures { Figure, Figures }
 import ./pairs_grid { PairsGrid, PairsRow }
 import ./paste_finished { PasteFinishedDialog }
-import ./sheet { Cell }
 import ./production_tables { Balance, HeldCartons }
+import ./sheet { Cell }
 import ./shortage_panels { MakeFirst, ScarceSizes }
 
 table Say                         | text: Literal? {

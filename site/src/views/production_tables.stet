@@ -1,9 +1,9 @@
 // Lists the cartons that can't be filled, and accounts for every finished pair.
 import messages
-import ../state/desk
 import ../rules/cartons { Kind, Lot, cartons_in, positions }
-import ../rules/order { Color, Order }
 import ../rules/color_outcome { ColorOutcome }
+import ../rules/order { Color, Order }
+import ../state/desk
 import ./carton_wall { look_of }
 import ./plan_panels { lots_row }
 import ./sheet { Cell, Row, Sheet }

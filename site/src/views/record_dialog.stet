@@ -3,16 +3,16 @@ import locale
 import messages
 import widgets/dialog
 import widgets/toasts
-import ../state/desk
 import ../rules/cartons { cartons_in, total_pairs }
 import ../rules/order { Order }
 import ../rules/packing_list { Line, PackingList }
 import ../rules/quantity { read_pairs }
 import ../rules/recording { load }
+import ../state/desk
 import ./carton_wall { look_of }
 import ./field { note_look_away, select_all }
-import ./sheet { Cell, Content, Row, Sheet }
 import ./production_tables { name_of }
+import ./sheet { Cell, Content, Row, Sheet }
 
 table Say                           | text: Literal? {
   title(number: Int)                | `Record shipment {number}`

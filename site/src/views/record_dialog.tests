@@ -1,7 +1,7 @@
 import test_tabs { BrowserTab, css, open_blank_tab, open_tab, role }
 import time
-import ../rules/samples { black_order, black_and_white }
-import ./steps { enter, miss_a_save, open_order, shipments_in, rows_of }
+import ../rules/samples { black_and_white, black_order }
+import ./steps { enter, miss_a_save, open_order, rows_of, shipments_in }
 
 with test_tabs
 
@@ -11,7 +11,7 @@ const fields: List<Text> = [
   "Cartons to ship: White, Size 38 only",
 ]
 
-fn open_dialog() -> BrowserTab {
+fn open_record_dialog() -> BrowserTab {
   tab = open_order(black_and_white(), step: "Packing list")
   tab.click("Record a shipment")
   tab
@@ -23,7 +23,7 @@ fn lower(tab: BrowserTab, counts: Str) {
 }
 
 test "all that's ready is offered, and the totals follow the counts" {
-  tab = open_dialog()
+  tab = open_record_dialog()
   expect rows_of(tab, "Cartons to ship")
     == ["Black, Assortment A 5", "White, Assortment A 4", "White, Size 38 only 1"]
   expect fields.map(field => tab.value(field)) == ["5", "4", "1"]
@@ -48,7 +48,7 @@ test "too many cartons, or none, can't be recorded" {
     ("5 1.5 1", "White, Assortment A can have from 0 to 4 cartons."),
     ("0 0 0", "A shipment needs at least one carton."),
   )
-  tab = open_dialog()
+  tab = open_record_dialog()
   lower(tab, counts)
   expect tab.texts(role(:alert)) == [reason] and tab.is_disabled("Record the shipment")
   tab.press_in("Reference, if any", "enter")
@@ -79,7 +79,7 @@ test "an extra line is offered apart from the planned one" {
 }
 
 test "two tabs can't both record the same cartons" {
-  first = open_dialog()
+  first = open_record_dialog()
   second = open_tab("/")
   second.click(role(:tab, "Packing list"))
   second.click("Record a shipment")
@@ -90,7 +90,7 @@ test "two tabs can't both record the same cartons" {
 }
 
 test "nor can a tab that missed the other's save" {
-  tab = open_dialog()
+  tab = open_record_dialog()
   miss_a_save(tab, was: "[24,30,24]", now: "[24,6,24]")
   tab.click("Record the shipment")
   expect tab.has_text(css(".toast"), "that wasn't saved") and shipments_in(tab).is_empty()

@@ -1,6 +1,6 @@
 // Rounding up to full cartons, as the planner sees it.
 import test_tabs { BrowserTab, css, open_tab, role }
-import ../rules/samples { uneven_order, record_all, ticked }
+import ../rules/samples { record_all, ticked, uneven_order }
 import ./steps { counts, enter, open_order, paste_grid, pick, rows_of, whole_order }
 
 with test_tabs

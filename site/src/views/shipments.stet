@@ -3,8 +3,8 @@ import icons { Icon }
 import locale
 import messages
 import widgets/dialog
-import ../state/desk
 import ../rules/shipment { Shipment }
+import ../state/desk
 import ./record_dialog { RecordDialog }
 
 table Say                                      | text: Literal? {

@@ -1,7 +1,7 @@
 import test_tabs { BrowserTab, css, open_tab, role }
-import ../rules/samples { black_order, black_and_white }
+import ../rules/samples { black_and_white, black_order }
 import ./steps {
-  enter, finish, open_order, open_step, pick, record_first, shipments_in, rows_of, take_back,
+  enter, finish, open_order, open_step, pick, record_first, rows_of, shipments_in, take_back,
 }
 
 with test_tabs

@@ -2,11 +2,11 @@
 import icons { Icon }
 import messages
 import widgets/toasts
-import ../state/desk
 import ../rules/cartons { cartons_in }
 import ../rules/order { Order, max_pairs }
 import ../rules/quantity { read_pairs }
 import ../rules/shortage { next_run, scarce_sizes }
+import ../state/desk
 import ./field { Field }
 import ./sharing
 

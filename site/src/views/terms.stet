@@ -1,9 +1,9 @@
 // The order's heading, and the buyer's terms for packing it.
 import locale
 import messages
-import ../state/desk
 import ../rules/order { CartonNumber, Order, PairsPerCarton, Percent, Tenths }
 import ../rules/quantity { read_pairs }
+import ../state/desk
 import ../state/refusals { Refused }
 import ./field { Field }
 

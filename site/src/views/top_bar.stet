@@ -4,12 +4,12 @@ import locale
 import messages
 import widgets/menus
 import widgets/toasts
-import ../state/desk
-import ../state/history
-import ../state/store
 import ../rules/book { blank_order }
 import ../rules/example { example_order }
 import ../rules/order { Order }
+import ../state/desk
+import ../state/history
+import ../state/store
 
 table Say              | text: Literal? {
   orders               | `Orders`

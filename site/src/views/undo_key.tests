@@ -43,7 +43,7 @@ test "it takes back a paste, and then typing that isn't entered, and nothing els
 }
 
 // All that's shown below the top bar, with what's in each field, and all that's saved.
-fn state(tab: BrowserTab) -> (List<Text>, Text) {
+fn shown_and_stored(tab: BrowserTab) -> (List<Text>, Text) {
   (tab.screen().lines()[2..].map(line => Text(line)), stored_text(tab))
 }
 
@@ -53,18 +53,18 @@ test "in every field, it takes back the typing alone, and then the latest change
   tab = open_in_chromium("Production")
   enter(tab, navy_41, "170")
   tab.click(role(:tab, step))
-  first = state(tab)
+  first = shown_and_stored(tab)
   tab.click(role(:tab, "Production"))
   enter(tab, navy_41, "180")
   tab.click(role(:tab, step))
-  second = state(tab)
+  second = shown_and_stored(tab)
   tab.type(field, "77")
   tab.press("ctrl+z")
-  expect state(tab) == second
+  expect shown_and_stored(tab) == second
   tab.press("ctrl+z")
-  expect state(tab) == first
+  expect shown_and_stored(tab) == first
   tab.press("tab")
-  expect state(tab) == first
+  expect shown_and_stored(tab) == first
 }
 
 test "after any kind of change, it does just what Undo does, wherever that left the focus" {
@@ -104,7 +104,7 @@ test "in every dialog, it leaves the order behind it alone" {
   tab.click(role(:tab, step))
   if step == "Order" { enter(tab, "Buyer", "Southwind") }
   if step == "Production" { enter(tab, black_39, "240") }
-  before = state(tab)
+  before = shown_and_stored(tab)
   tab.click(button)
   if not field.is_empty() {
     text = tab.value(css(field))
@@ -117,7 +117,7 @@ test "in every dialog, it leaves the order behind it alone" {
   for _ in 0..4 { tab.press("ctrl+z") }
 
   tab.click("Cancel")
-  expect state(tab) == before
+  expect shown_and_stored(tab) == before
 }
 
 test "a cell is typed over afresh after it, and no other key undoes anything" {

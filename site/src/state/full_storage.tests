@@ -3,8 +3,8 @@ import json
 import test_tabs { BrowserTab, css, open_tab, role, wait }
 import ../rules/book { first_book }
 import ../rules/samples { black_order }
-import ./steps {
-  enter, open_order, pick, record_first, shipments_in, rows_of, store_text, stored_book,
+import ../views/steps {
+  enter, open_order, pick, record_first, rows_of, shipments_in, store_text, stored_book,
   stored_text, take_back,
 }
 
@@ -26,6 +26,19 @@ fn with_two_cartons_shipped() -> BrowserTab {
 fn enter_finished(tab: BrowserTab, pairs: Str) {
   tab.click(role(:tab, "Production"))
   enter(tab, black_36, pairs)
+}
+
+test "while the storage is full, edits go on, and are saved once there's room" {
+  (tab, field) = (open_tab("/"), "Ordered: Black, size 36")
+  enter(tab, field, "1")
+  tab.set_storage_full(true)
+  enter(tab, field, "2")
+  enter(tab, "Buyer", "Hà")
+  expect tab.has_text(css("body"), "couldn't be saved")
+  tab.set_storage_full(false)
+  enter(tab, "Style", "S1")
+  tab.reload()
+  expect [field, "Buyer", "Style"].map(label => tab.value(label)) == ["2", "Hà", "S1"]
 }
 
 test "a shipment that can't be saved is refused, each time" {

@@ -1,8 +1,8 @@
-// Typing carries on after a look at another tab or window, and is saved meanwhile.
+// Typing that isn't entered yet is saved when the page is left, and carries on after a look away.
 import test_tabs { BrowserTab, css, open_tab, role }
 import ../rules/book { Book }
 import ../rules/samples { black_order, record_all }
-import ./steps { each_field, enter, open_order, open_step, stored_book }
+import ../views/steps { each_field, enter, open_order, open_step, stored_book }
 
 with test_tabs
 
@@ -25,6 +25,46 @@ fn look_away(tab: BrowserTab, field: Str, look: Look) {
 
 fn type_on(tab: BrowserTab, text: Str) {
   for key in text.chars { tab.press("{key}") }
+}
+
+test "a number that's still being typed isn't lost by a reload" {
+  tab = open_step("Production")
+  tab.type("Finished: Navy, size 41", "180")
+  tab.reload()
+  tab.click(role(:tab, "Production"))
+  expect tab.value("Finished: Navy, size 41") == "180"
+}
+
+test "a number that's still being typed goes to its own color, whatever another tab does" {
+  first = open_tab("/")
+  first.type("Ordered: White, size 36", "777")
+  first.hide()
+  open_tab("/").click("Remove the color Black")
+  first.show()
+  first.press("enter")
+  expect first.value("Ordered: White, size 36") == "777"
+  expect first.value("Ordered: Navy, size 36") == "20"
+}
+
+test "whichever field is being typed in, it's saved when the page is left or hidden" {
+  set_time_limit(120s)
+  tab = open_tab("/")
+  way = each("reload", "hide", "close")
+  field = each(
+    "Ordered: Black, size 36",
+    "Assortment: A, size 36",
+    "Name of the color Black",
+    "Buyer",
+    "First carton number",
+  )
+  tab.type(field, "77")
+  match way {
+    "reload" => tab.reload()
+    "hide" => tab.hide()
+    else => tab.close()
+  }
+
+  expect open_tab("/").value(field.replace("color Black", "color 77")) == "77"
 }
 
 test "12 and then 5 are 125" {
@@ -59,7 +99,7 @@ test "half a number isn't refused for being less than has shipped" {
 
 fn saved_black_39(tab: BrowserTab) -> Int { stored_book(tab).orders[0].order.colors[0].finished[3] }
 
-fn state(tab: BrowserTab) -> (Text, Book) { (tab.screen(), stored_book(tab)) }
+fn screen_and_book(tab: BrowserTab) -> (Text, Book) { (tab.screen(), stored_book(tab)) }
 
 // Two planners press the same keys, and only one of them keeps looking away.
 test "in every field, a look changes nothing that follows, however the typing ends" {
@@ -83,7 +123,7 @@ test "in every field, a look changes nothing that follows, however the typing en
     for key in ending + ["ctrl+z"] {
       for tab in both { tab.press(key) }
 
-      if key != "x" { expect state(restless) == state(steady) }
+      if key != "x" { expect screen_and_book(restless) == screen_and_book(steady) }
     }
   }
 }
