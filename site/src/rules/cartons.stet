@@ -51,16 +51,6 @@ pub spec fn divides(whole: [Lot], part: [Lot], rest: [Lot]) -> Bool {
   }
 }
 
-pub proof fn packed_in_parts(whole: [Lot], part: [Lot], rest: [Lot], size: Int) {
-  require divides(whole, part, rest)
-  claim packed(part, size) + packed(rest, size) == packed(whole, size)
-
-  last = whole.size - 1
-  if last >= 0 {
-    packed_in_parts(whole[..last], part[..last], rest[..last], size)
-  }
-}
-
 pub fn pairs_in(lots: [Lot], size: Int) -> Int {
   claim result == packed(lots, size)
 

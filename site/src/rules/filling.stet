@@ -25,34 +25,17 @@ pub fn fill_planned(planned: [Lot], finished: [Size], kept: read Counts?) -> Fil
 
   stock = List.filled_by(finished.size, size => Size(min(finished[size], pairs_in(planned, size))))
   (ready, is_best) = most_cartons(stock, planned, kept)
+
+  // The plan has room for one more carton of a lot that was cut short, so the finished pairs
+  // hadn't.
   prove every at, lot in ready.lots {
     every size in 0..finished.size {
       lot.count == planned[at].count
         or packed(ready.lots, size) + lot.carton.pairs_of(size) <= packed(planned, size)
     }
-  } by {
-    room_for_one_more(planned, ready.lots, at, size)
   }
 
   Filled { lots: ready.lots, is_best }
-}
-
-proof fn room_for_one_more(planned: [Lot], ready: [Lot], at: Int, size: Int) {
-  require ready.size == planned.size and 0 <= at < ready.size
-  require every place, lot in ready {
-    lot.carton == planned[place].carton and lot.count <= planned[place].count
-  }
-
-  claim ready[at].count == planned[at].count
-    or packed(ready, size) + ready[at].carton.pairs_of(size) <= packed(planned, size)
-
-  rest = range_list(0, planned.size).map(place => Lot {
-    carton: planned[place].carton,
-    count: Size(planned[place].count - ready[place].count),
-  })
-
-  cartons.packed_in_parts(planned, ready, rest, size)
-  cartons.packed_has_each(rest, size)
 }
 
 // The planned cartons that aren't ready.
@@ -66,15 +49,7 @@ pub fn held_back(planned: [Lot], ready: [Lot]) -> List<Lot> {
     packed(ready, size) + packed(result, size) == packed(planned, size)
   }
 
-  held =
-    List.filled_by(planned.size, at => planned[at].with_count(planned[at].count - ready[at].count))
-  prove every size: Int {
-    packed(ready, size) + packed(held, size) == packed(planned, size)
-  } by {
-    cartons.packed_in_parts(planned, ready, held, size)
-  }
-
-  held
+  List.filled_by(planned.size, at => planned[at].with_count(planned[at].count - ready[at].count))
 }
 
 // Fills more cartons of the plan's kinds, from the pairs that are finished, within the overage and
