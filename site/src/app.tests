@@ -1,7 +1,35 @@
 import test_tabs { css, open_tab, role }
-import ./views/steps { enter, rows_of }
+import ./views/steps { counts, enter, rows_of }
 
 with test_tabs
+
+test "README.md's first order goes as it's shown there" {
+  tab = open_tab("/")
+  tab.click("Paste order")
+  tab.paste(css("textarea"), "Color 36 37 38\nBlack 34 53 30\nWhite 12 24 24")
+  tab.click("Use these numbers")
+  tab.click("Add an assortment")
+  for key in ["3", "tab", "6", "tab", "3", "tab"] { tab.press(key) }
+
+  expect counts(tab, "Order") == ["177", "12", "1", "21"]
+  tab.click(role(:tab, "Production"))
+  tab.click("Paste finished pairs")
+  tab.paste(css("textarea"), "Color 36 37 38\nBlack 24 30 24\nWhite 12 24 24")
+  tab.click("Use these numbers")
+  expect counts(tab, "Production")[..3] == ["10", "3", "18"]
+  expect tab.texts(css(".scarce li")) == ["Black, size 37 3 cartons 18 pairs short"]
+  tab.click(role(:tab, "Packing list"))
+  expect rows_of(tab, "Cartons") == [
+    "1 5 Black Assortment A 3 6 3 12 5 60",
+    "6 9 White Assortment A 3 6 3 12 4 48",
+    "10 10 White Single size – – 12 12 1 12",
+    "Total 27 54 39 10 120",
+  ]
+  tab.click("Record a shipment")
+  tab.click("Record the shipment")
+  tab.click("Whole order, as planned")
+  expect rows_of(tab, "Cartons")[3].starts_with("11 13 ")
+}
 
 test "the same orders are there in Vietnamese, and the packing list stays in English" {
   tab = open_tab("/")
