@@ -26,8 +26,7 @@ pub fn fill_planned(planned: [Lot], finished: [Size], kept: read Counts?) -> Fil
   stock = List.filled_by(finished.size, size => Size(min(finished[size], pairs_in(planned, size))))
   (ready, is_best) = most_cartons(stock, planned, kept)
 
-  // The plan has room for one more carton of a lot that was cut short, so the finished pairs
-  // hadn't.
+  // Holding the stock to the plan's pairs never cuts a lot short, so only a shortage can.
   prove every at, lot in ready.lots {
     every size in 0..finished.size {
       lot.count == planned[at].count
